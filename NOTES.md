@@ -1,0 +1,14 @@
+# Notes
+
+## Open questions
+- **Which letters have a case?** SPEC.md doesn't say. Only A to Z are matched with a to z, and only 0 to 9 are digits. Every other byte stands for itself, so "É" and "é" have a fixed order but aren't neighbors.
+- **Where does a name end?** SPEC.md gives one offset for each name. A name ends before the next terminator byte, which the caller chooses, or at the end of the text.
+- **Must a split look at just one piece?** It's read as "a piece is never judged by part of itself". One three-way split compares all the pieces that are cached, which gives the same order as splitting on each in turn, in fewer passes.
+
+## Rules that must always hold
+1. page2 comes before page10: numbers go by their value, however many digits they have.
+2. No name is lost or repeated: I get back the offsets that I gave, only reordered.
+3. The same names come out in the same order, whatever order they arrived in, even if they differ only in case or leading zeros.
+4. My text is never changed, and no name is copied.
+5. A bad offset is refused, and my offsets are left as they were.
+6. Millions of names sort quickly, even if they share long prefixes or arrive in an unlucky order.
