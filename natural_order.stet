@@ -7,7 +7,33 @@
 
 pub module
 
+import ./names
 import ./order
+
+// The byte that ends each name, which can be anything but an ASCII letter or digit.
+pub type Terminator = names.Terminator
 
 // Says whether `a` comes before `b`. Of two different names, exactly one comes before the other.
 pub fn is_before(a: [u8], b: [u8]) -> Bool { order.is_before(a, b) }
+
+// Returns the offset of each name in `text`, in the text's own order. The last name needs no
+// terminator, and two terminators in a row have an empty name between them.
+pub fn find_offsets(text: [u8], terminator: Terminator = '\n') -> List<Int> {
+  claim every offset in result { 0 <= offset < text.size }
+
+  var offsets = List<Int>(), at = 0
+  while at < text.size {
+    offsets.push(at)
+    at += name_at(text, at, terminator).size + 1
+  }
+
+  offsets
+}
+
+// Borrows the name that starts at `offset`, without its terminator.
+pub fn name_at(text: [u8], offset: Int, terminator: Terminator = '\n') -> [u8] {
+  require 0 <= offset <= text.size
+
+  rest = text[offset..]
+  rest[..rest.find_or_end(terminator)]
+}
