@@ -1,0 +1,68 @@
+// The records that the sort moves around, and the ways that it moves them. Nothing here reads text.
+
+// One name, with a key that caches its next few pieces. The key after that is read from `cursor`.
+pub data Entry { key: u64, start: Int, cursor: Int }
+
+// Reorders `entries` into those whose keys are below `pivot`, equal to it and above it. Returns
+// where the equal ones start and end.
+pub fn split(edit entries: [Entry], pivot: u64) -> (Int, Int) {
+  var equal_from = 0, equal_to = 0
+  for at in 0..entries.size {
+    // Every entry takes the same three moves, since a branch on its key would often be
+    // mispredicted.
+    entry = copy entries[at]
+    target = if entry.key < pivot { equal_from } else { equal_to }
+    move(edit entries, equal_to, at)
+    move(edit entries, target, equal_to)
+    entries[target] = entry
+    equal_from += Int(entry.key < pivot)
+    equal_to += Int(entry.key <= pivot)
+  }
+
+  (equal_from, equal_to)
+}
+
+// Returns one of the keys, which is likely to be near the middle of their order.
+pub fn choose_pivot(entries: [Entry]) -> u64 {
+  require entries.size > 0
+
+  if entries.size < 128 { return median_of_spread(entries) }
+  third = entries.size / 3
+  median(
+    median_of_spread(entries[..third]),
+    median_of_spread(entries[third..2 * third]),
+    median_of_spread(entries[2 * third..]),
+  )
+}
+
+// An insertion sort, for a few entries.
+pub fn sort_few(edit entries: [Entry]) {
+  for next in 1..entries.size {
+    entry = copy entries[next]
+    var at = next
+    while at > 0 and entries[at - 1].key > entry.key {
+      move(edit entries, at - 1, at)
+      at -= 1
+    }
+
+    entries[at] = entry
+  }
+}
+
+fn median_of_spread(entries: [Entry]) -> u64 {
+  require entries.size > 0
+
+  size = entries.size
+  median(entries[size / 6].key, entries[size / 2].key, entries[size * 5 / 6].key)
+}
+
+fn median(a: u64, b: u64, c: u64) -> u64 { max(min(a, b), min(max(a, b), c)) }
+
+// This goes a field at a time. A whole entry would be read by one wide load, which stalls if the
+// entry has just been written by narrow stores, and that makes `split` twice as slow.
+inline fn move(edit entries: [Entry], from: Int, to: Int) {
+  key = entries[from].key
+  start = entries[from].start
+  cursor = entries[from].cursor
+  entries[to] = Entry { key, start, cursor }
+}
