@@ -1,4 +1,24 @@
 // Where names start and end in a block of text.
 
+import hint
+
 // A letter or a digit can't end names, since it could be taken for part of a piece.
 pub type Terminator = u8 where not it.is_letter() and not it.is_digit()
+
+pub data Names { text: [u8], terminator: Terminator }
+
+// Returns the eight bytes from `at`, as if terminators went on past the end of the text.
+pub inline fn Names.word_at(self, at: Int) -> u64 {
+  require 0 <= at <= @text.size
+
+  if at + 8 <= @text.size { @text.load_le64(at) } else { last_word(@text[at..], @terminator) }
+}
+
+fn last_word(rest: [u8], terminator: u8) -> u64 {
+  require rest.size < 8
+
+  hint.no_inline()
+  var bytes = [terminator; 8]
+  bytes[..rest.size].copy_from(rest)
+  bytes.load_le64(0)
+}
