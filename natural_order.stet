@@ -7,11 +7,41 @@
 
 pub module
 
-import ./names
+import ./multikey
+import ./names { Names }
 import ./order
 
 // The byte that ends each name, which can be anything but an ASCII letter or digit.
 pub type Terminator = names.Terminator
+
+// The offset at `index` is negative, or past the end of the text.
+pub data BadOffset { index: Int, offset: Int }
+
+BadOffset is Shown {
+  fn text(self) -> Text { "offset {@offset}, at index {@index}, is outside the text" }
+}
+
+// Reorders `offsets` so that their names are in natural order. A name starts at its offset, and
+// ends before the next terminator or at the end of the text. Names that are exactly the same go in
+// the order of their offsets, so the result never depends on the order that they arrived in.
+pub fn sort(text: [u8], edit offsets: [Int], terminator: Terminator = '\n') fails BadOffset {
+  claim fails == (old offsets).any(offset => offset < 0 or offset > text.size)
+  claim if fails { offsets == old offsets }
+  tested claim is_permutation(offsets, old offsets)
+  tested claim if succeeds {
+    every i in 1..offsets.size {
+      earlier = name_at(text, offsets[i - 1], terminator)
+      later = name_at(text, offsets[i], terminator)
+      is_before(earlier, later) or (earlier == later and offsets[i - 1] <= offsets[i])
+    }
+  }
+
+  if offsets.find_where(offset => not 0 <= offset <= text.size) is some(index) {
+    fail BadOffset { index, offset: offsets[index] }
+  }
+
+  multikey.sort(Names { text, terminator }, edit offsets)
+}
 
 // Says whether `a` comes before `b`. Of two different names, exactly one comes before the other.
 pub fn is_before(a: [u8], b: [u8]) -> Bool { order.is_before(a, b) }

@@ -1,3 +1,79 @@
+import random
+import ./model
+import ./samples { Part, Parts, in_order, spell }
+
+fn sorted_names(names: [Text]) -> List<Text> {
+  text = names.map(name => "{name}\n").join("")
+  var offsets = find_offsets(text)
+  sort(text, edit offsets)
+  offsets.map(offset => name_at(text, offset).utf8_lossy())
+}
+
+fn expect_as_model(text: [u8], offsets: [Int], terminator: Terminator = '\n') {
+  var sorted = copy offsets
+  sort(text, edit sorted, terminator)
+  expect sorted == model.sorted_offsets(text, offsets, terminator)
+}
+
+expect sorted_names(["page10", "Page2", "page1"]) == ["page1", "Page2", "page10"]
+expect sorted_names([]) == []
+expect sorted_names(["alone"]) == ["alone"]
+
+test "the samples come out in one order, however they arrive" {
+  var rng = random.new(each(0..20)), names = copy in_order
+  rng.shuffle(edit names)
+  expect sorted_names(names) == in_order
+}
+
+test "names that are exactly the same go by offset" {
+  var offsets = [6, 0, 9, 3, 0]
+  sort("a1\nA1\na1\na1", edit offsets)
+  expect offsets == [3, 0, 0, 6, 9]
+}
+
+test "a bad offset is refused, and nothing is moved" {
+  bad = each(-1, 4, Int.min_value(), Int.max_value())
+  var offsets = [0, 2, bad]
+  expect sort("b\na", edit offsets) fails BadOffset { index: 2, offset: bad }
+  expect offsets == [0, 2, bad]
+}
+
+expect "{BadOffset { index: 2, offset: -1 }}" == "offset -1, at index 2, is outside the text"
+
+test "generated names are sorted as the model sorts them" (shared: Parts, endings: List<Parts>) {
+  text = endings.map(ending => spell(shared + ending)).join("\n")
+  expect_as_model(text, find_offsets(text))
+}
+
+test "any bytes can be sorted, from every offset" (text: List<u8>, terminator: Terminator) {
+  expect_as_model(text, List.filled_by(text.size + 1, at => text.size - at), terminator)
+}
+
+// Each name is an earlier one with a small change, so groups of every size tie at every depth.
+test "families of names are sorted as the model sorts them" (seed: u32, terminator: Terminator) {
+  var rng = random.new(seed)
+  var family: List<Parts> = [List.filled_by(rng.below(30), _ => any_part(edit rng))]
+  for _ in 0..rng.below(200) {
+    var parts = copy family[rng.below(family.size)]
+    at = rng.below(parts.size + 1)
+    match rng.below(4) {
+      0 => parts.insert(at, any_part(edit rng))
+      1 => parts.insert(at, :zero)
+      2 => parts.truncate(at)
+      else => {}
+    }
+
+    family.push(parts)
+  }
+
+  text = family.flat_map(parts => concat([spell(parts), [terminator]]))
+  var offsets = find_offsets(text, terminator)
+  rng.shuffle(edit offsets)
+  expect_as_model(text, offsets, terminator)
+}
+
+fn any_part(edit rng: random.Rng) -> Part { Part.all[rng.below(Part.all.size)] }
+
 test find_offsets {
   "", '\n'          => []
   "\n", '\n'        => [0]

@@ -1,0 +1,33 @@
+// A slow and plain sort, which copies each name's pieces. It calls nothing of the package's.
+
+// The byte in lower case, or '0' for a number. Then a number's length and digits, without the zeros
+// that lead it.
+type Piece = (u8, Int, List<u8>)
+
+fn pieces(name: [u8]) -> List<Piece> {
+  var found = List<Piece>()
+  for at, byte in name {
+    if not byte.is_digit() {
+      found.push((byte.lower_ascii(), 0, []))
+      continue
+    }
+
+    if at == 0 or not name[at - 1].is_digit() { found.push(('0', 0, [])) }
+    edit number = found[found.size - 1]
+    if byte != '0' or number.1 > 0 {
+      number.1 += 1
+      number.2.push(byte)
+    }
+  }
+
+  found
+}
+
+pub fn sorted_offsets(text: [u8], offsets: [Int], terminator: u8) -> List<Int> {
+  rows = offsets.map(offset => {
+    (name, _) = text[offset..].cut(terminator)
+    (pieces(name), copy name, offset)
+  })
+
+  rows.sorted().map(row => row.2)
+}

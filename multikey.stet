@@ -1,0 +1,93 @@
+// The multikey quicksort. Names are split three ways by their cached keys, without touching the
+// text. Those that tie get their next keys, and are split again.
+
+import ./entries as moves { Entry }
+import ./keys { Reading, Stage }
+import ./names { Names }
+
+// A group of this size or less is sorted by insertion.
+const few = 16
+
+// How many entries ahead the text is fetched, to hide the wait for memory.
+const lookahead = 16
+
+// A range of entries whose names have tied so far, and are still to be put in order.
+data Group { from: Int, to: Int, stage: Stage, has_keys: Bool }
+
+pub fn sort(names: Names, edit offsets: [Int]) {
+  var entries = offsets.map(start => Entry { key: 0, start, cursor: start })
+  sort_entries(names, edit entries)
+  for at, entry in entries { offsets[at] = entry.start }
+}
+
+fn sort_entries(names: Names, edit entries: [Entry]) {
+  // Recursion would go as deep as the names are long, so the groups wait in a list.
+  var pending = List<Group>()
+  add_group(edit pending, Group { from: 0, to: entries.size, stage: :pieces, has_keys: false })
+  while pending.pop() is some(group) {
+    if not group.has_keys {
+      read_keys(names, edit entries[group.from..group.to], group.stage)
+    }
+
+    if group.to - group.from <= few {
+      moves.sort_few(edit entries[group.from..group.to])
+      add_all_ties(names, edit entries, group, edit pending)
+    } else {
+      split_group(names, edit entries, group, edit pending)
+    }
+  }
+}
+
+fn split_group(names: Names, edit entries: [Entry], group: Group, edit pending: List<Group>) {
+  edit members = entries[group.from..group.to]
+  (equal_from, equal_to) = moves.split(edit members, moves.choose_pivot(members))
+  ties = Group { ..group, from: group.from + equal_from, to: group.from + equal_to }
+  add_group(edit pending, Group { ..group, from: ties.to, has_keys: true })
+  add_ties(names, edit entries, ties, edit pending)
+  add_group(edit pending, Group { ..group, to: ties.from, has_keys: true })
+}
+
+// Adds each run of equal keys in a group that's sorted by key.
+fn add_all_ties(names: Names, edit entries: [Entry], group: Group, edit pending: List<Group>) {
+  var to = group.to
+  for from in reverse group.from..group.to {
+    if from == group.from or entries[from - 1].key != entries[from].key {
+      add_ties(names, edit entries, Group { ..group, from, to }, edit pending)
+      to = from
+    }
+  }
+}
+
+// Adds a group whose keys are all equal, to be sorted by what comes next.
+inline fn add_ties(names: Names, edit entries: [Entry], ties: Group, edit pending: List<Group>) {
+  if ties.to - ties.from < 2 { return }
+  edit members = entries[ties.from..ties.to]
+  stage = ties.stage.after(members[0].key) else return
+  if ties.stage is :pieces and stage is :spelling {
+    for edit entry in members { entry.cursor = entry.start }
+  }
+
+  for entry in members.first_items(lookahead) { names.text.prefetch(entry.cursor) }
+  pending.push(Group { ..ties, stage, has_keys: false })
+}
+
+inline fn add_group(edit pending: List<Group>, group: Group) {
+  if group.to - group.from > 1 { pending.push(group) }
+}
+
+fn read_keys(names: Names, edit members: [Entry], stage: Stage) {
+  match stage {
+    :pieces => read_each(names, edit members, cursor => keys.read_pieces(names, cursor))
+    :digits => read_each(names, edit members, cursor => keys.read_digits(names, cursor))
+    :spelling => read_each(names, edit members, cursor => keys.read_spelling(names, cursor))
+    :offset => for edit entry in members { entry.key = u64(entry.start) }
+  }
+}
+
+inline fn read_each(names: Names, edit members: [Entry], read_key: fn(Int) -> Reading) {
+  for at in 0..members.size {
+    if at + lookahead < members.size { names.text.prefetch(members[at + lookahead].cursor) }
+    reading = read_key(members[at].cursor)
+    members[at] = Entry { key: reading.key, start: members[at].start, cursor: reading.cursor }
+  }
+}
