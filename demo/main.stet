@@ -1,0 +1,15 @@
+// Prints the lines of standard input in natural order.
+
+import io
+import natural_order
+import system { Stdout }
+
+fn main() {
+  text = io.read_stdin()
+  var offsets = natural_order.find_offsets(text)
+  natural_order.sort(text, edit offsets)
+  for offset in offsets {
+    Stdout.write(natural_order.name_at(text, offset))
+    Stdout.write("\n")
+  }
+}
