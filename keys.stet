@@ -82,6 +82,11 @@ pub inline fn read_spelling(names: Names, cursor: Int) -> Reading {
   read_bytes(word, words.count_unmarked(words.mark_equal(word, names.terminator)), cursor)
 }
 
+// Makes a key that has a rank in place of codes. Names that tie on it stay in the same stage.
+pub inline fn ranked(rank: Int, cursor: Int) -> Reading {
+  Reading { key: (u64(rank) << 8) | goes_on, cursor }
+}
+
 // Makes a key of the bytes of `word`, of which the first `available` belong to the stage.
 inline fn read_bytes(word: u64, available: words.ByteCount, cursor: Int) -> Reading {
   used = min(available, code_bytes)

@@ -3,6 +3,7 @@
 
 import ./entries as moves { Entry }
 import ./keys { Reading, Stage }
+import ./leaps { Prefix }
 import ./names { Names }
 
 // A group of this size or less is sorted by insertion.
@@ -12,7 +13,7 @@ const few = 16
 const lookahead = 16
 
 // A range of entries whose names have tied so far, and are still to be put in order.
-data Group { from: Int, to: Int, stage: Stage, has_keys: Bool }
+data Group { from: Int, to: Int, stage: Stage, has_keys: Bool = false, has_leapt: Bool = false }
 
 pub fn sort(names: Names, edit offsets: [Int]) {
   var entries = offsets.map(start => Entry { key: 0, start, cursor: start })
@@ -23,10 +24,15 @@ pub fn sort(names: Names, edit offsets: [Int]) {
 fn sort_entries(names: Names, edit entries: [Entry]) {
   // Recursion would go as deep as the names are long, so the groups wait in a list.
   var pending = List<Group>()
-  add_group(edit pending, Group { from: 0, to: entries.size, stage: :pieces, has_keys: false })
-  while pending.pop() is some(group) {
+  add_group(edit pending, Group { from: 0, to: entries.size, stage: :pieces })
+  while pending.pop() is some(next) {
+    var group = copy next
     if not group.has_keys {
-      read_keys(names, edit entries[group.from..group.to], group.stage)
+      edit members = entries[group.from..group.to]
+
+      // A leap may leave a cursor where it was, so it's always followed by ordinary keys.
+      group.has_leapt = not group.has_leapt and try_leap(names, edit members, group.stage)
+      if not group.has_leapt { read_keys(names, edit members, group.stage) }
     }
 
     if group.to - group.from <= few {
@@ -75,18 +81,42 @@ inline fn add_group(edit pending: List<Group>, group: Group) {
   if group.to - group.from > 1 { pending.push(group) }
 }
 
+// Gives the members the keys of a leap, if they seem to share a long prefix.
+inline fn try_leap(names: Names, edit members: [Entry], stage: Stage) -> Bool {
+  if stage is :offset { return false }
+  first = members[0].cursor
+  middle = members[members.size / 2].cursor
+  last = members[members.size - 1].cursor
+  prefix = leaps.find_prefix(names, stage, first, middle, last) else return false
+  leap(names, edit members, stage, prefix)
+  true
+}
+
+simd fn leap(names: Names, edit members: [Entry], stage: Stage, prefix: Prefix) {
+  if stage is :pieces {
+    read_each(names, edit members, prefix.size, cursor => leaps.over_pieces(names, cursor, prefix))
+  } else {
+    read_each(names, edit members, prefix.size, cursor => leaps.over_bytes(names, cursor, prefix))
+  }
+}
+
 fn read_keys(names: Names, edit members: [Entry], stage: Stage) {
   match stage {
-    :pieces => read_each(names, edit members, cursor => keys.read_pieces(names, cursor))
-    :digits => read_each(names, edit members, cursor => keys.read_digits(names, cursor))
-    :spelling => read_each(names, edit members, cursor => keys.read_spelling(names, cursor))
+    :pieces => read_each(names, edit members, 0, cursor => keys.read_pieces(names, cursor))
+    :digits => read_each(names, edit members, 0, cursor => keys.read_digits(names, cursor))
+    :spelling => read_each(names, edit members, 0, cursor => keys.read_spelling(names, cursor))
     :offset => for edit entry in members { entry.key = u64(entry.start) }
   }
 }
 
-inline fn read_each(names: Names, edit members: [Entry], read_key: fn(Int) -> Reading) {
+// `span` is how far past its cursor each name is likely to be read.
+inline fn read_each(names: Names, edit members: [Entry], span: Int, read_key: fn(Int) -> Reading) {
   for at in 0..members.size {
-    if at + lookahead < members.size { names.text.prefetch(members[at + lookahead].cursor) }
+    if at + lookahead < members.size {
+      ahead = members[at + lookahead].cursor
+      for line in 0..=span / 64 { names.text.prefetch(ahead + 64 * line) }
+    }
+
     reading = read_key(members[at].cursor)
     members[at] = Entry { key: reading.key, start: members[at].start, cursor: reading.cursor }
   }

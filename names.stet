@@ -7,6 +7,8 @@ pub type Terminator = u8 where not it.is_letter() and not it.is_digit()
 
 pub data Names { text: [u8], terminator: Terminator }
 
+pub inline fn Names.ends_at(self, at: Int) -> Bool { at == @text.size or @text[at] == @terminator }
+
 // Returns the eight bytes from `at`, as if terminators went on past the end of the text.
 pub inline fn Names.word_at(self, at: Int) -> u64 {
   require 0 <= at <= @text.size

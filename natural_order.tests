@@ -90,3 +90,26 @@ test "a name runs from its offset to the next terminator, or to the end of the t
   expect name_at("ab\ncd", 5) == ""
   expect name_at("a\nb,c", 0, ',') == "a\nb"
 }
+
+test "names that leave a long prefix at every place are sorted as the model sorts them" {
+  prefix = each("Take 07/".repeat(6), "1234567890".repeat(5), "0".repeat(50), "a".repeat(50))
+  var names = List<Text>()
+  for at in 0..prefix.size {
+    for byte in ["", "!", "0", "5", "t", "A"] {
+      names.push("{prefix[..at]}{byte}{prefix[at + 1..]}")
+    }
+
+    names.push(prefix[..at])
+  }
+
+  // The sample that a prefix is taken from is the first, middle and last names.
+  names = [prefix] + names[..names.size / 2] + [prefix] + names[names.size / 2..] + [prefix]
+  text = names.join("\n")
+  expect_as_model(text, find_offsets(text))
+}
+
+test "a prefix can be longer than one leap" {
+  prefix = each("a", "7", "0", "a07").repeat(2500)
+  names = ["{prefix}-2", "{prefix}-02", "{prefix}-10", "{prefix}-9", "{prefix}-2"]
+  expect sorted_names(names) == [names[1], names[0], names[4], names[3], names[2]]
+}

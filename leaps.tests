@@ -1,0 +1,56 @@
+import ./order
+import ./samples { Parts, spell }
+
+fn prefix_of(stage: Stage, a: Str, b: Str, c: Str) -> Text? {
+  text = "{a}\n{b}\n{c}"
+  names = Names { text: text.bytes, terminator: '\n' }
+  prefix = try find_prefix(names, stage, 0, a.size + 1, a.size + b.size + 2)
+  text[prefix.from..prefix.from + prefix.size]
+}
+
+test prefix_of {
+  :pieces, "holidays/x", "HOLIDAYS/y", "holidays/x"         => "holidays/"
+  :pieces, "holidays12", "holidays12", "holidays123"        => "holidays"
+  :pieces, "holidays", "holidays", "holidays"               => "holidays"
+  :pieces, "holiday", "holiday", "holiday"                  => none
+  :pieces, "day12345678", "day12345678", "day12345678"      => none
+  :digits, "123456789a", "123456789a", "123456789a"         => "123456789"
+  :spelling, "holidays01/x", "holidays01/X", "holidays01/x" => "holidays01/"
+}
+
+test "a long prefix is cut at the limit" {
+  name = "x".repeat(5000)
+  expect prefix_of(:pieces, name, name, name) == "x".repeat(max_leap)
+}
+
+fn leap_over(prefix: Str, name: Str, stage: Stage) -> Reading {
+  text = "{name}\n{prefix}"
+  names = Names { text: text.bytes, terminator: '\n' }
+  wanted = Prefix { from: name.size + 1, size: prefix.size }
+  if stage is :pieces { over_pieces(names, 0, wanted) } else { over_bytes(names, 0, wanted) }
+}
+
+test "case and leading zeros don't stop a leap over pieces" {
+  prefix = "/Volume07/".repeat(20)
+  name = "/volume7/".repeat(10) + "/VOLUME0007/".repeat(10)
+  expect leap_over(prefix, "{name}rest", :pieces) == keys.ranked(prefix.size, name.size)
+}
+
+test "a leap's keys never put two names the wrong way round" (
+  shared: Parts,
+  cut_a: u8,
+  a: Parts,
+  cut_b: u8,
+  b: Parts,
+) {
+  prefix = "{spell(shared)}/"
+  name_a = spell(shared[..Int(cut_a) % (shared.size + 1)] + a)
+  name_b = spell(shared[..Int(cut_b) % (shared.size + 1)] + b)
+  if leap_over(prefix, name_a, :pieces).key < leap_over(prefix, name_b, :pieces).key {
+    expect order.is_before(name_a, name_b)
+  }
+
+  if leap_over(prefix, name_a, :spelling).key < leap_over(prefix, name_b, :spelling).key {
+    expect name_a < name_b
+  }
+}
