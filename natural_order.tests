@@ -45,7 +45,10 @@ test "generated names are sorted as the model sorts them" (shared: Parts, ending
   expect_as_model(text, find_offsets(text))
 }
 
-test "any bytes can be sorted, from every offset" (text: List<u8>, terminator: Terminator) {
+// The model copies the name at every offset, which is quadratic in the size of the text.
+type ShortText = List<u8> where it.size <= 256
+
+test "any bytes can be sorted, from every offset" (text: ShortText, terminator: Terminator) {
   expect_as_model(text, List.filled_by(text.size + 1, at => text.size - at), terminator)
 }
 
