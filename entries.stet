@@ -1,11 +1,13 @@
 // The records that the sort moves around, and the ways that it moves them. Nothing here reads text.
 
-// One name, with a key that caches its next few pieces. The key after that is read from `cursor`.
-pub data Entry { key: u64, start: Int, cursor: Int }
+import ./places { Place }
+
+// One name, with a key that caches its next few pieces.
+pub data Entry<P: Place> { key: u64, place: P }
 
 // Reorders `entries` into those whose keys are below `pivot`, equal to it and above it. Returns
 // where the equal ones start and end.
-pub fn split(edit entries: [Entry], pivot: u64) -> (Int, Int) {
+pub fn split<P: Place>(edit entries: [Entry<P>], pivot: u64) -> (Int, Int) {
   var equal_from = 0, equal_to = 0
   for at in 0..entries.size {
     // Every entry takes the same three moves, since a branch on its key would often be
@@ -23,7 +25,7 @@ pub fn split(edit entries: [Entry], pivot: u64) -> (Int, Int) {
 }
 
 // Returns one of the keys, which is likely to be near the middle of their order.
-pub fn choose_pivot(entries: [Entry]) -> u64 {
+pub fn choose_pivot<P: Place>(entries: [Entry<P>]) -> u64 {
   require entries.size > 0
 
   if entries.size < 128 { return median_of_spread(entries) }
@@ -36,7 +38,7 @@ pub fn choose_pivot(entries: [Entry]) -> u64 {
 }
 
 // An insertion sort, for a few entries.
-pub fn sort_few(edit entries: [Entry]) {
+pub fn sort_few<P: Place>(edit entries: [Entry<P>]) {
   for next in 1..entries.size {
     entry = copy entries[next]
     var at = next
@@ -49,7 +51,7 @@ pub fn sort_few(edit entries: [Entry]) {
   }
 }
 
-fn median_of_spread(entries: [Entry]) -> u64 {
+fn median_of_spread<P: Place>(entries: [Entry<P>]) -> u64 {
   require entries.size > 0
 
   size = entries.size
@@ -60,9 +62,8 @@ fn median(a: u64, b: u64, c: u64) -> u64 { max(min(a, b), min(max(a, b), c)) }
 
 // This goes a field at a time. A whole entry would be read by one wide load, which stalls if the
 // entry has just been written by narrow stores, and that makes `split` twice as slow.
-inline fn move(edit entries: [Entry], from: Int, to: Int) {
+inline fn move<P: Place>(edit entries: [Entry<P>], from: Int, to: Int) {
   key = entries[from].key
-  start = entries[from].start
-  cursor = entries[from].cursor
-  entries[to] = Entry { key, start, cursor }
+  place = copy entries[from].place
+  entries[to] = Entry { key, place }
 }

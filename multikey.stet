@@ -5,6 +5,7 @@ import ./entries as moves { Entry }
 import ./keys { Reading, Stage }
 import ./leaps { Prefix }
 import ./names { Names }
+import ./places { Narrow, Place, Wide }
 
 // A group of this size or less is sorted by insertion.
 const few = 16
@@ -16,12 +17,20 @@ const lookahead = 16
 data Group { from: Int, to: Int, stage: Stage, has_keys: Bool = false, has_leapt: Bool = false }
 
 pub fn sort(names: Names, edit offsets: [Int]) {
-  var entries = offsets.map(start => Entry { key: 0, start, cursor: start })
-  sort_entries(names, edit entries)
-  for at, entry in entries { offsets[at] = entry.start }
+  if names.text.size <= places.max_narrow_text_size {
+    sort_offsets<Narrow>(names, edit offsets)
+  } else {
+    sort_offsets<Wide>(names, edit offsets)
+  }
 }
 
-fn sort_entries(names: Names, edit entries: [Entry]) {
+fn sort_offsets<P: Place>(names: Names, edit offsets: [Int]) {
+  var entries = offsets.map(start => Entry { key: 0, place: P.of(start, start) })
+  sort_entries(names, edit entries)
+  for at, entry in entries { offsets[at] = entry.place.start() }
+}
+
+fn sort_entries<P: Place>(names: Names, edit entries: [Entry<P>]) {
   // Recursion would go as deep as the names are long, so the groups wait in a list.
   var pending = List<Group>()
   add_group(edit pending, Group { from: 0, to: entries.size, stage: :pieces })
@@ -44,7 +53,12 @@ fn sort_entries(names: Names, edit entries: [Entry]) {
   }
 }
 
-fn split_group(names: Names, edit entries: [Entry], group: Group, edit pending: List<Group>) {
+fn split_group<P: Place>(
+  names: Names,
+  edit entries: [Entry<P>],
+  group: Group,
+  edit pending: List<Group>,
+) {
   edit members = entries[group.from..group.to]
   (equal_from, equal_to) = moves.split(edit members, moves.choose_pivot(members))
   ties = Group { ..group, from: group.from + equal_from, to: group.from + equal_to }
@@ -54,7 +68,12 @@ fn split_group(names: Names, edit entries: [Entry], group: Group, edit pending: 
 }
 
 // Adds each run of equal keys in a group that's sorted by key.
-fn add_all_ties(names: Names, edit entries: [Entry], group: Group, edit pending: List<Group>) {
+fn add_all_ties<P: Place>(
+  names: Names,
+  edit entries: [Entry<P>],
+  group: Group,
+  edit pending: List<Group>,
+) {
   var to = group.to
   for from in reverse group.from..group.to {
     if from == group.from or entries[from - 1].key != entries[from].key {
@@ -65,15 +84,20 @@ fn add_all_ties(names: Names, edit entries: [Entry], group: Group, edit pending:
 }
 
 // Adds a group whose keys are all equal, to be sorted by what comes next.
-inline fn add_ties(names: Names, edit entries: [Entry], ties: Group, edit pending: List<Group>) {
+inline fn add_ties<P: Place>(
+  names: Names,
+  edit entries: [Entry<P>],
+  ties: Group,
+  edit pending: List<Group>,
+) {
   if ties.to - ties.from < 2 { return }
   edit members = entries[ties.from..ties.to]
   stage = ties.stage.after(members[0].key) else return
   if ties.stage is :pieces and stage is :spelling {
-    for edit entry in members { entry.cursor = entry.start }
+    for edit entry in members { entry.place = P.of(entry.place.start(), entry.place.start()) }
   }
 
-  for entry in members.first_items(lookahead) { names.text.prefetch(entry.cursor) }
+  for entry in members.first_items(lookahead) { names.text.prefetch(entry.place.cursor()) }
   pending.push(Group { ..ties, stage, has_keys: false })
 }
 
@@ -82,17 +106,17 @@ inline fn add_group(edit pending: List<Group>, group: Group) {
 }
 
 // Gives the members the keys of a leap, if they seem to share a long prefix.
-inline fn try_leap(names: Names, edit members: [Entry], stage: Stage) -> Bool {
+inline fn try_leap<P: Place>(names: Names, edit members: [Entry<P>], stage: Stage) -> Bool {
   if stage is :offset { return false }
-  first = members[0].cursor
-  middle = members[members.size / 2].cursor
-  last = members[members.size - 1].cursor
+  first = members[0].place.cursor()
+  middle = members[members.size / 2].place.cursor()
+  last = members[members.size - 1].place.cursor()
   prefix = leaps.find_prefix(names, stage, first, middle, last) else return false
   leap(names, edit members, stage, prefix)
   true
 }
 
-simd fn leap(names: Names, edit members: [Entry], stage: Stage, prefix: Prefix) {
+simd fn leap<P: Place>(names: Names, edit members: [Entry<P>], stage: Stage, prefix: Prefix) {
   if stage is :pieces {
     read_each(names, edit members, prefix.size, cursor => leaps.over_pieces(names, cursor, prefix))
   } else {
@@ -100,24 +124,29 @@ simd fn leap(names: Names, edit members: [Entry], stage: Stage, prefix: Prefix) 
   }
 }
 
-fn read_keys(names: Names, edit members: [Entry], stage: Stage) {
+fn read_keys<P: Place>(names: Names, edit members: [Entry<P>], stage: Stage) {
   match stage {
     :pieces => read_each(names, edit members, 0, cursor => keys.read_pieces(names, cursor))
     :digits => read_each(names, edit members, 0, cursor => keys.read_digits(names, cursor))
     :spelling => read_each(names, edit members, 0, cursor => keys.read_spelling(names, cursor))
-    :offset => for edit entry in members { entry.key = u64(entry.start) }
+    :offset => for edit entry in members { entry.key = u64(entry.place.start()) }
   }
 }
 
 // `span` is how far past its cursor each name is likely to be read.
-inline fn read_each(names: Names, edit members: [Entry], span: Int, read_key: fn(Int) -> Reading) {
+inline fn read_each<P: Place>(
+  names: Names,
+  edit members: [Entry<P>],
+  span: Int,
+  read_key: fn(Int) -> Reading,
+) {
   for at in 0..members.size {
     if at + lookahead < members.size {
-      ahead = members[at + lookahead].cursor
+      ahead = members[at + lookahead].place.cursor()
       for line in 0..=span / 64 { names.text.prefetch(ahead + 64 * line) }
     }
 
-    reading = read_key(members[at].cursor)
-    members[at] = Entry { key: reading.key, start: members[at].start, cursor: reading.cursor }
+    reading = read_key(members[at].place.cursor())
+    members[at] = Entry { key: reading.key, place: P.of(members[at].place.start(), reading.cursor) }
   }
 }
