@@ -13,6 +13,9 @@ const few = 16
 // How many entries ahead the text is fetched, to hide the wait for memory.
 const lookahead = 16
 
+// How many bytes of text are usually read to make a key.
+const key_span = 16
+
 // A range of entries whose names have tied so far, and are still to be put in order.
 data Group { from: Int, to: Int, stage: Stage, has_keys: Bool = false, has_leapt: Bool = false }
 
@@ -97,7 +100,7 @@ inline fn add_ties<P: Place>(
     for edit entry in members { entry.place = P.of(entry.place.start(), entry.place.start()) }
   }
 
-  for entry in members.first_items(lookahead) { names.text.prefetch(entry.place.cursor()) }
+  for entry in members.first_items(lookahead) { names.prefetch(entry.place.cursor(), key_span) }
   pending.push(Group { ..ties, stage, has_keys: false })
 }
 
@@ -124,11 +127,12 @@ simd fn leap<P: Place>(names: Names, edit members: [Entry<P>], stage: Stage, pre
   }
 }
 
-fn read_keys<P: Place>(names: Names, edit members: [Entry<P>], stage: Stage) {
+simd fn read_keys<P: Place>(names: Names, edit members: [Entry<P>], stage: Stage) {
   match stage {
-    :pieces => read_each(names, edit members, 0, cursor => keys.read_pieces(names, cursor))
-    :digits => read_each(names, edit members, 0, cursor => keys.read_digits(names, cursor))
-    :spelling => read_each(names, edit members, 0, cursor => keys.read_spelling(names, cursor))
+    :pieces => read_each(names, edit members, key_span, cursor => keys.read_pieces(names, cursor))
+    :digits => read_each(names, edit members, key_span, cursor => keys.read_digits(names, cursor))
+    :spelling =>
+      read_each(names, edit members, key_span, cursor => keys.read_spelling(names, cursor))
     :offset => for edit entry in members { entry.key = u64(entry.place.start()) }
   }
 }
@@ -141,11 +145,7 @@ inline fn read_each<P: Place>(
   read_key: fn(Int) -> Reading,
 ) {
   for at in 0..members.size {
-    if at + lookahead < members.size {
-      ahead = members[at + lookahead].place.cursor()
-      for line in 0..=span / 64 { names.text.prefetch(ahead + 64 * line) }
-    }
-
+    if members.get(at + lookahead) is some(ahead) { names.prefetch(ahead.place.cursor(), span) }
     reading = read_key(members[at].place.cursor())
     members[at] = Entry { key: reading.key, place: P.of(members[at].place.start(), reading.cursor) }
   }

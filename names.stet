@@ -16,6 +16,12 @@ pub inline fn Names.word_at(self, at: Int) -> u64 {
   if at + 8 <= @text.size { @text.load_le64(at) } else { last_word(@text[at..], @terminator) }
 }
 
+// Starts to load each cache line that holds one of the `size` bytes from `at`.
+pub inline fn Names.prefetch(self, at: Int, size: Int) {
+  for step in 0..size by 64 { @text.prefetch(at + step) }
+  @text.prefetch(at + size - 1)
+}
+
 fn last_word(rest: [u8], terminator: u8) -> u64 {
   require rest.size < 8
 
