@@ -1,6 +1,7 @@
 // The multikey quicksort. Names are split three ways by their cached keys, without touching the
 // text. Those that tie get their next keys, and are split again.
 
+import sorted
 import ./entries as moves { Entry }
 import ./keys { Reading, Stage }
 import ./leaps { Prefix }
@@ -17,7 +18,15 @@ const lookahead = 16
 const key_span = 16
 
 // A range of entries whose names have tied so far, and are still to be put in order.
-data Group { from: Int, to: Int, stage: Stage, has_keys: Bool = false, has_leapt: Bool = false }
+data Group {
+  from: Int,
+  to: Int,
+  stage: Stage,
+  has_keys: Bool = false,
+  has_leapt: Bool = false,
+  // If bad pivots use these up, a sort that's never quadratic takes over.
+  splits_left: Int = 0,
+}
 
 pub fn sort(names: Names, edit offsets: [Int]) {
   if names.text.size <= places.max_narrow_text_size {
@@ -29,30 +38,40 @@ pub fn sort(names: Names, edit offsets: [Int]) {
 
 fn sort_offsets<P: Place>(names: Names, edit offsets: [Int]) {
   var entries = offsets.map(start => Entry { key: 0, place: P.of(start, start) })
-  sort_entries(names, edit entries)
-  for at, entry in entries { offsets[at] = entry.place.start() }
-}
 
-fn sort_entries<P: Place>(names: Names, edit entries: [Entry<P>]) {
   // Recursion would go as deep as the names are long, so the groups wait in a list.
   var pending = List<Group>()
   add_group(edit pending, Group { from: 0, to: entries.size, stage: :pieces })
-  while pending.pop() is some(next) {
-    var group = copy next
-    if not group.has_keys {
-      edit members = entries[group.from..group.to]
+  while pending.pop() is some(group) { divide(names, edit entries, group, edit pending) }
+  for at, entry in entries { offsets[at] = entry.place.start() }
+}
 
-      // A leap may leave a cursor where it was, so it's always followed by ordinary keys.
-      group.has_leapt = not group.has_leapt and try_leap(names, edit members, group.stage)
-      if not group.has_leapt { read_keys(names, edit members, group.stage) }
-    }
+// Puts a group's entries into parts that are in order, and adds the parts that need more work.
+inline fn divide<P: Place>(
+  names: Names,
+  edit entries: [Entry<P>],
+  next: Group,
+  edit pending: List<Group>,
+) {
+  var group = copy next
+  edit members = entries[group.from..group.to]
+  if not group.has_keys {
+    // A leap may leave a cursor where it was, so it's always followed by ordinary keys.
+    group.has_leapt = not group.has_leapt and try_leap(names, edit members, group.stage)
+    if not group.has_leapt { read_keys(names, edit members, group.stage) }
+    group.has_keys = true
+    group.splits_left = 2 * members.size.bit_width()
+  }
 
-    if group.to - group.from <= few {
-      moves.sort_few(edit entries[group.from..group.to])
-      add_all_ties(names, edit entries, group, edit pending)
-    } else {
-      split_group(names, edit entries, group, edit pending)
-    }
+  if members.size <= few {
+    moves.sort_few(edit members)
+    add_all_ties(names, edit entries, group, edit pending)
+  } else if group.splits_left > 0 {
+    group.splits_left -= 1
+    split_group(names, edit entries, group, edit pending)
+  } else {
+    sorted.sort_unstable(edit members, (a, b) => a.key < b.key)
+    add_all_ties(names, edit entries, group, edit pending)
   }
 }
 
@@ -65,9 +84,9 @@ fn split_group<P: Place>(
   edit members = entries[group.from..group.to]
   (equal_from, equal_to) = moves.split(edit members, moves.choose_pivot(members))
   ties = Group { ..group, from: group.from + equal_from, to: group.from + equal_to }
-  add_group(edit pending, Group { ..group, from: ties.to, has_keys: true })
+  add_group(edit pending, Group { ..group, from: ties.to })
   add_ties(names, edit entries, ties, edit pending)
-  add_group(edit pending, Group { ..group, to: ties.from, has_keys: true })
+  add_group(edit pending, Group { ..group, to: ties.from })
 }
 
 // Adds each run of equal keys in a group that's sorted by key.
