@@ -1,7 +1,5 @@
 // Where names start and end in a block of text.
 
-import hint
-
 // A letter or a digit can't end names, since it could be taken for part of a piece.
 pub type Terminator = u8 where not it.is_letter() and not it.is_digit()
 
@@ -25,7 +23,6 @@ pub inline fn Names.prefetch(self, at: Int, size: Int) {
 fn last_word(rest: [u8], terminator: u8) -> u64 {
   require rest.size < 8
 
-  hint.no_inline()
   var bytes = [terminator; 8]
   bytes[..rest.size].copy_from(rest)
   bytes.load_le64(0)
