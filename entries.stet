@@ -8,8 +8,13 @@ pub data Entry<P: Place> { key: u64, place: P }
 // Reorders `entries` into those whose keys are below `pivot`, equal to it and above it. Returns
 // where the equal ones start and end.
 pub fn split<P: Place>(edit entries: [Entry<P>], pivot: u64) -> (Int, Int) {
+  claim is_permutation(entries, old entries)
+
   var equal_from = 0, equal_to = 0
   for at in 0..entries.size {
+    invariant 0 <= equal_from <= equal_to <= at
+    invariant is_permutation(entries, old entries)
+
     // Every entry takes the same three moves, since a branch on its key would often be
     // mispredicted.
     entry = copy entries[at]
@@ -39,10 +44,16 @@ pub fn choose_pivot<P: Place>(entries: [Entry<P>]) -> u64 {
 
 // An insertion sort, for a few entries.
 pub fn sort_few<P: Place>(edit entries: [Entry<P>]) {
+  claim is_permutation(entries, old entries)
+
   for next in 1..entries.size {
+    invariant is_permutation(entries, old entries)
+
     entry = copy entries[next]
     var at = next
     while at > 0 and entries[at - 1].key > entry.key {
+      invariant is_permutation(entries.with_item_at(at, entry), old entries)
+
       move(edit entries, at - 1, at)
       at -= 1
     }

@@ -1,7 +1,6 @@
 // The multikey quicksort. Names are split three ways by their cached keys, without touching the
 // text. Those that tie get their next keys, and are split again.
 
-import sorted
 import ./entries as moves { Entry }
 import ./keys { Reading, Stage }
 import ./leaps { Prefix }
@@ -29,6 +28,8 @@ data Group {
 }
 
 pub fn sort(names: Names, edit offsets: [Int]) {
+  claim is_permutation(offsets, old offsets)
+
   if names.text.size <= places.max_narrow_text_size {
     sort_offsets<Narrow>(names, edit offsets)
   } else {
@@ -37,13 +38,24 @@ pub fn sort(names: Names, edit offsets: [Int]) {
 }
 
 fn sort_offsets<P: Place>(names: Names, edit offsets: [Int]) {
+  claim is_permutation(offsets, old offsets)
+
   var entries = offsets.map(start => Entry { key: 0, place: P.of(start, start) })
 
   // Recursion would go as deep as the names are long, so the groups wait in a list.
   var pending = List<Group>()
   add_group(edit pending, Group { from: 0, to: entries.size, stage: :pieces })
-  while pending.pop() is some(group) { divide(names, edit entries, group, edit pending) }
-  for at, entry in entries { offsets[at] = entry.place.start() }
+  while pending.pop() is some(group) {
+    invariant is_permutation(starts(entries), offsets)
+
+    divide(names, edit entries, group, edit pending)
+  }
+
+  for at, entry in entries {
+    invariant offsets[..at] == starts(entries)[..at]
+
+    offsets[at] = entry.place.start()
+  }
 }
 
 // Puts a group's entries into parts that are in order, and adds the parts that need more work.
@@ -53,25 +65,43 @@ inline fn divide<P: Place>(
   next: Group,
   edit pending: List<Group>,
 ) {
-  var group = copy next
-  edit members = entries[group.from..group.to]
-  if not group.has_keys {
-    // A leap may leave a cursor where it was, so it's always followed by ordinary keys.
-    group.has_leapt = not group.has_leapt and try_leap(names, edit members, group.stage)
-    if not group.has_leapt { read_keys(names, edit members, group.stage) }
-    group.has_keys = true
-    group.splits_left = 2 * members.size.bit_width()
+  claim is_permutation(starts(entries), starts(old entries))
+
+  group = if next.has_keys { next } else { give_keys(names, edit entries, next) }
+  if group.to - group.from > few and group.splits_left > 0 {
+    split_group(
+      names,
+      edit entries,
+      Group { ..group, splits_left: group.splits_left - 1 },
+      edit pending,
+    )
+  } else {
+    spec before = entries
+    sort_by_key(edit entries[group.from..group.to])
+    proof part_reordered(entries, before, group.from, group.to)
+    add_all_ties(names, edit entries, group, edit pending)
   }
+}
+
+// Reads the next key of each name in a group, and returns the group as it then is.
+inline fn give_keys<P: Place>(names: Names, edit entries: [Entry<P>], group: Group) -> Group {
+  claim starts(entries) == starts(old entries)
+
+  edit members = entries[group.from..group.to]
+
+  // A leap may leave a cursor where it was, so it's always followed by ordinary keys.
+  has_leapt = not group.has_leapt and try_leap(names, edit members, group.stage)
+  if not has_leapt { read_keys(names, edit members, group.stage) }
+  Group { ..group, has_keys: true, has_leapt, splits_left: 2 * members.size.bit_width() }
+}
+
+inline fn sort_by_key<P: Place>(edit members: [Entry<P>]) {
+  claim is_permutation(members, old members)
 
   if members.size <= few {
     moves.sort_few(edit members)
-    add_all_ties(names, edit entries, group, edit pending)
-  } else if group.splits_left > 0 {
-    group.splits_left -= 1
-    split_group(names, edit entries, group, edit pending)
   } else {
-    sorted.sort_unstable(edit members, (a, b) => a.key < b.key)
-    add_all_ties(names, edit entries, group, edit pending)
+    members.sort_with((a, b) => a.key < b.key)
   }
 }
 
@@ -81,8 +111,11 @@ fn split_group<P: Place>(
   group: Group,
   edit pending: List<Group>,
 ) {
-  edit members = entries[group.from..group.to]
-  (equal_from, equal_to) = moves.split(edit members, moves.choose_pivot(members))
+  claim is_permutation(starts(entries), starts(old entries))
+
+  pivot = moves.choose_pivot(entries[group.from..group.to])
+  (equal_from, equal_to) = moves.split(edit entries[group.from..group.to], pivot)
+  proof part_reordered(entries, old entries, group.from, group.to)
   ties = Group { ..group, from: group.from + equal_from, to: group.from + equal_to }
   add_group(edit pending, Group { ..group, from: ties.to })
   add_ties(names, edit entries, ties, edit pending)
@@ -96,6 +129,8 @@ fn add_all_ties<P: Place>(
   group: Group,
   edit pending: List<Group>,
 ) {
+  claim starts(entries) == starts(old entries)
+
   var to = group.to
   for from in reverse group.from..group.to {
     if from == group.from or entries[from - 1].key != entries[from].key {
@@ -112,6 +147,8 @@ inline fn add_ties<P: Place>(
   ties: Group,
   edit pending: List<Group>,
 ) {
+  claim starts(entries) == starts(old entries)
+
   if ties.to - ties.from < 2 { return }
   edit members = entries[ties.from..ties.to]
   stage = ties.stage.after(members[0].key) else return
@@ -129,6 +166,8 @@ inline fn add_group(edit pending: List<Group>, group: Group) {
 
 // Gives the members the keys of a leap, if they seem to share a long prefix.
 inline fn try_leap<P: Place>(names: Names, edit members: [Entry<P>], stage: Stage) -> Bool {
+  claim starts(members) == starts(old members)
+
   if stage is :offset { return false }
   first = members[0].place.cursor()
   middle = members[members.size / 2].place.cursor()
@@ -139,6 +178,8 @@ inline fn try_leap<P: Place>(names: Names, edit members: [Entry<P>], stage: Stag
 }
 
 simd fn leap<P: Place>(names: Names, edit members: [Entry<P>], stage: Stage, prefix: Prefix) {
+  claim starts(members) == starts(old members)
+
   if stage is :pieces {
     read_each(names, edit members, prefix.size, cursor => leaps.over_pieces(names, cursor, prefix))
   } else {
@@ -147,6 +188,8 @@ simd fn leap<P: Place>(names: Names, edit members: [Entry<P>], stage: Stage, pre
 }
 
 simd fn read_keys<P: Place>(names: Names, edit members: [Entry<P>], stage: Stage) {
+  claim starts(members) == starts(old members)
+
   match stage {
     :pieces => read_each(names, edit members, key_span, cursor => keys.read_pieces(names, cursor))
     :digits => read_each(names, edit members, key_span, cursor => keys.read_digits(names, cursor))
@@ -163,9 +206,25 @@ inline fn read_each<P: Place>(
   span: Int,
   read_key: fn(Int) -> Reading,
 ) {
+  claim starts(members) == starts(old members)
+
   for at in 0..members.size {
     if members.get(at + lookahead) is some(ahead) { names.prefetch(ahead.place.cursor(), span) }
     reading = read_key(members[at].place.cursor())
     members[at] = Entry { key: reading.key, place: P.of(members[at].place.start(), reading.cursor) }
   }
+}
+
+// The offsets that the entries stand for.
+spec fn starts<P: Place>(entries: [Entry<P>]) -> [Int] { entries.map(entry => entry.place.start()) }
+
+proof fn part_reordered<P: Place>(after: [Entry<P>], before: [Entry<P>], from: Int, to: Int) {
+  require 0 <= from <= to <= before.size, after.size == before.size
+  require identical(after[..from], before[..from]), identical(after[to..], before[to..])
+  require is_permutation(after[from..to], before[from..to])
+  claim is_permutation(starts(after), starts(before))
+
+  prove identical(after, before[..from] + after[from..to] + before[to..])
+  prove identical(before, before[..from] + before[from..to] + before[to..])
+  prove is_permutation(after, before)
 }

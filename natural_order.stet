@@ -27,7 +27,7 @@ BadOffset is Shown {
 pub fn sort(text: [u8], edit offsets: [Int], terminator: Terminator = '\n') fails BadOffset {
   claim fails == (old offsets).any(offset => offset < 0 or offset > text.size)
   claim if fails { offsets == old offsets }
-  tested claim is_permutation(offsets, old offsets)
+  claim is_permutation(offsets, old offsets)
   tested claim if succeeds {
     every i in 1..offsets.size {
       earlier = name_at(text, offsets[i - 1], terminator)
@@ -44,7 +44,11 @@ pub fn sort(text: [u8], edit offsets: [Int], terminator: Terminator = '\n') fail
 }
 
 // Says whether `a` comes before `b`. Of two different names, exactly one comes before the other.
-pub fn is_before(a: [u8], b: [u8]) -> Bool { order.is_before(a, b) }
+pub fn is_before(a: [u8], b: [u8]) -> Bool {
+  claim result == order.comes_before(a, b)
+
+  order.is_before(a, b)
+}
 
 // Returns the offset of each name in `text`, in the text's own order. The last name needs no
 // terminator, and two terminators in a row have an empty name between them.

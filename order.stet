@@ -26,7 +26,7 @@ spec fn piece_order(a: [u8], b: [u8]) -> Int {
   if a.size == 0 { 0 } else { piece_order(after_first(a), after_first(b)) }
 }
 
-spec fn comes_before(a: [u8], b: [u8]) -> Bool {
+pub spec fn comes_before(a: [u8], b: [u8]) -> Bool {
   piece_order(a, b) < 0 or (piece_order(a, b) == 0 and a.less(b))
 }
 

@@ -2,6 +2,8 @@
 
 pub trait Place: Plain {
   of(start: Int, cursor: Int) -> Self
+    claim result.start() == start
+
   start(self) -> Int
   cursor(self) -> Int
 }
