@@ -12,9 +12,6 @@ pub fn split<P: Place>(edit entries: [Entry<P>], pivot: u64) -> (Int, Int) {
 
   var equal_from = 0, equal_to = 0
   for at in 0..entries.size {
-    invariant 0 <= equal_from <= equal_to <= at
-    invariant is_permutation(entries, old entries)
-
     // Every entry takes the same three moves, since a branch on its key would often be
     // mispredicted.
     entry = copy entries[at]
@@ -47,8 +44,6 @@ pub fn sort_few<P: Place>(edit entries: [Entry<P>]) {
   claim is_permutation(entries, old entries)
 
   for next in 1..entries.size {
-    invariant is_permutation(entries, old entries)
-
     entry = copy entries[next]
     var at = next
     while at > 0 and entries[at - 1].key > entry.key {

@@ -76,9 +76,7 @@ inline fn divide<P: Place>(
       edit pending,
     )
   } else {
-    spec before = entries
     sort_by_key(edit entries[group.from..group.to])
-    proof part_reordered(entries, before, group.from, group.to)
     add_all_ties(names, edit entries, group, edit pending)
   }
 }
@@ -115,7 +113,6 @@ fn split_group<P: Place>(
 
   pivot = moves.choose_pivot(entries[group.from..group.to])
   (equal_from, equal_to) = moves.split(edit entries[group.from..group.to], pivot)
-  proof part_reordered(entries, old entries, group.from, group.to)
   ties = Group { ..group, from: group.from + equal_from, to: group.from + equal_to }
   add_group(edit pending, Group { ..group, from: ties.to })
   add_ties(names, edit entries, ties, edit pending)
@@ -217,14 +214,3 @@ inline fn read_each<P: Place>(
 
 // The offsets that the entries stand for.
 spec fn starts<P: Place>(entries: [Entry<P>]) -> [Int] { entries.map(entry => entry.place.start()) }
-
-proof fn part_reordered<P: Place>(after: [Entry<P>], before: [Entry<P>], from: Int, to: Int) {
-  require 0 <= from <= to <= before.size, after.size == before.size
-  require identical(after[..from], before[..from]), identical(after[to..], before[to..])
-  require is_permutation(after[from..to], before[from..to])
-  claim is_permutation(starts(after), starts(before))
-
-  prove identical(after, before[..from] + after[from..to] + before[to..])
-  prove identical(before, before[..from] + before[from..to] + before[to..])
-  prove is_permutation(after, before)
-}

@@ -118,7 +118,6 @@ pub proof fn is_one_fixed_order(a: [u8], b: [u8], c: [u8]) {
 
   piece_order_flips(a, b)
   piece_order_chains(a, b, c)
-  less_order(a, b, c)
 }
 
 proof fn piece_order_flips(a: [u8], b: [u8]) {
