@@ -12,3 +12,10 @@
 4. My text is never changed, and no name is copied.
 5. A bad offset is refused, and my offsets are left as they were.
 6. Millions of names sort quickly, even if they share long prefixes or arrive in an unlucky order.
+
+## Other rules
+- Signs and decimal points are ordinary bytes, so -1 comes before -2, and 1.5 before 1.10.
+- Offsets may repeat, or point into the middle of a name. One that equals the text's size is an empty name.
+- `BadOffset` reports the first bad offset in the list.
+- The text needn't be UTF-8. A carriage return before a newline is part of the name.
+- Two terminators in a row have an empty name between them, but `find_offsets` finds none after a final terminator.
