@@ -10,6 +10,7 @@ pub module
 import ./multikey
 import ./names { Names }
 import ./order
+import ./scan
 
 // The byte that ends each name, which can be anything but an ASCII letter or digit.
 pub type Terminator = names.Terminator
@@ -53,15 +54,9 @@ pub fn is_before(a: [u8], b: [u8]) -> Bool {
 // Returns the offset of each name in `text`, in the text's own order. The last name needs no
 // terminator, and two terminators in a row have an empty name between them.
 pub fn find_offsets(text: [u8], terminator: Terminator = '\n') -> List<Int> {
-  claim every offset in result { 0 <= offset < text.size }
+  tested claim every offset in result { 0 <= offset < text.size }
 
-  var offsets = List<Int>(), at = 0
-  while at < text.size {
-    offsets.push(at)
-    at += name_at(text, at, terminator).size + 1
-  }
-
-  offsets
+  scan.find_starts(Names { text, terminator })
 }
 
 // Borrows the name that starts at `offset`, without its terminator.
