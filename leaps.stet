@@ -4,6 +4,7 @@
 // says where it left and on which side, and a cursor at that place.
 
 import masks
+import ./compare { number_at, size_without_last_digits }
 import ./keys { Reading, Stage }
 import ./names { Names }
 import ./words
@@ -16,7 +17,6 @@ const min_leap = 8
 const max_leap = 1024
 
 const digits = ascii_set("0123456789")
-const zeros = ascii_set("0")
 
 // A part of the text. In the stage of pieces, it doesn't end with a digit.
 pub data Prefix { from: Int, size: Int }
@@ -120,15 +120,4 @@ inline fn count_matching(text: [u8], at: Int, prefix: Prefix, ignores_case: Bool
   }
 
   min(done, prefix.size)
-}
-
-inline fn size_without_last_digits(bytes: [u8]) -> Int {
-  if bytes.find_last_where(byte => not byte.is_digit()) is some(last) { last + 1 } else { 0 }
-}
-
-// Returns the digits of the number at `at` without its leading zeros, and where it ends.
-fn number_at(text: [u8], at: Int) -> ([u8], Int) {
-  from = text.skip(at, zeros)
-  to = text.skip(from, digits)
-  (text[from..to], to)
 }

@@ -7,6 +7,11 @@ pub data Names { text: [u8], terminator: Terminator }
 
 pub inline fn Names.ends_at(self, at: Int) -> Bool { at == @text.size or @text[at] == @terminator }
 
+// Returns the byte at `at`, or a terminator at the end of the text.
+pub inline fn Names.byte_at(self, at: Int) -> u8 {
+  if at == @text.size { @terminator } else { @text[at] }
+}
+
 // Returns the eight bytes from `at`, as if terminators went on past the end of the text.
 pub inline fn Names.word_at(self, at: Int) -> u64 {
   require 0 <= at <= @text.size

@@ -10,6 +10,7 @@ pub module
 import ./multikey
 import ./names { Names }
 import ./order
+import ./presorted
 import ./scan
 
 // The byte that ends each name, which can be anything but an ASCII letter or digit.
@@ -28,7 +29,7 @@ BadOffset is Shown {
 pub fn sort(text: [u8], edit offsets: [Int], terminator: Terminator = '\n') fails BadOffset {
   claim fails == (old offsets).any(offset => offset < 0 or offset > text.size)
   claim if fails { offsets == old offsets }
-  claim is_permutation(offsets, old offsets)
+  tested claim is_permutation(offsets, old offsets)
   tested claim if succeeds {
     every i in 1..offsets.size {
       earlier = name_at(text, offsets[i - 1], terminator)
@@ -41,7 +42,10 @@ pub fn sort(text: [u8], edit offsets: [Int], terminator: Terminator = '\n') fail
     fail BadOffset { index, offset: offsets[index] }
   }
 
-  multikey.sort(Names { text, terminator }, edit offsets)
+  source = Names { text, terminator }
+  kept = presorted.count_kept(source, offsets)
+  multikey.sort(source, edit offsets[kept..])
+  presorted.merge(source, edit offsets, kept)
 }
 
 // Says whether `a` comes before `b`. Of two different names, exactly one comes before the other.

@@ -116,3 +116,13 @@ test "a prefix can be longer than one leap" {
   names = ["{prefix}-2", "{prefix}-02", "{prefix}-10", "{prefix}-9", "{prefix}-2"]
   expect sorted_names(names) == [names[1], names[0], names[4], names[3], names[2]]
 }
+
+test "names added to a sorted list are sorted as the model sorts them" (
+  old_names: List<Parts>,
+  added: Parts,
+) {
+  text = (old_names.repeat(8) + [added]).map(parts => "{spell(parts)}\n").join("")
+  offsets = find_offsets(text)
+  last = offsets.size - 1
+  expect_as_model(text, model.sorted_offsets(text, offsets[..last], '\n') + [offsets[last]])
+}

@@ -1,0 +1,22 @@
+import ./order
+import ./samples { Parts, in_order, spell }
+
+fn expect_as_is_before(a: Str, b: Str) {
+  text = "{a}\n{b}"
+  names = Names { text: text.bytes, terminator: '\n' }
+  expect goes_before(names, 0, a.size + 1) == not order.is_before(b, a)
+  expect goes_before(names, a.size + 1, 0) == order.is_before(b, a)
+}
+
+test "the samples compare as is_before says, wherever a block ends" {
+  prefix = "x".repeat(each(0, 29, 30, 31, 32))
+  for a in in_order {
+    for b in in_order { expect_as_is_before(prefix + a, prefix + b) }
+  }
+}
+
+test "generated names compare as is_before says" (shared: Parts, a: Parts, b: Parts) {
+  expect_as_is_before(spell(shared + a), spell(shared + b))
+}
+
+expect not goes_before(Names { text: "same", terminator: '\n' }, 0, 0)

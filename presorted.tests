@@ -1,0 +1,37 @@
+import ./model
+import ./samples { Parts, spell }
+
+fn starts_of(lines: [Text]) -> List<Int> {
+  var starts = List<Int>(), at = 0
+  for line in lines {
+    starts.push(at)
+    at += line.size + 1
+  }
+
+  starts
+}
+
+test "two sorted lists merge as the model sorts them" (first: List<Parts>, second: List<Parts>) {
+  lines = (first + second + first + second + second).map(parts => spell(parts))
+  text = lines.join("\n")
+  starts = starts_of(lines)
+  kept = first.size + second.size
+  var offsets = model.sorted_offsets(text, starts[..kept], '\n')
+  offsets += model.sorted_offsets(text, starts[kept..], '\n')
+  merge(Names { text: text.bytes, terminator: '\n' }, edit offsets, kept)
+  expect offsets == model.sorted_offsets(text, starts, '\n')
+}
+
+test "the run ends at the first name that's out of order, wherever it is in a chunk" {
+  size = each(2 * check_size, 2 * check_size + 1)
+  run = each(1, check_size - 1, check_size, check_size + 1, size - 1, size)
+  var offsets = List.filled(size, 2)
+  if run < size { offsets[run] = 0 }
+  expect count_in_order(Names { text: "a\nb\n".repeat(9).bytes, terminator: '\n' }, offsets) == run
+}
+
+test "a run is kept if it leaves at most an eighth of the names" {
+  names = Names { text: "a\nb", terminator: '\n' }
+  expect count_kept(names, List.filled(14, 2) + [0, 0]) == 14
+  expect count_kept(names, List.filled(13, 2) + [0, 0, 0]) == 0
+}
