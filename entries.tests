@@ -1,30 +1,42 @@
-import ./places { Narrow }
+import random
 
-// With so few keys, many entries tie.
-type SmallKey = u64 where it < 6
-
-fn numbered(keys: [SmallKey]) -> List<Entry<Narrow>> {
-  List.filled_by(keys.size, i => Entry { key: keys[i], place: Narrow.of(i, i + 1) })
+// Returns keys of which `kinds` differ, among them the lowest and highest that there are.
+fn any_keys(edit rng: random.Rng, size: Size, kinds: Int) -> List<u64> {
+  List.filled_by(size, _ => u64(rng.below(kinds)) -% u64(kinds / 2))
 }
 
-test "a split makes three parts, and keeps every entry" (keys: List<SmallKey>, pivot: SmallKey) {
-  var entries = numbered(keys)
-  (from, to) = split(edit entries, pivot)
-  expect entries[..from].all(entry => entry.key < pivot)
-  expect entries[from..to].all(entry => entry.key == pivot)
-  expect entries[to..].all(entry => entry.key > pivot)
-  expect entries.sorted_by(entry => entry.place.start()) == numbered(keys)
+// Each place started as the index of its key.
+fn expect_same_entries(keys: [u64], places: [Int], given: [u64]) {
+  expect places.sorted() == List.filled_by(given.size, at => at)
+  expect places.map(place => given[place]) == keys
 }
 
-test "a few entries are sorted by key" (keys: List<SmallKey>) {
-  var entries = numbered(keys)
-  sort_few(edit entries)
-  expect entries.is_sorted_by(entry => entry.key)
-  expect entries.sorted_by(entry => entry.place.start()) == numbered(keys)
+test "a split makes three parts, and keeps every entry" (seed: u32, more: u8, kinds: u8) {
+  var rng = random.new(seed)
+  given = any_keys(edit rng, few + 1 + more, 1 + Int(kinds) % 40)
+  pivot = any_keys(edit rng, 1, 6)[0]
+  var keys = copy given, places = List.filled_by(keys.size, at => at)
+  (from, to) = split(edit keys, edit places, pivot)
+  expect keys[..from].all(key => key < pivot)
+  expect keys[from..to].all(key => key == pivot)
+  expect keys[to..].all(key => key > pivot)
+  expect_same_entries(keys, places, given)
+}
+
+test "a few entries are sorted by key, and the first of each key is marked" {
+  var rng = random.new(1)
+  given = any_keys(edit rng, each(0..few + 1), each(1, 6, 1000))
+  var keys = copy given, places = List.filled_by(keys.size, at => at)
+  firsts = sort_few(edit keys, edit places)
+  expect keys.is_sorted()
+  expect_same_entries(keys, places, given)
+  for at in 0..64 {
+    is_first = at < keys.size and (at == 0 or keys[at - 1] != keys[at])
+    expect ((firsts >> at) & 1 == 1) == is_first
+  }
 }
 
 test "the pivot of sorted keys is their middle one" {
-  size = each(1, 3, 127, 129, 999)
-  entries = List.filled_by(size, i => Entry { key: u64(i), place: Narrow.of(i, i) })
-  expect choose_pivot(entries) == u64(size / 2)
+  size = each(3, 129, 999)
+  expect choose_pivot(List.filled_by(size, i => u64(i))) == u64(size / 2)
 }

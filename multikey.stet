@@ -1,20 +1,21 @@
 // The multikey quicksort. Names are split three ways by their cached keys, without touching the
 // text. Those that tie get their next keys, and are split again.
 
-import ./entries as moves { Entry }
-import ./keys { Reading, Stage }
+import ./compare
+import ./entries { few }
+import ./keys { Reading, Stage, read_digits, read_pieces, read_spelling }
 import ./leaps { Prefix }
 import ./names { Names }
-import ./places { Narrow, Place, Wide }
-
-// A group of this size or less is sorted by insertion.
-const few = 16
+import ./places { Packing }
 
 // How many entries ahead the text is fetched, to hide the wait for memory.
 const lookahead = 16
 
 // How many bytes of text are usually read to make a key.
 const key_span = 16
+
+// The text, and how places in it are packed.
+data Source { names: Names, packing: Packing }
 
 // A range of entries whose names have tied so far, and are still to be put in order.
 data Group {
@@ -28,189 +29,175 @@ data Group {
 }
 
 pub fn sort(names: Names, edit offsets: [Int]) {
-  claim is_permutation(offsets, old offsets)
-
-  if names.text.size <= places.max_narrow_text_size {
-    sort_offsets<Narrow>(names, edit offsets)
-  } else {
-    sort_offsets<Wide>(names, edit offsets)
+  tested claim if (old offsets).all(offset => 0 <= offset <= names.text.size) {
+    is_permutation(offsets, old offsets)
   }
+
+  sort_packed(Source { names, packing: Packing(names.text.size.bit_width()) }, edit offsets)
 }
 
-fn sort_offsets<P: Place>(names: Names, edit offsets: [Int]) {
-  claim is_permutation(offsets, old offsets)
-
-  var entries = offsets.map(start => Entry { key: 0, place: P.of(start, start) })
+fn sort_packed(source: Source, edit places: [Int]) {
+  if not source.packing.fits(source.names) {
+    places.sort_with((a, b) => compare.goes_before(source.names, a, b))
+    return
+  }
 
   // Recursion would go as deep as the names are long, so the groups wait in a list.
-  var pending = List<Group>()
-  add_group(edit pending, Group { from: 0, to: entries.size, stage: :pieces })
-  while pending.pop() is some(group) {
-    invariant is_permutation(starts(entries), offsets)
-
-    divide(names, edit entries, group, edit pending)
-  }
-
-  for at, entry in entries {
-    invariant offsets[..at] == starts(entries)[..at]
-
-    offsets[at] = entry.place.start()
-  }
+  var keys = List.filled(places.size, u64(0)), pending = List<Group>()
+  add_group(edit pending, Group { from: 0, to: places.size, stage: :pieces })
+  while pending.pop() is some(group) { divide(source, edit keys, edit places, group, edit pending) }
+  rewind(source, edit places)
 }
 
 // Puts a group's entries into parts that are in order, and adds the parts that need more work.
-inline fn divide<P: Place>(
-  names: Names,
-  edit entries: [Entry<P>],
+inline fn divide(
+  source: Source,
+  edit all_keys: [u64],
+  edit all_places: [Int],
   next: Group,
   edit pending: List<Group>,
 ) {
-  claim is_permutation(starts(entries), starts(old entries))
-
-  group = if next.has_keys { next } else { give_keys(names, edit entries, next) }
-  if group.to - group.from > few and group.splits_left > 0 {
-    split_group(
-      names,
-      edit entries,
-      Group { ..group, splits_left: group.splits_left - 1 },
-      edit pending,
-    )
+  edit keys = all_keys[next.from..next.to]
+  edit places = all_places[next.from..next.to]
+  group = if next.has_keys { next } else { give_keys(source, edit keys, edit places, next) }
+  if keys.size <= few {
+    // A run of ties starts at each first key that isn't followed by another.
+    firsts = entries.sort_few(edit keys, edit places)
+    var runs = firsts & ~(firsts >> 1)
+    while runs != 0 {
+      from = runs.trailing_zeros()
+      to = min(keys.size, from + 1 + (firsts >> from >> 1).trailing_zeros())
+      add_ties(source, keys, edit places, group, from, to, edit pending)
+      runs &= runs - 1
+    }
+  } else if group.splits_left > 0 {
+    (from, to) = entries.split(edit keys, edit places, entries.choose_pivot(keys))
+    rest = Group { ..group, splits_left: group.splits_left - 1 }
+    add_group(edit pending, Group { ..rest, from: group.from + to })
+    add_ties(source, keys, edit places, group, from, to, edit pending)
+    add_group(edit pending, Group { ..rest, to: group.from + from })
   } else {
-    sort_by_key(edit entries[group.from..group.to])
-    add_all_ties(names, edit entries, group, edit pending)
-  }
-}
-
-// Reads the next key of each name in a group, and returns the group as it then is.
-inline fn give_keys<P: Place>(names: Names, edit entries: [Entry<P>], group: Group) -> Group {
-  claim starts(entries) == starts(old entries)
-
-  edit members = entries[group.from..group.to]
-
-  // A leap may leave a cursor where it was, so it's always followed by ordinary keys.
-  has_leapt = not group.has_leapt and try_leap(names, edit members, group.stage)
-  if not has_leapt { read_keys(names, edit members, group.stage) }
-  Group { ..group, has_keys: true, has_leapt, splits_left: 2 * members.size.bit_width() }
-}
-
-inline fn sort_by_key<P: Place>(edit members: [Entry<P>]) {
-  claim is_permutation(members, old members)
-
-  if members.size <= few {
-    moves.sort_few(edit members)
-  } else {
-    members.sort_with((a, b) => a.key < b.key)
-  }
-}
-
-fn split_group<P: Place>(
-  names: Names,
-  edit entries: [Entry<P>],
-  group: Group,
-  edit pending: List<Group>,
-) {
-  claim is_permutation(starts(entries), starts(old entries))
-
-  pivot = moves.choose_pivot(entries[group.from..group.to])
-  (equal_from, equal_to) = moves.split(edit entries[group.from..group.to], pivot)
-  ties = Group { ..group, from: group.from + equal_from, to: group.from + equal_to }
-  add_group(edit pending, Group { ..group, from: ties.to })
-  add_ties(names, edit entries, ties, edit pending)
-  add_group(edit pending, Group { ..group, to: ties.from })
-}
-
-// Adds each run of equal keys in a group that's sorted by key.
-fn add_all_ties<P: Place>(
-  names: Names,
-  edit entries: [Entry<P>],
-  group: Group,
-  edit pending: List<Group>,
-) {
-  claim starts(entries) == starts(old entries)
-
-  var to = group.to
-  for from in reverse group.from..group.to {
-    if from == group.from or entries[from - 1].key != entries[from].key {
-      add_ties(names, edit entries, Group { ..group, from, to }, edit pending)
-      to = from
+    merge_sort(edit keys, edit places)
+    var to = keys.size
+    for from in reverse 0..keys.size {
+      if from == 0 or keys[from - 1] != keys[from] {
+        add_ties(source, keys, edit places, group, from, to, edit pending)
+        to = from
+      }
     }
   }
 }
 
-// Adds a group whose keys are all equal, to be sorted by what comes next.
-inline fn add_ties<P: Place>(
-  names: Names,
-  edit entries: [Entry<P>],
-  ties: Group,
+fn merge_sort(edit keys: [u64], edit places: [Int]) {
+  var pairs = List.filled_by(keys.size, at => (keys[at], places[at]))
+  pairs.sort_with((a, b) => a.0 < b.0)
+  for at, pair in pairs { (keys[at], places[at]) = pair }
+}
+
+// Reads the next key of each name in a group, and returns the group as it then is.
+inline fn give_keys(source: Source, edit keys: [u64], edit places: [Int], group: Group) -> Group {
+  // A leap may leave a cursor where it was, so it's always followed by ordinary keys.
+  has_leapt = not group.has_leapt and try_leap(source, edit keys, edit places, group.stage)
+  if not has_leapt { read_keys(source, edit keys, edit places, group.stage) }
+  Group { ..group, has_keys: true, has_leapt, splits_left: 2 * keys.size.bit_width() }
+}
+
+// Adds a range of a group's entries whose keys are all equal, to be sorted by what comes next.
+inline fn add_ties(
+  source: Source,
+  keys: [u64],
+  edit places: [Int],
+  group: Group,
+  from: Int,
+  to: Int,
   edit pending: List<Group>,
 ) {
-  claim starts(entries) == starts(old entries)
-
-  if ties.to - ties.from < 2 { return }
-  edit members = entries[ties.from..ties.to]
-  stage = ties.stage.after(members[0].key) else return
-  if ties.stage is :pieces and stage is :spelling {
-    for edit entry in members { entry.place = P.of(entry.place.start(), entry.place.start()) }
+  if to - from < 2 { return }
+  edit tied = places[from..to]
+  stage = group.stage.after(keys[from]) else return
+  if group.stage is :pieces and stage is :spelling { rewind(source, edit tied) }
+  for place in tied.first_items(lookahead) {
+    source.names.prefetch(source.packing.cursor(place), key_span)
   }
 
-  for entry in members.first_items(lookahead) { names.prefetch(entry.place.cursor(), key_span) }
-  pending.push(Group { ..ties, stage, has_keys: false })
+  pending.push(Group {
+    ..group,
+    from: group.from + from,
+    to: group.from + to,
+    stage,
+    has_keys: false,
+  })
 }
 
 inline fn add_group(edit pending: List<Group>, group: Group) {
   if group.to - group.from > 1 { pending.push(group) }
 }
 
-// Gives the members the keys of a leap, if they seem to share a long prefix.
-inline fn try_leap<P: Place>(names: Names, edit members: [Entry<P>], stage: Stage) -> Bool {
-  claim starts(members) == starts(old members)
+// Turns places back into offsets.
+inline fn rewind(source: Source, edit places: [Int]) {
+  for edit place in places { place = source.packing.start(place) }
+}
 
+// Gives a group the keys of a leap, if its names seem to share a long prefix.
+inline fn try_leap(source: Source, edit keys: [u64], edit places: [Int], stage: Stage) -> Bool {
   if stage is :offset { return false }
-  first = members[0].place.cursor()
-  middle = members[members.size / 2].place.cursor()
-  last = members[members.size - 1].place.cursor()
-  prefix = leaps.find_prefix(names, stage, first, middle, last) else return false
-  leap(names, edit members, stage, prefix)
+  first = source.packing.cursor(places[0])
+  middle = source.packing.cursor(places[places.size / 2])
+  last = source.packing.cursor(places[places.size - 1])
+  prefix = leaps.find_prefix(source.names, stage, first, middle, last) else return false
+  leap(source, edit keys, edit places, stage, prefix)
   true
 }
 
-simd fn leap<P: Place>(names: Names, edit members: [Entry<P>], stage: Stage, prefix: Prefix) {
-  claim starts(members) == starts(old members)
-
+simd fn leap(source: Source, edit keys: [u64], edit places: [Int], stage: Stage, prefix: Prefix) {
+  names = source.names
   if stage is :pieces {
-    read_each(names, edit members, prefix.size, cursor => leaps.over_pieces(names, cursor, prefix))
+    read_each(
+      source,
+      edit keys,
+      edit places,
+      prefix.size,
+      at => leaps.over_pieces(names, at, prefix),
+    )
   } else {
-    read_each(names, edit members, prefix.size, cursor => leaps.over_bytes(names, cursor, prefix))
+    read_each(
+      source,
+      edit keys,
+      edit places,
+      prefix.size,
+      at => leaps.over_bytes(names, at, prefix),
+    )
   }
 }
 
-simd fn read_keys<P: Place>(names: Names, edit members: [Entry<P>], stage: Stage) {
-  claim starts(members) == starts(old members)
-
+simd fn read_keys(source: Source, edit keys: [u64], edit places: [Int], stage: Stage) {
+  names = source.names
   match stage {
-    :pieces => read_each(names, edit members, key_span, cursor => keys.read_pieces(names, cursor))
-    :digits => read_each(names, edit members, key_span, cursor => keys.read_digits(names, cursor))
-    :spelling =>
-      read_each(names, edit members, key_span, cursor => keys.read_spelling(names, cursor))
-    :offset => for edit entry in members { entry.key = u64(entry.place.start()) }
+    :pieces => read_each(source, edit keys, edit places, key_span, at => read_pieces(names, at))
+    :digits => read_each(source, edit keys, edit places, key_span, at => read_digits(names, at))
+    :spelling => read_each(source, edit keys, edit places, key_span, at => read_spelling(names, at))
+    :offset => for at, place in places { keys[at] = u64(source.packing.start(place)) }
   }
 }
 
 // `span` is how far past its cursor each name is likely to be read.
-inline fn read_each<P: Place>(
-  names: Names,
-  edit members: [Entry<P>],
+inline fn read_each(
+  source: Source,
+  edit keys: [u64],
+  edit places: [Int],
   span: Int,
   read_key: fn(Int) -> Reading,
 ) {
-  claim starts(members) == starts(old members)
+  require keys.size == places.size
 
-  for at in 0..members.size {
-    if members.get(at + lookahead) is some(ahead) { names.prefetch(ahead.place.cursor(), span) }
-    reading = read_key(members[at].place.cursor())
-    members[at] = Entry { key: reading.key, place: P.of(members[at].place.start(), reading.cursor) }
+  for at in 0..places.size {
+    if places.get(at + lookahead) is some(ahead) {
+      source.names.prefetch(source.packing.cursor(ahead), span)
+    }
+
+    cursor = source.packing.cursor(places[at])
+    reading = read_key(cursor)
+    keys[at] = reading.key
+    places[at] = source.packing.advanced(places[at], reading.cursor - cursor)
   }
 }
-
-// The offsets that the entries stand for.
-spec fn starts<P: Place>(entries: [Entry<P>]) -> [Int] { entries.map(entry => entry.place.start()) }

@@ -1,19 +1,15 @@
 import ./model
 import ./samples { in_order }
 
-test "wide places give the same answer as narrow ones" {
-  text = in_order.join("\n").repeat(3)
-  names = Names { text: text.bytes, terminator: '\n' }
-  var narrow = List.filled_by(text.size, at => at), wide = copy narrow
-  sort_offsets<Narrow>(names, edit narrow)
-  sort_offsets<Wide>(names, edit wide)
-  expect wide == narrow
-}
-
-test "a narrow place holds any position in the largest text that it's used for" {
-  (start, cursor) = (each(0, places.max_narrow_text_size), each(0, places.max_narrow_text_size))
-  place = Narrow.of(start, cursor)
-  expect place.start() == start and place.cursor() == cursor
+test "the answer is the same with the places of a huge text, whether or not its names fit them" {
+  longest = each(7, 100)
+  text = in_order.filter(name => name.size <= longest).join("\n").repeat(3)
+  source = Source { names: Names { text: text.bytes, terminator: '\n' }, packing: Packing(57) }
+  expect source.packing.fits(source.names) == (longest == 7)
+  var offsets = List.filled_by(text.size, at => at)
+  expected = model.sorted_offsets(text, offsets, '\n')
+  sort_packed(source, edit offsets)
+  expect offsets == expected
 }
 
 // Sorts the lines, checks the answer, and returns how often the average name was in a group that
@@ -23,36 +19,37 @@ fn passes_to_sort(lines: [Text]) -> Int {
   names = Names { text: text.bytes, terminator: '\n' }
   var starts: List<Int> = [0], visits = 0
   for line in lines[..lines.size - 1] { starts.push(starts[starts.size - 1] + line.size + 1) }
-  var entries = starts.map(start => Entry { key: 0, place: Narrow.of(start, start) })
-  var pending: List<Group> = [Group { from: 0, to: entries.size, stage: :pieces }]
+  source = Source { names, packing: Packing(32) }
+  var keys = List.filled(starts.size, u64(0)), places = copy starts
+  var pending: List<Group> = [Group { from: 0, to: places.size, stage: :pieces }]
   while pending.pop() is some(group) {
     visits += group.to - group.from
-    divide(names, edit entries, group, edit pending)
+    divide(source, edit keys, edit places, group, edit pending)
   }
 
-  expect entries.map(entry => entry.place.start()) == model.sorted_offsets(text, starts, '\n')
+  rewind(source, edit places)
+  expect places == model.sorted_offsets(text, starts, '\n')
   visits / lines.size
 }
 
 // McIlroy's adversary. A name's number is only chosen once the name would be a pivot, and is then
 // the lowest that's left. Until then, its key is `count` plus its position.
 fn unlucky_numbers(count: Size) -> List<u64> {
-  var entries =
-    List.filled_by(count, at => Entry { key: u64(count + at), place: Narrow.of(at, at) })
+  var keys = List.filled_by(count, at => u64(count + at)), places = List.filled_by(count, at => at)
   var lowest: u64 = 0, from = 0
-  while from < count {
-    edit rest = entries[from..]
-    pivot = moves.choose_pivot(rest)
+  while count - from > few {
+    pivot = entries.choose_pivot(keys[from..])
     if pivot < u64(count) {
-      from += moves.split(edit rest, pivot).1
+      from += entries.split(edit keys[from..], edit places[from..], pivot).1
     } else {
-      edit chosen = rest.first_where(entry => entry.key == pivot) else panic("a pivot is a key")
-      chosen.key = lowest
+      keys[keys.find(pivot) else panic("a pivot is a key")] = lowest
       lowest += 1
     }
   }
 
-  entries.sorted_by(entry => entry.place.start()).map(entry => entry.key)
+  var numbers = copy keys
+  for at, place in places { numbers[place] = keys[at] }
+  numbers
 }
 
 test "an order that makes every pivot a bad one isn't quadratic" {

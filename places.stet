@@ -1,32 +1,29 @@
-// Where a name starts, and the cursor from which its next key is read.
+// While it's being sorted, each offset is replaced by a place: one Int that holds both where the
+// name starts and the cursor from which its next key is read. So neither needs any more memory.
+//
+// The cursor is in the low bits, and above it is its distance from the start. An offset is thus the
+// place of a name that hasn't been read yet.
 
-pub trait Place: Plain {
-  of(start: Int, cursor: Int) -> Self
-    claim result.start() == start
+import ./names { Names }
 
-  start(self) -> Int
-  cursor(self) -> Int
+pub type CursorBits = Int where 0 <= it <= 58
+
+pub type Packing { cursor_bits: CursorBits, cursor_mask: Int where it >= 0, one_byte: Int }
+
+pub fn Packing.new(cursor_bits: CursorBits) -> Packing {
+  Packing { cursor_bits, cursor_mask: (1 << cursor_bits) - 1, one_byte: (1 << cursor_bits) + 1 }
 }
 
-pub const max_narrow_text_size = 0xffff_ffff
-
-// For a text of under 4 GiB. It makes an entry 16 bytes, which sorts faster.
-pub type Narrow { bits: u64 }
-
-pub Narrow is Place {
-  fn of(start: Int, cursor: Int) -> Narrow {
-    Narrow { bits: (u64(u32(start)) << 32) | u64(u32(cursor)) }
-  }
-
-  fn start(self) -> Int { Int(@bits >> 32) }
-  fn cursor(self) -> Int { Int(@bits & 0xffff_ffff) }
+// Says whether every name leaves room for its length in a place. That's so unless the text has
+// gigabytes, and a name in it is huge too: 512 MiB in a text of 2 GiB, or 1 MiB in one of 1 TiB.
+pub fn Packing.fits(self, names: Names) -> Bool {
+  max_gap = 1 << (61 - @cursor_bits)
+  names.text.size / 4 < max_gap
+    or names.text.chunks(max_gap).all(part => part.size < max_gap or part.has(names.terminator))
 }
 
-// For a text of any size.
-pub type Wide { from: Int, at: Int }
+pub inline fn Packing.cursor(self, place: Int) -> Int { place & @cursor_mask }
 
-pub Wide is Place {
-  fn of(start: Int, cursor: Int) -> Wide { Wide { from: start, at: cursor } }
-  fn start(self) -> Int { @from }
-  fn cursor(self) -> Int { @at }
-}
+pub inline fn Packing.start(self, place: Int) -> Int { @cursor(place) - (place >> @cursor_bits) }
+
+pub inline fn Packing.advanced(self, place: Int, bytes: Int) -> Int { place + bytes * @one_byte }

@@ -1,5 +1,5 @@
-// Sorts names at the end of a text of just under 4 GiB, and of just over, where the sort changes to
-// wide entries. It needs about 5 GB of memory, so it's run by hand.
+// Sorts names at the end of a text of just under 4 GiB, and of just over, where a cursor needs
+// more than 32 bits. It needs about 5 GB of memory, so it's run by hand.
 
 import natural_order { find_offsets }
 import ../bench/workloads { Shape }
