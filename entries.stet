@@ -1,24 +1,77 @@
-// The ways that the sort moves names around. Nothing here reads text.
+// The entries that the sort moves around, and the ways that it moves them. Nothing here reads text.
 //
 // An entry is a key and the place at the same index of a second list. Keeping them apart lets eight
 // entries, which are called a row, be compared and moved at once.
 
-// `sort_few` takes up to this many entries, and `split` takes more.
+// `sort_few` takes up to this many entries.
 pub const few = 64
 
-// A partition reads this many entries from one end before it chooses an end again.
-const stride = 32
+// Each list has this many spare items at its end, so that a range's last row can be a whole one.
+const padding = 64
 
-// For each set of a row's lanes, an order that has those lanes first and the others last.
+// For each set of a row's lanes, an order that has those lanes first.
 const orders: List<[u8; 8]> = List.filled_by(256, lanes => order_with_first(u8(lanes)))
 
-// Reorders the entries into those whose keys are below `pivot`, equal to it and above it. Returns
-// where the equal ones start and end.
-pub fn split(edit keys: [u64], edit places: [Int], pivot: u64) -> (Int, Int) {
-  require few < keys.size == places.size
+pub type Entries {
+  pub keys: List<u64>,
+  pub places: List<Int>,
+  // A split keeps the entries that aren't below its pivot here.
+  above_keys: List<u64>,
+  above_places: List<Int>,
+  equal_places: List<Int>,
+}
 
-  equal_from = partition(edit keys, edit places, pivot)
-  (equal_from, equal_from + gather_equal(edit keys[equal_from..], edit places[equal_from..], pivot))
+pub fn Entries.new(count: Size) -> Entries {
+  size = count + padding
+  Entries {
+    keys: List.filled(size, 0),
+    places: List.filled(size, 0),
+    above_keys: List.filled(size, 0),
+    above_places: List.filled(size, 0),
+    equal_places: List.filled(size, 0),
+  }
+}
+
+// Reorders a range into the entries whose keys are below `pivot`, equal to it and above it. Returns
+// where the equal ones start and end. Their keys aren't kept, since the caller knows them.
+pub simd fn Entries.split(edit self, from: Size, to: Size, pivot: u64) -> (Size, Size) {
+  require from <= to
+
+  size = to - from
+  edit keys = @keys[from..to + 8]
+  edit places = @places[from..to + 8]
+  edit above_keys = @above_keys[..size + 8]
+  edit above_places = @above_places[..size + 8]
+  edit equal_places = @equal_places[..size + 8]
+
+  // Rows are always written whole, so the one after the range is put back at the end.
+  (next_keys, next_places) = (row_at(keys, size), row_at(places, size))
+  var below: Size = 0, equal: Size = 0, above: Size = 0
+  for at in 0..size by 8 {
+    (key_row, place_row) = (row_at(keys, at), row_at(places, at))
+    inside = u8.wrap((u32(1) << min(8, size - at)) - 1)
+    low = lanes_where(key_row, key => key < pivot) & inside
+    high = lanes_where(key_row, key => key > pivot) & inside
+    same = inside & ~(low | high)
+    put_row(edit keys, below, gathered(key_row, low))
+    put_row(edit places, below, gathered(place_row, low))
+    put_row(edit equal_places, equal, gathered(place_row, same))
+    put_row(edit above_keys, above, gathered(key_row, high))
+    put_row(edit above_places, above, gathered(place_row, high))
+    below += low.count_ones()
+    equal += same.count_ones()
+    above += high.count_ones()
+  }
+
+  for at in 0..equal by 8 { put_row(edit places, below + at, row_at(equal_places, at)) }
+  for at in 0..above by 8 {
+    put_row(edit keys, below + equal + at, row_at(above_keys, at))
+    put_row(edit places, below + equal + at, row_at(above_places, at))
+  }
+
+  put_row(edit keys, size, next_keys)
+  put_row(edit places, size, next_places)
+  (from + below, from + below + equal)
 }
 
 // Returns one of the keys, which is likely to be near the middle of their order.
@@ -34,193 +87,82 @@ pub fn choose_pivot(keys: [u64]) -> u64 {
 }
 
 // Sorts a few entries by counting the keys that are below each, which takes no branches. Returns a
-// bit for each index at which a different key starts.
-pub simd fn sort_few(edit keys: [u64], edit places: [Int]) -> u64 {
-  require keys.size == places.size <= few
+// bit for each position in the range at which a different key starts.
+pub simd fn Entries.sort_few(edit self, from: Size, to: Size) -> u64 {
+  require from <= to <= from + few
 
-  var old_keys = [u64(0); few], old_places = [0; few], ranks = [0; few]
-  for at, key in keys {
-    old_keys[at] = key
-    old_places[at] = places[at]
-  }
-
-  for from in 0..keys.size by 16 {
-    var row = [u64(0); 16], below = [0; 16]
-    for k in 0..16 { row[k] = old_keys[from + k] }
-    for key in keys {
-      for k in 0..16 {
-        below[k] = if key < row[k] { below[k] + 1 } else { below[k] }
-      }
+  size = to - from
+  edit keys = @keys[from..from + few]
+  edit places = @places[from..from + few]
+  edit old_keys = @above_keys[..few]
+  edit old_places = @above_places[..few]
+  edit ranks = @equal_places[..few]
+  for half in 0..size.ceil_div(16) {
+    at = 16 * half
+    (first, second) = (row_at(keys, at), row_at(keys, at + 8))
+    var first_ranks = [0; 8], second_ranks = [0; 8]
+    for key in keys[..size] {
+      for k in 0..8 { first_ranks[k] +%= Int(key < first[k]) }
+      for k in 0..8 { second_ranks[k] +%= Int(key < second[k]) }
     }
 
-    for k in 0..16 { ranks[from + k] = below[k] }
+    put_row(edit ranks, at, first_ranks)
+    put_row(edit ranks, at + 8, second_ranks)
+    put_row(edit old_keys, at, first)
+    put_row(edit old_keys, at + 8, second)
+    put_row(edit old_places, at, row_at(places, at))
+    put_row(edit old_places, at + 8, row_at(places, at + 8))
   }
 
   var firsts: u64 = 0, taken = [u8(0); few]
-  for at in 0..keys.size {
+  for at in 0..size {
     rank = ranks[at]
-    to = rank + taken[rank]
+    target = rank + taken[rank]
     taken[rank] += 1
-    keys[to] = old_keys[at]
-    places[to] = old_places[at]
+    keys[target] = old_keys[at]
+    places[target] = old_places[at]
     firsts |= u64(1) << rank
   }
 
   firsts
 }
 
-// Moves the entries whose keys are `lowest` to the front, and returns how many there are.
-simd fn gather_equal(edit keys: [u64], edit places: [Int], lowest: u64) -> Int {
-  require keys.size == places.size
-
-  var count = 0, at = 0
-  while at + 8 <= keys.size {
-    var lanes = lanes_where(keys[at..at + 8], key => key == lowest)
-    while lanes != 0 {
-      swap_entries(edit keys, edit places, count, at + lanes.trailing_zeros())
-      count += 1
-      lanes &= lanes - 1
-    }
-
-    at += 8
-
-    // Swapping them singly only pays while they're rare.
-    if count > 8 + at / 16 and keys.size - count > few and lowest < u64.max_value() {
-      return count + partition(edit keys[count..], edit places[count..], lowest + 1)
-    }
-  }
-
-  for last in at..keys.size {
-    if keys[last] == lowest {
-      swap_entries(edit keys, edit places, count, last)
-      count += 1
-    }
-  }
-
-  count
+// Sorts a range by key, in a way that's never quadratic.
+pub fn Entries.merge_sort(edit self, from: Size, to: Size) {
+  var pairs = List.filled_by(to - from, at => (@keys[from + at], @places[from + at]))
+  pairs.sort_with((a, b) => a.0 < b.0)
+  for at, pair in pairs { (@keys[from + at], @places[from + at]) = pair }
 }
 
-// Moves the entries whose keys are below `bound` to the front, and returns how many there are.
-//
-// The entries at each end are set aside, which leaves a gap there. Each row is then put in order
-// and written whole into both gaps, of which one keeps its low entries and the other its high ones.
-simd fn partition(edit keys: [u64], edit places: [Int], bound: u64) -> Int {
-  require 2 * stride <= keys.size == places.size
+pub inline fn row_at<T: Plain>(items: [T], at: Int) -> [T; 8] {
+  require 0 <= at <= items.size - 8
 
-  var spare_keys = [u64(0); 3 * stride], spare_places = [0; 3 * stride]
-  var unread_from = stride, unread_to = keys.size - stride, gap = Gap { from: 0, to: keys.size }
-  copy_stride(keys, places, 0, edit spare_keys[..stride], edit spare_places[..stride])
-  copy_stride(keys, places, unread_to, edit spare_keys[stride..], edit spare_places[stride..])
-  while unread_to - unread_from >= stride {
-    is_front_tighter = Int(unread_from - gap.from <= stride)
-    at = unread_to - stride + is_front_tighter * (unread_from + stride - unread_to)
-    unread_from += stride * is_front_tighter
-    unread_to -= stride - stride * is_front_tighter
-
-    var key_rows = [[u64(0); 8]; stride / 8], place_rows = [[0; 8]; stride / 8]
-    (some_keys, some_places) = (keys[at..at + stride], places[at..at + stride])
-    for row in 0..stride / 8 {
-      for k in 0..8 { key_rows[row][k] = some_keys[8 * row + k] }
-      for k in 0..8 { place_rows[row][k] = some_places[8 * row + k] }
-    }
-
-    for row in 0..stride / 8 {
-      gap.put_row(edit keys, edit places, key_rows[row], place_rows[row], bound)
-    }
-  }
-
-  copy_stride(
-    keys,
-    places,
-    unread_from,
-    edit spare_keys[2 * stride..],
-    edit spare_places[2 * stride..],
-  )
-
-  // The odd entries go first, so that the last row fills the gap exactly.
-  spare = gap.to - gap.from
-  for at in spare - spare % 8..spare {
-    is_low = Int(spare_keys[at] < bound)
-    to = gap.to - 1 + is_low * (gap.from + 1 - gap.to)
-    keys[to] = spare_keys[at]
-    places[to] = spare_places[at]
-    gap = Gap { from: gap.from + is_low, to: gap.to - 1 + is_low }
-  }
-
-  for row in 0..spare / 8 {
-    var key_row = [u64(0); 8], place_row = [0; 8]
-    for k in 0..8 { key_row[k] = spare_keys[8 * row + k] }
-    for k in 0..8 { place_row[k] = spare_places[8 * row + k] }
-    gap.put_row(edit keys, edit places, key_row, place_row, bound)
-  }
-
-  gap.from
+  var row = [items[at]; 8]
+  for k in 0..8 { row[k] = items[at + k] }
+  row
 }
 
-// What lies between the low entries and the high ones that a partition has written so far.
-type Gap { from: Int, to: Int }
+pub inline fn put_row<T: Plain>(edit items: [T], at: Int, row: [T; 8]) {
+  require 0 <= at <= items.size - 8
 
-inline fn Gap.put_row(
-  edit self,
-  edit keys: [u64],
-  edit places: [Int],
-  key_row: [u64; 8],
-  place_row: [Int; 8],
-  bound: u64,
-) {
-  var low: u8 = 0
-  for k in 0..8 {
-    low |= if key_row[k] < bound { u8(1) << k } else { 0 }
-  }
-
-  order = orders[Int(low)]
-  var new_keys = [u64(0); 8], new_places = [0; 8]
-  for k in 0..8 { new_keys[k] = key_row[Int(order[k] & 7)] }
-  for k in 0..8 { new_places[k] = place_row[Int(order[k] & 7)] }
-  store_row(edit keys, edit places, @from, new_keys, new_places)
-  store_row(edit keys, edit places, @to - 8, new_keys, new_places)
-  @from += low.count_ones()
-  @to += low.count_ones() - 8
+  for k in 0..8 { items[at + k] = row[k] }
 }
 
-inline fn store_row(
-  edit keys: [u64],
-  edit places: [Int],
-  at: Int,
-  key_row: [u64; 8],
-  place_row: [Int; 8],
-) {
-  require 0 <= at <= keys.size - 8, keys.size == places.size
-
-  for k in 0..8 { keys[at + k] = key_row[k] }
-  for k in 0..8 { places[at + k] = place_row[k] }
+// Returns the row with the chosen lanes moved to its front.
+inline fn gathered<T: Plain>(row: [T; 8], lanes: u8) -> [T; 8] {
+  order = orders[Int(lanes)]
+  var moved = row
+  for k in 0..8 { moved[k] = row[Int(order[k] & 7)] }
+  moved
 }
 
-inline fn copy_stride(
-  keys: [u64],
-  places: [Int],
-  at: Int,
-  edit to_keys: [u64],
-  edit to_places: [Int],
-) {
-  to_keys[..stride].copy_from(keys[at..at + stride])
-  to_places[..stride].copy_from(places[at..at + stride])
-}
-
-inline fn lanes_where(row: [u64], is_wanted: fn(u64) -> Bool) -> u8 {
-  require row.size == 8
-
+pub inline fn lanes_where<T: Plain>(row: [T; 8], is_wanted: fn(T) -> Bool) -> u8 {
   var lanes: u8 = 0
   for k in 0..8 {
     lanes |= if is_wanted(row[k]) { u8(1) << k } else { 0 }
   }
 
   lanes
-}
-
-inline fn swap_entries(edit keys: [u64], edit places: [Int], a: Int, b: Int) {
-  keys.swap(a, b)
-  places.swap(a, b)
 }
 
 fn order_with_first(lanes: u8) -> [u8; 8] {

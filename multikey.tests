@@ -20,35 +20,38 @@ fn passes_to_sort(lines: [Text]) -> Int {
   var starts: List<Int> = [0], visits = 0
   for line in lines[..lines.size - 1] { starts.push(starts[starts.size - 1] + line.size + 1) }
   source = Source { names, packing: Packing(32) }
-  var keys = List.filled(starts.size, u64(0)), places = copy starts
-  var pending: List<Group> = [Group { from: 0, to: places.size, stage: :pieces }]
+  var entries = Entries(starts.size)
+  entries.places[..starts.size].copy_from(starts)
+  var pending: List<Group> = [Group { from: 0, to: starts.size, stage: :pieces }]
   while pending.pop() is some(group) {
     visits += group.to - group.from
-    divide(source, edit keys, edit places, group, edit pending)
+    divide(source, edit entries, group, edit pending)
   }
 
-  rewind(source, edit places)
-  expect places == model.sorted_offsets(text, starts, '\n')
+  sorted = entries.places[..starts.size].map(place => source.packing.start(place))
+  expect sorted == model.sorted_offsets(text, starts, '\n')
   visits / lines.size
 }
 
 // McIlroy's adversary. A name's number is only chosen once the name would be a pivot, and is then
 // the lowest that's left. Until then, its key is `count` plus its position.
 fn unlucky_numbers(count: Size) -> List<u64> {
-  var keys = List.filled_by(count, at => u64(count + at)), places = List.filled_by(count, at => at)
+  var entries = Entries(count), numbers = List.filled_by(count, at => u64(count + at))
+  entries.keys[..count].copy_from(numbers)
+  entries.places[..count].copy_from(List.filled_by(count, at => at))
   var lowest: u64 = 0, from = 0
   while count - from > few {
-    pivot = entries.choose_pivot(keys[from..])
+    pivot = choose_pivot(entries.keys[from..count])
     if pivot < u64(count) {
-      from += entries.split(edit keys[from..], edit places[from..], pivot).1
+      from = entries.split(from, count, pivot).1
     } else {
-      keys[keys.find(pivot) else panic("a pivot is a key")] = lowest
+      chosen = from + (entries.keys[from..].find(pivot) else panic("a pivot is a key"))
+      entries.keys[chosen] = lowest
+      numbers[entries.places[chosen]] = lowest
       lowest += 1
     }
   }
 
-  var numbers = copy keys
-  for at, place in places { numbers[place] = keys[at] }
   numbers
 }
 
