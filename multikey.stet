@@ -1,11 +1,8 @@
 // The multikey quicksort. Names are split three ways by their cached keys, without touching the
 // text. Those that tie get their next keys, and are split again.
 
-import ./compare
 import ./entries { Entries, choose_pivot, few }
 import ./keys { Stage }
-import ./names { Names }
-import ./places { Packing }
 import ./reading { Source }
 
 // A range of entries whose names have tied so far, and are still to be put in order.
@@ -19,23 +16,9 @@ data Group {
   splits_left: Int = 0,
 }
 
-pub fn sort(names: Names, edit offsets: [Int]) {
-  tested claim if (old offsets).all(offset => 0 <= offset <= names.text.size) {
-    is_permutation(offsets, old offsets)
-  }
-
-  sort_packed(Source { names, packing: Packing(names.text.size.bit_width()) }, edit offsets)
-}
-
-fn sort_packed(source: Source, edit offsets: [Int]) {
-  if not source.packing.fits(source.names) {
-    offsets.sort_with((a, b) => compare.goes_before(source.names, a, b))
-    return
-  }
-
-  var entries = Entries(offsets.size)
-  entries.places[..offsets.size].copy_from(offsets)
-
+// Sorts as many entries as `offsets` has room for, and writes where their names start to it. The
+// names have to tie up to their cursors.
+pub fn sort(source: Source, edit entries: Entries, edit offsets: [Int]) {
   // Recursion would go as deep as the names are long, so the groups wait in a list.
   var pending = List<Group>()
   add_group(edit pending, Group { from: 0, to: offsets.size, stage: :pieces })

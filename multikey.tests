@@ -1,16 +1,6 @@
 import ./model
-import ./samples { in_order }
-
-test "the answer is the same with the places of a huge text, whether or not its names fit them" {
-  longest = each(7, 100)
-  text = in_order.filter(name => name.size <= longest).join("\n").repeat(3)
-  source = Source { names: Names { text: text.bytes, terminator: '\n' }, packing: Packing(57) }
-  expect source.packing.fits(source.names) == (longest == 7)
-  var offsets = List.filled_by(text.size, at => at)
-  expected = model.sorted_offsets(text, offsets, '\n')
-  sort_packed(source, edit offsets)
-  expect offsets == expected
-}
+import ./names { Names }
+import ./places { Packing }
 
 // Sorts the lines, checks the answer, and returns how often the average name was in a group that
 // was divided. That measures the work without a clock.

@@ -7,7 +7,7 @@
 
 pub module
 
-import ./multikey
+import ./buckets
 import ./names { Names }
 import ./order
 import ./presorted
@@ -44,7 +44,7 @@ pub fn sort(text: [u8], edit offsets: [Int], terminator: Terminator = '\n') fail
 
   source = Names { text, terminator }
   kept = presorted.count_kept(source, offsets)
-  multikey.sort(source, edit offsets[kept..])
+  buckets.sort(source, edit offsets[kept..])
   presorted.merge(source, edit offsets, kept)
 }
 

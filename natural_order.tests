@@ -1,6 +1,6 @@
 import random
 import ./model
-import ./samples { Part, Parts, in_order, spell }
+import ./samples { Parts, any_family, in_order, spell }
 
 fn sorted_names(names: [Text]) -> List<Text> {
   text = names.map(name => "{name}\n").join("")
@@ -52,30 +52,14 @@ test "any bytes can be sorted, from every offset" (text: ShortText, terminator: 
   expect_as_model(text, List.filled_by(text.size + 1, at => text.size - at), terminator)
 }
 
-// Each name is an earlier one with a small change, so groups of every size tie at every depth.
 test "families of names are sorted as the model sorts them" (seed: u32, terminator: Terminator) {
   var rng = random.new(seed)
-  var family: List<Parts> = [List.filled_by(rng.below(30), _ => any_part(edit rng))]
-  for _ in 0..rng.below(200) {
-    var parts = copy family[rng.below(family.size)]
-    at = rng.below(parts.size + 1)
-    match rng.below(4) {
-      0 => parts.insert(at, any_part(edit rng))
-      1 => parts.insert(at, :zero)
-      2 => parts.truncate(at)
-      else => {}
-    }
-
-    family.push(parts)
-  }
-
+  family = any_family(edit rng)
   text = family.flat_map(parts => concat([spell(parts), [terminator]]))
   var offsets = find_offsets(text, terminator)
   rng.shuffle(edit offsets)
   expect_as_model(text, offsets, terminator)
 }
-
-fn any_part(edit rng: random.Rng) -> Part { Part.all[rng.below(Part.all.size)] }
 
 test find_offsets {
   "", '\n'          => []

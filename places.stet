@@ -8,7 +8,11 @@ import ./names { Names }
 
 pub type CursorBits = Int where 0 <= it <= 58
 
-pub type Packing { cursor_bits: CursorBits, cursor_mask: Int where it >= 0, one_byte: Int }
+pub type Packing {
+  pub readonly cursor_bits: CursorBits,
+  cursor_mask: Int where it >= 0,
+  one_byte: Int,
+}
 
 pub fn Packing.new(cursor_bits: CursorBits) -> Packing {
   Packing { cursor_bits, cursor_mask: (1 << cursor_bits) - 1, one_byte: (1 << cursor_bits) + 1 }
@@ -24,6 +28,9 @@ pub fn Packing.fits(self, names: Names) -> Bool {
 
 pub inline fn Packing.cursor(self, place: Int) -> Int { place & @cursor_mask }
 
-pub inline fn Packing.start(self, place: Int) -> Int { @cursor(place) - (place >> @cursor_bits) }
+// Returns how far the cursor is from the start.
+pub inline fn Packing.depth(self, place: Int) -> Int { place >> @cursor_bits }
+
+pub inline fn Packing.start(self, place: Int) -> Int { @cursor(place) - @depth(place) }
 
 pub inline fn Packing.advanced(self, place: Int, bytes: Int) -> Int { place + bytes * @one_byte }

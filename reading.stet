@@ -20,6 +20,12 @@ pub inline fn Source.rewind(self, edit places: [Int]) {
   for edit place in places { place = @packing.start(place) }
 }
 
+pub simd fn Source.are_at_depth(self, places: [Int], depth: Int) -> Bool {
+  var differences = 0
+  for place in places { differences |= @packing.depth(place) ^ depth }
+  differences == 0
+}
+
 // Returns what the names at these places seem to go on with, if that's worth a leap.
 pub inline fn Source.find_prefix(self, places: [Int], stage: Stage) -> Prefix? {
   if stage is :offset { return none }

@@ -1,5 +1,7 @@
 // Names for the other tests to use.
 
+import random
+
 // These were put in order by hand.
 pub const in_order: List<Text> = [
   "",
@@ -79,3 +81,24 @@ pub table Part | spelling: Str {
 pub type Parts = List<Part>
 
 pub fn spell(parts: [Part]) -> Text { parts.map(part => part.spelling).join("") }
+
+// Each name is an earlier one with a small change, so groups of every size tie at every depth.
+pub fn any_family(edit rng: random.Rng) -> List<Parts> {
+  var family: List<Parts> = [List.filled_by(rng.below(30), _ => any_part(edit rng))]
+  for _ in 0..rng.below(200) {
+    var parts = copy family[rng.below(family.size)]
+    at = rng.below(parts.size + 1)
+    match rng.below(4) {
+      0 => parts.insert(at, any_part(edit rng))
+      1 => parts.insert(at, :zero)
+      2 => parts.truncate(at)
+      else => {}
+    }
+
+    family.push(parts)
+  }
+
+  family
+}
+
+fn any_part(edit rng: random.Rng) -> Part { Part.all[rng.below(Part.all.size)] }

@@ -1,0 +1,44 @@
+import ./model
+import ./samples { any_family, in_order, spell }
+import ./scan
+
+// With these, a few dozen names take the path that millions do.
+const tiny_sizes = Sizes { chunk: 25, bucket: 4 }
+
+fn expect_as_model(text: [u8], offsets: [Int], cursor_bits: Int) {
+  source = Source { names: Names { text, terminator: '\n' }, packing: Packing(cursor_bits) }
+  var sorted = copy offsets
+  sort_packed(source, edit sorted, tiny_sizes)
+  expect sorted == model.sorted_offsets(text, offsets, '\n')
+}
+
+fn starts_in(text: [u8]) -> List<Int> { scan.find_starts(Names { text, terminator: '\n' }) }
+
+test "families of names are sorted in buckets as the model sorts them" (seed: u32, is_wide: Bool) {
+  var rng = random.new(seed)
+  text = any_family(edit rng).map(parts => spell(parts)).join("\n")
+  var offsets = starts_in(text)
+  rng.shuffle(edit offsets)
+  expect_as_model(text, offsets, if is_wide { 40 } else { 32 })
+}
+
+test "the answer is the same with the places of a huge text, whether or not its names fit them" {
+  longest = each(7, 100)
+  text = in_order.filter(name => name.size <= longest).join("\n").repeat(3)
+  expect Packing(57).fits(Names { text: text.bytes, terminator: '\n' }) == (longest == 7)
+  expect_as_model(text, List.filled_by(text.size, at => at), 57)
+}
+
+test "a plan can go through every stage" {
+  name = each("", "Take 007", "order 123456789012345678901234567890 of 1")
+  text = List.filled_by(60, i => if i % 3 == 0 { name.lower_ascii() } else { name }).join("\n")
+  expect_as_model(text, starts_in(text).reversed() + List.filled(each(0, 200), 0), 32)
+}
+
+test "leading zeros in a shared prefix don't shift where a bucket's sort resumes" {
+  padded = each(0, 77, 299)
+  lines =
+    List.filled_by(300, i => "shelf-{7.zero_pad(1 + 3 * Int(i == padded))}/boxes/{i * 7 % 300}/x")
+  text = lines.join("\n")
+  expect_as_model(text, starts_in(text), 32)
+}
