@@ -7,7 +7,7 @@ fn all_keys(name: [u8]) -> List<u64> {
   var keys = List<u64>(), stage = Stage.pieces, cursor = 0
   loop {
     reading = match stage {
-      :pieces => read_pieces(names, cursor)
+      :pieces => pieces.read_pieces(names, cursor)
       :digits => read_digits(names, cursor)
       :spelling => read_spelling(names, cursor)
       :offset => return keys
@@ -20,21 +20,6 @@ fn all_keys(name: [u8]) -> List<u64> {
   }
 }
 
-fn first_reading(name: Str) -> (u64, Int) {
-  reading = read_pieces(Names { text: name.bytes, terminator: '\n' }, 0)
-  (reading.key, reading.cursor)
-}
-
-test first_reading {
-  "Ab\ncd"           => (0x6162_0000_0000_0002, 2)
-  "abcdefg"          => (0x6162_6364_6566_6707, 7)
-  "abcdefgh"         => (0x6162_6364_6566_6708, 7)
-  "a000b0258"        => (0x6130_6232_0102_0006, 9)
-  "abcde258"         => (0x6162_6364_6532_0108, 5)
-  "99999999999999"   => (0x365a_f310_7a3f_ff07, 14)
-  "0100000000000000" => (0x3700_0000_0000_0109, 1)
-}
-
 test "the samples' keys are in order" { expect in_order.map(name => all_keys(name)).is_sorted() }
 
 test "keys compare as their names do" (shared: Parts, a: Parts, b: Parts) {
@@ -45,7 +30,7 @@ test "keys compare as their names do" (shared: Parts, a: Parts, b: Parts) {
 }
 
 test "numbers on each side of a change of code are in order, wherever they fall in a key" {
-  before = "x".repeat(each(0..9))
+  before = "x".repeat(each(0..13))
   padding = each(0, 8, 15, 30)
   edges = List.filled_by(19, n => u64(10).pow(n + 1)) + List.filled_by(8, n => u64(256).pow(n))
   for edge in edges {

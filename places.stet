@@ -8,14 +8,10 @@ import ./names { Names }
 
 pub type CursorBits = Int where 0 <= it <= 58
 
-pub type Packing {
-  pub readonly cursor_bits: CursorBits,
-  cursor_mask: Int where it >= 0,
-  one_byte: Int,
-}
+pub type Packing { pub readonly cursor_bits: CursorBits, cursor_mask: Int where 0 <= it < 1 << 58 }
 
 pub fn Packing.new(cursor_bits: CursorBits) -> Packing {
-  Packing { cursor_bits, cursor_mask: (1 << cursor_bits) - 1, one_byte: (1 << cursor_bits) + 1 }
+  Packing { cursor_bits, cursor_mask: (1 << cursor_bits) - 1 }
 }
 
 // Says whether every name leaves room for its length in a place. That's so unless the text has
@@ -33,4 +29,6 @@ pub inline fn Packing.depth(self, place: Int) -> Int { place >> @cursor_bits }
 
 pub inline fn Packing.start(self, place: Int) -> Int { @cursor(place) - @depth(place) }
 
-pub inline fn Packing.advanced(self, place: Int, bytes: Int) -> Int { place + bytes * @one_byte }
+pub inline fn Packing.advanced(self, place: Int, bytes: Int) -> Int {
+  place + (bytes + (bytes << @cursor_bits))
+}
