@@ -43,10 +43,14 @@ pub inline fn read_spelling(names: Names, cursor: Int) -> Reading {
   read_bytes(word, words.count_unmarked(words.mark_equal(word, names.terminator)), cursor)
 }
 
-// Makes a key that has a rank in place of codes. Names that tie on it stay in the same stage.
-pub inline fn ranked(rank: Int, cursor: Int) -> Reading {
-  Reading { key: (u64(rank) << 8) | goes_on, cursor }
-}
+// These keys hold a rank in place of codes, and are below or above every key of pieces. Names that
+// tie on one stay in the same stage.
+pub inline fn low_rank(rank: u16) -> u64 { (u64(rank) << 8) | goes_on }
+pub inline fn high_rank(rank: u16) -> u64 { (0xff << 56) | low_rank(rank) }
+pub const middle_rank: u64 = (1 << 63) | goes_on
+
+// In the stages of exact bytes, a few ordinary keys look like these too.
+pub inline fn may_be_low_or_high_rank(key: u64) -> Bool { key < pieces.ended or key >> 56 == 0xff }
 
 // Makes a key of the bytes of `word`, of which the first `available` belong to the stage.
 inline fn read_bytes(word: u64, available: words.ByteCount, cursor: Int) -> Reading {

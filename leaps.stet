@@ -1,16 +1,21 @@
 // Passes over a prefix that most of a group shares, in one step and 32 bytes at a time.
 //
-// The prefix is taken from a sample, so other names may leave it early. Each name gets a key that
-// says where it left and on which side, and a cursor at that place.
+// The prefix is taken from a sample, so other names may leave it early. Each of those gets a key
+// that says where it left and on which side, and a cursor at that place.
 
 import masks
 import ./compare { number_at, size_without_last_digits }
 import ./keys { Reading, Stage }
 import ./names { Names }
-import ./words
+import ./places { Packing }
 
-// A shorter prefix is passed just as quickly by an ordinary key.
-const min_leap = 8
+// A shorter prefix isn't worth testing each name for.
+const min_leap = 4
+
+// A name that leaves a prefix costs about as much as several keys. So if three names agree on less
+// than `long_leap`, up to `max_samples` are asked.
+const long_leap = 32
+const max_samples = 16
 
 // A longer prefix takes several leaps. Every name may have to read all of a number that's in the
 // prefix, so without this, a few huge numbers in the sample would make a large group quadratic.
@@ -19,29 +24,47 @@ const max_leap = 1024
 const digits = ascii_set("0123456789")
 
 // A part of the text. In the stage of pieces, it doesn't end with a digit.
-pub data Prefix { from: Int, size: Int }
+pub data Prefix { from: Size, size: Int where 0 <= it <= 0xffff }
 
-// Returns what the names at three cursors all go on with, if that's worth a leap.
-pub inline fn find_prefix(names: Names, stage: Stage, a: Int, b: Int, c: Int) -> Prefix? {
-  // This quick test turns down most groups.
-  word = words.lower(names.word_at(a))
-  if words.mark_equal(word, names.terminator) != 0 { return none }
-  if words.lower(names.word_at(b)) != word or words.lower(names.word_at(c)) != word { return none }
+pub const no_prefix = Prefix { from: 0, size: 0 }
 
-  size = measure_prefix(names, stage, a, b, c)
-  if size >= min_leap { Prefix { from: a, size } } else { none }
+// Returns what the names at these places seem to go on with, if that's worth a leap.
+pub simd fn find_prefix(names: Names, packing: Packing, stage: Stage, places: [Int]) -> Prefix {
+  require places.size > 0
+
+  if stage is :offset { return no_prefix }
+  text = names.text
+  from = packing.cursor(places[0])
+  var size = min(max_leap, text.size - from)
+  for other in [places[places.size / 2], places[places.size - 1]] {
+    size = count_matching(text, packing.cursor(other), Prefix { from, size }, stage is :pieces)
+    if size < min_leap { return no_prefix }
+  }
+
+  if size < long_leap {
+    step = places.size.ceil_div(max_samples)
+    var at = step
+    while at < places.size {
+      size =
+        count_matching(text, packing.cursor(places[at]), Prefix { from, size }, stage is :pieces)
+      if size < min_leap { return no_prefix }
+      at += step
+    }
+  }
+
+  size = size_in_stage(text[from..from + size], stage, names.terminator)
+  if size >= min_leap { Prefix { from, size } } else { no_prefix }
 }
 
-simd fn measure_prefix(names: Names, stage: Stage, a: Int, b: Int, c: Int) -> Int {
-  text = names.text
-  var size = min(max_leap, text.size - a)
-  size = count_matching(text, b, Prefix { from: a, size }, stage is :pieces)
-  size = count_matching(text, c, Prefix { from: a, size }, stage is :pieces)
-  common = text[a..a + size]
+inline fn size_in_stage(common: [u8], stage: Stage, terminator: u8) -> Size {
   if stage is :digits { return common.skip(0, digits) }
-  in_name = common[..common.find_or_end(names.terminator)]
+  in_name = common[..common.find_or_end(terminator)]
   if stage is :pieces { size_without_last_digits(in_name) } else { in_name.size }
 }
+
+// Says whether names that tied on `key` may leap next. Those that have just left a prefix may not
+// have moved, so they get ordinary keys first.
+pub inline fn may_follow(key: u64) -> Bool { not keys.may_be_low_or_high_rank(key) }
 
 // Leaps in the stage of pieces, where case and leading zeros don't count as leaving the prefix.
 pub inline fn over_pieces(names: Names, cursor: Int, prefix: Prefix) -> Reading {
@@ -51,7 +74,7 @@ pub inline fn over_pieces(names: Names, cursor: Int, prefix: Prefix) -> Reading 
   loop {
     rest = Prefix { from: prefix.from + done, size: prefix.size - done }
     matching = count_matching(text, at, rest, true)
-    if matching == rest.size { return passed(prefix, at + matching) }
+    if matching == rest.size { return passed(at + matching) }
 
     // A number that matched only in part has to be compared whole.
     whole = size_without_last_digits(wanted[done..done + matching])
@@ -77,19 +100,20 @@ pub inline fn over_pieces(names: Names, cursor: Int, prefix: Prefix) -> Reading 
 pub inline fn over_bytes(names: Names, cursor: Int, prefix: Prefix) -> Reading {
   done = count_matching(names.text, cursor, prefix, false)
   at = cursor + done
-  if done == prefix.size { return passed(prefix, at) }
+  if done == prefix.size { return passed(at) }
   left(prefix, done, names.ends_at(at) or names.text[at] < names.text[prefix.from + done], at)
 }
 
-inline fn passed(prefix: Prefix, cursor: Int) -> Reading { keys.ranked(prefix.size, cursor) }
+inline fn passed(cursor: Int) -> Reading { Reading { key: keys.middle_rank, cursor } }
 
 // The sooner a name leaves the prefix, the further it sorts from those that have all of it.
 inline fn left(prefix: Prefix, done: Int, is_lower: Bool, cursor: Int) -> Reading {
-  keys.ranked(if is_lower { done } else { 2 * prefix.size - done }, cursor)
+  key = if is_lower { keys.low_rank(u16(done)) } else { keys.high_rank(u16(prefix.size - done)) }
+  Reading { key, cursor }
 }
 
 // Returns how many bytes of `prefix` the text has at `at`.
-inline fn count_matching(text: [u8], at: Int, prefix: Prefix, ignores_case: Bool) -> Int {
+inline fn count_matching(text: [u8], at: Size, prefix: Prefix, ignores_case: Bool) -> Int {
   var done = 0
   while done < prefix.size and max(at, prefix.from) + done + 32 <= text.size {
     block = text[at + done..][..32]

@@ -4,7 +4,8 @@ import ./samples { Parts, spell }
 fn prefix_of(stage: Stage, a: Str, b: Str, c: Str) -> Text? {
   text = "{a}\n{b}\n{c}"
   names = Names { text: text.bytes, terminator: '\n' }
-  prefix = try find_prefix(names, stage, 0, a.size + 1, a.size + b.size + 2)
+  prefix = find_prefix(names, Packing(32), stage, [0, a.size + 1, a.size + b.size + 2])
+  if prefix == no_prefix { return none }
   text[prefix.from..prefix.from + prefix.size]
 }
 
@@ -12,10 +13,17 @@ test prefix_of {
   :pieces, "holidays/x", "HOLIDAYS/y", "holidays/x"         => "holidays/"
   :pieces, "holidays12", "holidays12", "holidays123"        => "holidays"
   :pieces, "holidays", "holidays", "holidays"               => "holidays"
-  :pieces, "holiday", "holiday", "holiday"                  => none
+  :pieces, "holiday", "holiday", "holiday"                  => "holiday"
+  :pieces, "day", "day", "day"                              => none
   :pieces, "day12345678", "day12345678", "day12345678"      => none
   :digits, "123456789a", "123456789a", "123456789a"         => "123456789"
   :spelling, "holidays01/x", "holidays01/X", "holidays01/x" => "holidays01/"
+}
+
+test "a short prefix is dropped if a name outside the first sample leaves it" {
+  names = Names { text: "holidays/x\nwork/y", terminator: '\n' }
+  expect find_prefix(names, Packing(32), :pieces, [0, 0, 0, 0, 0]).size == 10
+  expect find_prefix(names, Packing(32), :pieces, [0, 11, 0, 0, 0]) == no_prefix
 }
 
 test "a long prefix is cut at the limit" {
@@ -33,7 +41,7 @@ fn leap_over(prefix: Str, name: Str, stage: Stage) -> Reading {
 test "case and leading zeros don't stop a leap over pieces" {
   prefix = "/Volume07/".repeat(20)
   name = "/volume7/".repeat(10) + "/VOLUME0007/".repeat(10)
-  expect leap_over(prefix, "{name}rest", :pieces) == keys.ranked(prefix.size, name.size)
+  expect leap_over(prefix, "{name}rest", :pieces) == passed(name.size)
 }
 
 test "a leap's keys never put two names the wrong way round" (

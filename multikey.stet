@@ -3,6 +3,7 @@
 
 import ./entries { Entries, choose_pivot, few }
 import ./keys { Stage }
+import ./leaps { no_prefix }
 import ./reading { Source }
 
 // A range of entries whose names have tied so far, and are still to be put in order.
@@ -11,7 +12,7 @@ data Group {
   to: Size,
   stage: Stage,
   has_keys: Bool = false,
-  has_leapt: Bool = false,
+  may_leap: Bool = true,
   // If bad pivots use these up, a sort that's never quadratic takes over.
   splits_left: Int = 0,
 }
@@ -63,16 +64,11 @@ inline fn divide(source: Source, edit entries: Entries, next: Group, edit pendin
 
 // Reads the next key of each name in a group, and returns the group as it then is.
 inline fn give_keys(source: Source, edit entries: Entries, group: Group) -> Group {
-  // A leap may leave a cursor where it was, so it's always followed by ordinary keys.
-  leap = if group.has_leapt {
-    none
-  } else {
-    source.find_prefix(entries.places[group.from..group.to], group.stage)
-  }
-
-  source.read_keys(edit entries, group.from, group.to, group.stage, leap)
+  places = entries.places[group.from..group.to]
+  prefix = if group.may_leap { source.find_prefix(places, group.stage) } else { no_prefix }
+  source.read_keys(edit entries, group.from, group.to, group.stage, prefix)
   splits_left = 2 * (group.to - group.from).bit_width()
-  Group { ..group, has_keys: true, has_leapt: leap is not none, splits_left }
+  Group { ..group, has_keys: true, splits_left }
 }
 
 // Adds a group whose keys are all `key`, to be sorted by what comes next.
@@ -89,7 +85,7 @@ inline fn add_ties(
     source.rewind(edit entries.places[ties.from..ties.to])
   }
 
-  pending.push(Group { ..ties, stage, has_keys: false })
+  pending.push(Group { ..ties, stage, has_keys: false, may_leap: leaps.may_follow(key) })
 }
 
 inline fn add_group(edit pending: List<Group>, group: Group) {

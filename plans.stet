@@ -5,7 +5,7 @@
 
 import ./entries { Entries, choose_pivot }
 import ./keys { Stage }
-import ./leaps { Prefix }
+import ./leaps { Prefix, no_prefix }
 import ./reading { Source }
 
 // The steps are in the order that a recursive sort would take them. Each works on the first range
@@ -20,7 +20,7 @@ pub type Plan {
 type Step = read_keys(Int) | rewind | split(u64) | end_bucket
 
 // `depth` is how far into its name the first cursor was, and `earlier` is the read before this one.
-data Read { stage: Stage, leap: Prefix?, depth: Int, earlier: Int? }
+data Read { stage: Stage, prefix: Prefix, depth: Int, earlier: Int? }
 
 // What a plan did with one chunk.
 pub data Outcome {
@@ -66,8 +66,9 @@ pub fn Plan.new(source: Source, sample: [Int], per_bucket: Size) -> Plan {
           plan.steps.push(:rewind)
         }
 
-        has_leapt = part.last_read is some(last) and plan.reads[last].leap is not none
-        pending.push(plan.read_keys(source, edit entries, Part { ..part, stage }, not has_leapt))
+        pending.push(
+          plan.read_keys(source, edit entries, Part { ..part, stage }, leaps.may_follow(key))
+        )
       }
       :split => {
         pivot = choose_pivot(entries.keys[part.from..part.to])
@@ -95,7 +96,7 @@ pub fn Plan.follow(self, source: Source, edit entries: Entries, count: u16) -> O
       :read_keys(number) => {
         reading = @reads[number]
         outcome.is_level.push(source.are_at_depth(entries.places[from..to], reading.depth))
-        source.read_keys(edit entries, from, to, reading.stage, reading.leap)
+        source.read_keys(edit entries, from, to, reading.stage, reading.prefix)
       }
       :rewind => source.rewind(edit entries.places[from..to])
       :split(pivot) => {
@@ -137,17 +138,17 @@ fn Plan.read_keys(
   may_leap: Bool,
 ) -> Part {
   places = entries.places[part.from..part.to]
-  leap = if may_leap { source.find_prefix(places, part.stage) } else { none }
+  prefix = if may_leap { source.find_prefix(places, part.stage) } else { no_prefix }
   number = @reads.size
   @reads.push(Read {
     stage: part.stage,
-    leap,
+    prefix,
     depth: source.packing.depth(places[0]),
     earlier: part.last_read,
   })
 
   @steps.push(:read_keys(number))
-  source.read_keys(edit entries, part.from, part.to, part.stage, leap)
+  source.read_keys(edit entries, part.from, part.to, part.stage, prefix)
   Part { ..part, last_read: number, next: :split }
 }
 

@@ -14,13 +14,15 @@ fn plan_and_follow(lines: [Text]) -> (Plan, Outcome) {
   (plan, outcome)
 }
 
-test "buckets are small, and their shared prefix isn't read again" {
+test "buckets are small, and at most a block of their shared prefix is read again" {
   prefix = "/backups/".repeat(each(2, 50))
   (plan, outcome) = plan_and_follow(List.filled_by(1000, i => "{prefix}{i * 77 % 1000}"))
   for bucket in 0..plan.bucket_count() {
     size = outcome.bounds[bucket + 1] - outcome.bounds[bucket]
     expect size <= 100
-    if size > 0 { expect plan.tied_depth(bucket, [outcome]) > prefix.size - 8 }
+    if size > 0 {
+      expect plan.tied_depth(bucket, [outcome]) >= prefix.size - 32
+    }
   }
 }
 
