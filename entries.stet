@@ -7,7 +7,7 @@
 pub const few = 64
 
 // Each list has this many spare items at its end, so that a range's last row can be a whole one.
-const padding = 96
+const padding = 128
 
 // For each set of a row's lanes, an order that has those lanes first.
 const orders: List<[u8; 8]> = List.filled_by(256, lanes => order_with_first(u8(lanes)))

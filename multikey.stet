@@ -1,10 +1,14 @@
 // The multikey quicksort. Names are split three ways by their cached keys, without touching the
 // text. Those that tie get their next keys, and are split again.
 
+import ./compare { is_spelled_before, piece_order }
 import ./entries { Entries, choose_pivot, few }
 import ./keys { Stage }
 import ./leaps { no_prefix }
 import ./reading { Source }
+
+// So few names are compared with each other sooner than they'd get keys.
+const very_few = 4
 
 // A range of entries whose names have tied so far, and are still to be put in order.
 data Group {
@@ -32,15 +36,16 @@ inline fn divide(source: Source, edit entries: Entries, next: Group, edit pendin
   group = if next.has_keys { next } else { give_keys(source, edit entries, next) }
   size = group.to - group.from
   if size <= few {
-    // A run of ties starts at each first key that isn't followed by another.
+    // A run of ties starts at each first key that isn't followed by another. The last run is added
+    // first, so that they're taken up in the order that they lie in.
     firsts = entries.sort_few(group.from, group.to)
     var runs = firsts & ~(firsts >> 1)
     while runs != 0 {
-      first = runs.trailing_zeros()
+      first = runs.bit_width() - 1
       from = group.from + first
       to = min(group.to, from + 1 + (firsts >> first >> 1).trailing_zeros())
       add_ties(source, edit entries, Group { ..group, from, to }, entries.keys[from], edit pending)
-      runs &= runs - 1
+      runs ^= u64(1) << first
     }
   } else if group.splits_left > 0 {
     pivot = choose_pivot(entries.keys[group.from..group.to])
@@ -81,11 +86,36 @@ inline fn add_ties(
 ) {
   if ties.to - ties.from < 2 { return }
   stage = ties.stage.after(key) else return
+  if ties.to - ties.from <= very_few and stage is not :digits {
+    sort_very_few(source, edit entries.places[ties.from..ties.to], stage is :pieces)
+    return
+  }
+
   if ties.stage is :pieces and stage is :spelling {
     source.rewind(edit entries.places[ties.from..ties.to])
   }
 
   pending.push(Group { ..ties, stage, has_keys: false, may_leap: leaps.may_follow(key) })
+}
+
+// An insertion sort. Unless `has_pieces`, the names are known to have no pieces that differ.
+simd fn sort_very_few(source: Source, edit places: [Int], has_pieces: Bool) {
+  for next in 1..places.size {
+    place = places[next]
+    var at = next
+    while at > 0 and goes_before(source, place, places[at - 1], has_pieces) {
+      places[at] = places[at - 1]
+      at -= 1
+    }
+
+    places[at] = place
+  }
+}
+
+inline fn goes_before(source: Source, a: Int, b: Int, has_pieces: Bool) -> Bool {
+  Source { names, packing } = source
+  order = if has_pieces { piece_order(names, packing.cursor(a), packing.cursor(b)) } else { 0 }
+  if order != 0 { order < 0 } else { is_spelled_before(names, packing.start(a), packing.start(b)) }
 }
 
 inline fn add_group(edit pending: List<Group>, group: Group) {

@@ -11,14 +11,17 @@ import ./places { Packing }
 
 // How many entries ahead the text is fetched, to hide the wait for memory. Entries that are read
 // singly take longer each, so fewer are enough.
-const lookahead = 56
+const lookahead = 64
 const single_lookahead = 12
+
+// How far past a cursor the text is fetched, which is enough for the next few keys too.
+const reach = 48
 
 // A vector load has to wait for narrower stores to finish, so this many windows are copied before
 // the first is used.
-const batch_size = 32
+const batch_size = 64
 
-type BatchSize = Int where 0 <= it <= batch_size
+type BatchSize = Int where 0 < it <= batch_size
 
 // One vector instruction tests a prefix of up to this size, and the names that have it get the keys
 // of what follows it in the same pass. A longer prefix has a pass to itself.
@@ -129,14 +132,14 @@ simd fn Source.copy_windows(
   count: BatchSize,
   prefix: Prefix,
   edit windows: [u8],
-) -> u32 {
+) -> u64 {
   require places.size == batch_size + lookahead, windows.size == batch_size * window
   require prefix.size <= block_size, prefix.from <= @last_cursor(prefix)
 
   text = @names.text
   last_cursor = @last_cursor(prefix)
   start = PrefixStart(text, prefix)
-  var strays: u32 = 0
+  var strays: u64 = 0
   for row in 0..count.ceil_div(8) {
     if prefix.size == 0 {
       for lane in 0..8 {
@@ -147,7 +150,7 @@ simd fn Source.copy_windows(
       for lane in 0..8 {
         at = min(@packing.cursor(places[8 * row + lane]), last_cursor)
         windows.chunk(8 * row + lane, window).copy_from(text[at + prefix.size..][..window])
-        if not start.matches(text[at..at + block_size]) { strays |= u32(1) << (8 * row + lane) }
+        if not start.matches(text[at..at + block_size]) { strays |= u64(1) << (8 * row + lane) }
       }
     }
   }
@@ -161,19 +164,19 @@ simd fn Source.encode_windows(
   windows: [u8],
   count: BatchSize,
   prefix: Prefix,
-  strays: u32,
+  strays: u64,
   edit keys: [u64],
   edit places: [Int],
-) -> u32 {
+) -> u64 {
   require places.size == batch_size + lookahead, windows.size == batch_size * window
   require keys.size == batch_size
 
-  var all_hard: u32 = 0
+  var all_hard: u64 = 0
   for at in 0..count by 8 {
     // These are spread through the work, so that it goes on while memory is being waited for.
     for place in places[at + lookahead..][..8] {
       @names.text.prefetch(@packing.cursor(place))
-      @names.text.prefetch(@packing.cursor(place) + prefix.size + window - 1)
+      @names.text.prefetch(@packing.cursor(place) + prefix.size + reach)
     }
 
     found = read_row(windows[window * at..][..8 * window], @names.terminator)
@@ -188,10 +191,10 @@ simd fn Source.encode_windows(
 
     put_row(edit keys, at, found.keys)
     put_row(edit places, at, new_places)
-    all_hard |= u32(hard) << at
+    all_hard |= u64(hard) << at
   }
 
-  all_hard & u32.wrap((u64(1) << count) - 1)
+  all_hard & (u64.max_value() >> (batch_size - count))
 }
 
 // The first block of a prefix, and the bits of each byte that a name has to share with it.
