@@ -2,13 +2,26 @@
 
 import masks
 import ./names { Names }
-import ./words
 
 const digits = ascii_set("0123456789")
 const zeros = ascii_set("0")
+const lower_case: List<u8> = List.filled_by(256, byte => u8(byte).lower_ascii())
 
 // Says whether the name at offset `a` is sorted before the one at `b`.
 pub inline fn goes_before(names: Names, a: Size, b: Size) -> Bool {
+  // Most names differ within 128 bytes, and looking at all of those is quicker than a loop whose
+  // end is hard to predict.
+  if max(a, b) + 128 + 16 <= names.text.size {
+    first = stops_in_64(names, a, b).trailing_zeros()
+    alike = first + (first / 64) * stops_in_64(names, a + 64, b + 64).trailing_zeros()
+    order = order_by_bytes(names, a + alike, b + alike)
+    if order != 0 { return order < 0 }
+  }
+
+  goes_before_at_any_length(names, a, b)
+}
+
+simd fn goes_before_at_any_length(names: Names, a: Size, b: Size) -> Bool {
   order = piece_order(names, a, b)
   if order != 0 { order < 0 } else { is_spelled_before(names, a, b) }
 }
@@ -17,16 +30,36 @@ pub inline fn goes_before(names: Names, a: Size, b: Size) -> Bool {
 // positive one if those at `b` do, and 0 if they're all equal.
 pub inline fn piece_order(names: Names, a: Size, b: Size) -> Int {
   alike = count_alike(names, a, b, true)
-  if max(a, b) + alike + 8 <= names.text.size {
-    // Runs of digits that have the same length compare as their bytes do.
-    (word_a, word_b) = (names.text.load_le64(a + alike), names.text.load_le64(b + alike))
-    digits_left = words.count_digits(word_a)
-    if digits_left == words.count_digits(word_b) and digits_left < 8 {
-      return rank(names, u8.wrap(word_a)) - rank(names, u8.wrap(word_b))
-    }
+  if max(a, b) + alike + 16 <= names.text.size {
+    order = order_by_bytes(names, a + alike, b + alike)
+    if order != 0 or (names.ends_at(a + alike) and names.ends_at(b + alike)) { return order }
   }
 
   piece_order_by_value(names, a, b, alike)
+}
+
+// Compares the next bytes of two names that match so far. Runs of digits that are equally long
+// compare as their bytes do. With any others this can't tell, and returns 0.
+inline fn order_by_bytes(names: Names, a: Size, b: Size) -> Int {
+  require max(a, b) + 16 <= names.text.size
+
+  (next_a, next_b) = (names.text[a..a + 16], names.text[b..b + 16])
+  digits_left = count_digits(next_a)
+  if digits_left != count_digits(next_b) or digits_left == 16 { return 0 }
+  rank(names, next_a[0]) - rank(names, next_b[0])
+}
+
+inline fn count_digits(bytes: [u8]) -> Int {
+  require bytes.size == 16
+
+  masks.bitmask_x16(k => not bytes[k].is_digit()).trailing_zeros()
+}
+
+inline fn stops_in_64(names: Names, a: Size, b: Size) -> u64 {
+  require max(a, b) + 64 <= names.text.size
+
+  (block_a, block_b) = (names.text[a..a + 64], names.text[b..b + 64])
+  masks.bitmask_x64(k => stops_at(names, block_a[k], block_b[k], true))
 }
 
 // Breaks a tie between names whose pieces are all equal, by their bytes and then their offsets.
@@ -87,7 +120,7 @@ inline fn stops_at(names: Names, a: u8, b: u8, ignores_case: Bool) -> Bool {
 }
 
 inline fn rank(names: Names, byte: u8) -> Int {
-  if byte == names.terminator { -1 } else { Int(byte.lower_ascii()) }
+  if byte == names.terminator { -1 } else { Int(lower_case[Int(byte)]) }
 }
 
 pub inline fn size_without_last_digits(bytes: [u8]) -> Size {

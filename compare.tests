@@ -1,15 +1,18 @@
 import ./order
 import ./samples { Parts, in_order, spell }
 
+// Names are compared in other ways as they get nearer to the end of the text.
 fn expect_as_is_before(a: Str, b: Str) {
-  text = "{a}\n{b}"
-  names = Names { text: text.bytes, terminator: '\n' }
-  expect goes_before(names, 0, a.size + 1) == not order.is_before(b, a)
-  expect goes_before(names, a.size + 1, 0) == order.is_before(b, a)
+  for room in [0, 40, 150] {
+    text = "{a}\n{b}{"\n".repeat(room)}"
+    names = Names { text: text.bytes, terminator: '\n' }
+    expect goes_before(names, 0, a.size + 1) == not order.is_before(b, a)
+    expect goes_before(names, a.size + 1, 0) == order.is_before(b, a)
+  }
 }
 
 test "the samples compare as is_before says, wherever a block ends" {
-  prefix = "x".repeat(each(0, 29, 30, 31, 32))
+  prefix = "x".repeat(each(0, 29, 30, 31, 32, 63, 127))
   for a in in_order {
     for b in in_order { expect_as_is_before(prefix + a, prefix + b) }
   }

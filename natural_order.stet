@@ -7,6 +7,7 @@
 
 pub module
 
+import parallel
 import ./buckets
 import ./names { Names }
 import ./order
@@ -38,7 +39,7 @@ pub fn sort(text: [u8], edit offsets: [Int], terminator: Terminator = '\n') fail
     }
   }
 
-  if offsets.find_where(offset => not 0 <= offset <= text.size) is some(index) {
+  if parallel.find_where(offsets, offset => not 0 <= offset <= text.size) is some(index) {
     fail BadOffset { index, offset: offsets[index] }
   }
 

@@ -6,13 +6,16 @@ import ./compare { goes_before }
 import ./names { Names }
 
 // How many names a core checks at a time.
-const check_size = 1 << 13
+const check_size = 1 << 14
 
 // How many names ahead the text is fetched.
-const lookahead = 24
+const lookahead = 64
 
 // How many searches take their steps together, so that they wait for memory together.
-const batch_size = 32
+const batch_size = 64
+
+// Moving the kept offsets is limited by memory, so more cores than this wouldn't help.
+const part_count = 4
 
 // Returns how many of the first offsets are in order, or 0 if they're too few to be worth keeping.
 // Merging a name in costs about twice as much as sorting it.
@@ -33,11 +36,38 @@ pub fn merge(names: Names, edit offsets: [Int], kept: Int) {
     find_ranks(names, offsets[..kept], added[from..from + batch.size], edit batch)
   })
 
-  var end = kept
-  for at, rank in reverse ranks {
-    offsets.copy_items(rank, rank + at + 1, end - rank)
-    offsets[rank + at] = added[at]
-    end = rank
+  // Each part of the result takes an equal share of the added names. The kept ones all move up, so
+  // a part's first few come from the parts before it, and are copied before anything moves.
+  firsts = List.filled_by(part_count + 1, part => part * added.size / part_count)
+  bounds = firsts.map(first => if first < added.size { ranks[first] + first } else { offsets.size })
+  incoming = List.filled_by(part_count, part => {
+    from = bounds[part] - firsts[part]
+    copy offsets[from..min(bounds[part], bounds[part + 1] - firsts[part + 1])]
+  })
+
+  parallel.parts(edit offsets, bounds, (part, edit merged) => {
+    (first, last) = (firsts[part], firsts[part + 1])
+    fill_part(edit merged, incoming[part], added[first..last], ranks[first..last])
+  })
+}
+
+// The kept offsets of this part are `incoming` and then the first of `merged`. It starts with an
+// added one.
+fn fill_part(edit merged: [Int], incoming: [Int], added: [Int], ranks: [Int]) {
+  var end = merged.size - added.size
+  for at in reverse 0..added.size {
+    from = ranks[at] - ranks[0]
+    middle = incoming.size.clamp(from, end)
+    if middle < end {
+      merged.copy_items(middle - incoming.size, middle + at + 1, end - middle)
+    }
+
+    if from < middle {
+      merged[from + at + 1..middle + at + 1].copy_from(incoming[from..middle])
+    }
+
+    merged[from + at] = added[at]
+    end = from
   }
 }
 

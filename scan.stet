@@ -11,7 +11,7 @@ const section_size = 1 << 16
 const min_parallel_size = 1 << 18
 
 // How many bytes ahead the text is fetched.
-const lookahead = 2048
+const lookahead = 4096
 
 pub fn find_starts(names: Names) -> List<Int> {
   if names.text.size < min_parallel_size { return find_one_by_one(names) }
