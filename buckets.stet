@@ -22,6 +22,9 @@ const max_buckets = 1024
 
 const samples_per_bucket = 16
 
+// So few names are compared with each other sooner than their entries could be set up.
+const max_compared = 16
+
 // How many chunks ahead a bucket's names are fetched.
 const lookahead = 8
 
@@ -55,12 +58,14 @@ pub fn sort(names: Names, edit offsets: [Int]) {
 }
 
 fn sort_packed(source: Source, edit offsets: [Int], sizes: Sizes) {
-  if not source.packing.fits(source.names) {
-    offsets.sort_with((a, b) => compare.goes_before(source.names, a, b))
+  if offsets.size <= max_compared {
+    multikey.sort_very_few(source, edit offsets, has_pieces: true)
+  } else if not source.packing.fits(source.names) {
+    offsets.sort_with((a, b) => compare.goes_before_at_any_length(source.names, a, b))
   } else if offsets.size <= sizes.bucket {
     var entries = Entries(offsets.size)
     entries.places[..offsets.size].copy_from(offsets)
-    multikey.sort(source, edit entries, edit offsets)
+    multikey.sort(source, edit entries, :pieces, edit offsets)
   } else if source.packing.cursor_bits <= 32 {
     sort_by_plan<Narrow>(source, edit offsets, sizes)
   } else {
@@ -91,9 +96,9 @@ fn sort_by_plan<S: Stored>(source: Source, edit offsets: [Int], sizes: Sizes) {
     if part.is_empty() { return }
     var entries = Entries(part.size)
     gather(waiting, chunk_size, outcomes, bucket, edit entries.places[..part.size])
-    depth = plan.tied_depth(bucket, outcomes)
+    (stage, depth) = plan.resume_point(bucket, outcomes)
     for edit place in entries.places[..part.size] { place = source.packing.advanced(place, depth) }
-    multikey.sort(source, edit entries, edit part)
+    multikey.sort(source, edit entries, stage, edit part)
   })
 }
 

@@ -21,7 +21,8 @@ pub inline fn goes_before(names: Names, a: Size, b: Size) -> Bool {
   goes_before_at_any_length(names, a, b)
 }
 
-simd fn goes_before_at_any_length(names: Names, a: Size, b: Size) -> Bool {
+// Does the same with a loop. Outside a `simd fn`, it's also the quicker one to call.
+pub simd fn goes_before_at_any_length(names: Names, a: Size, b: Size) -> Bool {
   order = piece_order(names, a, b)
   if order != 0 { order < 0 } else { is_spelled_before(names, a, b) }
 }

@@ -22,11 +22,11 @@ data Group {
 }
 
 // Sorts as many entries as `offsets` has room for, and writes where their names start to it. The
-// names have to tie up to their cursors.
-pub fn sort(source: Source, edit entries: Entries, edit offsets: [Int]) {
+// names have to tie up to their cursors in `stage`.
+pub fn sort(source: Source, edit entries: Entries, stage: Stage, edit offsets: [Int]) {
   // Recursion would go as deep as the names are long, so the groups wait in a list.
   var pending = List<Group>()
-  add_group(edit pending, Group { from: 0, to: offsets.size, stage: :pieces })
+  add_group(edit pending, Group { from: 0, to: offsets.size, stage })
   while pending.pop() is some(group) { divide(source, edit entries, group, edit pending) }
   for at, edit offset in offsets { offset = source.packing.start(entries.places[at]) }
 }
@@ -99,7 +99,7 @@ inline fn add_ties(
 }
 
 // An insertion sort. Unless `has_pieces`, the names are known to have no pieces that differ.
-simd fn sort_very_few(source: Source, edit places: [Int], has_pieces: Bool) {
+pub simd fn sort_very_few(source: Source, edit places: [Int], has_pieces: Bool) {
   for next in 1..places.size {
     place = places[next]
     var at = next

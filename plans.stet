@@ -115,19 +115,16 @@ pub fn Plan.follow(self, source: Source, edit entries: Entries, count: u16) -> O
   outcome
 }
 
-// Returns how many bytes of each of a bucket's names are known to tie, and needn't be read again.
-pub fn Plan.tied_depth(self, bucket: Int, outcomes: [Outcome]) -> Int {
+// Returns the stage and the depth up to which a bucket's names are known to tie.
+pub fn Plan.resume_point(self, bucket: Int, outcomes: [Outcome]) -> (Stage, Int) {
   var next = @last_reads[bucket]
   while next is some(number) {
     reading = @reads[number]
-    if reading.stage is :pieces and outcomes.all(outcome => outcome.is_level[number]) {
-      return reading.depth
-    }
-
+    if outcomes.all(outcome => outcome.is_level[number]) { return (reading.stage, reading.depth) }
     next = reading.earlier
   }
 
-  0
+  (:pieces, 0)
 }
 
 fn Plan.read_keys(

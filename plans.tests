@@ -15,13 +15,14 @@ fn plan_and_follow(lines: [Text]) -> (Plan, Outcome) {
 }
 
 test "buckets are small, and at most a block of their shared prefix is read again" {
-  prefix = "/backups/".repeat(each(2, 50))
-  (plan, outcome) = plan_and_follow(List.filled_by(1000, i => "{prefix}{i * 77 % 1000}"))
+  prefix = each("/backups/", "123456789").repeat(each(2, 50))
+  (plan, outcome) =
+    plan_and_follow(List.filled_by(1000, i => "{prefix}{(i * 77 % 1000).zero_pad(3)}"))
   for bucket in 0..plan.bucket_count() {
     size = outcome.bounds[bucket + 1] - outcome.bounds[bucket]
     expect size <= 100
     if size > 0 {
-      expect plan.tied_depth(bucket, [outcome]) >= prefix.size - 32
+      expect plan.resume_point(bucket, [outcome]).1 >= prefix.size - 32
     }
   }
 }
