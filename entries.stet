@@ -6,11 +6,14 @@
 // `sort_few` takes up to this many entries.
 pub const few = 64
 
-// Each list has this many spare items at its end, so that a range's last row can be a whole one.
+// Each list has this many spare items at its end, so that the last range can be read in whole rows
+// and batches, and looked ahead of, like any other.
 const padding = 128
 
+type Lane = u8 where it < 8
+
 // For each set of a row's lanes, an order that has those lanes first.
-const orders: List<[u8; 8]> = List.filled_by(256, lanes => order_with_first(u8(lanes)))
+const orders: List<[Lane; 8]> = List.filled_by(256, lanes => order_with_first(u8(lanes)))
 
 pub type Entries {
   pub keys: List<u64>,
@@ -49,7 +52,7 @@ pub simd fn Entries.split(edit self, from: Size, to: Size, pivot: u64) -> (Size,
   var below: Size = 0, equal: Size = 0, above: Size = 0
   for at in 0..size by 8 {
     (key_row, place_row) = (row_at(keys, at), row_at(places, at))
-    inside = u8.wrap((u32(1) << min(8, size - at)) - 1)
+    inside = u8((u32(1) << min(8, size - at)) - 1)
     low = lanes_where(key_row, key => key < pivot) & inside
     high = lanes_where(key_row, key => key > pivot) & inside
     same = inside & ~(low | high)
@@ -102,8 +105,8 @@ pub simd fn Entries.sort_few(edit self, from: Size, to: Size) -> u64 {
     (first, second) = (row_at(keys, at), row_at(keys, at + 8))
     var first_ranks = [0; 8], second_ranks = [0; 8]
     for key in keys[..size] {
-      for k in 0..8 { first_ranks[k] +%= Int(key < first[k]) }
-      for k in 0..8 { second_ranks[k] +%= Int(key < second[k]) }
+      for k in 0..8 { first_ranks[k] += Int(key < first[k]) }
+      for k in 0..8 { second_ranks[k] += Int(key < second[k]) }
     }
 
     put_row(edit ranks, at, first_ranks)
@@ -152,7 +155,7 @@ pub inline fn put_row<T: Plain>(edit items: [T], at: Int, row: [T; 8]) {
 inline fn gathered<T: Plain>(row: [T; 8], lanes: u8) -> [T; 8] {
   order = orders[Int(lanes)]
   var moved = row
-  for k in 0..8 { moved[k] = row[Int(order[k] & 7)] }
+  for k in 0..8 { moved[k] = row[Int(order[k])] }
   moved
 }
 
@@ -165,8 +168,8 @@ pub inline fn lanes_where<T: Plain>(row: [T; 8], is_wanted: fn(T) -> Bool) -> u8
   lanes
 }
 
-fn order_with_first(lanes: u8) -> [u8; 8] {
-  var order: [u8; 8] = [0, 1, 2, 3, 4, 5, 6, 7]
+fn order_with_first(lanes: u8) -> [Lane; 8] {
+  var order: [Lane; 8] = [0, 1, 2, 3, 4, 5, 6, 7]
   order.sort_by(lane => (lanes >> Int(lane)) & 1 == 0)
   order
 }

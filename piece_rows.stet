@@ -8,11 +8,14 @@ import ./pieces { code_of, ended, horizon, marker_base }
 pub const window = 16
 
 const ones: u64 = 0x0101_0101_0101_0101
+const low_nibbles: u64 = ones * 0x0f
+
+type Position = u8 where it < window
 
 // For each set of leading zeros among a window's first twelve bytes, the positions of the bytes
 // that the twelve codes up to the horizon stand for. The last four items are how many bytes the
 // first eight codes take up, or 0 if the window is too short for them.
-const squeezes: List<[u8; window]> = List.filled_by(1 << horizon, zeros => squeeze(zeros))
+const squeezes: List<[Position; window]> = List.filled_by(1 << horizon, zeros => squeeze(zeros))
 
 pub type Advance = Int where 0 <= it < window
 
@@ -32,7 +35,7 @@ pub inline fn read_row(windows: [u8], terminator: u8) -> RowKeys {
       order = squeezes[Int((zeros >> (window * quarter)) & 0xfff)]
       var bytes = [u8(0); window], squeezed = [u8(0); window]
       for k in 0..window { bytes[k] = windows[window * lane + k] }
-      for k in 0..window { squeezed[k] = bytes[Int(order[k] & 15)] }
+      for k in 0..window { squeezed[k] = bytes[Int(order[k])] }
       for k in 0..window {
         squeezed[k] = if k < horizon { squeezed[k] } else { order[k] }
       }
@@ -49,7 +52,7 @@ pub inline fn read_row(windows: [u8], terminator: u8) -> RowKeys {
 inline fn find_leading_zeros(windows: [u8]) -> u64 {
   require windows.size == 64
 
-  digits = masks.bitmask_x64(k => is_digit(windows[k]))
+  digits = masks.bitmask_x64(k => windows[k].is_digit())
   zeros = masks.bitmask_x64(k => windows[k] == '0') & (digits >> 1) & 0x0fff_0fff_0fff_0fff
   first_zeros = zeros & ~((digits <<% 1) & 0xfffe_fffe_fffe_fffe)
 
@@ -64,9 +67,9 @@ inline fn encode(heads: [u8; 64], tails: [u8; 64], terminator: u8) -> RowKeys {
   var all_digits = [u8(0); 64], all_later_digits = [u8(0); 64]
   for k in 0..64 {
     all_codes[k] = code_of(heads[k])
-    all_digits[k] = if is_digit(heads[k]) { 0xff } else { 0 }
+    all_digits[k] = if heads[k].is_digit() { 0xff } else { 0 }
     all_ends[k] = if heads[k] == terminator { 0xff } else { 0 }
-    all_later_digits[k] = if is_digit(tails[k]) { 0xff } else { 0 }
+    all_later_digits[k] = if tails[k].is_digit() { 0xff } else { 0 }
   }
 
   var keys = [u64(0); 8], sizes: [Advance; 8] = [0; 8], unread = [0; 8], spans = [0; 8]
@@ -83,15 +86,15 @@ inline fn encode(heads: [u8; 64], tails: [u8; 64], terminator: u8) -> RowKeys {
     // Each digit gets the count of the digits from it to the end of its number.
     pairs = digits & (digits <<% 8)
     fours = pairs & (pairs <<% 16)
-    var lengths = (digits & ones) +% more_digits
-    lengths +%= (lengths <<% 8) & digits
-    lengths +%= (lengths <<% 16) & pairs
-    lengths +%= (lengths <<% 32) & fours
+    var lengths = (digits & ones) + more_digits
+    lengths += (lengths <<% 8) & digits & low_nibbles
+    lengths += (lengths <<% 16) & pairs & low_nibbles
+    lengths += (lengths <<% 32) & fours & low_nibbles
 
     firsts = digits & ~(digits >> 8) & (if more_digits == 0 { pairs } else { pairs | 0xff })
-    markers = (lengths +% ones * marker_base) & firsts
-    first_digits = (codes & firsts & (ones * 0x0f)) >> 4
-    key = (codes & ~(firsts | ((firsts >> 8) & (ones * 0xf0)))) | markers | first_digits
+    markers = (lengths + ones * marker_base) & firsts
+    first_digits = (codes & firsts & low_nibbles) >> 4
+    key = (codes & ~(firsts | ((firsts >> 8) & ~low_nibbles))) | markers | first_digits
 
     last_number = digits & ~(digits +% 1)
     is_too_long = more_digits == horizon - 8
@@ -108,10 +111,8 @@ inline fn encode(heads: [u8; 64], tails: [u8; 64], terminator: u8) -> RowKeys {
 
 inline fn sum_of_bytes(word: u64) -> u64 { (word *% ones) >> 56 }
 
-inline fn is_digit(byte: u8) -> Bool { byte -% '0' < 10 }
-
-fn squeeze(zeros: Int) -> [u8; window] {
-  var order = [u8(0); window], kept = 0
+fn squeeze(zeros: Int) -> [Position; window] {
+  var order: [Position; window] = [0; window], kept = 0
   for at in 0..horizon {
     if kept < 8 and (zeros >> at) & 1 == 0 {
       order[kept] = u8(at)

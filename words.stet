@@ -1,4 +1,4 @@
-// Tests and conversions on eight bytes at once. A word's lowest byte is the first one in the text.
+// Tests on eight bytes at once. A word's lowest byte is the first one in the text.
 // A set of marks is a word that has the top bit set in each byte that passed a test.
 
 const ones: u64 = 0x0101_0101_0101_0101
@@ -6,14 +6,14 @@ const top_bits: u64 = 0x8080_8080_8080_8080
 
 pub type ByteCount = Int where 0 <= it <= 8
 
-pub inline fn repeated(byte: u8) -> u64 { ones * byte }
+inline fn repeated(byte: u8) -> u64 { ones * byte }
 
 pub inline fn mark_equal(word: u64, byte: u8) -> u64 {
   difference = word ^ repeated(byte)
   ~(((difference & ~top_bits) + ~top_bits) | difference) & top_bits
 }
 
-pub inline fn mark_digits(word: u64) -> u64 { mark_between(word, '0', '9') }
+inline fn mark_digits(word: u64) -> u64 { mark_between(word, '0', '9') }
 
 // Returns how many bytes come before the first marked one.
 pub inline fn count_unmarked(marks: u64) -> ByteCount { marks.trailing_zeros() / 8 }
@@ -21,25 +21,12 @@ pub inline fn count_unmarked(marks: u64) -> ByteCount { marks.trailing_zeros() /
 // Returns how many digits the word starts with.
 pub inline fn count_digits(word: u64) -> ByteCount { count_unmarked(mark_digits(word) ^ top_bits) }
 
-pub inline fn lower(word: u64) -> u64 { word | (mark_between(word, 'A', 'Z') >> 2) }
-
 // Returns the first `count` bytes with the first one highest, so that they compare as text does.
 // The rest are cleared.
 pub inline fn leading_bytes(word: u64, count: Int) -> u64 {
   require 0 <= count < 8
 
   word.swap_bytes() & ~(u64.max_value() >> (8 * count))
-}
-
-// Returns the value of the first `count` bytes, which have to be digits.
-pub inline fn value_of(word: u64, count: ByteCount) -> u64 {
-  if count == 0 { return 0 }
-
-  // Each multiplication joins neighbors, in lanes that are twice as wide as before.
-  singles = (word <<% (64 - 8 * count)) & repeated(0x0f)
-  pairs = ((singles *% (1 + (10 << 8))) >> 8) & 0x00ff_00ff_00ff_00ff
-  fours = ((pairs *% (1 + (100 << 16))) >> 16) & 0x0000_ffff_0000_ffff
-  (fours *% (1 + (10_000 << 32))) >> 32
 }
 
 inline fn mark_between(word: u64, first: u8, last: u8) -> u64 {
