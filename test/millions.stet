@@ -1,32 +1,78 @@
-// Sorts a million names of each shape, or fewer if they are long, and checks the answers.
+// Sorts a million names of each shape, or fewer if they are long, and checks the answers. Unlike
+// the other tests, this runs on several cores and with vector instructions.
 
-import natural_order { find_offsets, is_before, name_at }
+import natural_order { Terminator, find_offsets, is_before, name_at }
 import random
+import ../bench/listings { Listing }
 import ../bench/workloads { Shape }
 
-fn check(shape: Shape, count: Size) {
-  text = shape.names(count)
+fn check_lines(label: Str, text: [u8]) {
   given = find_offsets(text)
+  var at = 0
+  for offset in given {
+    if offset != at { panic("{label}: no name was found at {at}") }
+    at += name_at(text, at).size + 1
+  }
+
+  if at < text.size { panic("{label}: the last names weren't found") }
+  check(label, text, given, '\n')
+}
+
+// `given` has to be in rising order.
+fn check(label: Str, text: [u8], given: [Int], terminator: Terminator) {
   var offsets = copy given
-  natural_order.sort(text, edit offsets)
-  if offsets.sorted() != given { panic("{shape.name}: an offset was lost") }
+  natural_order.sort(text, edit offsets, terminator)
+  if offsets.sorted() != given { panic("{label}: an offset was lost") }
   for at in 1..offsets.size {
-    if is_before(name_at(text, offsets[at]), name_at(text, offsets[at - 1])) {
-      panic("{shape.name}: name {at} is out of order")
+    if is_before(
+      name_at(text, offsets[at], terminator),
+      name_at(text, offsets[at - 1], terminator),
+    ) {
+      panic("{label}: name {at} is out of order")
     }
   }
 
   var shuffled = copy given, rng = random.new(2)
   rng.shuffle(edit shuffled)
-  natural_order.sort(text, edit shuffled)
-  if shuffled != offsets {
-    panic("{shape.name}: the order of arrival changed the answer")
+  natural_order.sort(text, edit shuffled, terminator)
+  if shuffled != offsets { panic("{label}: the order of arrival changed the answer") }
+}
+
+// Each name is the start of an earlier one and then a few of `parts`, so that they tie at every
+// depth.
+fn odd_text(edit rng: random.Rng, parts: [Str], terminator: u8) -> List<u8> {
+  var names: List<List<u8>> = [[]]
+  for _ in 0..20_000 + rng.below(40_000) {
+    earlier = names[rng.below(names.size)]
+    var name = copy earlier[..earlier.size - rng.below(min(earlier.size, 3) + 1)]
+    for _ in 0..rng.below(4) { name.extend(parts[rng.below(parts.size)]) }
+    names.push(name)
   }
+
+  names.join([terminator])
 }
 
 fn main() {
   for shape in Shape.all {
     has_long_names = shape is :long_prefix | :long_digits | :deep_folders
-    check(shape, if has_long_names { 100_000 } else { 1_000_000 })
+    check_lines(shape.name, shape.names(if has_long_names { 100_000 } else { 1_000_000 }))
+  }
+
+  for listing in Listing.all {
+    check_lines(listing.name, listing.names(listing.full_count / 25))
+  }
+
+  parts: List<Str> = [
+    "0", "00000", "1", "9", "123456", "a", "A", "/", ":", "@", "[", "\0", "ÿ", "Shared Folder/",
+  ]
+  terminators: List<Terminator> = ['\n', '\0', '/', 0xff]
+  var rng = random.new(3)
+  for round in 0..24 {
+    terminator = terminators[round % terminators.size]
+    text = odd_text(edit rng, parts.filter(_ => rng.chance(0.5)) + ["0"], terminator)
+
+    // Some offsets are repeated, or point into the middle of a name.
+    more = List.filled_by(5000, _ => rng.below(text.size + 1))
+    check("odd text {round}", text, (find_offsets(text, terminator) + more).sorted(), terminator)
   }
 }
