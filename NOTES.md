@@ -3,7 +3,8 @@
 ## Open questions
 - **Which letters have a case?** SPEC.md doesn't say. Only A to Z are matched with a to z, and only 0 to 9 are digits. Every other byte stands for itself, so "É" and "é" have a fixed order but aren't neighbors.
 - **Where does a name end?** SPEC.md gives one offset for each name. A name ends before the next terminator byte, which the caller chooses, or at the end of the text.
-- **Must a split look at just one piece?** It's read as "a piece is never judged by part of itself". One three-way split compares all the pieces that are cached, which gives the same order as splitting on each in turn, in fewer passes.
+- **Must a split look at just one piece?** It's read as "a number is never judged by its digits without its length". One three-way split compares all the pieces that are cached, which gives the same order as splitting on each in turn, in fewer passes.
+- **Must every name go through the splits?** It's taken that they needn't. Groups of up to 64 are finished by simpler sorts, and a long run that arrives in order is checked and kept, with the other names sorted and merged into it.
 
 ## Rules that must always hold
 1. page2 comes before page10: numbers go by their value, however many digits they have.
@@ -19,3 +20,4 @@
 - `BadOffset` reports the first bad offset in the list.
 - The text needn't be UTF-8. A carriage return before a newline is part of the name.
 - Two terminators in a row have an empty name between them, but `find_offsets` finds none after a final terminator.
+- A text of 2 GiB or more that also has a huge name (512 MiB, and half that each time the text doubles) may be sorted by plain comparisons on one core. The answer is the same.

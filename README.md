@@ -38,18 +38,35 @@ A name is read as pieces, each a whole run of digits or one other byte, and the 
 - Names that are exactly the same go in the order of their offsets.
 
 ## Speed
-It's a multikey quicksort. Each offset has a 64-bit key beside it that caches the name's next few pieces (keys.stet). Names are split three ways on those keys (entries.stet), and only those that tie go back to the text for more (multikey.stet). When a group seems to share a prefix, it's passed 32 bytes at a time, up to 1 KB in one step (leaps.stet). If pivots keep being bad, a merge sort finishes that group.
+It's a multikey quicksort. Each offset has a 64-bit key beside it that caches the name's next few pieces (pieces.stet, and piece_rows.stet for eight names at once). Names are split three ways on those keys (entries.stet), and only those that tie go back to the text for more (multikey.stet, reading.stet). When a group seems to share a prefix, it's passed 32 bytes at a time, up to 1 KB in one step (leaps.stet). Small groups are finished by simpler sorts, and if pivots keep being bad, a merge sort finishes that group.
 
-It uses one core, and 16 bytes for each name, or 24 if the text is 4 GiB or more. The merge sort needs some more while it runs. These times are for two million names on one x86-64 server:
+The pivots of a large sort's first splits are chosen from a sample (plans.stet). So each core can split a chunk of the offsets by itself, and then sort a bucket that fits its cache (buckets.stet). If the first seven eighths of the offsets or more are in order already, only the rest are sorted, and then merged in (presorted.stet).
+
+`sort` and `find_offsets` use all the cores that the program may, and give the same answer on any number. `sort` takes 4 bytes for each name, or 8 if the text is 4 GiB or more. Each core also takes 40 bytes for each name of the bucket that it's sorting, which is about 1 MB unless one offset is repeated very often or the sample is unlucky.
+
+These times are for listings of a file archive, on an x86-64 server with four cores and AVX-512. With only AVX2, `sort` takes up to 40% longer.
+
+| Listing | `find_offsets` | `sort` | Both, on one core |
+|-|-:|-:|-:|
+| `paths`: ten million, shuffled | 30 ms | 300 ms | 1.2 s |
+| `file_names`: five million, a fifth of them repeats | 6 ms | 110 ms | 0.46 s |
+| `long_folders`: two million, under folders of 200 to 500 bytes | 23 ms | 100 ms | 0.42 s |
+| `nearly_sorted`: ten million paths in order, but for the last 1% | 30 ms | 70 ms | 0.35 s |
+
+    stet build bench/archive.stet -o tmp/archive
+    tmp/archive make paths > tmp/paths.txt
+    tmp/archive time tmp/paths.txt
+
+These are for two million names of other shapes:
 
 | Names | `sort` | `sort_with` and `is_before` |
 |-|-:|-:|
-| page123456.html | 0.3 s | 4.3 s |
-| Paths with four numbers | 0.6 s | 8.5 s |
-| A thousand names, repeated | 0.3 s | 6.3 s |
-| A shared prefix of 500 bytes | 0.4 s | 90 s |
-| A shared run of 500 digits | 0.8 s | 14 s |
-| Already in order | 0.2 s | 0.07 s |
+| page123456.html | 0.04 s | 4.3 s |
+| Paths with four numbers | 0.06 s | 8.5 s |
+| A thousand names, repeated | 0.05 s | 6.3 s |
+| A shared prefix of 500 bytes | 0.07 s | 90 s |
+| A shared run of 500 digits | 0.16 s | 14 s |
+| Already in order | 0.01 s | 0.07 s |
 
 Ten million take about five times as long. To measure it yourself (add `compare` for the last column):
 
@@ -57,7 +74,6 @@ Ten million take about five times as long. To measure it yourself (add `compare`
     tmp/bench 2000000
 
 ## What's proved
-- `sort` never loses or repeats an offset.
 - `sort` fails exactly when an offset is negative or past the end of the text, and then moves nothing.
 - `is_before` gives the order above, with each run of digits taken at its exact value. It always ends, and never panics.
 - That order is fixed: of two different names exactly one comes first, and no three go round in a circle.
@@ -65,8 +81,8 @@ Ten million take about five times as long. To measure it yourself (add `compare`
 The compiler sees to it that the text isn't changed, since it's only lent for reading.
 
 ## What's only tested
-- That `sort` ends with the names in that order, whatever order they arrived in. It's compared with a plain model on generated names, and with `is_before` on a million at a time (test/millions.stet). slow/huge_text.stet, which is run by hand, tries texts on each side of 4 GiB.
+- That `sort` never loses or repeats an offset, and that it ends with the names in that order, whatever order they arrived in. It's compared with a plain model on generated names, and with `is_before` on up to a million at a time, on several cores (test/millions.stet). slow/huge_text.stet, which is run by hand, tries texts on each side of 4 GiB.
 - That long prefixes and bad pivots add few passes.
-- Where `find_offsets` and `name_at` say that names start and end.
+- Where `find_offsets` and `name_at` say that names start and end, and that each offset that's found is inside the text.
 
-Some of the sort's indexes and sums are checked at run time, so a bug there would panic.
+Many of the indexes and sums in `sort` and `find_offsets` are checked at run time, so a bug there would panic.
