@@ -49,15 +49,16 @@ Wide is Stored {
 }
 
 pub fn sort(names: Names, edit offsets: [Int]) {
-  tested claim if (old offsets).all(offset => 0 <= offset <= names.text.size) {
-    is_permutation(offsets, old offsets)
-  }
+  proved require every offset in offsets { 0 <= offset <= names.text.size }
+  tested claim is_permutation(offsets, old offsets)
 
   source = Source { names, packing: Packing(names.text.size.bit_width()) }
   sort_packed(source, edit offsets, cache_sizes)
 }
 
 fn sort_packed(source: Source, edit offsets: [Int], sizes: Sizes) {
+  proved require every offset in offsets { 0 <= offset <= source.names.text.size }
+
   if offsets.size <= max_compared {
     multikey.sort_very_few(source, edit offsets, has_pieces: true)
   } else if not source.packing.fits(source.names) {

@@ -6,6 +6,8 @@ import ./scan
 const tiny_sizes = Sizes { chunk: 25, bucket: 4 }
 
 fn expect_as_model(text: [u8], offsets: [Int], cursor_bits: Int) {
+  require every offset in offsets { 0 <= offset <= text.size }
+
   source = Source { names: Names { text, terminator: '\n' }, packing: Packing(cursor_bits) }
   var sorted = copy offsets
   sort_packed(source, edit sorted, tiny_sizes)
