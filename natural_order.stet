@@ -30,6 +30,11 @@ BadOffset is Shown {
 pub fn sort(text: [u8], edit offsets: [Int], terminator: Terminator = '\n') fails BadOffset {
   claim fails == (old offsets).any(offset => offset < 0 or offset > text.size)
   claim if fails { offsets == old offsets }
+  claim if fails bad {
+    offsets.find_where(offset => offset < 0 or offset > text.size) == bad.index
+      and bad.offset == offsets[bad.index]
+  }
+
   tested claim is_permutation(offsets, old offsets)
   tested claim if succeeds {
     every i in 1..offsets.size {

@@ -38,6 +38,13 @@ test "a bad offset is refused, and nothing is moved" {
   expect offsets == [0, 2, bad]
 }
 
+test "the first of several bad offsets is the one that's reported" {
+  first = each(0, 1, 4096, 19_997)
+  var offsets = List.filled(20_000, 2)
+  (offsets[first], offsets[first + 1], offsets[19_999]) = (4, -1, 9)
+  expect sort("b\na", edit offsets) fails BadOffset { index: first, offset: 4 }
+}
+
 expect "{BadOffset { index: 2, offset: -1 }}" == "offset -1, at index 2, is outside the text"
 
 test "generated names are sorted as the model sorts them" (shared: Parts, endings: List<Parts>) {
