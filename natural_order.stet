@@ -64,7 +64,13 @@ pub fn is_before(a: [u8], b: [u8]) -> Bool {
 // Returns the offset of each name in `text`, in the text's own order. The last name needs no
 // terminator, and two terminators in a row have an empty name between them.
 pub fn find_offsets(text: [u8], terminator: Terminator = '\n') -> List<Int> {
-  tested claim every offset in result { 0 <= offset < text.size }
+  claim every offset in result { 0 <= offset < text.size }
+
+  // Each name is found once, and they're in order.
+  claim result.size == scan.name_count(text, terminator)
+  claim every number, offset in result { scan.is_start(text, terminator, number, offset) }
+  claim never panics
+  claim terminates
 
   scan.find_starts(Names { text, terminator })
 }
@@ -72,7 +78,31 @@ pub fn find_offsets(text: [u8], terminator: Terminator = '\n') -> List<Int> {
 // Borrows the name that starts at `offset`, without its terminator.
 pub fn name_at(text: [u8], offset: Int, terminator: Terminator = '\n') -> [u8] {
   require 0 <= offset <= text.size
+  claim offset + result.size <= text.size and result == text[offset..offset + result.size]
+  claim not result.has(terminator)
+  claim offset + result.size == text.size or text[offset + result.size] == terminator
+  claim never panics
+  claim terminates
 
   rest = text[offset..]
   rest[..rest.find_or_end(terminator)]
+}
+
+// No text is skipped or found twice: each name that's found starts just after the one before it.
+pub proof fn names_cover_the_text(text: [u8], terminator: Terminator, offsets: [Int], number: Int) {
+  require offsets == find_offsets(text, terminator)
+  claim if text.size > 0 { offsets.size > 0 and offsets[0] == 0 }
+  claim if 0 <= number < offsets.size {
+    end = offsets[number] + name_at(text, offsets[number], terminator).size
+    if number + 1 < offsets.size { offsets[number + 1] == end + 1 } else { end + 1 >= text.size }
+  }
+
+  if text.size > 0 { scan.start_is_unique(text, terminator, 0, offsets[0], 0) }
+  if 0 <= number < offsets.size {
+    end = offsets[number] + name_at(text, offsets[number], terminator).size
+    scan.next_start(text, terminator, number, offsets[number], end)
+    if number + 1 < offsets.size {
+      scan.start_is_unique(text, terminator, number + 1, offsets[number + 1], end + 1)
+    }
+  }
 }

@@ -1,5 +1,7 @@
 // Finds where names start, 64 bytes at a time and on all cores.
 
+part proofs/scan
+
 import masks
 import parallel
 import ./names { Names }
@@ -13,10 +15,27 @@ const min_parallel_size = 1 << 18
 // How many bytes ahead the text is fetched.
 const lookahead = 4096
 
+// A name starts the text or follows a terminator, and its number is how many terminators precede
+// it.
+pub spec fn is_start(text: [u8], terminator: u8, number: Int, at: Int) -> Bool {
+  0 <= at < text.size
+    and (at == 0 or text[at - 1] == terminator)
+    and text[..at].count_of(terminator) == number
+}
+
+// Every terminator starts a name, unless it's the last byte.
+pub spec fn name_count(text: [u8], terminator: u8) -> Int {
+  if text.size == 0 { 0 } else { 1 + text[..text.size - 1].count_of(terminator) }
+}
+
 pub fn find_starts(names: Names) -> List<Int> {
+  claim result.size == name_count(names.text, names.terminator)
+  claim every number, at in result { is_start(names.text, names.terminator, number, at) }
+  claim never panics
+  claim terminates
+
   if names.text.size < min_parallel_size { return find_one_by_one(names) }
 
-  // Every terminator starts a name, unless it's the last byte.
   text = names.text[..names.text.size - 1]
   sections = parallel.filled_by(
     text.size.ceil_div(section_size),
@@ -24,18 +43,61 @@ pub fn find_starts(names: Names) -> List<Int> {
   )
 
   var bounds: List<Int> = [1]
-  for section in sections { bounds.push(bounds[bounds.size - 1] + section.size) }
+  for number, section in sections {
+    invariant bounds.size == number + 1
+    invariant every k in 0..number + 1 { bounds[k] == 1 + count_before(text, names.terminator, k) }
+
+    proof count_grows(text, names.terminator, number, number + 1)
+    bounds.push(bounds[bounds.size - 1] + section.size)
+  }
+
+  prove every k in 0..sections.size {
+    bounds[k] + sections[k].size == bounds[k + 1] <= bounds[sections.size]
+  } by {
+    count_grows(text, names.terminator, k, k + 1)
+    count_grows(text, names.terminator, k + 1, sections.size)
+  }
+
   var starts = List.filled(bounds[sections.size], 0)
   parallel.parts(edit starts, bounds, (number, edit part) => {
+    invariant every i in 0..bounds[number] { is_start(names.text, names.terminator, i, starts[i]) }
+
     widen(sections[number], number * section_size + 1, edit part)
+    prove every i, at in part {
+      is_start(names.text, names.terminator, bounds[number] + i, at)
+    } by {
+      follows_terminator(
+        names.text,
+        names.terminator,
+        number * section_size,
+        i,
+        sections[number][i],
+      )
+    }
   })
 
   starts
 }
 
 fn find_one_by_one(names: Names) -> List<Int> {
+  claim result.size == name_count(names.text, names.terminator)
+  claim every number, at in result { is_start(names.text, names.terminator, number, at) }
+
   var starts = List<Int>(), at = 0
   while at < names.text.size {
+    invariant every number, start in starts {
+      is_start(names.text, names.terminator, number, start)
+    }
+
+    invariant at >= 0
+      and if at < names.text.size {
+        is_start(names.text, names.terminator, starts.size, at)
+      } else {
+        starts.size == name_count(names.text, names.terminator)
+      }
+
+    spec end = at + names.text[at..].find_or_end(names.terminator)
+    proof next_start(names.text, names.terminator, starts.size, at, end)
     starts.push(at)
     at += names.text[at..].find_or_end(names.terminator) + 1
   }
@@ -45,9 +107,16 @@ fn find_one_by_one(names: Names) -> List<Int> {
 
 // Returns the position of each terminator in the section that starts at `from`.
 simd fn find_terminators(text: [u8], from: Size, terminator: u8) -> List<u16> {
+  require from <= text.size
+  spec size = min(section_size, text.size - from)
+  claim are_terminators(text[from..from + size], terminator, result, size)
+
   section = text[from..].first_items(section_size)
   var found = List<u16>(), batch = [u16(0); 1024], count = 0, at = 0
   while at + 64 <= section.size {
+    invariant 0 <= at <= section.size and 0 <= count <= batch.size - 64
+    invariant are_terminators(section, terminator, found + batch[..count], at)
+
     text.prefetch(from + at + lookahead)
     block = section[at..at + 64]
     var marks = masks.bitmask_x64(k => block[k] == terminator)
@@ -55,17 +124,33 @@ simd fn find_terminators(text: [u8], from: Size, terminator: u8) -> List<u16> {
 
     // Four positions are written whether or not there are so many, since a branch on each would
     // often be mispredicted. The spare ones are written over later.
+    spec first = count
+    spec earlier = batch[..count]
+    spec all_marks = marks
     loop {
+      invariant first <= count <= first + 60
+        and (count - first) % 4 == 0
+        and batch[..first] == earlier
+      invariant marks == without_first(all_marks, count - first)
+      invariant every k in first..count { batch[k] == at + nth_bit(all_marks, k - first) % 64 }
+      decreases first + 64 - count
+
       edit slots = batch[count..count + 4]
       for k in 0..4 {
+        invariant marks == without_first(all_marks, count - first + k)
+        invariant every j in 0..k { slots[j] == at + nth_bit(all_marks, count - first + j) % 64 }
+
         slots[k] = u16(at + marks.trailing_zeros() % 64)
         marks = masks.clear_first_set_bit(marks)
       }
 
       count += 4
+      proof marks_left(all_marks, count - first)
       if marks == 0 { break }
     }
 
+    proof block_is_listed(section, terminator, found + earlier, at, all_marks, batch[first..end])
+    prove found + batch[..end] == found + earlier + batch[first..end]
     count = end
     at += 64
     if count > batch.size - 64 {
@@ -76,6 +161,8 @@ simd fn find_terminators(text: [u8], from: Size, terminator: u8) -> List<u16> {
 
   found.extend(batch[..count])
   for last in at..section.size {
+    invariant are_terminators(section, terminator, found, last)
+
     if section[last] == terminator { found.push(u16(last)) }
   }
 
@@ -84,6 +171,7 @@ simd fn find_terminators(text: [u8], from: Size, terminator: u8) -> List<u16> {
 
 simd fn widen(positions: [u16], base: Size, edit starts: [Int]) {
   require starts.size == positions.size
+  claim every at, position in positions { starts[at] == base + position }
 
   for at, position in positions { starts[at] = base + position }
 }
