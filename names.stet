@@ -5,6 +5,61 @@ pub type Terminator = u8 where not it.is_letter() and not it.is_digit()
 
 pub data Names { text: [u8], terminator: Terminator }
 
+// An offset or a cursor may be anywhere in the text, or at its end.
+pub spec fn Names.has(self, at: Int) -> Bool { 0 <= at <= @text.size }
+
+pub spec fn Names.has_all(self, offsets: [Int]) -> Bool {
+  every offset in offsets { @has(offset) }
+}
+
+// To a proof, the text is surrounded by terminators.
+pub spec fn Names.byte(self, at: Int) -> u8 {
+  if 0 <= at < @text.size { @text[at] } else { @terminator }
+}
+
+pub spec fn Names.is_end(self, at: Int) -> Bool { @byte(at) == @terminator }
+
+pub spec fn Names.is_digit(self, at: Int) -> Bool { '0' <= @byte(at) <= '9' }
+
+// Where the name that goes on at `at` ends.
+pub spec fn Names.end(self, at: Int) -> Int {
+  decreases max(0, @text.size - at)
+  claim at <= result <= max(at, @text.size) and @is_end(result)
+  claim every i in at..result { not @is_end(i) }
+
+  if @is_end(at) { at } else { @end(at + 1) }
+}
+
+// How many digits in a row there are from `at`.
+pub spec fn Names.run(self, at: Int) -> Int {
+  decreases max(0, @text.size - at)
+  claim 0 <= result <= max(0, @text.size - at) and not @is_digit(at + result)
+  claim every i in at..at + result { @is_digit(i) }
+  claim (result > 0) == @is_digit(at)
+
+  if @is_digit(at) { 1 + @run(at + 1) } else { 0 }
+}
+
+pub spec fn Names.name(self, at: Int) -> [u8] {
+  require @has(at)
+
+  @text[at..@end(at)]
+}
+
+pub proof fn Names.end_stays(self, at: Int, to: Int) {
+  require at <= to <= @end(at)
+  claim @end(to) == @end(at)
+
+  prove @is_end(@end(to)) and @is_end(@end(at))
+}
+
+pub proof fn Names.run_shrinks(self, at: Int, to: Int) {
+  require at <= to <= at + @run(at)
+  claim to + @run(to) == at + @run(at)
+
+  prove not @is_digit(to + @run(to)) and not @is_digit(at + @run(at))
+}
+
 pub inline fn Names.ends_at(self, at: Int) -> Bool { at == @text.size or @text[at] == @terminator }
 
 // Returns the byte at `at`, or a terminator at the end of the text.

@@ -4,21 +4,21 @@ const digits = ascii_set("0123456789")
 const zeros = ascii_set("0")
 
 // Where a name's first piece stands. All numbers stand together, and the end of a name is lowest.
-spec fn first_rank(name: [u8]) -> Int {
+pub spec fn first_rank(name: [u8]) -> Int {
   if name.size == 0 { -1 } else if name[0].is_digit() { 48 } else { Int(name[0].lower_ascii()) }
 }
 
 // The exact value of the number that a name starts with, or 0 if it doesn't start with one.
-spec fn first_value(name: [u8]) -> Int { value_of_digits(name[..name.skip(0, digits)], 10) }
+pub spec fn first_value(name: [u8]) -> Int { value_of_digits(name[..name.skip(0, digits)], 10) }
 
-spec fn after_first(name: [u8]) -> [u8] {
+pub spec fn after_first(name: [u8]) -> [u8] {
   require name.size > 0
 
   name[max(1, name.skip(0, digits))..]
 }
 
 // Negative if a's pieces come first, positive if b's do, and 0 if they're all equal.
-spec fn piece_order(a: [u8], b: [u8]) -> Int {
+pub spec fn piece_order(a: [u8], b: [u8]) -> Int {
   decreases a.size
 
   if first_rank(a) != first_rank(b) { return first_rank(a) - first_rank(b) }
@@ -72,11 +72,11 @@ fn is_smaller(a: [u8], b: [u8]) -> Bool {
   if short_a.size == short_b.size { short_a.less(short_b) } else { short_a.size < short_b.size }
 }
 
-spec fn all_digits(run: [u8]) -> Bool {
+pub spec fn all_digits(run: [u8]) -> Bool {
   every byte in run { '0' <= byte <= '9' }
 }
 
-proof fn zeros_add_nothing(run: [u8], count: Int) {
+pub proof fn zeros_add_nothing(run: [u8], count: Int) {
   require 0 <= count <= run.size, every i in 0..count { run[i] == '0' }
   decreases run.size
   claim value_of_digits(run[count..], 10) == value_of_digits(run, 10)
@@ -86,7 +86,7 @@ proof fn zeros_add_nothing(run: [u8], count: Int) {
   }
 }
 
-proof fn longer_is_larger(a: [u8], b: [u8]) {
+pub proof fn longer_is_larger(a: [u8], b: [u8]) {
   require all_digits(a), all_digits(b), b.size == 0 or b[0] != '0'
   decreases b.size
   claim if a.size < b.size { value_of_digits(a, 10) < value_of_digits(b, 10) }
@@ -94,7 +94,7 @@ proof fn longer_is_larger(a: [u8], b: [u8]) {
   if a.size < b.size and b.size > 1 { longer_is_larger(a[..max(0, a.size - 1)], b[..b.size - 1]) }
 }
 
-proof fn digits_decide(a: [u8], b: [u8]) {
+pub proof fn digits_decide(a: [u8], b: [u8]) {
   require all_digits(a), all_digits(b)
   decreases a.size
   claim if a.size == b.size {
@@ -116,11 +116,19 @@ pub proof fn is_one_fixed_order(a: [u8], b: [u8], c: [u8]) {
   claim is_before(a, b) or is_before(b, a) or a == b
   claim if is_before(a, b) and is_before(b, c) { is_before(a, c) }
 
+  spec_is_one_fixed_order(a, b, c)
+}
+
+pub proof fn spec_is_one_fixed_order(a: [u8], b: [u8], c: [u8]) {
+  claim not (comes_before(a, b) and comes_before(b, a))
+  claim comes_before(a, b) or comes_before(b, a) or a == b
+  claim if comes_before(a, b) and comes_before(b, c) { comes_before(a, c) }
+
   piece_order_flips(a, b)
   piece_order_chains(a, b, c)
 }
 
-proof fn piece_order_flips(a: [u8], b: [u8]) {
+pub proof fn piece_order_flips(a: [u8], b: [u8]) {
   decreases a.size
   claim piece_order(a, b) == -piece_order(b, a)
 
