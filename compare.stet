@@ -2,6 +2,7 @@
 
 import masks
 import ./names { Names }
+import ./text_order { are_alike, are_same, by_all, by_bytes, by_pieces, rank_at, sign, standing }
 
 const digits = ascii_set("0123456789")
 const zeros = ascii_set("0")
@@ -9,12 +10,21 @@ const lower_case: List<u8> = List.filled_by(256, byte => u8(byte).lower_ascii())
 
 // Says whether the name at offset `a` is sorted before the one at `b`.
 pub inline fn goes_before(names: Names, a: Size, b: Size) -> Bool {
+  proved require names.has(a), names.has(b)
+  claim result == (standing(names, a) < standing(names, b))
+  claim never panics
+  claim terminates
+
+  proof text_order.standing_is_the_order(names, a, b)
+
   // Most names differ within 128 bytes, and looking at all of those is quicker than a loop whose
   // end is hard to predict.
   if max(a, b) + 128 + 16 <= names.text.size {
     first = stops_in_64(names, a, b).trailing_zeros()
     alike = first + (first / 64) * stops_in_64(names, a + 64, b + 64).trailing_zeros()
+    prove are_alike(names, a, b, alike)
     order = order_by_bytes(names, a + alike, b + alike)
+    proof if order != 0 { first_difference_decides(names, a, b, alike) }
     if order != 0 { return order < 0 }
   }
 
@@ -23,6 +33,12 @@ pub inline fn goes_before(names: Names, a: Size, b: Size) -> Bool {
 
 // Does the same with a loop. Outside a `simd fn`, it's also the quicker one to call.
 pub simd fn goes_before_at_any_length(names: Names, a: Size, b: Size) -> Bool {
+  proved require names.has(a), names.has(b)
+  claim result == (standing(names, a) < standing(names, b))
+  claim never panics
+  claim terminates
+
+  proof text_order.standing_is_the_order(names, a, b)
   order = piece_order(names, a, b)
   if order != 0 { order < 0 } else { is_spelled_before(names, a, b) }
 }
@@ -30,9 +46,18 @@ pub simd fn goes_before_at_any_length(names: Names, a: Size, b: Size) -> Bool {
 // Compares the pieces from two cursors on. Returns a negative number if those at `a` come first, a
 // positive one if those at `b` do, and 0 if they're all equal.
 pub inline fn piece_order(names: Names, a: Size, b: Size) -> Int {
+  proved require names.has(a), names.has(b)
+  claim sign(result) == by_pieces(names, a, b)
+  claim never panics
+  claim terminates
+
   alike = count_alike(names, a, b, true)
   if max(a, b) + alike + 16 <= names.text.size {
     order = order_by_bytes(names, a + alike, b + alike)
+    proof if names.run(a + alike) == names.run(b + alike) {
+      first_difference_decides(names, a, b, alike)
+    }
+
     if order != 0 or (names.ends_at(a + alike) and names.ends_at(b + alike)) { return order }
   }
 
@@ -43,21 +68,28 @@ pub inline fn piece_order(names: Names, a: Size, b: Size) -> Int {
 // compare as their bytes do. With any others this can't tell, and returns 0.
 inline fn order_by_bytes(names: Names, a: Size, b: Size) -> Int {
   require max(a, b) + 16 <= names.text.size
+  claim result == 0
+    or (names.run(a) == names.run(b) and result == rank_at(names, a) - rank_at(names, b))
 
   (next_a, next_b) = (names.text[a..a + 16], names.text[b..b + 16])
   digits_left = count_digits(next_a)
   if digits_left != count_digits(next_b) or digits_left == 16 { return 0 }
+  proof names.run_is(a, digits_left)
+  proof names.run_is(b, digits_left)
   rank(names, next_a[0]) - rank(names, next_b[0])
 }
 
 inline fn count_digits(bytes: [u8]) -> Int {
   require bytes.size == 16
+  claim 0 <= result <= 16 and (result == 16 or not bytes[result].is_digit())
+  claim every k in 0..result { bytes[k].is_digit() }
 
   masks.bitmask_x16(k => not bytes[k].is_digit()).trailing_zeros()
 }
 
 inline fn stops_in_64(names: Names, a: Size, b: Size) -> u64 {
   require max(a, b) + 64 <= names.text.size
+  claim are_alike(names, a, b, result.trailing_zeros())
 
   (block_a, block_b) = (names.text[a..a + 64], names.text[b..b + 64])
   masks.bitmask_x64(k => stops_at(names, block_a[k], block_b[k], true))
@@ -65,20 +97,41 @@ inline fn stops_in_64(names: Names, a: Size, b: Size) -> u64 {
 
 // Breaks a tie between names whose pieces are all equal, by their bytes and then their offsets.
 pub simd fn is_spelled_before(names: Names, a: Size, b: Size) -> Bool {
+  proved require names.has(a), names.has(b)
+  claim result == if by_bytes(names, a, b) == 0 { a < b } else { by_bytes(names, a, b) < 0 }
+  claim never panics
+  claim terminates
+
   alike = count_alike(names, a, b, false)
+  proof text_order.skip_same(names, a, b, alike)
+  proof text_order.first_byte_decides(names, a + alike, b + alike)
   if names.ends_at(a + alike) { return a < b or not names.ends_at(b + alike) }
   not names.ends_at(b + alike) and names.text[a + alike] < names.text[b + alike]
 }
 
 // Does the work of `piece_order` when the first difference may be inside a number.
 simd fn piece_order_by_value(names: Names, from_a: Size, from_b: Size, first_alike: Size) -> Int {
+  proved require names.has(from_a + first_alike), names.has(from_b + first_alike)
+  proved require is_first_difference(names, from_a, from_b, first_alike, true)
+  claim sign(result) == by_pieces(names, from_a, from_b)
+  claim never panics
+  claim terminates
+
   text = names.text
   var a = from_a, b = from_b, alike = first_alike
   loop {
+    invariant names.has(a + alike) and names.has(b + alike)
+    invariant is_first_difference(names, a, b, alike, true)
+    invariant by_pieces(names, a, b) == by_pieces(names, from_a, from_b)
+    decreases text.size - a
+
     // A number that matched only in part has to be compared whole.
     whole = size_without_last_digits(text[a..a + alike])
+    proof text_order.skip_alike(names, a, b, whole)
+    prove whole == alike or (names.is_digit(a + whole) and names.is_digit(b + whole))
     a += whole
     b += whole
+    proof text_order.first_piece_decides(names, a, b)
     (byte_a, byte_b) = (names.byte_at(a), names.byte_at(b))
     if not (byte_a.is_digit() and byte_b.is_digit()) {
       return rank(names, byte_a) - rank(names, byte_b)
@@ -86,6 +139,9 @@ simd fn piece_order_by_value(names: Names, from_a: Size, from_b: Size, first_ali
 
     (number_a, end_a) = number_at(text, a)
     (number_b, end_b) = number_at(text, b)
+    proof names.run_is(a, end_a - a)
+    proof names.run_is(b, end_b - b)
+    proof text_order.numbers_compare(names, a, number_a, end_a, b, number_b, end_b)
     if number_a.size != number_b.size { return number_a.size - number_b.size }
     if number_a != number_b {
       return if number_a < number_b { -1 } else { 1 }
@@ -98,9 +154,17 @@ simd fn piece_order_by_value(names: Names, from_a: Size, from_b: Size, first_ali
 
 // Returns how many bytes match before the two names differ or end.
 inline fn count_alike(names: Names, a: Size, b: Size, ignores_case: Bool) -> Size {
+  proved require names.has(a), names.has(b)
+  claim names.has(a + result) and names.has(b + result)
+  claim is_first_difference(names, a, b, result, ignores_case)
+  claim never panics
+  claim terminates
+
   text = names.text
   var done: Size = 0
   while max(a, b) + done + 32 <= text.size {
+    invariant max(a, b) + done <= text.size and match_for(names, a, b, done, ignores_case)
+
     (block_a, block_b) = (text[a + done..][..32], text[b + done..][..32])
     stops = masks.bitmask_x32(k => stops_at(names, block_a[k], block_b[k], ignores_case))
     if stops != 0 { return done + stops.trailing_zeros() }
@@ -109,6 +173,9 @@ inline fn count_alike(names: Names, a: Size, b: Size, ignores_case: Bool) -> Siz
 
   // Only the last few bytes of the text are compared singly.
   while not stops_at(names, names.byte_at(a + done), names.byte_at(b + done), ignores_case) {
+    invariant max(a, b) + done <= text.size and match_for(names, a, b, done, ignores_case)
+    decreases text.size - done
+
     done += 1
   }
 
@@ -121,16 +188,49 @@ inline fn stops_at(names: Names, a: u8, b: u8, ignores_case: Bool) -> Bool {
 }
 
 inline fn rank(names: Names, byte: u8) -> Int {
+  claim result == if byte == names.terminator { -1 } else { Int(byte.lower_ascii()) }
+
   if byte == names.terminator { -1 } else { Int(lower_case[Int(byte)]) }
 }
 
 pub inline fn size_without_last_digits(bytes: [u8]) -> Size {
+  claim result <= bytes.size and (result == 0 or not bytes[result - 1].is_digit())
+  claim every at in result..bytes.size { bytes[at].is_digit() }
+
   if bytes.find_last_where(byte => not byte.is_digit()) is some(last) { last + 1 } else { 0 }
 }
 
 // Returns the digits of the number at `at` without its leading zeros, and where it ends.
 pub fn number_at(text: [u8], at: Int) -> ([u8], Size) {
+  proved require 0 <= at <= text.size
+  claim at + result.0.size <= result.1 <= text.size
+  claim result.0 == text[result.1 - result.0.size..result.1]
+  claim every i in at..result.1 - result.0.size { text[i] == '0' }
+  claim every i in at..result.1 { text[i].is_digit() }
+  claim result.0.first() != '0' and (result.1 == text.size or not text[result.1].is_digit())
+  claim never panics
+
   from = text.skip(at, zeros)
   to = text.skip(from, digits)
   (text[from..to], to)
+}
+
+spec fn match_for(names: Names, a: Int, b: Int, count: Int, ignores_case: Bool) -> Bool {
+  if ignores_case { are_alike(names, a, b, count) } else { are_same(names, a, b, count) }
+}
+
+spec fn is_first_difference(names: Names, a: Int, b: Int, count: Int, ignores_case: Bool) -> Bool {
+  match_for(names, a, b, count, ignores_case)
+    and stops_at(names, names.byte(a + count), names.byte(b + count), ignores_case)
+}
+
+proof fn first_difference_decides(names: Names, a: Int, b: Int, alike: Int) {
+  require names.has(a), names.has(b), alike >= 0, names.has(a + alike), names.has(b + alike)
+  require are_alike(names, a, b, alike), names.run(a + alike) == names.run(b + alike)
+
+  spec order = rank_at(names, a + alike) - rank_at(names, b + alike)
+  claim if order != 0 or names.is_end(a + alike) { by_pieces(names, a, b) == sign(order) }
+
+  text_order.skip_alike(names, a, b, alike)
+  text_order.one_byte(names, a + alike, b + alike)
 }

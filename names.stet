@@ -53,6 +53,13 @@ pub proof fn Names.end_stays(self, at: Int, to: Int) {
   prove @is_end(@end(to)) and @is_end(@end(at))
 }
 
+pub proof fn Names.run_is(self, at: Int, count: Int) {
+  require count >= 0, not @is_digit(at + count), every i in at..at + count { @is_digit(i) }
+  claim @run(at) == count
+
+  prove not @is_digit(at + @run(at))
+}
+
 pub proof fn Names.run_shrinks(self, at: Int, to: Int) {
   require at <= to <= at + @run(at)
   claim to + @run(to) == at + @run(at)

@@ -97,6 +97,16 @@ pub spec fn are_same(names: Names, a: Int, b: Int, count: Int) -> Bool {
   }
 }
 
+// `number` is the digits at `at` without their leading zeros, and they end at `end`.
+pub spec fn is_number(names: Names, at: Int, number: [u8], end: Int) -> Bool {
+  from = end - number.size
+  0 <= at <= from
+    and end == at + names.run(at) <= names.text.size
+    and number == names.text[from..end]
+    and names.byte(from) != '0'
+    and every i in at..from { names.byte(i) == '0' }
+}
+
 // This is what ties the rest of this file to `is_before`.
 pub proof fn standing_is_the_order(names: Names, a: Int, b: Int) {
   require names.has(a), names.has(b)

@@ -180,6 +180,35 @@ pub proof fn digits_decide(names: Names, a: Int, b: Int) {
   order.digits_decide(digits_at(names, a), digits_at(names, b))
 }
 
+pub proof fn numbers_compare(
+  names: Names,
+  a: Int,
+  number_a: [u8],
+  end_a: Int,
+  b: Int,
+  number_b: [u8],
+  end_b: Int,
+) {
+  require is_number(names, a, number_a, end_a), is_number(names, b, number_b, end_b)
+  claim sign(value_at(names, a) - value_at(names, b))
+    == if number_a.size != number_b.size {
+      sign(number_a.size - number_b.size)
+    } else if number_a == number_b {
+      0
+    } else if number_a.less(number_b) {
+      -1
+    } else {
+      1
+    }
+
+  (from_a, from_b) = (end_a - number_a.size, end_b - number_b.size)
+  skip_zeros(names, a, from_a)
+  skip_zeros(names, b, from_b)
+  if number_a.size < number_b.size { longer_is_larger(names, from_a, from_b) }
+  if number_b.size < number_a.size { longer_is_larger(names, from_b, from_a) }
+  if number_a.size == number_b.size { digits_decide(names, from_a, from_b) }
+}
+
 // Runs of digits that are equally long can be compared a byte at a time, like any other bytes.
 pub proof fn one_byte(names: Names, a: Int, b: Int) {
   require names.has(a), names.has(b), names.run(a) == names.run(b)
