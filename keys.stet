@@ -4,8 +4,11 @@
 // Here a key's top seven bytes are the name's, and its lowest byte is how many of those belong to
 // the stage, or `goes_on` if more do. So a name that ends comes before one that goes on with NULs.
 
+part proofs/keys
+
 import ./names { Names }
 import ./pieces
+import ./text_order { are_same, by_bytes, by_pieces, sign }
 import ./words
 
 const code_bytes = 7
@@ -33,14 +36,101 @@ pub fn Stage.after(self, key: u64) -> Stage? {
   }
 }
 
+// What it takes for keys to be right. Of two names that tied up to the cursors `a` and `b`, the one
+// with the lower key comes first. If their keys are equal, they tie up to their new cursors.
+pub spec fn are_faithful(
+  names: Names,
+  stage: Stage,
+  a: Int,
+  read_a: Reading,
+  b: Int,
+  read_b: Reading,
+) -> Bool {
+  order = by_stage(names, stage, a, b)
+  if read_a.key != read_b.key { return order == sign(Int(read_a.key) - Int(read_b.key)) }
+  next = stage.after(read_a.key) else return false
+  if next is :offset or (stage is :pieces and next is :spelling) { return order == 0 }
+  order == by_stage(names, next, read_a.cursor, read_b.cursor)
+    and (next is not :digits or names.run(read_a.cursor) == names.run(read_b.cursor))
+}
+
+pub spec fn by_stage(names: Names, stage: Stage, a: Int, b: Int) -> Int {
+  if stage is :spelling { by_bytes(names, a, b) } else { by_pieces(names, a, b) }
+}
+
+// A bound on the keys that a name still has, which shows that the sort ends.
+pub spec fn keys_left(names: Names, stage: Stage, cursor: Int) -> Int {
+  bytes_left = names.text.size - cursor
+  match stage {
+    :pieces => names.text.size + 3 * bytes_left + 3
+    :digits => names.text.size + 3 * bytes_left + if names.is_digit(cursor) { 2 } else { 4 }
+    :spelling => bytes_left + 1
+    :offset => 0
+  }
+}
+
+// The new cursor is still in the name, and there are fewer keys to come.
+pub spec fn makes_progress(names: Names, stage: Stage, cursor: Int, reading: Reading) -> Bool {
+  next = stage.after(reading.key) else return false
+  next_cursor = if stage is :pieces and next is :spelling { 0 } else { reading.cursor }
+  cursor <= reading.cursor <= names.end(cursor)
+    and keys_left(names, next, next_cursor) < keys_left(names, stage, cursor)
+}
+
+// A key's bytes are called its slots, and slot 0 is the highest.
+pub spec fn slot(key: u64, k: Int) -> u8 {
+  require 0 <= k < 8
+
+  byte_of(key, 7 - k)
+}
+
+// The key of the bytes at `cursor`, of which `available` belong to the stage.
+pub spec fn bytes_key(names: Names, cursor: Int, available: Size) -> u64 {
+  opaque
+
+  claim every k in 0..7 {
+    slot(result, k) == if k < available { names.byte(cursor + k) } else { 0 }
+  }
+
+  claim slot(result, 7) == min(available, 8)
+
+  key_of(range_list(0, 8).map(k => {
+    if k == 7 { u8(min(available, 8)) } else if k < available { names.byte(cursor + k) } else { 0 }
+  }))
+}
+
+pub spec fn bytes_reading(names: Names, stage: Stage, cursor: Int) -> Reading {
+  require names.has(cursor)
+
+  available = if stage is :digits { names.run(cursor) } else { names.end(cursor) - cursor }
+  Reading { key: bytes_key(names, cursor, available), cursor: cursor + min(available, code_bytes) }
+}
+
 pub inline fn read_digits(names: Names, cursor: Int) -> Reading {
+  proved require names.has(cursor)
+  claim result == bytes_reading(names, :digits, cursor)
+
   word = names.word_at(cursor)
-  read_bytes(word, words.count_digits(word), cursor)
+  count = words.count_digits(word)
+  prove every at in cursor..cursor + 8 { byte_of(word, at - cursor) == names.byte(at) }
+  prove not names.is_digit(cursor + names.run(cursor))
+  prove count == min(names.run(cursor), 8)
+  reading = read_bytes(word, count, cursor)
+  proof same_slots(reading.key, bytes_key(names, cursor, names.run(cursor)))
+  reading
 }
 
 pub inline fn read_spelling(names: Names, cursor: Int) -> Reading {
+  proved require names.has(cursor)
+  claim result == bytes_reading(names, :spelling, cursor)
+
   word = names.word_at(cursor)
-  read_bytes(word, words.count_unmarked(words.mark_equal(word, names.terminator)), cursor)
+  count = words.count_unmarked(words.mark_equal(word, names.terminator))
+  prove every at in cursor..cursor + 8 { byte_of(word, at - cursor) == names.byte(at) }
+  prove count == min(names.end(cursor) - cursor, 8)
+  reading = read_bytes(word, count, cursor)
+  proof same_slots(reading.key, bytes_key(names, cursor, names.end(cursor) - cursor))
+  reading
 }
 
 // These keys hold a rank in place of codes, and are below or above every key of pieces. Names that
@@ -54,6 +144,13 @@ pub inline fn may_be_low_or_high_rank(key: u64) -> Bool { key < pieces.ended or 
 
 // Makes a key of the bytes of `word`, of which the first `available` belong to the stage.
 inline fn read_bytes(word: u64, available: words.ByteCount, cursor: Int) -> Reading {
+  claim every k in 0..7 {
+    slot(result.key, k) == if k < available { byte_of(word, k) } else { 0 }
+  } by bits
+
+  claim slot(result.key, 7) == available by bits
+  claim result.cursor == cursor + min(available, code_bytes)
+
   used = min(available, code_bytes)
   follows = if available > code_bytes { goes_on } else { u64(used) }
   Reading { key: words.leading_bytes(word, used) | follows, cursor: cursor + used }

@@ -77,7 +77,9 @@ pub inline fn Names.byte_at(self, at: Int) -> u8 {
 // Returns the eight bytes from `at`, as if terminators went on past the end of the text.
 pub inline fn Names.word_at(self, at: Int) -> u64 {
   require 0 <= at <= @text.size
+  claim every k in 0..8 { byte_of(result, k) == @byte(at + k) }
 
+  proof if at + 8 <= @text.size { loaded_word_has_bytes(@text, at) }
   if at + 8 <= @text.size { @text.load_le64(at) } else { last_word(@text[at..], @terminator) }
 }
 
@@ -89,8 +91,12 @@ pub inline fn Names.prefetch(self, at: Int, size: Int) {
 
 fn last_word(rest: [u8], terminator: u8) -> u64 {
   require rest.size < 8
+  claim every k in 0..8 {
+    byte_of(result, k) == if k < rest.size { rest[k] } else { terminator }
+  }
 
   var bytes = [terminator; 8]
   bytes[..rest.size].copy_from(rest)
+  proof loaded_word_has_bytes(bytes, 0)
   bytes.load_le64(0)
 }

@@ -9,6 +9,10 @@ pub type ByteCount = Int where 0 <= it <= 8
 inline fn repeated(byte: u8) -> u64 { ones * byte }
 
 pub inline fn mark_equal(word: u64, byte: u8) -> u64 {
+  claim every k in 0..8 {
+    byte_of(result, k) == if byte_of(word, k) == byte { 0x80 } else { 0 }
+  } by bits
+
   difference = word ^ repeated(byte)
   ~(((difference & ~top_bits) + ~top_bits) | difference) & top_bits
 }
@@ -16,15 +20,26 @@ pub inline fn mark_equal(word: u64, byte: u8) -> u64 {
 inline fn mark_digits(word: u64) -> u64 { mark_between(word, '0', '9') }
 
 // Returns how many bytes come before the first marked one.
-pub inline fn count_unmarked(marks: u64) -> ByteCount { marks.trailing_zeros() / 8 }
+pub inline fn count_unmarked(marks: u64) -> ByteCount {
+  claim every k in 0..8 { k > result or (byte_of(marks, k) != 0) == (k == result) } by bits
+
+  marks.trailing_zeros() / 8
+}
 
 // Returns how many digits the word starts with.
-pub inline fn count_digits(word: u64) -> ByteCount { count_unmarked(mark_digits(word) ^ top_bits) }
+pub inline fn count_digits(word: u64) -> ByteCount {
+  claim every k in 0..8 { k > result or byte_of(word, k).is_digit() == (k < result) } by bits
+
+  count_unmarked(mark_digits(word) ^ top_bits)
+}
 
 // Returns the first `count` bytes with the first one highest, so that they compare as text does.
 // The rest are cleared.
 pub inline fn leading_bytes(word: u64, count: Int) -> u64 {
   require 0 <= count < 8
+  claim every k in 0..8 {
+    byte_of(result, 7 - k) == if k < count { byte_of(word, k) } else { 0 }
+  } by bits
 
   word.swap_bytes() & ~(u64.max_value() >> (8 * count))
 }

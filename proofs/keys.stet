@@ -1,0 +1,158 @@
+part of keys
+
+pub spec fn key_of(slots: [u8]) -> u64 {
+  opaque
+
+  require slots.size == 8
+  claim every k in 0..8 { slot(result, k) == slots[k] } by { loaded_key_has_slots(slots) }
+
+  slots.load_be64(0)
+}
+
+pub proof fn loaded_key_has_slots(bytes: [u8]) {
+  require bytes.size >= 8
+  claim every k in 0..8 { slot(bytes.load_be64(0), k) == bytes[k] }
+
+  slots_of_sum(
+    bytes.load_be64(0),
+    bytes[0],
+    bytes[1],
+    bytes[2],
+    bytes[3],
+    bytes[4],
+    bytes[5],
+    bytes[6],
+    bytes[7],
+  )
+}
+
+proof fn slots_of_sum(key: u64, a: u8, b: u8, c: u8, d: u8, e: u8, f: u8, g: u8, h: u8) {
+  require key
+    == (Int(a) << 56)
+      + (Int(b) << 48)
+      + (Int(c) << 40)
+      + (Int(d) << 32)
+      + (Int(e) << 24)
+      + (Int(f) << 16)
+      + (Int(g) << 8)
+      + h
+  claim slot(key, 0) == a and slot(key, 1) == b and slot(key, 2) == c and slot(key, 3) == d
+  claim slot(key, 4) == e and slot(key, 5) == f and slot(key, 6) == g and slot(key, 7) == h
+}
+
+pub proof fn same_slots(a: u64, b: u64) {
+  require every k in 0..8 { slot(a, k) == slot(b, k) }
+  claim a == b by bits
+}
+
+// A key is lower if one of its slots is, and none before that one is higher.
+pub proof fn lower_slot(a: u64, b: u64, first: Int) {
+  require 0 <= first < 8, slot(a, first) < slot(b, first)
+  require every k in 0..8 { k >= first or slot(a, k) <= slot(b, k) }
+  claim a < b by bits
+}
+
+pub proof fn outer_slots(key: u64) {
+  claim key >> 56 == slot(key, 0) and key & 0xff == slot(key, 7) by bits
+  claim (slot(key, 0) == 0) == (key < 1 << 56)
+    and (slot(key, 0) == 0xff) == (key >= 0xff << 56) by bits
+}
+
+// How many bytes are the same at two cursors, up to a limit.
+spec fn count_same(names: Names, a: Int, b: Int, limit: Int) -> Int {
+  require limit >= 0
+  claim 0 <= result <= limit
+    and (result == limit or names.byte(a + result) != names.byte(b + result))
+  claim every at in a..a + result { names.byte(at) == names.byte(at - a + b) }
+
+  if limit == 0 or names.byte(a) != names.byte(b) {
+    0
+  } else {
+    1 + count_same(names, a + 1, b + 1, limit - 1)
+  }
+}
+
+proof fn byte_keys_compare(names: Names, a: Int, size_a: Size, b: Int, size_b: Size) {
+  spec limit = min(min(size_a, size_b), code_bytes)
+  spec same = count_same(names, a, b, limit)
+  claim sign(Int(bytes_key(names, a, size_a)) - Int(bytes_key(names, b, size_b)))
+    == if same < limit {
+      sign(Int(names.byte(a + same)) - Int(names.byte(b + same)))
+    } else {
+      sign(min(size_a, 8) - min(size_b, 8))
+    }
+
+  (key_a, key_b) = (bytes_key(names, a, size_a), bytes_key(names, b, size_b))
+  prove every k in 0..same { slot(key_a, k) == slot(key_b, k) }
+  if same < limit {
+    if names.byte(a + same) < names.byte(b + same) {
+      lower_slot(key_a, key_b, same)
+    } else {
+      lower_slot(key_b, key_a, same)
+    }
+  } else if min(size_a, 8) < min(size_b, 8) {
+    lower_slot(key_a, key_b, 7)
+  } else if min(size_b, 8) < min(size_a, 8) {
+    lower_slot(key_b, key_a, 7)
+  } else {
+    same_slots(key_a, key_b)
+  }
+}
+
+// Passes over digits that are the same in two equally long runs.
+pub proof fn skip_same_digits(names: Names, a: Int, b: Int, count: Int) {
+  require names.has(a), names.has(b), 0 <= count <= names.run(a), names.run(a) == names.run(b)
+  require every at in a..a + count { names.byte(at) == names.byte(at - a + b) }
+  claim names.run(a + count) == names.run(b + count)
+  claim by_pieces(names, a, b) == by_pieces(names, a + count, b + count)
+
+  names.run_shrinks(a, a + count)
+  names.run_shrinks(b, b + count)
+  text_order.skip_alike(names, a, b, count)
+}
+
+pub proof fn digit_keys_are_faithful(names: Names, a: Int, b: Int) {
+  require names.has(a), names.has(b), names.run(a) == names.run(b)
+  claim are_faithful(
+    names,
+    :digits,
+    a,
+    bytes_reading(names, :digits, a),
+    b,
+    bytes_reading(names, :digits, b),
+  )
+
+  size = names.run(a)
+  same = count_same(names, a, b, min(size, code_bytes))
+  byte_keys_compare(names, a, size, b, size)
+  skip_same_digits(names, a, b, same)
+  text_order.one_byte(names, a + same, b + same)
+}
+
+pub proof fn spelling_keys_are_faithful(names: Names, a: Int, b: Int) {
+  require names.has(a), names.has(b)
+  claim are_faithful(
+    names,
+    :spelling,
+    a,
+    bytes_reading(names, :spelling, a),
+    b,
+    bytes_reading(names, :spelling, b),
+  )
+
+  (size_a, size_b) = (names.end(a) - a, names.end(b) - b)
+  same = count_same(names, a, b, min(min(size_a, size_b), code_bytes))
+  byte_keys_compare(names, a, size_a, b, size_b)
+  text_order.skip_same(names, a, b, same)
+  text_order.first_byte_decides(names, a + same, b + same)
+  outer_slots(bytes_key(names, a, size_a))
+  prove names.is_end(a + same) == (same == size_a) and names.is_end(b + same) == (same == size_b)
+}
+
+pub proof fn byte_keys_make_progress(names: Names, stage: Stage, cursor: Int) {
+  require names.has(cursor), stage is :digits | :spelling
+  claim makes_progress(names, stage, cursor, bytes_reading(names, stage, cursor))
+
+  outer_slots(bytes_reading(names, stage, cursor).key)
+  prove not names.is_digit(names.end(cursor))
+}
