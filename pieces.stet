@@ -15,8 +15,11 @@
 // A number has to end within `horizon` codes of the key's start. If it doesn't, the key only says
 // that it's longer than those that do, and the next key starts with it. There it gets a whole key.
 
-import ./keys { Reading }
+part proofs/pieces
+
+import ./keys { Reading, slot }
 import ./names { Names }
+import ./text_order { by_pieces, rank_at, sign, value_at }
 
 pub const horizon = 12
 
@@ -48,12 +51,139 @@ pub inline fn is_last(key: u64) -> Bool { key & 0xff == 0 and key >> 56 != value
 // Says whether the names that have this key go on with the digits of numbers that are equally long.
 pub inline fn is_length(key: u64) -> Bool { key >> 56 == length_marker }
 
+// The rest of the table above, as a definition. A key's slot `k` stands for the byte at `spot(k)`.
+pub spec fn spot(names: Names, cursor: Int, k: Int) -> Int {
+  claim result >= cursor + max(k, 0)
+
+  if k <= 0 { return after_zeros(names, cursor) }
+  before = spot(names, cursor, k - 1)
+  if names.is_digit(before) { before + 1 } else { after_zeros(names, before + 1) }
+}
+
+pub spec fn after_zeros(names: Names, at: Int) -> Int {
+  decreases max(0, names.text.size - at)
+  claim at <= result and every i in at..result { names.byte(i) == '0' }
+  claim result == at or names.is_digit(result)
+  claim names.byte(result) != '0' or not names.is_digit(result + 1)
+
+  if names.byte(at) == '0' and names.is_digit(at + 1) { after_zeros(names, at + 1) } else { at }
+}
+
+pub spec fn has_ended(names: Names, cursor: Int, k: Int) -> Bool {
+  k >= 0 and (names.is_end(spot(names, cursor, k)) or has_ended(names, cursor, k - 1))
+}
+
+// How many slots before this one hold digits of the same number.
+pub spec fn digits_before(names: Names, cursor: Int, k: Int) -> Int {
+  claim 0 <= result <= max(k, 0)
+
+  if k > 0
+      and names.is_digit(spot(names, cursor, k - 1))
+      and names.is_digit(spot(names, cursor, k)) {
+    1 + digits_before(names, cursor, k - 1)
+  } else {
+    0
+  }
+}
+
+// The code in slot `k`, whose byte has `code` and starts a run of `run` digits.
+pub spec fn slot_code(k: Int, digits_before: Int, run: Int, previous_code: u8, code: u8) -> u8 {
+  require 0 <= k < 8
+
+  if k + run >= horizon {
+    return if digits_before == 0 { marker_base + u8(horizon - k) } else { 0xff }
+  }
+
+  if digits_before == 0 and run > 1 { return marker_base + u8(run) }
+  if digits_before == 1 { (previous_code <<% 4) | (code & 0x0f) } else { code }
+}
+
+pub spec fn code_in(names: Names, cursor: Int, k: Int) -> u8 {
+  require 0 <= k < 8
+
+  if has_ended(names, cursor, k) { return 0 }
+  at = spot(names, cursor, k)
+  slot_code(
+    k,
+    digits_before(names, cursor, k),
+    names.run(at),
+    code_of(names.byte(at - 1)),
+    code_of(names.byte(at)),
+  )
+}
+
+pub spec fn codes_key(names: Names, cursor: Int) -> u64 {
+  opaque
+
+  claim every k in 0..8 { slot(result, k) == code_in(names, cursor, k) }
+
+  keys.key_of(range_list(0, 8).map(k => code_in(names, cursor, k)))
+}
+
+// How many of a key's last slots hold a number that the next key has to start with.
+pub spec fn slots_unread(digits_before: Int, run: Int) -> Int {
+  if 7 + run >= horizon or (digits_before == 0 and run > 1) { digits_before + 1 } else { 0 }
+}
+
+pub spec fn next_cursor(names: Names, cursor: Int) -> Int {
+  if has_ended(names, cursor, 7) { return cursor }
+  last = spot(names, cursor, 7)
+  last + 1 - slots_unread(digits_before(names, cursor, 7), names.run(last))
+}
+
+pub spec fn long_number_reading(names: Names, from: Int) -> Reading {
+  require names.has(from)
+
+  size = names.run(from)
+  if size > max_value_digits {
+    Reading { key: u64((length_marker << 56) + size - max_value_digits), cursor: from }
+  } else {
+    Reading {
+      key: u64((value_marker << 56) + value_at(names, from).clamp(0, (1 << 56) - 1)),
+      cursor: from + size,
+    }
+  }
+}
+
+pub spec fn pieces_reading(names: Names, cursor: Int) -> Reading {
+  opaque
+
+  require names.has(cursor)
+
+  first = spot(names, cursor, 0)
+  if names.run(first) >= horizon { return long_number_reading(names, first) }
+  Reading {
+    key: max(codes_key(names, cursor), ended),
+    cursor: next_cursor(names, cursor).clamp(0, names.text.size),
+  }
+}
+
 // The cursor of a name that ends in this key stays where it was.
 pub fn read_pieces(names: Names, cursor: Int) -> Reading {
+  proved require names.has(cursor)
+  claim result == pieces_reading(names, cursor)
+  claim never panics
+  claim terminates
+
   var codes = [u8(0); horizon], used = 0, at = cursor
   while used < 8 {
+    invariant used >= 0 and names.has(at) and not has_ended(names, cursor, min(used, 8) - 1)
+    invariant every k in 0..8 {
+      codes[k] == if k < used { code_in(names, cursor, k) } else { 0 }
+    }
+
+    invariant used == 0 or names.run(spot(names, cursor, 0)) < horizon
+    invariant if used < 8 {
+      spot(names, cursor, used) == after_zeros(names, at)
+        and digits_before(names, cursor, used) == 0
+    } else {
+      at == next_cursor(names, cursor)
+    }
+
     byte = names.byte_at(at)
     if byte == names.terminator {
+      prove every k in used..8 { has_ended(names, cursor, k) }
+      proof is_the_reading(names, cursor, codes, cursor)
       return Reading { key: max(codes.load_be64(0), ended), cursor }
     }
 
@@ -66,17 +196,31 @@ pub fn read_pieces(names: Names, cursor: Int) -> Reading {
     to = names.text.skip(at, digits)
     from = min(names.text.skip(at, zeros), to - 1)
     number = names.text[from..to]
-    if number.size >= horizon and used == 0 { return read_long_number(number, from) }
+    proof number_is_at(names, at, from, to)
+    proof if number.size >= horizon and used == 0 { unfold pieces_reading(names, cursor) }
+    proof number_fills_slots(names, cursor, used)
+    if number.size >= horizon and used == 0 { return read_long_number(names, from, to) }
     if used + number.size >= horizon {
       codes[used..].fill(0xff)
       codes[used] = marker_base + u8(horizon - used)
+      proof is_the_reading(names, cursor, codes, from)
       return Reading { key: codes.load_be64(0), cursor: from }
     }
 
-    for k, digit in number { codes[used + k] = code_of(digit) }
+    spec earlier = codes
+    for k, digit in number {
+      invariant every i in 0..horizon {
+        codes[i]
+          == if used <= i < used + k { code_of(names.byte(from + i - used)) } else { earlier[i] }
+      }
+
+      codes[used + k] = code_of(digit)
+    }
+
     if number.size > 1 {
       codes[used + 1] = (codes[used] <<% 4) | (codes[used + 1] & 0x0f)
       codes[used] = marker_base + u8(number.size)
+      proof if used == 7 { is_the_reading(names, cursor, codes, from) }
       if used == 7 { return Reading { key: codes.load_be64(0), cursor: from } }
     }
 
@@ -84,10 +228,17 @@ pub fn read_pieces(names: Names, cursor: Int) -> Reading {
     used += number.size
   }
 
+  proof is_the_reading(names, cursor, codes, at)
   Reading { key: codes.load_be64(0), cursor: at }
 }
 
-fn read_long_number(number: [u8], from: Int) -> Reading {
+fn read_long_number(names: Names, from: Int, to: Int) -> Reading {
+  proved require names.has(from), to == from + names.run(from), names.run(from) >= horizon
+  claim result == long_number_reading(names, from)
+  claim never panics
+
+  number = names.text[from..to]
+  proof marker_adds(length_marker, u64(max(0, number.size - max_value_digits)))
   if number.size > max_value_digits {
     return Reading {
       key: (length_marker << 56) | u64(number.size - max_value_digits),
@@ -96,6 +247,15 @@ fn read_long_number(number: [u8], from: Int) -> Reading {
   }
 
   var value: u64 = 0
-  for digit in number { value = value * 10 + (digit - '0') }
+  for at, digit in number {
+    invariant value == value_of_digits(number[..at], 10)
+
+    proof value_fits(number[..at])
+    value = value * 10 + (digit - '0')
+  }
+
+  proof value_fits(number)
+  proof marker_adds(value_marker, value)
+  proof unfold value_at(names, from)
   Reading { key: (value_marker << 56) | value, cursor: from + number.size }
 }
