@@ -160,6 +160,8 @@ inline fn gathered<T: Plain>(row: [T; 8], lanes: u8) -> [T; 8] {
 }
 
 pub inline fn lanes_where<T: Plain>(row: [T; 8], is_wanted: fn(T) -> Bool) -> u8 {
+  claim every k in 0..8 { has_bit(result, k) == is_wanted(row[k]) }
+
   var lanes: u8 = 0
   for k in 0..8 {
     lanes |= if is_wanted(row[k]) { u8(1) << k } else { 0 }

@@ -3,7 +3,7 @@ import ./names { Names }
 
 // Returns the lanes that were hard.
 fn expect_as_plain(windows: [u8], terminator: names.Terminator) -> u8 {
-  found = read_row(windows, terminator)
+  found = read_row(windows, Names { text: windows, terminator })
   for lane in 0..8 {
     if (found.hard >> lane) & 1 == 1 { continue }
     plain = pieces.read_pieces(Names { text: windows, terminator }, window * lane)

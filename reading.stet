@@ -179,7 +179,7 @@ simd fn Source.encode_windows(
       @names.text.prefetch(@packing.cursor(place) + prefix.size + reach)
     }
 
-    found = read_row(windows[window * at..][..8 * window], @names.terminator)
+    found = read_row(windows[window * at..][..8 * window], @names)
     old_places = row_at(places, at)
     near_end = lanes_where(old_places, place => @packing.cursor(place) > @last_cursor(prefix))
     hard = found.hard | near_end | u8.wrap(strays >> at)

@@ -35,7 +35,7 @@ proof fn number_is_at(names: Names, at: Int, from: Int, to: Int) {
   names.run_shrinks(at, from)
 }
 
-proof fn slot_in_number(names: Names, cursor: Int, first: Int, k: Int) {
+pub proof fn slot_in_number(names: Names, cursor: Int, first: Int, k: Int) {
   require 0 <= first <= k < first + names.run(spot(names, cursor, first))
   decreases k
   claim spot(names, cursor, k) == spot(names, cursor, first) + k - first
@@ -320,7 +320,7 @@ proof fn next_cursor_is_further(names: Names, cursor: Int) {
 }
 
 // A slot's number started `digits_before` slots earlier, and as many bytes.
-pub proof fn number_starts(names: Names, cursor: Int, k: Int) {
+proof fn number_starts(names: Names, cursor: Int, k: Int) {
   require k >= 0
   decreases k
 
@@ -332,7 +332,7 @@ pub proof fn number_starts(names: Names, cursor: Int, k: Int) {
 }
 
 // All that's needed of a reading, with no limits on its parts.
-proof fn reading_is(names: Names, cursor: Int) {
+pub proof fn reading_is(names: Names, cursor: Int) {
   require names.has(cursor)
 
   spec first = spot(names, cursor, 0)
