@@ -135,8 +135,18 @@ pub inline fn read_spelling(names: Names, cursor: Int) -> Reading {
 
 // These keys hold a rank in place of codes, and are below or above every key of pieces. Names that
 // tie on one stay in the same stage.
-pub inline fn low_rank(rank: u16) -> u64 { (u64(rank) << 8) | goes_on }
-pub inline fn high_rank(rank: u16) -> u64 { (0xff << 56) | low_rank(rank) }
+pub inline fn low_rank(rank: u16) -> u64 {
+  claim result == 256 * rank + goes_on by bits
+
+  (u64(rank) << 8) | goes_on
+}
+
+pub inline fn high_rank(rank: u16) -> u64 {
+  claim result == (0xff << 56) + 256 * rank + goes_on by bits
+
+  (0xff << 56) | low_rank(rank)
+}
+
 pub const middle_rank: u64 = (1 << 63) | goes_on
 
 // In the stages of exact bytes, a few ordinary keys look like these too.

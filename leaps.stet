@@ -3,11 +3,14 @@
 // The prefix is taken from a sample, so other names may leave it early. Each of those gets a key
 // that says where it left and on which side, and a cursor at that place.
 
+part proofs/leaps
+
 import masks
 import ./compare { number_at, size_without_last_digits }
 import ./keys { Reading, Stage }
 import ./names { Names }
 import ./places { Packing }
+import ./text_order { after_piece, are_alike, by_first_piece, byte_rank, sign }
 
 // A shorter prefix isn't worth testing each name for.
 const min_leap = 4
@@ -28,15 +31,82 @@ pub data Prefix { from: Size, size: Int where 0 <= it <= 0xffff }
 
 pub const no_prefix = Prefix { from: 0, size: 0 }
 
+// A prefix lies within one name, and has only what its stage compares.
+pub spec fn Prefix.suits(self, names: Names, stage: Stage) -> Bool {
+  end = @from + @size
+  end <= names.text.size
+    and (every at in @from..end {
+      not names.is_end(at) and (stage is not :digits or names.is_digit(at))
+    })
+    and (stage is not :pieces or @size == 0 or not names.is_digit(end - 1))
+}
+
+// How much of a prefix a name has, and where in the name that ends. `side` is -1 or 1 if it then
+// goes below or above the prefix, and 0 if it has all of it.
+pub spec data Exit { done: Int, side: Int, cursor: Int }
+
+pub spec fn exit(names: Names, stage: Stage, prefix: Prefix, done: Int, at: Int) -> Exit {
+  opaque
+
+  decreases max(0, prefix.size - done)
+  claim if result.side == 0 {
+    result.done >= prefix.size
+  } else {
+    done <= result.done < prefix.size
+  }
+
+  if done >= prefix.size { return Exit { done, side: 0, cursor: at } }
+  wanted = prefix.from + done
+  side = if stage is :pieces {
+    by_first_piece(names, at, wanted)
+  } else {
+    sign(byte_rank(names, at) - byte_rank(names, wanted))
+  }
+
+  if side != 0 { return Exit { done, side, cursor: at } }
+  exit(names, stage, prefix, step(names, stage, wanted) - prefix.from, step(names, stage, at))
+}
+
+spec fn step(names: Names, stage: Stage, at: Int) -> Int {
+  if stage is :pieces { after_piece(names, at) } else { at + 1 }
+}
+
+pub spec fn Exit.key(self, prefix: Prefix) -> Int {
+  if @side == 0 {
+    Int(keys.middle_rank)
+  } else if @side < 0 {
+    256 * @done + 8
+  } else {
+    (0xff << 56) + 256 * (prefix.size - @done) + 8
+  }
+}
+
+pub spec fn is_leap(
+  names: Names,
+  stage: Stage,
+  prefix: Prefix,
+  cursor: Int,
+  reading: Reading,
+) -> Bool {
+  found = exit(names, stage, prefix, 0, cursor)
+  reading.key == found.key(prefix) and reading.cursor == found.cursor
+}
+
 // Returns what the names at these places seem to go on with, if that's worth a leap.
 pub simd fn find_prefix(names: Names, packing: Packing, stage: Stage, places: [Int]) -> Prefix {
   require places.size > 0
+  proved require every place in places { names.has(packing.cursor(place)) }
+  claim result.suits(names, stage)
+  claim never panics
+  claim terminates
 
   if stage is :offset { return no_prefix }
   text = names.text
   from = packing.cursor(places[0])
   var size = min(max_leap, text.size - from)
   for other in [places[places.size / 2], places[places.size - 1]] {
+    invariant 0 <= size <= min(max_leap, text.size - from)
+
     size = count_matching(text, packing.cursor(other), Prefix { from, size }, stage is :pieces)
     if size < min_leap { return no_prefix }
   }
@@ -45,6 +115,8 @@ pub simd fn find_prefix(names: Names, packing: Packing, stage: Stage, places: [I
     step = places.size.ceil_div(max_samples)
     var at = step
     while at < places.size {
+      invariant 0 <= size <= min(max_leap, text.size - from) and at >= 0
+
       size =
         count_matching(text, packing.cursor(places[at]), Prefix { from, size }, stage is :pieces)
       if size < min_leap { return no_prefix }
@@ -57,6 +129,13 @@ pub simd fn find_prefix(names: Names, packing: Packing, stage: Stage, places: [I
 }
 
 inline fn size_in_stage(common: [u8], stage: Stage, terminator: u8) -> Size {
+  proved require not terminator.is_digit()
+  claim result <= common.size
+    and (stage is not :pieces or result == 0 or not common[result - 1].is_digit())
+  claim every at in 0..result {
+    common[at] != terminator and (stage is not :digits or common[at].is_digit())
+  }
+
   if stage is :digits { return common.skip(0, digits) }
   in_name = common[..common.find_or_end(terminator)]
   if stage is :pieces { size_without_last_digits(in_name) } else { in_name.size }
@@ -68,18 +147,32 @@ pub inline fn may_follow(key: u64) -> Bool { not keys.may_be_low_or_high_rank(ke
 
 // Leaps in the stage of pieces, where case and leading zeros don't count as leaving the prefix.
 pub inline fn over_pieces(names: Names, cursor: Int, prefix: Prefix) -> Reading {
+  proved require names.has(cursor), prefix.suits(names, :pieces)
+  claim is_leap(names, :pieces, prefix, cursor, result)
+  claim never panics
+  claim terminates
+
   text = names.text
   wanted = text[prefix.from..prefix.from + prefix.size]
   var at = cursor, done = 0
   loop {
+    invariant names.has(at) and 0 <= done <= prefix.size
+    invariant exit(names, :pieces, prefix, done, at) == exit(names, :pieces, prefix, 0, cursor)
+    decreases prefix.size - done
+
     rest = Prefix { from: prefix.from + done, size: prefix.size - done }
     matching = count_matching(text, at, rest, true)
+    prove are_alike(names, at, rest.from, matching)
+    proof if matching == rest.size { passes_if_alike(names, prefix, done, at) }
     if matching == rest.size { return passed(at + matching) }
 
     // A number that matched only in part has to be compared whole.
     whole = size_without_last_digits(wanted[done..done + matching])
+    prove whole == matching or (names.is_digit(at + whole) and names.is_digit(rest.from + whole))
+    proof skip_alike_pieces(names, prefix, done, at, whole)
     at += whole
     done += whole
+    proof unfold exit(names, :pieces, prefix, done, at)
     if names.ends_at(at) { return left(prefix, done, true, at) }
     if not (text[at].is_digit() and wanted[done].is_digit()) {
       return left(prefix, done, text[at].lower_ascii() < wanted[done].lower_ascii(), at)
@@ -87,6 +180,22 @@ pub inline fn over_pieces(names: Names, cursor: Int, prefix: Prefix) -> Reading 
 
     (number, end) = number_at(text, at)
     (wanted_number, wanted_end) = number_at(wanted, done)
+    prove wanted_end < prefix.size
+    prove every i in prefix.from + done..prefix.from + wanted_end + 1 {
+      names.byte(i) == wanted[i - prefix.from]
+    }
+
+    proof names.run_is(at, end - at)
+    proof names.run_is(prefix.from + done, wanted_end - done)
+    proof text_order.numbers_compare(
+      names,
+      at,
+      number,
+      end,
+      prefix.from + done,
+      wanted_number,
+      prefix.from + wanted_end,
+    )
     if number != wanted_number {
       return left(prefix, done, (number.size, number) < (wanted_number.size, wanted_number), at)
     }
@@ -98,8 +207,18 @@ pub inline fn over_pieces(names: Names, cursor: Int, prefix: Prefix) -> Reading 
 
 // Leaps in a stage that compares exact bytes.
 pub inline fn over_bytes(names: Names, cursor: Int, prefix: Prefix) -> Reading {
+  proved require names.has(cursor), prefix.suits(names, :spelling)
+  claim is_leap(names, :digits, prefix, cursor, result)
+    and is_leap(names, :spelling, prefix, cursor, result)
+  claim never panics
+  claim terminates
+
   done = count_matching(names.text, cursor, prefix, false)
   at = cursor + done
+  proof skip_same_bytes(names, :digits, prefix, cursor, done)
+  proof skip_same_bytes(names, :spelling, prefix, cursor, done)
+  proof unfold exit(names, :digits, prefix, done, at)
+  proof unfold exit(names, :spelling, prefix, done, at)
   if done == prefix.size { return passed(at) }
   left(prefix, done, names.ends_at(at) or names.text[at] < names.text[prefix.from + done], at)
 }
@@ -108,14 +227,32 @@ inline fn passed(cursor: Int) -> Reading { Reading { key: keys.middle_rank, curs
 
 // The sooner a name leaves the prefix, the further it sorts from those that have all of it.
 inline fn left(prefix: Prefix, done: Int, is_lower: Bool, cursor: Int) -> Reading {
+  proved require 0 <= done < prefix.size
+  claim result.key == Exit { done, side: if is_lower { -1 } else { 1 }, cursor }.key(prefix)
+  claim result.cursor == cursor
+
   key = if is_lower { keys.low_rank(u16(done)) } else { keys.high_rank(u16(prefix.size - done)) }
   Reading { key, cursor }
 }
 
 // Returns how many bytes of `prefix` the text has at `at`.
 inline fn count_matching(text: [u8], at: Size, prefix: Prefix, ignores_case: Bool) -> Int {
+  proved require at <= text.size, prefix.from + prefix.size <= text.size
+  claim 0 <= result <= prefix.size and at + result <= text.size
+  claim every i in at..at + result { match_up(text[i], text[i - at + prefix.from], ignores_case) }
+  claim result == prefix.size
+    or at + result == text.size
+    or not match_up(text[at + result], text[prefix.from + result], ignores_case)
+  claim never panics
+  claim terminates
+
   var done = 0
   while done < prefix.size and max(at, prefix.from) + done + 32 <= text.size {
+    invariant done >= 0 and max(at, prefix.from) + done <= text.size
+    invariant every i in at..at + done {
+      match_up(text[i], text[i - at + prefix.from], ignores_case)
+    }
+
     block = text[at + done..][..32]
     wanted = text[prefix.from + done..][..32]
     different = masks.bitmask_x32(k => block[k] != wanted[k])
@@ -134,6 +271,11 @@ inline fn count_matching(text: [u8], at: Size, prefix: Prefix, ignores_case: Boo
 
   // Only the last few bytes of the text are compared singly.
   while done < prefix.size and at + done < text.size {
+    invariant done >= 0 and max(at, prefix.from) + done <= text.size
+    invariant every i in at..at + done {
+      match_up(text[i], text[i - at + prefix.from], ignores_case)
+    }
+
     byte = text[at + done]
     wanted = text[prefix.from + done]
     if byte != wanted and not (ignores_case and byte.lower_ascii() == wanted.lower_ascii()) {
@@ -144,4 +286,8 @@ inline fn count_matching(text: [u8], at: Size, prefix: Prefix, ignores_case: Boo
   }
 
   min(done, prefix.size)
+}
+
+spec fn match_up(a: u8, b: u8, ignores_case: Bool) -> Bool {
+  a == b or (ignores_case and a.lower_ascii() == b.lower_ascii())
 }
