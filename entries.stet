@@ -8,7 +8,7 @@ pub const few = 64
 
 // Each list has this many spare items at its end, so that the last range can be read in whole rows
 // and batches, and looked ahead of, like any other.
-const padding = 128
+pub const padding = 128
 
 type Lane = u8 where it < 8
 
@@ -22,6 +22,23 @@ pub type Entries {
   above_keys: List<u64>,
   above_places: List<Int>,
   equal_places: List<Int>,
+}
+
+pub spec fn Entries.has_sizes_of(self, other: Entries) -> Bool {
+  @keys.size == other.keys.size
+    and @places.size == other.places.size
+    and @above_keys.size == other.above_keys.size
+    and @above_places.size == other.above_places.size
+    and @equal_places.size == other.equal_places.size
+}
+
+pub spec fn Entries.is_same_outside(self, other: Entries, from: Int, to: Int) -> Bool {
+  (every at in 0..@places.size {
+    from <= at < to or (at < other.places.size and @places[at] == other.places[at])
+  })
+    and every at in 0..@keys.size {
+      from <= at < to or (at < other.keys.size and @keys[at] == other.keys[at])
+    }
 }
 
 pub fn Entries.new(count: Size) -> Entries {
@@ -139,6 +156,7 @@ pub fn Entries.merge_sort(edit self, from: Size, to: Size) {
 
 pub inline fn row_at<T: Plain>(items: [T], at: Int) -> [T; 8] {
   require 0 <= at <= items.size - 8
+  claim every k in 0..8 { identical(result[k], items[at + k]) }
 
   var row = [items[at]; 8]
   for k in 0..8 { row[k] = items[at + k] }
@@ -147,6 +165,9 @@ pub inline fn row_at<T: Plain>(items: [T], at: Int) -> [T; 8] {
 
 pub inline fn put_row<T: Plain>(edit items: [T], at: Int, row: [T; 8]) {
   require 0 <= at <= items.size - 8
+  claim every i in 0..items.size {
+    identical(items[i], if at <= i < at + 8 { row[i - at] } else { (old items)[i] })
+  }
 
   for k in 0..8 { items[at + k] = row[k] }
 }

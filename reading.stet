@@ -1,13 +1,17 @@
 // Gives a range of entries their next keys. This is where the sort goes back to the text.
 
+part proofs/reading
+
 import masks
-import ./entries { Entries, lanes_where, put_row, row_at }
+import ./entries { Entries, lanes_where, padding, put_row, row_at }
 import ./keys { Reading, Stage, middle_rank, read_digits, read_spelling }
 import ./leaps { Prefix }
 import ./names { Names }
 import ./piece_rows { read_row, window }
 import ./pieces { read_pieces }
-import ./places { Packing }
+import ./places { Bookmark, Packing }
+import ./text_order { are_alike }
+import ./ties { Keyed, read_next }
 
 // How many entries ahead the text is fetched, to hide the wait for memory. Entries that are read
 // singly take longer each, so fewer are enough.
@@ -25,23 +29,89 @@ type BatchSize = Int where 0 < it <= batch_size
 
 // One vector instruction tests a prefix of up to this size, and the names that have it get the keys
 // of what follows it in the same pass. A longer prefix has a pass to itself.
-const block_size = 32
+pub const block_size = 32
 
 // The text, and how places in it are packed.
 pub data Source { names: Names, packing: Packing }
 
+pub spec fn Source.mark(self, place: Int) -> Bookmark { @packing.mark(place) }
+
+pub spec fn Source.holds_offsets(self) -> Bool { @names.text.size < 1 << @packing.cursor_bits }
+
+// A place has room for every cursor of every name.
+pub spec fn Source.holds_places(self) -> Bool {
+  @holds_offsets() and every start in 0..@names.text.size + 1 {
+    @names.end(start) - start < 1 << (63 - @packing.cursor_bits)
+  }
+}
+
+pub spec fn Source.is_place(self, place: Int) -> Bool { place >= 0 and @mark(place).is_in(@names) }
+
+pub spec fn Source.are_places(self, places: [Int]) -> Bool {
+  every place in places { @is_place(place) }
+}
+
+// The entry that had the place `before` has got its next key.
+pub spec fn Source.has_read(
+  self,
+  stage: Stage,
+  prefix: Prefix,
+  before: Int,
+  key: u64,
+  place: Int,
+) -> Bool {
+  opaque
+
+  claim if result {
+    @is_place(place) and @mark(place).start == @mark(before).start
+  }
+
+  @is_place(place)
+    and Keyed { mark: @mark(place), key } == read_next(@names, stage, prefix, @mark(before))
+}
+
 // Turns places back into offsets.
 pub inline fn Source.rewind(self, edit places: [Int]) {
+  proved require @holds_offsets(), @are_places(places)
+  claim every at, place in places {
+    place == @mark((old places)[at]).start and @mark(place) == @mark((old places)[at]).rewound()
+  }
+
+  claim never panics
+
   for edit place in places { place = @packing.start(place) }
+  prove every at, place in places { @mark(place) == @mark((old places)[at]).rewound() } by {
+    @packing.offset_is_a_place(place)
+  }
 }
 
 pub simd fn Source.are_at_depth(self, places: [Int], depth: Int) -> Bool {
+  proved require @are_places(places)
+  claim if result {
+    every place in places { @mark(place).cursor == @mark(place).start + depth }
+  }
+
+  claim never panics
+
   var differences = 0
-  for place in places { differences |= @packing.depth(place) ^ depth }
+  for at, place in places {
+    invariant if differences == 0 {
+      every done in places[..at] { @mark(done).cursor == @mark(done).start + depth }
+    }
+
+    proof none_differ(differences, @packing.depth(place), depth)
+    differences |= @packing.depth(place) ^ depth
+  }
+
   differences == 0
 }
 
 pub inline fn Source.find_prefix(self, places: [Int], stage: Stage) -> Prefix {
+  proved require places.size > 0, @are_places(places)
+  claim result.suits(@names, stage)
+  claim never panics
+  claim terminates
+
   leaps.find_prefix(@names, @packing, stage, places)
 }
 
@@ -54,6 +124,17 @@ pub inline fn Source.read_keys(
   stage: Stage,
   prefix: Prefix,
 ) {
+  proved require from <= to <= entries.places.size - padding,
+    entries.keys.size == entries.places.size
+  proved require @holds_places(), @are_places(entries.places), prefix.suits(@names, stage)
+  claim entries.has_sizes_of(old entries) and entries.is_same_outside(old entries, from, to)
+  claim every at in from..to {
+    @has_read(stage, prefix, (old entries).places[at], entries.keys[at], entries.places[at])
+  }
+
+  claim never panics
+  claim terminates
+
   if stage is :pieces and prefix.size <= block_size and prefix.from <= @last_cursor(prefix) {
     @read_rows(edit entries.keys[from..], edit entries.places[from..], to - from, prefix)
   } else {
@@ -69,54 +150,135 @@ simd fn Source.read_singly(
   prefix: Prefix,
 ) {
   require keys.size == places.size
+  proved require @holds_places(), @are_places(places), prefix.suits(@names, stage)
+  claim every at in 0..places.size {
+    @has_read(stage, prefix, (old places)[at], keys[at], places[at])
+  }
+
+  claim never panics
+  claim terminates
 
   for at in 0..places.size {
+    invariant every i in 0..at {
+      @has_read(stage, prefix, (old places)[i], keys[i], places[i])
+    }
+
+    invariant every i in at..places.size { places[i] == (old places)[i] }
+
     place = places[at]
     if places.get(at + single_lookahead) is some(later) {
       @names.prefetch(@packing.cursor(later), prefix.size + 8)
     }
 
     cursor = @packing.cursor(place)
-    reading = match stage {
-      :pieces => {
-        leap = leaps.over_pieces(@names, cursor, prefix)
-        if leap.key == middle_rank and prefix.size <= block_size {
-          read_pieces(@names, leap.cursor)
-        } else {
-          leap
-        }
-      }
-      :digits | :spelling if prefix.size > 0 => leaps.over_bytes(@names, cursor, prefix)
-      :digits => read_digits(@names, cursor)
-      :spelling => read_spelling(@names, cursor)
-      :offset => Reading { key: u64(@packing.start(place)), cursor }
-    }
-
+    reading = @read_one(place, stage, prefix)
+    proof ties.reading_moves_on(@names, stage, prefix, @mark(place))
     keys[at] = reading.key
     places[at] = @packing.advanced(place, reading.cursor - cursor)
+    proof unfold @has_read(stage, prefix, place, keys[at], places[at])
+  }
+}
+
+inline fn Source.read_one(self, place: Int, stage: Stage, prefix: Prefix) -> Reading {
+  proved require @is_place(place), prefix.suits(@names, stage)
+  claim result == ties.next_reading(@names, stage, prefix, @mark(place))
+  claim never panics
+  claim terminates
+
+  cursor = @packing.cursor(place)
+  proof unfold ties.next_reading(@names, stage, prefix, @mark(place))
+  proof leaps.exit_is_in_name(@names, stage, prefix, 0, cursor)
+  match stage {
+    :pieces => {
+      leap = leaps.over_pieces(@names, cursor, prefix)
+      if leap.key == middle_rank and prefix.size <= block_size {
+        read_pieces(@names, leap.cursor)
+      } else {
+        leap
+      }
+    }
+    :digits | :spelling if prefix.size > 0 => leaps.over_bytes(@names, cursor, prefix)
+    :digits => read_digits(@names, cursor)
+    :spelling => read_spelling(@names, cursor)
+    :offset => Reading { key: u64(@packing.start(place)), cursor }
   }
 }
 
 // Reads the keys of the first `count` entries, in the stage of pieces.
 fn Source.read_rows(self, edit keys: [u64], edit places: [Int], count: Size, prefix: Prefix) {
+  proved require keys.size == places.size, count + padding <= places.size
+  proved require @holds_places(), @are_places(places), @suits_rows(prefix)
+  claim every at in 0..count {
+    @has_read(:pieces, prefix, (old places)[at], keys[at], places[at])
+  }
+
+  claim every at in count..places.size {
+    keys[at] == (old keys)[at] and places[at] == (old places)[at]
+  }
+
+  claim never panics
+  claim terminates
+
   // Rows are always written whole, so the one after the range is put back at the end.
   (next_keys, next_places) = (row_at(keys, count), row_at(places, count))
   var windows = [u8(0); batch_size * window]
   for from in 0..count by batch_size {
+    invariant every at in 0..min(from, count) {
+      @has_read(:pieces, prefix, (old places)[at], keys[at], places[at])
+    }
+
+    invariant every at in min(from, count + 8)..places.size {
+      keys[at] == (old keys)[at] and places[at] == (old places)[at]
+    }
+
     size = min(batch_size, count - from)
     edit batch_keys = keys[from..from + batch_size]
     edit batch_places = places[from..from + batch_size + lookahead]
-    strays = @copy_windows(batch_places, size, prefix, edit windows)
-    var hard = @encode_windows(windows, size, prefix, strays, edit batch_keys, edit batch_places)
-    while hard != 0 {
-      at = hard.trailing_zeros()
-      @read_singly(edit batch_keys[at..at + 1], edit batch_places[at..at + 1], :pieces, prefix)
-      hard &= hard - 1
-    }
+    @read_batch(edit batch_keys, edit batch_places, size, prefix, edit windows)
   }
 
   put_row(edit keys, count, next_keys)
   put_row(edit places, count, next_places)
+}
+
+inline fn Source.read_batch(
+  self,
+  edit keys: [u64],
+  edit places: [Int],
+  count: BatchSize,
+  prefix: Prefix,
+  edit windows: [u8],
+) {
+  proved require keys.size == batch_size,
+    places.size == batch_size + lookahead,
+    windows.size == batch_size * window
+  proved require @holds_places(), @are_places(places), @suits_rows(prefix)
+  claim every at in 0..count {
+    @has_read(:pieces, prefix, (old places)[at], keys[at], places[at])
+  }
+
+  claim are_same_from(keys, old keys, whole_rows(count))
+    and are_same_from(places, old places, whole_rows(count))
+  claim never panics
+  claim terminates
+
+  strays = @copy_windows(places, count, prefix, edit windows)
+  var hard = @encode_windows(windows, count, prefix, strays, edit keys, edit places)
+  while hard != 0 {
+    invariant every at in 0..count {
+      @is_read_unless(has_bit(hard, at), prefix, (old places)[at], keys[at], places[at])
+    }
+
+    invariant every at in count..64 { not has_bit(hard, at) }
+    invariant are_same_from(keys, old keys, whole_rows(count))
+      and are_same_from(places, old places, whole_rows(count))
+    decreases hard
+
+    at = hard.trailing_zeros()
+    proof clears_first_bit(hard)
+    @read_singly(edit keys[at..at + 1], edit places[at..at + 1], :pieces, prefix)
+    hard &= hard - 1
+  }
 }
 
 // A name whose cursor is past this gets another's window, and is then read singly.
@@ -135,22 +297,47 @@ simd fn Source.copy_windows(
 ) -> u64 {
   require places.size == batch_size + lookahead, windows.size == batch_size * window
   require prefix.size <= block_size, prefix.from <= @last_cursor(prefix)
+  proved require @are_places(places), @suits_rows(prefix)
+  claim every at in 0..whole_rows(count) {
+    @has_window(prefix, places[at], has_bit(result, at), window_at(windows, at))
+  }
+
+  claim never panics
 
   text = @names.text
   last_cursor = @last_cursor(prefix)
   start = PrefixStart(text, prefix)
   var strays: u64 = 0
   for row in 0..count.ceil_div(8) {
+    invariant every i in 0..8 * row {
+      @has_window(prefix, places[i], has_bit(strays, i), window_at(windows, i))
+    }
+
     if prefix.size == 0 {
       for lane in 0..8 {
+        invariant every i in 0..8 * row + lane {
+          @has_window(prefix, places[i], has_bit(strays, i), window_at(windows, i))
+        }
+
         at = min(@packing.cursor(places[8 * row + lane]), last_cursor)
+        spec earlier = windows
         windows.chunk(8 * row + lane, window).copy_from(text[at..at + window])
+        proof @adds_window(prefix, places, earlier, windows, strays, strays, 8 * row + lane)
       }
     } else {
       for lane in 0..8 {
+        invariant every i in 0..8 * row + lane {
+          @has_window(prefix, places[i], has_bit(strays, i), window_at(windows, i))
+        }
+
         at = min(@packing.cursor(places[8 * row + lane]), last_cursor)
+        spec earlier = windows
+        spec earlier_strays = strays
         windows.chunk(8 * row + lane, window).copy_from(text[at + prefix.size..][..window])
         if not start.matches(text[at..at + block_size]) { strays |= u64(1) << (8 * row + lane) }
+        proof sets_bit(earlier_strays, 8 * row + lane)
+        proof if not has_bit(strays, 8 * row + lane) { start.match_is_alike(@names, prefix, at) }
+        proof @adds_window(prefix, places, earlier, windows, earlier_strays, strays, 8 * row + lane)
       }
     }
   }
@@ -170,37 +357,138 @@ simd fn Source.encode_windows(
 ) -> u64 {
   require places.size == batch_size + lookahead, windows.size == batch_size * window
   require keys.size == batch_size
+  proved require @holds_places(), @are_places(places), @suits_rows(prefix)
+  proved require every at in 0..whole_rows(count) {
+    @has_window(prefix, places[at], has_bit(strays, at), window_at(windows, at))
+  }
+
+  claim every at in 0..count {
+    @is_read_unless(has_bit(result, at), prefix, (old places)[at], keys[at], places[at])
+  }
+
+  claim every at in count..64 { not has_bit(result, at) }
+  claim are_same_from(keys, old keys, whole_rows(count))
+    and are_same_from(places, old places, whole_rows(count))
+  claim never panics
 
   var all_hard: u64 = 0
   for at in 0..count by 8 {
+    invariant every i in 0..at {
+      @is_read_unless(has_bit(all_hard, i), prefix, (old places)[i], keys[i], places[i])
+    }
+
+    invariant every i in at..64 { not has_bit(all_hard, i) }
+    invariant are_same_from(keys, old keys, at) and are_same_from(places, old places, at)
+
     // These are spread through the work, so that it goes on while memory is being waited for.
     for place in places[at + lookahead..][..8] {
       @names.text.prefetch(@packing.cursor(place))
       @names.text.prefetch(@packing.cursor(place) + prefix.size + reach)
     }
 
-    found = read_row(windows[window * at..][..8 * window], @names)
+    row_windows = windows[window * at..][..8 * window]
     old_places = row_at(places, at)
-    near_end = lanes_where(old_places, place => @packing.cursor(place) > @last_cursor(prefix))
-    hard = found.hard | near_end | u8.wrap(strays >> at)
-    var new_places = [0; 8]
-    for lane in 0..8 {
-      size = if (hard >> lane) & 1 == 0 { prefix.size + found.sizes[lane] } else { 0 }
-      new_places[lane] = @packing.advanced(old_places[lane], size)
+    proof row_bits(strays, at)
+    prove at + 8 <= whole_rows(count)
+    prove every lane in 0..8 { old_places[lane] == (old places)[at + lane] }
+    prove @are_places(old_places)
+    prove every lane in 0..8 {
+      @has_window(
+        prefix,
+        old_places[lane],
+        has_bit(u8.wrap(strays >> at), lane),
+        window_at(row_windows, lane),
+      )
+    } by {
+      prove window_at(row_windows, lane) == window_at(windows, at + lane)
+      prove @has_window(
+        prefix,
+        (old places)[at + lane],
+        has_bit(strays, at + lane),
+        window_at(windows, at + lane),
+      )
     }
 
-    put_row(edit keys, at, found.keys)
+    (new_keys, new_places, hard) =
+      @encode_row(row_windows, old_places, prefix, u8.wrap(strays >> at))
+    proof adds_row_bits(all_hard, hard, at)
+    prove every i in at..at + 8 {
+      @is_read_unless(
+        has_bit(hard, i - at),
+        prefix,
+        (old places)[i],
+        new_keys[i - at],
+        new_places[i - at],
+      )
+    }
+
+    put_row(edit keys, at, new_keys)
     put_row(edit places, at, new_places)
     all_hard |= u64(hard) << at
   }
 
+  proof keeps_first_bits(all_hard, count)
   all_hard & (u64.max_value() >> (batch_size - count))
+}
+
+// Returns a row's keys, its new places, and the lanes that have to be read singly.
+inline fn Source.encode_row(
+  self,
+  windows: [u8],
+  places: [Int; 8],
+  prefix: Prefix,
+  strays: u8,
+) -> ([u64; 8], [Int; 8], u8) {
+  proved require windows.size == 8 * window,
+    @holds_places(),
+    @are_places(places),
+    @suits_rows(prefix)
+  proved require every lane in 0..8 {
+    @has_window(prefix, places[lane], has_bit(strays, lane), window_at(windows, lane))
+  }
+
+  claim every lane in 0..8 {
+    @is_read_unless(has_bit(result.2, lane), prefix, places[lane], result.0[lane], result.1[lane])
+  }
+
+  claim never panics
+
+  found = read_row(windows, @names)
+  near_end = lanes_where(places, place => @packing.cursor(place) > @last_cursor(prefix))
+  hard = found.hard | near_end | strays
+  proof joins_bits(found.hard, near_end, strays)
+  var new_places = [0; 8]
+  for lane in 0..8 {
+    invariant every done in 0..lane {
+      @is_read_unless(has_bit(hard, done), prefix, places[done], found.keys[done], new_places[done])
+    }
+
+    size = if (hard >> lane) & 1 == 0 { prefix.size + found.sizes[lane] } else { 0 }
+    proof if not has_bit(hard, lane) {
+      @window_is_read(
+        prefix,
+        places[lane],
+        window_at(windows, lane),
+        found.keys[lane],
+        found.sizes[lane],
+      )
+    }
+
+    new_places[lane] = @packing.advanced(places[lane], size)
+    proof unfold @has_read(:pieces, prefix, places[lane], found.keys[lane], new_places[lane])
+  }
+
+  (found.keys, new_places, hard)
 }
 
 // The first block of a prefix, and the bits of each byte that a name has to share with it.
 type PrefixStart { bytes: [u8; block_size], bits: [u8; block_size] }
 
 inline fn PrefixStart.new(text: [u8], prefix: Prefix) -> PrefixStart {
+  proved require prefix.from + block_size <= text.size
+  claim result.is_of(text, prefix)
+  claim never panics
+
   block = text[prefix.from..][..block_size]
   size = u8(min(prefix.size, block_size))
   var start = PrefixStart { bytes: [0; block_size], bits: [0; block_size] }
@@ -214,6 +502,7 @@ inline fn PrefixStart.new(text: [u8], prefix: Prefix) -> PrefixStart {
 
 inline fn PrefixStart.matches(self, block: [u8]) -> Bool {
   require block.size == block_size
+  claim if result { @accepts(block) }
 
   masks.bitmask_x32(k => (block[k] ^ @bytes[k]) & @bits[k] != 0) == 0
 }

@@ -1,0 +1,173 @@
+part of reading
+
+spec fn whole_rows(count: Int) -> Int { (count + 7) / 8 * 8 }
+
+spec fn are_same_from<T: Exact>(now: [T], before: [T], from: Int) -> Bool {
+  now.size == before.size and every at in max(from, 0)..now.size { identical(now[at], before[at]) }
+}
+
+spec fn Source.suits_rows(self, prefix: Prefix) -> Bool {
+  prefix.suits(@names, :pieces)
+    and prefix.size <= block_size
+    and prefix.from <= @last_cursor(prefix)
+}
+
+spec fn Source.is_read_unless(
+  self,
+  is_hard: Bool,
+  prefix: Prefix,
+  before: Int,
+  key: u64,
+  place: Int,
+) -> Bool {
+  if is_hard { place == before } else { @has_read(:pieces, prefix, before, key, place) }
+}
+
+spec fn window_at(windows: [u8], number: Int) -> [u8] {
+  require 0 <= number, window * number + window <= windows.size
+
+  windows[window * number..window * number + window]
+}
+
+// The name has the prefix and `bytes` follow it, unless the name is to be read singly.
+spec fn Source.has_window(self, prefix: Prefix, place: Int, is_stray: Bool, bytes: [u8]) -> Bool {
+  opaque
+
+  cursor = @mark(place).cursor
+  is_stray
+    or cursor > @last_cursor(prefix)
+    or (are_alike(@names, cursor, prefix.from, prefix.size)
+      and piece_rows.is_window(@names, cursor + prefix.size, bytes))
+}
+
+proof fn Source.adds_window(
+  self,
+  prefix: Prefix,
+  places: [Int],
+  earlier: [u8],
+  windows: [u8],
+  earlier_strays: u64,
+  strays: u64,
+  next: Int,
+) {
+  require 0 <= next < batch_size,
+    places.size > next,
+    earlier.size == windows.size == batch_size * window
+  require every i in 0..next {
+    @has_window(prefix, places[i], has_bit(earlier_strays, i), window_at(earlier, i))
+  }
+
+  require every i in 0..next { has_bit(strays, i) == has_bit(earlier_strays, i) }
+  require windows[..window * next] == earlier[..window * next]
+
+  spec cursor = @mark(places[next]).cursor
+
+  require has_bit(strays, next)
+    or cursor > @last_cursor(prefix)
+    or (are_alike(@names, cursor, prefix.from, prefix.size)
+      and piece_rows.is_window(@names, cursor + prefix.size, window_at(windows, next)))
+
+  claim every i in 0..next + 1 {
+    @has_window(prefix, places[i], has_bit(strays, i), window_at(windows, i))
+  }
+
+  prove every i in 0..next { window_at(windows, i) == window_at(earlier, i) }
+  unfold @has_window(prefix, places[next], has_bit(strays, next), window_at(windows, next))
+}
+
+proof fn Source.window_is_read(self, prefix: Prefix, place: Int, bytes: [u8], key: u64, size: Int) {
+  spec mark = @mark(place)
+  spec moved = Bookmark { start: mark.start, cursor: mark.cursor + prefix.size + size }
+
+  require @is_place(place), @suits_rows(prefix), mark.cursor <= @last_cursor(prefix)
+  require @has_window(prefix, place, false, bytes),
+    piece_rows.is_plain_reading(@names, bytes, key, size)
+
+  claim read_next(@names, :pieces, prefix, mark) == Keyed { mark: moved, key }
+    and moved.is_in(@names)
+
+  unfold @has_window(prefix, place, false, bytes)
+  unfold piece_rows.is_plain_reading(@names, bytes, key, size)
+  unfold ties.next_reading(@names, :pieces, prefix, mark)
+  leaps.passes_if_alike(@names, prefix, 0, mark.cursor)
+  ties.reading_moves_on(@names, :pieces, prefix, mark)
+}
+
+spec fn PrefixStart.is_of(self, text: [u8], prefix: Prefix) -> Bool {
+  prefix.from + block_size <= text.size and every k in 0..min(prefix.size, block_size) {
+    @bytes[k] == text[prefix.from + k]
+      and @bits[k] == if @bytes[k].is_letter() { 0xdf } else { 0xff }
+  }
+}
+
+spec fn PrefixStart.accepts(self, block: [u8]) -> Bool {
+  block.size == block_size and every k in 0..block_size { (block[k] ^ @bytes[k]) & @bits[k] == 0 }
+}
+
+proof fn differ_only_in_case(a: u8, b: u8) {
+  require (a ^ b) & (if b.is_letter() { 0xdf } else { 0xff }) == 0
+  claim a.lower_ascii() == b.lower_ascii() by bits
+}
+
+proof fn PrefixStart.match_is_alike(self, names: Names, prefix: Prefix, cursor: Int) {
+  require @is_of(names.text, prefix), prefix.suits(names, :pieces), prefix.size <= block_size
+  require 0 <= cursor <= names.text.size - block_size,
+    @accepts(names.text[cursor..cursor + block_size])
+  claim are_alike(names, cursor, prefix.from, prefix.size)
+
+  prove every at in cursor..cursor + prefix.size {
+    not names.is_end(at - cursor + prefix.from)
+      and names.byte(at).lower_ascii() == names.byte(at - cursor + prefix.from).lower_ascii()
+  } by {
+    differ_only_in_case(names.text[at], @bytes[at - cursor])
+  }
+}
+
+proof fn none_differ(differences: Int, a: Int, b: Int) {
+  require Int.min_value() <= min(differences, min(a, b)),
+    max(differences, max(a, b)) <= Int.max_value()
+  claim (differences | (a ^ b) == 0) == (differences == 0 and a == b) by bits
+}
+
+proof fn clears_first_bit(bits: u64) {
+  require bits != 0
+  claim has_bit(bits, bits.trailing_zeros()) and bits & (bits - 1) < bits by bits
+  claim every k in 0..64 {
+    has_bit(bits & (bits - 1), k) == (has_bit(bits, k) and k != bits.trailing_zeros())
+  } by bits
+}
+
+proof fn sets_bit(bits: u64, at: Int) {
+  require 0 <= at < 64
+  claim every k in 0..64 {
+    has_bit(bits | (u64(1) << at), k) == (has_bit(bits, k) or k == at)
+  } by bits
+}
+
+proof fn joins_bits(a: u8, b: u8, c: u8) {
+  claim every k in 0..8 {
+    has_bit(a | b | c, k) == (has_bit(a, k) or has_bit(b, k) or has_bit(c, k))
+  } by bits
+
+  claim every k in 0..8 { has_bit(a | b | c, k) == (((a | b | c) >> k) & 1 != 0) } by bits
+}
+
+proof fn row_bits(bits: u64, at: Int) {
+  require 0 <= at <= 56
+  claim every k in 0..8 { has_bit(u8.wrap(bits >> at), k) == has_bit(bits, at + k) } by bits
+}
+
+proof fn adds_row_bits(bits: u64, row: u8, at: Int) {
+  require 0 <= at <= 56
+  claim every k in 0..64 {
+    has_bit(bits | (u64(row) << at), k)
+      == (has_bit(bits, k) or (at <= k < at + 8 and has_bit(row, k - at)))
+  } by bits
+}
+
+proof fn keeps_first_bits(bits: u64, count: Int) {
+  require 0 < count <= 64
+  claim every k in 0..64 {
+    has_bit(bits & (u64.max_value() >> (64 - count)), k) == (k < count and has_bit(bits, k))
+  } by bits
+}

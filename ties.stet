@@ -1,0 +1,170 @@
+// What the sort knows about two names as it reads their keys. Only proofs use this.
+
+import ./keys { Reading, Stage, keys_left }
+import ./leaps { Prefix }
+import ./names { Names }
+import ./pieces
+import ./places { Bookmark }
+import ./reading { block_size }
+import ./text_order { by_bytes, by_pieces, sign, standing }
+
+// The key that a name gets next, and its new cursor. Nothing else decides them, so the name gets
+// the same ones on any core and beside any other names.
+pub spec fn next_reading(names: Names, stage: Stage, prefix: Prefix, mark: Bookmark) -> Reading {
+  opaque
+
+  if not mark.is_in(names) or not prefix.suits(names, stage) {
+    return Reading { key: 0, cursor: 0 }
+  }
+
+  if stage is :offset { return Reading { key: u64(mark.start), cursor: mark.cursor } }
+  if stage is not :pieces and prefix.size == 0 {
+    return keys.bytes_reading(names, stage, mark.cursor)
+  }
+
+  found = leaps.exit(names, stage, prefix, 0, mark.cursor)
+  proof leaps.exit_is_in_name(names, stage, prefix, 0, mark.cursor)
+  if stage is :pieces and found.side == 0 and prefix.size <= block_size {
+    pieces.pieces_reading(names, found.cursor)
+  } else {
+    Reading { key: u64(found.key(prefix)), cursor: found.cursor }
+  }
+}
+
+// A name's bookmark and the key that it last got.
+pub spec data Keyed { mark: Bookmark, key: u64 }
+
+pub spec fn read_next(names: Names, stage: Stage, prefix: Prefix, mark: Bookmark) -> Keyed {
+  next = next_reading(names, stage, prefix, mark)
+  Keyed { mark: Bookmark { start: mark.start, cursor: next.cursor }, key: next.key }
+}
+
+// Two names tie up to their cursors, so what follows those in this stage and later ones decides.
+pub spec fn tie(names: Names, stage: Stage, a: Bookmark, b: Bookmark) -> Bool {
+  opaque
+
+  (pieces_order, bytes_order) =
+    (by_pieces(names, a.start, b.start), by_bytes(names, a.start, b.start))
+  match stage {
+    :pieces => pieces_order == by_pieces(names, a.cursor, b.cursor)
+    :digits => pieces_order == by_pieces(names, a.cursor, b.cursor)
+      and names.run(a.cursor) == names.run(b.cursor)
+    :spelling => pieces_order == 0 and bytes_order == by_bytes(names, a.cursor, b.cursor)
+    :offset => pieces_order == 0 and bytes_order == 0
+  }
+}
+
+// Where a name is read from once it has tied on a key. Its spelling is read from the start.
+pub spec fn resumed(stage: Stage, key: u64, mark: Bookmark) -> Bookmark {
+  if stage is :pieces and stage.after(key) == :spelling { mark.rewound() } else { mark }
+}
+
+// Different keys give the order of their names, and equal ones leave them tied.
+pub spec fn keys_decide(names: Names, stage: Stage, a: Keyed, b: Keyed) -> Bool {
+  opaque
+
+  if a.key != b.key {
+    return sign(standing(names, a.mark.start) - standing(names, b.mark.start))
+      == sign(Int(a.key) - Int(b.key))
+  }
+
+  next = stage.after(a.key) else return a.mark.start == b.mark.start
+  tie(names, next, resumed(stage, a.key, a.mark), resumed(stage, a.key, b.mark))
+}
+
+// A bound on the reads that a name still needs. A leap may get nowhere, but then a key follows it.
+pub spec fn reads_left(names: Names, stage: Stage, mark: Bookmark, may_leap: Bool) -> Int {
+  2 * keys_left(names, stage, mark.cursor) + Int(may_leap)
+}
+
+pub spec fn reads_after(names: Names, stage: Stage, keyed: Keyed) -> Int {
+  opaque
+
+  next = stage.after(keyed.key) else return -1
+  reads_left(names, next, resumed(stage, keyed.key, keyed.mark), leaps.may_follow(keyed.key))
+}
+
+pub proof fn reading_moves_on(names: Names, stage: Stage, prefix: Prefix, mark: Bookmark) {
+  require mark.is_in(names), prefix.suits(names, stage)
+
+  spec next = read_next(names, stage, prefix, mark)
+  claim next.mark.is_in(names) and next.mark.cursor >= mark.cursor
+  claim reads_after(names, stage, next) < reads_left(names, stage, mark, prefix.size > 0)
+
+  unfold next_reading(names, stage, prefix, mark)
+  unfold reads_after(names, stage, next)
+  names.end_stays(mark.start, mark.cursor)
+  found = leaps.exit(names, stage, prefix, 0, mark.cursor)
+  leaps.exit_is_in_name(names, stage, prefix, 0, mark.cursor)
+  if stage is :pieces and found.side == 0 and prefix.size <= block_size {
+    names.end_stays(mark.cursor, found.cursor)
+    pieces.keys_make_progress(names, found.cursor)
+  } else if stage is not :offset and prefix.size > 0 {
+    leaps.rank_keeps_the_stage(stage, prefix, found, next.key)
+  } else if stage is not :offset and stage is not :pieces {
+    keys.byte_keys_make_progress(names, stage, mark.cursor)
+  }
+}
+
+proof fn readings_are_faithful(
+  names: Names,
+  stage: Stage,
+  prefix: Prefix,
+  a: Bookmark,
+  b: Bookmark,
+) {
+  require a.is_in(names), b.is_in(names), prefix.suits(names, stage), stage is not :offset
+  require stage is not :digits or names.run(a.cursor) == names.run(b.cursor)
+
+  spec next_a = next_reading(names, stage, prefix, a)
+  spec next_b = next_reading(names, stage, prefix, b)
+  claim keys.are_faithful(names, stage, a.cursor, next_a, b.cursor, next_b)
+
+  unfold next_reading(names, stage, prefix, a)
+  unfold next_reading(names, stage, prefix, b)
+  if stage is :digits and prefix.size == 0 {
+    keys.digit_keys_are_faithful(names, a.cursor, b.cursor)
+  } else if stage is :spelling and prefix.size == 0 {
+    keys.spelling_keys_are_faithful(names, a.cursor, b.cursor)
+  } else {
+    exit_a = leaps.exit(names, stage, prefix, 0, a.cursor)
+    exit_b = leaps.exit(names, stage, prefix, 0, b.cursor)
+    leaps.exit_is_in_name(names, stage, prefix, 0, a.cursor)
+    leaps.exit_is_in_name(names, stage, prefix, 0, b.cursor)
+    leaps.exits_compare(names, stage, prefix, 0, a.cursor, b.cursor)
+    leaps.rank_keeps_the_stage(stage, prefix, exit_a, u64(exit_a.key(prefix)))
+    if stage is :pieces and prefix.size <= block_size {
+      pieces.keys_make_progress(names, exit_a.cursor)
+      pieces.keys_make_progress(names, exit_b.cursor)
+      pieces.keys_are_faithful(names, exit_a.cursor, exit_b.cursor)
+      cases exit_a.side == 0, exit_b.side == 0
+    }
+  }
+}
+
+// This is what makes the multikey quicksort right.
+pub proof fn reading_decides(names: Names, stage: Stage, prefix: Prefix, a: Bookmark, b: Bookmark) {
+  require a.is_in(names), b.is_in(names), prefix.suits(names, stage), tie(names, stage, a, b)
+
+  spec next_a = read_next(names, stage, prefix, a)
+  spec next_b = read_next(names, stage, prefix, b)
+  claim keys_decide(names, stage, next_a, next_b)
+
+  unfold tie(names, stage, a, b)
+  unfold keys_decide(names, stage, next_a, next_b)
+  text_order.standing_is_the_order(names, a.start, b.start)
+  if stage is :offset {
+    unfold next_reading(names, stage, prefix, a)
+    unfold next_reading(names, stage, prefix, b)
+  } else {
+    readings_are_faithful(names, stage, prefix, a, b)
+    if stage.after(next_a.key) is some(next) {
+      unfold tie(
+        names,
+        next,
+        resumed(stage, next_a.key, next_a.mark),
+        resumed(stage, next_a.key, next_b.mark),
+      )
+    }
+  }
+}
