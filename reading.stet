@@ -335,7 +335,7 @@ simd fn Source.copy_windows(
         spec earlier_strays = strays
         windows.chunk(8 * row + lane, window).copy_from(text[at + prefix.size..][..window])
         if not start.matches(text[at..at + block_size]) { strays |= u64(1) << (8 * row + lane) }
-        proof sets_bit(earlier_strays, 8 * row + lane)
+        proof entries.sets_bit(earlier_strays, 8 * row + lane)
         proof if not has_bit(strays, 8 * row + lane) { start.match_is_alike(@names, prefix, at) }
         proof @adds_window(prefix, places, earlier, windows, earlier_strays, strays, 8 * row + lane)
       }

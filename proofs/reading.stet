@@ -137,13 +137,6 @@ proof fn clears_first_bit(bits: u64) {
   } by bits
 }
 
-proof fn sets_bit(bits: u64, at: Int) {
-  require 0 <= at < 64
-  claim every k in 0..64 {
-    has_bit(bits | (u64(1) << at), k) == (has_bit(bits, k) or k == at)
-  } by bits
-}
-
 proof fn joins_bits(a: u8, b: u8, c: u8) {
   claim every k in 0..8 {
     has_bit(a | b | c, k) == (has_bit(a, k) or has_bit(b, k) or has_bit(c, k))
