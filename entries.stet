@@ -46,6 +46,8 @@ pub spec fn Entries.is_same_outside(self, other: Entries, from: Int, to: Int) ->
     }
 }
 
+pub spec fn Entries.count(self) -> Int { @places.size - padding }
+
 pub spec fn Entries.has_room_for(self, count: Int) -> Bool {
   min(min(@keys.size, @above_keys.size), min(@above_places.size, @equal_places.size))
       >= count + padding

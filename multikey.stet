@@ -1,11 +1,15 @@
 // The multikey quicksort. Names are split three ways by their cached keys, without touching the
 // text. Those that tie get their next keys, and are split again.
 
+part proofs/multikey
+
 import ./compare { is_spelled_before, piece_order }
-import ./entries { Entries, choose_pivot, few }
+import ./entries { Entries, choose_pivot, few, key_after_split }
 import ./keys { Stage }
 import ./leaps { no_prefix }
 import ./reading { Source }
+import ./text_order { by_pieces, is_in_order, standing }
+import ./ties { Keyed }
 
 // So few names are compared with each other sooner than they'd get keys.
 const very_few = 4
@@ -19,60 +23,274 @@ data Group {
   may_leap: Bool = true,
   // If bad pivots use these up, a sort that's never quadratic takes over.
   splits_left: Int = 0,
+  // None of its names needs more reads than this, which shows that the sort ends.
+  max_reads: ProofOnly<Int> = proof_only(1 << 60),
 }
 
 // Sorts as many entries as `offsets` has room for, and writes where their names start to it. The
 // names have to tie up to their cursors in `stage`.
 pub fn sort(source: Source, edit entries: Entries, stage: Stage, edit offsets: [Int]) {
+  proved require entries.count() == offsets.size, can_sort(source, entries)
+  proved require all_tie(source, stage, entries.places[..offsets.size])
+  claim is_permutation(offsets, source.starts((old entries).places[..offsets.size]))
+  claim is_in_order(source.names, offsets)
+  claim never panics
+  claim terminates
+
   // Recursion would go as deep as the names are long, so the groups wait in a list.
   var pending = List<Group>()
   add_group(edit pending, Group { from: 0, to: offsets.size, stage })
-  while pending.pop() is some(group) { divide(source, edit entries, group, edit pending) }
+  proof first_group_waits(source, entries, Group { from: 0, to: offsets.size, stage }, pending)
+  while pending.pop() is some(group) {
+    invariant entries.count() == offsets.size and can_sort(source, entries)
+    invariant source.keeps_names((old entries).places, entries.places, 0, offsets.size)
+    invariant are_waiting(source, entries, pending, 0)
+    decreases (offsets.size - front(pending, offsets.size), top_budget(pending))
+
+    spec before = entries
+    proof takes_up(source, entries, pending, group)
+    divide(source, edit entries, group, edit pending)
+    proof source.still_keeps_names(
+      (old entries).places,
+      before.places,
+      entries.places,
+      0,
+      offsets.size,
+      group.from,
+      group.to,
+    )
+    proof earlier_names_stay(source, before, entries, pending, group.from, group.to)
+  }
+
   for at, edit offset in offsets { offset = source.packing.start(entries.places[at]) }
+  prove offsets == source.starts(entries.places[..offsets.size])
+  proof unfold source.are_same_names(
+    (old entries).places[..offsets.size],
+    entries.places[..offsets.size],
+  )
+  proof all_are_in_order(source, entries)
 }
 
-// Puts a group's entries into parts that are in order, and adds the parts that need more work.
-inline fn divide(source: Source, edit entries: Entries, next: Group, edit pending: List<Group>) {
-  group = if next.has_keys { next } else { give_keys(source, edit entries, next) }
-  size = group.to - group.from
-  if size <= few {
-    // A run of ties starts at each first key that isn't followed by another. The last run is added
-    // first, so that they're taken up in the order that they lie in.
-    firsts = entries.sort_few(group.from, group.to)
-    var runs = firsts & ~(firsts >> 1)
-    while runs != 0 {
-      first = runs.bit_width() - 1
-      from = group.from + first
-      to = min(group.to, from + 1 + (firsts >> first >> 1).trailing_zeros())
-      add_ties(source, edit entries, Group { ..group, from, to }, entries.keys[from], edit pending)
-      runs ^= u64(1) << first
-    }
-  } else if group.splits_left > 0 {
-    pivot = choose_pivot(entries.keys[group.from..group.to])
-    (from, to) = entries.split(group.from, group.to, pivot)
-    rest = Group { ..group, splits_left: group.splits_left - 1 }
-    add_group(edit pending, Group { ..rest, from: to })
-    add_ties(source, edit entries, Group { ..group, from, to }, pivot, edit pending)
-    add_group(edit pending, Group { ..rest, to: from })
-  } else {
-    entries.merge_sort(group.from, group.to)
-    var to = group.to
-    for from in reverse group.from..group.to {
-      key = entries.keys[from]
-      if from == group.from or entries.keys[from - 1] != key {
-        add_ties(source, edit entries, Group { ..group, from, to }, key, edit pending)
-        to = from
-      }
+pub spec fn can_sort(source: Source, entries: Entries) -> Bool {
+  entries.count() >= 0
+    and entries.has_room_for(entries.count())
+    and source.holds_places()
+    and source.are_places(entries.places)
+}
+
+pub spec fn all_tie(source: Source, stage: Stage, places: [Int]) -> Bool {
+  every a in places {
+    every b in places {
+      ties.tie(source.names, stage, source.mark(a), source.mark(b))
     }
   }
 }
 
+// Puts a group's entries into parts that are in order, and adds the parts that need more work.
+inline fn divide(source: Source, edit entries: Entries, next: Group, edit pending: List<Group>) {
+  proved require can_sort(source, entries), is_next(source, entries, pending, next)
+  claim keeps_group(source, old entries, entries, next)
+  claim has_divided(source, entries, pending, next, next.from)
+  claim never panics
+  claim terminates
+
+  proof source.moving_cursors_keeps_names(entries.places, entries.places, next.from, next.to)
+  group = if next.has_keys { next } else { give_keys(source, edit entries, next) }
+  spec keyed = entries
+  proof stays_next(source, old entries, entries, pending, next, group)
+  if group.to - group.from <= few {
+    divide_few(source, edit entries, group, edit pending)
+  } else if group.splits_left > 0 {
+    divide_by_pivot(source, edit entries, group, edit pending)
+  } else {
+    divide_by_merging(source, edit entries, group, edit pending)
+  }
+
+  proof source.still_keeps_names(
+    (old entries).places,
+    keyed.places,
+    entries.places,
+    next.from,
+    next.to,
+    next.from,
+    next.to,
+  )
+}
+
+inline fn divide_few(
+  source: Source,
+  edit entries: Entries,
+  group: Group,
+  edit pending: List<Group>,
+) {
+  proved require can_sort(source, entries), is_next(source, entries, pending, group)
+  proved require group.has_keys, group.to - group.from <= few
+  claim keeps_group(source, old entries, entries, group)
+  claim has_divided(source, entries, pending, group, group.from)
+  claim never panics
+  claim terminates
+
+  // A run of ties starts at each first key that isn't followed by another. The last run is added
+  // first, so that they're taken up in the order that they lie in.
+  firsts = entries.sort_few(group.from, group.to)
+  proof sorting_starts_runs(source, old entries, entries, pending, group)
+  var runs = firsts & ~(firsts >> 1)
+  proof runs_are(firsts)
+  spec sorted = entries.keys
+  spec var end = group.to
+  while runs != 0 {
+    invariant keeps_group(source, old entries, entries, group) and entries.keys == sorted
+    invariant group.from <= end <= group.to
+      and has_runs_before(source, entries, pending, group, end)
+    invariant end == group.to or has_bit(firsts, end - group.from)
+    invariant are_runs(firsts, runs, end - group.from)
+    decreases runs
+
+    first = runs.bit_width() - 1
+    from = group.from + first
+    to = min(group.to, from + 1 + (firsts >> first >> 1).trailing_zeros())
+    proof last_run(sorted, group.from, group.to, firsts, runs, end, first, to)
+    proof skips_singles(source, entries, pending, group, to, end)
+    spec before = entries
+    add_run(source, edit entries, group, from, to, edit pending)
+    proof source.still_keeps_names(
+      (old entries).places,
+      before.places,
+      entries.places,
+      group.from,
+      group.to,
+      from,
+      to,
+    )
+    runs ^= u64(1) << first
+    spec end = from
+  }
+
+  proof no_runs(sorted, group.from, group.to, firsts, runs, group.from, end)
+  proof skips_singles(source, entries, pending, group, group.from, end)
+  proof unfold has_runs_before(source, entries, pending, group, group.from)
+}
+
+inline fn divide_by_pivot(
+  source: Source,
+  edit entries: Entries,
+  group: Group,
+  edit pending: List<Group>,
+) {
+  proved require can_sort(source, entries), is_next(source, entries, pending, group)
+  proved require group.has_keys, group.to - group.from > few, group.splits_left > 0
+  claim keeps_group(source, old entries, entries, group)
+  claim has_divided(source, entries, pending, group, group.from)
+  claim never panics
+  claim terminates
+
+  pivot = choose_pivot(entries.keys[group.from..group.to])
+  (from, to) = entries.split(group.from, group.to, pivot)
+  proof splitting_makes_parts(source, old entries, entries, pending, group, pivot, from, to)
+  rest = Group { ..group, splits_left: group.splits_left - 1 }
+  spec waiting = pending
+  add_group(edit pending, Group { ..rest, from: to })
+  proof adds_group(source, entries, waiting, pending, group, Group { ..rest, from: to })
+
+  spec before = entries
+  add_ties(source, edit entries, Group { ..group, from, to }, pivot, edit pending)
+  proof source.still_keeps_names(
+    (old entries).places,
+    before.places,
+    entries.places,
+    group.from,
+    group.to,
+    from,
+    to,
+  )
+  proof lower_part_stays(source, before, entries, Group { ..rest, to: from }, to)
+
+  spec later = pending
+  add_group(edit pending, Group { ..rest, to: from })
+  proof adds_group(source, entries, later, pending, group, Group { ..rest, to: from })
+}
+
+inline fn divide_by_merging(
+  source: Source,
+  edit entries: Entries,
+  group: Group,
+  edit pending: List<Group>,
+) {
+  proved require can_sort(source, entries), is_next(source, entries, pending, group), group.has_keys
+  claim keeps_group(source, old entries, entries, group)
+  claim has_divided(source, entries, pending, group, group.from)
+  claim never panics
+  claim terminates
+
+  entries.merge_sort(group.from, group.to)
+  proof sorting_starts_runs(source, old entries, entries, pending, group)
+  spec sorted = entries.keys
+  var to = group.to
+  for from in reverse group.from..group.to {
+    invariant keeps_group(source, old entries, entries, group) and entries.keys == sorted
+    invariant from <= to <= group.to and has_runs_before(source, entries, pending, group, to)
+    invariant to == from
+      or (from > group.from and every at in from..to { sorted[at] == sorted[from - 1] })
+
+    if from == group.from or entries.keys[from - 1] != entries.keys[from] {
+      spec before = entries
+      add_run(source, edit entries, group, from, to, edit pending)
+      proof source.still_keeps_names(
+        (old entries).places,
+        before.places,
+        entries.places,
+        group.from,
+        group.to,
+        from,
+        to,
+      )
+      to = from
+    }
+  }
+
+  proof unfold has_runs_before(source, entries, pending, group, group.from)
+}
+
+// Adds the last run of equal keys that's left in a sorted group.
+inline fn add_run(
+  source: Source,
+  edit entries: Entries,
+  group: Group,
+  from: Size,
+  to: Size,
+  edit pending: List<Group>,
+) {
+  proved require can_sort(source, entries), group.from <= from < to <= group.to <= entries.count()
+  proved require has_runs_before(source, entries, pending, group, to),
+    is_run(entries.keys, group.from, from, to)
+  claim keeps_group(source, old entries, entries, Group { ..group, from, to })
+    and entries.keys == (old entries).keys
+  claim has_runs_before(source, entries, pending, group, from)
+  claim never panics
+  claim terminates
+
+  proof run_ties(source, entries, pending, group, from, to)
+  add_ties(source, edit entries, Group { ..group, from, to }, entries.keys[from], edit pending)
+  proof earlier_runs_stay(source, old entries, entries, old pending, pending, group, from, to)
+}
+
 // Reads the next key of each name in a group, and returns the group as it then is.
 inline fn give_keys(source: Source, edit entries: Entries, group: Group) -> Group {
+  proved require can_sort(source, entries), group.from < group.to <= entries.count()
+  proved require not group.has_keys, is_ready(source, entries, group)
+  claim keeps_group(source, old entries, entries, group) and is_ready(source, entries, result)
+  claim result.from == group.from
+    and result.to == group.to
+    and result.has_keys
+    and result.budget() <= group.budget()
+  claim never panics
+  claim terminates
+
   places = entries.places[group.from..group.to]
   prefix = if group.may_leap { source.find_prefix(places, group.stage) } else { no_prefix }
   source.read_keys(edit entries, group.from, group.to, group.stage, prefix)
   splits_left = 2 * (group.to - group.from).bit_width()
+  proof reading_gives_keys(source, old entries, entries, group, prefix)
   Group { ..group, has_keys: true, splits_left }
 }
 
@@ -80,39 +298,119 @@ inline fn give_keys(source: Source, edit entries: Entries, group: Group) -> Grou
 inline fn add_ties(
   source: Source,
   edit entries: Entries,
-  ties: Group,
+  group: Group,
   key: u64,
   edit pending: List<Group>,
 ) {
-  if ties.to - ties.from < 2 { return }
-  stage = ties.stage.after(key) else return
-  if ties.to - ties.from <= very_few and stage is not :digits {
-    sort_very_few(source, edit entries.places[ties.from..ties.to], stage is :pieces)
+  proved require can_sort(source, entries), are_ties(source, entries, group, key)
+  proved require has_divided(source, entries, pending, group, group.to)
+  claim entries.keys == (old entries).keys
+  claim keeps_group(source, old entries, entries, group)
+  claim has_divided(source, entries, pending, group, group.from)
+  claim never panics
+  claim terminates
+
+  proof source.moving_cursors_keeps_names(entries.places, entries.places, group.from, group.to)
+  proof if group.to - group.from < 2 or group.stage.after(key) is none {
+    ties_need_nothing(source, entries, pending, group, key)
+  }
+
+  if group.to - group.from < 2 { return }
+  stage = group.stage.after(key) else return
+  if group.to - group.from <= very_few and stage is not :digits {
+    proof ties_can_be_compared(source, entries, group, key, stage)
+    sort_very_few(source, edit entries.places[group.from..group.to], stage is :pieces)
+    proof source.reordering_keeps_names((old entries).places, entries.places, group.from, group.to)
+    proof sorted_part_is_settled(source, old entries, entries, pending, group)
     return
   }
 
-  if ties.stage is :pieces and stage is :spelling {
-    source.rewind(edit entries.places[ties.from..ties.to])
+  if group.stage is :pieces and stage is :spelling {
+    source.rewind(edit entries.places[group.from..group.to])
   }
 
-  pending.push(Group { ..ties, stage, has_keys: false, may_leap: leaps.may_follow(key) })
+  next = Group {
+    ..group,
+    stage,
+    has_keys: false,
+    may_leap: leaps.may_follow(key),
+    max_reads: proof_only(group.max_reads - 1),
+  }
+
+  proof ties_go_on(source, old entries, entries, pending, group, key, next)
+  pending.push(next)
+  proof adds_group(source, entries, old pending, pending, group, next)
 }
 
 // An insertion sort. Unless `has_pieces`, the names are known to have no pieces that differ.
 pub simd fn sort_very_few(source: Source, edit places: [Int], has_pieces: Bool) {
+  proved require source.are_places(places), can_compare(source, places, has_pieces)
+  claim is_permutation(places, old places)
+  claim rises(source, places, places.size)
+  claim never panics
+  claim terminates
+
   for next in 1..places.size {
+    invariant is_permutation(places, old places) and rises(source, places, min(next, places.size))
+
+    spec before = places
     place = places[next]
     var at = next
+    proof stay_comparable(source, old places, places, has_pieces)
     while at > 0 and goes_before(source, place, places[at - 1], has_pieces) {
+      invariant 0 <= at <= next
+      invariant every i in 0..places.size {
+        places[i] == if at < i <= next { before[i - 1] } else { before[i] }
+      }
+
+      invariant every i in at..next { standing_of(source, place) < standing_of(source, before[i]) }
+
       places[at] = places[at - 1]
       at -= 1
     }
 
     places[at] = place
+    prove places == before[..at] + [place] + before[at..next] + before[next + 1..]
+    prove before == before[..at] + before[at..next] + [place] + before[next + 1..]
+  }
+}
+
+// The cursors of any two of these tell how their pieces compare, or else their pieces are equal.
+pub spec fn can_compare(source: Source, places: [Int], has_pieces: Bool) -> Bool {
+  every a in places {
+    every b in places { cursors_tell(source, a, b, has_pieces) }
+  }
+}
+
+pub spec fn cursors_tell(source: Source, a: Int, b: Int, has_pieces: Bool) -> Bool {
+  by_pieces(source.names, source.mark(a).start, source.mark(b).start)
+    == if has_pieces {
+      by_pieces(source.names, source.mark(a).cursor, source.mark(b).cursor)
+    } else {
+      0
+    }
+}
+
+pub spec fn standing_of(source: Source, place: Int) -> Int {
+  standing(source.names, source.mark(place).start)
+}
+
+// The names before `end` are in order.
+pub spec fn rises(source: Source, places: [Int], end: Int) -> Bool {
+  end <= places.size and every j in 0..end {
+    every i in 0..j {
+      standing_of(source, places[i]) <= standing_of(source, places[j])
+    }
   }
 }
 
 inline fn goes_before(source: Source, a: Int, b: Int, has_pieces: Bool) -> Bool {
+  proved require source.is_place(a), source.is_place(b), cursors_tell(source, a, b, has_pieces)
+  claim result == (standing_of(source, a) < standing_of(source, b))
+  claim never panics
+  claim terminates
+
+  proof text_order.standing_is_the_order(source.names, source.mark(a).start, source.mark(b).start)
   Source { names, packing } = source
   order = if has_pieces { piece_order(names, packing.cursor(a), packing.cursor(b)) } else { 0 }
   if order != 0 { order < 0 } else { is_spelled_before(names, packing.start(a), packing.start(b)) }

@@ -51,6 +51,30 @@ pub spec fn Source.are_places(self, places: [Int]) -> Bool {
   every place in places { @is_place(place) }
 }
 
+pub spec fn Source.starts(self, places: [Int]) -> [Int] {
+  opaque
+
+  claim result.size == places.size
+    and every at in 0..places.size { result[at] == @mark(places[at]).start }
+
+  places.map(place => @mark(place).start)
+}
+
+// A range has the same names as before, and the other places haven't changed.
+pub spec fn Source.keeps_names(self, before: [Int], after: [Int], from: Int, to: Int) -> Bool {
+  0 <= from <= to <= before.size
+    and after.size == before.size
+    and @are_places(after)
+    and (every at in 0..after.size { from <= at < to or after[at] == before[at] })
+    and @are_same_names(before[from..to], after[from..to])
+}
+
+pub spec fn Source.are_same_names(self, before: [Int], after: [Int]) -> Bool {
+  opaque
+
+  is_permutation(@starts(after), @starts(before))
+}
+
 // The entry that had the place `before` has got its next key.
 pub spec fn Source.has_read(
   self,

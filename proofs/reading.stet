@@ -1,5 +1,97 @@
 part of reading
 
+pub proof fn Source.reordering_keeps_names(self, before: [Int], after: [Int], from: Int, to: Int) {
+  require 0 <= from <= to <= before.size, after.size == before.size, @are_places(before)
+  require every at in 0..after.size { from <= at < to or after[at] == before[at] }
+  require is_permutation(after[from..to], before[from..to])
+  claim @keeps_names(before, after, from, to)
+
+  permutation_all(after[from..to], before[from..to], place => @is_place(place))
+  prove every at in from..to { @is_place(after[from..to][at - from]) }
+  permutation_map(after[from..to], before[from..to], place => @mark(place).start)
+  unfold @starts(after[from..to])
+  unfold @starts(before[from..to])
+  unfold @are_same_names(before[from..to], after[from..to])
+}
+
+pub proof fn Source.moving_cursors_keeps_names(
+  self,
+  before: [Int],
+  after: [Int],
+  from: Int,
+  to: Int,
+) {
+  require 0 <= from <= to <= before.size, after.size == before.size, @are_places(before)
+  require every at in 0..after.size { from <= at < to or after[at] == before[at] }
+  require every at in from..to {
+    @is_place(after[at]) and @mark(after[at]).start == @mark(before[at]).start
+  }
+
+  claim @keeps_names(before, after, from, to)
+
+  prove @starts(after[from..to]) == @starts(before[from..to])
+
+  unfold @are_same_names(before[from..to], after[from..to])
+}
+
+// A change within part of a range can follow any change within all of it.
+pub proof fn Source.still_keeps_names(
+  self,
+  first: [Int],
+  before: [Int],
+  after: [Int],
+  from: Int,
+  to: Int,
+  part_from: Int,
+  part_to: Int,
+) {
+  require @keeps_names(first, before, from, to), @keeps_names(before, after, part_from, part_to)
+  require from <= part_from, part_to <= to
+  claim @keeps_names(first, after, from, to)
+
+  unfold @are_same_names(first[from..to], before[from..to])
+  unfold @are_same_names(before[part_from..part_to], after[part_from..part_to])
+  (head, tail) = (@starts(before[from..part_from]), @starts(before[part_to..to]))
+  prove @starts(before[from..to]) == head + @starts(before[part_from..part_to]) + tail
+  prove @starts(after[from..to]) == head + @starts(after[part_from..part_to]) + tail
+  unfold @are_same_names(first[from..to], after[from..to])
+}
+
+// Where the name at `at` was before.
+pub spec fn Source.earlier_index(
+  self,
+  before: [Int],
+  after: [Int],
+  from: Int,
+  to: Int,
+  at: Int,
+) -> Int {
+  opaque
+
+  require @keeps_names(before, after, from, to), 0 <= at < after.size
+  claim if from <= at < to { from <= result < to } else { result == at } by {
+    @was_there(before, after, from, to, at)
+  }
+
+  claim @mark(before[result]).start == @mark(after[at]).start by {
+    @was_there(before, after, from, to, at)
+  }
+
+  if not from <= at < to { return at }
+  from + (@starts(before[from..to]).find_where(start => start == @mark(after[at]).start) else 0)
+}
+
+proof fn Source.was_there(self, before: [Int], after: [Int], from: Int, to: Int, at: Int) {
+  require @keeps_names(before, after, from, to)
+  claim if from <= at < to { @starts(before[from..to]).has(@mark(after[at]).start) }
+
+  unfold @are_same_names(before[from..to], after[from..to])
+  permutation_has_same_items(@starts(after[from..to]), @starts(before[from..to]))
+  if from <= at < to {
+    prove @starts(after[from..to])[at - from] == @mark(after[at]).start
+  }
+}
+
 spec fn whole_rows(count: Int) -> Int { (count + 7) / 8 * 8 }
 
 spec fn are_same_from<T: Exact>(now: [T], before: [T], from: Int) -> Bool {
