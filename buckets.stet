@@ -64,8 +64,7 @@ fn sort_packed(source: Source, edit offsets: [Int], sizes: Sizes) {
   } else if not source.packing.fits(source.names) {
     offsets.sort_with((a, b) => compare.goes_before_at_any_length(source.names, a, b))
   } else if offsets.size <= sizes.bucket {
-    var entries = Entries(offsets.size)
-    entries.places[..offsets.size].copy_from(offsets)
+    var entries = source.entries_for(offsets)
     multikey.sort(source, edit entries, :pieces, edit offsets)
   } else if source.packing.cursor_bits <= 32 {
     sort_by_plan<Narrow>(source, edit offsets, sizes)
@@ -115,8 +114,7 @@ fn split_chunk<S: Stored>(
   offsets: [Int],
   edit by_bucket: [S],
 ) -> Outcome {
-  var entries = Entries(offsets.size)
-  entries.places[..offsets.size].copy_from(offsets)
+  var entries = source.entries_for(offsets)
   outcome = plan.follow(source, edit entries, u16(offsets.size))
   for at, edit stored in by_bucket {
     stored = S.from_offset(source.packing.start(entries.places[at]))

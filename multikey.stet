@@ -30,7 +30,7 @@ data Group {
 // Sorts as many entries as `offsets` has room for, and writes where their names start to it. The
 // names have to tie up to their cursors in `stage`.
 pub fn sort(source: Source, edit entries: Entries, stage: Stage, edit offsets: [Int]) {
-  proved require entries.count() == offsets.size, can_sort(source, entries)
+  proved require entries.count() == offsets.size, source.suits(entries)
   proved require all_tie(source, stage, entries.places[..offsets.size])
   claim is_permutation(offsets, source.starts((old entries).places[..offsets.size]))
   claim is_in_order(source.names, offsets)
@@ -42,7 +42,7 @@ pub fn sort(source: Source, edit entries: Entries, stage: Stage, edit offsets: [
   add_group(edit pending, Group { from: 0, to: offsets.size, stage })
   proof first_group_waits(source, entries, Group { from: 0, to: offsets.size, stage }, pending)
   while pending.pop() is some(group) {
-    invariant entries.count() == offsets.size and can_sort(source, entries)
+    invariant entries.count() == offsets.size and source.suits(entries)
     invariant source.keeps_names((old entries).places, entries.places, 0, offsets.size)
     invariant are_waiting(source, entries, pending, 0)
     decreases (offsets.size - front(pending, offsets.size), top_budget(pending))
@@ -71,13 +71,6 @@ pub fn sort(source: Source, edit entries: Entries, stage: Stage, edit offsets: [
   proof all_are_in_order(source, entries)
 }
 
-pub spec fn can_sort(source: Source, entries: Entries) -> Bool {
-  entries.count() >= 0
-    and entries.has_room_for(entries.count())
-    and source.holds_places()
-    and source.are_places(entries.places)
-}
-
 pub spec fn all_tie(source: Source, stage: Stage, places: [Int]) -> Bool {
   every a in places {
     every b in places {
@@ -88,7 +81,7 @@ pub spec fn all_tie(source: Source, stage: Stage, places: [Int]) -> Bool {
 
 // Puts a group's entries into parts that are in order, and adds the parts that need more work.
 inline fn divide(source: Source, edit entries: Entries, next: Group, edit pending: List<Group>) {
-  proved require can_sort(source, entries), is_next(source, entries, pending, next)
+  proved require source.suits(entries), is_next(source, entries, pending, next)
   claim keeps_group(source, old entries, entries, next)
   claim has_divided(source, entries, pending, next, next.from)
   claim never panics
@@ -123,7 +116,7 @@ inline fn divide_few(
   group: Group,
   edit pending: List<Group>,
 ) {
-  proved require can_sort(source, entries), is_next(source, entries, pending, group)
+  proved require source.suits(entries), is_next(source, entries, pending, group)
   proved require group.has_keys, group.to - group.from <= few
   claim keeps_group(source, old entries, entries, group)
   claim has_divided(source, entries, pending, group, group.from)
@@ -177,7 +170,7 @@ inline fn divide_by_pivot(
   group: Group,
   edit pending: List<Group>,
 ) {
-  proved require can_sort(source, entries), is_next(source, entries, pending, group)
+  proved require source.suits(entries), is_next(source, entries, pending, group)
   proved require group.has_keys, group.to - group.from > few, group.splits_left > 0
   claim keeps_group(source, old entries, entries, group)
   claim has_divided(source, entries, pending, group, group.from)
@@ -216,7 +209,7 @@ inline fn divide_by_merging(
   group: Group,
   edit pending: List<Group>,
 ) {
-  proved require can_sort(source, entries), is_next(source, entries, pending, group), group.has_keys
+  proved require source.suits(entries), is_next(source, entries, pending, group), group.has_keys
   claim keeps_group(source, old entries, entries, group)
   claim has_divided(source, entries, pending, group, group.from)
   claim never panics
@@ -260,7 +253,7 @@ inline fn add_run(
   to: Size,
   edit pending: List<Group>,
 ) {
-  proved require can_sort(source, entries), group.from <= from < to <= group.to <= entries.count()
+  proved require source.suits(entries), group.from <= from < to <= group.to <= entries.count()
   proved require has_runs_before(source, entries, pending, group, to),
     is_run(entries.keys, group.from, from, to)
   claim keeps_group(source, old entries, entries, Group { ..group, from, to })
@@ -276,7 +269,7 @@ inline fn add_run(
 
 // Reads the next key of each name in a group, and returns the group as it then is.
 inline fn give_keys(source: Source, edit entries: Entries, group: Group) -> Group {
-  proved require can_sort(source, entries), group.from < group.to <= entries.count()
+  proved require source.suits(entries), group.from < group.to <= entries.count()
   proved require not group.has_keys, is_ready(source, entries, group)
   claim keeps_group(source, old entries, entries, group) and is_ready(source, entries, result)
   claim result.from == group.from
@@ -302,7 +295,7 @@ inline fn add_ties(
   key: u64,
   edit pending: List<Group>,
 ) {
-  proved require can_sort(source, entries), are_ties(source, entries, group, key)
+  proved require source.suits(entries), are_ties(source, entries, group, key)
   proved require has_divided(source, entries, pending, group, group.to)
   claim entries.keys == (old entries).keys
   claim keeps_group(source, old entries, entries, group)

@@ -3,10 +3,16 @@
 // its names are in that core's cache, and the chunks' parts add up to what one big split would have
 // made.
 
-import ./entries { Entries, choose_pivot }
+part proofs/plans
+
+import ./entries { Entries, choose_pivot, key_after_split }
 import ./keys { Stage }
 import ./leaps { Prefix, no_prefix }
+import ./names { Names }
+import ./places { Bookmark }
 import ./reading { Source }
+import ./text_order { standing }
+import ./ties { Keyed }
 
 // The steps are in the order that a recursive sort would take them. Each works on the first range
 // that isn't a bucket yet, so the buckets are in order too.
@@ -35,48 +41,115 @@ data Part { from: Size, to: Size, stage: Stage, last_read: Int?, next: Next }
 
 type Next = read_first | after_tie(u64) | split
 
+// Any name that takes the steps ends up in a bucket, whether or not it was in the sample.
+pub spec fn Plan.is_sound(self, names: Names) -> Bool { @is_building(names, []) }
+
+pub spec fn Plan.bucket_of(self, names: Names, offset: Int) -> Int {
+  @track(names, offset, @steps.size).node
+}
+
+pub spec fn Plan.describes(self, outcome: Outcome, count: Int) -> Bool {
+  outcome.is_level.size == @reads.size
+    and outcome.bounds.size == @bucket_count() + 1
+    and outcome.bounds[0] == 0
+    and outcome.bounds[@bucket_count()] == count
+    and every j in 0..outcome.bounds.size {
+      every i in 0..j { outcome.bounds[i] <= outcome.bounds[j] }
+    }
+}
+
+// A chunk's offsets are in the order of their buckets, and `outcome` tells the truth about them.
+pub spec fn Plan.has_split(self, names: Names, outcome: Outcome, offsets: [Int]) -> Bool {
+  opaque
+
+  claim if result { @describes(outcome, offsets.size) }
+
+  @describes(outcome, offsets.size) and every at, offset in offsets {
+    bucket = @bucket_of(names, offset)
+    names.has(offset)
+      and 0 <= bucket < @bucket_count()
+      and outcome.bounds[bucket] <= at < outcome.bounds[bucket + 1]
+      and @is_level_for(names, outcome.is_level, offset, @steps.size)
+  }
+}
+
+// The reads that every chunk found level were level for this name too.
+pub spec fn Plan.is_covered(self, names: Names, outcomes: [Outcome], offset: Int) -> Bool {
+  opaque
+
+  names.has(offset)
+    and any outcome in outcomes { @is_level_for(names, outcome.is_level, offset, @steps.size) }
+}
+
 // Plans for buckets that have at most `per_bucket` of the sample's offsets each.
 pub fn Plan.new(source: Source, sample: [Int], per_bucket: Size) -> Plan {
   require per_bucket >= 2
+  proved require source.holds_places(), source.names.has_all(sample)
+  claim result.is_sound(source.names)
+  claim never panics
+  claim terminates
 
-  var plan = Plan {}, entries = Entries(sample.size)
-  entries.places[..sample.size].copy_from(sample)
+  var plan = Plan {}, entries = source.entries_for(sample)
 
   // Every chunk pays for every step, so unlucky pivots and huge names get larger buckets instead.
   max_steps = 16 * sample.size / per_bucket + 64
   var pending: List<Part> = [
     Part { from: 0, to: sample.size, stage: :pieces, last_read: none, next: :read_first },
   ]
+  proof plan.starts_building(source.names, pending)
   while pending.pop() is some(part) {
+    invariant source.suits(entries) and entries.count() == sample.size
+    invariant every waiting in pending { waiting.from <= waiting.to <= sample.size }
+    invariant plan.is_building(source.names, pending)
+    decreases (max(0, max_steps - plan.steps.size), pending.size)
+
+    spec before = plan
+    spec rest = pending
     if part.to - part.from <= per_bucket or plan.steps.size >= max_steps {
       plan.end_bucket(part)
+      proof plan.goes_on(source.names, before, rest, part, [])
       continue
     }
 
     match part.next {
-      :read_first => pending.push(plan.read_keys(source, edit entries, part, true))
+      :read_first => {
+        keyed = plan.read_keys(source, edit entries, part, true)
+        proof plan.goes_on(source.names, before, rest, part, [keyed])
+        pending.push(keyed)
+      }
       :after_tie(key) => {
         stage = part.stage.after(key) else {
           plan.end_bucket(part)
+          proof plan.goes_on(source.names, before, rest, part, [])
           continue
         }
 
+        spec var tied = part
         if part.stage is :pieces and stage is :spelling {
           source.rewind(edit entries.places[part.from..part.to])
           plan.steps.push(:rewind)
+          spec tied = Part { ..part, stage, next: :read_first }
+          proof plan.goes_on(source.names, before, rest, part, [tied])
         }
 
-        pending.push(
-          plan.read_keys(source, edit entries, Part { ..part, stage }, leaps.may_follow(key))
-        )
+        spec rewound = plan
+        keyed = plan.read_keys(source, edit entries, Part { ..part, stage }, leaps.may_follow(key))
+        proof plan.goes_on(source.names, rewound, rest, tied, [keyed])
+        pending.push(keyed)
       }
       :split => {
         pivot = choose_pivot(entries.keys[part.from..part.to])
+        spec unsplit = entries.places
         (from, to) = entries.split(part.from, part.to, pivot)
+        proof source.reordering_keeps_names(unsplit, entries.places, part.from, part.to)
         plan.steps.push(:split(pivot))
-        pending.push(Part { ..part, from: to })
-        pending.push(Part { ..part, from, to, next: :after_tie(pivot) })
-        pending.push(Part { ..part, to: from })
+        parts = [
+          Part { ..part, from: to },
+          Part { ..part, from, to, next: :after_tie(pivot) },
+          Part { ..part, to: from },
+        ]
+        proof plan.goes_on(source.names, before, rest, part, parts)
+        pending.extend(parts)
       }
     }
   }
@@ -88,37 +161,88 @@ pub fn Plan.bucket_count(self) -> Size { @last_reads.size }
 
 // Reorders the first `count` entries by bucket.
 pub fn Plan.follow(self, source: Source, edit entries: Entries, count: u16) -> Outcome {
+  proved require @is_sound(source.names), source.suits(entries), entries.count() == count
+  proved require every at in 0..Int(count) {
+    source.mark(entries.places[at]).cursor == source.mark(entries.places[at]).start
+  }
+
+  claim source.keeps_names((old entries).places, entries.places, 0, count)
+  claim @has_split(source.names, result, source.starts(entries.places[..count]))
+  claim never panics
+  claim terminates
+
   var outcome = Outcome { bounds: [0], is_level: [] }, ends: List<Size> = [count], from: Size = 0
   outcome.bounds.reserve_exact(@bucket_count())
-  for step in @steps {
+  proof @starts_following(source, entries, outcome, ends)
+  for time, step in @steps {
+    invariant source.suits(entries) and entries.count() == count
+    invariant source.keeps_names((old entries).places, entries.places, 0, count)
+    invariant @is_following(source, entries, outcome, ends, time)
+      and outcome.bounds.last() == u16.of(from)
+
+    spec before = entries
+    spec earlier = outcome
+    spec earlier_ends = ends
+    proof @can_take_step(source, entries, outcome, ends, time)
     to = ends[ends.size - 1]
+    spec first = from
     match step {
       :read_keys(number) => {
         reading = @reads[number]
-        outcome.is_level.push(source.are_at_depth(entries.places[from..to], reading.depth))
+        is_level = source.are_at_depth(entries.places[from..to], reading.depth)
+        outcome.is_level.push(is_level)
         source.read_keys(edit entries, from, to, reading.stage, reading.prefix)
+        proof @follows_read(source, before, entries, earlier, outcome, ends, time, number, is_level)
       }
-      :rewind => source.rewind(edit entries.places[from..to])
+      :rewind => {
+        source.rewind(edit entries.places[from..to])
+        proof @follows_rewind(source, before, entries, outcome, ends, time)
+      }
       :split(pivot) => {
         (equal_from, equal_to) = entries.split(from, to, pivot)
         ends.push(equal_to)
         ends.push(equal_from)
+        proof @follows_split(
+          source, before, entries, outcome, earlier_ends, ends, time, pivot, equal_from, equal_to,
+        )
       }
       :end_bucket => {
         outcome.bounds.push(u16(to))
         from = to
         ends.pop()
+        proof @follows_end(source, entries, earlier, outcome, earlier_ends, ends, time)
       }
     }
+
+    proof source.still_keeps_names(
+      (old entries).places,
+      before.places,
+      entries.places,
+      0,
+      count,
+      first,
+      to,
+    )
   }
 
+  proof @has_followed(source, entries, outcome, ends)
   outcome
 }
 
 // Returns the stage and the depth up to which a bucket's names are known to tie.
 pub fn Plan.resume_point(self, bucket: Int, outcomes: [Outcome]) -> (Stage, Int) {
+  proved require 0 <= bucket < @bucket_count(), @is_linked()
+  proved require every outcome in outcomes { outcome.is_level.size == @reads.size }
+  claim result == @resumes_at(bucket, outcomes)
+  claim never panics
+  claim terminates
+
   var next = @last_reads[bucket]
   while next is some(number) {
+    invariant is_below(next, @reads.size)
+    invariant @level_point(next, outcomes) == @level_point(@last_reads[bucket], outcomes)
+    decreases 1 + (next else -1)
+
     reading = @reads[number]
     if outcomes.all(outcome => outcome.is_level[number]) { return (reading.stage, reading.depth) }
     next = reading.earlier
@@ -134,6 +258,15 @@ fn Plan.read_keys(
   part: Part,
   may_leap: Bool,
 ) -> Part {
+  proved require source.suits(entries), part.from < part.to <= entries.count()
+  claim source.suits(entries) and entries.has_sizes_of(old entries)
+  claim result == Part { ..part, last_read: old @reads.size, next: :split }
+  claim @steps == old @steps + [:read_keys(old @reads.size)] and @last_reads == old @last_reads
+  claim @reads.size == old @reads.size + 1 and @reads[..old @reads.size] == old @reads
+  claim @reads[old @reads.size].is_for(source.names, part.stage, part.last_read)
+  claim never panics
+  claim terminates
+
   places = entries.places[part.from..part.to]
   prefix = if may_leap { source.find_prefix(places, part.stage) } else { no_prefix }
   number = @reads.size

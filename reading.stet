@@ -75,6 +75,14 @@ pub spec fn Source.are_same_names(self, before: [Int], after: [Int]) -> Bool {
   is_permutation(@starts(after), @starts(before))
 }
 
+// The entries can be split, and can be given keys.
+pub spec fn Source.suits(self, entries: Entries) -> Bool {
+  entries.count() >= 0
+    and entries.has_room_for(entries.count())
+    and @holds_places()
+    and @are_places(entries.places)
+}
+
 // The entry that had the place `before` has got its next key.
 pub spec fn Source.has_read(
   self,
@@ -92,6 +100,29 @@ pub spec fn Source.has_read(
 
   @is_place(place)
     and Keyed { mark: @mark(place), key } == read_next(@names, stage, prefix, @mark(before))
+}
+
+// Returns an entry for each offset, with its cursor at the start of its name.
+pub fn Source.entries_for(self, offsets: [Int]) -> Entries {
+  proved require @holds_places(), @names.has_all(offsets)
+  claim result.count() == offsets.size
+    and @suits(result)
+    and @starts(result.places[..offsets.size]) == offsets
+  claim every at, offset in offsets {
+    @mark(result.places[at]) == Bookmark { start: offset, cursor: offset }
+  }
+
+  claim never panics
+
+  var entries = Entries(offsets.size)
+  entries.places[..offsets.size].copy_from(offsets)
+  prove every place in entries.places {
+    @mark(place) == Bookmark { start: place, cursor: place }
+  } by {
+    @packing.offset_is_a_place(place)
+  }
+
+  entries
 }
 
 // Turns places back into offsets.

@@ -285,10 +285,7 @@ proof fn settles(source: Source, entries: Entries, pending: [Group], from: Int, 
 // The main loop
 
 proof fn first_group_waits(source: Source, entries: Entries, group: Group, pending: [Group]) {
-  require can_sort(source, entries),
-    group.from == 0,
-    group.to == entries.count(),
-    not group.has_keys
+  require source.suits(entries), group.from == 0, group.to == entries.count(), not group.has_keys
   require group.max_reads == 1 << 60,
     group.splits_left == 0,
     all_tie(source, group.stage, entries.places[..group.to])
@@ -371,7 +368,7 @@ proof fn reading_gives_keys(
   group: Group,
   prefix: leaps.Prefix,
 ) {
-  require can_sort(source, before), not group.has_keys, is_ready(source, before, group)
+  require source.suits(before), not group.has_keys, is_ready(source, before, group)
   require prefix.suits(source.names, group.stage), group.may_leap or prefix.size == 0
   require after.has_sizes_of(before), after.is_same_outside(before, group.from, group.to)
   require every at in group.from..group.to {
@@ -577,7 +574,7 @@ proof fn reordering_keeps_the_rest(
   pending: [Group],
   group: Group,
 ) {
-  require can_sort(source, before),
+  require source.suits(before),
     is_next(source, before, pending, group),
     after.reorders(before, group.from, group.to)
   claim keeps_group(source, before, after, group) and precedes(source, after, group.from, group.to)
@@ -598,7 +595,7 @@ proof fn splitting_makes_parts(
   from: Size,
   to: Size,
 ) {
-  require can_sort(source, before), is_next(source, before, pending, group), group.has_keys
+  require source.suits(before), is_next(source, before, pending, group), group.has_keys
   require after.splits(before, group.from, group.to, pivot, (from, to))
   claim keeps_group(source, before, after, group)
     and has_divided(source, after, pending, group, group.to)
@@ -703,7 +700,7 @@ proof fn sorting_starts_runs(
   pending: [Group],
   group: Group,
 ) {
-  require can_sort(source, before), is_next(source, before, pending, group), group.has_keys
+  require source.suits(before), is_next(source, before, pending, group), group.has_keys
   require after.sorts(before, group.from, group.to)
   claim keeps_group(source, before, after, group)
     and has_runs_before(source, after, pending, group, group.to)
@@ -771,7 +768,7 @@ proof fn skips_singles(
   from: Size,
   to: Size,
 ) {
-  require can_sort(source, entries),
+  require source.suits(entries),
     has_runs_before(source, entries, pending, group, to),
     are_singles(entries.keys, group.from, from, to)
   decreases to
@@ -991,7 +988,7 @@ proof fn ties_go_on(
   key: u64,
   next: Group,
 ) {
-  require can_sort(source, before),
+  require source.suits(before),
     are_ties(source, before, group, key),
     are_waiting(source, before, pending, group.to)
   require group.from == next.from < next.to == group.to,
