@@ -1,15 +1,20 @@
 // Spreads a sort over the cores. Each chunk of the offsets is split into buckets by one plan, and
 // then each bucket's names are gathered from all the chunks and sorted.
 
+part proofs/buckets
+
 import parallel
 import random
 import ./compare
 import ./entries { Entries }
+import ./keys
 import ./multikey
 import ./names { Names }
-import ./places { Packing }
+import ./places { Bookmark, Packing }
 import ./plans { Outcome, Plan }
 import ./reading { Source }
+import ./text_order { is_in_order, standing }
+import ./ties
 
 // How many names a chunk has, and a bucket should have. A core's cache has room for about so many.
 data Sizes { chunk: u16 where it > 0, bucket: Size where it > 0 }
@@ -30,6 +35,7 @@ const lookahead = 8
 
 // How an offset is kept while it waits for its bucket. Under 4 GiB of text, it takes half the room.
 trait Stored: Plain {
+  max_offset() -> Int
   from_offset(offset: Int) -> Self
   offset(self) -> Int
 }
@@ -37,6 +43,7 @@ trait Stored: Plain {
 type Narrow { value: u32 }
 
 Narrow is Stored {
+  fn max_offset() -> Int { u32.max_value() }
   fn from_offset(offset: Int) -> Narrow { Narrow { value: u32(offset) } }
   fn offset(self) -> Int { @value }
 }
@@ -44,27 +51,40 @@ Narrow is Stored {
 type Wide { value: Int }
 
 Wide is Stored {
+  fn max_offset() -> Int { Int.max_value() }
   fn from_offset(offset: Int) -> Wide { Wide { value: offset } }
   fn offset(self) -> Int { @value }
 }
 
 pub fn sort(names: Names, edit offsets: [Int]) {
-  proved require every offset in offsets { 0 <= offset <= names.text.size }
-  tested claim is_permutation(offsets, old offsets)
+  proved require names.has_all(offsets)
+  claim is_permutation(offsets, old offsets) and is_in_order(names, offsets)
+  claim never panics
+  claim terminates
 
   source = Source { names, packing: Packing(names.text.size.bit_width()) }
   sort_packed(source, edit offsets, cache_sizes)
 }
 
 fn sort_packed(source: Source, edit offsets: [Int], sizes: Sizes) {
-  proved require every offset in offsets { 0 <= offset <= source.names.text.size }
+  proved require source.holds_offsets(), source.names.has_all(offsets)
+  claim is_permutation(offsets, old offsets) and is_in_order(source.names, offsets)
+  claim never panics
+  claim terminates
 
   if offsets.size <= max_compared {
+    proof offsets_are_places(source, offsets)
     multikey.sort_very_few(source, edit offsets, has_pieces: true)
+    proof still_in_text(source.names, old offsets, offsets)
+    proof offsets_are_places(source, offsets)
   } else if not source.packing.fits(source.names) {
-    offsets.sort_with((a, b) => compare.goes_before_at_any_length(source.names, a, b))
+    sort_by_comparing(source.names, edit offsets)
   } else if offsets.size <= sizes.bucket {
     var entries = source.entries_for(offsets)
+    prove multikey.all_tie(source, :pieces, entries.places[..offsets.size]) by {
+      unread_names_all_tie(source, entries.places[..offsets.size])
+    }
+
     multikey.sort(source, edit entries, :pieces, edit offsets)
   } else if source.packing.cursor_bits <= 32 {
     sort_by_plan<Narrow>(source, edit offsets, sizes)
@@ -73,37 +93,235 @@ fn sort_packed(source: Source, edit offsets: [Int], sizes: Sizes) {
   }
 }
 
+fn sort_by_comparing(names: Names, edit offsets: [Int]) {
+  proved require names.has_all(offsets)
+  claim is_permutation(offsets, old offsets) and is_in_order(names, offsets)
+  claim never panics
+  claim terminates
+
+  offsets.sort_with((a, b) => goes_before_in_text(names, a, b))
+  proof still_in_text(names, old offsets, offsets)
+  prove every j in 0..offsets.size {
+    every i in 0..j { not goes_before_in_text(names, offsets[j], offsets[i]) }
+  }
+}
+
+// The proof of `sort_with` asks for a comparison of any two numbers. It's only given offsets.
+fn goes_before_in_text(names: Names, a: Int, b: Int) -> Bool {
+  claim result == (names.has(a) and names.has(b) and standing(names, a) < standing(names, b))
+  claim never panics
+  claim terminates
+
+  0 <= min(a, b) and max(a, b) <= names.text.size and compare.goes_before_at_any_length(names, a, b)
+}
+
 fn sort_by_plan<S: Stored>(source: Source, edit offsets: [Int], sizes: Sizes) {
+  proved require source.holds_places(), source.names.text.size <= S.max_offset()
+  proved require offsets.size > 0, source.names.has_all(offsets)
+  claim is_permutation(offsets, old offsets) and is_in_order(source.names, offsets)
+  claim never panics
+  claim terminates
+
   wanted_buckets = (offsets.size / sizes.bucket).clamp(min_buckets, max_buckets)
   plan = Plan(source, sample_of(offsets, wanted_buckets * samples_per_bucket), samples_per_bucket)
-
-  chunk_size = Int(sizes.chunk)
-  chunk_bounds = List.filled_by(
-    offsets.size.ceil_div(chunk_size) + 1,
-    chunk => min(chunk * chunk_size, offsets.size),
-  )
+  chunk_bounds = bounds_of_chunks(offsets.size, sizes.chunk)
   var waiting = List.filled(offsets.size, S.from_offset(0))
-  outcomes = parallel.map_parts(edit waiting, chunk_bounds, (chunk, edit part) => {
-    split_chunk(source, plan, offsets[chunk * chunk_size..][..part.size], edit part)
-  })
+  outcomes = split_chunks(source, plan, offsets, chunk_bounds, edit waiting)
+  sort_buckets(source, plan, waiting, chunk_bounds, outcomes, edit offsets)
+}
 
-  var bucket_bounds = List.filled(plan.bucket_count() + 1, 0)
-  for outcome in outcomes {
-    for bucket, bound in outcome.bounds { bucket_bounds[bucket] += bound }
+fn bounds_of_chunks(count: Size, chunk_size: u16) -> List<Int> {
+  proved require chunk_size > 0
+  claim are_chunk_bounds(result, count)
+  claim never panics
+  claim terminates
+
+  var bounds: List<Int> = [0], end = 0
+  while end < count {
+    invariant are_chunk_bounds(bounds, end) and end <= count
+    decreases count - end
+
+    end = min(end + chunk_size, count)
+    bounds.push(end)
   }
 
-  parallel.parts(edit offsets, bucket_bounds, (bucket, edit part) => {
-    if part.is_empty() { return }
-    var entries = Entries(part.size)
-    gather(waiting, chunk_size, outcomes, bucket, edit entries.places[..part.size])
-    (stage, depth) = plan.resume_point(bucket, outcomes)
-    for edit place in entries.places[..part.size] { place = source.packing.advanced(place, depth) }
-    multikey.sort(source, edit entries, stage, edit part)
+  bounds
+}
+
+fn split_chunks<S: Stored>(
+  source: Source,
+  plan: Plan,
+  offsets: [Int],
+  chunk_bounds: [Int],
+  edit waiting: [S],
+) -> List<Outcome> {
+  proved require source.holds_places(),
+    source.names.text.size <= S.max_offset(),
+    plan.is_sound(source.names)
+  proved require source.names.has_all(offsets),
+    waiting.size == offsets.size,
+    are_chunk_bounds(chunk_bounds, offsets.size)
+  claim is_permutation(offsets_in(waiting), offsets)
+  claim are_split(source.names, plan, offsets_in(waiting), chunk_bounds, result)
+  claim never panics
+  claim terminates
+
+  outcomes = parallel.map_parts(edit waiting, chunk_bounds, (chunk, edit part) => {
+    split_chunk(source, plan, offsets[chunk_bounds[chunk]..chunk_bounds[chunk + 1]], edit part)
   })
+
+  prove every chunk in 0..outcomes.size {
+    (from, to) = (chunk_bounds[chunk], chunk_bounds[chunk + 1])
+    is_split_chunk(
+      source.names,
+      plan,
+      offsets[from..to],
+      offsets_in(waiting[from..to]),
+      outcomes[chunk],
+    )
+  }
+
+  prove every chunk in 0..outcomes.size {
+    (from, to) = (chunk_bounds[chunk], chunk_bounds[chunk + 1])
+    offsets_in(waiting[from..to]) == offsets_in(waiting)[from..to]
+  }
+
+  proof chunks_join(offsets, offsets_in(waiting), chunk_bounds, outcomes.size)
+  outcomes
+}
+
+fn sort_buckets<S: Stored>(
+  source: Source,
+  plan: Plan,
+  waiting: [S],
+  chunk_bounds: [Int],
+  outcomes: [Outcome],
+  edit offsets: [Int],
+) {
+  spec given = offsets_in(waiting)
+  proved require source.holds_places(), plan.is_sound(source.names), offsets.size == waiting.size
+  proved require are_split(source.names, plan, given, chunk_bounds, outcomes)
+  claim is_permutation(offsets, given) and is_in_order(source.names, offsets)
+  claim never panics
+  claim terminates
+
+  proof totals_are_bounds(source.names, plan, given, chunk_bounds, outcomes)
+  bucket_bounds = add_up_bounds(outcomes, plan.bucket_count())
+  proof no_buckets(source.names, plan, given)
+  parallel.parts(edit offsets, bucket_bounds, (bucket, edit part) => {
+    invariant is_sorted_from(
+      source.names,
+      offsets[..bucket_bounds[bucket]],
+      in_buckets(source.names, plan, given, 0, bucket),
+    )
+
+    spec earlier = offsets[..bucket_bounds[bucket]]
+    proof buckets_join(source.names, plan, given, bucket)
+    sort_bucket(source, plan, waiting, chunk_bounds, outcomes, bucket, edit part)
+    proof adds_bucket(source.names, plan, given, chunk_bounds, outcomes, bucket, earlier, part)
+    prove offsets[..bucket_bounds[bucket + 1]] == earlier + part
+  })
+
+  proof all_are_in_buckets(source.names, plan, given, chunk_bounds, outcomes)
+  prove offsets[..bucket_bounds[plan.bucket_count()]] == offsets
+  proof unfold is_sorted_from(source.names, offsets, given)
+}
+
+// Returns where each bucket starts in the result, and last where they end.
+fn add_up_bounds(outcomes: [Outcome], bucket_count: Size) -> List<Int> {
+  proved require every outcome in outcomes { outcome.bounds.size == bucket_count + 1 }
+  proved require every bucket in 0..bucket_count + 1 {
+    total(outcomes, bucket, outcomes.size) <= 1 << 56
+  }
+
+  claim result.size == bucket_count + 1
+    and every bucket, bound in result { bound == total(outcomes, bucket, outcomes.size) }
+  claim never panics
+
+  var totals = List.filled(bucket_count + 1, 0)
+  for chunk, outcome in outcomes {
+    invariant totals.size == bucket_count + 1
+      and every i, sum in totals { sum == total(outcomes, i, chunk) }
+
+    for bucket, bound in outcome.bounds {
+      invariant totals.size == bucket_count + 1
+        and every i, sum in totals { sum == total(outcomes, i, chunk + Int(i < bucket)) }
+
+      proof total_grows(outcomes, bucket, chunk + 1, outcomes.size)
+      totals[bucket] += bound
+    }
+  }
+
+  totals
+}
+
+fn sort_bucket<S: Stored>(
+  source: Source,
+  plan: Plan,
+  waiting: [S],
+  chunk_bounds: [Int],
+  outcomes: [Outcome],
+  bucket: Int,
+  edit offsets: [Int],
+) {
+  spec given = offsets_in(waiting)
+  spec own = in_buckets(source.names, plan, given, bucket, bucket + 1)
+  proved require source.holds_places(),
+    plan.is_sound(source.names),
+    0 <= bucket < plan.bucket_count()
+  proved require are_split(source.names, plan, given, chunk_bounds, outcomes),
+    offsets.size == own.size
+  claim is_permutation(offsets, own) and is_in_order(source.names, offsets)
+  claim never panics
+  claim terminates
+
+  if offsets.is_empty() { return }
+  var entries = Entries(offsets.size)
+  proof gathers_the_bucket(source.names, plan, given, chunk_bounds, outcomes, bucket, outcomes.size)
+  gather(waiting, chunk_bounds, outcomes, bucket, edit entries.places[..offsets.size])
+  (stage, depth) = plan.resume_point(bucket, outcomes)
+  proof bucket_resumes(source.names, plan, given, chunk_bounds, outcomes, bucket)
+  advance_all(source, edit entries.places[..offsets.size], depth)
+  proof resumed_entries_tie(source, entries, own, stage, depth)
+  multikey.sort(source, edit entries, stage, edit offsets)
+}
+
+// Turns offsets into places whose cursors are `depth` bytes into their names.
+inline fn advance_all(source: Source, edit places: [Int], depth: Int) {
+  proved require source.holds_places(),
+    every offset in places {
+      Bookmark { start: offset, cursor: offset + depth }.is_in(source.names)
+    }
+
+  claim every at, place in places {
+    place >= 0
+      and source.mark(place)
+        == Bookmark { start: (old places)[at], cursor: (old places)[at] + depth }
+  }
+
+  claim never panics
+
+  for at in 0..places.size {
+    invariant every i in 0..at {
+      places[i] >= 0
+        and source.mark(places[i])
+          == Bookmark { start: (old places)[i], cursor: (old places)[i] + depth }
+    }
+
+    invariant every i in at..places.size { places[i] == (old places)[i] }
+
+    proof source.packing.offset_is_a_place(places[at])
+    places[at] = source.packing.advanced(places[at], depth)
+  }
 }
 
 // The sample only affects the speed. It's irregular, so that a pattern in the input can't skew it.
 fn sample_of(offsets: [Int], count: Size) -> List<Int> {
+  proved require offsets.size > 0
+  claim every offset in result { offsets.has(offset) }
+  claim never panics
+  claim terminates
+
   var rng = random.new(0)
   List.filled_by(count, _ => offsets[rng.below(offsets.size)])
 }
@@ -114,36 +332,61 @@ fn split_chunk<S: Stored>(
   offsets: [Int],
   edit by_bucket: [S],
 ) -> Outcome {
+  proved require source.holds_places(),
+    source.names.text.size <= S.max_offset(),
+    plan.is_sound(source.names)
+  proved require source.names.has_all(offsets), by_bucket.size == offsets.size < 1 << 16
+  claim is_split_chunk(source.names, plan, offsets, offsets_in(by_bucket), result)
+  claim never panics
+  claim terminates
+
   var entries = source.entries_for(offsets)
+  spec unsplit = entries.places[..offsets.size]
   outcome = plan.follow(source, edit entries, u16(offsets.size))
   for at, edit stored in by_bucket {
     stored = S.from_offset(source.packing.start(entries.places[at]))
   }
 
+  prove offsets_in(by_bucket) == source.starts(entries.places[..offsets.size])
+  proof unfold source.are_same_names(unsplit, entries.places[..offsets.size])
   outcome
 }
 
 // Collects the offsets of one bucket from every chunk.
 fn gather<S: Stored>(
   waiting: [S],
-  chunk_size: Size,
+  chunk_bounds: [Int],
   outcomes: [Outcome],
   bucket: Int,
   edit offsets: [Int],
 ) {
+  spec given = offsets_in(waiting)
+  proved require have_ranges(chunk_bounds, outcomes, bucket, waiting.size)
+  proved require offsets.size == gathered(given, chunk_bounds, outcomes, bucket, outcomes.size).size
+  claim offsets == gathered(given, chunk_bounds, outcomes, bucket, outcomes.size)
+  claim never panics
+
   ranges = List.filled_by(outcomes.size, chunk => {
     bounds = outcomes[chunk].bounds
-    (chunk * chunk_size + bounds[bucket], chunk * chunk_size + bounds[bucket + 1])
+    (chunk_bounds[chunk] + bounds[bucket], chunk_bounds[chunk] + bounds[bucket + 1])
   })
 
   var count = 0
   for chunk, (from, to) in ranges {
+    invariant 0 <= count <= offsets.size
+      and offsets[..count] == gathered(given, chunk_bounds, outcomes, bucket, chunk)
+
     if ranges.get(chunk + lookahead) is some(ahead) {
       waiting.prefetch(ahead.0)
       waiting.prefetch(ahead.1)
     }
 
-    for stored in waiting[from..to] {
+    prove (from, to) == range_of(chunk_bounds, outcomes, bucket, chunk)
+    proof gathered_grows(given, chunk_bounds, outcomes, bucket, chunk + 1, outcomes.size)
+    spec earlier = offsets[..count]
+    for at, stored in waiting[from..to] {
+      invariant count == earlier.size + at and offsets[..count] == earlier + given[from..from + at]
+
       offsets[count] = stored.offset()
       count += 1
     }

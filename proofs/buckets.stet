@@ -1,0 +1,535 @@
+part of buckets
+
+proof fn offsets_are_places(source: Source, offsets: [Int]) {
+  require source.holds_offsets(), source.names.has_all(offsets)
+  claim every offset in offsets {
+    source.mark(offset) == Bookmark { start: offset, cursor: offset }
+  } by {
+    source.packing.offset_is_a_place(offset)
+  }
+}
+
+pub proof fn still_in_text(names: Names, before: [Int], after: [Int]) {
+  require is_permutation(after, before), names.has_all(before)
+  claim names.has_all(after)
+
+  permutation_all(after, before, offset => names.has(offset))
+}
+
+proof fn unread_names_all_tie(source: Source, places: [Int]) {
+  require every place in places { source.mark(place).cursor == source.mark(place).start }
+  claim multikey.all_tie(source, :pieces, places)
+
+  prove every a in places {
+    every b in places {
+      ties.tie(source.names, :pieces, source.mark(a), source.mark(b))
+    }
+  } by {
+    plans.unread_names_tie(source.names, source.mark(a).start, source.mark(b).start)
+  }
+}
+
+// Chunks
+
+spec fn offsets_in<S: Stored>(stored: [S]) -> [Int] {
+  opaque
+
+  claim result.size == stored.size
+    and every at in 0..stored.size { result[at] == stored[at].offset() }
+
+  stored.map(each => each.offset())
+}
+
+spec fn are_chunk_bounds(bounds: [Int], count: Int) -> Bool {
+  bounds.size > 0
+    and bounds[0] == 0
+    and bounds[bounds.size - 1] == count
+    and (every bound in bounds { 0 <= bound <= count })
+    and every at in 1..bounds.size { 0 <= bounds[at] - bounds[at - 1] < 1 << 16 }
+}
+
+spec fn is_split_chunk(
+  names: Names,
+  plan: Plan,
+  before: [Int],
+  after: [Int],
+  outcome: Outcome,
+) -> Bool {
+  is_permutation(after, before) and plan.has_split(names, outcome, after)
+}
+
+spec fn are_split(
+  names: Names,
+  plan: Plan,
+  offsets: [Int],
+  chunk_bounds: [Int],
+  outcomes: [Outcome],
+) -> Bool {
+  are_chunk_bounds(chunk_bounds, offsets.size)
+    and outcomes.size == chunk_bounds.size - 1
+    and every chunk, outcome in outcomes {
+      plan.has_split(names, outcome, offsets[chunk_bounds[chunk]..chunk_bounds[chunk + 1]])
+    }
+}
+
+proof fn chunks_join(before: [Int], after: [Int], bounds: [Int], end: Int) {
+  require before.size == after.size, are_chunk_bounds(bounds, before.size), 0 <= end < bounds.size
+  require every chunk in 0..bounds.size - 1 {
+    is_permutation(
+      after[bounds[chunk]..bounds[chunk + 1]],
+      before[bounds[chunk]..bounds[chunk + 1]],
+    )
+  }
+
+  decreases end
+  claim is_permutation(after[..bounds[end]], before[..bounds[end]])
+
+  if end > 0 {
+    (from, to) = (bounds[end - 1], bounds[end])
+    chunks_join(before, after, bounds, end - 1)
+    prove is_permutation(after[from..to], before[from..to])
+    prove after[..to] == after[..from] + after[from..to]
+      and before[..to] == before[..from] + before[from..to]
+  }
+}
+
+// Buckets
+
+spec fn in_buckets(names: Names, plan: Plan, offsets: [Int], from: Int, to: Int) -> [Int] {
+  opaque
+
+  offsets.filter(offset => from <= plan.bucket_of(names, offset) < to)
+}
+
+proof fn in_joined(names: Names, plan: Plan, a: [Int], b: [Int], from: Int, to: Int) {
+  claim in_buckets(names, plan, a + b, from, to)
+    == in_buckets(names, plan, a, from, to) + in_buckets(names, plan, b, from, to)
+
+  unfold in_buckets(names, plan, a + b, from, to)
+  unfold in_buckets(names, plan, a, from, to)
+  unfold in_buckets(names, plan, b, from, to)
+}
+
+proof fn in_all_or_none(names: Names, plan: Plan, offsets: [Int], from: Int, to: Int) {
+  spec found = in_buckets(names, plan, offsets, from, to)
+  claim if every offset in offsets { from <= plan.bucket_of(names, offset) < to } {
+    found == offsets
+  }
+
+  claim if every offset in offsets { not from <= plan.bucket_of(names, offset) < to } {
+    found.size == 0
+  }
+
+  claim every offset in found {
+    offsets.has(offset) and from <= plan.bucket_of(names, offset) < to
+  }
+
+  unfold in_buckets(names, plan, offsets, from, to)
+}
+
+proof fn buckets_join(names: Names, plan: Plan, offsets: [Int], bucket: Int) {
+  require bucket >= 0
+
+  spec earlier = in_buckets(names, plan, offsets, 0, bucket)
+  spec own = in_buckets(names, plan, offsets, bucket, bucket + 1)
+  spec both = in_buckets(names, plan, offsets, 0, bucket + 1)
+
+  decreases offsets.size
+
+  claim is_permutation(earlier + own, both) and earlier.size + own.size == both.size
+
+  if offsets.size == 0 {
+    in_all_or_none(names, plan, offsets, 0, bucket)
+    in_all_or_none(names, plan, offsets, bucket, bucket + 1)
+    in_all_or_none(names, plan, offsets, 0, bucket + 1)
+  } else {
+    (rest, last) = (offsets[..offsets.size - 1], offsets[offsets.size - 1..])
+    prove offsets == rest + last
+    buckets_join(names, plan, rest, bucket)
+    in_joined(names, plan, rest, last, 0, bucket)
+    in_joined(names, plan, rest, last, bucket, bucket + 1)
+    in_joined(names, plan, rest, last, 0, bucket + 1)
+    in_all_or_none(names, plan, last, 0, bucket)
+    in_all_or_none(names, plan, last, bucket, bucket + 1)
+    in_all_or_none(names, plan, last, 0, bucket + 1)
+  }
+}
+
+proof fn chunk_has_buckets(
+  names: Names,
+  plan: Plan,
+  outcome: Outcome,
+  offsets: [Int],
+  from: Int,
+  to: Int,
+) {
+  require plan.has_split(names, outcome, offsets), 0 <= from <= to <= plan.bucket_count()
+  claim in_buckets(names, plan, offsets, from, to)
+    == offsets[Int(outcome.bounds[from])..Int(outcome.bounds[to])]
+
+  (low, high) = (Int(outcome.bounds[from]), Int(outcome.bounds[to]))
+  unfold plan.has_split(names, outcome, offsets)
+  prove every at, offset in offsets {
+    (from <= plan.bucket_of(names, offset) < to) == (low <= at < high)
+  }
+
+  prove offsets == offsets[..low] + offsets[low..high] + offsets[high..]
+  in_joined(names, plan, offsets[..low] + offsets[low..high], offsets[high..], from, to)
+  in_joined(names, plan, offsets[..low], offsets[low..high], from, to)
+  in_all_or_none(names, plan, offsets[..low], from, to)
+  in_all_or_none(names, plan, offsets[low..high], from, to)
+  in_all_or_none(names, plan, offsets[high..], from, to)
+}
+
+// What one more chunk adds to some buckets.
+proof fn adds_chunk(
+  names: Names,
+  plan: Plan,
+  offsets: [Int],
+  chunk_bounds: [Int],
+  outcomes: [Outcome],
+  chunk: Int,
+  from: Int,
+  to: Int,
+) {
+  require are_split(names, plan, offsets, chunk_bounds, outcomes),
+    0 <= chunk < outcomes.size,
+    0 <= from <= to <= plan.bucket_count()
+
+  spec start = chunk_bounds[chunk]
+  spec end = chunk_bounds[chunk + 1]
+  spec bounds = outcomes[chunk].bounds
+  claim start + bounds[from] <= start + bounds[to] <= end
+  claim in_buckets(names, plan, offsets[..end], from, to)
+    == in_buckets(names, plan, offsets[..start], from, to)
+      + offsets[start + bounds[from]..start + bounds[to]]
+
+  chunk_has_buckets(names, plan, outcomes[chunk], offsets[start..end], from, to)
+  prove offsets[..end] == offsets[..start] + offsets[start..end]
+  in_joined(names, plan, offsets[..start], offsets[start..end], from, to)
+}
+
+// The sum of one bound in the chunks before `end`.
+spec fn total(outcomes: [Outcome], bucket: Int, end: Int) -> Int {
+  claim result >= 0
+
+  if 0 < end <= outcomes.size {
+    total(outcomes, bucket, end - 1) + (outcomes[end - 1].bounds.get(bucket) else 0)
+  } else {
+    0
+  }
+}
+
+proof fn total_grows(outcomes: [Outcome], bucket: Int, from: Int, to: Int) {
+  require 0 <= from <= to <= outcomes.size
+  decreases to
+  claim total(outcomes, bucket, from) <= total(outcomes, bucket, to)
+
+  if from < to { total_grows(outcomes, bucket, from, to - 1) }
+}
+
+proof fn total_counts(
+  names: Names,
+  plan: Plan,
+  offsets: [Int],
+  chunk_bounds: [Int],
+  outcomes: [Outcome],
+  bucket: Int,
+  end: Int,
+) {
+  require are_split(names, plan, offsets, chunk_bounds, outcomes),
+    0 <= end <= outcomes.size,
+    0 <= bucket <= plan.bucket_count()
+  decreases end
+  claim total(outcomes, bucket, end)
+    == in_buckets(names, plan, offsets[..chunk_bounds[end]], 0, bucket).size
+    <= chunk_bounds[end]
+
+  if end == 0 {
+    in_all_or_none(names, plan, offsets[..0], 0, bucket)
+  } else {
+    total_counts(names, plan, offsets, chunk_bounds, outcomes, bucket, end - 1)
+    adds_chunk(names, plan, offsets, chunk_bounds, outcomes, end - 1, 0, bucket)
+  }
+}
+
+proof fn totals_are_bounds(
+  names: Names,
+  plan: Plan,
+  offsets: [Int],
+  chunk_bounds: [Int],
+  outcomes: [Outcome],
+) {
+  require are_split(names, plan, offsets, chunk_bounds, outcomes)
+  claim every bucket in 0..plan.bucket_count() + 1 {
+    total(outcomes, bucket, outcomes.size)
+      == in_buckets(names, plan, offsets, 0, bucket).size
+      <= offsets.size
+  } by {
+    total_counts(names, plan, offsets, chunk_bounds, outcomes, bucket, outcomes.size)
+  }
+
+  claim every bucket in 1..plan.bucket_count() + 1 {
+    in_buckets(names, plan, offsets, 0, bucket - 1).size
+      <= in_buckets(names, plan, offsets, 0, bucket).size
+  } by {
+    buckets_join(names, plan, offsets, bucket - 1)
+  }
+}
+
+proof fn offset_is_covered(
+  names: Names,
+  plan: Plan,
+  offsets: [Int],
+  chunk_bounds: [Int],
+  outcomes: [Outcome],
+  at: Int,
+  end: Int,
+) {
+  require are_split(names, plan, offsets, chunk_bounds, outcomes),
+    0 <= end <= outcomes.size,
+    0 <= at < chunk_bounds[end]
+  decreases end
+  claim names.has(offsets[at]) and plan.is_covered(names, outcomes, offsets[at])
+  claim 0 <= plan.bucket_of(names, offsets[at]) < plan.bucket_count()
+
+  from = chunk_bounds[end - 1]
+  if at < from {
+    offset_is_covered(names, plan, offsets, chunk_bounds, outcomes, at, end - 1)
+  } else {
+    part = offsets[from..chunk_bounds[end]]
+    unfold plan.has_split(names, outcomes[end - 1], part)
+    prove part[at - from] == offsets[at]
+    unfold plan.is_covered(names, outcomes, offsets[at])
+  }
+}
+
+proof fn all_are_in_buckets(
+  names: Names,
+  plan: Plan,
+  offsets: [Int],
+  chunk_bounds: [Int],
+  outcomes: [Outcome],
+) {
+  require are_split(names, plan, offsets, chunk_bounds, outcomes)
+  claim names.has_all(offsets)
+    and every offset in offsets { plan.is_covered(names, outcomes, offset) }
+  claim in_buckets(names, plan, offsets, 0, plan.bucket_count()) == offsets
+
+  prove every at, offset in offsets {
+    names.has(offset)
+      and plan.is_covered(names, outcomes, offset)
+      and 0 <= plan.bucket_of(names, offset) < plan.bucket_count()
+  } by {
+    offset_is_covered(names, plan, offsets, chunk_bounds, outcomes, at, outcomes.size)
+  }
+
+  in_all_or_none(names, plan, offsets, 0, plan.bucket_count())
+}
+
+spec fn is_sorted_from(names: Names, sorted: [Int], given: [Int]) -> Bool {
+  opaque
+
+  is_permutation(sorted, given) and is_in_order(names, sorted)
+}
+
+proof fn no_buckets(names: Names, plan: Plan, offsets: [Int]) {
+  claim in_buckets(names, plan, offsets, 0, 0).size == 0
+    and is_sorted_from(names, [], in_buckets(names, plan, offsets, 0, 0))
+
+  in_all_or_none(names, plan, offsets, 0, 0)
+  unfold is_sorted_from(names, [], in_buckets(names, plan, offsets, 0, 0))
+}
+
+proof fn members_are(names: Names, plan: Plan, offsets: [Int], from: Int, to: Int, sorted: [Int]) {
+  require names.has_all(offsets), is_permutation(sorted, in_buckets(names, plan, offsets, from, to))
+  claim every offset in sorted {
+    names.has(offset) and from <= plan.bucket_of(names, offset) < to
+  }
+
+  in_all_or_none(names, plan, offsets, from, to)
+  permutation_all(
+    sorted,
+    in_buckets(names, plan, offsets, from, to),
+    offset => names.has(offset) and from <= plan.bucket_of(names, offset) < to,
+  )
+}
+
+proof fn adds_bucket(
+  names: Names,
+  plan: Plan,
+  offsets: [Int],
+  chunk_bounds: [Int],
+  outcomes: [Outcome],
+  bucket: Int,
+  earlier: [Int],
+  own: [Int],
+) {
+  require plan.is_sound(names), are_split(names, plan, offsets, chunk_bounds, outcomes), bucket >= 0
+  require is_sorted_from(names, earlier, in_buckets(names, plan, offsets, 0, bucket))
+  require is_permutation(own, in_buckets(names, plan, offsets, bucket, bucket + 1)),
+    is_in_order(names, own)
+  claim is_sorted_from(names, earlier + own, in_buckets(names, plan, offsets, 0, bucket + 1))
+
+  unfold is_sorted_from(names, earlier, in_buckets(names, plan, offsets, 0, bucket))
+  all_are_in_buckets(names, plan, offsets, chunk_bounds, outcomes)
+  members_are(names, plan, offsets, 0, bucket, earlier)
+  members_are(names, plan, offsets, bucket, bucket + 1, own)
+  prove every a in earlier {
+    every b in own { standing(names, a) < standing(names, b) }
+  } by {
+    plan.buckets_are_in_order(names, a, b)
+  }
+
+  prove is_in_order(names, earlier + own)
+  buckets_join(names, plan, offsets, bucket)
+  unfold is_sorted_from(names, earlier + own, in_buckets(names, plan, offsets, 0, bucket + 1))
+}
+
+// One bucket
+
+spec fn range_of(chunk_bounds: [Int], outcomes: [Outcome], bucket: Int, chunk: Int) -> (Int, Int) {
+  require 0 <= chunk < outcomes.size
+
+  (start, bounds) = (chunk_bounds.get(chunk) else 0, outcomes[chunk].bounds)
+  (start + (bounds.get(bucket) else 0), start + (bounds.get(bucket + 1) else 0))
+}
+
+spec fn have_ranges(chunk_bounds: [Int], outcomes: [Outcome], bucket: Int, count: Int) -> Bool {
+  outcomes.size < chunk_bounds.size and every chunk, outcome in outcomes {
+    (from, to) = range_of(chunk_bounds, outcomes, bucket, chunk)
+    0 <= bucket < outcome.bounds.size - 1 and 0 <= from <= to <= count
+  }
+}
+
+spec fn gathered(
+  offsets: [Int],
+  chunk_bounds: [Int],
+  outcomes: [Outcome],
+  bucket: Int,
+  end: Int,
+) -> [Int] {
+  if not 0 < end <= outcomes.size { return [] }
+  (from, to) = range_of(chunk_bounds, outcomes, bucket, end - 1)
+  earlier = gathered(offsets, chunk_bounds, outcomes, bucket, end - 1)
+  if 0 <= from <= to <= offsets.size { earlier + offsets[from..to] } else { earlier }
+}
+
+proof fn gathered_grows(
+  offsets: [Int],
+  chunk_bounds: [Int],
+  outcomes: [Outcome],
+  bucket: Int,
+  from: Int,
+  to: Int,
+) {
+  require 0 <= from <= to <= outcomes.size
+  decreases to
+  claim gathered(offsets, chunk_bounds, outcomes, bucket, from).size
+    <= gathered(offsets, chunk_bounds, outcomes, bucket, to).size
+
+  if from < to {
+    gathered_grows(offsets, chunk_bounds, outcomes, bucket, from, to - 1)
+  }
+}
+
+proof fn gathers_the_bucket(
+  names: Names,
+  plan: Plan,
+  offsets: [Int],
+  chunk_bounds: [Int],
+  outcomes: [Outcome],
+  bucket: Int,
+  end: Int,
+) {
+  require are_split(names, plan, offsets, chunk_bounds, outcomes),
+    0 <= end <= outcomes.size,
+    0 <= bucket < plan.bucket_count()
+  decreases end
+  claim have_ranges(chunk_bounds, outcomes, bucket, offsets.size)
+  claim gathered(offsets, chunk_bounds, outcomes, bucket, end)
+    == in_buckets(names, plan, offsets[..chunk_bounds[end]], bucket, bucket + 1)
+
+  if end == 0 {
+    in_all_or_none(names, plan, offsets[..0], bucket, bucket + 1)
+  } else {
+    gathers_the_bucket(names, plan, offsets, chunk_bounds, outcomes, bucket, end - 1)
+    adds_chunk(names, plan, offsets, chunk_bounds, outcomes, end - 1, bucket, bucket + 1)
+  }
+}
+
+spec fn tie_at_depth(names: Names, offsets: [Int], stage: keys.Stage, depth: Int) -> Bool {
+  (every offset in offsets {
+    Bookmark { start: offset, cursor: offset + depth }.is_in(names)
+  })
+    and every a in offsets {
+      every b in offsets {
+        ties.tie(
+          names,
+          stage,
+          Bookmark { start: a, cursor: a + depth },
+          Bookmark { start: b, cursor: b + depth },
+        )
+      }
+    }
+}
+
+proof fn bucket_resumes(
+  names: Names,
+  plan: Plan,
+  offsets: [Int],
+  chunk_bounds: [Int],
+  outcomes: [Outcome],
+  bucket: Int,
+) {
+  require plan.is_sound(names), are_split(names, plan, offsets, chunk_bounds, outcomes)
+
+  spec own = in_buckets(names, plan, offsets, bucket, bucket + 1)
+  spec point = plan.resumes_at(bucket, outcomes)
+  claim tie_at_depth(names, own, point.0, point.1)
+
+  all_are_in_buckets(names, plan, offsets, chunk_bounds, outcomes)
+  in_all_or_none(names, plan, offsets, bucket, bucket + 1)
+  prove every a in own { Bookmark { start: a, cursor: a + point.1 }.is_in(names) } by {
+    plan.bucket_ties(names, outcomes, a, a)
+  }
+
+  prove every a in own {
+    every b in own {
+      ties.tie(
+        names,
+        point.0,
+        Bookmark { start: a, cursor: a + point.1 },
+        Bookmark { start: b, cursor: b + point.1 },
+      )
+    }
+  } by {
+    plan.bucket_ties(names, outcomes, a, b)
+  }
+}
+
+proof fn resumed_entries_tie(
+  source: Source,
+  entries: Entries,
+  offsets: [Int],
+  stage: keys.Stage,
+  depth: Int,
+) {
+  require tie_at_depth(source.names, offsets, stage, depth), offsets.size <= entries.places.size
+  require every at, offset in offsets {
+    entries.places[at] >= 0
+      and source.mark(entries.places[at]) == Bookmark { start: offset, cursor: offset + depth }
+  }
+
+  require every at in offsets.size..entries.places.size { entries.places[at] == 0 }
+  claim source.are_places(entries.places)
+    and multikey.all_tie(source, stage, entries.places[..offsets.size])
+  claim source.starts(entries.places[..offsets.size]) == offsets
+
+  source.packing.offset_is_a_place(0)
+  prove every at, place in entries.places { source.is_place(place) } by {
+    if at < offsets.size {
+      prove Bookmark { start: offsets[at], cursor: offsets[at] + depth }.is_in(source.names)
+    }
+  }
+}
