@@ -1,9 +1,12 @@
 // A shortcut for offsets that start with a long run that's already in order, as a listing does
 // when a few names have been added to it. Only the rest have to be sorted, and then merged in.
 
+part proofs/presorted
+
 import parallel
 import ./compare { goes_before }
 import ./names { Names }
+import ./text_order { is_in_order, standing }
 
 // How many names a core checks at a time.
 const check_size = 1 << 14
@@ -20,42 +23,123 @@ const part_count = 4
 // Returns how many of the first offsets are in order, or 0 if they're too few to be worth keeping.
 // Merging a name in costs about twice as much as sorting it.
 pub fn count_kept(names: Names, offsets: [Int]) -> Int {
+  proved require names.has_all(offsets)
+  claim 0 <= result <= offsets.size and is_in_order(names, offsets[..result])
+  claim never panics
+  claim terminates
+
   count = count_in_order(names, offsets)
+  proof neighbors_suffice(names, offsets, count)
   if offsets.size - count <= offsets.size / 8 { count } else { 0 }
 }
 
 // Merges the offsets before `kept` with the rest. Both have to be in order.
 pub fn merge(names: Names, edit offsets: [Int], kept: Int) {
   require 0 <= kept <= offsets.size
-  tested claim is_permutation(offsets, old offsets)
+  proved require names.has_all(offsets),
+    is_in_order(names, offsets[..kept]),
+    is_in_order(names, offsets[kept..])
+  claim is_permutation(offsets, old offsets) and is_in_order(names, offsets)
+  claim never panics
+  claim terminates
 
   if kept == 0 or kept == offsets.size { return }
   added = copy offsets[kept..]
+  ranks = find_all_ranks(names, offsets[..kept], added)
+  proof ranks_rise(names, offsets[..kept], added, ranks)
+  insert_at_ranks(edit offsets, added, ranks)
+  proof placed_are_merged(names, (old offsets)[..kept], added, ranks, offsets, added.size)
+  prove (old offsets)[..kept] + added == old offsets
+}
+
+fn find_all_ranks(names: Names, sorted: [Int], added: [Int]) -> List<Int> {
+  proved require can_search(names, sorted, added)
+  claim are_ranks(names, sorted, added, result)
+  claim never panics
+  claim terminates
+
   var ranks = List.filled(added.size, 0)
   ranks.parallel_chunks(batch_size, (from, edit batch) => {
-    find_ranks(names, offsets[..kept], added[from..from + batch.size], edit batch)
+    invariant every at in 0..min(from, added.size) {
+      is_rank(names, sorted, added[at], ranks[at], 0)
+    }
+
+    find_ranks(names, sorted, added[from..from + batch.size], edit batch)
   })
+
+  ranks
+}
+
+// Moves the kept offsets up, and puts each added one after as many of them as its rank says.
+fn insert_at_ranks(edit offsets: [Int], added: [Int], ranks: [Int]) {
+  spec kept = (old offsets)[..max(0, (old offsets).size - added.size)]
+  proved require 0 < added.size == ranks.size, added.size <= offsets.size, rise_to(ranks, kept.size)
+  claim are_placed(offsets, kept, added, ranks, added.size)
+  claim never panics
+  claim terminates
 
   // Each part of the result takes an equal share of the added names. The kept ones all move up, so
   // a part's first few come from the parts before it, and are copied before anything moves.
   firsts = List.filled_by(part_count + 1, part => part * added.size / part_count)
+  prove firsts[0] == 0 and firsts[part_count] == added.size
+  prove every part in 0..part_count {
+    0 <= firsts[part] <= firsts[part + 1] <= added.size and firsts[part] < added.size
+  }
+
   bounds = firsts.map(first => if first < added.size { ranks[first] + first } else { offsets.size })
+  prove every part in 0..part_count + 1 {
+    bounds[part] == rank_at(ranks, firsts[part], kept.size) + firsts[part]
+  }
+
+  prove every part in 0..part_count {
+    0 <= bounds[part] - firsts[part] <= bounds[part + 1] - firsts[part + 1] <= kept.size
+  }
+
   incoming = List.filled_by(part_count, part => {
     from = bounds[part] - firsts[part]
     copy offsets[from..min(bounds[part], bounds[part + 1] - firsts[part + 1])]
   })
 
+  prove every part in 0..part_count {
+    incoming[part]
+      == offsets[
+        bounds[part] - firsts[part]..min(bounds[part], bounds[part + 1] - firsts[part + 1])
+      ]
+  }
+
+  spec given = offsets
+  proof unfold are_placed(offsets, kept, added, ranks, 0)
   parallel.parts(edit offsets, bounds, (part, edit merged) => {
+    invariant are_placed(offsets, kept, added, ranks, firsts[part])
+    invariant every at in bounds[part]..offsets.size { offsets[at] == given[at] }
+
+    spec before = offsets
     (first, last) = (firsts[part], firsts[part + 1])
+    spec own = kept[bounds[part] - first..bounds[part + 1] - last]
+    prove (incoming[part] + merged)[..own.size] == own
     fill_part(edit merged, incoming[part], added[first..last], ranks[first..last])
+    prove offsets[bounds[part]..bounds[part + 1]] == merged
+    proof adds_part(before, offsets, kept, added, ranks, first, last)
   })
 }
 
 // The kept offsets of this part are `incoming` and then the first of `merged`. It starts with an
 // added one.
 fn fill_part(edit merged: [Int], incoming: [Int], added: [Int], ranks: [Int]) {
+  spec kept = (incoming + old merged)[..max(0, (old merged).size - added.size)]
+  proved require added.size == ranks.size <= merged.size
+  proved require ranks.size == 0 or rise_to(ranks, ranks[0] + kept.size)
+  claim every at in 0..added.size { is_in_part(merged, kept, added, ranks, at) }
+  claim never panics
+  claim terminates
+
   var end = merged.size - added.size
   for at in reverse 0..added.size {
+    invariant end == rank_in_part(ranks, at, kept.size)
+    invariant every i in 0..end + at { merged[i] == (old merged)[i] }
+    invariant every done in at..added.size { is_in_part(merged, kept, added, ranks, done) }
+
+    spec before = merged
     from = ranks[at] - ranks[0]
     middle = incoming.size.clamp(from, end)
     if middle < end {
@@ -67,11 +151,33 @@ fn fill_part(edit merged: [Int], incoming: [Int], added: [Int], ranks: [Int]) {
     }
 
     merged[from + at] = added[at]
+    prove is_placed(merged, at, kept, added[at], from, end) by {
+      prove every k in from..end { merged[k + at + 1] == kept[k] }
+      unfold is_placed(merged, at, kept, added[at], from, end)
+    }
+
+    prove every done in at + 1..added.size { is_in_part(merged, kept, added, ranks, done) } by {
+      stays_placed(
+        before,
+        merged,
+        done,
+        kept,
+        added[done],
+        rank_in_part(ranks, done, kept.size),
+        rank_in_part(ranks, done + 1, kept.size),
+      )
+    }
+
     end = from
   }
 }
 
 fn count_in_order(names: Names, offsets: [Int]) -> Int {
+  proved require names.has_all(offsets)
+  claim 0 <= result <= offsets.size and every at in 1..result { rises_at(names, offsets, at) }
+  claim never panics
+  claim terminates
+
   // Most input is out of order from the start, and no other core need hear of it.
   first = count_rising(names, offsets.first_items(check_size))
   if first < check_size { return first }
@@ -81,11 +187,25 @@ fn count_in_order(names: Names, offsets: [Int]) -> Int {
     count_rising(names, offsets[chunk * check_size..].first_items(check_size + 1))
   })
 
+  spec chunks = counts.size
+  prove counts[chunks - 1] <= check_size
   last = counts.find_where(count => count <= check_size) else panic("the last chunk is short")
+  prove every at in 1..last * check_size + counts[last] { rises_at(names, offsets, at) } by {
+    chunk = (at - 1) / check_size
+    part = offsets[chunk * check_size..min(offsets.size, chunk * check_size + check_size + 1)]
+    prove at - chunk * check_size < counts[chunk]
+    prove rises_at(names, part, at - chunk * check_size)
+  }
+
   last * check_size + counts[last]
 }
 
 simd fn count_rising(names: Names, offsets: [Int]) -> Int {
+  proved require names.has_all(offsets)
+  claim 0 <= result <= offsets.size and every at in 1..result { rises_at(names, offsets, at) }
+  claim never panics
+  claim terminates
+
   for at in 1..offsets.size {
     if offsets.get(at + lookahead) is some(ahead) { names.prefetch(ahead, 128) }
     if goes_before(names, offsets[at], offsets[at - 1]) { return at }
@@ -97,26 +217,65 @@ simd fn count_rising(names: Names, offsets: [Int]) -> Int {
 // Finds how many of `sorted` go before each of `added`, which is in order too.
 simd fn find_ranks(names: Names, sorted: [Int], added: [Int], edit ranks: [Int]) {
   require 0 < added.size == ranks.size
+  proved require can_search(names, sorted, added)
+  claim are_ranks(names, sorted, added, ranks)
+  claim never panics
+  claim terminates
 
   // The first and last names narrow the search for all of them.
-  from = sorted.partition_point(offset => goes_before(names, offset, added[0]))
+  from = find_rank(names, sorted, added[0])
   var size = 1
   while from + size < sorted.size
       and goes_before(names, sorted[from + size], added[added.size - 1]) {
+    invariant size >= 1
+    decreases max(0, sorted.size - size)
+
     size *= 2
   }
 
   // Each name's rank is from `ranks[at]` to `size` more than that.
   size = min(size, sorted.size - from)
   ranks.fill(from)
+  prove every offset in added { is_rank(names, sorted, offset, from, size) } by {
+    prove standing(names, added[0])
+      <= standing(names, offset)
+      <= standing(names, added[added.size - 1])
+  }
+
   while size > 0 {
+    invariant size >= 0
+      and every at, offset in added { is_rank(names, sorted, offset, ranks[at], size) }
+    decreases size
+
     half = size / 2
     for rank in ranks { sorted.prefetch(rank + half) }
     for rank in ranks { names.prefetch(sorted[rank + half], 128) }
     for at, offset in added {
+      invariant every i, each in added {
+        is_rank(names, sorted, each, ranks[i], if i < at { half } else { size })
+      }
+
       ranks[at] += (size - half) * Int(goes_before(names, sorted[ranks[at] + half], offset))
     }
 
     size = half
   }
+}
+
+inline fn find_rank(names: Names, sorted: [Int], offset: Int) -> Int {
+  proved require names.has_all(sorted), names.has(offset)
+  claim is_rank(names, sorted, offset, result, 0)
+  claim never panics
+  claim terminates
+
+  var low = 0, high = sorted.size
+  while low < high {
+    invariant is_rank(names, sorted, offset, low, high - low)
+    decreases high - low
+
+    middle = (low + high) / 2
+    if goes_before(names, sorted[middle], offset) { low = middle + 1 } else { high = middle }
+  }
+
+  low
 }
