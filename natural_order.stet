@@ -13,6 +13,7 @@ import ./names { Names }
 import ./order
 import ./presorted
 import ./scan
+import ./text_order
 
 // The byte that ends each name, which can be anything but an ASCII letter or digit.
 pub type Terminator = names.Terminator
@@ -35,8 +36,10 @@ pub fn sort(text: [u8], edit offsets: [Int], terminator: Terminator = '\n') fail
       and bad.offset == offsets[bad.index]
   }
 
-  tested claim is_permutation(offsets, old offsets)
-  tested claim if succeeds {
+  claim is_permutation(offsets, old offsets)
+  claim never panics
+  claim terminates
+  claim if succeeds {
     every i in 1..offsets.size {
       earlier = name_at(text, offsets[i - 1], terminator)
       later = name_at(text, offsets[i], terminator)
@@ -51,12 +54,21 @@ pub fn sort(text: [u8], edit offsets: [Int], terminator: Terminator = '\n') fail
   source = Names { text, terminator }
   kept = presorted.count_kept(source, offsets)
   buckets.sort(source, edit offsets[kept..])
+  prove offsets == (old offsets)[..kept] + offsets[kept..]
+    and old offsets == (old offsets)[..kept] + (old offsets)[kept..]
+  proof buckets.still_in_text(source, old offsets, offsets)
   presorted.merge(source, edit offsets, kept)
+  proof buckets.still_in_text(source, old offsets, offsets)
+  prove every i in 1..offsets.size { are_neighbors(source, offsets[i - 1], offsets[i]) } by {
+    text_order.standing_is_the_order(source, offsets[i - 1], offsets[i])
+  }
 }
 
 // Says whether `a` comes before `b`. Of two different names, exactly one comes before the other.
 pub fn is_before(a: [u8], b: [u8]) -> Bool {
   claim result == order.comes_before(a, b)
+  claim never panics
+  claim terminates
 
   order.is_before(a, b)
 }
@@ -81,10 +93,12 @@ pub fn name_at(text: [u8], offset: Int, terminator: Terminator = '\n') -> [u8] {
   claim offset + result.size <= text.size and result == text[offset..offset + result.size]
   claim not result.has(terminator)
   claim offset + result.size == text.size or text[offset + result.size] == terminator
+  claim result == Names { text, terminator }.name(offset)
   claim never panics
   claim terminates
 
   rest = text[offset..]
+  prove Names { text, terminator }.is_end(offset + rest.find_or_end(terminator))
   rest[..rest.find_or_end(terminator)]
 }
 
@@ -105,4 +119,11 @@ pub proof fn names_cover_the_text(text: [u8], terminator: Terminator, offsets: [
       scan.start_is_unique(text, terminator, number + 1, offsets[number + 1], end + 1)
     }
   }
+}
+
+spec fn are_neighbors(source: Names, a: Int, b: Int) -> Bool {
+  source.has(a)
+    and source.has(b)
+    and (order.comes_before(source.name(a), source.name(b))
+      or (source.name(a) == source.name(b) and a <= b))
 }
