@@ -74,15 +74,26 @@ Ten million take about five times as long. To measure it yourself (add `compare`
     tmp/bench 2000000
 
 ## What's proved
-- `sort` fails exactly when an offset is negative or past the end of the text, and then moves nothing.
-- `is_before` gives the order above, with each run of digits taken at its exact value. It always ends, and never panics.
-- That order is fixed: of two different names exactly one comes first, and no three go round in a circle.
+These hold for every text and every list of offsets, on every path through the code.
+- `sort` never loses or repeats an offset.
+- It leaves the names in the order of `is_before`, and names that are exactly the same in the order of their offsets.
+- It fails exactly when an offset is negative or past the end of the text. It then moves nothing, and reports the first such offset.
+- `is_before` gives the order above, with each run of digits taken at its exact value.
+- That order is fixed: of two different names exactly one comes first, and no three go round in a circle. So the order of arrival can't change what `sort` returns.
+- `find_offsets` returns the start of every name, once and in the text's order, and each is inside the text.
+- `name_at` returns the bytes from its offset up to the next terminator or the end of the text.
+- All four calls end, and none panics, unless `name_at` is given an offset outside the text.
 
 The compiler sees to it that the text isn't changed, since it's only lent for reading.
 
-## What's only tested
-- That `sort` never loses or repeats an offset, and that it ends with the names in that order, whatever order they arrived in. It's compared with a plain model on generated names, and with `is_before` on up to a million at a time, on several cores (test/millions.stet). slow/huge_text.stet, which is run by hand, tries texts on each side of 4 GiB.
-- That long prefixes and bad pivots add few passes.
-- Where `find_offsets` and `name_at` say that names start and end, and that each offset that's found is inside the text.
+The proofs stop here:
+- They say nothing of time or memory, and suppose that memory doesn't run out.
+- They take Stet's own library as given, including that a parallel loop gives a plain loop's results.
+- The two tables of shuffles, in entries.stet and piece_rows.stet, are checked row by row when the package is built. The proofs rely on that check.
 
-Many of the indexes and sums in `sort` and `find_offsets` are checked at run time, so a bug there would panic.
+To read them, start with the order's definition in order.stet, which text_order.stet restates for names in a text. ties.stet says what makes keys right, however they're read. Each module's claims are beside its code, and most of its lemmas are in proofs/.
+
+## What's only tested
+- That long prefixes and bad pivots add few passes, and that a long sorted run is kept. The times and memory above were measured by hand.
+- That the built program gives these answers on several cores and with vector instructions. The scripts in test/ sort up to a million names at a time, merge added names into a sorted run wherever they belong, and look for the first of many bad offsets. slow/huge_text.stet, which is run by hand, tries texts on each side of 4 GiB.
+- That the order's definition is the one that people expect. It's compared with a list that was put in order by hand, and with a plain model that shares no code with it.

@@ -1,4 +1,4 @@
-// The order itself, for two names at a time. The sort never calls this, but is tested against it.
+// The order itself, for two names at a time. The sort never calls this, but is proved to agree.
 
 const digits = ascii_set("0123456789")
 const zeros = ascii_set("0")
