@@ -75,15 +75,10 @@ fn sort_packed(source: Source, edit offsets: [Int], sizes: Sizes) {
   if offsets.size <= max_compared {
     proof offsets_are_places(source, offsets)
     multikey.sort_very_few(source, edit offsets, has_pieces: true)
-    proof still_in_text(source.names, old offsets, offsets)
-    proof offsets_are_places(source, offsets)
   } else if not source.packing.fits(source.names) {
     sort_by_comparing(source.names, edit offsets)
   } else if offsets.size <= sizes.bucket {
     var entries = source.entries_for(offsets)
-    prove multikey.all_tie(source, :pieces, entries.places[..offsets.size]) by {
-      unread_names_all_tie(source, entries.places[..offsets.size])
-    }
 
     multikey.sort(source, edit entries, :pieces, edit offsets)
   } else if source.packing.cursor_bits <= 32 {
@@ -100,10 +95,6 @@ fn sort_by_comparing(names: Names, edit offsets: [Int]) {
   claim terminates
 
   offsets.sort_with((a, b) => goes_before_in_text(names, a, b))
-  proof still_in_text(names, old offsets, offsets)
-  prove every j in 0..offsets.size {
-    every i in 0..j { not goes_before_in_text(names, offsets[j], offsets[i]) }
-  }
 }
 
 // The proof of `sort_with` asks for a comparison of any two numbers. It's only given offsets.
@@ -138,7 +129,6 @@ fn bounds_of_chunks(count: Size, chunk_size: u16) -> List<Int> {
 
   var bounds: List<Int> = [0], end = 0
   while end < count {
-    invariant are_chunk_bounds(bounds, end) and end <= count
     decreases count - end
 
     end = min(end + chunk_size, count)
@@ -207,24 +197,14 @@ fn sort_buckets<S: Stored>(
 
   proof totals_are_bounds(source.names, plan, given, chunk_bounds, outcomes)
   bucket_bounds = add_up_bounds(outcomes, plan.bucket_count())
-  proof no_buckets(source.names, plan, given)
   parallel.parts(edit offsets, bucket_bounds, (bucket, edit part) => {
-    invariant is_sorted_from(
-      source.names,
-      offsets[..bucket_bounds[bucket]],
-      in_buckets(source.names, plan, given, 0, bucket),
-    )
-
     spec earlier = offsets[..bucket_bounds[bucket]]
     proof buckets_join(source.names, plan, given, bucket)
     sort_bucket(source, plan, waiting, chunk_bounds, outcomes, bucket, edit part)
     proof adds_bucket(source.names, plan, given, chunk_bounds, outcomes, bucket, earlier, part)
-    prove offsets[..bucket_bounds[bucket + 1]] == earlier + part
   })
 
   proof all_are_in_buckets(source.names, plan, given, chunk_bounds, outcomes)
-  prove offsets[..bucket_bounds[plan.bucket_count()]] == offsets
-  proof unfold is_sorted_from(source.names, offsets, given)
 }
 
 // Returns where each bucket starts in the result, and last where they end.
@@ -243,13 +223,7 @@ fn add_up_bounds(outcomes: [Outcome], bucket_count: Size) -> List<Int> {
     invariant totals.size == bucket_count + 1
       and every i, sum in totals { sum == total(outcomes, i, chunk) }
 
-    for bucket, bound in outcome.bounds {
-      invariant totals.size == bucket_count + 1
-        and every i, sum in totals { sum == total(outcomes, i, chunk + Int(i < bucket)) }
-
-      proof total_grows(outcomes, bucket, chunk + 1, outcomes.size)
-      totals[bucket] += bound
-    }
+    for bucket, bound in outcome.bounds { totals[bucket] += bound }
   }
 
   totals
@@ -302,14 +276,6 @@ inline fn advance_all(source: Source, edit places: [Int], depth: Int) {
   claim never panics
 
   for at in 0..places.size {
-    invariant every i in 0..at {
-      places[i] >= 0
-        and source.mark(places[i])
-          == Bookmark { start: (old places)[i], cursor: (old places)[i] + depth }
-    }
-
-    invariant every i in at..places.size { places[i] == (old places)[i] }
-
     proof source.packing.offset_is_a_place(places[at])
     places[at] = source.packing.advanced(places[at], depth)
   }
@@ -341,14 +307,12 @@ fn split_chunk<S: Stored>(
   claim terminates
 
   var entries = source.entries_for(offsets)
-  spec unsplit = entries.places[..offsets.size]
   outcome = plan.follow(source, edit entries, u16(offsets.size))
   for at, edit stored in by_bucket {
     stored = S.from_offset(source.packing.start(entries.places[at]))
   }
 
   prove offsets_in(by_bucket) == source.starts(entries.places[..offsets.size])
-  proof unfold source.are_same_names(unsplit, entries.places[..offsets.size])
   outcome
 }
 
@@ -381,7 +345,6 @@ fn gather<S: Stored>(
       waiting.prefetch(ahead.1)
     }
 
-    prove (from, to) == range_of(chunk_bounds, outcomes, bucket, chunk)
     proof gathered_grows(given, chunk_bounds, outcomes, bucket, chunk + 1, outcomes.size)
     spec earlier = offsets[..count]
     for at, stored in waiting[from..to] {

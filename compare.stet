@@ -22,7 +22,6 @@ pub inline fn goes_before(names: Names, a: Size, b: Size) -> Bool {
   if max(a, b) + 128 + 16 <= names.text.size {
     first = stops_in_64(names, a, b).trailing_zeros()
     alike = first + (first / 64) * stops_in_64(names, a + 64, b + 64).trailing_zeros()
-    prove are_alike(names, a, b, alike)
     order = order_by_bytes(names, a + alike, b + alike)
     proof if order != 0 { first_difference_decides(names, a, b, alike) }
     if order != 0 { return order < 0 }
@@ -74,8 +73,6 @@ inline fn order_by_bytes(names: Names, a: Size, b: Size) -> Int {
   (next_a, next_b) = (names.text[a..a + 16], names.text[b..b + 16])
   digits_left = count_digits(next_a)
   if digits_left != count_digits(next_b) or digits_left == 16 { return 0 }
-  proof names.run_is(a, digits_left)
-  proof names.run_is(b, digits_left)
   rank(names, next_a[0]) - rank(names, next_b[0])
 }
 
@@ -103,8 +100,6 @@ pub simd fn is_spelled_before(names: Names, a: Size, b: Size) -> Bool {
   claim terminates
 
   alike = count_alike(names, a, b, false)
-  proof text_order.skip_same(names, a, b, alike)
-  proof text_order.first_byte_decides(names, a + alike, b + alike)
   if names.ends_at(a + alike) { return a < b or not names.ends_at(b + alike) }
   not names.ends_at(b + alike) and names.text[a + alike] < names.text[b + alike]
 }
@@ -120,7 +115,6 @@ simd fn piece_order_by_value(names: Names, from_a: Size, from_b: Size, first_ali
   text = names.text
   var a = from_a, b = from_b, alike = first_alike
   loop {
-    invariant names.has(a + alike) and names.has(b + alike)
     invariant is_first_difference(names, a, b, alike, true)
     invariant by_pieces(names, a, b) == by_pieces(names, from_a, from_b)
     decreases text.size - a
@@ -128,7 +122,6 @@ simd fn piece_order_by_value(names: Names, from_a: Size, from_b: Size, first_ali
     // A number that matched only in part has to be compared whole.
     whole = size_without_last_digits(text[a..a + alike])
     proof text_order.skip_alike(names, a, b, whole)
-    prove whole == alike or (names.is_digit(a + whole) and names.is_digit(b + whole))
     a += whole
     b += whole
     proof text_order.first_piece_decides(names, a, b)
@@ -139,8 +132,6 @@ simd fn piece_order_by_value(names: Names, from_a: Size, from_b: Size, first_ali
 
     (number_a, end_a) = number_at(text, a)
     (number_b, end_b) = number_at(text, b)
-    proof names.run_is(a, end_a - a)
-    proof names.run_is(b, end_b - b)
     proof text_order.numbers_compare(names, a, number_a, end_a, b, number_b, end_b)
     if number_a.size != number_b.size { return number_a.size - number_b.size }
     if number_a != number_b {
@@ -173,7 +164,6 @@ inline fn count_alike(names: Names, a: Size, b: Size, ignores_case: Bool) -> Siz
 
   // Only the last few bytes of the text are compared singly.
   while not stops_at(names, names.byte_at(a + done), names.byte_at(b + done), ignores_case) {
-    invariant max(a, b) + done <= text.size and match_for(names, a, b, done, ignores_case)
     decreases text.size - done
 
     done += 1

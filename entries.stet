@@ -139,9 +139,6 @@ pub simd fn Entries.split(edit self, from: Size, to: Size, pivot: u64) -> (Size,
     pivot,
   )
 
-  prove (old @keys)[from..to + 8][..size] == (old @keys)[from..to]
-  prove (old @places)[from..to + 8][..size] == (old @places)[from..to]
-  prove @places[from..to + 8][..size] == @places[from..to]
   (from + below, from + below + equal)
 }
 
@@ -181,18 +178,10 @@ inline fn split_lists(
 
     invariant below + equal + above == done
     invariant every i in at..size { keys[i] == old_keys[i] and places[i] == old_places[i] }
-    invariant is_gathered(keys, below, old_keys, sides, 0, done)
-    invariant is_gathered(places, below, old_places, sides, 0, done)
     invariant is_gathered(equal_places, equal, old_places, sides, 1, done)
-    invariant is_gathered(above_keys, above, old_keys, sides, 2, done)
-    invariant is_gathered(above_places, above, old_places, sides, 2, done)
 
     (key_row, place_row) = (row_at(keys, at), row_at(places, at))
     (low, same, high) = compare_row(key_row, pivot, min(8, size - at))
-    prove is_row(key_row, old_keys, at) and is_row(place_row, old_places, at)
-    prove are_lanes(low, sides, 0, at)
-      and are_lanes(same, sides, 1, at)
-      and are_lanes(high, sides, 2, at)
     spec before = (keys, places, equal_places, above_keys, above_places)
     put_lanes(edit keys, below, key_row, low)
     put_lanes(edit places, below, place_row, low)
@@ -214,19 +203,13 @@ inline fn split_lists(
 
   spec low_keys = keys
   spec low_places = places
-  prove below + equal + above == size
-  prove is_gathered(keys, below, old_keys, sides, 0, size)
-    and is_gathered(places, below, old_places, sides, 0, size)
   prove is_gathered(equal_places, equal, old_places, sides, 1, size)
-  prove is_gathered(above_keys, above, old_keys, sides, 2, size)
-    and is_gathered(above_places, above, old_places, sides, 2, size)
   join_parts(edit keys, edit places, equal_places, above_keys, above_places, below, equal, above)
   put_row(edit keys, size, next_keys)
   put_row(edit places, size, next_places)
   proof {
     stays_gathered(low_keys, keys, below, old_keys, sides, 0)
     stays_gathered(low_places, places, below, old_places, sides, 0)
-    stays_gathered(equal_places, places[below..], equal, old_places, sides, 1)
     stays_gathered(above_keys, keys[below + equal..], above, old_keys, sides, 2)
     stays_gathered(above_places, places[below + equal..], above, old_places, sides, 2)
     parts_are_a_split(old_keys, old_places, keys, places, pivot, below, equal, above)
@@ -287,12 +270,6 @@ inline fn join_parts(
   }
 
   for at in 0..above by 8 {
-    invariant every i in 0..below { keys[i] == (old keys)[i] and places[i] == (old places)[i] }
-    invariant every i in below..below + equal { places[i] == equal_places[i - below] }
-    invariant every i in below + equal..below + equal + min(at, above) {
-      keys[i] == above_keys[i - below - equal] and places[i] == above_places[i - below - equal]
-    }
-
     put_row(edit keys, below + equal + at, row_at(above_keys, at))
     put_row(edit places, below + equal + at, row_at(above_places, at))
   }
@@ -306,7 +283,6 @@ inline fn put_lanes<T: Plain>(edit items: [T], at: Int, row: [T; 8], lanes: u8) 
   claim never panics
 
   put_row(edit items, at, gathered(row, lanes))
-  proof unfold has_lanes(old items, items, at, row, lanes)
 }
 
 // Returns one of the keys, which is likely to be near the middle of their order.
@@ -400,21 +376,9 @@ inline fn rank_rows(keys: [u64], first: [u64; 8], second: [u64; 8]) -> ([Int; 8]
     invariant every k in 0..8 { first_ranks[k] == count_lower(keys, first[k], at) }
     invariant every k in 0..8 { second_ranks[k] == count_lower(keys, second[k], at) }
 
-    for k in 0..8 {
-      invariant every j in 0..8 {
-        first_ranks[j] == count_lower(keys, first[j], at + Int(j < k))
-      }
+    for k in 0..8 { first_ranks[k] += Int(key < first[k]) }
 
-      first_ranks[k] += Int(key < first[k])
-    }
-
-    for k in 0..8 {
-      invariant every j in 0..8 {
-        second_ranks[j] == count_lower(keys, second[j], at + Int(j < k))
-      }
-
-      second_ranks[k] += Int(key < second[k])
-    }
+    for k in 0..8 { second_ranks[k] += Int(key < second[k]) }
   }
 
   (first_ranks, second_ranks)
@@ -448,29 +412,22 @@ inline fn place_by_rank(
 
   spec given = old_keys[..size]
   var firsts: u64 = 0, taken = [u8(0); few]
-  prove every i in 0..size { 0 <= ranks[i] <= target_of(given, i) < size } by {
-    target_is_inside(given, i)
-  }
+  prove every i in 0..size { 0 <= ranks[i] <= target_of(given, i) < size }
 
   for at in 0..size {
     invariant every i in 0..size { taken[ranks[i]] == count_equal(given, given[i], at) }
-    invariant every i in 0..at {
-      keys[target_of(given, i)] == given[i] and places[target_of(given, i)] == old_places[i]
-    }
 
-    invariant every i in size..few { keys[i] == (old keys)[i] and places[i] == (old places)[i] }
     invariant every k in 0..few { has_bit(firsts, k) == is_rank(given, k, at) }
 
     rank = ranks[at]
     target = rank + taken[rank]
-    prove target == target_of(given, at) by { target_is_inside(given, at) }
+    prove target == target_of(given, at)
     prove every i in 0..size {
       (ranks[i] == rank) == (given[i] == given[at]) and (i == at or target_of(given, i) != target)
     } by {
       targets_differ(given, i, at)
     }
 
-    proof sets_bit(firsts, rank)
     taken[rank] += 1
     keys[target] = old_keys[at]
     places[target] = old_places[at]
@@ -491,14 +448,7 @@ pub fn Entries.merge_sort(edit self, from: Size, to: Size) {
   var pairs = List.filled_by(to - from, at => (@keys[from + at], @places[from + at]))
   spec given = pairs
   pairs.sort_with((a, b) => a.0 < b.0)
-  for at, pair in pairs {
-    invariant @has_sizes_of(old self) and @is_same_outside(old self, from, to)
-    invariant every i in from..from + at {
-      @keys[i] == pairs[i - from].0 and @places[i] == pairs[i - from].1
-    }
-
-    (@keys[from + at], @places[from + at]) = pair
-  }
+  for at, pair in pairs { (@keys[from + at], @places[from + at]) = pair }
 
   proof pairs_are_sorted(
     (old @keys)[from..to],

@@ -112,8 +112,6 @@ pub inline fn read_digits(names: Names, cursor: Int) -> Reading {
 
   word = names.word_at(cursor)
   count = words.count_digits(word)
-  prove every at in cursor..cursor + 8 { byte_of(word, at - cursor) == names.byte(at) }
-  prove not names.is_digit(cursor + names.run(cursor))
   prove count == min(names.run(cursor), 8)
   reading = read_bytes(word, count, cursor)
   proof same_slots(reading.key, bytes_key(names, cursor, names.run(cursor)))
@@ -126,7 +124,6 @@ pub inline fn read_spelling(names: Names, cursor: Int) -> Reading {
 
   word = names.word_at(cursor)
   count = words.count_unmarked(words.mark_equal(word, names.terminator))
-  prove every at in cursor..cursor + 8 { byte_of(word, at - cursor) == names.byte(at) }
   prove count == min(names.end(cursor) - cursor, 8)
   reading = read_bytes(word, count, cursor)
   proof same_slots(reading.key, bytes_key(names, cursor, names.end(cursor) - cursor))

@@ -105,8 +105,6 @@ pub simd fn find_prefix(names: Names, packing: Packing, stage: Stage, places: [I
   from = packing.cursor(places[0])
   var size = min(max_leap, text.size - from)
   for other in [places[places.size / 2], places[places.size - 1]] {
-    invariant 0 <= size <= min(max_leap, text.size - from)
-
     size = count_matching(text, packing.cursor(other), Prefix { from, size }, stage is :pieces)
     if size < min_leap { return no_prefix }
   }
@@ -115,8 +113,6 @@ pub simd fn find_prefix(names: Names, packing: Packing, stage: Stage, places: [I
     step = places.size.ceil_div(max_samples)
     var at = step
     while at < places.size {
-      invariant 0 <= size <= min(max_leap, text.size - from) and at >= 0
-
       size =
         count_matching(text, packing.cursor(places[at]), Prefix { from, size }, stage is :pieces)
       if size < min_leap { return no_prefix }
@@ -162,17 +158,14 @@ pub inline fn over_pieces(names: Names, cursor: Int, prefix: Prefix) -> Reading 
 
     rest = Prefix { from: prefix.from + done, size: prefix.size - done }
     matching = count_matching(text, at, rest, true)
-    prove are_alike(names, at, rest.from, matching)
     proof if matching == rest.size { passes_if_alike(names, prefix, done, at) }
     if matching == rest.size { return passed(at + matching) }
 
     // A number that matched only in part has to be compared whole.
     whole = size_without_last_digits(wanted[done..done + matching])
-    prove whole == matching or (names.is_digit(at + whole) and names.is_digit(rest.from + whole))
     proof skip_alike_pieces(names, prefix, done, at, whole)
     at += whole
     done += whole
-    proof unfold exit(names, :pieces, prefix, done, at)
     if names.ends_at(at) { return left(prefix, done, true, at) }
     if not (text[at].is_digit() and wanted[done].is_digit()) {
       return left(prefix, done, text[at].lower_ascii() < wanted[done].lower_ascii(), at)
@@ -180,10 +173,6 @@ pub inline fn over_pieces(names: Names, cursor: Int, prefix: Prefix) -> Reading 
 
     (number, end) = number_at(text, at)
     (wanted_number, wanted_end) = number_at(wanted, done)
-    prove wanted_end < prefix.size
-    prove every i in prefix.from + done..prefix.from + wanted_end + 1 {
-      names.byte(i) == wanted[i - prefix.from]
-    }
 
     proof names.run_is(at, end - at)
     proof names.run_is(prefix.from + done, wanted_end - done)
@@ -217,8 +206,6 @@ pub inline fn over_bytes(names: Names, cursor: Int, prefix: Prefix) -> Reading {
   at = cursor + done
   proof skip_same_bytes(names, :digits, prefix, cursor, done)
   proof skip_same_bytes(names, :spelling, prefix, cursor, done)
-  proof unfold exit(names, :digits, prefix, done, at)
-  proof unfold exit(names, :spelling, prefix, done, at)
   if done == prefix.size { return passed(at) }
   left(prefix, done, names.ends_at(at) or names.text[at] < names.text[prefix.from + done], at)
 }
@@ -248,11 +235,6 @@ inline fn count_matching(text: [u8], at: Size, prefix: Prefix, ignores_case: Boo
 
   var done = 0
   while done < prefix.size and max(at, prefix.from) + done + 32 <= text.size {
-    invariant done >= 0 and max(at, prefix.from) + done <= text.size
-    invariant every i in at..at + done {
-      match_up(text[i], text[i - at + prefix.from], ignores_case)
-    }
-
     block = text[at + done..][..32]
     wanted = text[prefix.from + done..][..32]
     different = masks.bitmask_x32(k => block[k] != wanted[k])
@@ -271,11 +253,6 @@ inline fn count_matching(text: [u8], at: Size, prefix: Prefix, ignores_case: Boo
 
   // Only the last few bytes of the text are compared singly.
   while done < prefix.size and at + done < text.size {
-    invariant done >= 0 and max(at, prefix.from) + done <= text.size
-    invariant every i in at..at + done {
-      match_up(text[i], text[i - at + prefix.from], ignores_case)
-    }
-
     byte = text[at + done]
     wanted = text[prefix.from + done]
     if byte != wanted and not (ignores_case and byte.lower_ascii() == wanted.lower_ascii()) {

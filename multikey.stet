@@ -40,7 +40,6 @@ pub fn sort(source: Source, edit entries: Entries, stage: Stage, edit offsets: [
   // Recursion would go as deep as the names are long, so the groups wait in a list.
   var pending = List<Group>()
   add_group(edit pending, Group { from: 0, to: offsets.size, stage })
-  proof first_group_waits(source, entries, Group { from: 0, to: offsets.size, stage }, pending)
   while pending.pop() is some(group) {
     invariant entries.count() == offsets.size and source.suits(entries)
     invariant source.keeps_names((old entries).places, entries.places, 0, offsets.size)
@@ -64,10 +63,6 @@ pub fn sort(source: Source, edit entries: Entries, stage: Stage, edit offsets: [
 
   for at, edit offset in offsets { offset = source.packing.start(entries.places[at]) }
   prove offsets == source.starts(entries.places[..offsets.size])
-  proof unfold source.are_same_names(
-    (old entries).places[..offsets.size],
-    entries.places[..offsets.size],
-  )
   proof all_are_in_order(source, entries)
 }
 
@@ -87,7 +82,6 @@ inline fn divide(source: Source, edit entries: Entries, next: Group, edit pendin
   claim never panics
   claim terminates
 
-  proof source.moving_cursors_keeps_names(entries.places, entries.places, next.from, next.to)
   group = if next.has_keys { next } else { give_keys(source, edit entries, next) }
   spec keyed = entries
   proof stays_next(source, old entries, entries, pending, next, group)
@@ -128,15 +122,9 @@ inline fn divide_few(
   firsts = entries.sort_few(group.from, group.to)
   proof sorting_starts_runs(source, old entries, entries, pending, group)
   var runs = firsts & ~(firsts >> 1)
-  proof runs_are(firsts)
   spec sorted = entries.keys
   spec var end = group.to
   while runs != 0 {
-    invariant keeps_group(source, old entries, entries, group) and entries.keys == sorted
-    invariant group.from <= end <= group.to
-      and has_runs_before(source, entries, pending, group, end)
-    invariant end == group.to or has_bit(firsts, end - group.from)
-    invariant are_runs(firsts, runs, end - group.from)
     decreases runs
 
     first = runs.bit_width() - 1
@@ -159,9 +147,7 @@ inline fn divide_few(
     spec end = from
   }
 
-  proof no_runs(sorted, group.from, group.to, firsts, runs, group.from, end)
   proof skips_singles(source, entries, pending, group, group.from, end)
-  proof unfold has_runs_before(source, entries, pending, group, group.from)
 }
 
 inline fn divide_by_pivot(
@@ -220,8 +206,6 @@ inline fn divide_by_merging(
   spec sorted = entries.keys
   var to = group.to
   for from in reverse group.from..group.to {
-    invariant keeps_group(source, old entries, entries, group) and entries.keys == sorted
-    invariant from <= to <= group.to and has_runs_before(source, entries, pending, group, to)
     invariant to == from
       or (from > group.from and every at in from..to { sorted[at] == sorted[from - 1] })
 
@@ -240,8 +224,6 @@ inline fn divide_by_merging(
       to = from
     }
   }
-
-  proof unfold has_runs_before(source, entries, pending, group, group.from)
 }
 
 // Adds the last run of equal keys that's left in a sorted group.
@@ -262,7 +244,6 @@ inline fn add_run(
   claim never panics
   claim terminates
 
-  proof run_ties(source, entries, pending, group, from, to)
   add_ties(source, edit entries, Group { ..group, from, to }, entries.keys[from], edit pending)
   proof earlier_runs_stay(source, old entries, entries, old pending, pending, group, from, to)
 }
@@ -303,7 +284,6 @@ inline fn add_ties(
   claim never panics
   claim terminates
 
-  proof source.moving_cursors_keeps_names(entries.places, entries.places, group.from, group.to)
   proof if group.to - group.from < 2 or group.stage.after(key) is none {
     ties_need_nothing(source, entries, pending, group, key)
   }
@@ -332,7 +312,6 @@ inline fn add_ties(
 
   proof ties_go_on(source, old entries, entries, pending, group, key, next)
   pending.push(next)
-  proof adds_group(source, entries, old pending, pending, group, next)
 }
 
 // An insertion sort. Unless `has_pieces`, the names are known to have no pieces that differ.
@@ -349,13 +328,7 @@ pub simd fn sort_very_few(source: Source, edit places: [Int], has_pieces: Bool) 
     spec before = places
     place = places[next]
     var at = next
-    proof stay_comparable(source, old places, places, has_pieces)
     while at > 0 and goes_before(source, place, places[at - 1], has_pieces) {
-      invariant 0 <= at <= next
-      invariant every i in 0..places.size {
-        places[i] == if at < i <= next { before[i - 1] } else { before[i] }
-      }
-
       invariant every i in at..next { standing_of(source, place) < standing_of(source, before[i]) }
 
       places[at] = places[at - 1]
@@ -364,7 +337,6 @@ pub simd fn sort_very_few(source: Source, edit places: [Int], has_pieces: Bool) 
 
     places[at] = place
     prove places == before[..at] + [place] + before[at..next] + before[next + 1..]
-    prove before == before[..at] + before[at..next] + [place] + before[next + 1..]
   }
 }
 

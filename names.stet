@@ -49,22 +49,16 @@ pub spec fn Names.name(self, at: Int) -> [u8] {
 pub proof fn Names.end_stays(self, at: Int, to: Int) {
   require at <= to <= @end(at)
   claim @end(to) == @end(at)
-
-  prove @is_end(@end(to)) and @is_end(@end(at))
 }
 
 pub proof fn Names.run_is(self, at: Int, count: Int) {
   require count >= 0, not @is_digit(at + count), every i in at..at + count { @is_digit(i) }
   claim @run(at) == count
-
-  prove not @is_digit(at + @run(at))
 }
 
 pub proof fn Names.run_shrinks(self, at: Int, to: Int) {
   require at <= to <= at + @run(at)
   claim to + @run(to) == at + @run(at)
-
-  prove not @is_digit(to + @run(to)) and not @is_digit(at + @run(at))
 }
 
 pub inline fn Names.ends_at(self, at: Int) -> Bool { at == @text.size or @text[at] == @terminator }
@@ -79,7 +73,6 @@ pub inline fn Names.word_at(self, at: Int) -> u64 {
   require 0 <= at <= @text.size
   claim every k in 0..8 { byte_of(result, k) == @byte(at + k) }
 
-  proof if at + 8 <= @text.size { loaded_word_has_bytes(@text, at) }
   if at + 8 <= @text.size { @text.load_le64(at) } else { last_word(@text[at..], @terminator) }
 }
 
@@ -97,6 +90,5 @@ fn last_word(rest: [u8], terminator: u8) -> u64 {
 
   var bytes = [terminator; 8]
   bytes[..rest.size].copy_from(rest)
-  proof loaded_word_has_bytes(bytes, 0)
   bytes.load_le64(0)
 }

@@ -54,11 +54,7 @@ pub fn sort(text: [u8], edit offsets: [Int], terminator: Terminator = '\n') fail
   source = Names { text, terminator }
   kept = presorted.count_kept(source, offsets)
   buckets.sort(source, edit offsets[kept..])
-  prove offsets == (old offsets)[..kept] + offsets[kept..]
-    and old offsets == (old offsets)[..kept] + (old offsets)[kept..]
-  proof buckets.still_in_text(source, old offsets, offsets)
   presorted.merge(source, edit offsets, kept)
-  proof buckets.still_in_text(source, old offsets, offsets)
   prove every i in 1..offsets.size { are_neighbors(source, offsets[i - 1], offsets[i]) } by {
     text_order.standing_is_the_order(source, offsets[i - 1], offsets[i])
   }
@@ -98,7 +94,6 @@ pub fn name_at(text: [u8], offset: Int, terminator: Terminator = '\n') -> [u8] {
   claim terminates
 
   rest = text[offset..]
-  prove Names { text, terminator }.is_end(offset + rest.find_or_end(terminator))
   rest[..rest.find_or_end(terminator)]
 }
 
@@ -111,7 +106,6 @@ pub proof fn names_cover_the_text(text: [u8], terminator: Terminator, offsets: [
     if number + 1 < offsets.size { offsets[number + 1] == end + 1 } else { end + 1 >= text.size }
   }
 
-  if text.size > 0 { scan.start_is_unique(text, terminator, 0, offsets[0], 0) }
   if 0 <= number < offsets.size {
     end = offsets[number] + name_at(text, offsets[number], terminator).size
     scan.next_start(text, terminator, number, offsets[number], end)

@@ -150,7 +150,6 @@ inline fn find_leading_zeros(windows: [u8]) -> u64 {
 
   digits = masks.bitmask_x64(k => windows[k].is_digit())
   zeros = masks.bitmask_x64(k => windows[k] == '0')
-  proof is_subset(zeros, digits)
   leading = keep_leading(zeros, digits)
   prove every quarter in 0..4 {
     are_leading_zeros(
@@ -367,8 +366,6 @@ inline fn with_markers(codes: u64, firsts: u64, lengths: u64) -> u64 {
   prove every k in 0..8 {
     slot(kept | markers | first_digits, k)
       == slot(kept, k) | slot(markers, k) | slot(first_digits, k)
-  } by {
-    slots_or(kept, markers, first_digits, k)
   }
 
   proof digits_are_moved(codes, firsts)

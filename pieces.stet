@@ -197,7 +197,6 @@ pub fn read_pieces(names: Names, cursor: Int) -> Reading {
     from = min(names.text.skip(at, zeros), to - 1)
     number = names.text[from..to]
     proof number_is_at(names, at, from, to)
-    proof if number.size >= horizon and used == 0 { unfold pieces_reading(names, cursor) }
     proof number_fills_slots(names, cursor, used)
     if number.size >= horizon and used == 0 { return read_long_number(names, from, to) }
     if used + number.size >= horizon {
@@ -238,7 +237,6 @@ fn read_long_number(names: Names, from: Int, to: Int) -> Reading {
   claim never panics
 
   number = names.text[from..to]
-  proof marker_adds(length_marker, u64(max(0, number.size - max_value_digits)))
   if number.size > max_value_digits {
     return Reading {
       key: (length_marker << 56) | u64(number.size - max_value_digits),
@@ -255,7 +253,5 @@ fn read_long_number(names: Names, from: Int, to: Int) -> Reading {
   }
 
   proof value_fits(number)
-  proof marker_adds(value_marker, value)
-  proof unfold value_at(names, from)
   Reading { key: (value_marker << 56) | value, cursor: from + number.size }
 }

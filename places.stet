@@ -36,9 +36,6 @@ pub spec fn Packing.has_room_for(self, mark: Bookmark) -> Bool {
 pub proof fn Packing.offset_is_a_place(self, offset: Int) {
   require 0 <= offset < 1 << @cursor_bits
   claim @mark(offset) == Bookmark { start: offset, cursor: offset }
-
-  unfold @mark(offset)
-  cases @cursor_bits
 }
 
 pub fn Packing.new(cursor_bits: CursorBits) -> Packing {
@@ -56,17 +53,14 @@ pub fn Packing.fits(self, names: Names) -> Bool {
   claim terminates
 
   max_gap = 1 << (61 - @cursor_bits)
-  prove 4 * max_gap == 1 << (63 - @cursor_bits) by { cases @cursor_bits }
   if names.text.size / 4 < max_gap { return true }
 
   var from = 0
   while from + max_gap <= names.text.size {
-    invariant 0 <= from <= names.text.size
     invariant every start in 0..from - max_gap + 1 { names.end(start) - start < 2 * max_gap }
 
     gap = names.text[from..from + max_gap].find_or_end(names.terminator)
     if gap == max_gap { return false }
-    prove names.is_end(from + gap)
     from += max_gap
   }
 
@@ -74,20 +68,14 @@ pub fn Packing.fits(self, names: Names) -> Bool {
 }
 
 pub inline fn Packing.cursor(self, place: Int) -> Int {
-  claim if place >= 0 { result == @mark(place).cursor } by {
-    unfold @mark(place)
-    cases @cursor_bits
-  }
+  claim if place >= 0 { result == @mark(place).cursor } by { cases @cursor_bits }
 
   place & @cursor_mask
 }
 
 // Returns how far the cursor is from the start.
 pub inline fn Packing.depth(self, place: Int) -> Int {
-  claim if place >= 0 { result == @mark(place).cursor - @mark(place).start } by {
-    unfold @mark(place)
-    cases @cursor_bits
-  }
+  claim if place >= 0 { result == @mark(place).cursor - @mark(place).start }
 
   place >> @cursor_bits
 }
@@ -117,8 +105,4 @@ proof fn Packing.sum_is_a_place(self, place: Int, bytes: Int) {
   require place >= 0, bytes >= 0, @has_room_for(moved)
 
   claim 0 <= (bytes << @cursor_bits) and sum < 1 << 63 and @mark(sum) == moved
-
-  unfold @mark(place)
-  unfold @mark(sum)
-  cases @cursor_bits
 }

@@ -173,10 +173,8 @@ pub fn Plan.follow(self, source: Source, edit entries: Entries, count: u16) -> O
 
   var outcome = Outcome { bounds: [0], is_level: [] }, ends: List<Size> = [count], from: Size = 0
   outcome.bounds.reserve_exact(@bucket_count())
-  proof @starts_following(source, entries, outcome, ends)
   for time, step in @steps {
     invariant source.suits(entries) and entries.count() == count
-    invariant source.keeps_names((old entries).places, entries.places, 0, count)
     invariant @is_following(source, entries, outcome, ends, time)
       and outcome.bounds.last() == u16.of(from)
 
@@ -239,8 +237,6 @@ pub fn Plan.resume_point(self, bucket: Int, outcomes: [Outcome]) -> (Stage, Int)
 
   var next = @last_reads[bucket]
   while next is some(number) {
-    invariant is_below(next, @reads.size)
-    invariant @level_point(next, outcomes) == @level_point(@last_reads[bucket], outcomes)
     decreases 1 + (next else -1)
 
     reading = @reads[number]

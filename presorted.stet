@@ -29,7 +29,6 @@ pub fn count_kept(names: Names, offsets: [Int]) -> Int {
   claim terminates
 
   count = count_in_order(names, offsets)
-  proof neighbors_suffice(names, offsets, count)
   if offsets.size - count <= offsets.size / 8 { count } else { 0 }
 }
 
@@ -46,10 +45,8 @@ pub fn merge(names: Names, edit offsets: [Int], kept: Int) {
   if kept == 0 or kept == offsets.size { return }
   added = copy offsets[kept..]
   ranks = find_all_ranks(names, offsets[..kept], added)
-  proof ranks_rise(names, offsets[..kept], added, ranks)
   insert_at_ranks(edit offsets, added, ranks)
   proof placed_are_merged(names, (old offsets)[..kept], added, ranks, offsets, added.size)
-  prove (old offsets)[..kept] + added == old offsets
 }
 
 fn find_all_ranks(names: Names, sorted: [Int], added: [Int]) -> List<Int> {
@@ -60,10 +57,6 @@ fn find_all_ranks(names: Names, sorted: [Int], added: [Int]) -> List<Int> {
 
   var ranks = List.filled(added.size, 0)
   ranks.parallel_chunks(batch_size, (from, edit batch) => {
-    invariant every at in 0..min(from, added.size) {
-      is_rank(names, sorted, added[at], ranks[at], 0)
-    }
-
     find_ranks(names, sorted, added[from..from + batch.size], edit batch)
   })
 
@@ -137,9 +130,7 @@ fn fill_part(edit merged: [Int], incoming: [Int], added: [Int], ranks: [Int]) {
   for at in reverse 0..added.size {
     invariant end == rank_in_part(ranks, at, kept.size)
     invariant every i in 0..end + at { merged[i] == (old merged)[i] }
-    invariant every done in at..added.size { is_in_part(merged, kept, added, ranks, done) }
 
-    spec before = merged
     from = ranks[at] - ranks[0]
     middle = incoming.size.clamp(from, end)
     if middle < end {
@@ -151,22 +142,6 @@ fn fill_part(edit merged: [Int], incoming: [Int], added: [Int], ranks: [Int]) {
     }
 
     merged[from + at] = added[at]
-    prove is_placed(merged, at, kept, added[at], from, end) by {
-      prove every k in from..end { merged[k + at + 1] == kept[k] }
-      unfold is_placed(merged, at, kept, added[at], from, end)
-    }
-
-    prove every done in at + 1..added.size { is_in_part(merged, kept, added, ranks, done) } by {
-      stays_placed(
-        before,
-        merged,
-        done,
-        kept,
-        added[done],
-        rank_in_part(ranks, done, kept.size),
-        rank_in_part(ranks, done + 1, kept.size),
-      )
-    }
 
     end = from
   }
@@ -187,14 +162,10 @@ fn count_in_order(names: Names, offsets: [Int]) -> Int {
     count_rising(names, offsets[chunk * check_size..].first_items(check_size + 1))
   })
 
-  spec chunks = counts.size
-  prove counts[chunks - 1] <= check_size
   last = counts.find_where(count => count <= check_size) else panic("the last chunk is short")
   prove every at in 1..last * check_size + counts[last] { rises_at(names, offsets, at) } by {
     chunk = (at - 1) / check_size
-    part = offsets[chunk * check_size..min(offsets.size, chunk * check_size + check_size + 1)]
     prove at - chunk * check_size < counts[chunk]
-    prove rises_at(names, part, at - chunk * check_size)
   }
 
   last * check_size + counts[last]
@@ -236,11 +207,6 @@ simd fn find_ranks(names: Names, sorted: [Int], added: [Int], edit ranks: [Int])
   // Each name's rank is from `ranks[at]` to `size` more than that.
   size = min(size, sorted.size - from)
   ranks.fill(from)
-  prove every offset in added { is_rank(names, sorted, offset, from, size) } by {
-    prove standing(names, added[0])
-      <= standing(names, offset)
-      <= standing(names, added[added.size - 1])
-  }
 
   while size > 0 {
     invariant size >= 0
@@ -270,6 +236,7 @@ inline fn find_rank(names: Names, sorted: [Int], offset: Int) -> Int {
 
   var low = 0, high = sorted.size
   while low < high {
+    // The rank is from `low` to `high`.
     invariant is_rank(names, sorted, offset, low, high - low)
     decreases high - low
 

@@ -116,11 +116,6 @@ pub fn Source.entries_for(self, offsets: [Int]) -> Entries {
 
   var entries = Entries(offsets.size)
   entries.places[..offsets.size].copy_from(offsets)
-  prove every place in entries.places {
-    @mark(place) == Bookmark { start: place, cursor: place }
-  } by {
-    @packing.offset_is_a_place(place)
-  }
 
   entries
 }
@@ -149,11 +144,7 @@ pub simd fn Source.are_at_depth(self, places: [Int], depth: Int) -> Bool {
   claim never panics
 
   var differences = 0
-  for at, place in places {
-    invariant if differences == 0 {
-      every done in places[..at] { @mark(done).cursor == @mark(done).start + depth }
-    }
-
+  for place in places {
     proof none_differ(differences, @packing.depth(place), depth)
     differences |= @packing.depth(place) ^ depth
   }
@@ -214,12 +205,6 @@ simd fn Source.read_singly(
   claim terminates
 
   for at in 0..places.size {
-    invariant every i in 0..at {
-      @has_read(stage, prefix, (old places)[i], keys[i], places[i])
-    }
-
-    invariant every i in at..places.size { places[i] == (old places)[i] }
-
     place = places[at]
     if places.get(at + single_lookahead) is some(later) {
       @names.prefetch(@packing.cursor(later), prefix.size + 8)
@@ -230,7 +215,6 @@ simd fn Source.read_singly(
     proof ties.reading_moves_on(@names, stage, prefix, @mark(place))
     keys[at] = reading.key
     places[at] = @packing.advanced(place, reading.cursor - cursor)
-    proof unfold @has_read(stage, prefix, place, keys[at], places[at])
   }
 }
 
@@ -241,7 +225,6 @@ inline fn Source.read_one(self, place: Int, stage: Stage, prefix: Prefix) -> Rea
   claim terminates
 
   cursor = @packing.cursor(place)
-  proof unfold ties.next_reading(@names, stage, prefix, @mark(place))
   proof leaps.exit_is_in_name(@names, stage, prefix, 0, cursor)
   match stage {
     :pieces => {
@@ -325,8 +308,6 @@ inline fn Source.read_batch(
     }
 
     invariant every at in count..64 { not has_bit(hard, at) }
-    invariant are_same_from(keys, old keys, whole_rows(count))
-      and are_same_from(places, old places, whole_rows(count))
     decreases hard
 
     at = hard.trailing_zeros()
@@ -364,10 +345,6 @@ simd fn Source.copy_windows(
   start = PrefixStart(text, prefix)
   var strays: u64 = 0
   for row in 0..count.ceil_div(8) {
-    invariant every i in 0..8 * row {
-      @has_window(prefix, places[i], has_bit(strays, i), window_at(windows, i))
-    }
-
     if prefix.size == 0 {
       for lane in 0..8 {
         invariant every i in 0..8 * row + lane {
@@ -381,16 +358,11 @@ simd fn Source.copy_windows(
       }
     } else {
       for lane in 0..8 {
-        invariant every i in 0..8 * row + lane {
-          @has_window(prefix, places[i], has_bit(strays, i), window_at(windows, i))
-        }
-
         at = min(@packing.cursor(places[8 * row + lane]), last_cursor)
         spec earlier = windows
         spec earlier_strays = strays
         windows.chunk(8 * row + lane, window).copy_from(text[at + prefix.size..][..window])
         if not start.matches(text[at..at + block_size]) { strays |= u64(1) << (8 * row + lane) }
-        proof entries.sets_bit(earlier_strays, 8 * row + lane)
         proof if not has_bit(strays, 8 * row + lane) { start.match_is_alike(@names, prefix, at) }
         proof @adds_window(prefix, places, earlier, windows, earlier_strays, strays, 8 * row + lane)
       }
@@ -433,7 +405,6 @@ simd fn Source.encode_windows(
     }
 
     invariant every i in at..64 { not has_bit(all_hard, i) }
-    invariant are_same_from(keys, old keys, at) and are_same_from(places, old places, at)
 
     // These are spread through the work, so that it goes on while memory is being waited for.
     for place in places[at + lookahead..][..8] {
@@ -444,9 +415,7 @@ simd fn Source.encode_windows(
     row_windows = windows[window * at..][..8 * window]
     old_places = row_at(places, at)
     proof row_bits(strays, at)
-    prove at + 8 <= whole_rows(count)
     prove every lane in 0..8 { old_places[lane] == (old places)[at + lane] }
-    prove @are_places(old_places)
     prove every lane in 0..8 {
       @has_window(
         prefix,
@@ -456,12 +425,6 @@ simd fn Source.encode_windows(
       )
     } by {
       prove window_at(row_windows, lane) == window_at(windows, at + lane)
-      prove @has_window(
-        prefix,
-        (old places)[at + lane],
-        has_bit(strays, at + lane),
-        window_at(windows, at + lane),
-      )
     }
 
     (new_keys, new_places, hard) =
@@ -511,13 +474,8 @@ inline fn Source.encode_row(
   found = read_row(windows, @names)
   near_end = lanes_where(places, place => @packing.cursor(place) > @last_cursor(prefix))
   hard = found.hard | near_end | strays
-  proof joins_bits(found.hard, near_end, strays)
   var new_places = [0; 8]
   for lane in 0..8 {
-    invariant every done in 0..lane {
-      @is_read_unless(has_bit(hard, done), prefix, places[done], found.keys[done], new_places[done])
-    }
-
     size = if (hard >> lane) & 1 == 0 { prefix.size + found.sizes[lane] } else { 0 }
     proof if not has_bit(hard, lane) {
       @window_is_read(
@@ -530,7 +488,6 @@ inline fn Source.encode_row(
     }
 
     new_places[lane] = @packing.advanced(places[lane], size)
-    proof unfold @has_read(:pieces, prefix, places[lane], found.keys[lane], new_places[lane])
   }
 
   (found.keys, new_places, hard)

@@ -47,21 +47,17 @@ pub fn find_starts(names: Names) -> List<Int> {
     invariant bounds.size == number + 1
     invariant every k in 0..number + 1 { bounds[k] == 1 + count_before(text, names.terminator, k) }
 
-    proof count_grows(text, names.terminator, number, number + 1)
     bounds.push(bounds[bounds.size - 1] + section.size)
   }
 
   prove every k in 0..sections.size {
     bounds[k] + sections[k].size == bounds[k + 1] <= bounds[sections.size]
   } by {
-    count_grows(text, names.terminator, k, k + 1)
     count_grows(text, names.terminator, k + 1, sections.size)
   }
 
   var starts = List.filled(bounds[sections.size], 0)
   parallel.parts(edit starts, bounds, (number, edit part) => {
-    invariant every i in 0..bounds[number] { is_start(names.text, names.terminator, i, starts[i]) }
-
     widen(sections[number], number * section_size + 1, edit part)
     prove every i, at in part {
       is_start(names.text, names.terminator, bounds[number] + i, at)
@@ -88,13 +84,6 @@ fn find_one_by_one(names: Names) -> List<Int> {
     invariant every number, start in starts {
       is_start(names.text, names.terminator, number, start)
     }
-
-    invariant at >= 0
-      and if at < names.text.size {
-        is_start(names.text, names.terminator, starts.size, at)
-      } else {
-        starts.size == name_count(names.text, names.terminator)
-      }
 
     spec end = at + names.text[at..].find_or_end(names.terminator)
     proof next_start(names.text, names.terminator, starts.size, at, end)

@@ -119,7 +119,4 @@ pub proof fn standing_is_the_order(names: Names, a: Int, b: Int) {
   all_is_the_order(names, b, a)
   order.spec_is_one_fixed_order(names.name(a), names.name(b), names.name(a))
   if by_all(names, a, b) < 0 { fewer_before(names, a, b, names.text.size + 1) }
-  if by_all(names, b, a) < 0 { fewer_before(names, b, a, names.text.size + 1) }
-  unfold standing(names, a)
-  unfold standing(names, b)
 }

@@ -96,6 +96,8 @@ pub proof fn reading_moves_on(names: Names, stage: Stage, prefix: Prefix, mark: 
   names.end_stays(mark.start, mark.cursor)
   found = leaps.exit(names, stage, prefix, 0, mark.cursor)
   leaps.exit_is_in_name(names, stage, prefix, 0, mark.cursor)
+
+  // The name gets a key of pieces, or a leap's key, or a key of bytes.
   if stage is :pieces and found.side == 0 and prefix.size <= block_size {
     names.end_stays(mark.cursor, found.cursor)
     pieces.keys_make_progress(names, found.cursor)

@@ -4,29 +4,12 @@ proof fn offsets_are_places(source: Source, offsets: [Int]) {
   require source.holds_offsets(), source.names.has_all(offsets)
   claim every offset in offsets {
     source.mark(offset) == Bookmark { start: offset, cursor: offset }
-  } by {
-    source.packing.offset_is_a_place(offset)
   }
 }
 
 pub proof fn still_in_text(names: Names, before: [Int], after: [Int]) {
   require is_permutation(after, before), names.has_all(before)
   claim names.has_all(after)
-
-  permutation_all(after, before, offset => names.has(offset))
-}
-
-proof fn unread_names_all_tie(source: Source, places: [Int]) {
-  require every place in places { source.mark(place).cursor == source.mark(place).start }
-  claim multikey.all_tie(source, :pieces, places)
-
-  prove every a in places {
-    every b in places {
-      ties.tie(source.names, :pieces, source.mark(a), source.mark(b))
-    }
-  } by {
-    plans.unread_names_tie(source.names, source.mark(a).start, source.mark(b).start)
-  }
 }
 
 // Chunks
@@ -84,13 +67,7 @@ proof fn chunks_join(before: [Int], after: [Int], bounds: [Int], end: Int) {
   decreases end
   claim is_permutation(after[..bounds[end]], before[..bounds[end]])
 
-  if end > 0 {
-    (from, to) = (bounds[end - 1], bounds[end])
-    chunks_join(before, after, bounds, end - 1)
-    prove is_permutation(after[from..to], before[from..to])
-    prove after[..to] == after[..from] + after[from..to]
-      and before[..to] == before[..from] + before[from..to]
-  }
+  if end > 0 { chunks_join(before, after, bounds, end - 1) }
 }
 
 // Buckets
@@ -99,15 +76,6 @@ spec fn in_buckets(names: Names, plan: Plan, offsets: [Int], from: Int, to: Int)
   opaque
 
   offsets.filter(offset => from <= plan.bucket_of(names, offset) < to)
-}
-
-proof fn in_joined(names: Names, plan: Plan, a: [Int], b: [Int], from: Int, to: Int) {
-  claim in_buckets(names, plan, a + b, from, to)
-    == in_buckets(names, plan, a, from, to) + in_buckets(names, plan, b, from, to)
-
-  unfold in_buckets(names, plan, a + b, from, to)
-  unfold in_buckets(names, plan, a, from, to)
-  unfold in_buckets(names, plan, b, from, to)
 }
 
 proof fn in_all_or_none(names: Names, plan: Plan, offsets: [Int], from: Int, to: Int) {
@@ -123,8 +91,6 @@ proof fn in_all_or_none(names: Names, plan: Plan, offsets: [Int], from: Int, to:
   claim every offset in found {
     offsets.has(offset) and from <= plan.bucket_of(names, offset) < to
   }
-
-  unfold in_buckets(names, plan, offsets, from, to)
 }
 
 proof fn buckets_join(names: Names, plan: Plan, offsets: [Int], bucket: Int) {
@@ -138,20 +104,9 @@ proof fn buckets_join(names: Names, plan: Plan, offsets: [Int], bucket: Int) {
 
   claim is_permutation(earlier + own, both) and earlier.size + own.size == both.size
 
-  if offsets.size == 0 {
-    in_all_or_none(names, plan, offsets, 0, bucket)
-    in_all_or_none(names, plan, offsets, bucket, bucket + 1)
-    in_all_or_none(names, plan, offsets, 0, bucket + 1)
-  } else {
+  if offsets.size > 0 {
     (rest, last) = (offsets[..offsets.size - 1], offsets[offsets.size - 1..])
-    prove offsets == rest + last
     buckets_join(names, plan, rest, bucket)
-    in_joined(names, plan, rest, last, 0, bucket)
-    in_joined(names, plan, rest, last, bucket, bucket + 1)
-    in_joined(names, plan, rest, last, 0, bucket + 1)
-    in_all_or_none(names, plan, last, 0, bucket)
-    in_all_or_none(names, plan, last, bucket, bucket + 1)
-    in_all_or_none(names, plan, last, 0, bucket + 1)
   }
 }
 
@@ -168,14 +123,7 @@ proof fn chunk_has_buckets(
     == offsets[Int(outcome.bounds[from])..Int(outcome.bounds[to])]
 
   (low, high) = (Int(outcome.bounds[from]), Int(outcome.bounds[to]))
-  unfold plan.has_split(names, outcome, offsets)
-  prove every at, offset in offsets {
-    (from <= plan.bucket_of(names, offset) < to) == (low <= at < high)
-  }
 
-  prove offsets == offsets[..low] + offsets[low..high] + offsets[high..]
-  in_joined(names, plan, offsets[..low] + offsets[low..high], offsets[high..], from, to)
-  in_joined(names, plan, offsets[..low], offsets[low..high], from, to)
   in_all_or_none(names, plan, offsets[..low], from, to)
   in_all_or_none(names, plan, offsets[low..high], from, to)
   in_all_or_none(names, plan, offsets[high..], from, to)
@@ -205,8 +153,6 @@ proof fn adds_chunk(
       + offsets[start + bounds[from]..start + bounds[to]]
 
   chunk_has_buckets(names, plan, outcomes[chunk], offsets[start..end], from, to)
-  prove offsets[..end] == offsets[..start] + offsets[start..end]
-  in_joined(names, plan, offsets[..start], offsets[start..end], from, to)
 }
 
 // The sum of one bound in the chunks before `end`.
@@ -218,14 +164,6 @@ spec fn total(outcomes: [Outcome], bucket: Int, end: Int) -> Int {
   } else {
     0
   }
-}
-
-proof fn total_grows(outcomes: [Outcome], bucket: Int, from: Int, to: Int) {
-  require 0 <= from <= to <= outcomes.size
-  decreases to
-  claim total(outcomes, bucket, from) <= total(outcomes, bucket, to)
-
-  if from < to { total_grows(outcomes, bucket, from, to - 1) }
 }
 
 proof fn total_counts(
@@ -245,9 +183,7 @@ proof fn total_counts(
     == in_buckets(names, plan, offsets[..chunk_bounds[end]], 0, bucket).size
     <= chunk_bounds[end]
 
-  if end == 0 {
-    in_all_or_none(names, plan, offsets[..0], 0, bucket)
-  } else {
+  if end > 0 {
     total_counts(names, plan, offsets, chunk_bounds, outcomes, bucket, end - 1)
     adds_chunk(names, plan, offsets, chunk_bounds, outcomes, end - 1, 0, bucket)
   }
@@ -272,8 +208,6 @@ proof fn totals_are_bounds(
   claim every bucket in 1..plan.bucket_count() + 1 {
     in_buckets(names, plan, offsets, 0, bucket - 1).size
       <= in_buckets(names, plan, offsets, 0, bucket).size
-  } by {
-    buckets_join(names, plan, offsets, bucket - 1)
   }
 }
 
@@ -296,11 +230,6 @@ proof fn offset_is_covered(
   from = chunk_bounds[end - 1]
   if at < from {
     offset_is_covered(names, plan, offsets, chunk_bounds, outcomes, at, end - 1)
-  } else {
-    part = offsets[from..chunk_bounds[end]]
-    unfold plan.has_split(names, outcomes[end - 1], part)
-    prove part[at - from] == offsets[at]
-    unfold plan.is_covered(names, outcomes, offsets[at])
   }
 }
 
@@ -323,36 +252,12 @@ proof fn all_are_in_buckets(
   } by {
     offset_is_covered(names, plan, offsets, chunk_bounds, outcomes, at, outcomes.size)
   }
-
-  in_all_or_none(names, plan, offsets, 0, plan.bucket_count())
 }
 
 spec fn is_sorted_from(names: Names, sorted: [Int], given: [Int]) -> Bool {
   opaque
 
   is_permutation(sorted, given) and is_in_order(names, sorted)
-}
-
-proof fn no_buckets(names: Names, plan: Plan, offsets: [Int]) {
-  claim in_buckets(names, plan, offsets, 0, 0).size == 0
-    and is_sorted_from(names, [], in_buckets(names, plan, offsets, 0, 0))
-
-  in_all_or_none(names, plan, offsets, 0, 0)
-  unfold is_sorted_from(names, [], in_buckets(names, plan, offsets, 0, 0))
-}
-
-proof fn members_are(names: Names, plan: Plan, offsets: [Int], from: Int, to: Int, sorted: [Int]) {
-  require names.has_all(offsets), is_permutation(sorted, in_buckets(names, plan, offsets, from, to))
-  claim every offset in sorted {
-    names.has(offset) and from <= plan.bucket_of(names, offset) < to
-  }
-
-  in_all_or_none(names, plan, offsets, from, to)
-  permutation_all(
-    sorted,
-    in_buckets(names, plan, offsets, from, to),
-    offset => names.has(offset) and from <= plan.bucket_of(names, offset) < to,
-  )
 }
 
 proof fn adds_bucket(
@@ -371,19 +276,12 @@ proof fn adds_bucket(
     is_in_order(names, own)
   claim is_sorted_from(names, earlier + own, in_buckets(names, plan, offsets, 0, bucket + 1))
 
-  unfold is_sorted_from(names, earlier, in_buckets(names, plan, offsets, 0, bucket))
   all_are_in_buckets(names, plan, offsets, chunk_bounds, outcomes)
-  members_are(names, plan, offsets, 0, bucket, earlier)
-  members_are(names, plan, offsets, bucket, bucket + 1, own)
   prove every a in earlier {
     every b in own { standing(names, a) < standing(names, b) }
   } by {
     plan.buckets_are_in_order(names, a, b)
   }
-
-  prove is_in_order(names, earlier + own)
-  buckets_join(names, plan, offsets, bucket)
-  unfold is_sorted_from(names, earlier + own, in_buckets(names, plan, offsets, 0, bucket + 1))
 }
 
 // One bucket
@@ -450,9 +348,7 @@ proof fn gathers_the_bucket(
   claim gathered(offsets, chunk_bounds, outcomes, bucket, end)
     == in_buckets(names, plan, offsets[..chunk_bounds[end]], bucket, bucket + 1)
 
-  if end == 0 {
-    in_all_or_none(names, plan, offsets[..0], bucket, bucket + 1)
-  } else {
+  if end > 0 {
     gathers_the_bucket(names, plan, offsets, chunk_bounds, outcomes, bucket, end - 1)
     adds_chunk(names, plan, offsets, chunk_bounds, outcomes, end - 1, bucket, bucket + 1)
   }
@@ -489,7 +385,6 @@ proof fn bucket_resumes(
   claim tie_at_depth(names, own, point.0, point.1)
 
   all_are_in_buckets(names, plan, offsets, chunk_bounds, outcomes)
-  in_all_or_none(names, plan, offsets, bucket, bucket + 1)
   prove every a in own { Bookmark { start: a, cursor: a + point.1 }.is_in(names) } by {
     plan.bucket_ties(names, outcomes, a, a)
   }
@@ -525,11 +420,4 @@ proof fn resumed_entries_tie(
   claim source.are_places(entries.places)
     and multikey.all_tie(source, stage, entries.places[..offsets.size])
   claim source.starts(entries.places[..offsets.size]) == offsets
-
-  source.packing.offset_is_a_place(0)
-  prove every at, place in entries.places { source.is_place(place) } by {
-    if at < offsets.size {
-      prove Bookmark { start: offsets[at], cursor: offsets[at] + depth }.is_in(source.names)
-    }
-  }
 }

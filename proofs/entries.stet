@@ -57,10 +57,6 @@ proof fn target_is_inside(classes: [u64], at: Int) {
   claim target_of(classes, at)
     < rank + count_equal(classes, classes[at], classes.size)
     <= classes.size
-
-  unfold target_of(classes, at)
-  count_grows(classes, at, classes.size)
-  classes_dont_overlap(classes, classes[at], classes[at], classes.size)
 }
 
 proof fn targets_differ(classes: [u64], i: Int, j: Int) {
@@ -75,7 +71,6 @@ proof fn targets_differ(classes: [u64], i: Int, j: Int) {
     == (classes[i] == classes[j])
 
   target_is_inside(classes, i)
-  target_is_inside(classes, j)
   classes_dont_overlap(classes, classes[i], classes[j], classes.size)
   classes_dont_overlap(classes, classes[j], classes[i], classes.size)
   if i != j { count_grows(classes, min(i, j), max(i, j)) }
@@ -101,8 +96,6 @@ proof fn scattering_reorders(before: [Int], after: [Int], targets: [Int]) {
       rest,
       targets[..last].map(target => target - Int(target > gap)),
     )
-    prove after == after[..gap] + [before[last]] + after[gap + 1..]
-    prove before == before[..last] + [before[last]]
   }
 }
 
@@ -135,8 +128,6 @@ proof fn targets_are_distinct(classes: [u64]) {
 
   claim every j in 0..classes.size {
     every i in 0..j { target_of(classes, i) != target_of(classes, j) }
-  } by {
-    targets_differ(classes, i, j)
   }
 }
 
@@ -146,7 +137,6 @@ proof fn every_index_is_a_target(classes: [u64], target: Int) {
 
   targets_are_distinct(classes)
   scattering_reorders(targets_of(classes), range_list(0, classes.size), targets_of(classes))
-  permutation_has_same_items(range_list(0, classes.size), targets_of(classes))
   prove range_list(0, classes.size)[target] == target
 }
 
@@ -313,23 +303,7 @@ proof fn gathers_row<T: Exact>(
   claim is_gathered(after, total, items, sides, side, end)
 
   unfold has_lanes(before, after, count, row, lanes)
-  unfold has_gathered(before, count, items, sides, side, at)
-  lanes_are_counted(lanes)
   row_is_counted(sides, side, at, lanes, 8)
-  prove every i in 0..end {
-    if sides[i] == side {
-      count_equal(sides, side, i) < total
-        and identical(after[count_equal(sides, side, i)], items[i])
-    }
-  } by {
-    count_grows(sides, i, end)
-    if i >= at {
-      row_is_counted(sides, side, at, lanes, i - at)
-      prove has_bit(lanes, i - at)
-    }
-  }
-
-  unfold has_gathered(after, total, items, sides, side, end)
 }
 
 proof fn stays_gathered<T: Exact>(
@@ -343,9 +317,6 @@ proof fn stays_gathered<T: Exact>(
   require is_gathered(before, count, items, sides, side, items.size)
   require count <= after.size, every i in 0..count { identical(after[i], before[i]) }
   claim is_gathered(after, count, items, sides, side, items.size)
-
-  unfold has_gathered(before, count, items, sides, side, items.size)
-  unfold has_gathered(after, count, items, sides, side, items.size)
 }
 
 spec fn is_split(
@@ -441,8 +412,6 @@ proof fn parts_are_a_split(
 proof fn is_an_entry(keys: [u64], places: [Int], at: Int) {
   require 0 <= at < min(keys.size, places.size)
   claim has_entry(keys, places, keys[at], places[at])
-
-  unfold has_entry(keys, places, keys[at], places[at])
 }
 
 // Where an entry was.
@@ -488,13 +457,7 @@ proof fn rank_is_first(keys: [u64], at: Int, end: Int) {
   claim if is_rank(keys, target_of(keys, at), end) { is_first }
   claim if is_first and at < end { is_rank(keys, target_of(keys, at), end) }
 
-  if end > 0 {
-    rank_is_first(keys, at, end - 1)
-    target_is_inside(keys, at)
-    target_is_inside(keys, end - 1)
-    targets_differ(keys, at, end - 1)
-    targets_differ(keys, end - 1, at)
-  }
+  if end > 0 { rank_is_first(keys, at, end - 1) }
 }
 
 proof fn ranks_are_inside(keys: [u64], rank: Int, end: Int) {
@@ -502,10 +465,7 @@ proof fn ranks_are_inside(keys: [u64], rank: Int, end: Int) {
   decreases end
   claim not is_rank(keys, rank, end)
 
-  if end > 0 {
-    ranks_are_inside(keys, rank, end - 1)
-    target_is_inside(keys, end - 1)
-  }
+  if end > 0 { ranks_are_inside(keys, rank, end - 1) }
 }
 
 proof fn targets_sort(old_keys: [u64], old_places: [Int], keys: [u64], places: [Int]) {
@@ -568,13 +528,7 @@ proof fn pairs_are_sorted(
   claim is_permutation(places, old_places)
   claim every at in 0..keys.size { has_entry(old_keys, old_places, keys[at], places[at]) }
 
-  permutation_map(pairs, given, pair => pair.1)
   prove pairs.map(pair => pair.1) == places and given.map(pair => pair.1) == old_places
-  permutation_has_same_items(pairs, given)
-  prove every at in 0..keys.size { has_entry(old_keys, old_places, keys[at], places[at]) } by {
-    prove given.has(pairs[at])
-    unfold has_entry(old_keys, old_places, keys[at], places[at])
-  }
 }
 
 pub proof fn sets_bit(bits: u64, at: Int) {

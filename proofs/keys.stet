@@ -12,32 +12,6 @@ pub spec fn key_of(slots: [u8]) -> u64 {
 pub proof fn loaded_key_has_slots(bytes: [u8]) {
   require bytes.size >= 8
   claim every k in 0..8 { slot(bytes.load_be64(0), k) == bytes[k] }
-
-  slots_of_sum(
-    bytes.load_be64(0),
-    bytes[0],
-    bytes[1],
-    bytes[2],
-    bytes[3],
-    bytes[4],
-    bytes[5],
-    bytes[6],
-    bytes[7],
-  )
-}
-
-proof fn slots_of_sum(key: u64, a: u8, b: u8, c: u8, d: u8, e: u8, f: u8, g: u8, h: u8) {
-  require key
-    == (Int(a) << 56)
-      + (Int(b) << 48)
-      + (Int(c) << 40)
-      + (Int(d) << 32)
-      + (Int(e) << 24)
-      + (Int(f) << 16)
-      + (Int(g) << 8)
-      + h
-  claim slot(key, 0) == a and slot(key, 1) == b and slot(key, 2) == c and slot(key, 3) == d
-  claim slot(key, 4) == e and slot(key, 5) == f and slot(key, 6) == g and slot(key, 7) == h
 }
 
 pub proof fn same_slots(a: u64, b: u64) {
@@ -83,7 +57,6 @@ proof fn byte_keys_compare(names: Names, a: Int, size_a: Size, b: Int, size_b: S
     }
 
   (key_a, key_b) = (bytes_key(names, a, size_a), bytes_key(names, b, size_b))
-  prove every k in 0..same { slot(key_a, k) == slot(key_b, k) }
   if same < limit {
     if names.byte(a + same) < names.byte(b + same) {
       lower_slot(key_a, key_b, same)
@@ -91,11 +64,10 @@ proof fn byte_keys_compare(names: Names, a: Int, size_a: Size, b: Int, size_b: S
       lower_slot(key_b, key_a, same)
     }
   } else if min(size_a, 8) < min(size_b, 8) {
+    // A name that ends comes first, even if the other goes on with NULs.
     lower_slot(key_a, key_b, 7)
   } else if min(size_b, 8) < min(size_a, 8) {
     lower_slot(key_b, key_a, 7)
-  } else {
-    same_slots(key_a, key_b)
   }
 }
 
@@ -106,8 +78,6 @@ pub proof fn skip_same_digits(names: Names, a: Int, b: Int, count: Int) {
   claim names.run(a + count) == names.run(b + count)
   claim by_pieces(names, a, b) == by_pieces(names, a + count, b + count)
 
-  names.run_shrinks(a, a + count)
-  names.run_shrinks(b, b + count)
   text_order.skip_alike(names, a, b, count)
 }
 
@@ -144,15 +114,9 @@ pub proof fn spelling_keys_are_faithful(names: Names, a: Int, b: Int) {
   same = count_same(names, a, b, min(min(size_a, size_b), code_bytes))
   byte_keys_compare(names, a, size_a, b, size_b)
   text_order.skip_same(names, a, b, same)
-  text_order.first_byte_decides(names, a + same, b + same)
-  outer_slots(bytes_key(names, a, size_a))
-  prove names.is_end(a + same) == (same == size_a) and names.is_end(b + same) == (same == size_b)
 }
 
 pub proof fn byte_keys_make_progress(names: Names, stage: Stage, cursor: Int) {
   require names.has(cursor), stage is :digits | :spelling
   claim makes_progress(names, stage, cursor, bytes_reading(names, stage, cursor))
-
-  outer_slots(bytes_reading(names, stage, cursor).key)
-  prove not names.is_digit(names.end(cursor))
 }

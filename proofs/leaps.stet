@@ -9,10 +9,7 @@ proof fn skip_same_bytes(names: Names, stage: Stage, prefix: Prefix, cursor: Int
   decreases count
   claim exit(names, stage, prefix, 0, cursor) == exit(names, stage, prefix, count, cursor + count)
 
-  if count > 0 {
-    skip_same_bytes(names, stage, prefix, cursor, count - 1)
-    unfold exit(names, stage, prefix, count - 1, cursor + count - 1)
-  }
+  if count > 0 { skip_same_bytes(names, stage, prefix, cursor, count - 1) }
 }
 
 proof fn skip_alike_pieces(names: Names, prefix: Prefix, done: Int, at: Int, count: Int) {
@@ -26,18 +23,12 @@ proof fn skip_alike_pieces(names: Names, prefix: Prefix, done: Int, at: Int, cou
   if count > 0 {
     (wanted, run) = (prefix.from + done, names.run(at))
     prove run < count
-    prove every i in wanted..wanted + run + 1 {
-      text_order.rank_at(names, i) == text_order.rank_at(names, i - wanted + at)
-    }
 
     prove every i in wanted..wanted + run {
       names.byte(i) == names.byte(i - wanted + at) and names.is_digit(i)
     }
 
-    names.run_is(wanted, run)
     prove names.text[at..at + run] == names.text[wanted..wanted + run]
-    text_order.digits_decide(names, at, wanted)
-    unfold exit(names, :pieces, prefix, done, at)
     skip_alike_pieces(names, prefix, done + max(1, run), at + max(1, run), count - max(1, run))
   }
 }
@@ -49,11 +40,7 @@ pub proof fn passes_if_alike(names: Names, prefix: Prefix, done: Int, at: Int) {
   spec end = at + prefix.size - done
   claim exit(names, :pieces, prefix, done, at) == Exit { done: prefix.size, side: 0, cursor: end }
 
-  prove done == prefix.size
-    or text_order.rank_at(names, end - 1)
-      == text_order.rank_at(names, prefix.from + prefix.size - 1)
   skip_alike_pieces(names, prefix, done, at, prefix.size - done)
-  unfold exit(names, :pieces, prefix, prefix.size, end)
 }
 
 // A leap stays within its name, and moves on if it passes anything.
@@ -65,10 +52,7 @@ pub proof fn exit_is_in_name(names: Names, stage: Stage, prefix: Prefix, done: I
   claim at <= found.cursor <= names.end(at)
   claim if found.side == 0 and done < prefix.size { at < found.cursor }
 
-  unfold exit(names, stage, prefix, done, at)
   if done < prefix.size and found != (Exit { done, side: found.side, cursor: at }) {
-    prove not names.is_end(at) and not names.is_digit(names.end(at))
-    names.end_stays(at, step(names, stage, at))
     exit_is_in_name(
       names,
       stage,
@@ -91,13 +75,9 @@ pub proof fn exits_compare(names: Names, stage: Stage, prefix: Prefix, done: Int
     == if order != 0 { order } else { keys.by_stage(names, stage, exit_a.cursor, exit_b.cursor) }
   claim if order == 0 and stage is :digits { names.run(exit_a.cursor) == names.run(exit_b.cursor) }
 
-  unfold exit(names, stage, prefix, done, a)
-  unfold exit(names, stage, prefix, done, b)
   if done < prefix.size {
     wanted = prefix.from + done
     prove not names.is_end(wanted) and (stage is not :digits or names.is_digit(wanted))
-    text_order.first_piece_decides(names, a, b)
-    text_order.first_byte_decides(names, a, b)
     if stage is :digits { text_order.one_byte(names, a, b) }
     if (exit_a.side == 0 or exit_a.done > done) and (exit_b.side == 0 or exit_b.done > done) {
       exits_compare(
@@ -109,8 +89,6 @@ pub proof fn exits_compare(names: Names, stage: Stage, prefix: Prefix, done: Int
         step(names, stage, b),
       )
     }
-
-    cases stage
   }
 }
 
@@ -120,7 +98,4 @@ pub proof fn rank_keeps_the_stage(stage: Stage, prefix: Prefix, found: Exit, key
     found.side == 0 or 0 <= found.done < prefix.size,
     key == found.key(prefix)
   claim stage.after(key) == stage and may_follow(key) == (found.side == 0)
-
-  prove key & 0xff == 8
-    and key >> 56 == if found.side == 0 { 0x80 } else if found.side < 0 { 0 } else { 0xff }
 }

@@ -192,11 +192,6 @@ proof fn stays_keyed(source: Source, before: Entries, after: Entries, group: Gro
   }
 
   claim are_keyed(source, after.keys, after.places, group.stage, group.max_reads, group.from, to)
-
-  unfold are_keyed(
-    source, before.keys, before.places, group.stage, group.max_reads, group.from, group.to,
-  )
-  unfold are_keyed(source, after.keys, after.places, group.stage, group.max_reads, group.from, to)
 }
 
 proof fn stay_waiting(
@@ -210,29 +205,18 @@ proof fn stay_waiting(
   decreases pending.size
   claim are_waiting(source, after, pending, from)
 
-  unfold are_waiting(source, before, pending, from)
   prove every at in from..before.count() {
     standing_at(source, after, at) == standing_at(source, before, at)
   }
 
   end = front(pending, before.count())
-  prove is_settled(source, after, from, end) by {
-    unfold is_settled(source, before, from, end)
-    unfold is_settled(source, after, from, end)
-  }
+  prove is_settled(source, after, from, end)
 
   if pending.last() is some(group) {
     stay_waiting(source, before, after, pending[..pending.size - 1], group.to)
-    prove precedes(source, after, group.from, group.to) by {
-      unfold precedes(source, before, group.from, group.to)
-      unfold precedes(source, after, group.from, group.to)
-    }
 
-    prove after.places[group.from..group.to] == before.places[group.from..group.to]
     if group.has_keys { stays_keyed(source, before, after, group, group.to) }
   }
-
-  unfold are_waiting(source, after, pending, from)
 }
 
 // Reordering `from..to` doesn't change whether `low..high` precedes the rest, unless it crosses an
@@ -251,73 +235,18 @@ proof fn still_precedes(
   require high <= from or (low <= from and to <= high)
   claim precedes(source, after, low, high)
 
-  unfold precedes(source, before, low, high)
   prove every i in low..high {
     every j in high..after.count() {
       standing_at(source, after, i) <= standing_at(source, after, j)
     }
-  } by {
-    old_i = source.earlier_index(before.places, after.places, from, to, i)
-    old_j = source.earlier_index(before.places, after.places, from, to, j)
-    prove standing_at(source, before, old_i) <= standing_at(source, before, old_j)
   }
-
-  unfold precedes(source, after, low, high)
-}
-
-proof fn settles(source: Source, entries: Entries, pending: [Group], from: Int, to: Int) {
-  require from <= to,
-    is_settled(source, entries, from, to),
-    are_waiting(source, entries, pending, to)
-  claim are_waiting(source, entries, pending, from)
-
-  end = front(pending, entries.count())
-  unfold are_waiting(source, entries, pending, to)
-  prove is_settled(source, entries, from, end) by {
-    unfold is_settled(source, entries, from, to)
-    unfold is_settled(source, entries, to, end)
-    unfold is_settled(source, entries, from, end)
-  }
-
-  unfold are_waiting(source, entries, pending, from)
 }
 
 // The main loop
 
-proof fn first_group_waits(source: Source, entries: Entries, group: Group, pending: [Group]) {
-  require source.suits(entries), group.from == 0, group.to == entries.count(), not group.has_keys
-  require group.max_reads == 1 << 60,
-    group.splits_left == 0,
-    all_tie(source, group.stage, entries.places[..group.to])
-  require if group.to > 1 { identical(pending, [group]) } else { pending.size == 0 }
-  claim are_waiting(source, entries, pending, 0)
-    and source.keeps_names(entries.places, entries.places, 0, group.to)
-
-  source.moving_cursors_keeps_names(entries.places, entries.places, 0, group.to)
-  unfold are_waiting(source, entries, pending, 0)
-  if group.to > 1 {
-    unfold are_waiting(source, entries, pending[..0], group.to)
-    unfold is_settled(source, entries, 0, 0)
-    unfold is_settled(source, entries, group.to, group.to)
-    unfold precedes(source, entries, 0, group.to)
-    unfold are_tied(
-      source,
-      entries.places[..group.to],
-      group.stage,
-      group.may_leap,
-      group.max_reads,
-    )
-  } else {
-    unfold is_settled(source, entries, 0, group.to)
-  }
-}
-
 proof fn takes_up(source: Source, entries: Entries, pending: [Group], group: Group) {
   require are_waiting(source, entries, pending + [group], 0)
   claim is_next(source, entries, pending, group) and is_settled(source, entries, 0, group.from)
-
-  unfold are_waiting(source, entries, pending + [group], 0)
-  prove identical((pending + [group])[..pending.size], pending)
 }
 
 proof fn earlier_names_stay(
@@ -332,31 +261,16 @@ proof fn earlier_names_stay(
   require is_settled(source, before, 0, from), are_waiting(source, after, pending, from)
   claim are_waiting(source, after, pending, 0)
 
-  unfold is_settled(source, before, 0, from)
   prove every i in 0..from {
     every j in i..after.count() {
       standing_at(source, after, i) <= standing_at(source, after, j)
     }
-  } by {
-    old_j = source.earlier_index(before.places, after.places, from, to, j)
-    prove standing_at(source, before, i) <= standing_at(source, before, old_j)
   }
-
-  unfold is_settled(source, after, 0, from)
-  settles(source, after, pending, 0, from)
 }
 
 proof fn all_are_in_order(source: Source, entries: Entries) {
   require entries.count() >= 0, are_waiting(source, entries, [], 0)
   claim is_in_order(source.names, source.starts(entries.places[..entries.count()]))
-
-  unfold are_waiting(source, entries, [], 0)
-  unfold is_settled(source, entries, 0, entries.count())
-  prove every j in 0..entries.count() {
-    every i in 0..j {
-      standing_at(source, entries, i) <= standing_at(source, entries, j)
-    }
-  }
 }
 
 // Reading keys
@@ -381,13 +295,9 @@ proof fn reading_gives_keys(
   )
 
   (names, stage, given) = (source.names, group.stage, before.places[group.from..group.to])
-  source.moving_cursors_keeps_names(before.places, after.places, group.from, group.to)
-  unfold are_tied(source, given, stage, group.may_leap, group.max_reads)
   prove every i in group.from..group.to {
     keyed_at(source, after.keys, after.places, i)
       == ties.read_next(names, stage, prefix, source.mark(given[i - group.from]))
-  } by {
-    unfold source.has_read(stage, prefix, before.places[i], after.keys[i], after.places[i])
   }
 
   prove every i in group.from..group.to {
@@ -414,8 +324,6 @@ proof fn reading_gives_keys(
       source.mark(given[j - group.from]),
     )
   }
-
-  unfold are_keyed(source, after.keys, after.places, stage, group.max_reads, group.from, group.to)
 }
 
 proof fn stays_next(
@@ -451,33 +359,9 @@ proof fn reordering_keeps_keys(
 
   claim are_keyed(source, keys, places, group.stage, group.max_reads, group.from, group.to)
 
-  unfold are_keyed(
-    source, before.keys, before.places, group.stage, group.max_reads, group.from, group.to,
-  )
   prove every i in group.from..group.to {
     ties.reads_after(source.names, group.stage, keyed_at(source, keys, places, i)) < group.max_reads
-  } by {
-    old_i = before.index_of(group.from, group.to, keys[i], places[i])
-    prove keyed_at(source, keys, places, i) == keyed_at(source, before.keys, before.places, old_i)
   }
-
-  prove every i in group.from..group.to {
-    every j in group.from..group.to {
-      ties.keys_decide(
-        source.names,
-        group.stage,
-        keyed_at(source, keys, places, i),
-        keyed_at(source, keys, places, j),
-      )
-    }
-  } by {
-    old_i = before.index_of(group.from, group.to, keys[i], places[i])
-    old_j = before.index_of(group.from, group.to, keys[j], places[j])
-    prove keyed_at(source, keys, places, i) == keyed_at(source, before.keys, before.places, old_i)
-    prove keyed_at(source, keys, places, j) == keyed_at(source, before.keys, before.places, old_j)
-  }
-
-  unfold are_keyed(source, keys, places, group.stage, group.max_reads, group.from, group.to)
 }
 
 // Part of a group precedes the rest if its keys are lower than the group's later ones.
@@ -499,49 +383,6 @@ proof fn lower_keys_precede(
   }
 
   claim precedes(source, entries, from, to)
-
-  unfold are_keyed(source, keys, entries.places, group.stage, group.max_reads, group.from, group.to)
-  unfold precedes(source, entries, group.from, group.to)
-  prove every i in from..to {
-    every j in to..entries.count() {
-      standing_at(source, entries, i) <= standing_at(source, entries, j)
-    }
-  } by {
-    if j < group.to {
-      prove keys[i] < keys[j]
-      unfold ties.keys_decide(
-        source.names,
-        group.stage,
-        keyed_at(source, keys, entries.places, i),
-        keyed_at(source, keys, entries.places, j),
-      )
-    }
-  }
-
-  unfold precedes(source, entries, from, to)
-}
-
-proof fn equal_keys_tie(
-  source: Source,
-  keys: [u64],
-  places: [Int],
-  group: Group,
-  from: Int,
-  to: Int,
-  key: u64,
-) {
-  require group.from <= from <= to <= group.to <= min(keys.size, places.size),
-    every at in from..to { keys[at] == key }
-  require are_keyed(source, keys, places, group.stage, group.max_reads, group.from, group.to)
-  claim share_key(source, places[from..to], group.stage, group.max_reads, key)
-
-  part = places[from..to]
-  unfold are_keyed(source, keys, places, group.stage, group.max_reads, group.from, group.to)
-  prove every at in 0..part.size {
-    Keyed { mark: source.mark(part[at]), key } == keyed_at(source, keys, places, from + at)
-  }
-
-  unfold share_key(source, part, group.stage, group.max_reads, key)
 }
 
 proof fn part_is_keyed(
@@ -558,13 +399,6 @@ proof fn part_is_keyed(
     source, keys, entries.places, group.stage, group.max_reads, group.from, group.to,
   )
   claim are_keyed(source, entries.keys, entries.places, group.stage, group.max_reads, from, to)
-
-  unfold are_keyed(source, keys, entries.places, group.stage, group.max_reads, group.from, group.to)
-  prove every at in from..to {
-    keyed_at(source, entries.keys, entries.places, at) == keyed_at(source, keys, entries.places, at)
-  }
-
-  unfold are_keyed(source, entries.keys, entries.places, group.stage, group.max_reads, from, to)
 }
 
 proof fn reordering_keeps_the_rest(
@@ -582,7 +416,6 @@ proof fn reordering_keeps_the_rest(
 
   source.reordering_keeps_names(before.places, after.places, group.from, group.to)
   stay_waiting(source, before, after, pending, group.to)
-  still_precedes(source, before, after, group.from, group.to, group.from, group.to)
 }
 
 proof fn splitting_makes_parts(
@@ -614,10 +447,7 @@ proof fn splitting_makes_parts(
   reordering_keeps_keys(source, before, known, after.places, group)
   lower_keys_precede(source, after, known, group, group.from, from)
   lower_keys_precede(source, after, known, group, from, to)
-  lower_keys_precede(source, after, known, group, to, group.to)
   part_is_keyed(source, known, after, group, group.from, from)
-  equal_keys_tie(source, known, after.places, group, from, to, pivot)
-  part_is_keyed(source, known, after, group, to, group.to)
 }
 
 proof fn lower_part_stays(source: Source, before: Entries, after: Entries, part: Group, to: Int) {
@@ -628,7 +458,6 @@ proof fn lower_part_stays(source: Source, before: Entries, after: Entries, part:
   require source.keeps_names(before.places, after.places, part.to, to), after.keys == before.keys
   claim is_ready(source, after, part) and precedes(source, after, part.from, part.to)
 
-  stays_keyed(source, before, after, part, part.to)
   still_precedes(source, before, after, part.to, to, part.from, part.to)
 }
 
@@ -644,16 +473,6 @@ proof fn adds_group(
   require is_ready(source, entries, part), precedes(source, entries, part.from, part.to)
   require identical(after, if part.to - part.from > 1 { before + [part] } else { before })
   claim has_divided(source, entries, after, group, part.from)
-
-  if part.to - part.from > 1 {
-    unfold is_settled(source, entries, part.from, part.from)
-    prove identical(after[..after.size - 1], before)
-    unfold are_waiting(source, entries, after, part.from)
-  } else {
-    unfold precedes(source, entries, part.from, part.to)
-    unfold is_settled(source, entries, part.from, part.to)
-    settles(source, entries, before, part.from, part.to)
-  }
 }
 
 // Runs of equal keys in a sorted group
@@ -707,7 +526,6 @@ proof fn sorting_starts_runs(
 
   reordering_keeps_the_rest(source, before, after, pending, group)
   reordering_keeps_keys(source, before, after.keys, after.places, group)
-  unfold has_runs_before(source, after, pending, group, group.to)
 }
 
 proof fn run_ties(
@@ -726,15 +544,9 @@ proof fn run_ties(
     and has_divided(source, entries, pending, run, to)
   claim precedes(source, entries, group.from, from)
 
-  unfold has_runs_before(source, entries, pending, group, to)
   left = Group { ..group, to }
-  prove every i in group.from..from {
-    entries.keys[i] <= entries.keys[from - 1] < entries.keys[from]
-  }
 
   lower_keys_precede(source, entries, entries.keys, left, group.from, from)
-  lower_keys_precede(source, entries, entries.keys, left, from, to)
-  equal_keys_tie(source, entries.keys, entries.places, left, from, to, entries.keys[from])
 }
 
 proof fn earlier_runs_stay(
@@ -754,10 +566,8 @@ proof fn earlier_runs_stay(
   claim has_runs_before(source, after, pending, group, from)
 
   run_ties(source, before, waiting, group, from, to)
-  unfold has_runs_before(source, before, waiting, group, to)
   stays_keyed(source, before, after, Group { ..group, to }, from)
   still_precedes(source, before, after, from, to, group.from, from)
-  unfold has_runs_before(source, after, pending, group, from)
 }
 
 proof fn skips_singles(
@@ -774,20 +584,7 @@ proof fn skips_singles(
   decreases to
   claim has_runs_before(source, entries, pending, group, from)
 
-  if from < to {
-    run_ties(source, entries, pending, group, to - 1, to)
-    ties_need_nothing(
-      source,
-      entries,
-      pending,
-      Group { ..group, from: to - 1, to },
-      entries.keys[to - 1],
-    )
-    source.moving_cursors_keeps_names(entries.places, entries.places, to - 1, to)
-    unfold has_runs_before(source, entries, pending, group, to)
-    earlier_runs_stay(source, entries, entries, pending, pending, group, to - 1, to)
-    skips_singles(source, entries, pending, group, from, to - 1)
-  }
+  if from < to { skips_singles(source, entries, pending, group, from, to - 1) }
 }
 
 // `firsts` is what `sort_few` returned for the range.
@@ -802,8 +599,6 @@ spec fn are_runs(firsts: u64, runs: u64, end: Int) -> Bool {
     has_bit(runs, k) == (k < end and has_bit(firsts, k) and not has_bit(firsts, k + 1))
   }
 }
-
-proof fn runs_are(firsts: u64) { claim are_runs(firsts, firsts & ~(firsts >> 1), 64) by bits }
 
 proof fn top_bit(runs: u64, first: Int) {
   require runs != 0, first == runs.bit_width() - 1
@@ -821,28 +616,13 @@ proof fn next_bit(firsts: u64, first: Int) {
   claim every k in 0..64 { not first < k <= next or has_bit(firsts, k) == (k == next) } by bits
 }
 
-proof fn no_runs(keys: [u64], from: Int, to: Int, firsts: u64, runs: u64, low: Int, high: Int) {
-  require are_firsts(keys, from, to, firsts),
-    from <= low <= high <= to,
-    are_runs(firsts, runs, high - from)
-  require low == high or has_bit(firsts, low - from),
-    every k in low - from..64 { not has_bit(runs, k) }
-  decreases high - low
-  claim are_singles(keys, from, low, high)
-
-  if low < high { no_runs(keys, from, to, firsts, runs, low + 1, high) }
-}
-
 proof fn no_firsts(keys: [u64], from: Int, to: Int, firsts: u64, low: Int, high: Int) {
   require are_firsts(keys, from, to, firsts), from <= low < high <= to, has_bit(firsts, low - from)
   require every k in low - from + 1..high - from { not has_bit(firsts, k) }
   decreases high
   claim is_run(keys, from, low, high)
 
-  if low + 1 < high {
-    no_firsts(keys, from, to, firsts, low, high - 1)
-    prove not has_bit(firsts, high - 1 - from)
-  }
+  if low + 1 < high { no_firsts(keys, from, to, firsts, low, high - 1) }
 }
 
 proof fn last_run(
@@ -868,7 +648,6 @@ proof fn last_run(
   top_bit(runs, first)
   next_bit(firsts, first)
   no_firsts(keys, from, to, firsts, from + first, run_end)
-  no_runs(keys, from, to, firsts, runs, run_end, end)
 }
 
 // Names that tied
@@ -884,38 +663,6 @@ proof fn ties_need_nothing(
     has_divided(source, entries, pending, group, group.to)
   require group.to - group.from < 2 or group.stage.after(key) is none
   claim has_divided(source, entries, pending, group, group.from)
-
-  part = entries.places[group.from..group.to]
-  unfold share_key(source, part, group.stage, group.max_reads, key)
-  prove every j in 0..part.size {
-    every i in 0..j { source.mark(part[i]).start == source.mark(part[j]).start }
-  } by {
-    unfold ties.keys_decide(
-      source.names,
-      group.stage,
-      Keyed { mark: source.mark(part[i]), key },
-      Keyed { mark: source.mark(part[j]), key },
-    )
-  }
-
-  rising_part_settles(source, entries, pending, group)
-}
-
-proof fn rising_part_settles(source: Source, entries: Entries, pending: [Group], group: Group) {
-  require group.is_within(entries),
-    precedes(source, entries, group.from, group.to),
-    are_waiting(source, entries, pending, group.to)
-  require rises(source, entries.places[group.from..group.to], group.to - group.from)
-  claim are_waiting(source, entries, pending, group.from)
-
-  part = entries.places[group.from..group.to]
-  unfold precedes(source, entries, group.from, group.to)
-  prove every at in group.from..group.to {
-    standing_at(source, entries, at) == standing_of(source, part[at - group.from])
-  }
-
-  unfold is_settled(source, entries, group.from, group.to)
-  settles(source, entries, pending, group.from, group.to)
 }
 
 proof fn ties_can_be_compared(
@@ -931,33 +678,6 @@ proof fn ties_can_be_compared(
 
   spec part = entries.places[group.from..group.to]
   claim can_compare(source, part, stage is :pieces)
-
-  unfold share_key(source, part, group.stage, group.max_reads, key)
-  prove every a in part {
-    every b in part { cursors_tell(source, a, b, stage is :pieces) }
-  } by {
-    unfold ties.keys_decide(
-      source.names,
-      group.stage,
-      Keyed { mark: source.mark(a), key },
-      Keyed { mark: source.mark(b), key },
-    )
-    unfold ties.tie(
-      source.names,
-      stage,
-      ties.resumed(group.stage, key, source.mark(a)),
-      ties.resumed(group.stage, key, source.mark(b)),
-    )
-  }
-}
-
-proof fn stay_comparable(source: Source, before: [Int], after: [Int], has_pieces: Bool) {
-  require is_permutation(after, before),
-    source.are_places(before),
-    can_compare(source, before, has_pieces)
-  claim source.are_places(after) and can_compare(source, after, has_pieces)
-
-  permutation_has_same_items(after, before)
 }
 
 proof fn sorted_part_is_settled(
@@ -976,7 +696,6 @@ proof fn sorted_part_is_settled(
 
   stay_waiting(source, before, after, pending, group.to)
   still_precedes(source, before, after, group.from, group.to, group.from, group.to)
-  rising_part_settles(source, after, pending, group)
 }
 
 proof fn ties_go_on(
@@ -1014,25 +733,11 @@ proof fn ties_go_on(
   unfold share_key(source, given, group.stage, group.max_reads, key)
   prove every at in 0..part.size {
     0 <= ties.reads_left(names, next.stage, source.mark(part[at]), next.may_leap) <= next.max_reads
-  } by {
-    unfold ties.reads_after(names, group.stage, Keyed { mark: source.mark(given[at]), key })
   }
 
-  prove 0
-    <= ties.reads_left(names, next.stage, source.mark(part[0]), next.may_leap)
-    <= next.max_reads
   prove every i in 0..part.size {
     every j in 0..part.size {
       ties.tie(names, next.stage, source.mark(part[i]), source.mark(part[j]))
     }
-  } by {
-    unfold ties.keys_decide(
-      names,
-      group.stage,
-      Keyed { mark: source.mark(given[i]), key },
-      Keyed { mark: source.mark(given[j]), key },
-    )
   }
-
-  unfold are_tied(source, part, next.stage, next.may_leap, next.max_reads)
 }

@@ -25,17 +25,6 @@ spec fn are_leading_zeros(bytes: [u8], bits: Int) -> Bool {
   }
 }
 
-proof fn quarter_bits(mask: u64, quarter: Int, k: Int) {
-  require 0 <= quarter < 4, 0 <= k < horizon
-  claim is_set(Int((mask >> (window * quarter)) & 0xfff), k)
-    == has_bit(mask, window * quarter + k) by bits
-}
-
-proof fn is_subset(part: u64, whole: u64) {
-  require every k in 0..64 { not has_bit(part, k) or has_bit(whole, k) }
-  claim part & ~whole == 0 by bits
-}
-
 proof fn quarter_has_leading_zeros(
   windows: [u8],
   zeros: u64,
@@ -50,19 +39,6 @@ proof fn quarter_has_leading_zeros(
   spec bytes = windows[window * quarter..window * quarter + window]
   spec bits = Int((leading >> (window * quarter)) & 0xfff)
   claim are_leading_zeros(bytes, bits)
-
-  prove every k in 0..horizon {
-    is_set(bits, k)
-      == (bytes[k] == '0'
-        and bytes[k + 1].is_digit()
-        and (k == 0 or not bytes[k - 1].is_digit() or is_set(bits, k - 1)))
-  } by {
-    quarter_bits(leading, quarter, k)
-    if k > 0 { quarter_bits(leading, quarter, k - 1) }
-    prove (window * quarter + k) % window == k
-  }
-
-  unfold are_leading_zeros(bytes, bits)
 }
 
 // Squeezing
@@ -140,8 +116,6 @@ proof fn kept_is_after_zeros(
       pieces.after_zeros(names, cursor + from)
     }
 
-  unfold are_leading_zeros(bytes, zeros)
-  prove is_set(zeros, from) == (from < kept)
   if from < kept {
     kept_is_after_zeros(names, cursor, bytes, zeros, from + 1, kept)
   }
@@ -161,7 +135,6 @@ proof fn kept_is_spot(
   claim spot(names, cursor, k) == cursor + order[k] and not is_set(zeros, order[k])
 
   from = if k == 0 { 0 } else { Int(order[k - 1]) + 1 }
-  prove is_next_kept(zeros, from, order[k])
   if k > 0 { kept_is_spot(names, cursor, bytes, zeros, order, k - 1) }
   kept_is_after_zeros(names, cursor, bytes, zeros, from, order[k])
 }
@@ -193,8 +166,6 @@ proof fn lane_is_squeezed(
       kept_is_spot(names, cursor, bytes, zeros, order, k)
     }
   }
-
-  unfold is_squeezed_window(names, bytes, head, tail)
 }
 
 // Encoding
@@ -283,11 +254,6 @@ proof fn codes_are_kept(codes: u64, firsts: u64) {
   } by bits
 }
 
-proof fn slots_or(a: u64, b: u64, c: u64, k: Int) {
-  require 0 <= k < 8
-  claim slot(a | b | c, k) == slot(a, k) | slot(b, k) | slot(c, k) by bits
-}
-
 spec fn Lane.is_digit(self, k: Int) -> Bool {
   if 0 <= k < 8 {
     byte_of(@digits, k) != 0
@@ -345,14 +311,7 @@ proof fn Lane.has_run(self, digits: u64, more_digits: u64, k: Int) {
   decreases 8 - k
   claim slot_run(digits, more_digits, k) == if @has_ended(k) { 0 } else { @run(k) }
 
-  if k < 7 {
-    @has_run(digits, more_digits, k + 1)
-  } else {
-    prove @run(8) == later_run(@later_digits, 0) by {
-      unfold @run(8) 5
-      unfold later_run(@later_digits, 0) 5
-    }
-  }
+  if k < 7 { @has_run(digits, more_digits, k + 1) }
 }
 
 proof fn Lane.has_parts(self, digits: u64, more_digits: u64, lengths: u64, firsts: u64) {
@@ -364,15 +323,12 @@ proof fn Lane.has_parts(self, digits: u64, more_digits: u64, lengths: u64, first
 
   claim every k in 0..8 {
     slot(lengths, k) == if @has_ended(k) { 0 } else { @run(k) }
-  } by {
-    @has_run(digits, more_digits, k)
   }
 
   claim every k in 0..8 {
     slot(firsts, k) == if @is_marked(k) { 0xff } else { 0 }
   } by {
     @has_run(digits, more_digits, k)
-    if k < 7 { @has_run(digits, more_digits, k + 1) }
   }
 }
 
@@ -386,16 +342,7 @@ proof fn Lane.has_last_number(self, digits: u64, more_digits: u64, k: Int) {
   }
 
   @has_run(digits, more_digits, k)
-  @has_digits_before(digits, more_digits, k)
   last_number_is(digits, more_digits, k)
-}
-
-proof fn Lane.has_digits_before(self, digits: u64, more_digits: u64, k: Int) {
-  require @has_digits(digits, more_digits), 0 <= k < 8
-  decreases k
-  claim if slot(digits, k) != 0 { @digits_before(k) + 1 == last_digits(digits, k) }
-
-  if k > 0 { @has_digits_before(digits, more_digits, k - 1) }
 }
 
 proof fn last_number_is(digits: u64, more_digits: u64, k: Int) {
@@ -481,11 +428,7 @@ proof fn Lane.has_the_runs(self, names: Names, cursor: Int, head: u64, tail: u64
   decreases horizon - k
   claim @run(k) == min(names.run(far_spot(names, cursor, k)), horizon - k)
 
-  if k < horizon {
-    @has_the_runs(names, cursor, head, tail, k + 1)
-    prove @is_digit(k) == names.is_digit(far_spot(names, cursor, k))
-    prove not @is_digit(k) or far_spot(names, cursor, k + 1) == far_spot(names, cursor, k) + 1
-  }
+  if k < horizon { @has_the_runs(names, cursor, head, tail, k + 1) }
 }
 
 proof fn Lane.has_the_slots(self, names: Names, cursor: Int, head: u64, tail: u64, k: Int) {
@@ -548,17 +491,10 @@ proof fn lane_is_encoded(names: Names, head: u64, tail: u64, lane: Lane, key: u6
     }
   } by {
     lane.has_the_reading(names, cursor, head, tail, key)
-    pieces.keys_make_progress(names, cursor)
   }
-
-  unfold is_encoded(names, head, tail, max(key, ended), size)
 }
 
 proof fn lane_is_plain(names: Names, bytes: [u8], head: u64, tail: u64, key: u64, size: Int) {
   require is_squeezed_window(names, bytes, head, tail), is_encoded(names, head, tail, key, size)
   claim is_plain_reading(names, bytes, key, size)
-
-  unfold is_squeezed_window(names, bytes, head, tail)
-  unfold is_encoded(names, head, tail, key, size)
-  unfold is_plain_reading(names, bytes, key, size)
 }

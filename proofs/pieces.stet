@@ -1,38 +1,14 @@
 part of pieces
 
-proof fn marker_adds(marker: u64, rest: u64) {
-  require marker < 0x100, rest < 1 << 56
-  claim (marker << 56) | rest == (marker << 56) + rest by bits
-}
-
-proof fn value_is_below(number: [u8]) {
-  require every digit in number { digit.is_digit() }
-  decreases number.size
-  claim value_of_digits(number, 10) < 10.power(number.size)
-
-  if number.size > 0 { value_is_below(number[..number.size - 1]) }
-}
-
 proof fn value_fits(number: [u8]) {
   require number.size <= max_value_digits, every digit in number { digit.is_digit() }
   claim value_of_digits(number, 10) < 10_000_000_000_000_000
-
-  value_is_below(number)
-  prove 10.power(number.size) <= 10_000_000_000_000_000 by { cases number.size }
 }
 
 proof fn number_is_at(names: Names, at: Int, from: Int, to: Int) {
   require names.has(at), names.is_digit(at)
   require to == names.text.skip(at, digits), from == min(names.text.skip(at, zeros), to - 1)
   claim from == after_zeros(names, at) and names.run(from) == to - from > 0
-
-  names.run_is(at, to - at)
-  prove every i in at..from { names.byte(i) == '0' and names.is_digit(i + 1) }
-  prove names.byte(from) != '0' or not names.is_digit(from + 1)
-  first = after_zeros(names, at)
-  prove first >= from
-  prove first <= from
-  names.run_shrinks(at, from)
 }
 
 pub proof fn slot_in_number(names: Names, cursor: Int, first: Int, k: Int) {
@@ -95,18 +71,8 @@ proof fn is_the_reading(names: Names, cursor: Int, codes: [u8], next: Int) {
     == Reading { key: max(codes.load_be64(0), ended), cursor: next }
   claim has_ended(names, cursor, 7) or codes.load_be64(0) >= ended
 
-  keys.loaded_key_has_slots(codes)
   keys.same_slots(codes.load_be64(0), codes_key(names, cursor))
-  unfold pieces_reading(names, cursor)
   key_tells_the_end(names, cursor)
-}
-
-proof fn stays_ended(names: Names, cursor: Int, first: Int, k: Int) {
-  require first <= k, has_ended(names, cursor, first)
-  decreases k - first
-  claim has_ended(names, cursor, k)
-
-  if first < k { stays_ended(names, cursor, first, k - 1) }
 }
 
 // A number's first slot has no leading zero, and its other slots follow that one in the text.
@@ -121,10 +87,6 @@ proof fn slot_facts(names: Names, cursor: Int, k: Int) {
   }
 
   claim (code_in(names, cursor, k) == 0) == has_ended(names, cursor, k)
-
-  if digits_before(names, cursor, k) > 0 {
-    pairs_compare(names.byte(at - 1), names.byte(at), '0', '0')
-  }
 }
 
 proof fn pairs_compare(a: u8, next_a: u8, b: u8, next_b: u8) {
@@ -145,13 +107,7 @@ proof fn key_tells_the_end(names: Names, cursor: Int) {
     codes_key(names, cursor) >= 1 << 56
   }
 
-  keys.outer_slots(codes_key(names, cursor))
-  slot_facts(names, cursor, 0)
   slot_facts(names, cursor, 7)
-  if has_ended(names, cursor, 0) {
-    prove every k in 0..8 { has_ended(names, cursor, k) } by { stays_ended(names, cursor, 0, k) }
-    keys.same_slots(codes_key(names, cursor), 0)
-  }
 }
 
 // Where a name is to be read from, if its slots before `k` tie with another's.
@@ -176,7 +132,6 @@ proof fn spot_is_in_name(names: Names, cursor: Int, k: Int) {
   claim spot(names, cursor, k) + Int(not has_ended(names, cursor, k)) <= names.end(cursor)
 
   if k > 0 { spot_is_in_name(names, cursor, k - 1) }
-  prove names.is_end(names.end(cursor))
 }
 
 // The code of the piece at `at`, if it starts in slot `k`.
@@ -201,11 +156,7 @@ proof fn first_codes_compare(names: Names, a: Int, b: Int, k: Int) {
           == if names.is_end(a) { 0 } else { by_pieces(names, a + 1, b + 1) })
   }
 
-  text_order.first_piece_decides(names, a, b)
-  if names.run(a) == names.run(b) { text_order.one_byte(names, a, b) }
   if 0 < names.run(a) < names.run(b) { text_order.longer_is_larger(names, a, b) }
-  if 0 < names.run(b) < names.run(a) { text_order.longer_is_larger(names, b, a) }
-  cases names.is_digit(a), names.is_digit(b)
 }
 
 // What's known of two names once they tie in slot `k` too.
@@ -242,8 +193,6 @@ proof fn compare_slot(names: Names, a: Int, b: Int, k: Int) {
   spot_is_in_name(names, a, k)
   spot_is_in_name(names, b, k)
   if digits_before(names, a, k) == 0 {
-    prove code_in(names, a, k) == first_code(names, at_a, k)
-    prove code_in(names, b, k) == first_code(names, at_b, k)
     first_codes_compare(names, at_a, at_b, k)
   } else if k + names.run(at_a) < horizon {
     text_order.one_byte(names, at_a, at_b)
@@ -259,7 +208,6 @@ proof fn zeros_dont_count(names: Names, a: Int, b: Int) {
   claim by_pieces(names, a, b) == by_pieces(names, after_zeros(names, a), after_zeros(names, b))
 
   text_order.zeros_are_ignored(names, a, after_zeros(names, a), b)
-  text_order.zeros_are_ignored(names, b, after_zeros(names, b), after_zeros(names, a))
 }
 
 proof fn next_slot(names: Names, a: Int, b: Int, k: Int) {
@@ -267,12 +215,7 @@ proof fn next_slot(names: Names, a: Int, b: Int, k: Int) {
   claim tie_before(names, a, b, k + 1)
 
   (at_a, at_b) = (spot(names, a, k), spot(names, b, k))
-  if not names.is_digit(at_a) {
-    zeros_dont_count(names, at_a + 1, at_b + 1)
-  } else {
-    prove names.run(at_a) == 1 + names.run(at_a + 1) and names.run(at_b) == 1 + names.run(at_b + 1)
-    prove spot(names, a, k + 1) == at_a + 1 and spot(names, b, k + 1) == at_b + 1
-  }
+  if not names.is_digit(at_a) { zeros_dont_count(names, at_a + 1, at_b + 1) }
 }
 
 proof fn compare_slots_from(names: Names, a: Int, b: Int, first: Int) {
@@ -295,10 +238,7 @@ proof fn compare_slots_from(names: Names, a: Int, b: Int, first: Int) {
   } else if code_in(names, b, first) < code_in(names, a, first) {
     keys.lower_slot(key_b, key_a, first)
   } else if has_ended(names, a, first) {
-    prove every k in first..8 { has_ended(names, a, k) and has_ended(names, b, k) } by {
-      stays_ended(names, a, first, k)
-      stays_ended(names, b, first, k)
-    }
+    prove every k in first..8 { has_ended(names, a, k) and has_ended(names, b, k) }
 
     keys.same_slots(key_a, key_b)
   } else if first == 7 {
@@ -314,21 +254,6 @@ proof fn next_cursor_is_further(names: Names, cursor: Int) {
     names.run(spot(names, cursor, 0)) < horizon,
     not has_ended(names, cursor, 7)
   claim cursor < next_cursor(names, cursor) <= names.end(cursor)
-
-  spot_is_in_name(names, cursor, 7)
-  number_starts(names, cursor, 7)
-}
-
-// A slot's number started `digits_before` slots earlier, and as many bytes.
-proof fn number_starts(names: Names, cursor: Int, k: Int) {
-  require k >= 0
-  decreases k
-
-  spec before = digits_before(names, cursor, k)
-  claim spot(names, cursor, k - before) == spot(names, cursor, k) - before
-  claim names.run(spot(names, cursor, k - before)) == names.run(spot(names, cursor, k)) + before
-
-  if before > 0 { number_starts(names, cursor, k - 1) }
 }
 
 // All that's needed of a reading, with no limits on its parts.
@@ -352,14 +277,7 @@ pub proof fn reading_is(names: Names, cursor: Int) {
       and reading.cursor == next_cursor(names, cursor)
   }
 
-  unfold pieces_reading(names, cursor)
-  spot_is_in_name(names, cursor, 0)
-  prove not names.is_digit(names.end(cursor))
-  if size < horizon and not has_ended(names, cursor, 7) { next_cursor_is_further(names, cursor) }
-  if horizon <= size <= max_value_digits {
-    value_fits(names.text[first..first + size])
-    unfold value_at(names, first)
-  }
+  if horizon <= size <= max_value_digits { value_fits(names.text[first..first + size]) }
 }
 
 pub proof fn keys_make_progress(names: Names, cursor: Int) {
@@ -367,9 +285,7 @@ pub proof fn keys_make_progress(names: Names, cursor: Int) {
   claim keys.makes_progress(names, :pieces, cursor, pieces_reading(names, cursor))
   claim ended <= pieces_reading(names, cursor).key < 0xff << 56
 
-  reading_is(names, cursor)
   if names.run(spot(names, cursor, 0)) < horizon {
-    key_tells_the_end(names, cursor)
     if not has_ended(names, cursor, 7) { next_cursor_is_further(names, cursor) }
   }
 }
@@ -382,7 +298,6 @@ proof fn long_number_compares(names: Names, a: Int, b: Int) {
   reading_is(names, a)
   reading_is(names, b)
   zeros_dont_count(names, a, b)
-  text_order.first_piece_decides(names, first_a, first_b)
   if names.run(first_b) < names.run(first_a) {
     text_order.longer_is_larger(names, first_b, first_a)
   }
@@ -391,11 +306,7 @@ proof fn long_number_compares(names: Names, a: Int, b: Int) {
     text_order.longer_is_larger(names, first_a, first_b)
   }
 
-  if names.run(first_b) < horizon {
-    key_tells_the_end(names, b)
-    prove code_in(names, b, 0) == first_code(names, first_b, 0)
-    prove by_pieces(names, a, b) == sign(Int(value_marker) - Int(code_in(names, b, 0)))
-  }
+  if names.run(first_b) < horizon { prove code_in(names, b, 0) == first_code(names, first_b, 0) }
 }
 
 pub proof fn keys_are_faithful(names: Names, a: Int, b: Int) {
@@ -405,15 +316,9 @@ pub proof fn keys_are_faithful(names: Names, a: Int, b: Int) {
   if names.run(spot(names, a, 0)) >= horizon {
     long_number_compares(names, a, b)
   } else if names.run(spot(names, b, 0)) >= horizon {
-    long_number_compares(names, b, a)
     text_order.pieces_flip(names, a, b)
-    reading_is(names, a)
-    reading_is(names, b)
-    key_tells_the_end(names, a)
-    prove pieces_reading(names, a).key != pieces_reading(names, b).key
   } else {
     reading_is(names, a)
-    reading_is(names, b)
     key_tells_the_end(names, a)
     key_tells_the_end(names, b)
     zeros_dont_count(names, a, b)

@@ -135,10 +135,6 @@ proof fn Plan.starts_building(self, names: Names, pending: [Part]) {
   require @steps.size == 0, @reads.size == 0, @last_reads.size == 0, pending.size == 1
   require pending[0].node() == Node { stage: :pieces, last_read: none, next: :read_first }
   claim @is_building(names, pending)
-
-  unfold @state(0)
-  unfold @is_valid(names, 0)
-  unfold @is_building(names, pending)
 }
 
 spec fn Plan.extends(self, before: Plan) -> Bool {
@@ -152,15 +148,7 @@ proof fn Plan.keeps_its_past(self, names: Names, before: Plan, time: Int) {
   decreases time
   claim identical(@state(time), before.state(time)) and @is_valid(names, time)
 
-  unfold before.is_valid(names, time)
-  if time > 0 {
-    @keeps_its_past(names, before, time - 1)
-    prove @steps[time - 1] == before.steps[time - 1]
-  }
-
-  unfold @state(time)
-  unfold before.state(time)
-  unfold @is_valid(names, time)
+  if time > 0 { @keeps_its_past(names, before, time - 1) }
 }
 
 // One more step has turned `part` into `parts`.
@@ -182,26 +170,7 @@ proof fn Plan.goes_on(self, names: Names, before: Plan, rest: [Part], part: Part
 
   claim @is_building(names, rest + parts)
 
-  unfold before.is_building(names, rest + [part])
   @keeps_its_past(names, before, before.steps.size)
-  (earlier, state) = (before.state(before.steps.size), @state(@steps.size))
-  prove (rest + [part])[rest.size] == part
-  prove earlier.nodes[earlier.done] == part.node() and is_below(part.last_read, before.reads.size)
-  @steps_on(names, before.steps.size)
-  unfold @is_valid(names, @steps.size)
-  prove every at, waiting in rest + parts {
-    state.nodes[state.nodes.size - 1 - at] == waiting.node()
-      and is_below(waiting.last_read, @reads.size)
-  } by {
-    if at < rest.size {
-      prove (rest + [part])[at] == waiting
-    } else {
-      prove parts[at - rest.size] == waiting
-    }
-  }
-
-  prove @is_linked()
-  unfold @is_building(names, rest + parts)
 }
 
 proof fn Plan.steps_on(self, names: Names, time: Int) {
@@ -223,25 +192,11 @@ proof fn Plan.steps_on(self, names: Names, time: Int) {
         before.nodes[at + 1 - nodes.size]
       }
   }
-
-  unfold @state(time + 1)
-}
-
-proof fn Plan.allows_each_step(self, names: Names, time: Int, end: Int) {
-  require 0 <= time < end, @is_valid(names, end)
-  decreases end
-  claim @is_allowed(names, time)
-
-  unfold @is_valid(names, end)
-  if time + 1 < end { @allows_each_step(names, time, end - 1) }
 }
 
 proof fn Plan.takes_step(self, names: Names, time: Int) {
   require @is_sound(names), 0 <= time < @steps.size
   claim @is_allowed(names, time)
-
-  unfold @is_building(names, [])
-  @allows_each_step(names, time, @steps.size)
 }
 
 // Following one name, and two
@@ -305,13 +260,9 @@ proof fn Plan.track_is_right(self, names: Names, offset: Int, time: Int) {
   decreases time
   claim @is_track(names, offset, @state(time), @track(names, offset, time))
 
-  unfold @track(names, offset, time)
-  if time == 0 {
-    unfold @state(0)
-  } else {
+  if time > 0 {
     @track_is_right(names, offset, time - 1)
     @takes_step(names, time - 1)
-    @steps_on(names, time - 1)
     if @steps[time - 1] is :read_keys(number) {
       ties.reading_moves_on(
         names,
@@ -320,8 +271,6 @@ proof fn Plan.track_is_right(self, names: Names, offset: Int, time: Int) {
         @track(names, offset, time - 1).keyed.mark,
       )
     }
-
-    cases @steps[time - 1]
   }
 }
 
@@ -346,13 +295,6 @@ spec fn Plan.agree(self, names: Names, state: State, a: Track, b: Track) -> Bool
 
 pub proof fn unread_names_tie(names: Names, a: Int, b: Int) {
   claim ties.tie(names, :pieces, Bookmark { start: a, cursor: a }, Bookmark { start: b, cursor: b })
-
-  unfold ties.tie(
-    names,
-    :pieces,
-    Bookmark { start: a, cursor: a },
-    Bookmark { start: b, cursor: b },
-  )
 }
 
 proof fn Plan.tracks_agree(self, names: Names, a: Int, b: Int, time: Int) {
@@ -360,19 +302,13 @@ proof fn Plan.tracks_agree(self, names: Names, a: Int, b: Int, time: Int) {
   decreases time
   claim @agree(names, @state(time), @track(names, a, time), @track(names, b, time))
 
-  unfold @track(names, a, time)
-  unfold @track(names, b, time)
-  if time == 0 {
-    unfold @state(0)
-    unread_names_tie(names, a, b)
-  } else {
+  if time > 0 {
     (state, track_a, track_b) =
       (@state(time - 1), @track(names, a, time - 1), @track(names, b, time - 1))
     @tracks_agree(names, a, b, time - 1)
     @track_is_right(names, a, time - 1)
     @track_is_right(names, b, time - 1)
     @takes_step(names, time - 1)
-    @steps_on(names, time - 1)
     if track_a.node == state.done and track_b.node == state.done {
       unfold ties.keys_decide(names, state.nodes[state.done].stage, track_a.keyed, track_b.keyed)
       if @steps[time - 1] is :read_keys(number) {
@@ -385,8 +321,6 @@ proof fn Plan.tracks_agree(self, names: Names, a: Int, b: Int, time: Int) {
         )
       }
     }
-
-    cases @steps[time - 1]
   }
 }
 
@@ -395,7 +329,6 @@ pub proof fn Plan.buckets_are_in_order(self, names: Names, a: Int, b: Int) {
   claim standing(names, a) < standing(names, b)
 
   @tracks_agree(names, a, b, @steps.size)
-  @track_is_right(names, a, @steps.size)
   @track_is_right(names, b, @steps.size)
 }
 
@@ -475,48 +408,6 @@ spec fn Plan.is_following(
     }
 }
 
-proof fn Plan.starts_following(
-  self,
-  source: Source,
-  entries: Entries,
-  outcome: Outcome,
-  ends: [Size],
-) {
-  require @is_sound(source.names), source.suits(entries)
-  require outcome.bounds == [0],
-    outcome.is_level.size == 0,
-    ends.size == 1,
-    ends[0] == entries.count()
-  require every at in 0..entries.count() {
-    source.mark(entries.places[at]).cursor == source.mark(entries.places[at]).start
-  }
-
-  claim @is_following(source, entries, outcome, ends, 0)
-  claim source.keeps_names(entries.places, entries.places, 0, entries.count())
-
-  source.moving_cursors_keeps_names(entries.places, entries.places, 0, entries.count())
-  edges = edges_of(outcome.bounds, ends)
-  unfold @state(0)
-  prove every at in 0..entries.count() {
-    @is_on_track(source, edges, outcome.is_level, 0, at, entries.keys[at], entries.places[at])
-  } by {
-    offset = source.mark(entries.places[at]).start
-    unfold @track(source.names, offset, 0)
-    unfold @is_level_for(source.names, outcome.is_level, offset, 0)
-    unfold @is_on_track(
-      source,
-      edges,
-      outcome.is_level,
-      0,
-      at,
-      entries.keys[at],
-      entries.places[at],
-    )
-  }
-
-  unfold @is_following(source, entries, outcome, ends, 0)
-}
-
 // The range that the next step works on.
 spec fn range_of(outcome: Outcome, ends: [Size]) -> (Int, Int) {
   (Int(outcome.bounds.last() else 0), ends.last() else 0)
@@ -538,9 +429,7 @@ proof fn Plan.can_take_step(
   claim 0 <= range.0 <= range.1 <= entries.count()
   claim edges.get(@state(time).done) == range.0 and edges.get(@state(time).done + 1) == range.1
 
-  unfold @is_following(source, entries, outcome, ends, time)
   @takes_step(source.names, time)
-  prove edges[@state(time).done] <= edges[@state(time).done + 1] <= edges[edges.size - 1]
 }
 
 // The entries in the range are just those on the node that the step works on.
@@ -569,29 +458,6 @@ proof fn Plan.entry_is(
   )
   claim (at < range.0) == (node < @state(time).done)
     and (at >= range.1) == (node > @state(time).done)
-
-  @can_take_step(source, entries, outcome, ends, time)
-  unfold @is_following(source, entries, outcome, ends, time)
-  unfold @is_on_track(
-    source,
-    edges_of(outcome.bounds, ends),
-    outcome.is_level,
-    time,
-    at,
-    entries.keys[at],
-    entries.places[at],
-  )
-}
-
-proof fn Plan.stays_level(self, names: Names, is_level: [Bool], offset: Int, time: Int) {
-  require 0 <= time < @steps.size,
-    @steps[time] is not :read_keys(_),
-    @is_level_for(names, is_level, offset, time)
-  claim @is_level_for(names, is_level, offset, time + 1)
-
-  unfold @is_level_for(names, is_level, offset, time)
-  unfold @track(names, offset, time + 1)
-  unfold @is_level_for(names, is_level, offset, time + 1)
 }
 
 proof fn Plan.follows_read(
@@ -640,46 +506,8 @@ proof fn Plan.follows_read(
   prove every at in 0..after.count() {
     @is_on_track(source, edges, outcome.is_level, time + 1, at, after.keys[at], after.places[at])
   } by {
-    offset = source.mark(before.places[at]).start
     @entry_is(source, before, earlier, ends, time, at)
-    unfold @is_on_track(
-      source,
-      edges,
-      earlier.is_level,
-      time,
-      at,
-      before.keys[at],
-      before.places[at],
-    )
-    unfold @track(names, offset, time + 1)
-    if range.0 <= at < range.1 {
-      prove before.places[range.0..range.1][at - range.0] == before.places[at]
-      unfold source.has_read(
-        reading.stage,
-        reading.prefix,
-        before.places[at],
-        after.keys[at],
-        after.places[at],
-      )
-    }
-
-    prove @is_level_for(names, outcome.is_level, offset, time + 1) by {
-      unfold @is_level_for(names, earlier.is_level, offset, time)
-      unfold @is_level_for(names, outcome.is_level, offset, time + 1)
-    }
-
-    unfold @is_on_track(
-      source,
-      edges,
-      outcome.is_level,
-      time + 1,
-      at,
-      after.keys[at],
-      after.places[at],
-    )
   }
-
-  unfold @is_following(source, after, outcome, ends, time + 1)
 }
 
 proof fn Plan.follows_rewind(
@@ -711,34 +539,6 @@ proof fn Plan.follows_rewind(
   @can_take_step(source, before, outcome, ends, time)
   @steps_on(names, time)
   unfold @is_following(source, before, outcome, ends, time)
-  prove every at in 0..after.count() {
-    @is_on_track(source, edges, outcome.is_level, time + 1, at, after.keys[at], after.places[at])
-  } by {
-    offset = source.mark(before.places[at]).start
-    @entry_is(source, before, outcome, ends, time, at)
-    unfold @is_on_track(
-      source,
-      edges,
-      outcome.is_level,
-      time,
-      at,
-      before.keys[at],
-      before.places[at],
-    )
-    unfold @track(names, offset, time + 1)
-    @stays_level(names, outcome.is_level, offset, time)
-    unfold @is_on_track(
-      source,
-      edges,
-      outcome.is_level,
-      time + 1,
-      at,
-      after.keys[at],
-      after.places[at],
-    )
-  }
-
-  unfold @is_following(source, after, outcome, ends, time + 1)
 }
 
 proof fn Plan.follows_split(
@@ -762,10 +562,7 @@ proof fn Plan.follows_split(
   require after.splits(before, range.0, range.1, pivot, (equal_from, equal_to)),
     ends == earlier_ends + [equal_to, equal_from]
 
-  claim source.keeps_names(before.places, after.places, range.0, range.1) by {
-    @can_take_step(source, before, outcome, earlier_ends, time)
-    source.reordering_keeps_names(before.places, after.places, range.0, range.1)
-  }
+  claim source.keeps_names(before.places, after.places, range.0, range.1)
 
   claim @is_following(source, after, outcome, ends, time + 1)
 
@@ -773,7 +570,6 @@ proof fn Plan.follows_split(
   (earlier_edges, edges) = (edges_of(outcome.bounds, earlier_ends), edges_of(outcome.bounds, ends))
   @can_take_step(source, before, outcome, earlier_ends, time)
   source.reordering_keeps_names(before.places, after.places, range.0, range.1)
-  @steps_on(names, time)
   unfold @is_following(source, before, outcome, earlier_ends, time)
   prove every at, edge in edges {
     edge
@@ -800,31 +596,7 @@ proof fn Plan.follows_split(
     }
 
     prove before.keys[was] == key and before.places[was] == after.places[at]
-    offset = source.mark(after.places[at]).start
-    @entry_is(source, before, outcome, earlier_ends, time, was)
-    unfold @is_on_track(
-      source,
-      earlier_edges,
-      outcome.is_level,
-      time,
-      was,
-      before.keys[was],
-      before.places[was],
-    )
-    unfold @track(names, offset, time + 1)
-    @stays_level(names, outcome.is_level, offset, time)
-    unfold @is_on_track(
-      source,
-      edges,
-      outcome.is_level,
-      time + 1,
-      at,
-      after.keys[at],
-      after.places[at],
-    )
   }
-
-  unfold @is_following(source, after, outcome, ends, time + 1)
 }
 
 proof fn Plan.follows_end(
@@ -852,10 +624,6 @@ proof fn Plan.follows_end(
 
   (names, edges) = (source.names, edges_of(earlier.bounds, earlier_ends))
   @can_take_step(source, entries, earlier, earlier_ends, time)
-  source.moving_cursors_keeps_names(entries.places, entries.places, range.0, range.1)
-  @steps_on(names, time)
-  unfold @is_following(source, entries, earlier, earlier_ends, time)
-  prove edges_of(outcome.bounds, ends) == edges
   prove every at in 0..entries.count() {
     @is_on_track(
       source,
@@ -866,31 +634,7 @@ proof fn Plan.follows_end(
       entries.keys[at],
       entries.places[at],
     )
-  } by {
-    offset = source.mark(entries.places[at]).start
-    unfold @is_on_track(
-      source,
-      edges,
-      outcome.is_level,
-      time,
-      at,
-      entries.keys[at],
-      entries.places[at],
-    )
-    unfold @track(names, offset, time + 1)
-    @stays_level(names, outcome.is_level, offset, time)
-    unfold @is_on_track(
-      source,
-      edges,
-      outcome.is_level,
-      time + 1,
-      at,
-      entries.keys[at],
-      entries.places[at],
-    )
   }
-
-  unfold @is_following(source, entries, outcome, ends, time + 1)
 }
 
 proof fn Plan.has_followed(self, source: Source, entries: Entries, outcome: Outcome, ends: [Size]) {
@@ -898,31 +642,6 @@ proof fn Plan.has_followed(self, source: Source, entries: Entries, outcome: Outc
 
   spec offsets = source.starts(entries.places[..entries.count()])
   claim @has_split(source.names, outcome, offsets)
-
-  (names, edges) = (source.names, edges_of(outcome.bounds, ends))
-  unfold @is_following(source, entries, outcome, ends, @steps.size)
-  unfold @is_building(names, [])
-  prove edges.size == outcome.bounds.size
-    and every at, bound in outcome.bounds { bound == edges[at] }
-  prove every at, offset in offsets {
-    bucket = @bucket_of(names, offset)
-    names.has(offset)
-      and 0 <= bucket < @bucket_count()
-      and outcome.bounds[bucket] <= at < outcome.bounds[bucket + 1]
-      and @is_level_for(names, outcome.is_level, offset, @steps.size)
-  } by {
-    unfold @is_on_track(
-      source,
-      edges,
-      outcome.is_level,
-      @steps.size,
-      at,
-      entries.keys[at],
-      entries.places[at],
-    )
-  }
-
-  unfold @has_split(names, outcome, offsets)
 }
 
 // Resuming
@@ -948,21 +667,6 @@ pub spec fn Plan.resumes_at(self, bucket: Int, outcomes: [Outcome]) -> (Stage, I
     @level_point(@last_reads[bucket], outcomes)
   } else {
     (:pieces, 0)
-  }
-}
-
-proof fn Plan.was_at_depth(self, names: Names, outcomes: [Outcome], offset: Int, number: Int) {
-  spec track = @track(names, offset, @steps.size)
-
-  require @is_covered(names, outcomes, offset), 0 <= number < track.seen.size
-  require every outcome in outcomes { outcome.is_level.get(number) == true }
-
-  claim if track.seen[number] is some(mark) { mark.cursor == offset + @read(number).depth }
-
-  unfold @is_covered(names, outcomes, offset)
-  if outcomes.first_where(outcome => @is_level_for(names, outcome.is_level, offset, @steps.size))
-      is some(own) {
-    unfold @is_level_for(names, own.is_level, offset, @steps.size)
   }
 }
 
@@ -992,14 +696,11 @@ proof fn Plan.tie_at_level_point(
     Bookmark { start: b, cursor: b + point.1 },
   )
 
-  unread_names_tie(names, a, b)
   if next is some(number) {
     @track_is_right(names, a, @steps.size)
     @track_is_right(names, b, @steps.size)
     if every outcome in outcomes { outcome.is_level.get(number) == true } {
       @tracks_agree(names, a, b, @steps.size)
-      @was_at_depth(names, outcomes, a, number)
-      @was_at_depth(names, outcomes, b, number)
     } else if is_below(@read(number).earlier, number) {
       @tie_at_level_point(names, outcomes, a, b, @read(number).earlier)
     }
@@ -1020,10 +721,6 @@ pub proof fn Plan.bucket_ties(self, names: Names, outcomes: [Outcome], a: Int, b
     Bookmark { start: b, cursor: b + point.1 },
   )
 
-  unfold @is_building(names, [])
-  unfold @is_covered(names, outcomes, a)
-  unfold @is_covered(names, outcomes, b)
   @track_is_right(names, a, @steps.size)
-  @track_is_right(names, b, @steps.size)
   @tie_at_level_point(names, outcomes, a, b, @last_reads[@bucket_of(names, a)])
 }

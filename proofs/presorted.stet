@@ -4,17 +4,6 @@ spec fn rises_at(names: Names, offsets: [Int], at: Int) -> Bool {
   0 < at < offsets.size and standing(names, offsets[at - 1]) <= standing(names, offsets[at])
 }
 
-proof fn neighbors_suffice(names: Names, offsets: [Int], end: Int) {
-  require 0 <= end <= offsets.size, every at in 1..end { rises_at(names, offsets, at) }
-  decreases end
-  claim is_in_order(names, offsets[..end])
-
-  if end > 1 {
-    neighbors_suffice(names, offsets, end - 1)
-    prove rises_at(names, offsets, end - 1)
-  }
-}
-
 spec fn can_search(names: Names, sorted: [Int], added: [Int]) -> Bool {
   names.has_all(sorted)
     and names.has_all(added)
@@ -38,18 +27,6 @@ spec fn are_ranks(names: Names, sorted: [Int], added: [Int], ranks: [Int]) -> Bo
 spec fn rise_to(ranks: [Int], limit: Int) -> Bool {
   (every rank in ranks { 0 <= rank <= limit }) and every j in 0..ranks.size {
     every i in 0..j { ranks[i] <= ranks[j] }
-  }
-}
-
-proof fn ranks_rise(names: Names, sorted: [Int], added: [Int], ranks: [Int]) {
-  require can_search(names, sorted, added), are_ranks(names, sorted, added, ranks)
-  claim rise_to(ranks, sorted.size)
-
-  prove every j in 0..ranks.size {
-    every i in 0..j { ranks[i] <= ranks[j] }
-  } by {
-    prove is_rank(names, sorted, added[i], ranks[i], 0)
-      and is_rank(names, sorted, added[j], ranks[j], 0)
   }
 }
 
@@ -86,26 +63,6 @@ spec fn is_in_part(merged: [Int], kept: [Int], added: [Int], ranks: [Int], at: I
       rank_in_part(ranks, at, kept.size),
       rank_in_part(ranks, at + 1, kept.size),
     )
-}
-
-proof fn stays_placed(
-  before: [Int],
-  after: [Int],
-  earlier: Int,
-  kept: [Int],
-  offset: Int,
-  from: Int,
-  to: Int,
-) {
-  require is_placed(before, earlier, kept, offset, from, to), after.size == before.size
-  require every at in 0..after.size {
-    not from + earlier <= at <= to + earlier or after[at] == before[at]
-  }
-
-  claim is_placed(after, earlier, kept, offset, from, to)
-
-  unfold is_placed(before, earlier, kept, offset, from, to)
-  unfold is_placed(after, earlier, kept, offset, from, to)
 }
 
 // The result is right up to where the added offset number `end` goes.
@@ -150,28 +107,6 @@ proof fn adds_part(
   }
 
   claim are_placed(after, kept, added, ranks, last)
-
-  unfold are_placed(before, kept, added, ranks, first)
-  prove every at in 0..last {
-    is_placed(after, at, kept, added[at], ranks[at], rank_at(ranks, at + 1, kept.size))
-  } by {
-    next = rank_at(ranks, at + 1, kept.size)
-    if at < first {
-      stays_placed(before, after, at, kept, added[at], ranks[at], next)
-    } else {
-      (part, own) = (after[from + first..to + last], kept[from..to])
-      prove is_in_part(part, own, added[first..last], ranks[first..last], at - first)
-      prove is_placed(part, at - first, own, added[at], ranks[at] - from, next - from)
-      unfold is_placed(part, at - first, own, added[at], ranks[at] - from, next - from)
-      prove every k in ranks[at]..next { after[k + at + 1] == kept[k] } by {
-        prove part[k - from + at - first + 1] == own[k - from]
-      }
-
-      unfold is_placed(after, at, kept, added[at], ranks[at], next)
-    }
-  }
-
-  unfold are_placed(after, kept, added, ranks, last)
 }
 
 proof fn joins_in_order(names: Names, a: [Int], b: [Int]) {
@@ -203,19 +138,13 @@ proof fn placed_are_merged(
     or rank + end == 0
     or standing(names, merged[rank + end - 1]) <= standing(names, added[end])
 
-  unfold are_placed(merged, kept, added, ranks, added.size)
-  if end < added.size { prove is_rank(names, kept, added[end], rank, 0) }
-  if end == 0 {
-    prove merged[..rank] == kept[..rank]
-  } else {
+  if end > 0 {
     (from, offset) = (ranks[end - 1], added[end - 1])
     placed_are_merged(names, kept, added, ranks, merged, end - 1)
     prove is_rank(names, kept, offset, from, 0)
       and is_placed(merged, end - 1, kept, offset, from, rank)
-    unfold is_placed(merged, end - 1, kept, offset, from, rank)
     earlier = merged[..from + end - 1]
     prove merged[from + end..rank + end] == kept[from..rank]
-    prove merged[..rank + end] == earlier + [offset] + kept[from..rank]
     prove kept[..rank] == kept[..from] + kept[from..rank]
       and added[..end] == added[..end - 1] + [offset]
     joins_in_order(names, earlier, [offset])

@@ -6,12 +6,7 @@ pub proof fn Source.reordering_keeps_names(self, before: [Int], after: [Int], fr
   require is_permutation(after[from..to], before[from..to])
   claim @keeps_names(before, after, from, to)
 
-  permutation_all(after[from..to], before[from..to], place => @is_place(place))
-  prove every at in from..to { @is_place(after[from..to][at - from]) }
   permutation_map(after[from..to], before[from..to], place => @mark(place).start)
-  unfold @starts(after[from..to])
-  unfold @starts(before[from..to])
-  unfold @are_same_names(before[from..to], after[from..to])
 }
 
 pub proof fn Source.moving_cursors_keeps_names(
@@ -28,10 +23,6 @@ pub proof fn Source.moving_cursors_keeps_names(
   }
 
   claim @keeps_names(before, after, from, to)
-
-  prove @starts(after[from..to]) == @starts(before[from..to])
-
-  unfold @are_same_names(before[from..to], after[from..to])
 }
 
 // A change within part of a range can follow any change within all of it.
@@ -49,12 +40,10 @@ pub proof fn Source.still_keeps_names(
   require from <= part_from, part_to <= to
   claim @keeps_names(first, after, from, to)
 
-  unfold @are_same_names(first[from..to], before[from..to])
   unfold @are_same_names(before[part_from..part_to], after[part_from..part_to])
   (head, tail) = (@starts(before[from..part_from]), @starts(before[part_to..to]))
   prove @starts(before[from..to]) == head + @starts(before[part_from..part_to]) + tail
   prove @starts(after[from..to]) == head + @starts(after[part_from..part_to]) + tail
-  unfold @are_same_names(first[from..to], after[from..to])
 }
 
 // Where the name at `at` was before.
@@ -84,12 +73,6 @@ pub spec fn Source.earlier_index(
 proof fn Source.was_there(self, before: [Int], after: [Int], from: Int, to: Int, at: Int) {
   require @keeps_names(before, after, from, to)
   claim if from <= at < to { @starts(before[from..to]).has(@mark(after[at]).start) }
-
-  unfold @are_same_names(before[from..to], after[from..to])
-  permutation_has_same_items(@starts(after[from..to]), @starts(before[from..to]))
-  if from <= at < to {
-    prove @starts(after[from..to])[at - from] == @mark(after[at]).start
-  }
 }
 
 spec fn whole_rows(count: Int) -> Int { (count + 7) / 8 * 8 }
@@ -162,9 +145,6 @@ proof fn Source.adds_window(
   claim every i in 0..next + 1 {
     @has_window(prefix, places[i], has_bit(strays, i), window_at(windows, i))
   }
-
-  prove every i in 0..next { window_at(windows, i) == window_at(earlier, i) }
-  unfold @has_window(prefix, places[next], has_bit(strays, next), window_at(windows, next))
 }
 
 proof fn Source.window_is_read(self, prefix: Prefix, place: Int, bytes: [u8], key: u64, size: Int) {
@@ -178,9 +158,6 @@ proof fn Source.window_is_read(self, prefix: Prefix, place: Int, bytes: [u8], ke
   claim read_next(@names, :pieces, prefix, mark) == Keyed { mark: moved, key }
     and moved.is_in(@names)
 
-  unfold @has_window(prefix, place, false, bytes)
-  unfold piece_rows.is_plain_reading(@names, bytes, key, size)
-  unfold ties.next_reading(@names, :pieces, prefix, mark)
   leaps.passes_if_alike(@names, prefix, 0, mark.cursor)
   ties.reading_moves_on(@names, :pieces, prefix, mark)
 }
@@ -227,14 +204,6 @@ proof fn clears_first_bit(bits: u64) {
   claim every k in 0..64 {
     has_bit(bits & (bits - 1), k) == (has_bit(bits, k) and k != bits.trailing_zeros())
   } by bits
-}
-
-proof fn joins_bits(a: u8, b: u8, c: u8) {
-  claim every k in 0..8 {
-    has_bit(a | b | c, k) == (has_bit(a, k) or has_bit(b, k) or has_bit(c, k))
-  } by bits
-
-  claim every k in 0..8 { has_bit(a | b | c, k) == (((a | b | c) >> k) & 1 != 0) } by bits
 }
 
 proof fn row_bits(bits: u64, at: Int) {

@@ -27,8 +27,6 @@ proof fn count_grows(text: [u8], terminator: u8, first: Int, last: Int) {
     <= count_before(text, terminator, first)
     <= count_before(text, terminator, last)
     <= text.size
-
-  count_of_concat(text[..from], text[from..to], terminator)
 }
 
 proof fn count_stays(text: [u8], terminator: u8, from: Int, to: Int) {
@@ -42,12 +40,6 @@ proof fn count_stays(text: [u8], terminator: u8, from: Int, to: Int) {
 pub proof fn start_is_unique(text: [u8], terminator: u8, number: Int, a: Int, b: Int) {
   require is_start(text, terminator, number, a), is_start(text, terminator, number, b)
   claim a == b
-
-  (low, high) = (min(a, b), max(a, b))
-  if low < high {
-    count_of_last(text[..high], terminator)
-    count_of_concat(text[..low], text[low..high - 1], terminator)
-  }
 }
 
 // The name that ends at `end` is either followed by another, or is the last.
@@ -56,21 +48,12 @@ pub proof fn next_start(text: [u8], terminator: u8, number: Int, at: Int, end: I
   require not text[at..end].has(terminator), end == text.size or text[end] == terminator
   claim (end + 1 < text.size) == (number + 1 < name_count(text, terminator))
   claim if end + 1 < text.size { is_start(text, terminator, number + 1, end + 1) }
-
-  count_stays(text, terminator, at, min(end, text.size - 1))
-  if end + 1 < text.size {
-    count_of_last(text[..end + 1], terminator)
-    count_of_concat(text[..end + 1], text[end + 1..text.size - 1], terminator)
-  }
 }
 
 proof fn follows_terminator(text: [u8], terminator: u8, from: Int, number: Int, at: Int) {
   require 0 <= from < text.size
   require is_terminator(text[from..min(from + section_size, text.size - 1)], terminator, number, at)
   claim is_start(text, terminator, 1 + text[..from].count_of(terminator) + number, from + at + 1)
-
-  count_of_concat(text[..from], text[from..from + at], terminator)
-  count_of_last(text[..from + at + 1], terminator)
 }
 
 spec fn without_first(marks: u64, count: Int) -> u64 {
@@ -126,7 +109,7 @@ proof fn mark_is_terminator(text: [u8], terminator: u8, at: Int, marks: u64, num
 
   marks_left(marks, number)
   rest = without_first(marks, number)
-  prove every k in 0..bit { not has_bit(rest, k) } by { first_mark(rest, k) }
+  prove every k in 0..bit { not has_bit(rest, k) }
   if bit < 64 { first_mark(rest, bit) }
   if number == 0 {
     prove every i in at..at + bit { text[i] != terminator } by { first_mark(rest, i - at) }
@@ -140,13 +123,7 @@ proof fn mark_is_terminator(text: [u8], terminator: u8, at: Int, marks: u64, num
       first_mark(without_first(marks, number - 1), k)
     }
 
-    prove last < bit
-    prove every i in at + last + 1..at + bit { text[i] != terminator } by {
-      first_mark(rest, i - at)
-    }
-
     count_stays(text, terminator, at + last + 1, at + bit)
-    count_of_last(text[..at + last + 1], terminator)
   }
 }
 

@@ -12,13 +12,7 @@ proof fn first_piece_is(names: Names, at: Int) {
       and order.after_first(names.name(at)) == names.name(after_piece(names, at))
   }
 
-  prove not names.is_digit(names.end(at))
-  prove at + names.run(at) <= names.end(at)
   prove names.name(at).skip(0, digits) == names.run(at)
-  prove names.name(at)[..names.run(at)] == names.text[at..at + names.run(at)]
-
-  unfold value_at(names, at)
-  if not names.is_end(at) { names.end_stays(at, after_piece(names, at)) }
 }
 
 proof fn pieces_are_the_order(names: Names, a: Int, b: Int) {
@@ -28,10 +22,6 @@ proof fn pieces_are_the_order(names: Names, a: Int, b: Int) {
 
   first_piece_is(names, a)
   first_piece_is(names, b)
-  unfold by_pieces(names, a, b)
-  unfold order.piece_order(names.name(a), names.name(b))
-  unfold value_at(names, a)
-  unfold value_at(names, b)
   if not names.is_end(a) and not names.is_end(b) {
     pieces_are_the_order(names, after_piece(names, a), after_piece(names, b))
   }
@@ -43,12 +33,7 @@ proof fn bytes_are_the_order(names: Names, a: Int, b: Int) {
   claim (by_bytes(names, a, b) < 0) == names.name(a).less(names.name(b))
   claim (by_bytes(names, a, b) == 0) == (names.name(a) == names.name(b))
 
-  unfold by_bytes(names, a, b)
-  if not names.is_end(a) and not names.is_end(b) {
-    bytes_are_the_order(names, a + 1, b + 1)
-    prove names.name(a) == [names.byte(a)] + names.name(a + 1)
-    prove names.name(b) == [names.byte(b)] + names.name(b + 1)
-  }
+  if not names.is_end(a) and not names.is_end(b) { bytes_are_the_order(names, a + 1, b + 1) }
 }
 
 proof fn all_is_the_order(names: Names, a: Int, b: Int) {
@@ -90,8 +75,6 @@ pub proof fn pieces_flip(names: Names, a: Int, b: Int) {
   decreases max(0, names.text.size - a)
   claim by_pieces(names, a, b) == -by_pieces(names, b, a)
 
-  unfold by_pieces(names, a, b)
-  unfold by_pieces(names, b, a)
   if not names.is_end(a) {
     pieces_flip(names, after_piece(names, a), after_piece(names, b))
   }
@@ -104,16 +87,12 @@ pub proof fn first_piece_decides(names: Names, a: Int, b: Int) {
     } else {
       by_pieces(names, after_piece(names, a), after_piece(names, b))
     }
-
-  unfold by_pieces(names, a, b)
 }
 
 pub proof fn first_byte_decides(names: Names, a: Int, b: Int) {
   spec first = sign(byte_rank(names, a) - byte_rank(names, b))
   claim by_bytes(names, a, b)
     == if first != 0 or names.is_end(a) { first } else { by_bytes(names, a + 1, b + 1) }
-
-  unfold by_bytes(names, a, b)
 }
 
 spec fn digits_at(names: Names, at: Int) -> [u8] {
@@ -122,25 +101,11 @@ spec fn digits_at(names: Names, at: Int) -> [u8] {
   names.text[at..at + names.run(at)]
 }
 
-proof fn value_is_of_digits(names: Names, at: Int) {
-  require names.has(at)
-  claim order.all_digits(digits_at(names, at))
-  claim value_at(names, at) == value_of_digits(digits_at(names, at), 10)
-
-  unfold value_at(names, at)
-}
-
 // Leading zeros change neither a number's value nor where it ends.
 pub proof fn skip_zeros(names: Names, at: Int, to: Int) {
   require names.has(at), at <= to, every i in at..to { names.byte(i) == '0' }
   claim value_at(names, to) == value_at(names, at) and to + names.run(to) == at + names.run(at)
 
-  prove not names.is_digit(at + names.run(at))
-
-  names.run_shrinks(at, to)
-  value_is_of_digits(names, at)
-  value_is_of_digits(names, to)
-  prove digits_at(names, at)[to - at..] == digits_at(names, to)
   order.zeros_add_nothing(digits_at(names, at), to - at)
 }
 
@@ -152,18 +117,12 @@ pub proof fn zeros_are_ignored(names: Names, at: Int, to: Int, other: Int) {
   claim by_pieces(names, other, at) == by_pieces(names, other, to)
 
   skip_zeros(names, at, to)
-  first_piece_decides(names, at, other)
-  first_piece_decides(names, to, other)
-  pieces_flip(names, at, other)
-  pieces_flip(names, to, other)
 }
 
 pub proof fn longer_is_larger(names: Names, a: Int, b: Int) {
   require names.has(a), names.has(b), names.run(a) < names.run(b), names.byte(b) != '0'
   claim value_at(names, a) < value_at(names, b)
 
-  value_is_of_digits(names, a)
-  value_is_of_digits(names, b)
   order.longer_is_larger(digits_at(names, a), digits_at(names, b))
 }
 
@@ -175,8 +134,6 @@ pub proof fn digits_decide(names: Names, a: Int, b: Int) {
   claim sign(value_at(names, a) - value_at(names, b))
     == if digits_a == digits_b { 0 } else if digits_a.less(digits_b) { -1 } else { 1 }
 
-  value_is_of_digits(names, a)
-  value_is_of_digits(names, b)
   order.digits_decide(digits_at(names, a), digits_at(names, b))
 }
 
@@ -217,13 +174,9 @@ pub proof fn one_byte(names: Names, a: Int, b: Int) {
   claim by_pieces(names, a, b)
     == if first != 0 or names.is_end(a) { first } else { by_pieces(names, a + 1, b + 1) }
 
-  first_piece_decides(names, a, b)
   if names.is_digit(a) {
     digits_decide(names, a, b)
     digits_decide(names, a + 1, b + 1)
-    prove digits_at(names, a) == [names.byte(a)] + digits_at(names, a + 1)
-    prove digits_at(names, b) == [names.byte(b)] + digits_at(names, b + 1)
-    first_piece_decides(names, a + 1, b + 1)
   }
 }
 
@@ -238,7 +191,6 @@ pub proof fn skip_alike(names: Names, a: Int, b: Int, count: Int) {
   claim count == 0 or names.run(a) == names.run(b)
 
   if count > 0 {
-    prove not names.is_end(a) and rank_at(names, a) == rank_at(names, b)
     skip_alike(names, a + 1, b + 1, count - 1)
     one_byte(names, a, b)
   }
@@ -249,8 +201,5 @@ pub proof fn skip_same(names: Names, a: Int, b: Int, count: Int) {
   decreases count
   claim by_bytes(names, a, b) == by_bytes(names, a + count, b + count)
 
-  if count > 0 {
-    first_byte_decides(names, a, b)
-    skip_same(names, a + 1, b + 1, count - 1)
-  }
+  if count > 0 { skip_same(names, a + 1, b + 1, count - 1) }
 }
