@@ -1,0 +1,40 @@
+// Lets scripts compare how much work two sorts take. It counts the CPU time of all cores, so other
+// programs on the machine hardly matter.
+
+import natural_order
+import unix { Process }
+
+// A sort that took too long is tried again, in case it was only disturbed.
+const tries = 3
+
+pub type TooSlow { label: Text, limit: Duration, times: List<Duration> }
+
+TooSlow is Shown {
+  fn text(self) -> Text {
+    "{@label}: the limit is {@limit}, but the sort took {@times}"
+  }
+}
+
+pub fn time_to_sort(text: [u8], edit offsets: [Int]) -> Duration {
+  start = cpu_time()
+  natural_order.sort(text, edit offsets)
+  cpu_time() - start
+}
+
+// Returns the offsets in order, and fails if that takes longer than `limit`.
+pub fn sorted_in_time(label: Str, text: [u8], given: [Int], limit: Duration) -> List<Int> {
+  var times = List<Duration>()
+  for _ in 0..tries {
+    var offsets = copy given
+    time = time_to_sort(text, edit offsets)
+    if time <= limit { return offsets }
+    times.push(time)
+  }
+
+  fail TooSlow { label, limit, times }
+}
+
+fn cpu_time() -> Duration {
+  :ok(user, system, _) = Process.resource_usage() else panic("a process can read its own CPU time")
+  1us * (user + system)
+}
