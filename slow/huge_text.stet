@@ -1,10 +1,16 @@
-// Sorts names at the end of a text of just under 4 GiB, and of just over, where a cursor needs
-// more than 32 bits. It needs about 5 GB of memory, so it's run by hand.
+// Sorts names in texts of several gigabytes. It needs about 5 GB of memory, so it's run by hand.
 
 import natural_order { find_offsets }
+import ../bench/timing { sorted_in_time, time_to_sort }
 import ../bench/workloads { Shape }
 
 fn main() {
+  check_around_4_gib()
+  check_name_too_long_for_a_place()
+}
+
+// The names end a text of just under 4 GiB, and of just over, where a cursor needs over 32 bits.
+fn check_around_4_gib() {
   names = Shape.paths.names(1_000_000)
   var expected = find_offsets(names)
   natural_order.sort(names, edit expected)
@@ -18,5 +24,24 @@ fn main() {
     natural_order.sort(text, edit offsets)
     if offsets != [size] + expected.map(offset => from + offset) { panic("wrong at size {size}") }
     Console.print("sorted in a text of {size} bytes")
+  }
+}
+
+// Such a text is sorted by comparisons. Each one with the huge name reads a gigabyte of digits, so
+// only a few of its neighbors may meet it.
+fn check_name_too_long_for_a_place() {
+  lines = List.filled_by(511, at => "a{at}") + List.filled_by(512, at => "p{at}") + ["p"]
+  var text = lines.join("\n").into_bytes()
+  expected = find_offsets(text)
+  text.grow_by(1 << 30, '9')
+  text.grow_to(1 << 31, '\n')
+
+  (others, neighbors, huge) = (expected[..511], expected[511..1023], expected[1023..])
+  var pair = huge + neighbors[..1]
+  limit = time_to_sort(text, edit pair) * 40
+  for given in [others + huge + neighbors, neighbors + huge + others, huge + others + neighbors] {
+    if sorted_in_time("a name of 1 GiB", text, given, limit) != expected {
+      panic("wrong with a name of 1 GiB")
+    }
   }
 }

@@ -1,27 +1,67 @@
-// A huge name mustn't be read again for each of the other names.
+// A huge name mustn't be read again for each of the other names. It's hardest to avoid with a huge
+// number, since even a comparison with a short name reads all of that.
 
 import natural_order { find_offsets }
 import random
 import ../bench/timing { sorted_in_time, time_to_sort }
 
-// The lines may take a few times as long in this order as they do when they're shuffled.
-fn check(label: Str, lines: [Text], edit rng: random.Rng) {
-  text = lines.join("\n")
-  given = find_offsets(text)
-  var shuffled = copy given
-  rng.shuffle(edit shuffled)
-  limit = time_to_sort(text, edit shuffled) * 5 + 100ms
-  if sorted_in_time(label, text, given, limit) != shuffled {
-    panic("{label}: the order of arrival changed the answer")
+const name_count = 400_000
+const huge_size = 1_000_000
+
+// The names that share the huge ones' start, and so sort beside them.
+const neighbor_count = name_count / 10
+
+type Filling = digits | leading_zeros | only_zeros | letters | small_numbers
+
+type Arrival = neighbors_last | neighbors_first | huge_last | huge_first | reversed
+
+fn huge_name(filling: Filling, edit rng: random.Rng) -> Text {
+  size = huge_size + rng.below(100)
+  match filling {
+    :digits => "p{"{1 + rng.below(9)}".repeat(size)}"
+    :leading_zeros => "p{"0".repeat(size)}{neighbor_count + 1 + rng.below(100)}"
+    :only_zeros => "p{"0".repeat(size)}"
+    :letters => "p".repeat(size)
+    :small_numbers => "p07".repeat(size / 3)
+  }
+}
+
+// Adds lines to the text, and returns their offsets in natural order.
+fn add_lines(edit text: List<u8>, lines: [Text]) -> List<Int> {
+  block = lines.map(line => "{line}\n").join("")
+  var offsets = find_offsets(block)
+  natural_order.sort(block, edit offsets)
+  for edit offset in offsets { offset += text.size }
+  text.extend(block)
+  offsets
+}
+
+// However the names arrive, they may only take a few times as long as they do when shuffled.
+fn check(edit text: List<u8>, filling: Filling, edit rng: random.Rng) {
+  others = add_lines(edit text, List.filled_by(name_count - neighbor_count, at => "a{at}"))
+  neighbors = add_lines(edit text, List.filled_by(neighbor_count, at => "p{at + 1}"))
+  huge = add_lines(edit text, List.filled_by(1 + rng.below(3), _ => huge_name(filling, edit rng)))
+
+  var sorted = others + neighbors + huge
+  rng.shuffle(edit sorted)
+  limit = time_to_sort(text, edit sorted) * 3 + 200ms
+  for arrival in Arrival.all {
+    given = match arrival {
+      :neighbors_last => others + huge + neighbors
+      :neighbors_first => neighbors + others + huge
+      :huge_last => others + neighbors + huge.reversed()
+      :huge_first => huge + others + neighbors
+      :reversed => sorted.reversed()
+    }
+
+    label = "{filling.name}, {arrival.name}"
+    if sorted_in_time(label, text, given, limit) != sorted {
+      panic("{label}: the order of arrival changed the answer")
+    }
   }
 }
 
 fn main() {
-  var rng = random.new(1)
-  kept = List.filled_by(400_000, at => "a{at}") + ["p{"9".repeat(1_000_000)}"]
-  check(
-    "names added just below a huge number",
-    kept + List.filled_by(50_000, at => "p{at}"),
-    edit rng,
-  )
+  var rng = random.new(1), text = List<u8>()
+  for filling in Filling.all { check(edit text, filling, edit rng) }
 }
