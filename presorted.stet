@@ -49,18 +49,54 @@ pub fn merge(names: Names, edit offsets: [Int], kept: Int) {
   proof placed_are_merged(names, (old offsets)[..kept], added, ranks, offsets, added.size)
 }
 
+// Finds how many of `sorted` go before each of `added`, which is in order too.
+//
+// Each round ranks twice as many of the added names, by searching between the ranks of the round
+// before. So a round's searches never overlap, and it compares no sorted name twice. That matters
+// because a comparison may read all of a huge number, however short the other name is.
 fn find_all_ranks(names: Names, sorted: [Int], added: [Int]) -> List<Int> {
   proved require can_search(names, sorted, added)
   claim are_ranks(names, sorted, added, result)
   claim never panics
   claim terminates
 
-  var ranks = List.filled(added.size, 0)
-  ranks.parallel_chunks(batch_size, (from, edit batch) => {
-    find_ranks(names, sorted, added[from..from + batch.size], edit batch)
-  })
+  var ranks = List<Int>()
+  for round in reverse 0..added.size.bit_width() {
+    invariant are_ranks_by_step(names, sorted, added, 1 << round, ranks)
+
+    ranks = halve_step(names, sorted, added, 1 << round, ranks)
+  }
 
   ranks
+}
+
+// Returns the rank of every `step`th added name, given those for twice that step.
+fn halve_step(names: Names, sorted: [Int], added: [Int], step: Int, known: [Int]) -> List<Int> {
+  proved require step > 0, can_search(names, sorted, added)
+  proved require are_ranks_by_step(names, sorted, added, 2 * step, known)
+  claim are_ranks_by_step(names, sorted, added, step, result)
+  claim never panics
+  claim terminates
+
+  chosen = List.filled_by(added.size / step, at => added[(at + 1) * step - 1])
+  proof chosen_have_gaps(names, sorted, added, step, chosen, known)
+  fill_gaps(names, sorted, chosen, known)
+}
+
+// Returns the ranks of all of `added`, given those of its second name, its fourth and so on.
+fn fill_gaps(names: Names, sorted: [Int], added: [Int], known: [Int]) -> List<Int> {
+  proved require can_fill_gaps(names, sorted, added, known)
+  claim are_ranks(names, sorted, added, result)
+  claim never panics
+  claim terminates
+
+  var found = List.filled(added.size - known.size, 0)
+  found.parallel_chunks(batch_size, (from, edit batch) => {
+    find_ranks(names, sorted, added, known, from, edit batch)
+  })
+
+  prove every gap, rank in found { is_rank(names, sorted, added[2 * gap], rank, 0) }
+  List.filled_by(added.size, at => if at % 2 == 0 { found[at / 2] } else { known[at / 2] })
 }
 
 // Moves the kept offsets up, and puts each added one after as many of them as its rank says.
@@ -185,64 +221,59 @@ simd fn count_rising(names: Names, offsets: [Int]) -> Int {
   offsets.size
 }
 
-// Finds how many of `sorted` go before each of `added`, which is in order too.
-simd fn find_ranks(names: Names, sorted: [Int], added: [Int], edit ranks: [Int]) {
-  require 0 < added.size == ranks.size
-  proved require can_search(names, sorted, added)
-  claim are_ranks(names, sorted, added, ranks)
+// Ranks the added name in each gap that `known` leaves, starting with gap number `first`.
+simd fn find_ranks(
+  names: Names,
+  sorted: [Int],
+  added: [Int],
+  known: [Int],
+  first: Int,
+  edit ranks: [Int],
+) {
+  proved require can_fill_gaps(names, sorted, added, known)
+  proved require 0 <= first, first + ranks.size <= added.size - known.size, ranks.size <= batch_size
+  claim every at, rank in ranks { is_rank(names, sorted, added[2 * (first + at)], rank, 0) }
   claim never panics
   claim terminates
 
-  // The first and last names narrow the search for all of them.
-  from = find_rank(names, sorted, added[0])
-  var size = 1
-  while from + size < sorted.size
-      and goes_before(names, sorted[from + size], added[added.size - 1]) {
-    invariant size >= 1
-    decreases max(0, sorted.size - size)
-
-    size *= 2
-  }
-
-  // Each name's rank is from `ranks[at]` to `size` more than that.
-  size = min(size, sorted.size - from)
-  ranks.fill(from)
-
-  while size > 0 {
-    invariant size >= 0
-      and every at, offset in added { is_rank(names, sorted, offset, ranks[at], size) }
-    decreases size
-
-    half = size / 2
-    for rank in ranks { sorted.prefetch(rank + half) }
-    for rank in ranks { names.prefetch(sorted[rank + half], 128) }
-    for at, offset in added {
-      invariant every i, each in added {
-        is_rank(names, sorted, each, ranks[i], if i < at { half } else { size })
-      }
-
-      ranks[at] += (size - half) * Int(goes_before(names, sorted[ranks[at] + half], offset))
+  // Each name's rank is from `ranks[at]` to `sizes[at]` more than that.
+  var sizes = [0; batch_size], largest = 0
+  for at in 0..ranks.size {
+    invariant every i in 0..at {
+      is_rank(names, sorted, added[2 * (first + i)], ranks[i], sizes[i]) and sizes[i] <= largest
     }
 
-    size = half
-  }
-}
-
-inline fn find_rank(names: Names, sorted: [Int], offset: Int) -> Int {
-  proved require names.has_all(sorted), names.has(offset)
-  claim is_rank(names, sorted, offset, result, 0)
-  claim never panics
-  claim terminates
-
-  var low = 0, high = sorted.size
-  while low < high {
-    // The rank is from `low` to `high`.
-    invariant is_rank(names, sorted, offset, low, high - low)
-    decreases high - low
-
-    middle = (low + high) / 2
-    if goes_before(names, sorted[middle], offset) { low = middle + 1 } else { high = middle }
+    gap = first + at
+    ranks[at] = if gap == 0 { 0 } else { known[gap - 1] }
+    sizes[at] = (if gap == known.size { sorted.size } else { known[gap] }) - ranks[at]
+    largest = max(largest, sizes[at])
   }
 
-  low
+  while largest > 0 {
+    invariant every i in 0..ranks.size {
+      is_rank(names, sorted, added[2 * (first + i)], ranks[i], sizes[i]) and sizes[i] <= largest
+    }
+
+    decreases largest
+
+    for at, rank in ranks { sorted.prefetch(rank + sizes[at] / 2) }
+    for at, rank in ranks {
+      if sizes[at] > 0 { names.prefetch(sorted[rank + sizes[at] / 2], 128) }
+    }
+
+    for at in 0..ranks.size {
+      invariant every i in 0..ranks.size {
+        is_rank(names, sorted, added[2 * (first + i)], ranks[i], sizes[i])
+          and sizes[i] <= if i < at { largest / 2 } else { largest }
+      }
+
+      if sizes[at] == 0 { continue }
+      half = sizes[at] / 2
+      is_later = goes_before(names, sorted[ranks[at] + half], added[2 * (first + at)])
+      ranks[at] += (half + 1) * Int(is_later)
+      sizes[at] = (sizes[at] - Int(is_later)) / 2
+    }
+
+    largest /= 2
+  }
 }

@@ -35,3 +35,15 @@ test "a run is kept if it leaves at most an eighth of the names" {
   expect count_kept(names, List.filled(14, 2) + [0, 0]) == 14
   expect count_kept(names, List.filled(13, 2) + [0, 0, 0]) == 0
 }
+
+test "any count of added names is ranked, however the rounds divide them" {
+  count = each(0..=4 * batch_size + 2)
+  lines = List.filled_by(50, at => "{at}")
+  text = lines.join("\n")
+  sorted = starts_of(lines)
+
+  // The first names share their ranks, and the last ones are further apart.
+  ranks = List.filled_by(count, at => lines.size * at * at / (count * count))
+  names = Names { text: text.bytes, terminator: '\n' }
+  expect find_all_ranks(names, sorted, ranks.map(rank => sorted[rank])) == ranks
+}

@@ -24,6 +24,46 @@ spec fn are_ranks(names: Names, sorted: [Int], added: [Int], ranks: [Int]) -> Bo
     and every at, offset in added { is_rank(names, sorted, offset, ranks[at], 0) }
 }
 
+// The last offset of the group number `at`, if each group has `step` of them.
+spec fn at_step(added: [Int], step: Int, at: Int) -> Int { added.get((at + 1) * step - 1) else 0 }
+
+spec fn are_ranks_by_step(
+  names: Names,
+  sorted: [Int],
+  added: [Int],
+  step: Int,
+  ranks: [Int],
+) -> Bool {
+  step > 0
+    and ranks.size == added.size / step
+    and every at, rank in ranks { is_rank(names, sorted, at_step(added, step, at), rank, 0) }
+}
+
+spec fn can_fill_gaps(names: Names, sorted: [Int], added: [Int], known: [Int]) -> Bool {
+  can_search(names, sorted, added)
+    and known.size == added.size / 2
+    and every at, rank in known { is_rank(names, sorted, added[2 * at + 1], rank, 0) }
+}
+
+proof fn chosen_have_gaps(
+  names: Names,
+  sorted: [Int],
+  added: [Int],
+  step: Int,
+  chosen: [Int],
+  known: [Int],
+) {
+  require step > 0, can_search(names, sorted, added)
+  require are_ranks_by_step(names, sorted, added, 2 * step, known)
+  require chosen.size == added.size / step
+  require every at, offset in chosen { offset == at_step(added, step, at) }
+  claim can_fill_gaps(names, sorted, chosen, known)
+
+  prove every at in 0..chosen.size { 0 <= (at + 1) * step - 1 < added.size }
+  prove known.size == chosen.size / 2
+  prove every at in 0..known.size { chosen[2 * at + 1] == at_step(added, 2 * step, at) }
+}
+
 spec fn rise_to(ranks: [Int], limit: Int) -> Bool {
   (every rank in ranks { 0 <= rank <= limit }) and every j in 0..ranks.size {
     every i in 0..j { ranks[i] <= ranks[j] }

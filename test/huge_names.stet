@@ -15,6 +15,16 @@ type Filling = digits | leading_zeros | only_zeros | letters | small_numbers
 
 type Arrival = neighbors_last | neighbors_first | huge_last | huge_first | reversed
 
+fn Arrival.arrange(self, others: [Int], neighbors: [Int], huge: [Int]) -> List<Int> {
+  match self {
+    :neighbors_last => others + huge + neighbors
+    :neighbors_first => neighbors + others + huge
+    :huge_last => others + neighbors + huge.reversed()
+    :huge_first => huge + others + neighbors
+    :reversed => (others + neighbors + huge).reversed()
+  }
+}
+
 fn huge_name(filling: Filling, edit rng: random.Rng) -> Text {
   size = huge_size + rng.below(100)
   match filling {
@@ -46,14 +56,7 @@ fn check(edit text: List<u8>, filling: Filling, edit rng: random.Rng) {
   rng.shuffle(edit sorted)
   limit = time_to_sort(text, edit sorted) * 3 + 200ms
   for arrival in Arrival.all {
-    given = match arrival {
-      :neighbors_last => others + huge + neighbors
-      :neighbors_first => neighbors + others + huge
-      :huge_last => others + neighbors + huge.reversed()
-      :huge_first => huge + others + neighbors
-      :reversed => sorted.reversed()
-    }
-
+    given = arrival.arrange(others, neighbors, huge)
     label = "{filling.name}, {arrival.name}"
     if sorted_in_time(label, text, given, limit) != sorted {
       panic("{label}: the order of arrival changed the answer")
