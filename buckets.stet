@@ -12,6 +12,7 @@ import ./multikey
 import ./names { Names }
 import ./places { Bookmark, Packing }
 import ./plans { Outcome, Plan }
+import ./presorted
 import ./reading { Source }
 import ./text_order { is_in_order, standing }
 import ./ties
@@ -73,10 +74,9 @@ fn sort_packed(source: Source, edit offsets: [Int], sizes: Sizes) {
   claim terminates
 
   if offsets.size <= max_compared {
-    proof offsets_are_places(source, offsets)
-    multikey.sort_very_few(source, edit offsets, has_pieces: true)
+    sort_by_inserting(source, edit offsets)
   } else if not source.packing.fits(source.names) {
-    sort_by_comparing(source.names, edit offsets)
+    sort_by_merging(source, edit offsets)
   } else if offsets.size <= sizes.bucket {
     var entries = source.entries_for(offsets)
 
@@ -88,22 +88,56 @@ fn sort_packed(source: Source, edit offsets: [Int], sizes: Sizes) {
   }
 }
 
-fn sort_by_comparing(names: Names, edit offsets: [Int]) {
-  proved require names.has_all(offsets)
-  claim is_permutation(offsets, old offsets) and is_in_order(names, offsets)
+fn sort_by_inserting(source: Source, edit offsets: [Int]) {
+  proved require source.holds_offsets(), source.names.has_all(offsets)
+  claim is_permutation(offsets, old offsets) and is_in_order(source.names, offsets)
   claim never panics
   claim terminates
 
-  offsets.sort_with((a, b) => goes_before_in_text(names, a, b))
+  proof offsets_are_places(source, offsets)
+  multikey.sort_very_few(source, edit offsets, has_pieces: true)
 }
 
-// The proof of `sort_with` asks for a comparison of any two numbers. It's only given offsets.
-fn goes_before_in_text(names: Names, a: Int, b: Int) -> Bool {
-  claim result == (names.has(a) and names.has(b) and standing(names, a) < standing(names, b))
+// This is for a text with a huge name. `sort_with` might compare that with every other name, and
+// read all of it each time, which `presorted.merge` never does.
+fn sort_by_merging(source: Source, edit offsets: [Int]) {
+  proved require source.holds_offsets(), source.names.has_all(offsets)
+  claim is_permutation(offsets, old offsets) and is_in_order(source.names, offsets)
   claim never panics
   claim terminates
 
-  0 <= min(a, b) and max(a, b) <= names.text.size and compare.goes_before_at_any_length(names, a, b)
+  // The offsets before `end` are in sorted runs, each shorter than the one before it.
+  var starts = List<Int>(), end = 0
+  while end < offsets.size {
+    invariant is_permutation(offsets, old offsets) and source.names.has_all(offsets)
+    invariant are_runs(source.names, offsets, starts, end)
+    invariant end < offsets.size or starts.size <= 1
+    decreases offsets.size - end
+
+    var from = end
+    end = min(end + max_compared, offsets.size)
+    spec unsorted = offsets
+    sort_by_inserting(source, edit offsets[from..end])
+    proof runs_stay(source.names, unsorted, offsets, starts, from, end)
+    while starts.last() is some(start) and (from - start <= end - from or end == offsets.size) {
+      invariant is_permutation(offsets, old offsets) and source.names.has_all(offsets)
+      invariant are_runs(source.names, offsets, starts, from) and from <= end
+      invariant is_in_order(source.names, offsets[from..end])
+      decreases starts.size
+
+      spec unmerged = offsets
+      proof last_run(source.names, offsets, starts, from)
+      starts.pop()
+      presorted.merge(source.names, edit offsets[start..end], from - start)
+      from = start
+      proof runs_stay(source.names, unmerged, offsets, starts, from, end)
+    }
+
+    proof adds_run(source.names, offsets, starts, from, end)
+    starts.push(from)
+  }
+
+  proof last_run(source.names, offsets, starts, end)
 }
 
 fn sort_by_plan<S: Stored>(source: Source, edit offsets: [Int], sizes: Sizes) {

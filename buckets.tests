@@ -44,3 +44,10 @@ test "leading zeros in a shared prefix don't shift where a bucket's sort resumes
   text = lines.join("\n")
   expect_as_model(text, starts_in(text), 32)
 }
+
+test "any count of names is sorted by merging, when one is too long for a place" {
+  text = in_order.join("\n")
+  expect not Packing(57).fits(Names { text: text.bytes, terminator: '\n' })
+  count = each(0..=8 * max_compared + 1)
+  expect_as_model(text, List.filled_by(count, at => at * 77 % text.size), 57)
+}

@@ -30,8 +30,8 @@ pub inline fn goes_before(names: Names, a: Size, b: Size) -> Bool {
   goes_before_at_any_length(names, a, b)
 }
 
-// Does the same with a loop. Outside a `simd fn`, it's also the quicker one to call.
-pub simd fn goes_before_at_any_length(names: Names, a: Size, b: Size) -> Bool {
+// Does the same with a loop.
+simd fn goes_before_at_any_length(names: Names, a: Size, b: Size) -> Bool {
   proved require names.has(a), names.has(b)
   claim result == (standing(names, a) < standing(names, b))
   claim never panics

@@ -12,6 +12,66 @@ pub proof fn still_in_text(names: Names, before: [Int], after: [Int]) {
   claim names.has_all(after)
 }
 
+// Runs
+
+spec fn run_end(starts: [Int], run: Int, end: Int) -> Int { starts.get(run + 1) else end }
+
+spec fn is_run(names: Names, offsets: [Int], from: Int, to: Int) -> Bool {
+  opaque
+
+  0 <= from <= to <= offsets.size and is_in_order(names, offsets[from..to])
+}
+
+// The offsets before `end` are in order from each of `starts` to the next.
+spec fn are_runs(names: Names, offsets: [Int], starts: [Int], end: Int) -> Bool {
+  0 <= end <= offsets.size
+    and run_end(starts, -1, end) == 0
+    and (every j in 0..starts.size {
+      every i in 0..j { starts[i] <= starts[j] }
+    })
+    and every run, start in starts {
+      0 <= start <= end and is_run(names, offsets, start, run_end(starts, run, end))
+    }
+}
+
+proof fn runs_stay(names: Names, before: [Int], after: [Int], starts: [Int], from: Int, to: Int) {
+  require are_runs(names, before, starts, from), names.has_all(before)
+  require from <= to <= before.size, after.size == before.size
+  require after[..from] == before[..from], after[to..] == before[to..]
+  require is_permutation(after[from..to], before[from..to])
+  claim are_runs(names, after, starts, from)
+  claim is_permutation(after, before) and names.has_all(after)
+
+  prove before == before[..from] + before[from..to] + before[to..]
+  prove after == before[..from] + after[from..to] + before[to..]
+
+  still_in_text(names, before, after)
+  prove every run, start in starts { is_run(names, after, start, run_end(starts, run, from)) } by {
+    end = run_end(starts, run, from)
+    unfold is_run(names, before, start, end)
+    unfold is_run(names, after, start, end)
+    prove after[start..end] == before[start..end]
+  }
+}
+
+proof fn last_run(names: Names, offsets: [Int], starts: [Int], end: Int) {
+  require are_runs(names, offsets, starts, end)
+  claim if starts.last() is some(start) {
+    are_runs(names, offsets, starts[..starts.size - 1], start)
+      and is_in_order(names, offsets[start..end])
+  }
+
+  if starts.last() is some(start) { unfold is_run(names, offsets, start, end) }
+}
+
+proof fn adds_run(names: Names, offsets: [Int], starts: [Int], from: Int, end: Int) {
+  require are_runs(names, offsets, starts, from), from <= end <= offsets.size
+  require is_in_order(names, offsets[from..end])
+  claim are_runs(names, offsets, starts + [from], end)
+
+  unfold is_run(names, offsets, from, end)
+}
+
 // Chunks
 
 spec fn offsets_in<S: Stored>(stored: [S]) -> [Int] {
