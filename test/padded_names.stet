@@ -1,25 +1,51 @@
-// A few names that pad their numbers mustn't make a long shared prefix costly for all the others.
+// A few names that pad their numbers differently mustn't make a long shared prefix costly for all
+// the others, wherever in the list they are.
 
 import natural_order { find_offsets }
 import random
 import ../bench/timing { sorted_in_time, time_to_sort }
 
-const name_count = 8000
 const numbers_in_prefix = 2000
 
-fn main() {
-  prefix = "1a".repeat(numbers_in_prefix)
-  var lines = List.filled_by(name_count, at => "{prefix}{at}")
-  for at in [0, name_count / 2, name_count - 1] {
-    lines[at] = "{1.zero_pad(1000)}a".repeat(numbers_in_prefix)
+// Where the odd names are. These are the positions that a regular sample would take.
+type Placing = first_few | last_few | ends_and_middle | evenly_spread
+
+fn Placing.has(self, at: Int, count: Size) -> Bool {
+  match self {
+    :first_few => at < 16
+    :last_few => at >= count - 16
+    :ends_and_middle => at == 0 or at == count / 2 or at == count - 1
+    :evenly_spread => at % count.ceil_div(16) == 0 or Placing.ends_and_middle.has(at, count)
   }
+}
+
+// The limit leaves room to read the prefix by ordinary keys, which takes a few times as long as the
+// leaps that pass it when the names are shuffled.
+fn check(placing: Placing, usual_width: Size, odd_width: Size, edit rng: random.Rng) {
+  count = 6000 + rng.below(4000)
+  numbers = List.filled_by(numbers_in_prefix, _ => rng.below(10))
+  usual = numbers.map(number => "{number.zero_pad(usual_width)}a").join("")
+  odd = numbers.map(number => "{number.zero_pad(odd_width)}a").join("")
+  lines = List.filled_by(count, at => {
+    if placing.has(at, count) { "{odd}{count - at}" } else { "{usual}{count - at}" }
+  })
 
   text = lines.join("\n")
   given = find_offsets(text)
-  var sorted = copy given, rng = random.new(1)
+  var sorted = copy given
   rng.shuffle(edit sorted)
-  limit = time_to_sort(text, edit sorted) * 10 + 100ms
-  if sorted_in_time("three padded names", text, given, limit) != sorted {
-    panic("the order of arrival changed the answer")
+  limit = time_to_sort(text, edit sorted) * 10 + 200ms
+  label = "{placing.name}, {odd_width} digits among {usual_width}"
+  if sorted_in_time(label, text, given, limit) != sorted {
+    panic("{label}: the order of arrival changed the answer")
+  }
+}
+
+fn main() {
+  var rng = random.new(1)
+  for placing in Placing.all {
+    for (usual_width, odd_width) in [(1, 1000), (1, 30), (1, 2), (2, 1)] {
+      check(placing, usual_width, odd_width, edit rng)
+    }
   }
 }
