@@ -15,7 +15,7 @@ import ./text_order { after_piece, are_alike, by_first_piece, byte_rank, sign }
 // A shorter prefix isn't worth testing each name for.
 const min_leap = 4
 
-// A name that leaves a prefix costs about as much as several keys. So if three names agree on less
+// A name that leaves a prefix costs about as much as several keys. So if four names agree on less
 // than `long_leap`, up to `max_samples` are asked.
 const long_leap = 32
 const max_samples = 16
@@ -104,7 +104,8 @@ pub simd fn find_prefix(names: Names, packing: Packing, stage: Stage, places: [I
   text = names.text
   from = packing.cursor(places[0])
   var size = min(max_leap, text.size - from)
-  for other in [places[places.size / 2], places[places.size - 1]] {
+  drawn = places[draw(from, places.size)]
+  for other in [places[places.size / 2], places[places.size - 1], drawn] {
     size = count_matching(text, packing.cursor(other), Prefix { from, size }, stage is :pieces)
     if size < min_leap { return no_prefix }
   }
@@ -122,6 +123,15 @@ pub simd fn find_prefix(names: Names, packing: Packing, stage: Stage, places: [I
 
   size = size_in_stage(text[from..from + size], stage, names.terminator)
   if size >= min_leap { Prefix { from, size } } else { no_prefix }
+}
+
+// Picks one of `count` names, by a hash of how far the first has been read. A group that ties keeps
+// its order, so names at fixed positions could choose every prefix. If they padded their numbers,
+// each of the others would have to read all of those zeros.
+inline fn draw(cursor: Size, count: Size) -> Int {
+  claim if count > 0 { 0 <= result < count }
+
+  Int((u64(cursor + 1) *% 0x9e37_79b9_7f4a_7c15).mul_high(u64(count)))
 }
 
 inline fn size_in_stage(common: [u8], stage: Stage, terminator: u8) -> Size {
