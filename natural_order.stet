@@ -115,7 +115,7 @@ pub proof fn names_cover_the_text(text: [u8], terminator: Terminator, offsets: [
   }
 }
 
-spec fn are_neighbors(source: Names, a: Int, b: Int) -> Bool {
+internal spec fn are_neighbors(source: Names, a: Int, b: Int) -> Bool {
   source.has(a)
     and source.has(b)
     and (order.comes_before(source.name(a), source.name(b))
