@@ -11,11 +11,12 @@ const numbers_in_prefix = 2000
 type Placing = first_few | last_few | ends_and_middle | evenly_spread
 
 fn Placing.has(self, at: Int, count: Size) -> Bool {
+  is_end_or_middle = at == 0 or at == count / 2 or at == count - 1
   match self {
     :first_few => at < 16
     :last_few => at >= count - 16
-    :ends_and_middle => at == 0 or at == count / 2 or at == count - 1
-    :evenly_spread => at % count.ceil_div(16) == 0 or Placing.ends_and_middle.has(at, count)
+    :ends_and_middle => is_end_or_middle
+    :evenly_spread => at % count.ceil_div(16) == 0 or is_end_or_middle
   }
 }
 
