@@ -42,7 +42,7 @@ It's a multikey quicksort. Each offset has a 64-bit key beside it that caches th
 
 The pivots of a large sort's first splits are chosen from a sample (plans.stet). So each core can split a chunk of the offsets by itself, and then sort a bucket that fits its cache (buckets.stet). If the first seven eighths of the offsets or more are in order already, only the rest are sorted, and then merged in (presorted.stet).
 
-`sort` and `find_offsets` use all the cores that the program may, and give the same answer on any number. `sort` takes 4 bytes for each name, or 8 if the text is 4 GiB or more. Each core also takes 40 bytes for each name of the bucket that it's sorting, which is about 1 MB unless one offset is repeated very often or the sample is unlucky.
+`sort` and `find_offsets` use all the cores that the program may, and give the same answer on any number. `sort` takes 4 bytes for each name, or 8 if the text is 4 GiB or more. Each core also takes 40 bytes for each name of the bucket that it's sorting, which is about 1 MB for up to 16 million names. A bucket is larger if one offset is repeated very often, if the sample is unlucky, or if most names tie for so many keys that the planned splits run out.
 
 These times are for listings of a file archive, on an x86-64 server with four cores and AVX-512. With only AVX2, `sort` takes up to 40% longer.
 
@@ -91,9 +91,10 @@ The proofs stop here:
 - They take Stet's own library as given, including that a parallel loop gives a plain loop's results.
 - The two tables of shuffles, in entries.stet and piece_rows.stet, are checked row by row when the package is built. The proofs rely on that check.
 
-To read them, start with the order's definition in order.stet, which text_order.stet restates for names in a text. ties.stet says what makes keys right, however they're read. Each module's claims are beside its code, and most of its lemmas are in proofs/.
+To read them, start with the order's definition in order.stet, which text_order.stet restates for names in a text. ties.stet says what makes keys right, however they're read. Each module's claims are beside its code, and most of its lemmas are in proofs/. proved.stet has the claim about the order of arrival.
 
 ## What's only tested
 - That long prefixes and bad pivots add few passes, and that a long sorted run is kept. The times and memory above were measured by hand.
-- That the built program gives these answers on several cores and with vector instructions. The scripts in test/ sort up to a million names at a time, merge added names into a sorted run wherever they belong, and look for the first of many bad offsets. slow/huge_text.stet, which is run by hand, tries texts on each side of 4 GiB.
+- That huge names, and a few names that pad a shared prefix differently, aren't much slower in an unlucky order than when they're shuffled. test/huge_names.stet and test/padded_names.stet compare the CPU times.
+- That the built program gives these answers on several cores and with vector instructions. The scripts in test/ sort up to a million names at a time, merge added names into a sorted run wherever they belong, and look for the first of many bad offsets. slow/huge_text.stet, which is run by hand, tries texts on each side of 4 GiB, and a name of 1 GiB.
 - That the order's definition is the one that people expect. It's compared with a list that was put in order by hand, and with a plain model that shares no code with it.
