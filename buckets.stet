@@ -133,11 +133,8 @@ fn sort_by_merging(source: Source, edit offsets: [Int]) {
       proof runs_stay(source.names, unmerged, offsets, starts, from, end)
     }
 
-    proof adds_run(source.names, offsets, starts, from, end)
     starts.push(from)
   }
-
-  proof last_run(source.names, offsets, starts, end)
 }
 
 fn sort_by_plan<S: Stored>(source: Source, edit offsets: [Int], sizes: Sizes) {

@@ -13,7 +13,6 @@ pub fn sort_both(text: [u8], edit a: [Int], edit b: [Int], terminator: Terminato
   sort(text, edit a, terminator)
   sort(text, edit b, terminator)
   proof neighbors_put_all_in_order(source, a)
-  proof neighbors_put_all_in_order(source, b)
   prove every i in 1..b.size {
     standing(source, b[i - 1]) < standing(source, b[i]) or b[i - 1] == b[i]
   } by {

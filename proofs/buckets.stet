@@ -41,17 +41,6 @@ proof fn runs_stay(names: Names, before: [Int], after: [Int], starts: [Int], fro
   require is_permutation(after[from..to], before[from..to])
   claim are_runs(names, after, starts, from)
   claim is_permutation(after, before) and names.has_all(after)
-
-  prove before == before[..from] + before[from..to] + before[to..]
-  prove after == before[..from] + after[from..to] + before[to..]
-
-  still_in_text(names, before, after)
-  prove every run, start in starts { is_run(names, after, start, run_end(starts, run, from)) } by {
-    end = run_end(starts, run, from)
-    unfold is_run(names, before, start, end)
-    unfold is_run(names, after, start, end)
-    prove after[start..end] == before[start..end]
-  }
 }
 
 proof fn last_run(names: Names, offsets: [Int], starts: [Int], end: Int) {
@@ -60,16 +49,6 @@ proof fn last_run(names: Names, offsets: [Int], starts: [Int], end: Int) {
     are_runs(names, offsets, starts[..starts.size - 1], start)
       and is_in_order(names, offsets[start..end])
   }
-
-  if starts.last() is some(start) { unfold is_run(names, offsets, start, end) }
-}
-
-proof fn adds_run(names: Names, offsets: [Int], starts: [Int], from: Int, end: Int) {
-  require are_runs(names, offsets, starts, from), from <= end <= offsets.size
-  require is_in_order(names, offsets[from..end])
-  claim are_runs(names, offsets, starts + [from], end)
-
-  unfold is_run(names, offsets, from, end)
 }
 
 // Chunks

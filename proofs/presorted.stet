@@ -58,10 +58,6 @@ proof fn chosen_have_gaps(
   require chosen.size == added.size / step
   require every at, offset in chosen { offset == at_step(added, step, at) }
   claim can_fill_gaps(names, sorted, chosen, known)
-
-  prove every at in 0..chosen.size { 0 <= (at + 1) * step - 1 < added.size }
-  prove known.size == chosen.size / 2
-  prove every at in 0..known.size { chosen[2 * at + 1] == at_step(added, 2 * step, at) }
 }
 
 spec fn rise_to(ranks: [Int], limit: Int) -> Bool {
