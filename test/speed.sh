@@ -1,0 +1,9 @@
+#!/bin/sh
+# Runs the programs in test/timed/ optimized, since a development build's times aren't a user's.
+set -eu
+
+for source in test/timed/*.stet; do
+  program=tmp/speed-$(basename "$source" .stet)
+  stet build "$source" -o "$program"
+  "$program"
+done
