@@ -96,5 +96,5 @@ To read them, start with the order's definition in order.stet, which text_order.
 ## What's only tested
 - That long prefixes and bad pivots add few passes, and that a long sorted run is kept. The times and memory above were measured by hand.
 - That huge names, and a few names that pad a shared prefix differently, aren't much slower in an unlucky order than when they're shuffled. test/speed.sh compares the CPU times of an optimized build.
-- That the built program gives these answers on several cores and with vector instructions. The scripts in test/ sort up to a million names at a time, merge added names into a sorted run wherever they belong, and look for the first of many bad offsets. slow/huge_text.stet, which is run by hand, tries texts on each side of 4 GiB, and a name of 1 GiB.
+- That the built program gives these answers on several cores and with vector instructions. The scripts in test/ sort up to a million names at a time, merge added names into a sorted run wherever they belong, and look for the first of many bad offsets. test/vectors.sh runs the first two again in optimized builds, with and without AVX-512. slow/huge_text.stet, which is run by hand, tries texts on each side of 4 GiB, and a name of 1 GiB.
 - That the order's definition is the one that people expect. It's compared with a list that was put in order by hand, and with a plain model that shares no code with it.

@@ -1,5 +1,5 @@
 // Sorts a million names of each shape, or fewer if they are long, and checks the answers. Unlike
-// the other tests, this runs on several cores and with vector instructions.
+// the other tests, this runs on several cores. vectors.sh also runs it with vector instructions.
 
 import natural_order { Terminator, find_offsets, is_before, name_at }
 import random
