@@ -1,8 +1,8 @@
 #!/bin/sh
-# Runs the programs in test/timed/ optimized, since a development build's times aren't a user's.
+# Runs the programs in bench/limits/ optimized, since a development build's times aren't a user's.
 set -eu
 
-for source in test/timed/*.stet; do
+for source in bench/limits/*.stet; do
   program=tmp/speed-$(basename "$source" .stet)
   stet build "$source" -o "$program"
   "$program"

@@ -3,7 +3,7 @@
 
 import natural_order { find_offsets }
 import random
-import ../../bench/timing { sorted_in_time, time_to_sort }
+import ../timing { sorted_in_time, time_to_sort }
 
 const numbers_in_prefix = 2000
 

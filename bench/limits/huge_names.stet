@@ -3,7 +3,7 @@
 
 import natural_order { find_offsets }
 import random
-import ../../bench/timing { sorted_in_time, time_to_sort }
+import ../timing { sorted_in_time, time_to_sort }
 
 const name_count = 400_000
 const huge_size = 1_000_000
