@@ -2,17 +2,17 @@
 
 // The byte in lower case, or '0' for a number. Then a number's length and digits, without the zeros
 // that lead it.
-type Piece = (u8, Int, List<u8>)
+type Piece = (Int, Int, List<u8>)
 
 fn pieces(name: [u8]) -> List<Piece> {
   var found = List<Piece>()
   for at, byte in name {
     if not byte.is_digit() {
-      found.push((byte.lower_ascii(), 0, []))
+      found.push((Int(byte.lower_ascii()), 0, []))
       continue
     }
 
-    if at == 0 or not name[at - 1].is_digit() { found.push(('0', 0, [])) }
+    if at == 0 or not name[at - 1].is_digit() { found.push((Int('0'), 0, [])) }
     edit number = found[found.size - 1]
     if byte != '0' or number.1 > 0 {
       number.1 += 1
@@ -30,4 +30,16 @@ pub fn sorted_offsets(text: [u8], offsets: [Int], terminator: u8) -> List<Int> {
   })
 
   rows.sorted().map(row => row.2)
+}
+
+// Each part's pieces, with "." below all others, and then its bytes.
+pub fn path_key(name: [u8]) -> List<(List<Piece>, List<u8>)> {
+  name.split('/').map(part => {
+    (pieces(part).map(piece => if piece.0 == Int('.') { (-1, 0, []) } else { piece }), copy part)
+  })
+}
+
+pub fn sorted_paths(text: [u8], offsets: [Int], terminator: u8) -> List<Int> {
+  rows = offsets.map(offset => (path_key(text[offset..].cut(terminator).0), offset))
+  rows.sorted().map(row => row.1)
 }

@@ -4,6 +4,10 @@
 // are compared by their first pieces that differ, and one that runs out of pieces comes first.
 // Runs of digits go by value, and stand among the other bytes where the digits do in ASCII. A to Z
 // count as a to z. Names that differ only in case or leading zeros go in the order of their bytes.
+//
+// Path order keeps each folder together. A name is cut into parts at each "/", the first parts that
+// aren't exactly the same decide, and a name that runs out of parts comes first. Parts compare as
+// names do above, except that "." comes before every other piece.
 
 pub module
 
@@ -11,6 +15,7 @@ import parallel
 import ./buckets
 import ./names { Names }
 import ./order
+import ./path_order
 import ./presorted
 import ./scan
 import ./text_order
@@ -62,11 +67,20 @@ pub fn sort(text: [u8], edit offsets: [Int], terminator: Terminator = '\n') fail
 
 // Says whether `a` comes before `b`. Of two different names, exactly one comes before the other.
 pub fn is_before(a: [u8], b: [u8]) -> Bool {
-  claim result == order.comes_before(a, b)
+  claim result == order.comes_before(a, b, false)
   claim never panics
   claim terminates
 
   order.is_before(a, b)
+}
+
+// Says whether `a` comes before `b` in path order. Of two different names, exactly one does.
+pub fn is_path_before(a: [u8], b: [u8]) -> Bool {
+  claim result == path_order.comes_before(a, b)
+  claim never panics
+  claim terminates
+
+  path_order.is_before(a, b)
 }
 
 // Returns the offset of each name in `text`, in the text's own order. The last name needs no
@@ -118,6 +132,6 @@ pub proof fn names_cover_the_text(text: [u8], terminator: Terminator, offsets: [
 internal spec fn are_neighbors(source: Names, a: Int, b: Int) -> Bool {
   source.has(a)
     and source.has(b)
-    and (order.comes_before(source.name(a), source.name(b))
+    and (order.comes_before(source.name(a), source.name(b), false)
       or (source.name(a) == source.name(b) and a <= b))
 }

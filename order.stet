@@ -1,11 +1,15 @@
 // The order itself, for two names at a time. The sort never calls this, but is proved to agree.
+//
+// With `is_dot_first`, it's the order of a path's parts, in which "." comes before any other piece.
 
 const digits = ascii_set("0123456789")
 const zeros = ascii_set("0")
 
 // Where a name's first piece stands. All numbers stand together, and the end of a name is lowest.
-pub spec fn first_rank(name: [u8]) -> Int {
-  if name.size == 0 { -1 } else if name[0].is_digit() { 48 } else { Int(name[0].lower_ascii()) }
+pub spec fn first_rank(name: [u8], is_dot_first: Bool) -> Int {
+  if name.size == 0 { return -2 }
+  if is_dot_first and name[0] == '.' { return -1 }
+  if name[0].is_digit() { 48 } else { Int(name[0].lower_ascii()) }
 }
 
 // The exact value of the number that a name starts with, or 0 if it doesn't start with one.
@@ -18,26 +22,29 @@ pub spec fn after_first(name: [u8]) -> [u8] {
 }
 
 // Negative if a's pieces come first, positive if b's do, and 0 if they're all equal.
-pub spec fn piece_order(a: [u8], b: [u8]) -> Int {
+pub spec fn piece_order(a: [u8], b: [u8], is_dot_first: Bool) -> Int {
   decreases a.size
 
-  if first_rank(a) != first_rank(b) { return first_rank(a) - first_rank(b) }
+  if first_rank(a, is_dot_first) != first_rank(b, is_dot_first) {
+    return first_rank(a, is_dot_first) - first_rank(b, is_dot_first)
+  }
+
   if first_value(a) != first_value(b) { return first_value(a) - first_value(b) }
-  if a.size == 0 { 0 } else { piece_order(after_first(a), after_first(b)) }
+  if a.size == 0 { 0 } else { piece_order(after_first(a), after_first(b), is_dot_first) }
 }
 
-pub spec fn comes_before(a: [u8], b: [u8]) -> Bool {
-  piece_order(a, b) < 0 or (piece_order(a, b) == 0 and a.less(b))
+pub spec fn comes_before(a: [u8], b: [u8], is_dot_first: Bool) -> Bool {
+  piece_order(a, b, is_dot_first) < 0 or (piece_order(a, b, is_dot_first) == 0 and a.less(b))
 }
 
-pub fn is_before(a: [u8], b: [u8]) -> Bool {
-  claim result == comes_before(a, b)
+pub inline fn is_before(a: [u8], b: [u8], is_dot_first: Bool = false) -> Bool {
+  claim result == comes_before(a, b, is_dot_first)
   claim never panics
   claim terminates
 
   var rest_a = a, rest_b = b
   while rest_a.size > 0 and rest_b.size > 0 {
-    invariant piece_order(rest_a, rest_b) == piece_order(a, b)
+    invariant piece_order(rest_a, rest_b, is_dot_first) == piece_order(a, b, is_dot_first)
     decreases rest_a.size
 
     var size_a = 1, size_b = 1
@@ -47,6 +54,7 @@ pub fn is_before(a: [u8], b: [u8]) -> Bool {
       if is_smaller(rest_a[..size_a], rest_b[..size_b]) { return true }
       if is_smaller(rest_b[..size_b], rest_a[..size_a]) { return false }
     } else if rest_a[0].lower_ascii() != rest_b[0].lower_ascii() {
+      if is_dot_first and (rest_a[0] == '.' or rest_b[0] == '.') { return rest_a[0] == '.' }
       return rest_a[0].lower_ascii() < rest_b[0].lower_ascii()
     }
 
@@ -116,33 +124,38 @@ pub proof fn is_one_fixed_order(a: [u8], b: [u8], c: [u8]) {
   claim is_before(a, b) or is_before(b, a) or a == b
   claim if is_before(a, b) and is_before(b, c) { is_before(a, c) }
 
-  spec_is_one_fixed_order(a, b, c)
+  spec_is_one_fixed_order(a, b, c, false)
 }
 
-pub proof fn spec_is_one_fixed_order(a: [u8], b: [u8], c: [u8]) {
-  claim not (comes_before(a, b) and comes_before(b, a))
-  claim comes_before(a, b) or comes_before(b, a) or a == b
-  claim if comes_before(a, b) and comes_before(b, c) { comes_before(a, c) }
+pub proof fn spec_is_one_fixed_order(a: [u8], b: [u8], c: [u8], is_dot_first: Bool) {
+  claim not (comes_before(a, b, is_dot_first) and comes_before(b, a, is_dot_first))
+  claim comes_before(a, b, is_dot_first) or comes_before(b, a, is_dot_first) or a == b
+  claim if comes_before(a, b, is_dot_first) and comes_before(b, c, is_dot_first) {
+    comes_before(a, c, is_dot_first)
+  }
 
-  piece_order_flips(a, b)
-  piece_order_chains(a, b, c)
+  piece_order_flips(a, b, is_dot_first)
+  piece_order_chains(a, b, c, is_dot_first)
 }
 
-pub proof fn piece_order_flips(a: [u8], b: [u8]) {
+pub proof fn piece_order_flips(a: [u8], b: [u8], is_dot_first: Bool) {
   decreases a.size
-  claim piece_order(a, b) == -piece_order(b, a)
+  claim piece_order(a, b, is_dot_first) == -piece_order(b, a, is_dot_first)
 
-  if a.size > 0 and b.size > 0 { piece_order_flips(after_first(a), after_first(b)) }
+  if a.size > 0 and b.size > 0 {
+    piece_order_flips(after_first(a), after_first(b), is_dot_first)
+  }
 }
 
-proof fn piece_order_chains(a: [u8], b: [u8], c: [u8]) {
+proof fn piece_order_chains(a: [u8], b: [u8], c: [u8], is_dot_first: Bool) {
   decreases a.size
-  claim if piece_order(a, b) <= 0 and piece_order(b, c) <= 0 {
-    piece_order(a, c) <= 0
-      and (piece_order(a, c) == 0) == (piece_order(a, b) == 0 and piece_order(b, c) == 0)
+  claim if piece_order(a, b, is_dot_first) <= 0 and piece_order(b, c, is_dot_first) <= 0 {
+    piece_order(a, c, is_dot_first) <= 0
+      and (piece_order(a, c, is_dot_first) == 0)
+        == (piece_order(a, b, is_dot_first) == 0 and piece_order(b, c, is_dot_first) == 0)
   }
 
   if a.size > 0 and b.size > 0 and c.size > 0 {
-    piece_order_chains(after_first(a), after_first(b), after_first(c))
+    piece_order_chains(after_first(a), after_first(b), after_first(c), is_dot_first)
   }
 }

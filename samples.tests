@@ -54,6 +54,21 @@ pub const in_order: List<Text> = [
   "élan",
 ]
 
+// Each of these lists is in path order, as the package's owner wrote it.
+pub const path_lists: List<List<Text>> = [
+  [
+    "photos", "photos/2026/x.jpg", "photos/b2.jpg", "photos/b10.jpg", "photos.txt",
+    "photos 2/a.jpg", "photos-old/a.jpg",
+  ],
+  ["V1/b", "V1/e", "v01/c", "v1/a", "v1/d", "v2/a", "v10/a"],
+  [
+    ".profile", "#draft", "report", "report.pdf", "Report.txt", "report (2).pdf", "report 2.pdf",
+    "report10.pdf",
+  ],
+  ["", "/a", "./a", "a", "a/", "a//b", "a/../b", "a/b"],
+  ["1/2", "1.2/a", "1.2.10/a", "1.2-rc1/a", "1.10/a"],
+]
+
 // What generated names are made of. There are few parts, so that names often tie for a while, and
 // they include the bytes on each side of the digits and the letters.
 pub table Part | spelling: Str {
@@ -68,6 +83,8 @@ pub table Part | spelling: Str {
   upper_z      | "Z"
   word         | "photo"
   folders      | "/home/ann/pictures/holidays/by-the-sea/"
+  below_dot    | "-"
+  dot          | "."
   below_digits | "/"
   above_digits | ":"
   below_upper  | "@"
@@ -102,3 +119,28 @@ pub fn any_family(edit rng: random.Rng) -> List<Parts> {
 }
 
 fn any_part(edit rng: random.Rng) -> Part { Part.all[rng.below(Part.all.size)] }
+
+// Each path is the start of an earlier one, perhaps respelled, and then a little more. So folders
+// of every size are shared at every depth, beside others that differ only in case or zeros.
+pub fn any_tree(edit rng: random.Rng) -> List<Text> {
+  bits: List<Str> = [
+    "/", "/", "/", ".", "-", "\0", "a", "A", "0", "7", "Holiday photos", "12345678901234567",
+    "/b/c/",
+  ]
+  var paths: List<Text> = [List.filled_by(rng.below(20), _ => bits[rng.below(bits.size)]).join("")]
+  for _ in 0..rng.below(200) {
+    var path = copy paths[rng.below(paths.size)]
+    at = rng.below(path.size + 1)
+    match rng.below(12) {
+      0 | 1 => path.truncate(at)
+      2 => path.insert(at, "0")
+      3 => path = path[..at] + path[at..].upper_ascii()
+      else => {}
+    }
+
+    for _ in 0..rng.below(4) { path.add(bits[rng.below(bits.size)]) }
+    paths.push(path)
+  }
+
+  paths
+}

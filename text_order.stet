@@ -112,11 +112,11 @@ pub proof fn standing_is_the_order(names: Names, a: Int, b: Int) {
   require names.has(a), names.has(b)
   claim sign(standing(names, a) - standing(names, b)) == by_all(names, a, b)
   claim (standing(names, a) <= standing(names, b))
-    == (order.comes_before(names.name(a), names.name(b))
+    == (order.comes_before(names.name(a), names.name(b), false)
       or (names.name(a) == names.name(b) and a <= b))
 
   all_is_the_order(names, a, b)
   all_is_the_order(names, b, a)
-  order.spec_is_one_fixed_order(names.name(a), names.name(b), names.name(a))
+  order.spec_is_one_fixed_order(names.name(a), names.name(b), names.name(a), false)
   if by_all(names, a, b) < 0 { fewer_before(names, a, b, names.text.size + 1) }
 }

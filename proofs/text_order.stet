@@ -4,7 +4,8 @@ const digits = ascii_set("0123456789")
 
 proof fn first_piece_is(names: Names, at: Int) {
   require names.has(at)
-  claim order.first_rank(names.name(at)) == if names.is_digit(at) { 48 } else { rank_at(names, at) }
+  claim order.first_rank(names.name(at), false)
+    == if names.is_digit(at) { 48 } else { rank_at(names, at) }
   claim order.first_value(names.name(at)) == value_at(names, at)
   claim (names.name(at).size == 0) == names.is_end(at)
   claim if not names.is_end(at) {
@@ -18,7 +19,7 @@ proof fn first_piece_is(names: Names, at: Int) {
 proof fn pieces_are_the_order(names: Names, a: Int, b: Int) {
   require names.has(a), names.has(b)
   decreases names.text.size - a
-  claim by_pieces(names, a, b) == sign(order.piece_order(names.name(a), names.name(b)))
+  claim by_pieces(names, a, b) == sign(order.piece_order(names.name(a), names.name(b), false))
 
   first_piece_is(names, a)
   first_piece_is(names, b)
@@ -39,13 +40,13 @@ proof fn bytes_are_the_order(names: Names, a: Int, b: Int) {
 proof fn all_is_the_order(names: Names, a: Int, b: Int) {
   require names.has(a), names.has(b)
   claim (by_all(names, a, b) < 0)
-    == (order.comes_before(names.name(a), names.name(b))
+    == (order.comes_before(names.name(a), names.name(b), false)
       or (names.name(a) == names.name(b) and a < b))
   claim (by_all(names, a, b) == 0) == (a == b)
 
   pieces_are_the_order(names, a, b)
   bytes_are_the_order(names, a, b)
-  order.piece_order_flips(names.name(a), names.name(b))
+  order.piece_order_flips(names.name(a), names.name(b), false)
 }
 
 proof fn all_chains(names: Names, a: Int, b: Int, c: Int) {
@@ -56,7 +57,7 @@ proof fn all_chains(names: Names, a: Int, b: Int, c: Int) {
   all_is_the_order(names, a, b)
   all_is_the_order(names, b, c)
   all_is_the_order(names, a, c)
-  order.spec_is_one_fixed_order(names.name(a), names.name(b), names.name(c))
+  order.spec_is_one_fixed_order(names.name(a), names.name(b), names.name(c), false)
 }
 
 proof fn fewer_before(names: Names, a: Int, b: Int, end: Int) {
