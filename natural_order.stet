@@ -13,6 +13,7 @@ pub module
 
 import parallel
 import ./buckets
+import ./folders
 import ./names { Names }
 import ./order
 import ./path_order
@@ -29,6 +30,9 @@ pub data BadOffset { index: Int, offset: Int }
 BadOffset is Shown {
   fn text(self) -> Text { "offset {@offset}, at index {@index}, is outside the text" }
 }
+
+// The positions in a list from `from` up to `to`, which is left out.
+pub data Range { from: Int, to: Int }
 
 // Reorders `offsets` so that their names are in natural order. A name starts at its offset, and
 // ends before the next terminator or at the end of the text. Names that are exactly the same go in
@@ -81,6 +85,30 @@ pub fn is_path_before(a: [u8], b: [u8]) -> Bool {
   claim terminates
 
   path_order.is_before(a, b)
+}
+
+// Returns the positions of a folder's contents, at every depth, among offsets in path order. Those
+// are the names that begin with exactly `path` and then "/", which isn't added if `path` ends with
+// one. If there are none, the range is empty and lies where they would stand. The empty path gives
+// the whole list.
+//
+// It looks at only a few dozen of the offsets, and fails if one of those is outside the text.
+pub fn find_folder(text: [u8], offsets: [Int], path: [u8], terminator: Terminator = '\n') -> Range
+    fails BadOffset {
+  spec source = Names { text, terminator }
+  claim if fails bad {
+    offsets.get(bad.index) == bad.offset and not 0 <= bad.offset <= text.size
+  }
+
+  claim if succeeds { 0 <= result.from <= result.to <= offsets.size }
+  claim if folders.is_in_path_order(source, offsets) {
+    succeeds and folders.holds_contents(source, offsets, path, result)
+  }
+
+  claim never panics
+  claim terminates
+
+  folders.find(Names { text, terminator }, offsets, path)
 }
 
 // Returns the offset of each name in `text`, in the text's own order. The last name needs no

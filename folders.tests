@@ -1,0 +1,82 @@
+import random
+import ./model
+import ./natural_order { find_folder, find_offsets }
+import ./samples { any_tree, path_lists }
+
+fn range_in_list(list: Int, path: Str) -> (Int, Int) {
+  text = path_lists[list].join("\n")
+  range = find_folder(text, find_offsets(text), path)
+  (range.from, range.to)
+}
+
+test range_in_list {
+  0, "photos"         => (1, 4)
+  0, "photos/"        => (1, 4)
+  0, "photos/2026"    => (1, 2)
+  0, ""               => (0, 7)
+  0, "photo"          => (0, 0)
+  0, "photos.txt"     => (5, 5)
+  0, "zoo"            => (7, 7)
+  0, "photos\nphotos" => (5, 5)
+  1, "V1"             => (0, 2)
+  1, "v1"             => (3, 5)
+  1, "v001"           => (2, 2)
+  3, "/"              => (1, 2)
+  3, "a"              => (4, 8)
+  3, "a//"            => (5, 6)
+}
+
+expect find_folder("", [], "a") == Range { from: 0, to: 0 }
+expect find_folder("a/b", [0, 2], "a", '/') == Range { from: 1, to: 1 }
+
+test "an offset outside the text is refused if the search meets it" {
+  (text, bad) = ("a-b\0a/b\0a/b\0", each(13, -1, Int.min_value(), Int.max_value()))
+  expect find_folder(text, [bad], "a", '\0') fails BadOffset { index: 0, offset: bad }
+  expect find_folder(text, [12, 4, 8, bad], "a", '\0') fails BadOffset { index: 3, offset: bad }
+  expect find_folder(text, [bad], "", '\0') == Range { from: 0, to: 1 }
+}
+
+test "the range has just the names that begin with the path, where the model puts them" (
+  seed: u32,
+) {
+  var rng = random.new(seed)
+  paths = any_tree(edit rng)
+  text = paths.join("\n")
+  offsets = model.sorted_paths(text, find_offsets(text), '\n')
+  keys = offsets.map(offset => model.path_key(name_at(text, offset)))
+  for _ in 0..10 {
+    chosen = paths[rng.below(paths.size)]
+    path = chosen[..rng.below(chosen.size + 1)]
+    start = if path.is_empty() or path.ends_with("/") { "{path}" } else { "{path}/" }
+    range = find_folder(text, offsets, path)
+    expect offsets[range.from..range.to]
+      == offsets.filter(at => name_at(text, at).starts_with(start))
+    start_key = model.path_key(start)
+    expect range.from == keys.count(key => key < start_key)
+  }
+}
+
+test "in a list that's out of order, the range is still within the list" (seed: u32) {
+  var rng = random.new(seed)
+  text = path_lists[3].join("\n")
+  offsets = List.filled_by(rng.below(30), _ => rng.below(text.size + 1))
+  for path in path_lists[3] {
+    range = find_folder(text, offsets, path)
+    expect 0 <= range.from <= range.to <= offsets.size
+  }
+}
+
+test "at most 40 names of a million are looked at, however many the folder holds" {
+  count = 1_000_000
+  (from, to) = each((0, count), (1, count - 1), (400_000, 400_001), (7, 7), (count, count))
+
+  // Each offset is bad until the search has been seen to meet it.
+  var offsets = List.filled(count, -1)
+  for _ in 0..40 {
+    _ = find_folder("a\nb/x\nc", offsets, "b") catch bad {
+      offsets[bad.index] = if bad.index < from { 0 } else if bad.index < to { 2 } else { 6 }
+    }
+  }
+
+  expect find_folder("a\nb/x\nc", offsets, "b") == Range { from, to }
+}

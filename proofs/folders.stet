@@ -1,0 +1,139 @@
+part of folders
+
+spec fn is_inside(name: [u8], folder: [u8]) -> Bool {
+  folder.size < name.size and name[folder.size] == '/' and name[..folder.size] == folder
+}
+
+spec fn true_side(name: [u8], folder: [u8]) -> Side {
+  if is_inside(name, folder) {
+    :inside
+  } else if comes_before(folder, name) {
+    :after
+  } else {
+    :before
+  }
+}
+
+spec fn side_at(names: Names, offsets: [Int], folder: [u8], at: Int) -> Int {
+  opaque
+
+  if 0 <= at < offsets.size and names.has(offsets[at]) {
+    Int(true_side(names.name(offsets[at]), folder))
+  } else {
+    0
+  }
+}
+
+proof fn inside_by_parts(name: [u8], folder: [u8]) {
+  claim is_inside(name, folder)
+    == (first_part(name) == first_part(folder)
+      and has_more_parts(name)
+      and (not has_more_parts(folder) or is_inside(later_parts(name), later_parts(folder))))
+
+  if has_more_parts(name) { prove name == first_part(name) + ['/'] + later_parts(name) }
+  if has_more_parts(folder) {
+    prove folder == first_part(folder) + ['/'] + later_parts(folder)
+  }
+
+  if is_inside(name, folder) { prove first_part(name).size == first_part(folder).size }
+}
+
+// A folder comes before its contents, and only its contents come between it and one of them.
+proof fn contents_follow(folder: [u8], between: [u8], inner: [u8]) {
+  require is_inside(inner, folder)
+  decreases folder.size
+  claim comes_before(folder, inner)
+  claim if comes_before(folder, between) and comes_before(between, inner) {
+    is_inside(between, folder)
+  }
+
+  inside_by_parts(inner, folder)
+  inside_by_parts(between, folder)
+  order.spec_is_one_fixed_order(first_part(folder), first_part(between), first_part(folder), true)
+  if has_more_parts(folder) {
+    rest = if has_more_parts(between) { later_parts(between) } else { between }
+    contents_follow(later_parts(folder), rest, later_parts(inner))
+  }
+}
+
+// No name comes between "photos" and "photos/".
+proof fn slash_is_next(folder: [u8], name: [u8]) {
+  decreases folder.size
+  claim comes_before(name, folder + ['/']) == not comes_before(folder, name)
+
+  inside_by_parts(folder + ['/'], folder)
+  order.spec_is_one_fixed_order(first_part(folder), first_part(name), first_part(folder), true)
+  if has_more_parts(name) and has_more_parts(folder) {
+    prove later_parts(folder + ['/']) == later_parts(folder) + ['/']
+    slash_is_next(later_parts(folder), later_parts(name))
+  } else if has_more_parts(name) {
+    empty_is_first(later_parts(name), later_parts(folder + ['/']))
+  }
+}
+
+proof fn empty_is_first(name: [u8], empty: [u8]) {
+  require empty.size == 0
+  claim not comes_before(name, empty)
+}
+
+proof fn sides_are_in_order(a: [u8], b: [u8], folder: [u8]) {
+  require not comes_before(b, a)
+  claim Int(true_side(a, folder)) <= Int(true_side(b, folder))
+
+  path_order.is_one_fixed_order(a, b, a)
+  path_order.is_one_fixed_order(folder, a, b)
+  if is_inside(a, folder) { contents_follow(folder, b, a) }
+  if is_inside(b, folder) { contents_follow(folder, a, b) }
+}
+
+proof fn sides_rise(names: Names, offsets: [Int], folder: [u8], i: Int, j: Int) {
+  require is_in_path_order(names, offsets)
+  decreases max(0, j - i)
+  claim if 0 <= i <= j < offsets.size {
+    side_at(names, offsets, folder, i) <= side_at(names, offsets, folder, j)
+  }
+
+  if 0 <= i < j < offsets.size {
+    sides_rise(names, offsets, folder, i, j - 1)
+    sides_are_in_order(names.name(offsets[j - 1]), names.name(offsets[j]), folder)
+  }
+}
+
+proof fn side_tells(name: [u8], folder: [u8]) {
+  claim (true_side(name, folder) is :inside) == (folder + ['/']).is_prefix_of(name)
+  claim (true_side(name, folder) is :before) == comes_before(name, folder + ['/'])
+
+  slash_is_next(folder, name)
+  if is_inside(name, folder) { contents_follow(folder, name, name) }
+}
+
+proof fn sides_give_contents(names: Names, offsets: [Int], path: [u8], folder: [u8], range: Range) {
+  require is_in_path_order(names, offsets), contents_start(path) == folder + ['/']
+  require 0 <= range.from <= range.to <= offsets.size
+  require range.from == 0 or side_at(names, offsets, folder, range.from - 1) <= 0
+  require range.from == offsets.size or side_at(names, offsets, folder, range.from) > 0
+  require range.to == range.from or side_at(names, offsets, folder, range.to - 1) <= 1
+  require range.to == offsets.size or side_at(names, offsets, folder, range.to) > 1
+  claim holds_contents(names, offsets, path, range)
+
+  prove every i, offset in offsets {
+    (range.from <= i < range.to) == contents_start(path).is_prefix_of(names.name(offset))
+      and (i < range.from) == comes_before(names.name(offset), contents_start(path))
+  } by {
+    sides_rise(names, offsets, folder, i, range.from - 1)
+    sides_rise(names, offsets, folder, range.from, i)
+    sides_rise(names, offsets, folder, i, range.to - 1)
+    sides_rise(names, offsets, folder, range.to, i)
+    unfold side_at(names, offsets, folder, i)
+    side_tells(names.name(offset), folder)
+  }
+}
+
+proof fn empty_path_holds_all(names: Names, offsets: [Int]) {
+  require names.has_all(offsets), offsets.size <= Int.max_value()
+  claim holds_contents(names, offsets, [], Range { from: 0, to: offsets.size })
+
+  prove every offset in offsets { not comes_before(names.name(offset), []) } by {
+    empty_is_first(names.name(offset), [])
+  }
+}
