@@ -2,7 +2,9 @@
 
 import masks
 import ./names { Names }
-import ./text_order { are_alike, are_same, by_all, by_bytes, by_pieces, rank_at, sign, standing }
+import ./text_order {
+  are_alike, are_same, by_all, by_bytes, by_name, by_pieces, rank_at, sign, standing,
+}
 
 const digits = ascii_set("0123456789")
 const zeros = ascii_set("0")
@@ -20,10 +22,14 @@ pub inline fn goes_before(names: Names, a: Size, b: Size) -> Bool {
   // Most names differ within 128 bytes, and looking at all of those is quicker than a loop whose
   // end is hard to predict.
   if max(a, b) + 128 + 16 <= names.text.size {
-    first = stops_in_64(names, a, b).trailing_zeros()
-    alike = first + (first / 64) * stops_in_64(names, a + 64, b + 64).trailing_zeros()
+    alike = if names.are_paths {
+      count_in_128(names, a, b, false)
+    } else {
+      count_in_128(names, a, b, true)
+    }
+
     order = order_by_bytes(names, a + alike, b + alike)
-    proof if order != 0 { first_difference_decides(names, a, b, alike) }
+    proof if order != 0 { first_difference_decides_names(names, a, b, alike) }
     if order != 0 { return order < 0 }
   }
 
@@ -38,12 +44,35 @@ simd fn goes_before_at_any_length(names: Names, a: Size, b: Size) -> Bool {
   claim terminates
 
   proof text_order.standing_is_the_order(names, a, b)
-  order = piece_order(names, a, b)
-  if order != 0 { order < 0 } else { is_spelled_before(names, a, b) }
+  order = if names.are_paths { path_order(names, a, b) } else { piece_order(names, a, b) }
+  if order != 0 {
+    order < 0
+  } else if names.are_paths {
+    a < b
+  } else {
+    is_spelled_before(names, a, b)
+  }
 }
 
-// Compares the pieces from two cursors on. Returns a negative number if those at `a` come first, a
-// positive one if those at `b` do, and 0 if they're all equal.
+// Compares two paths from the start of a part on. Returns a negative number if the one at `a` comes
+// first, a positive one if the one at `b` does, and 0 if they're exactly the same.
+pub simd fn path_order(names: Names, a: Size, b: Size) -> Int {
+  proved require names.has(a), names.has(b)
+  claim sign(result) == by_name(names, a, b)
+  claim never panics
+  claim terminates
+
+  // Only the part that has the first different byte matters.
+  same = count_alike(names, a, b, false)
+  whole = names.find_part_start(a, a + same) - a
+  proof last_part_decides(names, a, b, same)
+  order = piece_order(names, a + whole, b + whole)
+  if order != 0 { return order }
+  spelling_rank(names, names.byte_at(a + same)) - spelling_rank(names, names.byte_at(b + same))
+}
+
+// Compares the pieces from two cursors to the ends of their parts. Returns a negative number if
+// those at `a` come first, a positive one if those at `b` do, and 0 if they're all equal.
 pub inline fn piece_order(names: Names, a: Size, b: Size) -> Int {
   proved require names.has(a), names.has(b)
   claim sign(result) == by_pieces(names, a, b)
@@ -84,17 +113,25 @@ inline fn count_digits(bytes: [u8]) -> Int {
   masks.bitmask_x16(k => not bytes[k].is_digit()).trailing_zeros()
 }
 
-inline fn stops_in_64(names: Names, a: Size, b: Size) -> u64 {
+inline fn count_in_128(names: Names, a: Size, b: Size, ignores_case: Bool) -> Int {
+  require max(a, b) + 128 <= names.text.size
+  claim 0 <= result <= 128 and match_for(names, a, b, result, ignores_case)
+
+  first = stops_in_64(names, a, b, ignores_case).trailing_zeros()
+  first + (first / 64) * stops_in_64(names, a + 64, b + 64, ignores_case).trailing_zeros()
+}
+
+inline fn stops_in_64(names: Names, a: Size, b: Size, ignores_case: Bool) -> u64 {
   require max(a, b) + 64 <= names.text.size
-  claim are_alike(names, a, b, result.trailing_zeros())
+  claim match_for(names, a, b, result.trailing_zeros(), ignores_case)
 
   (block_a, block_b) = (names.text[a..a + 64], names.text[b..b + 64])
-  masks.bitmask_x64(k => stops_at(names, block_a[k], block_b[k], true))
+  masks.bitmask_x64(k => stops_at(names, block_a[k], block_b[k], ignores_case))
 }
 
 // Breaks a tie between names whose pieces are all equal, by their bytes and then their offsets.
 pub simd fn is_spelled_before(names: Names, a: Size, b: Size) -> Bool {
-  proved require names.has(a), names.has(b)
+  proved require names.has(a), names.has(b), not names.are_paths
   claim result == if by_bytes(names, a, b) == 0 { a < b } else { by_bytes(names, a, b) < 0 }
   claim never panics
   claim terminates
@@ -143,7 +180,8 @@ simd fn piece_order_by_value(names: Names, from_a: Size, from_b: Size, first_ali
   }
 }
 
-// Returns how many bytes match before the two names differ or end.
+// Returns how many bytes match before the two names differ or end. Case is only ever ignored up to
+// the end of a part, since it then counts for more than what follows.
 inline fn count_alike(names: Names, a: Size, b: Size, ignores_case: Bool) -> Size {
   proved require names.has(a), names.has(b)
   claim names.has(a + result) and names.has(b + result)
@@ -173,14 +211,34 @@ inline fn count_alike(names: Names, a: Size, b: Size, ignores_case: Bool) -> Siz
 }
 
 inline fn stops_at(names: Names, a: u8, b: u8, ignores_case: Bool) -> Bool {
-  differs = if ignores_case { a.lower_ascii() != b.lower_ascii() } else { a != b }
-  differs | (a == names.terminator)
+  if ignores_case {
+    (a.lower_ascii() != b.lower_ascii()) | names.ends_part(a)
+  } else {
+    (a != b) | (a == names.terminator)
+  }
 }
 
 inline fn rank(names: Names, byte: u8) -> Int {
-  claim result == if byte == names.terminator { -1 } else { Int(byte.lower_ascii()) }
+  claim result
+    == if names.ends_part(byte) {
+      -2
+    } else if names.are_paths and byte == '.' {
+      -1
+    } else {
+      Int(byte.lower_ascii())
+    }
 
-  if byte == names.terminator { -1 } else { Int(lower_case[Int(byte)]) }
+  if names.ends_part(byte) {
+    -2
+  } else if names.are_paths and byte == '.' {
+    -1
+  } else {
+    Int(lower_case[Int(byte)])
+  }
+}
+
+inline fn spelling_rank(names: Names, byte: u8) -> Int {
+  if byte == names.terminator { -2 } else if names.ends_part(byte) { -1 } else { Int(byte) }
 }
 
 pub inline fn size_without_last_digits(bytes: [u8]) -> Size {
@@ -223,4 +281,44 @@ proof fn first_difference_decides(names: Names, a: Int, b: Int, alike: Int) {
 
   text_order.skip_alike(names, a, b, alike)
   text_order.one_byte(names, a + alike, b + alike)
+}
+
+// Two names that are the same for a while compare as they do from the part in which that stops.
+proof fn skip_to_last_part(names: Names, a: Int, b: Int, same: Int) {
+  require names.has(a), names.has(b), same >= 0, are_same(names, a, b, same)
+
+  spec whole = names.part_start(a, a + same) - a
+  claim by_name(names, a, b) == by_name(names, a + whole, b + whole)
+  claim are_alike(names, a + whole, b + whole, same - whole)
+  claim by_bytes(names, a + whole, b + whole) == by_bytes(names, a + same, b + same)
+
+  text_order.skip_same_parts(names, a, b, whole)
+  text_order.skip_same(names, a + whole, b + whole, same - whole)
+}
+
+proof fn last_part_decides(names: Names, a: Int, b: Int, same: Int) {
+  require names.has(a), names.has(b), same >= 0, is_first_difference(names, a, b, same, false)
+
+  spec whole = names.part_start(a, a + same) - a
+  spec order = by_pieces(names, a + whole, b + whole)
+  spec spelling = text_order.byte_rank(names, a + same) - text_order.byte_rank(names, b + same)
+  claim by_name(names, a, b) == if order != 0 { order } else { sign(spelling) }
+
+  skip_to_last_part(names, a, b, same)
+  unfold by_name(names, a + whole, b + whole)
+  text_order.first_byte_decides(names, a + same, b + same)
+}
+
+proof fn first_difference_decides_names(names: Names, a: Int, b: Int, alike: Int) {
+  require names.has(a), names.has(b), alike >= 0, names.has(a + alike), names.has(b + alike)
+  require match_for(names, a, b, alike, not names.are_paths)
+  require names.run(a + alike) == names.run(b + alike)
+
+  spec order = rank_at(names, a + alike) - rank_at(names, b + alike)
+  claim if order != 0 { by_name(names, a, b) == sign(order) }
+
+  whole = names.part_start(a, a + alike) - a
+  if names.are_paths { skip_to_last_part(names, a, b, alike) }
+  first_difference_decides(names, a + whole, b + whole, alike - whole)
+  unfold by_name(names, a + whole, b + whole)
 }

@@ -1,5 +1,6 @@
 import ./order
-import ./samples { Parts, in_order, spell }
+import ./natural_order { is_path_before }
+import ./samples { Parts, in_order, path_lists, spell }
 
 // Names are compared in other ways as they get nearer to the end of the text.
 fn expect_as_is_before(a: Str, b: Str) {
@@ -8,6 +9,10 @@ fn expect_as_is_before(a: Str, b: Str) {
     names = Names { text: text.bytes, terminator: '\n' }
     expect goes_before(names, 0, a.size + 1) == not order.is_before(b, a)
     expect goes_before(names, a.size + 1, 0) == order.is_before(b, a)
+
+    paths = Names { ..names, are_paths: true }
+    expect goes_before(paths, 0, a.size + 1) == not is_path_before(b, a)
+    expect goes_before(paths, a.size + 1, 0) == is_path_before(b, a)
   }
 }
 
@@ -15,6 +20,15 @@ test "the samples compare as is_before says, wherever a block ends" {
   prefix = "x".repeat(each(0, 29, 30, 31, 32, 63, 127))
   for a in in_order {
     for b in in_order { expect_as_is_before(prefix + a, prefix + b) }
+  }
+}
+
+test "the sample paths compare as is_path_before says, wherever a block ends" {
+  folder = "x".repeat(each(0, 28, 29, 30, 31, 62, 126))
+  for paths in path_lists {
+    for a in paths {
+      for b in paths { expect_as_is_before("{folder}/{a}", "{folder}/{b}") }
+    }
   }
 }
 

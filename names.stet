@@ -1,9 +1,10 @@
-// Where names start and end in a block of text.
+// Where names and their parts start and end in a block of text.
 
 // A letter or a digit can't end names, since it could be taken for part of a piece.
 pub type Terminator = u8 where not it.is_letter() and not it.is_digit()
 
-pub data Names { text: [u8], terminator: Terminator }
+// Paths go in path order, and are cut into parts at each "/". Any other name is all one part.
+pub data Names { text: [u8], terminator: Terminator, are_paths: Bool = false }
 
 // An offset or a cursor may be anywhere in the text, or at its end.
 pub spec fn Names.has(self, at: Int) -> Bool { 0 <= at <= @text.size }
@@ -17,11 +18,37 @@ pub spec fn Names.byte(self, at: Int) -> u8 {
   if 0 <= at < @text.size { @text[at] } else { @terminator }
 }
 
-pub spec fn Names.is_end(self, at: Int) -> Bool { @byte(at) == @terminator }
+pub spec fn Names.is_name_end(self, at: Int) -> Bool { @byte(at) == @terminator }
+
+// A part ends here, and another follows it.
+pub spec fn Names.is_slash(self, at: Int) -> Bool {
+  @are_paths and @byte(at) == '/' and not @is_name_end(at)
+}
+
+// A part ends here, and perhaps its name does too.
+pub spec fn Names.is_end(self, at: Int) -> Bool { @is_name_end(at) or @is_slash(at) }
 
 pub spec fn Names.is_digit(self, at: Int) -> Bool { '0' <= @byte(at) <= '9' }
 
 // Where the name that goes on at `at` ends.
+pub spec fn Names.name_end(self, at: Int) -> Int {
+  decreases max(0, @text.size - at)
+  claim at <= result <= max(at, @text.size) and @is_name_end(result)
+  claim every i in at..result { not @is_name_end(i) }
+
+  if @is_name_end(at) { at } else { @name_end(at + 1) }
+}
+
+// Where the part that goes on at `at` starts, in the name that starts at `start`.
+pub spec fn Names.part_start(self, start: Int, at: Int) -> Int {
+  decreases max(0, at - start)
+  claim start <= result <= max(start, at) and (result == start or @is_slash(result - 1))
+  claim every i in result..at { not @is_slash(i) }
+
+  if at <= start { start } else if @is_slash(at - 1) { at } else { @part_start(start, at - 1) }
+}
+
+// Where the part that goes on at `at` ends.
 pub spec fn Names.end(self, at: Int) -> Int {
   decreases max(0, @text.size - at)
   claim at <= result <= max(at, @text.size) and @is_end(result)
@@ -43,6 +70,12 @@ pub spec fn Names.run(self, at: Int) -> Int {
 pub spec fn Names.name(self, at: Int) -> [u8] {
   require @has(at)
 
+  @text[at..@name_end(at)]
+}
+
+pub spec fn Names.part(self, at: Int) -> [u8] {
+  require @has(at)
+
   @text[at..@end(at)]
 }
 
@@ -61,7 +94,29 @@ pub proof fn Names.run_shrinks(self, at: Int, to: Int) {
   claim to + @run(to) == at + @run(at)
 }
 
-pub inline fn Names.ends_at(self, at: Int) -> Bool { at == @text.size or @text[at] == @terminator }
+// The byte that ends a part, besides the terminator.
+pub inline fn Names.separator(self) -> u8 {
+  if @are_paths { '/' } else { @terminator }
+}
+
+pub inline fn Names.ends_part(self, byte: u8) -> Bool {
+  (byte == @terminator) | (byte == @separator())
+}
+
+pub inline fn Names.ends_at(self, at: Int) -> Bool { at == @text.size or @ends_part(@text[at]) }
+
+pub inline fn Names.find_part_start(self, start: Int, at: Int) -> Size {
+  proved require @has(start), start <= at <= @name_end(start)
+  claim result == @part_start(start, at)
+  claim never panics
+  claim terminates
+
+  if @are_paths and @text[start..at].find_last('/') is some(slash) {
+    start + slash + 1
+  } else {
+    start
+  }
+}
 
 // Returns the byte at `at`, or a terminator at the end of the text.
 pub inline fn Names.byte_at(self, at: Int) -> u8 {

@@ -16,7 +16,7 @@ pub spec data Bookmark { start: Int, cursor: Int }
 
 // A cursor never leaves its name.
 pub spec fn Bookmark.is_in(self, names: Names) -> Bool {
-  names.has(@start) and @start <= @cursor <= names.end(@start)
+  names.has(@start) and @start <= @cursor <= names.name_end(@start)
 }
 
 pub spec fn Bookmark.rewound(self) -> Bookmark { Bookmark { start: @start, cursor: @start } }
@@ -46,7 +46,9 @@ pub fn Packing.new(cursor_bits: CursorBits) -> Packing {
 // gigabytes, and a name in it is huge too: 512 MiB in a text of 2 GiB, or 1 MiB in one of 1 TiB.
 pub fn Packing.fits(self, names: Names) -> Bool {
   claim if result {
-    every start in 0..names.text.size + 1 { names.end(start) - start < 1 << (63 - @cursor_bits) }
+    every start in 0..names.text.size + 1 {
+      names.name_end(start) - start < 1 << (63 - @cursor_bits)
+    }
   }
 
   claim never panics
@@ -57,7 +59,7 @@ pub fn Packing.fits(self, names: Names) -> Bool {
 
   var from = 0
   while from + max_gap <= names.text.size {
-    invariant every start in 0..from - max_gap + 1 { names.end(start) - start < 2 * max_gap }
+    invariant every start in 0..from - max_gap + 1 { names.name_end(start) - start < 2 * max_gap }
 
     gap = names.text[from..from + max_gap].find_or_end(names.terminator)
     if gap == max_gap { return false }

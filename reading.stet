@@ -41,7 +41,7 @@ pub spec fn Source.holds_offsets(self) -> Bool { @names.text.size < 1 << @packin
 // A place has room for every cursor of every name.
 pub spec fn Source.holds_places(self) -> Bool {
   @holds_offsets() and every start in 0..@names.text.size + 1 {
-    @names.end(start) - start < 1 << (63 - @packing.cursor_bits)
+    @names.name_end(start) - start < 1 << (63 - @packing.cursor_bits)
   }
 }
 

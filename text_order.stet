@@ -1,12 +1,15 @@
-// The order of order.stet, restated for names where they lie in the text. Only proofs use this.
+// The orders of order.stet and path_order.stet, restated for names where they lie in the text. Only
+// proofs use this.
 //
-// Each `by_` function compares the names that start at two positions. It's -1 if the one at `a`
-// comes first, 1 if the one at `b` does, and 0 if they tie.
+// Each `by_` function compares what starts at two positions. It's -1 if the one at `a` comes first,
+// 1 if the one at `b` does, and 0 if they tie. Only `by_name` and `by_all` look past the first
+// part.
 
 part proofs/text_order
 
 import ./names { Names }
 import ./order
+import ./path_order
 
 pub spec fn sign(number: Int) -> Int {
   if number < 0 { -1 } else if number > 0 { 1 } else { 0 }
@@ -14,7 +17,8 @@ pub spec fn sign(number: Int) -> Int {
 
 // Where a byte stands, if it isn't compared as part of a number.
 pub spec fn rank_at(names: Names, at: Int) -> Int {
-  if names.is_end(at) { -1 } else { Int(names.byte(at).lower_ascii()) }
+  if names.is_end(at) { return -2 }
+  if names.are_paths and names.byte(at) == '.' { -1 } else { Int(names.byte(at).lower_ascii()) }
 }
 
 pub spec fn value_at(names: Names, at: Int) -> Int {
@@ -43,8 +47,9 @@ pub spec fn by_pieces(names: Names, a: Int, b: Int) -> Int {
   by_pieces(names, after_piece(names, a), after_piece(names, b))
 }
 
+// Of two parts that are the same, one that ends its name comes first.
 pub spec fn byte_rank(names: Names, at: Int) -> Int {
-  if names.is_end(at) { -1 } else { Int(names.byte(at)) }
+  if names.is_name_end(at) { -2 } else if names.is_slash(at) { -1 } else { Int(names.byte(at)) }
 }
 
 pub spec fn by_bytes(names: Names, a: Int, b: Int) -> Int {
@@ -57,10 +62,23 @@ pub spec fn by_bytes(names: Names, a: Int, b: Int) -> Int {
   if first != 0 or names.is_end(a) { first } else { by_bytes(names, a + 1, b + 1) }
 }
 
+pub spec fn by_part(names: Names, a: Int, b: Int) -> Int {
+  if by_pieces(names, a, b) != 0 { by_pieces(names, a, b) } else { by_bytes(names, a, b) }
+}
+
+pub spec fn by_name(names: Names, a: Int, b: Int) -> Int {
+  opaque
+
+  decreases max(0, names.text.size - a)
+  claim -1 <= result <= 1
+
+  if by_part(names, a, b) != 0 or not names.is_slash(names.end(a)) { return by_part(names, a, b) }
+  by_name(names, names.end(a) + 1, names.end(b) + 1)
+}
+
 // The whole order, in which only an offset and itself tie.
 pub spec fn by_all(names: Names, a: Int, b: Int) -> Int {
-  if by_pieces(names, a, b) != 0 { return by_pieces(names, a, b) }
-  if by_bytes(names, a, b) != 0 { by_bytes(names, a, b) } else { sign(a - b) }
+  if by_name(names, a, b) != 0 { by_name(names, a, b) } else { sign(a - b) }
 }
 
 // How many of the text's offsets go before this one. It lets proofs compare names as numbers.
@@ -84,16 +102,17 @@ pub spec fn is_in_order(names: Names, offsets: [Int]) -> Bool {
   }
 }
 
-// The next `count` bytes of two names differ at most in case.
+// The next `count` bytes of two parts differ at most in case.
 pub spec fn are_alike(names: Names, a: Int, b: Int, count: Int) -> Bool {
   every at in a..a + count {
     not names.is_end(at) and rank_at(names, at) == rank_at(names, at - a + b)
   }
 }
 
+// The next `count` bytes of two names are the same, however many parts that is.
 pub spec fn are_same(names: Names, a: Int, b: Int, count: Int) -> Bool {
   every at in a..a + count {
-    not names.is_end(at) and names.byte(at) == names.byte(at - a + b)
+    not names.is_name_end(at) and names.byte(at) == names.byte(at - a + b)
   }
 }
 
@@ -107,16 +126,21 @@ pub spec fn is_number(names: Names, at: Int, number: [u8], end: Int) -> Bool {
     and every i in at..from { names.byte(i) == '0' }
 }
 
-// This is what ties the rest of this file to `is_before`.
+// The order that `names` asks for.
+pub spec fn comes_before(names: Names, a: [u8], b: [u8]) -> Bool {
+  if names.are_paths { path_order.comes_before(a, b) } else { order.comes_before(a, b, false) }
+}
+
+// This is what ties the rest of this file to `is_before` and `is_path_before`.
 pub proof fn standing_is_the_order(names: Names, a: Int, b: Int) {
   require names.has(a), names.has(b)
   claim sign(standing(names, a) - standing(names, b)) == by_all(names, a, b)
   claim (standing(names, a) <= standing(names, b))
-    == (order.comes_before(names.name(a), names.name(b), false)
+    == (comes_before(names, names.name(a), names.name(b))
       or (names.name(a) == names.name(b) and a <= b))
 
   all_is_the_order(names, a, b)
   all_is_the_order(names, b, a)
-  order.spec_is_one_fixed_order(names.name(a), names.name(b), names.name(a), false)
+  is_one_fixed_order(names, names.name(a), names.name(b), names.name(a))
   if by_all(names, a, b) < 0 { fewer_before(names, a, b, names.text.size + 1) }
 }

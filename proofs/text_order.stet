@@ -4,22 +4,23 @@ const digits = ascii_set("0123456789")
 
 proof fn first_piece_is(names: Names, at: Int) {
   require names.has(at)
-  claim order.first_rank(names.name(at), false)
+  claim order.first_rank(names.part(at), names.are_paths)
     == if names.is_digit(at) { 48 } else { rank_at(names, at) }
-  claim order.first_value(names.name(at)) == value_at(names, at)
-  claim (names.name(at).size == 0) == names.is_end(at)
+  claim order.first_value(names.part(at)) == value_at(names, at)
+  claim (names.part(at).size == 0) == names.is_end(at)
   claim if not names.is_end(at) {
     names.has(after_piece(names, at))
-      and order.after_first(names.name(at)) == names.name(after_piece(names, at))
+      and order.after_first(names.part(at)) == names.part(after_piece(names, at))
   }
 
-  prove names.name(at).skip(0, digits) == names.run(at)
+  prove names.part(at).skip(0, digits) == names.run(at)
 }
 
 proof fn pieces_are_the_order(names: Names, a: Int, b: Int) {
   require names.has(a), names.has(b)
   decreases names.text.size - a
-  claim by_pieces(names, a, b) == sign(order.piece_order(names.name(a), names.name(b), false))
+  claim by_pieces(names, a, b)
+    == sign(order.piece_order(names.part(a), names.part(b), names.are_paths))
 
   first_piece_is(names, a)
   first_piece_is(names, b)
@@ -31,22 +32,89 @@ proof fn pieces_are_the_order(names: Names, a: Int, b: Int) {
 proof fn bytes_are_the_order(names: Names, a: Int, b: Int) {
   require names.has(a), names.has(b)
   decreases names.text.size - a
-  claim (by_bytes(names, a, b) < 0) == names.name(a).less(names.name(b))
-  claim (by_bytes(names, a, b) == 0) == (names.name(a) == names.name(b))
+  claim by_bytes(names, a, b)
+    == if names.part(a) == names.part(b) {
+      by_ending(names, a, b)
+    } else if names.part(a).less(names.part(b)) {
+      -1
+    } else {
+      1
+    }
 
   if not names.is_end(a) and not names.is_end(b) { bytes_are_the_order(names, a + 1, b + 1) }
+}
+
+spec fn by_ending(names: Names, a: Int, b: Int) -> Int {
+  Int(names.is_slash(names.end(a))) - Int(names.is_slash(names.end(b)))
+}
+
+proof fn part_is_the_order(names: Names, a: Int, b: Int) {
+  require names.has(a), names.has(b)
+  claim by_part(names, a, b)
+    == if names.part(a) == names.part(b) {
+      by_ending(names, a, b)
+    } else if order.comes_before(names.part(a), names.part(b), names.are_paths) {
+      -1
+    } else {
+      1
+    }
+
+  pieces_are_the_order(names, a, b)
+  bytes_are_the_order(names, a, b)
+  order.piece_order_flips(names.part(a), names.part(b), names.are_paths)
+}
+
+proof fn first_part_is(names: Names, at: Int) {
+  require names.has(at)
+  claim names.part(at)
+    == if names.are_paths { path_order.first_part(names.name(at)) } else { names.name(at) }
+  claim names.is_slash(names.end(at))
+    == (names.are_paths and path_order.has_more_parts(names.name(at)))
+  claim if names.is_slash(names.end(at)) {
+    names.has(names.end(at) + 1)
+      and path_order.has_more_parts(names.name(at))
+      and path_order.later_parts(names.name(at)) == names.name(names.end(at) + 1)
+  }
+
+  prove names.end(at) <= names.name_end(at)
+
+  if names.are_paths { prove names.name(at).find_or_end('/') == names.end(at) - at }
+}
+
+proof fn name_is_the_order(names: Names, a: Int, b: Int) {
+  require names.has(a), names.has(b)
+  decreases names.text.size - a
+  claim (by_name(names, a, b) < 0) == comes_before(names, names.name(a), names.name(b))
+  claim (by_name(names, a, b) > 0) == comes_before(names, names.name(b), names.name(a))
+
+  unfold by_name(names, a, b)
+  part_is_the_order(names, a, b)
+  first_part_is(names, a)
+  first_part_is(names, b)
+  order.spec_is_one_fixed_order(names.part(a), names.part(b), names.part(a), names.are_paths)
+  if names.is_slash(names.end(a)) and names.is_slash(names.end(b)) {
+    name_is_the_order(names, names.end(a) + 1, names.end(b) + 1)
+  }
+}
+
+proof fn is_one_fixed_order(names: Names, a: [u8], b: [u8], c: [u8]) {
+  claim not (comes_before(names, a, b) and comes_before(names, b, a))
+  claim comes_before(names, a, b) or comes_before(names, b, a) or a == b
+  claim if comes_before(names, a, b) and comes_before(names, b, c) { comes_before(names, a, c) }
+
+  order.spec_is_one_fixed_order(a, b, c, false)
+  path_order.is_one_fixed_order(a, b, c)
 }
 
 proof fn all_is_the_order(names: Names, a: Int, b: Int) {
   require names.has(a), names.has(b)
   claim (by_all(names, a, b) < 0)
-    == (order.comes_before(names.name(a), names.name(b), false)
+    == (comes_before(names, names.name(a), names.name(b))
       or (names.name(a) == names.name(b) and a < b))
   claim (by_all(names, a, b) == 0) == (a == b)
 
-  pieces_are_the_order(names, a, b)
-  bytes_are_the_order(names, a, b)
-  order.piece_order_flips(names.name(a), names.name(b), false)
+  name_is_the_order(names, a, b)
+  is_one_fixed_order(names, names.name(a), names.name(b), names.name(a))
 }
 
 proof fn all_chains(names: Names, a: Int, b: Int, c: Int) {
@@ -57,7 +125,7 @@ proof fn all_chains(names: Names, a: Int, b: Int, c: Int) {
   all_is_the_order(names, a, b)
   all_is_the_order(names, b, c)
   all_is_the_order(names, a, c)
-  order.spec_is_one_fixed_order(names.name(a), names.name(b), names.name(c), false)
+  is_one_fixed_order(names, names.name(a), names.name(b), names.name(c))
 }
 
 proof fn fewer_before(names: Names, a: Int, b: Int, end: Int) {
@@ -198,9 +266,36 @@ pub proof fn skip_alike(names: Names, a: Int, b: Int, count: Int) {
 }
 
 pub proof fn skip_same(names: Names, a: Int, b: Int, count: Int) {
-  require count >= 0, are_same(names, a, b, count)
+  require 0 <= count <= names.end(a) - a, are_same(names, a, b, count)
   decreases count
   claim by_bytes(names, a, b) == by_bytes(names, a + count, b + count)
 
   if count > 0 { skip_same(names, a + 1, b + 1, count - 1) }
+}
+
+// A part that's the same up to and including its slash ties.
+pub proof fn same_part_ties(names: Names, a: Int, b: Int, count: Int) {
+  require names.has(a), names.has(b), are_same(names, a, b, count), names.end(a) < a + count
+  claim by_part(names, a, b) == 0 and names.end(a) - a == names.end(b) - b
+  claim names.is_slash(names.end(a)) and names.is_slash(names.end(b))
+
+  skip_same(names, a, b, names.end(a) - a)
+  first_byte_decides(names, names.end(a), names.end(a) - a + b)
+  bytes_are_the_order(names, a, b)
+  part_is_the_order(names, a, b)
+}
+
+// Whole parts that are the same can be passed over.
+pub proof fn skip_same_parts(names: Names, a: Int, b: Int, count: Int) {
+  require names.has(a), names.has(b), count >= 0, are_same(names, a, b, count)
+  require count == 0 or names.is_slash(a + count - 1)
+  decreases count
+  claim by_name(names, a, b) == by_name(names, a + count, b + count)
+
+  if count > 0 {
+    size = names.end(a) + 1 - a
+    unfold by_name(names, a, b)
+    same_part_ties(names, a, b, count)
+    skip_same_parts(names, a + size, b + size, count - size)
+  }
 }
