@@ -1,5 +1,5 @@
 import ./model
-import ./samples { any_family, in_order, spell }
+import ./samples { any_family, any_tree, in_order, spell }
 import ./scan
 
 // With these, a few dozen names take the path that millions do.
@@ -12,6 +12,14 @@ fn expect_as_model(text: [u8], offsets: [Int], cursor_bits: Int) {
   var sorted = copy offsets
   sort_packed(source, edit sorted, tiny_sizes)
   expect sorted == model.sorted_offsets(text, offsets, '\n')
+
+  var paths = copy offsets
+  sort_packed(
+    Source { ..source, names: Names { ..source.names, are_paths: true } },
+    edit paths,
+    tiny_sizes,
+  )
+  expect paths == model.sorted_paths(text, offsets, '\n')
 }
 
 fn starts_in(text: [u8]) -> List<Int> { scan.find_starts(Names { text, terminator: '\n' }) }
@@ -22,6 +30,12 @@ test "families of names are sorted in buckets as the model sorts them" (seed: u3
   var offsets = starts_in(text)
   rng.shuffle(edit offsets)
   expect_as_model(text, offsets, if is_wide { 40 } else { 32 })
+}
+
+test "trees of paths are sorted in buckets as the model sorts them" (seed: u32) {
+  var rng = random.new(seed)
+  text = any_tree(edit rng).join("\n")
+  expect_as_model(text, starts_in(text), 32)
 }
 
 test "the answer is the same with the places of a huge text, whether or not its names fit them" {

@@ -218,7 +218,7 @@ inline fn stops_at(names: Names, a: u8, b: u8, ignores_case: Bool) -> Bool {
   }
 }
 
-inline fn rank(names: Names, byte: u8) -> Int {
+pub inline fn rank(names: Names, byte: u8) -> Int {
   claim result
     == if names.ends_part(byte) {
       -2

@@ -1,8 +1,9 @@
 // The stages of a comparison, and the keys of those that compare exact bytes. A key is a u64 that
 // compares as the next part of a name does.
 //
-// Here a key's top seven bytes are the name's, and its lowest byte is how many of those belong to
-// the stage, or `goes_on` if more do. So a name that ends comes before one that goes on with NULs.
+// Here a key's top seven bytes are the name's. Its lowest byte is twice the count of those that
+// belong to the stage, or `goes_on` if more do. So a part that ends comes before one that goes on
+// with NULs. That byte is one higher if the part is a folder, so a name that ends there is first.
 
 part proofs/keys
 
@@ -12,13 +13,14 @@ import ./text_order { are_same, by_bytes, by_pieces, sign }
 import ./words
 
 const code_bytes = 7
-const goes_on: u64 = 8
+const goes_on: u64 = 16
 
-// What is being compared, for names that have tied so far.
+// What is being compared, for names that have tied so far. A path goes through the first three for
+// each of its parts.
 pub type Stage =
   | pieces
   | digits    // The digits of long numbers that have the same length.
-  | spelling  // The bytes of names whose pieces are all equal, from the start again.
+  | spelling  // The bytes of parts whose pieces are all equal, from their start again.
   | offset    // The offsets of names that are exactly the same.
 
 // A key, and where the one after it starts.
@@ -31,7 +33,7 @@ pub fn Stage.after(self, key: u64) -> Stage? {
     :pieces => if pieces.is_last(key) { :spelling } else { :pieces }
     :digits | :spelling if key & 0xff == goes_on => self
     :digits => :pieces
-    :spelling => :offset
+    :spelling => if key & 1 == 1 { :pieces } else { :offset }
     :offset => none
   }
 }
@@ -49,7 +51,7 @@ pub spec fn are_faithful(
   order = by_stage(names, stage, a, b)
   if read_a.key != read_b.key { return order == sign(Int(read_a.key) - Int(read_b.key)) }
   next = stage.after(read_a.key) else return false
-  if next is :offset or (stage is :pieces and next is :spelling) { return order == 0 }
+  if (stage is :spelling) != (next is :spelling) { return order == 0 }
   order == by_stage(names, next, read_a.cursor, read_b.cursor)
     and (next is not :digits or names.run(read_a.cursor) == names.run(read_b.cursor))
 }
@@ -58,23 +60,29 @@ pub spec fn by_stage(names: Names, stage: Stage, a: Int, b: Int) -> Int {
   if stage is :spelling { by_bytes(names, a, b) } else { by_pieces(names, a, b) }
 }
 
-// A bound on the keys that a name still has, which shows that the sort ends.
+// A bound on the keys that are left of a part's pieces or of its spelling, which shows that the
+// sort ends.
 pub spec fn keys_left(names: Names, stage: Stage, cursor: Int) -> Int {
   bytes_left = names.text.size - cursor
   match stage {
-    :pieces => names.text.size + 3 * bytes_left + 3
-    :digits => names.text.size + 3 * bytes_left + if names.is_digit(cursor) { 2 } else { 4 }
+    :pieces => 3 * bytes_left + 3
+    :digits => 3 * bytes_left + if names.is_digit(cursor) { 2 } else { 4 }
     :spelling => bytes_left + 1
     :offset => 0
   }
 }
 
-// The new cursor is still in the name, and there are fewer keys to come.
+// The new cursor starts the next part, or else it's in the same one and fewer keys are to come.
 pub spec fn makes_progress(names: Names, stage: Stage, cursor: Int, reading: Reading) -> Bool {
   next = stage.after(reading.key) else return false
-  next_cursor = if stage is :pieces and next is :spelling { 0 } else { reading.cursor }
+  if stage is :spelling and next is :pieces {
+    return names.is_slash(names.end(cursor)) and reading.cursor == names.end(cursor) + 1
+  }
+
   cursor <= reading.cursor <= names.end(cursor)
-    and keys_left(names, next, next_cursor) < keys_left(names, stage, cursor)
+    and (next is not :offset or names.is_name_end(names.end(cursor)))
+    and ((stage is :pieces and next is :spelling)
+      or keys_left(names, next, reading.cursor) < keys_left(names, stage, cursor))
 }
 
 // A key's bytes are called its slots, and slot 0 is the highest.
@@ -85,25 +93,44 @@ pub spec fn slot(key: u64, k: Int) -> u8 {
 }
 
 // The key of the bytes at `cursor`, of which `available` belong to the stage.
-pub spec fn bytes_key(names: Names, cursor: Int, available: Size) -> u64 {
+pub spec fn bytes_key(names: Names, cursor: Int, available: Size, has_slash: Bool) -> u64 {
   opaque
 
   claim every k in 0..7 {
     slot(result, k) == if k < available { names.byte(cursor + k) } else { 0 }
   }
 
-  claim slot(result, 7) == min(available, 8)
+  claim slot(result, 7) == last_slot(available, has_slash)
 
   key_of(range_list(0, 8).map(k => {
-    if k == 7 { u8(min(available, 8)) } else if k < available { names.byte(cursor + k) } else { 0 }
+    if k == 7 {
+      u8(last_slot(available, has_slash))
+    } else if k < available {
+      names.byte(cursor + k)
+    } else {
+      0
+    }
   }))
+}
+
+spec fn last_slot(available: Size, has_slash: Bool) -> Int {
+  2 * min(available, 8) + Int(has_slash)
+}
+
+// The next key of a part's spelling is its last, and another part follows.
+spec fn reaches_slash(names: Names, cursor: Int) -> Bool {
+  names.end(cursor) - cursor <= code_bytes and names.is_slash(names.end(cursor))
 }
 
 pub spec fn bytes_reading(names: Names, stage: Stage, cursor: Int) -> Reading {
   require names.has(cursor)
 
   available = if stage is :digits { names.run(cursor) } else { names.end(cursor) - cursor }
-  Reading { key: bytes_key(names, cursor, available), cursor: cursor + min(available, code_bytes) }
+  has_slash = stage is not :digits and reaches_slash(names, cursor)
+  Reading {
+    key: bytes_key(names, cursor, available, has_slash),
+    cursor: cursor + min(available, code_bytes) + Int(has_slash),
+  }
 }
 
 pub inline fn read_digits(names: Names, cursor: Int) -> Reading {
@@ -113,8 +140,8 @@ pub inline fn read_digits(names: Names, cursor: Int) -> Reading {
   word = names.word_at(cursor)
   count = words.count_digits(word)
   prove count == min(names.run(cursor), 8)
-  reading = read_bytes(word, count, cursor)
-  proof same_slots(reading.key, bytes_key(names, cursor, names.run(cursor)))
+  reading = read_bytes(word, count, false, cursor)
+  proof same_slots(reading.key, bytes_key(names, cursor, names.run(cursor), false))
   reading
 }
 
@@ -123,10 +150,20 @@ pub inline fn read_spelling(names: Names, cursor: Int) -> Reading {
   claim result == bytes_reading(names, :spelling, cursor)
 
   word = names.word_at(cursor)
-  count = words.count_unmarked(words.mark_equal(word, names.terminator))
+  in_name = words.count_unmarked(words.mark_equal(word, names.terminator))
+  count = if names.are_paths {
+    min(in_name, words.count_unmarked(words.mark_equal(word, '/')))
+  } else {
+    in_name
+  }
+
   prove count == min(names.end(cursor) - cursor, 8)
-  reading = read_bytes(word, count, cursor)
-  proof same_slots(reading.key, bytes_key(names, cursor, names.end(cursor) - cursor))
+  reading = read_bytes(word, count, count < in_name, cursor)
+  prove (count < in_name) == reaches_slash(names, cursor)
+  proof same_slots(
+    reading.key,
+    bytes_key(names, cursor, names.end(cursor) - cursor, count < in_name),
+  )
   reading
 }
 
@@ -147,18 +184,25 @@ pub inline fn high_rank(rank: u16) -> u64 {
 pub const middle_rank: u64 = (1 << 63) | goes_on
 
 // In the stages of exact bytes, a few ordinary keys look like these too.
-pub inline fn may_be_low_or_high_rank(key: u64) -> Bool { key < pieces.ended or key >> 56 == 0xff }
+pub inline fn may_be_low_or_high_rank(key: u64) -> Bool {
+  (key < pieces.ended or key >> 56 == 0xff) and key & 0xff == goes_on
+}
 
 // Makes a key of the bytes of `word`, of which the first `available` belong to the stage.
-inline fn read_bytes(word: u64, available: words.ByteCount, cursor: Int) -> Reading {
+inline fn read_bytes(
+  word: u64,
+  available: words.ByteCount,
+  has_slash: Bool,
+  cursor: Int,
+) -> Reading {
   claim every k in 0..7 {
     slot(result.key, k) == if k < available { byte_of(word, k) } else { 0 }
   } by bits
 
-  claim slot(result.key, 7) == available by bits
-  claim result.cursor == cursor + min(available, code_bytes)
+  claim slot(result.key, 7) == 2 * available + Int(has_slash) by bits
+  claim result.cursor == cursor + min(available, code_bytes) + Int(has_slash)
 
   used = min(available, code_bytes)
-  follows = if available > code_bytes { goes_on } else { u64(used) }
-  Reading { key: words.leading_bytes(word, used) | follows, cursor: cursor + used }
+  follows = u64(2 * available + Int(has_slash))
+  Reading { key: words.leading_bytes(word, used) | follows, cursor: cursor + used + Int(has_slash) }
 }

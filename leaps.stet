@@ -6,7 +6,7 @@
 part proofs/leaps
 
 import masks
-import ./compare { number_at, size_without_last_digits }
+import ./compare { number_at, rank, size_without_last_digits }
 import ./keys { Reading, Stage }
 import ./names { Names }
 import ./places { Packing }
@@ -31,7 +31,7 @@ pub data Prefix { from: Size, size: Int where 0 <= it <= 0xffff }
 
 pub const no_prefix = Prefix { from: 0, size: 0 }
 
-// A prefix lies within one name, and has only what its stage compares.
+// A prefix lies within one part, and has only what its stage compares.
 pub spec fn Prefix.suits(self, names: Names, stage: Stage) -> Bool {
   end = @from + @size
   end <= names.text.size
@@ -75,9 +75,9 @@ pub spec fn Exit.key(self, prefix: Prefix) -> Int {
   if @side == 0 {
     Int(keys.middle_rank)
   } else if @side < 0 {
-    256 * @done + 8
+    256 * @done + 16
   } else {
-    (0xff << 56) + 256 * (prefix.size - @done) + 8
+    (0xff << 56) + 256 * (prefix.size - @done) + 16
   }
 }
 
@@ -121,7 +121,7 @@ pub simd fn find_prefix(names: Names, packing: Packing, stage: Stage, places: [I
     }
   }
 
-  size = size_in_stage(text[from..from + size], stage, names.terminator)
+  size = size_in_stage(text[from..from + size], stage, names)
   if size >= min_leap { Prefix { from, size } } else { no_prefix }
 }
 
@@ -134,17 +134,17 @@ inline fn draw(cursor: Size, count: Size) -> Int {
   Int((u64(cursor + 1) *% 0x9e37_79b9_7f4a_7c15).mul_high(u64(count)))
 }
 
-inline fn size_in_stage(common: [u8], stage: Stage, terminator: u8) -> Size {
-  proved require not terminator.is_digit()
+inline fn size_in_stage(common: [u8], stage: Stage, names: Names) -> Size {
   claim result <= common.size
     and (stage is not :pieces or result == 0 or not common[result - 1].is_digit())
   claim every at in 0..result {
-    common[at] != terminator and (stage is not :digits or common[at].is_digit())
+    not names.ends_part(common[at]) and (stage is not :digits or common[at].is_digit())
   }
 
   if stage is :digits { return common.skip(0, digits) }
-  in_name = common[..common.find_or_end(terminator)]
-  if stage is :pieces { size_without_last_digits(in_name) } else { in_name.size }
+  in_name = common[..common.find_or_end(names.terminator)]
+  in_part = if names.are_paths { in_name[..in_name.find_or_end('/')] } else { in_name }
+  if stage is :pieces { size_without_last_digits(in_part) } else { in_part.size }
 }
 
 // Says whether names that tied on `key` may leap next. Those that have just left a prefix may not
@@ -178,7 +178,7 @@ pub inline fn over_pieces(names: Names, cursor: Int, prefix: Prefix) -> Reading 
     done += whole
     if names.ends_at(at) { return left(prefix, done, true, at) }
     if not (text[at].is_digit() and wanted[done].is_digit()) {
-      return left(prefix, done, text[at].lower_ascii() < wanted[done].lower_ascii(), at)
+      return left(prefix, done, rank(names, text[at]) < rank(names, wanted[done]), at)
     }
 
     (number, end) = number_at(text, at)

@@ -3,12 +3,12 @@
 
 part proofs/multikey
 
-import ./compare { is_spelled_before, piece_order }
+import ./compare { is_spelled_before, path_order, piece_order }
 import ./entries { Entries, choose_pivot, few, key_after_split }
 import ./keys { Stage }
 import ./leaps { no_prefix }
 import ./reading { Source }
-import ./text_order { by_pieces, is_in_order, standing }
+import ./text_order { by_name, by_pieces, is_in_order, standing }
 import ./ties { Keyed }
 
 // So few names are compared with each other sooner than they'd get keys.
@@ -314,7 +314,7 @@ inline fn add_ties(
   pending.push(next)
 }
 
-// An insertion sort. Unless `has_pieces`, the names are known to have no pieces that differ.
+// An insertion sort. Unless `has_pieces`, the cursors' parts are known to have equal pieces.
 pub simd fn sort_very_few(source: Source, edit places: [Int], has_pieces: Bool) {
   proved require source.are_places(places), can_compare(source, places, has_pieces)
   claim is_permutation(places, old places)
@@ -340,7 +340,8 @@ pub simd fn sort_very_few(source: Source, edit places: [Int], has_pieces: Bool) 
   }
 }
 
-// The cursors of any two of these tell how their pieces compare, or else their pieces are equal.
+// Any two of these tie in their earlier parts. Their cursors tell how the pieces of this part
+// compare, or else those are equal.
 pub spec fn can_compare(source: Source, places: [Int], has_pieces: Bool) -> Bool {
   every a in places {
     every b in places { cursors_tell(source, a, b, has_pieces) }
@@ -348,12 +349,11 @@ pub spec fn can_compare(source: Source, places: [Int], has_pieces: Bool) -> Bool
 }
 
 pub spec fn cursors_tell(source: Source, a: Int, b: Int, has_pieces: Bool) -> Bool {
-  by_pieces(source.names, source.mark(a).start, source.mark(b).start)
-    == if has_pieces {
-      by_pieces(source.names, source.mark(a).cursor, source.mark(b).cursor)
-    } else {
-      0
-    }
+  (names, mark_a, mark_b) = (source.names, source.mark(a), source.mark(b))
+  (part_a, part_b) = (mark_a.part_start(names), mark_b.part_start(names))
+  by_name(names, mark_a.start, mark_b.start) == by_name(names, part_a, part_b)
+    and by_pieces(names, part_a, part_b)
+      == if has_pieces { by_pieces(names, mark_a.cursor, mark_b.cursor) } else { 0 }
 }
 
 pub spec fn standing_of(source: Source, place: Int) -> Int {
@@ -378,7 +378,13 @@ inline fn goes_before(source: Source, a: Int, b: Int, has_pieces: Bool) -> Bool 
   proof text_order.standing_is_the_order(source.names, source.mark(a).start, source.mark(b).start)
   Source { names, packing } = source
   order = if has_pieces { piece_order(names, packing.cursor(a), packing.cursor(b)) } else { 0 }
-  if order != 0 { order < 0 } else { is_spelled_before(names, packing.start(a), packing.start(b)) }
+  if order != 0 { return order < 0 }
+  if not names.are_paths {
+    return is_spelled_before(names, packing.start(a), packing.start(b))
+  }
+
+  rest = path_order(names, source.part_start(a), source.part_start(b))
+  if rest != 0 { rest < 0 } else { packing.start(a) < packing.start(b) }
 }
 
 inline fn add_group(edit pending: List<Group>, group: Group) {

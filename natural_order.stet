@@ -56,11 +56,56 @@ pub fn sort(text: [u8], edit offsets: [Int], terminator: Terminator = '\n') fail
     }
   }
 
-  if parallel.find_where(offsets, offset => not 0 <= offset <= text.size) is some(index) {
+  sort_names(Names { text, terminator }, edit offsets)
+}
+
+// Does the same in path order, in which each folder's contents stand together.
+pub fn sort_paths(text: [u8], edit offsets: [Int], terminator: Terminator = '\n') fails BadOffset {
+  claim fails == (old offsets).any(offset => offset < 0 or offset > text.size)
+  claim if fails { offsets == old offsets }
+  claim if fails bad {
+    offsets.find_where(offset => offset < 0 or offset > text.size) == bad.index
+      and bad.offset == offsets[bad.index]
+  }
+
+  claim is_permutation(offsets, old offsets)
+  claim never panics
+  claim terminates
+  claim if succeeds {
+    every i in 1..offsets.size {
+      earlier = name_at(text, offsets[i - 1], terminator)
+      later = name_at(text, offsets[i], terminator)
+      is_path_before(earlier, later) or (earlier == later and offsets[i - 1] <= offsets[i])
+    }
+  }
+
+  // This is what `find_folder` needs.
+  claim if succeeds {
+    folders.is_in_path_order(Names { text, terminator }, offsets)
+  }
+
+  sort_names(Names { text, terminator, are_paths: true }, edit offsets)
+}
+
+fn sort_names(source: Names, edit offsets: [Int]) fails BadOffset {
+  claim fails == (old offsets).any(offset => offset < 0 or offset > source.text.size)
+  claim if fails { offsets == old offsets }
+  claim if fails bad {
+    offsets.find_where(offset => offset < 0 or offset > source.text.size) == bad.index
+      and bad.offset == offsets[bad.index]
+  }
+
+  claim is_permutation(offsets, old offsets)
+  claim never panics
+  claim terminates
+  claim if succeeds {
+    every i in 1..offsets.size { are_neighbors(source, offsets[i - 1], offsets[i]) }
+  }
+
+  if parallel.find_where(offsets, offset => not 0 <= offset <= source.text.size) is some(index) {
     fail BadOffset { index, offset: offsets[index] }
   }
 
-  source = Names { text, terminator }
   kept = presorted.count_kept(source, offsets)
   buckets.sort(source, edit offsets[kept..])
   presorted.merge(source, edit offsets, kept)
@@ -160,6 +205,6 @@ pub proof fn names_cover_the_text(text: [u8], terminator: Terminator, offsets: [
 internal spec fn are_neighbors(source: Names, a: Int, b: Int) -> Bool {
   source.has(a)
     and source.has(b)
-    and (order.comes_before(source.name(a), source.name(b), false)
+    and (text_order.comes_before(source, source.name(a), source.name(b))
       or (source.name(a) == source.name(b) and a <= b))
 }

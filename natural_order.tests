@@ -1,6 +1,6 @@
 import random
 import ./model
-import ./samples { Parts, any_family, in_order, spell }
+import ./samples { Parts, any_family, any_tree, in_order, path_lists, spell }
 
 fn sorted_names(names: [Text]) -> List<Text> {
   text = names.map(name => "{name}\n").join("")
@@ -13,6 +13,10 @@ fn expect_as_model(text: [u8], offsets: [Int], terminator: Terminator = '\n') {
   var sorted = copy offsets
   sort(text, edit sorted, terminator)
   expect sorted == model.sorted_offsets(text, offsets, terminator)
+
+  var paths = copy offsets
+  sort_paths(text, edit paths, terminator)
+  expect paths == model.sorted_paths(text, offsets, terminator)
 }
 
 expect sorted_names(["page10", "Page2", "page1"]) == ["page1", "Page2", "page10"]
@@ -116,4 +120,44 @@ test "names added to a sorted list are sorted as the model sorts them" (
   offsets = find_offsets(text)
   last = offsets.size - 1
   expect_as_model(text, model.sorted_offsets(text, offsets[..last], '\n') + [offsets[last]])
+}
+
+test "the sample paths come out in one order, however they arrive" {
+  (paths, copies) = (path_lists[each(0..5)], each(1, 20))
+  text = paths.flat_map(path => List.filled(copies, "{path}\n")).join("")
+  var rng = random.new(each(0..10)), offsets = find_offsets(text)
+  rng.shuffle(edit offsets)
+  sort_paths(text, edit offsets)
+  expect offsets == find_offsets(text)
+}
+
+expect sorted_names(path_lists[1]) == ["v1/a", "V1/b", "v01/c", "v1/d", "V1/e", "v2/a", "v10/a"]
+
+test "a path starts at its offset, and paths that are exactly the same go by offset" {
+  var offsets = [8, 0, 6, 4, 12]
+  sort_paths("a-b\0a/b\0a/b\0", edit offsets, '\0')
+  expect offsets == [12, 4, 8, 0, 6]
+}
+
+test "the first bad offset of a path is refused, and nothing is moved" {
+  var offsets = [4, 13, -1, 0]
+  expect sort_paths("a-b\0a/b\0a/b\0", edit offsets, '\0') fails BadOffset { index: 1, offset: 13 }
+  expect offsets == [4, 13, -1, 0]
+}
+
+test "if a slash is the terminator, each name is one part" {
+  var offsets = [0, 4, 8, 10]
+  sort_paths("a b/a.b/a/a/z", edit offsets, '/')
+  expect offsets == [8, 10, 4, 0]
+}
+
+test "trees of paths are sorted as the model sorts them" (seed: u32) {
+  var rng = random.new(seed)
+  terminators: List<Terminator> = ['\n', '\n', 0xff, '\0', '/', '.']
+  terminator = terminators[rng.below(terminators.size)]
+  text = any_tree(edit rng).flat_map(path => concat([path, [terminator]]))
+  var offsets =
+    find_offsets(text, terminator) + List.filled_by(rng.below(20), _ => rng.below(text.size + 1))
+  rng.shuffle(edit offsets)
+  expect_as_model(text, offsets, terminator)
 }

@@ -195,9 +195,9 @@ inline fn encode(heads: [u8; 64], tails: [u8; 64], names: Names) -> RowKeys {
   var all_codes = [u8(0); 64], all_ends = [u8(0); 64]
   var all_digits = [u8(0); 64], all_later_digits = [u8(0); 64]
   for k in 0..64 {
-    all_codes[k] = code_of(heads[k])
+    all_codes[k] = code_of(heads[k], names.are_paths)
     all_digits[k] = if heads[k].is_digit() { 0xff } else { 0 }
-    all_ends[k] = if heads[k] == names.terminator { 0xff } else { 0 }
+    all_ends[k] = if names.ends_part(heads[k]) { 0xff } else { 0 }
     all_later_digits[k] = if tails[k].is_digit() { 0xff } else { 0 }
   }
 
@@ -234,8 +234,8 @@ inline fn encode(heads: [u8; 64], tails: [u8; 64], names: Names) -> RowKeys {
       ends,
     }
 
-    prove words.is_made_from(head, tail, names.terminator)
-    proof words.has_masks(head, tail, names.terminator)
+    prove words.is_made_from(head, tail, names.terminator, names.are_paths)
+    proof words.has_masks(head, tail, names.terminator, names.are_paths)
     (key, left) = encode_lane(
       all_codes.load_le64(8 * lane),
       all_digits.load_le64(8 * lane),

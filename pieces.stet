@@ -3,7 +3,7 @@
 // once.
 //
 //   Piece                 Its codes
-//   the end of the name   0, and so are the rest
+//   the end of the part   0, and so are the rest
 //   a single byte         `code_of` it
 //   a number of 2 to 11   a marker for its length, its first two digits in one byte, and then the
 //   digits                `code_of` each other digit
@@ -40,12 +40,13 @@ const zeros = ascii_set("0")
 
 // The codes that upper case doesn't need make room for the end of a name, for the markers, and for
 // a leap's keys above all others.
-pub inline fn code_of(byte: u8) -> u8 {
-  byte
+pub inline fn code_of(byte: u8, is_dot_first: Bool) -> u8 {
+  code = byte
     +% (if byte > 'Z' { u8(255) } else if byte >= 'A' { 31 } else if byte > '9' { 25 } else { 1 })
+  if not is_dot_first or byte > '.' { code } else if byte == '.' { 1 } else { code +% 1 }
 }
 
-// Says whether the names that have this key have no more pieces.
+// Says whether the names that have this key have no more pieces in this part.
 pub inline fn is_last(key: u64) -> Bool { key & 0xff == 0 and key >> 56 != value_marker }
 
 // Says whether the names that have this key go on with the digits of numbers that are equally long.
@@ -107,8 +108,8 @@ pub spec fn code_in(names: Names, cursor: Int, k: Int) -> u8 {
     k,
     digits_before(names, cursor, k),
     names.run(at),
-    code_of(names.byte(at - 1)),
-    code_of(names.byte(at)),
+    code_of(names.byte(at - 1), names.are_paths),
+    code_of(names.byte(at), names.are_paths),
   )
 }
 
@@ -158,7 +159,7 @@ pub spec fn pieces_reading(names: Names, cursor: Int) -> Reading {
   }
 }
 
-// The cursor of a name that ends in this key stays where it was.
+// The cursor of a name whose part ends in this key stays where it was.
 pub fn read_pieces(names: Names, cursor: Int) -> Reading {
   proved require names.has(cursor)
   claim result == pieces_reading(names, cursor)
@@ -181,14 +182,14 @@ pub fn read_pieces(names: Names, cursor: Int) -> Reading {
     }
 
     byte = names.byte_at(at)
-    if byte == names.terminator {
+    if names.ends_part(byte) {
       prove every k in used..8 { has_ended(names, cursor, k) }
       proof is_the_reading(names, cursor, codes, cursor)
       return Reading { key: max(codes.load_be64(0), ended), cursor }
     }
 
     if not byte.is_digit() {
-      codes[used] = code_of(byte)
+      codes[used] = code_of(byte, names.are_paths)
       (used, at) = (used + 1, at + 1)
       continue
     }
@@ -210,10 +211,14 @@ pub fn read_pieces(names: Names, cursor: Int) -> Reading {
     for k, digit in number {
       invariant every i in 0..horizon {
         codes[i]
-          == if used <= i < used + k { code_of(names.byte(from + i - used)) } else { earlier[i] }
+          == if used <= i < used + k {
+            code_of(names.byte(from + i - used), names.are_paths)
+          } else {
+            earlier[i]
+          }
       }
 
-      codes[used + k] = code_of(digit)
+      codes[used + k] = code_of(digit, names.are_paths)
     }
 
     if number.size > 1 {

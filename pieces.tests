@@ -16,11 +16,18 @@ test first_reading {
 }
 
 test "codes are in the order of their bytes, and leave room for everything else" {
+  is_dot_first = each(false, true)
+  ranks = List.filled_by(256, a => if is_dot_first and u8(a) == '.' {
+    -1
+  } else {
+    Int(u8(a).lower_ascii())
+  })
+
   for a in 0..256 {
-    code = code_of(u8(a))
+    code = code_of(u8(a), is_dot_first)
     expect 0 < code < 0xff and not marker_base + 2 <= code <= u8(length_marker)
     for b in 0..256 {
-      expect (code < code_of(u8(b))) == (u8(a).lower_ascii() < u8(b).lower_ascii())
+      expect (code < code_of(u8(b), is_dot_first)) == (ranks[a] < ranks[b])
     }
   }
 }

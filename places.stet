@@ -19,7 +19,11 @@ pub spec fn Bookmark.is_in(self, names: Names) -> Bool {
   names.has(@start) and @start <= @cursor <= names.name_end(@start)
 }
 
-pub spec fn Bookmark.rewound(self) -> Bookmark { Bookmark { start: @start, cursor: @start } }
+pub spec fn Bookmark.part_start(self, names: Names) -> Int { names.part_start(@start, @cursor) }
+
+pub spec fn Bookmark.rewound(self, names: Names) -> Bookmark {
+  Bookmark { start: @start, cursor: @part_start(names) }
+}
 
 pub spec fn Packing.mark(self, place: Int) -> Bookmark {
   opaque

@@ -120,19 +120,37 @@ pub fn Source.entries_for(self, offsets: [Int]) -> Entries {
   entries
 }
 
-// Turns places back into offsets.
+// Moves each cursor back to the start of its part.
 pub inline fn Source.rewind(self, edit places: [Int]) {
-  proved require @holds_offsets(), @are_places(places)
+  proved require @holds_places(), @are_places(places)
   claim every at, place in places {
-    place == @mark((old places)[at]).start and @mark(place) == @mark((old places)[at]).rewound()
+    @is_place(place) and @mark(place) == @mark((old places)[at]).rewound(@names)
   }
 
   claim never panics
+  claim terminates
 
-  for edit place in places { place = @packing.start(place) }
-  prove every at, place in places { @mark(place) == @mark((old places)[at]).rewound() } by {
-    @packing.offset_is_a_place(place)
-  }
+  for edit place in places { place = @rewound(place) }
+}
+
+inline fn Source.rewound(self, place: Int) -> Int {
+  proved require @holds_places(), @is_place(place)
+  claim @is_place(result) and @mark(result) == @mark(place).rewound(@names)
+  claim never panics
+  claim terminates
+
+  start = @packing.start(place)
+  proof @packing.offset_is_a_place(start)
+  @packing.advanced(start, @part_start(place) - start)
+}
+
+pub inline fn Source.part_start(self, place: Int) -> Size {
+  proved require @is_place(place)
+  claim result == @mark(place).part_start(@names)
+  claim never panics
+  claim terminates
+
+  @names.find_part_start(@packing.start(place), @packing.cursor(place))
 }
 
 pub simd fn Source.are_at_depth(self, places: [Int], depth: Int) -> Bool {

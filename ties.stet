@@ -6,7 +6,7 @@ import ./names { Names }
 import ./pieces
 import ./places { Bookmark }
 import ./reading { block_size }
-import ./text_order { by_bytes, by_pieces, sign, standing }
+import ./text_order { by_bytes, by_name, by_pieces, sign, standing }
 
 // The key that a name gets next, and its new cursor. Nothing else decides them, so the name gets
 // the same ones on any core and beside any other names.
@@ -43,20 +43,21 @@ pub spec fn read_next(names: Names, stage: Stage, prefix: Prefix, mark: Bookmark
 pub spec fn tie(names: Names, stage: Stage, a: Bookmark, b: Bookmark) -> Bool {
   opaque
 
-  (pieces_order, bytes_order) =
-    (by_pieces(names, a.start, b.start), by_bytes(names, a.start, b.start))
+  (part_a, part_b) = (a.part_start(names), b.part_start(names))
+  if by_name(names, a.start, b.start) != by_name(names, part_a, part_b) { return false }
+  (pieces_order, bytes_order) = (by_pieces(names, part_a, part_b), by_bytes(names, part_a, part_b))
   match stage {
     :pieces => pieces_order == by_pieces(names, a.cursor, b.cursor)
     :digits => pieces_order == by_pieces(names, a.cursor, b.cursor)
       and names.run(a.cursor) == names.run(b.cursor)
     :spelling => pieces_order == 0 and bytes_order == by_bytes(names, a.cursor, b.cursor)
-    :offset => pieces_order == 0 and bytes_order == 0
+    :offset => pieces_order == 0 and by_name(names, part_a, part_b) == 0
   }
 }
 
-// Where a name is read from once it has tied on a key. Its spelling is read from the start.
-pub spec fn resumed(stage: Stage, key: u64, mark: Bookmark) -> Bookmark {
-  if stage is :pieces and stage.after(key) == :spelling { mark.rewound() } else { mark }
+// Where a name is read from once it has tied on a key. A part's spelling is read from its start.
+pub spec fn resumed(names: Names, stage: Stage, key: u64, mark: Bookmark) -> Bookmark {
+  if stage is :pieces and stage.after(key) == :spelling { mark.rewound(names) } else { mark }
 }
 
 // Different keys give the order of their names, and equal ones leave them tied.
@@ -69,19 +70,25 @@ pub spec fn keys_decide(names: Names, stage: Stage, a: Keyed, b: Keyed) -> Bool 
   }
 
   next = stage.after(a.key) else return a.mark.start == b.mark.start
-  tie(names, next, resumed(stage, a.key, a.mark), resumed(stage, a.key, b.mark))
+  tie(names, next, resumed(names, stage, a.key, a.mark), resumed(names, stage, a.key, b.mark))
 }
 
 // A bound on the reads that a name still needs. A leap may get nowhere, but then a key follows it.
 pub spec fn reads_left(names: Names, stage: Stage, mark: Bookmark, may_leap: Bool) -> Int {
-  2 * keys_left(names, stage, mark.cursor) + Int(may_leap)
+  later_keys = match stage {
+    :pieces | :digits => names.text.size - mark.part_start(names)
+    :spelling => 3 * (names.text.size - names.end(mark.cursor))
+    :offset => 0
+  }
+
+  2 * (keys_left(names, stage, mark.cursor) + later_keys) + Int(may_leap)
 }
 
 pub spec fn reads_after(names: Names, stage: Stage, keyed: Keyed) -> Int {
   opaque
 
   next = stage.after(keyed.key) else return -1
-  reads_left(names, next, resumed(stage, keyed.key, keyed.mark), leaps.may_follow(keyed.key))
+  reads_left(names, next, resumed(names, stage, keyed.key, keyed.mark), leaps.may_follow(keyed.key))
 }
 
 pub proof fn reading_moves_on(names: Names, stage: Stage, prefix: Prefix, mark: Bookmark) {
@@ -164,8 +171,8 @@ pub proof fn reading_decides(names: Names, stage: Stage, prefix: Prefix, a: Book
       unfold tie(
         names,
         next,
-        resumed(stage, next_a.key, next_a.mark),
-        resumed(stage, next_a.key, next_b.mark),
+        resumed(names, stage, next_a.key, next_a.mark),
+        resumed(names, stage, next_a.key, next_b.mark),
       )
     }
   }

@@ -46,27 +46,35 @@ spec fn count_same(names: Names, a: Int, b: Int, limit: Int) -> Int {
   }
 }
 
-proof fn byte_keys_compare(names: Names, a: Int, size_a: Size, b: Int, size_b: Size) {
+proof fn byte_keys_compare(
+  names: Names,
+  a: Int,
+  size_a: Size,
+  slash_a: Bool,
+  b: Int,
+  size_b: Size,
+  slash_b: Bool,
+) {
   spec limit = min(min(size_a, size_b), code_bytes)
   spec same = count_same(names, a, b, limit)
-  claim sign(Int(bytes_key(names, a, size_a)) - Int(bytes_key(names, b, size_b)))
+  claim sign(Int(bytes_key(names, a, size_a, slash_a)) - Int(bytes_key(names, b, size_b, slash_b)))
     == if same < limit {
       sign(Int(names.byte(a + same)) - Int(names.byte(b + same)))
     } else {
-      sign(min(size_a, 8) - min(size_b, 8))
+      sign(last_slot(size_a, slash_a) - last_slot(size_b, slash_b))
     }
 
-  (key_a, key_b) = (bytes_key(names, a, size_a), bytes_key(names, b, size_b))
+  (key_a, key_b) = (bytes_key(names, a, size_a, slash_a), bytes_key(names, b, size_b, slash_b))
   if same < limit {
     if names.byte(a + same) < names.byte(b + same) {
       lower_slot(key_a, key_b, same)
     } else {
       lower_slot(key_b, key_a, same)
     }
-  } else if min(size_a, 8) < min(size_b, 8) {
+  } else if last_slot(size_a, slash_a) < last_slot(size_b, slash_b) {
     // A name that ends comes first, even if the other goes on with NULs.
     lower_slot(key_a, key_b, 7)
-  } else if min(size_b, 8) < min(size_a, 8) {
+  } else if last_slot(size_b, slash_b) < last_slot(size_a, slash_a) {
     lower_slot(key_b, key_a, 7)
   }
 }
@@ -94,7 +102,7 @@ pub proof fn digit_keys_are_faithful(names: Names, a: Int, b: Int) {
 
   size = names.run(a)
   same = count_same(names, a, b, min(size, code_bytes))
-  byte_keys_compare(names, a, size, b, size)
+  byte_keys_compare(names, a, size, false, b, size, false)
   skip_same_digits(names, a, b, same)
   text_order.one_byte(names, a + same, b + same)
 }
@@ -112,7 +120,7 @@ pub proof fn spelling_keys_are_faithful(names: Names, a: Int, b: Int) {
 
   (size_a, size_b) = (names.end(a) - a, names.end(b) - b)
   same = count_same(names, a, b, min(min(size_a, size_b), code_bytes))
-  byte_keys_compare(names, a, size_a, b, size_b)
+  byte_keys_compare(names, a, size_a, reaches_slash(names, a), b, size_b, reaches_slash(names, b))
   text_order.skip_same(names, a, b, same)
 }
 

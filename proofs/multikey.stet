@@ -720,7 +720,7 @@ proof fn ties_go_on(
   require every at in group.from..group.to {
     after.places[at] >= 0
       and source.mark(after.places[at])
-        == ties.resumed(group.stage, key, source.mark(before.places[at]))
+        == ties.resumed(source.names, group.stage, key, source.mark(before.places[at]))
   }
 
   claim keeps_group(source, before, after, group) and is_next(source, after, pending, next)

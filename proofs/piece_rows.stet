@@ -386,17 +386,22 @@ spec fn Lane.unread(self) -> Int {
   if @has_ended(7) { 0 } else { pieces.slots_unread(@digits_before(7), @run(7)) }
 }
 
-spec fn Lane.is_made_from(self, head: u64, tail: u64, terminator: u8) -> Bool {
+spec fn Lane.is_made_from(self, head: u64, tail: u64, terminator: u8, are_paths: Bool) -> Bool {
   every k in 0..8 {
-    byte_of(@codes, k) == code_of(byte_of(head, k))
+    byte_of(@codes, k) == code_of(byte_of(head, k), are_paths)
       and byte_of(@digits, k) == (if byte_of(head, k).is_digit() { 0xff } else { 0 })
       and byte_of(@later_digits, k) == (if byte_of(tail, k).is_digit() { 0xff } else { 0 })
-      and byte_of(@ends, k) == (if byte_of(head, k) == terminator { 0xff } else { 0 })
+      and byte_of(@ends, k)
+        == (if byte_of(head, k) == terminator or (are_paths and byte_of(head, k) == '/') {
+          0xff
+        } else {
+          0
+        })
   }
 }
 
-proof fn Lane.has_masks(self, head: u64, tail: u64, terminator: u8) {
-  require @is_made_from(head, tail, terminator),
+proof fn Lane.has_masks(self, head: u64, tail: u64, terminator: u8, are_paths: Bool) {
+  require @is_made_from(head, tail, terminator, are_paths),
     ends_with_positions(tail),
     not terminator.is_digit()
   claim are_masks(@digits, @later_digits, @ends) by bits
@@ -422,7 +427,7 @@ spec fn far_spot(names: Names, cursor: Int, k: Int) -> Int {
 }
 
 proof fn Lane.has_the_runs(self, names: Names, cursor: Int, head: u64, tail: u64, k: Int) {
-  require @is_made_from(head, tail, names.terminator),
+  require @is_made_from(head, tail, names.terminator, names.are_paths),
     is_squeezed(names, cursor, head, tail),
     0 <= k <= horizon
   decreases horizon - k
@@ -432,7 +437,7 @@ proof fn Lane.has_the_runs(self, names: Names, cursor: Int, head: u64, tail: u64
 }
 
 proof fn Lane.has_the_slots(self, names: Names, cursor: Int, head: u64, tail: u64, k: Int) {
-  require @is_made_from(head, tail, names.terminator),
+  require @is_made_from(head, tail, names.terminator, names.are_paths),
     is_squeezed(names, cursor, head, tail),
     0 <= k < 8
   decreases k
@@ -444,7 +449,7 @@ proof fn Lane.has_the_slots(self, names: Names, cursor: Int, head: u64, tail: u6
 
 proof fn Lane.has_the_reading(self, names: Names, cursor: Int, head: u64, tail: u64, key: u64) {
   require names.has(cursor),
-    @is_made_from(head, tail, names.terminator),
+    @is_made_from(head, tail, names.terminator, names.are_paths),
     is_squeezed(names, cursor, head, tail)
   require @unread() != 8, every k in 0..8 { slot(key, k) == @code(k) }
   claim pieces.pieces_reading(names, cursor).key == max(key, ended)
@@ -475,14 +480,14 @@ proof fn Lane.ends_anywhere(self, last: Int) {
 }
 
 proof fn lane_is_encoded(names: Names, head: u64, tail: u64, lane: Lane, key: u64, size: Int) {
-  require lane.is_made_from(head, tail, names.terminator),
+  require lane.is_made_from(head, tail, names.terminator, names.are_paths),
     ends_with_positions(tail),
     byte_of(tail, 7) != 0
   require lane.unread() != 8, every k in 0..8 { slot(key, k) == lane.code(k) }
   require size == if lane.ends == 0 { max(0, byte_of(tail, 7) - lane.unread()) } else { 0 }
   claim is_encoded(names, head, tail, max(key, ended), size)
 
-  lane.has_masks(head, tail, names.terminator)
+  lane.has_masks(head, tail, names.terminator, names.are_paths)
   lane.ends_anywhere(7)
   prove every cursor in 0..names.text.size {
     if is_squeezed(names, cursor, head, tail) {

@@ -35,8 +35,8 @@ proof fn number_fills_slots(names: Names, cursor: Int, first: Int) {
       k,
       k - first,
       first + size - k,
-      code_of(names.byte(from + k - first - 1)),
-      code_of(names.byte(from + k - first)),
+      code_of(names.byte(from + k - first - 1), names.are_paths),
+      code_of(names.byte(from + k - first), names.are_paths),
     )
   }
 
@@ -53,8 +53,8 @@ proof fn number_fills_slots(names: Names, cursor: Int, first: Int) {
       k,
       k - first,
       first + size - k,
-      code_of(names.byte(from + k - first - 1)),
-      code_of(names.byte(from + k - first)),
+      code_of(names.byte(from + k - first - 1), names.are_paths),
+      code_of(names.byte(from + k - first), names.are_paths),
     )
   } by {
     slot_in_number(names, cursor, first, k)
@@ -89,10 +89,12 @@ proof fn slot_facts(names: Names, cursor: Int, k: Int) {
   claim (code_in(names, cursor, k) == 0) == has_ended(names, cursor, k)
 }
 
-proof fn pairs_compare(a: u8, next_a: u8, b: u8, next_b: u8) {
+proof fn pairs_compare(a: u8, next_a: u8, b: u8, next_b: u8, is_dot_first: Bool) {
   require a.is_digit(), next_a.is_digit(), b.is_digit(), next_b.is_digit()
-  claim (code_of(a) <<% 4) | (code_of(next_a) & 0x0f) == 16 * (a - 47) + (next_a - 47) by bits
-  claim (code_of(b) <<% 4) | (code_of(next_b) & 0x0f) == 16 * (b - 47) + (next_b - 47) by bits
+  claim (code_of(a, is_dot_first) <<% 4) | (code_of(next_a, is_dot_first) & 0x0f)
+    == 16 * (a - 47) + (next_a - 47) by bits
+  claim (code_of(b, is_dot_first) <<% 4) | (code_of(next_b, is_dot_first) & 0x0f)
+    == 16 * (b - 47) + (next_b - 47) by bits
 }
 
 proof fn key_tells_the_end(names: Names, cursor: Int) {
@@ -138,7 +140,11 @@ proof fn spot_is_in_name(names: Names, cursor: Int, k: Int) {
 spec fn first_code(names: Names, at: Int, k: Int) -> u8 {
   require 0 <= k < 8
 
-  if names.is_end(at) { 0 } else { slot_code(k, 0, names.run(at), 0, code_of(names.byte(at))) }
+  if names.is_end(at) {
+    0
+  } else {
+    slot_code(k, 0, names.run(at), 0, code_of(names.byte(at), names.are_paths))
+  }
 }
 
 proof fn first_codes_compare(names: Names, a: Int, b: Int, k: Int) {
@@ -198,7 +204,13 @@ proof fn compare_slot(names: Names, a: Int, b: Int, k: Int) {
     text_order.one_byte(names, at_a, at_b)
     if digits_before(names, a, k) == 1 {
       text_order.one_byte(names, at_a - 1, at_b - 1)
-      pairs_compare(names.byte(at_a - 1), names.byte(at_a), names.byte(at_b - 1), names.byte(at_b))
+      pairs_compare(
+        names.byte(at_a - 1),
+        names.byte(at_a),
+        names.byte(at_b - 1),
+        names.byte(at_b),
+        names.are_paths,
+      )
     }
   }
 }

@@ -227,7 +227,7 @@ spec fn Plan.track(self, names: Names, offset: Int, time: Int) -> Track {
     :read_keys(_) => Track { ..track, seen: track.seen + [none] }
     :rewind if track.node == done => Track {
       ..track,
-      keyed: Keyed { mark: mark.rewound(), key: 0 },
+      keyed: Keyed { mark: mark.rewound(names), key: 0 },
     }
     :split(pivot) if track.node == done => Track {
       ..track,
@@ -528,7 +528,7 @@ proof fn Plan.follows_rewind(
   require after.has_sizes_of(before), after.is_same_outside(before, range.0, range.1)
   require every at in range.0..range.1 {
     after.places[at] >= 0
-      and source.mark(after.places[at]) == source.mark(before.places[at]).rewound()
+      and source.mark(after.places[at]) == source.mark(before.places[at]).rewound(source.names)
   }
 
   claim source.keeps_names(before.places, after.places, range.0, range.1)
