@@ -1,4 +1,4 @@
-// Prints the lines of standard input in natural order.
+// Prints the lines of standard input in natural order, or with `--paths` in path order.
 
 import io
 import natural_order
@@ -7,7 +7,12 @@ import system { Stdout }
 fn main() {
   text = io.read_stdin()
   var offsets = natural_order.find_offsets(text)
-  natural_order.sort(text, edit offsets)
+  if Env.args().any(arg => arg == "--paths") {
+    natural_order.sort_paths(text, edit offsets)
+  } else {
+    natural_order.sort(text, edit offsets)
+  }
+
   for offset in offsets {
     Stdout.write(natural_order.name_at(text, offset))
     Stdout.write("\n")
