@@ -1,8 +1,9 @@
-// Times `find_offsets` and `sort` on the listings of a file archive. Making a listing is a separate
-// run, so that it doesn't count toward the sort's memory.
+// Times `find_offsets` and either sort on the listings of a file archive. Making a listing is a
+// separate run, so that it doesn't count toward the sort's memory.
 //
 //     archive make paths > tmp/paths.txt
 //     archive time tmp/paths.txt
+//     archive time-paths tmp/paths.txt
 
 import io
 import natural_order { find_offsets }
@@ -14,7 +15,9 @@ const min_run_time = 3s
 type Usage {}
 
 Usage is Shown {
-  fn text(self) -> LogLine { "usage: archive make LISTING, or archive time FILE" }
+  fn text(self) -> LogLine {
+    "usage: archive make LISTING, archive time FILE, or archive time-paths FILE"
+  }
 }
 
 fn main() {
@@ -22,22 +25,27 @@ fn main() {
   if verb == "make" {
     listing = Listing.all.first_where(listing => subject == listing.name) else fail Usage {}
     Stdout.write(listing.names(listing.full_count))
-  } else if verb == "time" {
-    time_sorts(io.read("{subject}"))
+  } else if verb == "time" or verb == "time-paths" {
+    time_sorts(io.read("{subject}"), are_paths: verb == "time-paths")
   } else {
     fail Usage {}
   }
 }
 
 // Prints the median times, and a checksum by which two builds' answers can be compared.
-fn time_sorts(text: [u8]) {
+fn time_sorts(text: [u8], are_paths: Bool) {
   var finds = List<Duration>(), sorts = List<Duration>(), checksum: u64 = 0
   began = Clock.monotonic()
   while sorts.size < 3 or Clock.monotonic() - began < min_run_time {
     start = Clock.monotonic()
     var offsets = find_offsets(text)
     found = Clock.monotonic()
-    natural_order.sort(text, edit offsets)
+    if are_paths {
+      natural_order.sort_paths(text, edit offsets)
+    } else {
+      natural_order.sort(text, edit offsets)
+    }
+
     finds.push(found - start)
     sorts.push(Clock.monotonic() - found)
     checksum = 0

@@ -8,6 +8,7 @@ pub table Listing   | full_count: Size {
   file_names        | 5_000_000   // A fifth repeat another, exactly or but for case or zeros.
   long_folders      | 2_000_000   // Under a few dozen folders of 200 to 500 bytes.
   nearly_sorted     | 10_000_000  // The paths in order, and then one in a hundred that are new.
+  nearly_by_path    | 10_000_000  // The same in path order.
   unrelated_folders | 10_000_000  // Paths that seldom share a whole folder.
 }
 
@@ -25,7 +26,7 @@ const extensions: List<Text> = ["JPG", "jpg", "pdf", "png", "html", "docx", "txt
 pub fn Listing.names(self, count: Size) -> List<u8> {
   var rng = random.new(1), text = ""
   match self {
-    :paths | :nearly_sorted => add_tree(edit text, edit rng, count)
+    :paths | :nearly_sorted | :nearly_by_path => add_tree(edit text, edit rng, count)
     :file_names => add_file_names(edit text, edit rng, count)
     :long_folders => add_long_folders(edit text, edit rng, count)
     :unrelated_folders => add_unrelated_folders(edit text, edit rng, count)
@@ -35,6 +36,8 @@ pub fn Listing.names(self, count: Size) -> List<u8> {
   rng.shuffle(edit offsets)
   if self is :nearly_sorted {
     natural_order.sort(text, edit offsets[..count - count / 100])
+  } else if self is :nearly_by_path {
+    natural_order.sort_paths(text, edit offsets[..count - count / 100])
   }
 
   var listing = List<u8>()
