@@ -22,19 +22,33 @@ const max_samples = 16
 
 // A longer prefix takes several leaps. Every name may have to read all of a number that's in the
 // prefix, so without this, a few huge numbers in the sample would make a large group quadratic.
-const max_leap = 1024
+pub const max_leap = 1024
 
 const digits = ascii_set("0123456789")
 
-// A part of the text. In the stage of pieces, it doesn't end with a digit.
-pub data Prefix { from: Size, size: Int where 0 <= it <= 0xffff }
+// A stretch of the text. In the stage of pieces, it doesn't end with a digit. One that's made of
+// whole folders is for folder_leaps.stet.
+pub data Prefix { from: Size, size: Int where 0 <= it <= 0xffff, is_folders: Bool = false }
 
 pub const no_prefix = Prefix { from: 0, size: 0 }
 
-// A prefix lies within one part, and has only what its stage compares.
 pub spec fn Prefix.suits(self, names: Names, stage: Stage) -> Bool {
+  @is_in_part(names, stage) or (stage is :pieces and @has_whole_folders(names))
+}
+
+pub spec fn Prefix.has_whole_folders(self, names: Names) -> Bool {
   end = @from + @size
-  end <= names.text.size
+  @is_folders
+    and @from < end <= names.text.size
+    and names.is_slash(end - 1)
+    and every at in @from..end { not names.is_name_end(at) }
+}
+
+// The prefix lies within one part, and has only what its stage compares.
+pub spec fn Prefix.is_in_part(self, names: Names, stage: Stage) -> Bool {
+  end = @from + @size
+  not @is_folders
+    and end <= names.text.size
     and (every at in @from..end {
       not names.is_end(at) and (stage is not :digits or names.is_digit(at))
     })
@@ -96,7 +110,7 @@ pub spec fn is_leap(
 pub simd fn find_prefix(names: Names, packing: Packing, stage: Stage, places: [Int]) -> Prefix {
   require places.size > 0
   proved require every place in places { names.has(packing.cursor(place)) }
-  claim result.suits(names, stage)
+  claim result.is_in_part(names, stage)
   claim never panics
   claim terminates
 
@@ -128,7 +142,7 @@ pub simd fn find_prefix(names: Names, packing: Packing, stage: Stage, places: [I
 // Picks one of `count` names, by a hash of how far the first has been read. A group that ties keeps
 // its order, so names at fixed positions could choose every prefix. If they padded their numbers,
 // each of the others would have to read all of those zeros.
-inline fn draw(cursor: Size, count: Size) -> Int {
+pub inline fn draw(cursor: Size, count: Size) -> Int {
   claim if count > 0 { 0 <= result < count }
 
   Int((u64(cursor + 1) *% 0x9e37_79b9_7f4a_7c15).mul_high(u64(count)))
@@ -153,7 +167,7 @@ pub inline fn may_follow(key: u64) -> Bool { not keys.may_be_low_or_high_rank(ke
 
 // Leaps in the stage of pieces, where case and leading zeros don't count as leaving the prefix.
 pub inline fn over_pieces(names: Names, cursor: Int, prefix: Prefix) -> Reading {
-  proved require names.has(cursor), prefix.suits(names, :pieces)
+  proved require names.has(cursor), prefix.is_in_part(names, :pieces)
   claim is_leap(names, :pieces, prefix, cursor, result)
   claim never panics
   claim terminates
@@ -206,7 +220,7 @@ pub inline fn over_pieces(names: Names, cursor: Int, prefix: Prefix) -> Reading 
 
 // Leaps in a stage that compares exact bytes.
 pub inline fn over_bytes(names: Names, cursor: Int, prefix: Prefix) -> Reading {
-  proved require names.has(cursor), prefix.suits(names, :spelling)
+  proved require names.has(cursor), prefix.is_in_part(names, :spelling)
   claim is_leap(names, :digits, prefix, cursor, result)
     and is_leap(names, :spelling, prefix, cursor, result)
   claim never panics
@@ -220,10 +234,10 @@ pub inline fn over_bytes(names: Names, cursor: Int, prefix: Prefix) -> Reading {
   left(prefix, done, names.ends_at(at) or names.text[at] < names.text[prefix.from + done], at)
 }
 
-inline fn passed(cursor: Int) -> Reading { Reading { key: keys.middle_rank, cursor } }
+pub inline fn passed(cursor: Int) -> Reading { Reading { key: keys.middle_rank, cursor } }
 
 // The sooner a name leaves the prefix, the further it sorts from those that have all of it.
-inline fn left(prefix: Prefix, done: Int, is_lower: Bool, cursor: Int) -> Reading {
+pub inline fn left(prefix: Prefix, done: Int, is_lower: Bool, cursor: Int) -> Reading {
   proved require 0 <= done < prefix.size
   claim result.key == Exit { done, side: if is_lower { -1 } else { 1 }, cursor }.key(prefix)
   claim result.cursor == cursor
@@ -233,7 +247,7 @@ inline fn left(prefix: Prefix, done: Int, is_lower: Bool, cursor: Int) -> Readin
 }
 
 // Returns how many bytes of `prefix` the text has at `at`.
-inline fn count_matching(text: [u8], at: Size, prefix: Prefix, ignores_case: Bool) -> Int {
+pub inline fn count_matching(text: [u8], at: Size, prefix: Prefix, ignores_case: Bool) -> Int {
   proved require at <= text.size, prefix.from + prefix.size <= text.size
   claim 0 <= result <= prefix.size and at + result <= text.size
   claim every i in at..at + result { match_up(text[i], text[i - at + prefix.from], ignores_case) }
@@ -275,6 +289,6 @@ inline fn count_matching(text: [u8], at: Size, prefix: Prefix, ignores_case: Boo
   min(done, prefix.size)
 }
 
-spec fn match_up(a: u8, b: u8, ignores_case: Bool) -> Bool {
+pub spec fn match_up(a: u8, b: u8, ignores_case: Bool) -> Bool {
   a == b or (ignores_case and a.lower_ascii() == b.lower_ascii())
 }

@@ -4,9 +4,9 @@ import ./places { Packing }
 
 // Sorts the lines, checks the answer, and returns how often the average name was in a group that
 // was divided. That measures the work without a clock.
-fn passes_to_sort(lines: [Text]) -> Int {
+fn passes_to_sort(lines: [Text], are_paths: Bool = false) -> Int {
   text = lines.join("\n")
-  names = Names { text: text.bytes, terminator: '\n' }
+  names = Names { text: text.bytes, terminator: '\n', are_paths }
   var starts: List<Int> = [0], visits = 0
   for line in lines[..lines.size - 1] { starts.push(starts[starts.size - 1] + line.size + 1) }
   source = Source { names, packing: Packing(32) }
@@ -19,7 +19,13 @@ fn passes_to_sort(lines: [Text]) -> Int {
   }
 
   sorted = entries.places[..starts.size].map(place => source.packing.start(place))
-  expect sorted == model.sorted_offsets(text, starts, '\n')
+  expect sorted
+    == if are_paths {
+      model.sorted_paths(text, starts, '\n')
+    } else {
+      model.sorted_offsets(text, starts, '\n')
+    }
+
   visits / lines.size
 }
 
@@ -60,4 +66,19 @@ test "a long shared prefix adds only a few passes" {
   lines =
     List.filled_by(200, i => prefixes[Int(i % 7 == 1) % prefixes.size].repeat(60) + endings[i])
   expect passes_to_sort(lines) <= short + 5
+}
+
+test "long shared folders add only a few passes, however many parts they have" {
+  endings = List.filled_by(100, i => "/{i * 77 % 100}")
+  folders = each("/Backups/vol007".repeat(50), "a/".repeat(400), "/".repeat(800), "x".repeat(800))
+  lines = endings.map(ending => folders + ending)
+  expect passes_to_sort(lines, are_paths: true) <= passes_to_sort(endings, are_paths: true) + 2
+}
+
+test "nor do they when each folder is listed before its contents" {
+  folders = List.filled_by(100, depth => "a{"/a".repeat(depth)}")
+  files = List.filled_by(600, i => "{"a/".repeat(100)}{i * 77 % 600}")
+
+  // Reading each part's keys would take two hundred passes.
+  expect passes_to_sort(folders + files, are_paths: true) <= 20
 }

@@ -4,6 +4,7 @@ part proofs/reading
 
 import masks
 import ./entries { Entries, lanes_where, padding, put_row, row_at }
+import ./folder_leaps
 import ./keys { Reading, Stage, middle_rank, read_digits, read_spelling }
 import ./leaps { Prefix }
 import ./names { Names }
@@ -176,6 +177,11 @@ pub inline fn Source.find_prefix(self, places: [Int], stage: Stage) -> Prefix {
   claim never panics
   claim terminates
 
+  if @names.are_paths and stage is :pieces {
+    folders = folder_leaps.find_prefix(@names, @packing, places)
+    if folders.size > 0 { return folders }
+  }
+
   leaps.find_prefix(@names, @packing, stage, places)
 }
 
@@ -199,7 +205,10 @@ pub inline fn Source.read_keys(
   claim never panics
   claim terminates
 
-  if stage is :pieces and prefix.size <= block_size and prefix.from <= @last_cursor(prefix) {
+  if stage is :pieces
+      and not prefix.is_folders
+      and prefix.size <= block_size
+      and prefix.from <= @last_cursor(prefix) {
     @read_rows(edit entries.keys[from..], edit entries.places[from..], to - from, prefix)
   } else {
     @read_singly(edit entries.keys[from..to], edit entries.places[from..to], stage, prefix)
@@ -243,10 +252,15 @@ inline fn Source.read_one(self, place: Int, stage: Stage, prefix: Prefix) -> Rea
   claim terminates
 
   cursor = @packing.cursor(place)
-  proof leaps.exit_is_in_name(@names, stage, prefix, 0, cursor)
+  proof ties.exit_is_in_name(@names, stage, prefix, @mark(place))
   match stage {
     :pieces => {
-      leap = leaps.over_pieces(@names, cursor, prefix)
+      leap = if prefix.is_folders {
+        folder_leaps.leap(@names, @packing.start(place), cursor, prefix)
+      } else {
+        leaps.over_pieces(@names, cursor, prefix)
+      }
+
       if leap.key == middle_rank and prefix.size <= block_size {
         read_pieces(@names, leap.cursor)
       } else {

@@ -1,5 +1,6 @@
 // What the sort knows about two names as it reads their keys. Only proofs use this.
 
+import ./folder_leaps
 import ./keys { Reading, Stage, keys_left }
 import ./leaps { Prefix }
 import ./names { Names }
@@ -22,13 +23,28 @@ pub spec fn next_reading(names: Names, stage: Stage, prefix: Prefix, mark: Bookm
     return keys.bytes_reading(names, stage, mark.cursor)
   }
 
-  found = leaps.exit(names, stage, prefix, 0, mark.cursor)
-  proof leaps.exit_is_in_name(names, stage, prefix, 0, mark.cursor)
+  found = exit(names, stage, prefix, mark)
+  proof exit_is_in_name(names, stage, prefix, mark)
   if stage is :pieces and found.side == 0 and prefix.size <= block_size {
     pieces.pieces_reading(names, found.cursor)
   } else {
     Reading { key: u64(found.key(prefix)), cursor: found.cursor }
   }
+}
+
+pub spec fn exit(names: Names, stage: Stage, prefix: Prefix, mark: Bookmark) -> leaps.Exit {
+  if prefix.is_folders {
+    folder_leaps.exit(names, prefix, mark)
+  } else {
+    leaps.exit(names, stage, prefix, 0, mark.cursor)
+  }
+}
+
+pub proof fn exit_is_in_name(names: Names, stage: Stage, prefix: Prefix, mark: Bookmark) {
+  require mark.is_in(names), prefix.suits(names, stage)
+  claim mark.cursor <= exit(names, stage, prefix, mark).cursor <= names.name_end(mark.start)
+
+  if not prefix.is_folders { leaps.exit_is_in_name(names, stage, prefix, 0, mark.cursor) }
 }
 
 // A name's bookmark and the key that it last got.

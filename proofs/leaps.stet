@@ -13,7 +13,10 @@ proof fn skip_same_bytes(names: Names, stage: Stage, prefix: Prefix, cursor: Int
 }
 
 proof fn skip_alike_pieces(names: Names, prefix: Prefix, done: Int, at: Int, count: Int) {
-  require names.has(at), prefix.suits(names, :pieces), 0 <= done, 0 <= count <= prefix.size - done
+  require names.has(at),
+    prefix.is_in_part(names, :pieces),
+    0 <= done,
+    0 <= count <= prefix.size - done
   require are_alike(names, at, prefix.from + done, count),
     count == 0 or not names.is_digit(at + count - 1)
   decreases count
@@ -34,7 +37,7 @@ proof fn skip_alike_pieces(names: Names, prefix: Prefix, done: Int, at: Int, cou
 }
 
 pub proof fn passes_if_alike(names: Names, prefix: Prefix, done: Int, at: Int) {
-  require names.has(at), prefix.suits(names, :pieces), 0 <= done <= prefix.size
+  require names.has(at), prefix.is_in_part(names, :pieces), 0 <= done <= prefix.size
   require are_alike(names, at, prefix.from + done, prefix.size - done)
 
   spec end = at + prefix.size - done
@@ -45,7 +48,7 @@ pub proof fn passes_if_alike(names: Names, prefix: Prefix, done: Int, at: Int) {
 
 // A leap stays within its name, and moves on if it passes anything.
 pub proof fn exit_is_in_name(names: Names, stage: Stage, prefix: Prefix, done: Int, at: Int) {
-  require names.has(at), prefix.suits(names, stage), done >= 0
+  require names.has(at), prefix.is_in_part(names, stage), done >= 0
   decreases max(0, prefix.size - done)
 
   spec found = exit(names, stage, prefix, done, at)
@@ -64,7 +67,11 @@ pub proof fn exit_is_in_name(names: Names, stage: Stage, prefix: Prefix, done: I
 }
 
 pub proof fn exits_compare(names: Names, stage: Stage, prefix: Prefix, done: Int, a: Int, b: Int) {
-  require names.has(a), names.has(b), prefix.suits(names, stage), done >= 0, stage is not :offset
+  require names.has(a),
+    names.has(b),
+    prefix.is_in_part(names, stage),
+    done >= 0,
+    stage is not :offset
   require stage is not :digits or names.run(a) == names.run(b)
   decreases max(0, prefix.size - done)
 

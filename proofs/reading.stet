@@ -82,7 +82,7 @@ spec fn are_same_from<T: Exact>(now: [T], before: [T], from: Int) -> Bool {
 }
 
 spec fn Source.suits_rows(self, prefix: Prefix) -> Bool {
-  prefix.suits(@names, :pieces)
+  prefix.is_in_part(@names, :pieces)
     and prefix.size <= block_size
     and prefix.from <= @last_cursor(prefix)
 }
@@ -179,7 +179,7 @@ proof fn differ_only_in_case(a: u8, b: u8) {
 }
 
 proof fn PrefixStart.match_is_alike(self, names: Names, prefix: Prefix, cursor: Int) {
-  require @is_of(names.text, prefix), prefix.suits(names, :pieces), prefix.size <= block_size
+  require @is_of(names.text, prefix), prefix.is_in_part(names, :pieces), prefix.size <= block_size
   require 0 <= cursor <= names.text.size - block_size,
     @accepts(names.text[cursor..cursor + block_size])
   claim are_alike(names, cursor, prefix.from, prefix.size)
