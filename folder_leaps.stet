@@ -54,16 +54,17 @@ pub simd fn find_prefix(names: Names, packing: Packing, places: [Int]) -> Prefix
 
   // A part that started too far back to fit in a prefix is passed by the leaps of leaps.stet.
   from = names.find_part_start(max(packing.start(chosen), cursor - max_leap), cursor)
+  behind = cursor - from
   var size = min(max_leap, text.size - from)
   for k in 1..sample_size {
-    other = packing.cursor(places[(shift + k * places.size) / sample_size]) - (cursor - from)
+    other = packing.cursor(places[(shift + k * places.size) / sample_size]) - behind
     if other < 0 { return no_prefix }
     size = count_matching(text, other, Prefix { from, size }, false)
   }
 
   common = text[from..from + size]
   last_slash = common[..common.find_or_end(names.terminator)].find_last('/') else return no_prefix
-  Prefix { from, size: last_slash + 1, is_folders: true }
+  Prefix { from, size: last_slash + 1, is_folders: true, behind }
 }
 
 pub inline fn leap(names: Names, start: Int, cursor: Int, prefix: Prefix) -> Reading {

@@ -28,7 +28,15 @@ const digits = ascii_set("0123456789")
 
 // A stretch of the text. In the stage of pieces, it doesn't end with a digit. One that's made of
 // whole folders is for folder_leaps.stet.
-pub data Prefix { from: Size, size: Int where 0 <= it <= 0xffff, is_folders: Bool = false }
+pub data Prefix {
+  from: Size,
+  size: PrefixSize,
+  is_folders: Bool = false,
+  // How far into the first folder the sample's cursor was.
+  behind: PrefixSize = 0,
+}
+
+pub type PrefixSize = Int where 0 <= it <= 0xffff
 
 pub const no_prefix = Prefix { from: 0, size: 0 }
 
@@ -39,8 +47,9 @@ pub spec fn Prefix.suits(self, names: Names, stage: Stage) -> Bool {
 pub spec fn Prefix.has_whole_folders(self, names: Names) -> Bool {
   end = @from + @size
   @is_folders
-    and @from < end <= names.text.size
+    and @from + @behind < end <= names.text.size
     and names.is_slash(end - 1)
+    and (every at in @from..@from + @behind { not names.is_slash(at) })
     and every at in @from..end { not names.is_name_end(at) }
 }
 
@@ -48,6 +57,7 @@ pub spec fn Prefix.has_whole_folders(self, names: Names) -> Bool {
 pub spec fn Prefix.is_in_part(self, names: Names, stage: Stage) -> Bool {
   end = @from + @size
   not @is_folders
+    and @behind == 0
     and end <= names.text.size
     and (every at in @from..end {
       not names.is_end(at) and (stage is not :digits or names.is_digit(at))

@@ -11,7 +11,7 @@ import ./names { Names }
 import ./piece_rows { read_row, window }
 import ./pieces { read_pieces }
 import ./places { Bookmark, Packing }
-import ./text_order { are_alike }
+import ./text_order { are_alike, are_same }
 import ./ties { Keyed, read_next }
 
 // How many entries ahead the text is fetched, to hide the wait for memory. Entries that are read
@@ -205,10 +205,7 @@ pub inline fn Source.read_keys(
   claim never panics
   claim terminates
 
-  if stage is :pieces
-      and not prefix.is_folders
-      and prefix.size <= block_size
-      and prefix.from <= @last_cursor(prefix) {
+  if stage is :pieces and prefix.size <= block_size and prefix.from <= @last_cursor(prefix) {
     @read_rows(edit entries.keys[from..], edit entries.places[from..], to - from, prefix)
   } else {
     @read_singly(edit entries.keys[from..to], edit entries.places[from..to], stage, prefix)
@@ -388,6 +385,22 @@ simd fn Source.copy_windows(
         windows.chunk(8 * row + lane, window).copy_from(text[at..at + window])
         proof @adds_window(prefix, places, earlier, windows, strays, strays, 8 * row + lane)
       }
+    } else if prefix.is_folders {
+      for lane in 0..8 {
+        place = places[8 * row + lane]
+        at = max(0, min(@packing.cursor(place), last_cursor) - prefix.behind)
+        spec earlier = windows
+        spec earlier_strays = strays
+        windows.chunk(8 * row + lane, window).copy_from(text[at + prefix.size..][..window])
+        depth = @packing.depth(place) - prefix.behind
+        starts_part = depth == 0 or (depth > 0 and at > 0 and text[at - 1] == '/')
+        if not (starts_part and start.matches(text[at..at + block_size])) {
+          strays |= u64(1) << (8 * row + lane)
+        }
+
+        proof if not has_bit(strays, 8 * row + lane) { start.match_is_same(@names, prefix, at) }
+        proof @adds_window(prefix, places, earlier, windows, earlier_strays, strays, 8 * row + lane)
+      }
     } else {
       for lane in 0..8 {
         at = min(@packing.cursor(places[8 * row + lane]), last_cursor)
@@ -508,7 +521,7 @@ inline fn Source.encode_row(
   hard = found.hard | near_end | strays
   var new_places = [0; 8]
   for lane in 0..8 {
-    size = if (hard >> lane) & 1 == 0 { prefix.size + found.sizes[lane] } else { 0 }
+    size = if (hard >> lane) & 1 == 0 { prefix.size - prefix.behind + found.sizes[lane] } else { 0 }
     proof if not has_bit(hard, lane) {
       @window_is_read(
         prefix,
@@ -535,10 +548,17 @@ inline fn PrefixStart.new(text: [u8], prefix: Prefix) -> PrefixStart {
 
   block = text[prefix.from..][..block_size]
   size = u8(min(prefix.size, block_size))
+  letter_bits: u8 = if prefix.is_folders { 0xff } else { 0xdf }
   var start = PrefixStart { bytes: [0; block_size], bits: [0; block_size] }
   for k in 0..block_size {
     start.bytes[k] = block[k]
-    start.bits[k] = if u8(k) >= size { 0 } else if block[k].is_letter() { 0xdf } else { 0xff }
+    start.bits[k] = if u8(k) >= size {
+      0
+    } else if block[k].is_letter() {
+      letter_bits
+    } else {
+      0xff
+    }
   }
 
   start

@@ -2,10 +2,17 @@ import random
 import ./samples { any_family, spell }
 import ./scan
 
-test "rows get the keys that names get singly, and nothing outside the range changes" (seed: u32) {
+test "rows get the keys that names get singly, and nothing outside the range changes" (
+  seed: u32,
+  are_paths: Bool,
+) {
   var rng = random.new(seed)
   text = any_family(edit rng).map(parts => "{spell(parts)}\n").join("")
-  source = Source { names: Names { text: text.bytes, terminator: '\n' }, packing: Packing(32) }
+  source = Source {
+    names: Names { text: text.bytes, terminator: '\n', are_paths },
+    packing: Packing(32),
+  }
+
   starts = scan.find_starts(source.names)
   var in_rows = Entries(starts.size)
   in_rows.places[..starts.size].copy_from(starts)
@@ -23,4 +30,26 @@ test "rows get the keys that names get singly, and nothing outside the range cha
   source.read_singly(edit singly.keys[from..to], edit singly.places[from..to], :pieces, prefix)
   expect in_rows.keys == singly.keys
   expect in_rows.places == singly.places
+}
+
+test "in rows too, folders are only matched from the start of the cursor's part" {
+  text = "ab/c/x\nAb/c/x\nzab/c/x\nz/ab/c/x\nab/c\n{"\n".repeat(64)}"
+  names = Names { text: text.bytes, terminator: '\n', are_paths: true }
+  source = Source { names, packing: Packing(32) }
+  prefix = Prefix { from: 0, size: 5, is_folders: true, behind: each(0..=2) }
+
+  // These are all the cursors of the names at all offsets.
+  var places = List<Int>()
+  for start in 0..40 {
+    for depth in 0..=text[start..].find_or_end('\n') {
+      places.push(source.packing.advanced(start, depth))
+    }
+  }
+
+  var in_rows = Entries(places.size), keys = List.filled(places.size, u64(0))
+  in_rows.places[..places.size].copy_from(places)
+  source.read_keys(edit in_rows, 0, places.size, :pieces, prefix)
+  source.read_singly(edit keys, edit places, :pieces, prefix)
+  expect in_rows.keys[..keys.size] == keys
+  expect in_rows.places[..places.size] == places
 }

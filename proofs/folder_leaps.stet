@@ -34,3 +34,16 @@ proof fn leaves_at_difference(names: Names, prefix: Prefix, at: Int, same: Int, 
   unfold by_name(names, at + done, prefix.from + done)
   unfold exit_from(names, prefix, done, at + done)
 }
+
+pub proof fn passes_if_same(names: Names, prefix: Prefix, mark: Bookmark) {
+  spec at = mark.cursor - prefix.behind
+
+  require mark.is_in(names), prefix.has_whole_folders(names)
+  require at == mark.start or (at > mark.start and names.byte(at - 1) == '/')
+  require are_same(names, at, prefix.from, prefix.size)
+
+  claim exit(names, prefix, mark) == Exit { done: prefix.size, side: 0, cursor: at + prefix.size }
+
+  prove mark.part_start(names) == at
+  skip_same_folders(names, prefix, 0, at, prefix.size)
+}

@@ -82,7 +82,7 @@ spec fn are_same_from<T: Exact>(now: [T], before: [T], from: Int) -> Bool {
 }
 
 spec fn Source.suits_rows(self, prefix: Prefix) -> Bool {
-  prefix.is_in_part(@names, :pieces)
+  prefix.suits(@names, :pieces)
     and prefix.size <= block_size
     and prefix.from <= @last_cursor(prefix)
 }
@@ -104,6 +104,16 @@ spec fn window_at(windows: [u8], number: Int) -> [u8] {
   windows[window * number..window * number + window]
 }
 
+spec fn has_prefix(names: Names, prefix: Prefix, mark: Bookmark) -> Bool {
+  if not prefix.is_folders {
+    return are_alike(names, mark.cursor, prefix.from, prefix.size)
+  }
+
+  at = mark.cursor - prefix.behind
+  (at == mark.start or (at > mark.start and names.byte(at - 1) == '/'))
+    and are_same(names, at, prefix.from, prefix.size)
+}
+
 // The name has the prefix and `bytes` follow it, unless the name is to be read singly.
 spec fn Source.has_window(self, prefix: Prefix, place: Int, is_stray: Bool, bytes: [u8]) -> Bool {
   opaque
@@ -111,8 +121,8 @@ spec fn Source.has_window(self, prefix: Prefix, place: Int, is_stray: Bool, byte
   cursor = @mark(place).cursor
   is_stray
     or cursor > @last_cursor(prefix)
-    or (are_alike(@names, cursor, prefix.from, prefix.size)
-      and piece_rows.is_window(@names, cursor + prefix.size, bytes))
+    or (has_prefix(@names, prefix, @mark(place))
+      and piece_rows.is_window(@names, cursor + prefix.size - prefix.behind, bytes))
 }
 
 proof fn Source.adds_window(
@@ -139,8 +149,12 @@ proof fn Source.adds_window(
 
   require has_bit(strays, next)
     or cursor > @last_cursor(prefix)
-    or (are_alike(@names, cursor, prefix.from, prefix.size)
-      and piece_rows.is_window(@names, cursor + prefix.size, window_at(windows, next)))
+    or (has_prefix(@names, prefix, @mark(places[next]))
+      and piece_rows.is_window(
+        @names,
+        cursor + prefix.size - prefix.behind,
+        window_at(windows, next),
+      ))
 
   claim every i in 0..next + 1 {
     @has_window(prefix, places[i], has_bit(strays, i), window_at(windows, i))
@@ -149,7 +163,10 @@ proof fn Source.adds_window(
 
 proof fn Source.window_is_read(self, prefix: Prefix, place: Int, bytes: [u8], key: u64, size: Int) {
   spec mark = @mark(place)
-  spec moved = Bookmark { start: mark.start, cursor: mark.cursor + prefix.size + size }
+  spec moved = Bookmark {
+    start: mark.start,
+    cursor: mark.cursor + prefix.size - prefix.behind + size,
+  }
 
   require @is_place(place), @suits_rows(prefix), mark.cursor <= @last_cursor(prefix)
   require @has_window(prefix, place, false, bytes),
@@ -158,14 +175,19 @@ proof fn Source.window_is_read(self, prefix: Prefix, place: Int, bytes: [u8], ke
   claim read_next(@names, :pieces, prefix, mark) == Keyed { mark: moved, key }
     and moved.is_in(@names)
 
-  leaps.passes_if_alike(@names, prefix, 0, mark.cursor)
+  if prefix.is_folders {
+    folder_leaps.passes_if_same(@names, prefix, mark)
+  } else {
+    leaps.passes_if_alike(@names, prefix, 0, mark.cursor)
+  }
+
   ties.reading_moves_on(@names, :pieces, prefix, mark)
 }
 
 spec fn PrefixStart.is_of(self, text: [u8], prefix: Prefix) -> Bool {
   prefix.from + block_size <= text.size and every k in 0..min(prefix.size, block_size) {
     @bytes[k] == text[prefix.from + k]
-      and @bits[k] == if @bytes[k].is_letter() { 0xdf } else { 0xff }
+      and @bits[k] == if @bytes[k].is_letter() and not prefix.is_folders { 0xdf } else { 0xff }
   }
 }
 
@@ -189,6 +211,24 @@ proof fn PrefixStart.match_is_alike(self, names: Names, prefix: Prefix, cursor: 
       and names.byte(at).lower_ascii() == names.byte(at - cursor + prefix.from).lower_ascii()
   } by {
     differ_only_in_case(names.text[at], @bytes[at - cursor])
+  }
+}
+
+proof fn no_bits_differ(a: u8, b: u8) {
+  require (a ^ b) & 0xff == 0
+  claim a == b by bits
+}
+
+proof fn PrefixStart.match_is_same(self, names: Names, prefix: Prefix, from: Int) {
+  require @is_of(names.text, prefix), prefix.has_whole_folders(names), prefix.size <= block_size
+  require 0 <= from <= names.text.size - block_size, @accepts(names.text[from..from + block_size])
+  claim are_same(names, from, prefix.from, prefix.size)
+
+  prove every at in from..from + prefix.size {
+    not names.is_name_end(at - from + prefix.from)
+      and names.byte(at) == names.byte(at - from + prefix.from)
+  } by {
+    no_bits_differ(names.text[at], @bytes[at - from])
   }
 }
 
