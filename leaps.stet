@@ -15,6 +15,9 @@ import ./text_order { after_piece, are_alike, by_first_piece, byte_rank, sign }
 // A shorter prefix isn't worth testing each name for.
 const min_leap = 4
 
+// Two keys hold all the spelling of a shorter part of a path, and a leap would need a key too.
+const min_spelling_leap = 15
+
 // A name that leaves a prefix costs about as much as several keys. So if four names agree on less
 // than `long_leap`, up to `max_samples` are asked.
 const long_leap = 32
@@ -146,7 +149,8 @@ pub simd fn find_prefix(names: Names, packing: Packing, stage: Stage, places: [I
   }
 
   size = size_in_stage(text[from..from + size], stage, names)
-  if size >= min_leap { Prefix { from, size } } else { no_prefix }
+  least = if names.are_paths and stage is :spelling { min_spelling_leap } else { min_leap }
+  if size >= least { Prefix { from, size } } else { no_prefix }
 }
 
 // Picks one of `count` names, by a hash of how far the first has been read. A group that ties keeps

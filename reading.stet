@@ -122,7 +122,7 @@ pub fn Source.entries_for(self, offsets: [Int]) -> Entries {
 }
 
 // Moves each cursor back to the start of its part.
-pub inline fn Source.rewind(self, edit places: [Int]) {
+pub simd fn Source.rewind(self, edit places: [Int]) {
   proved require @holds_places(), @are_places(places)
   claim every at, place in places {
     @is_place(place) and @mark(place) == @mark((old places)[at]).rewound(@names)
@@ -131,7 +131,22 @@ pub inline fn Source.rewind(self, edit places: [Int]) {
   claim never panics
   claim terminates
 
-  for edit place in places { place = @rewound(place) }
+  if not @names.are_paths {
+    for edit place in places { place = @packing.start(place) }
+    prove every at, place in places { @mark(place) == @mark((old places)[at]).rewound(@names) } by {
+      @packing.offset_is_a_place(place)
+    }
+
+    return
+  }
+
+  for at in 0..places.size {
+    if places.get(at + lookahead) is some(later) {
+      @names.prefetch(@packing.cursor(later) - 32, 40)
+    }
+
+    places[at] = @rewound(places[at])
+  }
 }
 
 inline fn Source.rewound(self, place: Int) -> Int {
