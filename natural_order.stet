@@ -85,6 +85,17 @@ pub fn sort_paths(text: [u8], edit offsets: [Int], terminator: Terminator = '\n'
   }
 
   sort_names(Names { text, terminator, are_paths: true }, edit offsets)
+  spec source = Names { text, terminator }
+  prove every i in 0..offsets.size {
+    source.has(offsets[i])
+      and Names { ..source, are_paths: true }.name(offsets[i]) == source.name(offsets[i])
+  }
+
+  prove every i in 1..offsets.size {
+    not path_order.comes_before(source.name(offsets[i]), source.name(offsets[i - 1]))
+  } by {
+    path_order.is_one_fixed_order(source.name(offsets[i]), source.name(offsets[i - 1]), [])
+  }
 }
 
 fn sort_names(source: Names, edit offsets: [Int]) fails BadOffset {

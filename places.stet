@@ -25,6 +25,14 @@ pub spec fn Bookmark.rewound(self, names: Names) -> Bookmark {
   Bookmark { start: @start, cursor: @part_start(names) }
 }
 
+pub spec fn Bookmark.moved(self, cursor: Int) -> Bookmark { Bookmark { start: @start, cursor } }
+
+pub proof fn Bookmark.stays_in_part(self, names: Names, cursor: Int) {
+  require @is_in(names), @part_start(names) <= cursor <= names.end(@cursor)
+  claim @moved(cursor).is_in(names) and @moved(cursor).part_start(names) == @part_start(names)
+  claim names.end(cursor) == names.end(@cursor)
+}
+
 pub spec fn Packing.mark(self, place: Int) -> Bookmark {
   opaque
 

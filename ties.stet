@@ -40,13 +40,6 @@ pub spec fn exit(names: Names, stage: Stage, prefix: Prefix, mark: Bookmark) -> 
   }
 }
 
-pub proof fn exit_is_in_name(names: Names, stage: Stage, prefix: Prefix, mark: Bookmark) {
-  require mark.is_in(names), prefix.suits(names, stage)
-  claim mark.cursor <= exit(names, stage, prefix, mark).cursor <= names.name_end(mark.start)
-
-  if not prefix.is_folders { leaps.exit_is_in_name(names, stage, prefix, 0, mark.cursor) }
-}
-
 // A name's bookmark and the key that it last got.
 pub spec data Keyed { mark: Bookmark, key: u64 }
 
@@ -107,6 +100,39 @@ pub spec fn reads_after(names: Names, stage: Stage, keyed: Keyed) -> Int {
   reads_left(names, next, resumed(names, stage, keyed.key, keyed.mark), leaps.may_follow(keyed.key))
 }
 
+pub proof fn exit_is_in_name(names: Names, stage: Stage, prefix: Prefix, mark: Bookmark) {
+  require mark.is_in(names), prefix.suits(names, stage)
+
+  spec found = exit(names, stage, prefix, mark)
+  claim mark.cursor <= found.cursor and mark.moved(found.cursor).is_in(names)
+  claim found.side == 0 or 0 <= found.done < prefix.size
+  claim if stage is not :offset {
+    reads_left(names, stage, mark.moved(found.cursor), found.side == 0 and prefix.size > 0)
+      <= reads_left(names, stage, mark, false)
+  }
+
+  if prefix.is_folders {
+    folder_leaps.exit_is_in_name(names, prefix, mark)
+  } else {
+    leaps.exit_is_in_name(names, stage, prefix, 0, mark.cursor)
+    mark.stays_in_part(names, found.cursor)
+  }
+}
+
+spec fn keyed(mark: Bookmark, reading: Reading) -> Keyed {
+  Keyed { mark: mark.moved(reading.cursor), key: reading.key }
+}
+
+proof fn key_moves_on(names: Names, stage: Stage, mark: Bookmark, reading: Reading) {
+  require mark.is_in(names), keys.makes_progress(names, stage, mark.cursor, reading)
+  claim mark.moved(reading.cursor).is_in(names) and reading.cursor >= mark.cursor
+  claim reads_after(names, stage, keyed(mark, reading)) < reads_left(names, stage, mark, false)
+
+  unfold reads_after(names, stage, keyed(mark, reading))
+  mark.stays_in_part(names, min(reading.cursor, names.end(mark.cursor)))
+  mark.stays_in_part(names, mark.part_start(names))
+}
+
 pub proof fn reading_moves_on(names: Names, stage: Stage, prefix: Prefix, mark: Bookmark) {
   require mark.is_in(names), prefix.suits(names, stage)
 
@@ -115,55 +141,83 @@ pub proof fn reading_moves_on(names: Names, stage: Stage, prefix: Prefix, mark: 
   claim reads_after(names, stage, next) < reads_left(names, stage, mark, prefix.size > 0)
 
   unfold next_reading(names, stage, prefix, mark)
-  unfold reads_after(names, stage, next)
-  names.end_stays(mark.start, mark.cursor)
-  found = leaps.exit(names, stage, prefix, 0, mark.cursor)
-  leaps.exit_is_in_name(names, stage, prefix, 0, mark.cursor)
+  found = exit(names, stage, prefix, mark)
+  exit_is_in_name(names, stage, prefix, mark)
 
-  // The name gets a key of pieces, or a leap's key, or a key of bytes.
-  if stage is :pieces and found.side == 0 and prefix.size <= block_size {
-    names.end_stays(mark.cursor, found.cursor)
+  // The name gets its offset, or a key of pieces, or a leap's key, or a key of bytes.
+  if stage is :offset {
+    unfold reads_after(names, stage, next)
+  } else if stage is :pieces and found.side == 0 and prefix.size <= block_size {
     pieces.keys_make_progress(names, found.cursor)
-  } else if stage is not :offset and prefix.size > 0 {
+    key_moves_on(names, stage, mark.moved(found.cursor), pieces.pieces_reading(names, found.cursor))
+  } else if prefix.size > 0 {
+    unfold reads_after(names, stage, next)
     leaps.rank_keeps_the_stage(stage, prefix, found, next.key)
-  } else if stage is not :offset and stage is not :pieces {
+  } else {
     keys.byte_keys_make_progress(names, stage, mark.cursor)
+    key_moves_on(names, stage, mark, keys.bytes_reading(names, stage, mark.cursor))
   }
 }
 
-proof fn readings_are_faithful(
+proof fn faithful_keys_decide(
   names: Names,
   stage: Stage,
-  prefix: Prefix,
   a: Bookmark,
+  read_a: Reading,
   b: Bookmark,
+  read_b: Reading,
 ) {
-  require a.is_in(names), b.is_in(names), prefix.suits(names, stage), stage is not :offset
-  require stage is not :digits or names.run(a.cursor) == names.run(b.cursor)
+  require a.is_in(names), b.is_in(names), tie(names, stage, a, b)
+  require keys.are_faithful(names, stage, a.cursor, read_a, b.cursor, read_b)
+  require keys.makes_progress(names, stage, a.cursor, read_a)
+  require keys.makes_progress(names, stage, b.cursor, read_b)
+  claim keys_decide(names, stage, keyed(a, read_a), keyed(b, read_b))
 
-  spec next_a = next_reading(names, stage, prefix, a)
-  spec next_b = next_reading(names, stage, prefix, b)
-  claim keys.are_faithful(names, stage, a.cursor, next_a, b.cursor, next_b)
+  unfold tie(names, stage, a, b)
+  unfold keys_decide(names, stage, keyed(a, read_a), keyed(b, read_b))
+  unfold by_name(names, a.part_start(names), b.part_start(names))
+  text_order.standing_is_the_order(names, a.start, b.start)
+  if read_a.key == read_b.key and stage.after(read_a.key) is some(next) {
+    a.stays_in_part(names, min(read_a.cursor, names.end(a.cursor)))
+    b.stays_in_part(names, min(read_b.cursor, names.end(b.cursor)))
+    a.stays_in_part(names, a.part_start(names))
+    b.stays_in_part(names, b.part_start(names))
+    unfold tie(
+      names,
+      next,
+      resumed(names, stage, read_a.key, a.moved(read_a.cursor)),
+      resumed(names, stage, read_a.key, b.moved(read_b.cursor)),
+    )
+  }
+}
 
-  unfold next_reading(names, stage, prefix, a)
-  unfold next_reading(names, stage, prefix, b)
-  if stage is :digits and prefix.size == 0 {
-    keys.digit_keys_are_faithful(names, a.cursor, b.cursor)
-  } else if stage is :spelling and prefix.size == 0 {
-    keys.spelling_keys_are_faithful(names, a.cursor, b.cursor)
+// Names that leave a prefix differently are in the order of their keys, and others still tie.
+proof fn exits_decide(names: Names, stage: Stage, prefix: Prefix, a: Bookmark, b: Bookmark) {
+  require a.is_in(names), b.is_in(names), prefix.suits(names, stage), tie(names, stage, a, b)
+  require stage is not :offset
+
+  spec exit_a = exit(names, stage, prefix, a)
+  spec exit_b = exit(names, stage, prefix, b)
+  spec order = sign(exit_a.key(prefix) - exit_b.key(prefix))
+  claim if order != 0 {
+    by_name(names, a.start, b.start) == order
   } else {
-    exit_a = leaps.exit(names, stage, prefix, 0, a.cursor)
-    exit_b = leaps.exit(names, stage, prefix, 0, b.cursor)
+    tie(names, stage, a.moved(exit_a.cursor), b.moved(exit_b.cursor))
+  }
+
+  unfold tie(names, stage, a, b)
+  unfold tie(names, stage, a.moved(exit_a.cursor), b.moved(exit_b.cursor))
+  if prefix.is_folders {
+    folder_leaps.exit_is_in_name(names, prefix, a)
+    folder_leaps.exit_is_in_name(names, prefix, b)
+    folder_leaps.exits_compare(names, prefix, a, b)
+  } else {
+    unfold by_name(names, a.part_start(names), b.part_start(names))
     leaps.exit_is_in_name(names, stage, prefix, 0, a.cursor)
     leaps.exit_is_in_name(names, stage, prefix, 0, b.cursor)
     leaps.exits_compare(names, stage, prefix, 0, a.cursor, b.cursor)
-    leaps.rank_keeps_the_stage(stage, prefix, exit_a, u64(exit_a.key(prefix)))
-    if stage is :pieces and prefix.size <= block_size {
-      pieces.keys_make_progress(names, exit_a.cursor)
-      pieces.keys_make_progress(names, exit_b.cursor)
-      pieces.keys_are_faithful(names, exit_a.cursor, exit_b.cursor)
-      cases exit_a.side == 0, exit_b.side == 0
-    }
+    a.stays_in_part(names, exit_a.cursor)
+    b.stays_in_part(names, exit_b.cursor)
   }
 }
 
@@ -175,21 +229,45 @@ pub proof fn reading_decides(names: Names, stage: Stage, prefix: Prefix, a: Book
   spec next_b = read_next(names, stage, prefix, b)
   claim keys_decide(names, stage, next_a, next_b)
 
-  unfold tie(names, stage, a, b)
-  unfold keys_decide(names, stage, next_a, next_b)
+  unfold next_reading(names, stage, prefix, a)
+  unfold next_reading(names, stage, prefix, b)
   text_order.standing_is_the_order(names, a.start, b.start)
+  (read_a, read_b) = (next_reading(names, stage, prefix, a), next_reading(names, stage, prefix, b))
   if stage is :offset {
-    unfold next_reading(names, stage, prefix, a)
-    unfold next_reading(names, stage, prefix, b)
+    unfold tie(names, stage, a, b)
+    unfold keys_decide(names, stage, next_a, next_b)
+  } else if stage is not :pieces and prefix.size == 0 {
+    if stage is :digits {
+      unfold tie(names, stage, a, b)
+      keys.digit_keys_are_faithful(names, a.cursor, b.cursor)
+    } else {
+      keys.spelling_keys_are_faithful(names, a.cursor, b.cursor)
+    }
+
+    keys.byte_keys_make_progress(names, stage, a.cursor)
+    keys.byte_keys_make_progress(names, stage, b.cursor)
+    faithful_keys_decide(names, stage, a, read_a, b, read_b)
   } else {
-    readings_are_faithful(names, stage, prefix, a, b)
-    if stage.after(next_a.key) is some(next) {
-      unfold tie(
+    (exit_a, exit_b) = (exit(names, stage, prefix, a), exit(names, stage, prefix, b))
+    exit_is_in_name(names, stage, prefix, a)
+    exit_is_in_name(names, stage, prefix, b)
+    exits_decide(names, stage, prefix, a, b)
+    pieces.keys_make_progress(names, exit_a.cursor)
+    pieces.keys_make_progress(names, exit_b.cursor)
+    if stage is :pieces and prefix.size <= block_size and exit_a.side == 0 and exit_b.side == 0 {
+      pieces.keys_are_faithful(names, exit_a.cursor, exit_b.cursor)
+      faithful_keys_decide(
         names,
-        next,
-        resumed(names, stage, next_a.key, next_a.mark),
-        resumed(names, stage, next_a.key, next_b.mark),
+        stage,
+        a.moved(exit_a.cursor),
+        read_a,
+        b.moved(exit_b.cursor),
+        read_b,
       )
+    } else {
+      unfold keys_decide(names, stage, next_a, next_b)
+      leaps.rank_keeps_the_stage(stage, prefix, exit_a, u64(exit_a.key(prefix)))
+      prove sign(Int(read_a.key) - Int(read_b.key)) == sign(exit_a.key(prefix) - exit_b.key(prefix))
     }
   }
 }

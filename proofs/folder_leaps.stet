@@ -47,3 +47,95 @@ pub proof fn passes_if_same(names: Names, prefix: Prefix, mark: Bookmark) {
   prove mark.part_start(names) == at
   skip_same_folders(names, prefix, 0, at, prefix.size)
 }
+
+// A leap either gets nowhere, or to the start of a later part of the name.
+proof fn exit_starts_part(names: Names, prefix: Prefix, done: Int, at: Int) {
+  require names.has(at), prefix.has_whole_folders(names), done >= 0
+  decreases max(0, prefix.size - done)
+
+  spec found = exit_from(names, prefix, done, at)
+  claim found.done >= done
+  claim if found.done == done {
+    found.cursor == at
+  } else {
+    at < found.cursor <= names.name_end(at) and names.is_slash(found.cursor - 1)
+  }
+
+  wanted = prefix.from + done
+  unfold exit_from(names, prefix, done, at)
+  if done < prefix.size and by_part(names, at, wanted) == 0 {
+    text_order.parts_compare(names, at, at, wanted)
+    prove names.is_slash(names.end(wanted))
+    exit_starts_part(names, prefix, names.end(wanted) + 1 - prefix.from, names.end(at) + 1)
+  }
+}
+
+pub proof fn exit_is_in_name(names: Names, prefix: Prefix, mark: Bookmark) {
+  require mark.is_in(names), prefix.has_whole_folders(names)
+
+  spec found = exit(names, prefix, mark)
+  claim found.done >= 0 and (found.side == 0) == (found.done >= prefix.size)
+  claim mark.moved(found.cursor).is_in(names)
+  claim if found.done == 0 {
+    found.cursor == mark.cursor
+  } else {
+    found.cursor > mark.cursor and mark.moved(found.cursor).part_start(names) == found.cursor
+  }
+
+  claim mark.moved(found.cursor).part_start(names)
+    == exit_from(names, prefix, 0, mark.part_start(names)).cursor
+
+  exit_starts_part(names, prefix, 0, mark.part_start(names))
+}
+
+proof fn exits_compare_from(names: Names, prefix: Prefix, done: Int, a: Int, b: Int) {
+  require names.has(a), names.has(b), prefix.has_whole_folders(names), done >= 0
+  decreases max(0, prefix.size - done)
+
+  spec exit_a = exit_from(names, prefix, done, a)
+  spec exit_b = exit_from(names, prefix, done, b)
+  spec order = sign(exit_a.key(prefix) - exit_b.key(prefix))
+  claim by_name(names, a, b)
+    == if order != 0 { order } else { by_name(names, exit_a.cursor, exit_b.cursor) }
+
+  unfold exit_from(names, prefix, done, a)
+  unfold exit_from(names, prefix, done, b)
+  if done < prefix.size {
+    wanted = prefix.from + done
+    unfold by_name(names, a, b)
+    text_order.parts_compare(names, a, b, wanted)
+    text_order.parts_compare(names, b, a, wanted)
+    prove names.is_slash(names.end(wanted))
+    if by_part(names, a, wanted) == 0 and by_part(names, b, wanted) == 0 {
+      exits_compare_from(
+        names,
+        prefix,
+        names.end(wanted) + 1 - prefix.from,
+        names.end(a) + 1,
+        names.end(b) + 1,
+      )
+    }
+  }
+}
+
+pub proof fn exits_compare(names: Names, prefix: Prefix, a: Bookmark, b: Bookmark) {
+  require a.is_in(names), b.is_in(names), prefix.has_whole_folders(names)
+
+  spec exit_a = exit(names, prefix, a)
+  spec exit_b = exit(names, prefix, b)
+  spec order = sign(exit_a.key(prefix) - exit_b.key(prefix))
+  claim by_name(names, a.part_start(names), b.part_start(names))
+    == if order != 0 {
+      order
+    } else {
+      by_name(
+        names,
+        a.moved(exit_a.cursor).part_start(names),
+        b.moved(exit_b.cursor).part_start(names),
+      )
+    }
+
+  exit_is_in_name(names, prefix, a)
+  exit_is_in_name(names, prefix, b)
+  exits_compare_from(names, prefix, 0, a.part_start(names), b.part_start(names))
+}

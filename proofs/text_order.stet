@@ -299,3 +299,22 @@ pub proof fn skip_same_parts(names: Names, a: Int, b: Int, count: Int) {
     skip_same_parts(names, a + size, b + size, count - size)
   }
 }
+
+// Parts that stand differently from a third one compare as that says.
+pub proof fn parts_compare(names: Names, a: Int, b: Int, third: Int) {
+  require names.has(a), names.has(b), names.has(third)
+
+  spec side_a = by_part(names, a, third)
+  spec side_b = by_part(names, b, third)
+  claim if side_a != side_b or side_a == 0 { by_part(names, a, b) == sign(side_a - side_b) }
+  claim if side_a == 0 {
+    names.is_slash(names.end(a)) == names.is_slash(names.end(third))
+  }
+
+  part_is_the_order(names, a, b)
+  part_is_the_order(names, a, third)
+  part_is_the_order(names, b, third)
+  order.spec_is_one_fixed_order(names.part(a), names.part(third), names.part(b), names.are_paths)
+  order.spec_is_one_fixed_order(names.part(b), names.part(third), names.part(a), names.are_paths)
+  order.spec_is_one_fixed_order(names.part(a), names.part(b), names.part(a), names.are_paths)
+}
