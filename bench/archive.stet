@@ -9,6 +9,7 @@ import io
 import natural_order { find_offsets }
 import system { Stdout }
 import ./listings { Listing }
+import ./timing { sort_in_order }
 
 const min_run_time = 3s
 
@@ -40,12 +41,7 @@ fn time_sorts(text: [u8], are_paths: Bool) {
     start = Clock.monotonic()
     var offsets = find_offsets(text)
     found = Clock.monotonic()
-    if are_paths {
-      natural_order.sort_paths(text, edit offsets)
-    } else {
-      natural_order.sort(text, edit offsets)
-    }
-
+    sort_in_order(text, edit offsets, are_paths)
     finds.push(found - start)
     sorts.push(Clock.monotonic() - found)
     checksum = 0

@@ -15,18 +15,37 @@ TooSlow is Shown {
   }
 }
 
-pub fn time_to_sort(text: [u8], edit offsets: [Int]) -> Duration {
+pub fn sort_in_order(
+  text: [u8],
+  edit offsets: [Int],
+  are_paths: Bool,
+  terminator: natural_order.Terminator = '\n',
+) {
+  if are_paths {
+    natural_order.sort_paths(text, edit offsets, terminator)
+  } else {
+    natural_order.sort(text, edit offsets, terminator)
+  }
+}
+
+pub fn time_to_sort(text: [u8], edit offsets: [Int], are_paths: Bool = false) -> Duration {
   start = cpu_time()
-  natural_order.sort(text, edit offsets)
+  sort_in_order(text, edit offsets, are_paths)
   cpu_time() - start
 }
 
 // Returns the offsets in order, and fails if that takes longer than `limit`.
-pub fn sorted_in_time(label: Str, text: [u8], given: [Int], limit: Duration) -> List<Int> {
+pub fn sorted_in_time(
+  label: Str,
+  text: [u8],
+  given: [Int],
+  limit: Duration,
+  are_paths: Bool = false,
+) -> List<Int> {
   var times = List<Duration>()
   for _ in 0..tries {
     var offsets = copy given
-    time = time_to_sort(text, edit offsets)
+    time = time_to_sort(text, edit offsets, are_paths)
     if time <= limit { return offsets }
     times.push(time)
   }

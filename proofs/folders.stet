@@ -1,6 +1,6 @@
 part of folders
 
-spec fn is_inside(name: [u8], folder: [u8]) -> Bool {
+pub spec fn is_inside(name: [u8], folder: [u8]) -> Bool {
   folder.size < name.size and name[folder.size] == '/' and name[..folder.size] == folder
 }
 
@@ -39,7 +39,7 @@ proof fn inside_by_parts(name: [u8], folder: [u8]) {
 }
 
 // A folder comes before its contents, and only its contents come between it and one of them.
-proof fn contents_follow(folder: [u8], between: [u8], inner: [u8]) {
+pub proof fn contents_follow(folder: [u8], between: [u8], inner: [u8]) {
   require is_inside(inner, folder)
   decreases folder.size
   claim comes_before(folder, inner)

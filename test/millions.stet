@@ -1,9 +1,11 @@
-// Sorts a million names of each shape, or fewer if they are long, and checks the answers. Unlike
-// the other tests, this runs on several cores. vectors.sh also runs it with vector instructions.
+// Sorts a million names of each shape, or fewer if they are long, in both orders, and checks the
+// answers. Unlike the other tests, this runs on several cores. vectors.sh also runs it with vector
+// instructions.
 
-import natural_order { Terminator, find_offsets, is_before, name_at }
+import natural_order { Terminator, find_folder, find_offsets, is_before, is_path_before, name_at }
 import random
 import ../bench/listings { Listing }
+import ../bench/timing { sort_in_order }
 import ../bench/workloads { Shape }
 
 fn check_lines(label: Str, text: [u8]) {
@@ -20,22 +22,47 @@ fn check_lines(label: Str, text: [u8]) {
 
 // `given` has to be in rising order.
 fn check(label: Str, text: [u8], given: [Int], terminator: Terminator) {
+  _ = sorted_and_checked(label, text, given, terminator, are_paths: false)
+  paths = sorted_and_checked("{label} as paths", text, given, terminator, are_paths: true)
+  check_folders(label, text, paths, terminator)
+}
+
+fn sorted_and_checked(
+  label: Str,
+  text: [u8],
+  given: [Int],
+  terminator: Terminator,
+  are_paths: Bool,
+) -> List<Int> {
   var offsets = copy given
-  natural_order.sort(text, edit offsets, terminator)
+  sort_in_order(text, edit offsets, are_paths, terminator)
   if offsets.sorted() != given { panic("{label}: an offset was lost") }
   for at in 1..offsets.size {
-    if is_before(
-      name_at(text, offsets[at], terminator),
-      name_at(text, offsets[at - 1], terminator),
-    ) {
-      panic("{label}: name {at} is out of order")
-    }
+    earlier = name_at(text, offsets[at - 1], terminator)
+    later = name_at(text, offsets[at], terminator)
+    is_wrong = if are_paths { is_path_before(later, earlier) } else { is_before(later, earlier) }
+    if is_wrong { panic("{label}: name {at} is out of order") }
   }
 
   var shuffled = copy given, rng = random.new(2)
   rng.shuffle(edit shuffled)
-  natural_order.sort(text, edit shuffled, terminator)
+  sort_in_order(text, edit shuffled, are_paths, terminator)
   if shuffled != offsets { panic("{label}: the order of arrival changed the answer") }
+  offsets
+}
+
+// Finds the folders of a few of the names, and looks for their contents one by one too.
+fn check_folders(label: Str, text: [u8], offsets: [Int], terminator: Terminator) {
+  for quarter in 1..4 {
+    name = name_at(text, offsets[offsets.size * quarter / 4], terminator)
+    slash = name.find_last('/') else continue
+    folder = name[..slash + 1]
+    range = find_folder(text, offsets, folder, terminator)
+    if offsets[range.from..range.to]
+        != offsets.filter(offset => text[offset..].starts_with(folder)) {
+      panic("{label}: a folder's contents weren't found")
+    }
+  }
 }
 
 // Each name is the start of an earlier one and then a few of `parts`, so that they tie at every
@@ -63,7 +90,8 @@ fn main() {
   }
 
   parts: List<Str> = [
-    "0", "00000", "1", "9", "123456", "a", "A", "/", ":", "@", "[", "\0", "ÿ", "Shared Folder/",
+    "0", "00000", "1", "9", "123456", "a", "A", "/", ".", "-", ":", "@", "[", "\0", "ÿ",
+    "Shared Folder/",
   ]
   terminators: List<Terminator> = ['\n', '\0', '/', 0xff]
   var rng = random.new(3)

@@ -47,18 +47,18 @@ fn add_lines(edit text: List<u8>, lines: [Text]) -> List<Int> {
 }
 
 // However the names arrive, they may only take a few times as long as they do when shuffled.
-fn check(edit text: List<u8>, filling: Filling, edit rng: random.Rng) {
+fn check(edit text: List<u8>, filling: Filling, are_paths: Bool, edit rng: random.Rng) {
   others = add_lines(edit text, List.filled_by(name_count - neighbor_count, at => "a{at}"))
   neighbors = add_lines(edit text, List.filled_by(neighbor_count, at => "p{at + 1}"))
   huge = add_lines(edit text, List.filled_by(1 + rng.below(3), _ => huge_name(filling, edit rng)))
 
   var sorted = others + neighbors + huge
   rng.shuffle(edit sorted)
-  limit = time_to_sort(text, edit sorted) * 3 + 200ms
+  limit = time_to_sort(text, edit sorted, are_paths) * 3 + 200ms
   for arrival in Arrival.all {
     given = arrival.arrange(others, neighbors, huge)
-    label = "{filling.name}, {arrival.name}"
-    if sorted_in_time(label, text, given, limit) != sorted {
+    label = "{filling.name}, {arrival.name}, as paths: {are_paths}"
+    if sorted_in_time(label, text, given, limit, are_paths) != sorted {
       panic("{label}: the order of arrival changed the answer")
     }
   }
@@ -66,5 +66,7 @@ fn check(edit text: List<u8>, filling: Filling, edit rng: random.Rng) {
 
 fn main() {
   var rng = random.new(1), text = List<u8>()
-  for filling in Filling.all { check(edit text, filling, edit rng) }
+  for are_paths in [false, true] {
+    for filling in Filling.all { check(edit text, filling, are_paths, edit rng) }
+  }
 }

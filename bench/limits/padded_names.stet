@@ -22,7 +22,13 @@ fn Placing.has(self, at: Int, count: Size) -> Bool {
 
 // The limit leaves room to read the prefix by ordinary keys, which takes a few times as long as the
 // leaps that pass it when the names are shuffled.
-fn check(placing: Placing, usual_width: Size, odd_width: Size, edit rng: random.Rng) {
+fn check(
+  placing: Placing,
+  usual_width: Size,
+  odd_width: Size,
+  are_paths: Bool,
+  edit rng: random.Rng,
+) {
   count = 6000 + rng.below(4000)
   numbers = List.filled_by(numbers_in_prefix, _ => rng.below(10))
   usual = numbers.map(number => "{number.zero_pad(usual_width)}a").join("")
@@ -35,18 +41,20 @@ fn check(placing: Placing, usual_width: Size, odd_width: Size, edit rng: random.
   given = find_offsets(text)
   var sorted = copy given
   rng.shuffle(edit sorted)
-  limit = time_to_sort(text, edit sorted) * 10 + 200ms
-  label = "{placing.name}, {odd_width} digits among {usual_width}"
-  if sorted_in_time(label, text, given, limit) != sorted {
+  limit = time_to_sort(text, edit sorted, are_paths) * 10 + 200ms
+  label = "{placing.name}, {odd_width} digits among {usual_width}, as paths: {are_paths}"
+  if sorted_in_time(label, text, given, limit, are_paths) != sorted {
     panic("{label}: the order of arrival changed the answer")
   }
 }
 
 fn main() {
   var rng = random.new(1)
-  for placing in Placing.all {
-    for (usual_width, odd_width) in [(1, 1000), (1, 30), (1, 2), (2, 1)] {
-      check(placing, usual_width, odd_width, edit rng)
+  for are_paths in [false, true] {
+    for placing in Placing.all {
+      for (usual_width, odd_width) in [(1, 1000), (1, 30), (1, 2), (2, 1)] {
+        check(placing, usual_width, odd_width, are_paths, edit rng)
+      }
     }
   }
 }

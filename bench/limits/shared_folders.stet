@@ -1,0 +1,43 @@
+// Long shared folders mustn't cost much more in path order than they do in natural order, however
+// many parts they have.
+
+import natural_order { find_offsets }
+import random
+import ../timing { sorted_in_time, time_to_sort }
+
+const folder_size = 3000
+
+// What else is listed, ahead of the files of the deepest folder.
+type Company = nothing | each_folder | a_file_in_each | respelled
+
+fn check(step: Str, company: Company, count: Size, edit rng: random.Rng) {
+  depth = folder_size / step.size
+  folder = step.repeat(depth)
+  others: List<Text> = match company {
+    :nothing => []
+    :each_folder => List.filled_by(depth, level => step.repeat(level))
+    :a_file_in_each => List.filled_by(depth, level => "{step.repeat(level)}zz.txt")
+    :respelled => List.filled_by(count, at => "{folder.upper_ascii()}/{at}")
+  }
+
+  text = (others + List.filled_by(count, _ => "{folder}/{rng.below(count)}")).join("\n")
+  given = find_offsets(text)
+  var sorted = copy given
+  rng.shuffle(edit sorted)
+  limit = time_to_sort(text, edit sorted) * 4 + 50ms
+  natural_order.sort_paths(text, edit sorted)
+  label = "{count} files under {step}, with {company.name}"
+  if sorted_in_time(label, text, given, limit, are_paths: true) != sorted {
+    panic("{label}: the order of arrival changed the answer")
+  }
+}
+
+fn main() {
+  var rng = random.new(1)
+  for step in ["/", "a/", "007/", "Backups 2026/", "x"] {
+    for company in Company.all {
+      // Only the larger count is sorted by a plan.
+      for count in [8000, 40_000] { check(step, company, count, edit rng) }
+    }
+  }
+}
