@@ -22,14 +22,12 @@ pub inline fn goes_before(names: Names, a: Size, b: Size) -> Bool {
   // Most names differ within 128 bytes, and looking at all of those is quicker than a loop whose
   // end is hard to predict.
   if max(a, b) + 128 + 16 <= names.text.size {
-    alike = if names.are_paths {
-      count_in_128(names, a, b, false)
+    order = if names.are_paths {
+      order_in_128(names, a, b, false)
     } else {
-      count_in_128(names, a, b, true)
+      order_in_128(names.not_paths(), a, b, true)
     }
 
-    order = order_by_bytes(names, a + alike, b + alike)
-    proof if order != 0 { first_difference_decides_names(names, a, b, alike) }
     if order != 0 { return order < 0 }
   }
 
@@ -44,7 +42,12 @@ simd fn goes_before_at_any_length(names: Names, a: Size, b: Size) -> Bool {
   claim terminates
 
   proof text_order.standing_is_the_order(names, a, b)
-  order = if names.are_paths { path_order(names, a, b) } else { piece_order(names, a, b) }
+  order = if names.are_paths {
+    path_order(names, a, b)
+  } else {
+    piece_order(names.not_paths(), a, b)
+  }
+
   if order != 0 {
     order < 0
   } else if names.are_paths {
@@ -113,12 +116,17 @@ inline fn count_digits(bytes: [u8]) -> Int {
   masks.bitmask_x16(k => not bytes[k].is_digit()).trailing_zeros()
 }
 
-inline fn count_in_128(names: Names, a: Size, b: Size, ignores_case: Bool) -> Int {
-  require max(a, b) + 128 <= names.text.size
-  claim 0 <= result <= 128 and match_for(names, a, b, result, ignores_case)
+// Compares two names by their first 128 bytes, or returns 0 if it can't tell.
+inline fn order_in_128(names: Names, a: Size, b: Size, ignores_case: Bool) -> Int {
+  require max(a, b) + 128 + 16 <= names.text.size
+  proved require ignores_case != names.are_paths
+  claim result == 0 or sign(result) == by_name(names, a, b)
 
   first = stops_in_64(names, a, b, ignores_case).trailing_zeros()
-  first + (first / 64) * stops_in_64(names, a + 64, b + 64, ignores_case).trailing_zeros()
+  alike = first + (first / 64) * stops_in_64(names, a + 64, b + 64, ignores_case).trailing_zeros()
+  order = order_by_bytes(names, a + alike, b + alike)
+  proof if order != 0 { first_difference_decides_names(names, a, b, alike) }
+  order
 }
 
 inline fn stops_in_64(names: Names, a: Size, b: Size, ignores_case: Bool) -> u64 {
@@ -137,8 +145,9 @@ pub simd fn is_spelled_before(names: Names, a: Size, b: Size) -> Bool {
   claim terminates
 
   alike = count_alike(names, a, b, false)
-  if names.ends_at(a + alike) { return a < b or not names.ends_at(b + alike) }
-  not names.ends_at(b + alike) and names.text[a + alike] < names.text[b + alike]
+  whole = names.not_paths()
+  if whole.ends_at(a + alike) { return a < b or not whole.ends_at(b + alike) }
+  not whole.ends_at(b + alike) and names.text[a + alike] < names.text[b + alike]
 }
 
 // Does the work of `piece_order` when the first difference may be inside a number.

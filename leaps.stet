@@ -37,7 +37,7 @@ pub data Prefix {
   is_folders: Bool = false,
   // How far into the first folder the sample's cursor was.
   behind: PrefixSize = 0,
-}
+} where behind <= size
 
 pub type PrefixSize = Int where 0 <= it <= 0xffff
 

@@ -377,7 +377,15 @@ inline fn goes_before(source: Source, a: Int, b: Int, has_pieces: Bool) -> Bool 
 
   proof text_order.standing_is_the_order(source.names, source.mark(a).start, source.mark(b).start)
   Source { names, packing } = source
-  order = if has_pieces { piece_order(names, packing.cursor(a), packing.cursor(b)) } else { 0 }
+  (cursor_a, cursor_b) = (packing.cursor(a), packing.cursor(b))
+  order = if not has_pieces {
+    0
+  } else if names.are_paths {
+    piece_order(names, cursor_a, cursor_b)
+  } else {
+    piece_order(names.not_paths(), cursor_a, cursor_b)
+  }
+
   if order != 0 { return order < 0 }
   if not names.are_paths {
     return is_spelled_before(names, packing.start(a), packing.start(b))

@@ -94,6 +94,13 @@ pub proof fn Names.run_shrinks(self, at: Int, to: Int) {
   claim to + @run(to) == at + @run(at)
 }
 
+// A hot loop passes this to its inlined code, which is then compiled without the tests for paths.
+pub inline fn Names.not_paths(self) -> Names {
+  proved require not @are_paths
+
+  Names { ..self, are_paths: false }
+}
+
 // The byte that ends a part, besides the terminator.
 pub inline fn Names.separator(self) -> u8 {
   if @are_paths { '/' } else { @terminator }
@@ -133,8 +140,9 @@ pub inline fn Names.word_at(self, at: Int) -> u64 {
 
 // Starts to load each cache line that holds one of the `size` bytes from `at`.
 pub inline fn Names.prefetch(self, at: Int, size: Int) {
-  for step in 0..size by 64 { @text.prefetch(at + step) }
-  @text.prefetch(at + size - 1)
+  // Any index may be prefetched, so these sums need no guards.
+  for step in 0..size by 64 { @text.prefetch(at +% step) }
+  @text.prefetch(at +% (size - 1))
 }
 
 fn last_word(rest: [u8], terminator: u8) -> u64 {

@@ -109,7 +109,9 @@ pub inline fn Packing.advanced(self, place: Int, bytes: Int) -> Int {
   claim never panics
 
   proof @sum_is_a_place(place, bytes)
-  place + (bytes + (bytes << @cursor_bits))
+
+  // That shows that nothing wraps. Plain operators would keep their guards in the hottest loops.
+  place +% (bytes +% (bytes <<% @cursor_bits))
 }
 
 proof fn Packing.sum_is_a_place(self, place: Int, bytes: Int) {

@@ -250,7 +250,12 @@ simd fn Source.read_singly(
     }
 
     cursor = @packing.cursor(place)
-    reading = @read_one(place, stage, prefix)
+    reading = if @names.are_paths {
+      @read_one(place, stage, prefix)
+    } else {
+      Source { ..self, names: @names.not_paths() }.read_one(place, stage, prefix)
+    }
+
     proof ties.reading_moves_on(@names, stage, prefix, @mark(place))
     keys[at] = reading.key
     places[at] = @packing.advanced(place, reading.cursor - cursor)
