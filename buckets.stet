@@ -111,7 +111,6 @@ fn sort_by_merging(source: Source, edit offsets: [Int]) {
   while end < offsets.size {
     invariant is_permutation(offsets, old offsets) and source.names.has_all(offsets)
     invariant are_runs(source.names, offsets, starts, end)
-    invariant end < offsets.size or starts.size <= 1
     decreases offsets.size - end
 
     var from = end

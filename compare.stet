@@ -314,8 +314,6 @@ proof fn last_part_decides(names: Names, a: Int, b: Int, same: Int) {
   claim by_name(names, a, b) == if order != 0 { order } else { sign(spelling) }
 
   skip_to_last_part(names, a, b, same)
-  unfold by_name(names, a + whole, b + whole)
-  text_order.first_byte_decides(names, a + same, b + same)
 }
 
 proof fn first_difference_decides_names(names: Names, a: Int, b: Int, alike: Int) {
@@ -329,5 +327,4 @@ proof fn first_difference_decides_names(names: Names, a: Int, b: Int, alike: Int
   whole = names.part_start(a, a + alike) - a
   if names.are_paths { skip_to_last_part(names, a, b, alike) }
   first_difference_decides(names, a + whole, b + whole, alike - whole)
-  unfold by_name(names, a + whole, b + whole)
 }

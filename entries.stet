@@ -261,13 +261,7 @@ inline fn join_parts(
 
   claim never panics
 
-  for at in 0..equal by 8 {
-    invariant every i in 0..below + min(at, equal) {
-      places[i] == if i < below { (old places)[i] } else { equal_places[i - below] }
-    }
-
-    put_row(edit places, below + at, row_at(equal_places, at))
-  }
+  for at in 0..equal by 8 { put_row(edit places, below + at, row_at(equal_places, at)) }
 
   for at in 0..above by 8 {
     put_row(edit keys, below + equal + at, row_at(above_keys, at))

@@ -39,10 +39,7 @@ pub fn find(names: Names, offsets: [Int], path: [u8]) -> Range fails BadOffset {
   claim never panics
   claim terminates
 
-  if path.is_empty() {
-    proof if names.has_all(offsets) { empty_path_holds_all(names, offsets) }
-    return Range { from: 0, to: offsets.size }
-  }
+  if path.is_empty() { return Range { from: 0, to: offsets.size } }
 
   // The contents come straight after the folder's own name, whether or not that's listed.
   folder = if path.last() == '/' { path[..path.size - 1] } else { path }
@@ -85,7 +82,7 @@ fn skip(names: Names, offsets: [Int], start: Int, folder: [u8], side: Side) -> I
 
   var low = start, high = offsets.size
   while low < high {
-    invariant start <= low <= high <= offsets.size
+    // The name before `low` isn't past `side`, and the one at `high` is.
     invariant low == start or side_at(names, offsets, folder, low - 1) <= Int(side)
     invariant high == offsets.size or side_at(names, offsets, folder, high) > Int(side)
     decreases high - low

@@ -159,7 +159,6 @@ pub inline fn read_spelling(names: Names, cursor: Int) -> Reading {
 
   prove count == min(names.end(cursor) - cursor, 8)
   reading = read_bytes(word, count, count < in_name, cursor)
-  prove (count < in_name) == reaches_slash(names, cursor)
   proof same_slots(
     reading.key,
     bytes_key(names, cursor, names.end(cursor) - cursor, count < in_name),

@@ -203,12 +203,8 @@ inline fn divide_by_merging(
 
   entries.merge_sort(group.from, group.to)
   proof sorting_starts_runs(source, old entries, entries, pending, group)
-  spec sorted = entries.keys
   var to = group.to
   for from in reverse group.from..group.to {
-    invariant to == from
-      or (from > group.from and every at in from..to { sorted[at] == sorted[from - 1] })
-
     if from == group.from or entries.keys[from - 1] != entries.keys[from] {
       spec before = entries
       add_run(source, edit entries, group, from, to, edit pending)

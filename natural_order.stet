@@ -86,11 +86,6 @@ pub fn sort_paths(text: [u8], edit offsets: [Int], terminator: Terminator = '\n'
 
   sort_names(Names { text, terminator, are_paths: true }, edit offsets)
   spec source = Names { text, terminator }
-  prove every i in 0..offsets.size {
-    source.has(offsets[i])
-      and Names { ..source, are_paths: true }.name(offsets[i]) == source.name(offsets[i])
-  }
-
   prove every i in 1..offsets.size {
     not path_order.comes_before(source.name(offsets[i]), source.name(offsets[i - 1]))
   } by {

@@ -30,6 +30,7 @@ pub fn is_before(a: [u8], b: [u8]) -> Bool {
 
   var rest_a = a, rest_b = b
   loop {
+    // The parts that have been passed are exactly the same.
     invariant comes_before(rest_a, rest_b) == comes_before(a, b)
     decreases rest_a.size
 
@@ -49,17 +50,7 @@ pub proof fn is_one_fixed_order(a: [u8], b: [u8], c: [u8]) {
   claim comes_before(a, b) or comes_before(b, a) or a == b
   claim if comes_before(a, b) and comes_before(b, c) { comes_before(a, c) }
 
-  one_comes_first(a, b)
   chains(a, b, c)
-}
-
-proof fn one_comes_first(a: [u8], b: [u8]) {
-  decreases a.size
-  claim not (comes_before(a, b) and comes_before(b, a))
-  claim comes_before(a, b) or comes_before(b, a) or a == b
-
-  order.spec_is_one_fixed_order(first_part(a), first_part(b), first_part(a), true)
-  if has_more_parts(a) and has_more_parts(b) { one_comes_first(later_parts(a), later_parts(b)) }
 }
 
 proof fn chains(a: [u8], b: [u8], c: [u8]) {

@@ -183,7 +183,6 @@ pub fn read_pieces(names: Names, cursor: Int) -> Reading {
 
     byte = names.byte_at(at)
     if names.ends_part(byte) {
-      prove every k in used..8 { has_ended(names, cursor, k) }
       proof is_the_reading(names, cursor, codes, cursor)
       return Reading { key: max(codes.load_be64(0), ended), cursor }
     }
@@ -207,19 +206,7 @@ pub fn read_pieces(names: Names, cursor: Int) -> Reading {
       return Reading { key: codes.load_be64(0), cursor: from }
     }
 
-    spec earlier = codes
-    for k, digit in number {
-      invariant every i in 0..horizon {
-        codes[i]
-          == if used <= i < used + k {
-            code_of(names.byte(from + i - used), names.are_paths)
-          } else {
-            earlier[i]
-          }
-      }
-
-      codes[used + k] = code_of(digit, names.are_paths)
-    }
+    for k, digit in number { codes[used + k] = code_of(digit, names.are_paths) }
 
     if number.size > 1 {
       codes[used + 1] = (codes[used] <<% 4) | (codes[used + 1] & 0x0f)
@@ -232,7 +219,6 @@ pub fn read_pieces(names: Names, cursor: Int) -> Reading {
     used += number.size
   }
 
-  proof is_the_reading(names, cursor, codes, at)
   Reading { key: codes.load_be64(0), cursor: at }
 }
 

@@ -174,7 +174,6 @@ pub fn Plan.follow(self, source: Source, edit entries: Entries, count: u16) -> O
   var outcome = Outcome { bounds: [0], is_level: [] }, ends: List<Size> = [count], from: Size = 0
   outcome.bounds.reserve_exact(@bucket_count())
   for time, step in @steps {
-    invariant source.suits(entries) and entries.count() == count
     invariant @is_following(source, entries, outcome, ends, time)
       and outcome.bounds.last() == u16.of(from)
 

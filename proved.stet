@@ -33,6 +33,8 @@ pub fn sort_both_paths(text: [u8], edit a: [Int], edit b: [Int], terminator: Ter
   sort_paths(text, edit b, terminator)
   proof paths_rise(source, a)
   proof paths_rise(source, b)
+
+  // Two lists that are in one strict order, and have the same items, are the same.
   proof neighbors_put_all_in_order(source, a)
   proof permutation_sorted(a, b, (x, y) => standing(source, x) < standing(source, y))
 }
@@ -78,8 +80,6 @@ proof fn paths_rise(source: Names, offsets: [Int]) {
   } by {
     text_order.standing_is_the_order(source, offsets[i - 1], offsets[i])
   }
-
-  prove every offset in offsets { source.name(offset) == plain.name(offset) }
 }
 
 proof fn neighbors_put_all_in_order(source: Names, offsets: [Int]) {

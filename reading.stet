@@ -156,7 +156,6 @@ inline fn Source.rewound(self, place: Int) -> Int {
   claim terminates
 
   start = @packing.start(place)
-  proof @packing.offset_is_a_place(start)
   @packing.advanced(start, @part_start(place) - start)
 }
 
@@ -310,10 +309,6 @@ fn Source.read_rows(self, edit keys: [u64], edit places: [Int], count: Size, pre
   (next_keys, next_places) = (row_at(keys, count), row_at(places, count))
   var windows = [u8(0); batch_size * window]
   for from in 0..count by batch_size {
-    invariant every at in 0..min(from, count) {
-      @has_read(:pieces, prefix, (old places)[at], keys[at], places[at])
-    }
-
     invariant every at in min(from, count + 8)..places.size {
       keys[at] == (old keys)[at] and places[at] == (old places)[at]
     }
@@ -401,9 +396,7 @@ simd fn Source.copy_windows(
         }
 
         at = min(@packing.cursor(places[8 * row + lane]), last_cursor)
-        spec earlier = windows
         windows.chunk(8 * row + lane, window).copy_from(text[at..at + window])
-        proof @adds_window(prefix, places, earlier, windows, strays, strays, 8 * row + lane)
       }
     } else if prefix.is_folders {
       for lane in 0..8 {

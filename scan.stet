@@ -81,10 +81,6 @@ fn find_one_by_one(names: Names) -> List<Int> {
 
   var starts = List<Int>(), at = 0
   while at < names.text.size {
-    invariant every number, start in starts {
-      is_start(names.text, names.terminator, number, start)
-    }
-
     spec end = at + names.text[at..].find_or_end(names.terminator)
     proof next_start(names.text, names.terminator, starts.size, at, end)
     starts.push(at)

@@ -115,7 +115,6 @@ pub proof fn exit_is_in_name(names: Names, stage: Stage, prefix: Prefix, mark: B
     folder_leaps.exit_is_in_name(names, prefix, mark)
   } else {
     leaps.exit_is_in_name(names, stage, prefix, 0, mark.cursor)
-    mark.stays_in_part(names, found.cursor)
   }
 }
 
@@ -127,10 +126,6 @@ proof fn key_moves_on(names: Names, stage: Stage, mark: Bookmark, reading: Readi
   require mark.is_in(names), keys.makes_progress(names, stage, mark.cursor, reading)
   claim mark.moved(reading.cursor).is_in(names) and reading.cursor >= mark.cursor
   claim reads_after(names, stage, keyed(mark, reading)) < reads_left(names, stage, mark, false)
-
-  unfold reads_after(names, stage, keyed(mark, reading))
-  mark.stays_in_part(names, min(reading.cursor, names.end(mark.cursor)))
-  mark.stays_in_part(names, mark.part_start(names))
 }
 
 pub proof fn reading_moves_on(names: Names, stage: Stage, prefix: Prefix, mark: Bookmark) {
@@ -140,7 +135,6 @@ pub proof fn reading_moves_on(names: Names, stage: Stage, prefix: Prefix, mark: 
   claim next.mark.is_in(names) and next.mark.cursor >= mark.cursor
   claim reads_after(names, stage, next) < reads_left(names, stage, mark, prefix.size > 0)
 
-  unfold next_reading(names, stage, prefix, mark)
   found = exit(names, stage, prefix, mark)
   exit_is_in_name(names, stage, prefix, mark)
 
@@ -174,20 +168,12 @@ proof fn faithful_keys_decide(
   claim keys_decide(names, stage, keyed(a, read_a), keyed(b, read_b))
 
   unfold tie(names, stage, a, b)
-  unfold keys_decide(names, stage, keyed(a, read_a), keyed(b, read_b))
-  unfold by_name(names, a.part_start(names), b.part_start(names))
   text_order.standing_is_the_order(names, a.start, b.start)
   if read_a.key == read_b.key and stage.after(read_a.key) is some(next) {
     a.stays_in_part(names, min(read_a.cursor, names.end(a.cursor)))
     b.stays_in_part(names, min(read_b.cursor, names.end(b.cursor)))
     a.stays_in_part(names, a.part_start(names))
     b.stays_in_part(names, b.part_start(names))
-    unfold tie(
-      names,
-      next,
-      resumed(names, stage, read_a.key, a.moved(read_a.cursor)),
-      resumed(names, stage, read_a.key, b.moved(read_b.cursor)),
-    )
   }
 }
 
@@ -205,19 +191,14 @@ proof fn exits_decide(names: Names, stage: Stage, prefix: Prefix, a: Bookmark, b
     tie(names, stage, a.moved(exit_a.cursor), b.moved(exit_b.cursor))
   }
 
-  unfold tie(names, stage, a, b)
-  unfold tie(names, stage, a.moved(exit_a.cursor), b.moved(exit_b.cursor))
   if prefix.is_folders {
     folder_leaps.exit_is_in_name(names, prefix, a)
     folder_leaps.exit_is_in_name(names, prefix, b)
     folder_leaps.exits_compare(names, prefix, a, b)
   } else {
-    unfold by_name(names, a.part_start(names), b.part_start(names))
     leaps.exit_is_in_name(names, stage, prefix, 0, a.cursor)
     leaps.exit_is_in_name(names, stage, prefix, 0, b.cursor)
     leaps.exits_compare(names, stage, prefix, 0, a.cursor, b.cursor)
-    a.stays_in_part(names, exit_a.cursor)
-    b.stays_in_part(names, exit_b.cursor)
   }
 }
 
@@ -229,23 +210,19 @@ pub proof fn reading_decides(names: Names, stage: Stage, prefix: Prefix, a: Book
   spec next_b = read_next(names, stage, prefix, b)
   claim keys_decide(names, stage, next_a, next_b)
 
-  unfold next_reading(names, stage, prefix, a)
-  unfold next_reading(names, stage, prefix, b)
   text_order.standing_is_the_order(names, a.start, b.start)
   (read_a, read_b) = (next_reading(names, stage, prefix, a), next_reading(names, stage, prefix, b))
   if stage is :offset {
+    // The names are exactly the same, and their keys are their offsets.
     unfold tie(names, stage, a, b)
-    unfold keys_decide(names, stage, next_a, next_b)
   } else if stage is not :pieces and prefix.size == 0 {
     if stage is :digits {
-      unfold tie(names, stage, a, b)
       keys.digit_keys_are_faithful(names, a.cursor, b.cursor)
     } else {
       keys.spelling_keys_are_faithful(names, a.cursor, b.cursor)
     }
 
     keys.byte_keys_make_progress(names, stage, a.cursor)
-    keys.byte_keys_make_progress(names, stage, b.cursor)
     faithful_keys_decide(names, stage, a, read_a, b, read_b)
   } else {
     (exit_a, exit_b) = (exit(names, stage, prefix, a), exit(names, stage, prefix, b))
@@ -264,10 +241,6 @@ pub proof fn reading_decides(names: Names, stage: Stage, prefix: Prefix, a: Book
         b.moved(exit_b.cursor),
         read_b,
       )
-    } else {
-      unfold keys_decide(names, stage, next_a, next_b)
-      leaps.rank_keeps_the_stage(stage, prefix, exit_a, u64(exit_a.key(prefix)))
-      prove sign(Int(read_a.key) - Int(read_b.key)) == sign(exit_a.key(prefix) - exit_b.key(prefix))
     }
   }
 }

@@ -164,7 +164,6 @@ proof fn chunk_has_buckets(
   (low, high) = (Int(outcome.bounds[from]), Int(outcome.bounds[to]))
 
   in_all_or_none(names, plan, offsets[..low], from, to)
-  in_all_or_none(names, plan, offsets[low..high], from, to)
   in_all_or_none(names, plan, offsets[high..], from, to)
 }
 

@@ -302,7 +302,6 @@ proof fn gathers_row<T: Exact>(
   spec total = count + lanes.count_ones()
   claim is_gathered(after, total, items, sides, side, end)
 
-  unfold has_lanes(before, after, count, row, lanes)
   row_is_counted(sides, side, at, lanes, 8)
 }
 

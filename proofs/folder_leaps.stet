@@ -12,7 +12,6 @@ proof fn skip_same_folders(names: Names, prefix: Prefix, done: Int, at: Int, cou
 
   if count > 0 {
     size = names.end(at) + 1 - at
-    unfold exit_from(names, prefix, done, at)
     text_order.same_part_ties(names, at, prefix.from + done, count)
     skip_same_folders(names, prefix, done + size, at + size, count - size)
   }
@@ -30,9 +29,6 @@ proof fn leaves_at_difference(names: Names, prefix: Prefix, at: Int, same: Int, 
 
   skip_same_folders(names, prefix, 0, at, done)
   text_order.skip_same(names, at + done, prefix.from + done, same - done)
-  text_order.first_byte_decides(names, at + same, prefix.from + same)
-  unfold by_name(names, at + done, prefix.from + done)
-  unfold exit_from(names, prefix, done, at + done)
 }
 
 pub proof fn passes_if_same(names: Names, prefix: Prefix, mark: Bookmark) {
@@ -44,7 +40,6 @@ pub proof fn passes_if_same(names: Names, prefix: Prefix, mark: Bookmark) {
 
   claim exit(names, prefix, mark) == Exit { done: prefix.size, side: 0, cursor: at + prefix.size }
 
-  prove mark.part_start(names) == at
   skip_same_folders(names, prefix, 0, at, prefix.size)
 }
 
@@ -62,10 +57,8 @@ proof fn exit_starts_part(names: Names, prefix: Prefix, done: Int, at: Int) {
   }
 
   wanted = prefix.from + done
-  unfold exit_from(names, prefix, done, at)
   if done < prefix.size and by_part(names, at, wanted) == 0 {
     text_order.parts_compare(names, at, at, wanted)
-    prove names.is_slash(names.end(wanted))
     exit_starts_part(names, prefix, names.end(wanted) + 1 - prefix.from, names.end(at) + 1)
   }
 }
@@ -98,14 +91,10 @@ proof fn exits_compare_from(names: Names, prefix: Prefix, done: Int, a: Int, b: 
   claim by_name(names, a, b)
     == if order != 0 { order } else { by_name(names, exit_a.cursor, exit_b.cursor) }
 
-  unfold exit_from(names, prefix, done, a)
-  unfold exit_from(names, prefix, done, b)
   if done < prefix.size {
     wanted = prefix.from + done
-    unfold by_name(names, a, b)
     text_order.parts_compare(names, a, b, wanted)
     text_order.parts_compare(names, b, a, wanted)
-    prove names.is_slash(names.end(wanted))
     if by_part(names, a, wanted) == 0 and by_part(names, b, wanted) == 0 {
       exits_compare_from(
         names,

@@ -24,20 +24,6 @@ spec fn side_at(names: Names, offsets: [Int], folder: [u8], at: Int) -> Int {
   }
 }
 
-proof fn inside_by_parts(name: [u8], folder: [u8]) {
-  claim is_inside(name, folder)
-    == (first_part(name) == first_part(folder)
-      and has_more_parts(name)
-      and (not has_more_parts(folder) or is_inside(later_parts(name), later_parts(folder))))
-
-  if has_more_parts(name) { prove name == first_part(name) + ['/'] + later_parts(name) }
-  if has_more_parts(folder) {
-    prove folder == first_part(folder) + ['/'] + later_parts(folder)
-  }
-
-  if is_inside(name, folder) { prove first_part(name).size == first_part(folder).size }
-}
-
 // A folder comes before its contents, and only its contents come between it and one of them.
 pub proof fn contents_follow(folder: [u8], between: [u8], inner: [u8]) {
   require is_inside(inner, folder)
@@ -47,8 +33,6 @@ pub proof fn contents_follow(folder: [u8], between: [u8], inner: [u8]) {
     is_inside(between, folder)
   }
 
-  inside_by_parts(inner, folder)
-  inside_by_parts(between, folder)
   order.spec_is_one_fixed_order(first_part(folder), first_part(between), first_part(folder), true)
   if has_more_parts(folder) {
     rest = if has_more_parts(between) { later_parts(between) } else { between }
@@ -61,19 +45,10 @@ proof fn slash_is_next(folder: [u8], name: [u8]) {
   decreases folder.size
   claim comes_before(name, folder + ['/']) == not comes_before(folder, name)
 
-  inside_by_parts(folder + ['/'], folder)
   order.spec_is_one_fixed_order(first_part(folder), first_part(name), first_part(folder), true)
   if has_more_parts(name) and has_more_parts(folder) {
-    prove later_parts(folder + ['/']) == later_parts(folder) + ['/']
     slash_is_next(later_parts(folder), later_parts(name))
-  } else if has_more_parts(name) {
-    empty_is_first(later_parts(name), later_parts(folder + ['/']))
   }
-}
-
-proof fn empty_is_first(name: [u8], empty: [u8]) {
-  require empty.size == 0
-  claim not comes_before(name, empty)
 }
 
 proof fn sides_are_in_order(a: [u8], b: [u8], folder: [u8]) {
@@ -82,7 +57,8 @@ proof fn sides_are_in_order(a: [u8], b: [u8], folder: [u8]) {
 
   path_order.is_one_fixed_order(a, b, a)
   path_order.is_one_fixed_order(folder, a, b)
-  if is_inside(a, folder) { contents_follow(folder, b, a) }
+
+  // No other name comes between a folder and one of its contents.
   if is_inside(b, folder) { contents_follow(folder, a, b) }
 }
 
@@ -104,7 +80,6 @@ proof fn side_tells(name: [u8], folder: [u8]) {
   claim (true_side(name, folder) is :before) == comes_before(name, folder + ['/'])
 
   slash_is_next(folder, name)
-  if is_inside(name, folder) { contents_follow(folder, name, name) }
 }
 
 proof fn sides_give_contents(names: Names, offsets: [Int], path: [u8], folder: [u8], range: Range) {
@@ -124,16 +99,6 @@ proof fn sides_give_contents(names: Names, offsets: [Int], path: [u8], folder: [
     sides_rise(names, offsets, folder, range.from, i)
     sides_rise(names, offsets, folder, i, range.to - 1)
     sides_rise(names, offsets, folder, range.to, i)
-    unfold side_at(names, offsets, folder, i)
     side_tells(names.name(offset), folder)
-  }
-}
-
-proof fn empty_path_holds_all(names: Names, offsets: [Int]) {
-  require names.has_all(offsets), offsets.size <= Int.max_value()
-  claim holds_contents(names, offsets, [], Range { from: 0, to: offsets.size })
-
-  prove every offset in offsets { not comes_before(names.name(offset), []) } by {
-    empty_is_first(names.name(offset), [])
   }
 }

@@ -31,7 +31,6 @@ proof fn skip_alike_pieces(names: Names, prefix: Prefix, done: Int, at: Int, cou
       names.byte(i) == names.byte(i - wanted + at) and names.is_digit(i)
     }
 
-    prove names.text[at..at + run] == names.text[wanted..wanted + run]
     skip_alike_pieces(names, prefix, done + max(1, run), at + max(1, run), count - max(1, run))
   }
 }

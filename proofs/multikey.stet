@@ -209,9 +209,6 @@ proof fn stay_waiting(
     standing_at(source, after, at) == standing_at(source, before, at)
   }
 
-  end = front(pending, before.count())
-  prove is_settled(source, after, from, end)
-
   if pending.last() is some(group) {
     stay_waiting(source, before, after, pending[..pending.size - 1], group.to)
 
@@ -385,22 +382,6 @@ proof fn lower_keys_precede(
   claim precedes(source, entries, from, to)
 }
 
-proof fn part_is_keyed(
-  source: Source,
-  keys: [u64],
-  entries: Entries,
-  group: Group,
-  from: Int,
-  to: Int,
-) {
-  require group.from <= from <= to <= group.to <= min(keys.size, entries.keys.size)
-  require every at in from..to { entries.keys[at] == keys[at] }
-  require are_keyed(
-    source, keys, entries.places, group.stage, group.max_reads, group.from, group.to,
-  )
-  claim are_keyed(source, entries.keys, entries.places, group.stage, group.max_reads, from, to)
-}
-
 proof fn reordering_keeps_the_rest(
   source: Source,
   before: Entries,
@@ -447,7 +428,6 @@ proof fn splitting_makes_parts(
   reordering_keeps_keys(source, before, known, after.places, group)
   lower_keys_precede(source, after, known, group, group.from, from)
   lower_keys_precede(source, after, known, group, from, to)
-  part_is_keyed(source, known, after, group, group.from, from)
 }
 
 proof fn lower_part_stays(source: Source, before: Entries, after: Entries, part: Group, to: Int) {
@@ -730,7 +710,6 @@ proof fn ties_go_on(
   source.moving_cursors_keeps_names(before.places, after.places, group.from, group.to)
   stay_waiting(source, before, after, pending, group.to)
   still_precedes(source, before, after, group.from, group.to, group.from, group.to)
-  unfold share_key(source, given, group.stage, group.max_reads, key)
   prove every at in 0..part.size {
     0 <= ties.reads_left(names, next.stage, source.mark(part[at]), next.may_leap) <= next.max_reads
   }

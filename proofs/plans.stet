@@ -584,7 +584,6 @@ proof fn Plan.follows_split(
       }
   }
 
-  prove are_edges(edges, after.count())
   prove every at in 0..after.count() {
     @is_on_track(source, edges, outcome.is_level, time + 1, at, after.keys[at], after.places[at])
   } by {

@@ -183,7 +183,6 @@ proof fn placed_are_merged(
     prove merged[from + end..rank + end] == kept[from..rank]
     prove kept[..rank] == kept[..from] + kept[from..rank]
       and added[..end] == added[..end - 1] + [offset]
-    joins_in_order(names, earlier, [offset])
     joins_in_order(names, earlier + [offset], kept[from..rank])
   }
 }

@@ -40,7 +40,6 @@ pub proof fn Source.still_keeps_names(
   require from <= part_from, part_to <= to
   claim @keeps_names(first, after, from, to)
 
-  unfold @are_same_names(before[part_from..part_to], after[part_from..part_to])
   (head, tail) = (@starts(before[from..part_from]), @starts(before[part_to..to]))
   prove @starts(before[from..to]) == head + @starts(before[part_from..part_to]) + tail
   prove @starts(after[from..to]) == head + @starts(after[part_from..part_to]) + tail

@@ -112,7 +112,7 @@ proof fn mark_is_terminator(text: [u8], terminator: u8, at: Int, marks: u64, num
   prove every k in 0..bit { not has_bit(rest, k) }
   if bit < 64 { first_mark(rest, bit) }
   if number == 0 {
-    prove every i in at..at + bit { text[i] != terminator } by { first_mark(rest, i - at) }
+    prove every i in at..at + bit { text[i] != terminator }
     count_stays(text, terminator, at, at + bit)
   } else {
     mark_is_terminator(text, terminator, at, marks, number - 1)

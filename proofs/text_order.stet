@@ -75,10 +75,6 @@ proof fn first_part_is(names: Names, at: Int) {
       and path_order.has_more_parts(names.name(at))
       and path_order.later_parts(names.name(at)) == names.name(names.end(at) + 1)
   }
-
-  prove names.end(at) <= names.name_end(at)
-
-  if names.are_paths { prove names.name(at).find_or_end('/') == names.end(at) - at }
 }
 
 proof fn name_is_the_order(names: Names, a: Int, b: Int) {
@@ -87,11 +83,9 @@ proof fn name_is_the_order(names: Names, a: Int, b: Int) {
   claim (by_name(names, a, b) < 0) == comes_before(names, names.name(a), names.name(b))
   claim (by_name(names, a, b) > 0) == comes_before(names, names.name(b), names.name(a))
 
-  unfold by_name(names, a, b)
   part_is_the_order(names, a, b)
   first_part_is(names, a)
   first_part_is(names, b)
-  order.spec_is_one_fixed_order(names.part(a), names.part(b), names.part(a), names.are_paths)
   if names.is_slash(names.end(a)) and names.is_slash(names.end(b)) {
     name_is_the_order(names, names.end(a) + 1, names.end(b) + 1)
   }
@@ -279,9 +273,6 @@ pub proof fn same_part_ties(names: Names, a: Int, b: Int, count: Int) {
   claim by_part(names, a, b) == 0 and names.end(a) - a == names.end(b) - b
   claim names.is_slash(names.end(a)) and names.is_slash(names.end(b))
 
-  skip_same(names, a, b, names.end(a) - a)
-  first_byte_decides(names, names.end(a), names.end(a) - a + b)
-  bytes_are_the_order(names, a, b)
   part_is_the_order(names, a, b)
 }
 
@@ -294,7 +285,6 @@ pub proof fn skip_same_parts(names: Names, a: Int, b: Int, count: Int) {
 
   if count > 0 {
     size = names.end(a) + 1 - a
-    unfold by_name(names, a, b)
     same_part_ties(names, a, b, count)
     skip_same_parts(names, a + size, b + size, count - size)
   }
