@@ -1,7 +1,7 @@
 # Notes
 
 ## Open questions
-None.
+- **Must a list that's nearly in natural order be quick to put in path order?** The ticket aims for about twice `sort`'s time on each of README.md's listings, and one of those is nearly in order. It's taken to mean nearly in the order that's asked for, which takes 1.5 times as long in path order. The listing that's nearly in natural order misses the aim: it takes 400 ms against 70, since its folders are mixed and it has to be sorted in full.
 
 ## Rules that must always hold
 The first six hold in both orders.

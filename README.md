@@ -1,5 +1,5 @@
 # natural_order
-Puts millions of names in the order that people expect, with page2 before page10. You give it one block of text and the offsets where names start, and it reorders only the offsets.
+Puts millions of names in the order that people expect, with page2 before page10. You give it one block of text and the offsets where names start, and it reorders only the offsets. A second order, [path order](#path-order), keeps each folder's contents together.
 
 Add it to your program with `stet add PATH/TO/THIS/FOLDER local/natural_order`.
 
@@ -22,13 +22,17 @@ fn main() {
 | `find_offsets(text)` | Returns where each name starts. |
 | `name_at(text, offset)` | Borrows one name. The offset has to be one that `sort` accepts. |
 | `is_before(a, b)` | Compares two names, as you'd need to search or merge sorted lists. |
+| `sort_paths(text, edit offsets)` | Does what `sort` does, in path order. |
+| `is_path_before(a, b)` | Compares two names in path order. |
+| `find_folder(text, offsets, path)` | Returns the `Range` of positions that holds a folder's contents, among offsets in path order. |
 
-A name ends before the next newline, or at the end of the text. The first three calls take another terminator as their last argument, such as `'\0'` for file names. It can be any byte but an ASCII letter or digit.
+A name ends before the next newline, or at the end of the text. Each call that takes the text can take another terminator as its last argument, such as `'\0'` for file names. It can be any byte but an ASCII letter or digit.
 
 The demo sorts the lines of its input:
 
     stet build demo/main.stet -o tmp/demo
     printf 'page10\npage2\n' | tmp/demo
+    printf 'a.txt\na/b\na\n' | tmp/demo --paths
 
 ## The order
 A name is read as pieces, each a whole run of digits or one other byte, and the first pieces that differ decide. A name that runs out of pieces comes first.
@@ -37,14 +41,44 @@ A name is read as pieces, each a whole run of digits or one other byte, and the 
 - Names that differ only in case or leading zeros go in the order of their bytes: A01, A1, a01, a1.
 - Names that are exactly the same go in the order of their offsets.
 
+## Path order
+```stet
+import local/natural_order
+
+fn main() {
+  text = "photos.txt\nphotos/b10.jpg\nphotos 2/a.jpg\nphotos/b2.jpg\nphotos\n"
+  var offsets = natural_order.find_offsets(text)
+  natural_order.sort_paths(text, edit offsets)
+  // photos, photos/b2.jpg, photos/b10.jpg, photos.txt, photos 2/a.jpg
+
+  range = natural_order.find_folder(text, offsets, "photos")  // From 1 up to 3.
+  for offset in offsets[range.from..range.to] {
+    Console.print(natural_order.name_at(text, offset).utf8_lossy())  // photos/b2.jpg photos/b10.jpg
+  }
+
+  Console.print("{natural_order.is_path_before("report.pdf", "report 2.pdf")}")  // true
+}
+```
+
+A name is cut into parts at each "/", and the first parts that aren't exactly the same decide. A name that runs out of parts comes first.
+- Empty parts count, so "a/" and "/a" have two parts each. Nothing is cleaned up, so "." and ".." are ordinary parts. If "/" is the terminator, each name is one part.
+- Two parts compare as two names do above, except that "." comes before every other piece. A part that runs out of pieces still comes first: report, report.pdf, report 2.pdf.
+- So parts that differ only in case or leading zeros go in the order of their bytes, whatever follows them: V1/b, v01/c, v1/a.
+
+A folder's contents are the names that begin with exactly its path and then "/", at every depth. If the path already ends in "/", none is added, and the empty path gives the whole list. If there are no contents, `find_folder`'s range is empty, and lies where they would stand.
+
+`find_folder` makes two binary searches, so it looks at no more than 48 names of ten million. It fails with `BadOffset` if one of their offsets is outside the text. On a list that isn't in path order the range may be wrong, but it lies within the list.
+
 ## Speed
 It's a multikey quicksort. Each offset has a 64-bit key beside it that caches the name's next few pieces (pieces.stet, and piece_rows.stet for eight names at once). Names are split three ways on those keys (entries.stet), and only those that tie go back to the text for more (multikey.stet, reading.stet). When a group seems to share a prefix, it's passed 32 bytes at a time, up to 1 KB in one step (leaps.stet). Small groups are finished by simpler sorts, and if pivots keep being bad, a merge sort finishes that group.
 
 The pivots of a large sort's first splits are chosen from a sample (plans.stet). So each core can split a chunk of the offsets by itself, and then sort a bucket that fits its cache (buckets.stet). If the first seven eighths of the offsets or more are in order already, only the rest are sorted, and then merged in (presorted.stet).
 
-`sort` and `find_offsets` use all the cores that the program may, and give the same answer on any number. `sort` takes 4 bytes for each name, or 8 if the text is 4 GiB or more. Each core also takes 40 bytes for each name of the bucket that it's sorting, which is about 1 MB for up to 16 million names. A bucket is larger if one offset is repeated very often, if the sample is unlucky, or if most names tie for so many keys that the planned splits run out.
+Path order uses the same sort, a part at a time. Folders that a group shares are passed up to 1 KB in one step, however many they are (folder_leaps.stet).
 
-These times are for listings of a file archive, on an x86-64 server with four cores and AVX-512. With only AVX2, `sort` takes up to 40% longer.
+Both sorts and `find_offsets` use all the cores that the program may, and give the same answer on any number. Either sort takes 4 bytes for each name, or 8 if the text is 4 GiB or more. Each core also takes 40 bytes for each name of the bucket that it's sorting, which is about 1 MB for up to 16 million names. A bucket is larger if one offset is repeated very often, if the sample is unlucky, or if most names tie for so many keys that the planned splits run out.
+
+These times are for listings of a file archive, on an x86-64 server with four cores and AVX-512. With only AVX2, a sort takes up to 70% longer.
 
 | Listing | `find_offsets` | `sort` | Both, on one core |
 |-|-:|-:|-:|
@@ -53,9 +87,22 @@ These times are for listings of a file archive, on an x86-64 server with four co
 | `long_folders`: two million, under folders of 200 to 500 bytes | 23 ms | 100 ms | 0.42 s |
 | `nearly_sorted`: ten million paths in order, but for the last 1% | 30 ms | 70 ms | 0.35 s |
 
+Here are the two sorts side by side. The memory is the program's peak, less the text and the offsets, and includes what `find_offsets` takes.
+
+| Listing | `sort` | Memory | `sort_paths` | Memory | `find_offsets` and `sort_paths`, on one core |
+|-|-:|-:|-:|-:|-:|
+| `paths` | 310 ms | 77 MB | 500 ms | 72 MB | 2.0 s |
+| `file_names` | 125 ms | 50 MB | 150 ms | 50 MB | 0.57 s |
+| `long_folders` | 105 ms | 26 MB | 140 ms | 26 MB | 0.65 s |
+| `nearly_sorted` | 70 ms | 40 MB | 400 ms | 75 MB | 1.9 s |
+| `nearly_by_path`: the same, but nearly in path order | 315 ms | 79 MB | 105 ms | 39 MB | 0.44 s |
+
+Each sort only keeps a run that's in its own order. A list that's in the other order takes about as long as a shuffled one.
+
     stet build bench/archive.stet -o tmp/archive
     tmp/archive make paths > tmp/paths.txt
     tmp/archive time tmp/paths.txt
+    tmp/archive time-paths tmp/paths.txt
 
 These are for two million names of other shapes:
 
@@ -75,14 +122,17 @@ Ten million take about five times as long. To measure it yourself (add `compare`
 
 ## What's proved
 These hold for every text and every list of offsets, on every path through the code.
-- `sort` never loses or repeats an offset.
-- It leaves the names in the order of `is_before`, and names that are exactly the same in the order of their offsets.
-- It fails exactly when an offset is negative or past the end of the text. It then moves nothing, and reports the first such offset.
-- `is_before` gives the order above, with each run of digits taken at its exact value.
-- That order is fixed: of two different names exactly one comes first, and no three go round in a circle. So the order of arrival can't change what `sort` returns.
+- Neither sort ever loses or repeats an offset.
+- `sort` leaves the names in the order of `is_before`, and `sort_paths` in that of `is_path_before`. Names that are exactly the same are left in the order of their offsets.
+- Each fails exactly when an offset is negative or past the end of the text. It then moves nothing, and reports the first such offset.
+- `is_before` and `is_path_before` give the two orders above, with each run of digits taken at its exact value.
+- Each order is fixed: of two different names exactly one comes first, and no three go round in a circle. So the order of arrival can't change what a sort returns.
+- After `sort_paths`, a folder's contents stand together, with no other name among them. A folder's own name comes before its contents, and no other name comes between.
+- On any list in path order, `find_folder` returns exactly those contents, and an empty range lies where they would stand.
+- On any list at all, its range lies within the list, and it fails only with an offset that's outside the text, and that offset's index.
 - `find_offsets` returns the start of every name, once and in the text's order, and each is inside the text.
 - `name_at` returns the bytes from its offset up to the next terminator or the end of the text.
-- All four calls end, and none panics, unless `name_at` is given an offset outside the text.
+- All seven calls end, and none panics, unless `name_at` is given an offset outside the text.
 
 The compiler sees to it that the text isn't changed, since it's only lent for reading.
 
@@ -91,10 +141,11 @@ The proofs stop here:
 - They take Stet's own library as given, including that a parallel loop gives a plain loop's results.
 - The two tables of shuffles, in entries.stet and piece_rows.stet, are checked row by row when the package is built. The proofs rely on that check.
 
-To read them, start with the order's definition in order.stet, which text_order.stet restates for names in a text. ties.stet says what makes keys right, however they're read. Each module's claims are beside its code, and most of its lemmas are in proofs/. proved.stet has the claim about the order of arrival.
+To read them, start with the orders' definitions in order.stet and path_order.stet, which text_order.stet restates for names in a text. ties.stet says what makes keys right, however they're read. Each module's claims are beside its code, and most of its lemmas are in proofs/. proved.stet has the claims about the order of arrival, and about a folder's contents after a sort.
 
 ## What's only tested
-- That long prefixes and bad pivots add few passes, and that a long sorted run is kept. The times and memory above were measured by hand.
-- That huge names, and a few names that pad a shared prefix differently, aren't much slower in an unlucky order than when they're shuffled. test/speed.sh compares the CPU times of an optimized build.
-- That the built program gives these answers on several cores and with vector instructions. The scripts in test/ sort up to a million names at a time, merge added names into a sorted run wherever they belong, and look for the first of many bad offsets. test/vectors.sh runs the first two again in optimized builds, with and without AVX-512. slow/huge_text.stet, which is run by hand, tries texts on each side of 4 GiB, and a name of 1 GiB.
-- That the order's definition is the one that people expect. It's compared with a list that was put in order by hand, and with a plain model that shares no code with it.
+- That long prefixes, long shared folders and bad pivots add few passes, and that a long sorted run is kept. The times and memory above were measured by hand.
+- That huge names, and a few names that pad a shared prefix differently, aren't much slower in an unlucky order than when they're shuffled, and that long shared folders aren't much slower in path order than in natural order. test/speed.sh compares the CPU times of an optimized build.
+- That `find_folder` looks at no more than 40 names of a million.
+- That the built program gives these answers on several cores and with vector instructions. The scripts in test/ sort up to a million names at a time in both orders, merge added names into a sorted run wherever they belong, and look for the first of many bad offsets. test/vectors.sh runs the first two again in optimized builds, with and without AVX-512. slow/huge_text.stet, which is run by hand, tries texts on each side of 4 GiB, and a name of 1 GiB.
+- That the orders' definitions are the ones that people expect. They're compared with lists that were put in order by hand, and with a plain model that shares no code with them.
