@@ -1,18 +1,20 @@
 # Notes
 
 ## Open questions
-- **Must a list that's nearly in natural order be quick to put in path order?** The ticket aims for about twice `sort`'s time on each of README.md's listings, and one of those is nearly in order. It's taken to mean nearly in the order that's asked for, which takes 1.5 times as long in path order. The listing that's nearly in natural order misses the aim: it takes 400 ms against 70, since its folders are mixed and it has to be sorted in full.
+- **Which comes first, `a/b` or `a\b`, when a backslash parts a path too?** The ticket doesn't say, and their parts are exactly the same. Leaving them in the order of their offsets would break rule 3, so they go in the order of their bytes, with `a/b` first. That only decides between names whose parts are all the same.
 
 ## Rules that must always hold
-The first six hold in both orders.
+The first six hold in both orders. All that's said of path order holds for Windows paths too, which a backslash parts as a slash does.
 1. page2 comes before page10: numbers go by their value, however many digits they have.
 2. No name is lost or repeated: I get back the offsets that I gave, only reordered.
-3. The same names come out in the same order, whatever order they arrived in, even if they differ only in case or leading zeros.
+3. The same names come out in the same order, whatever order they arrived in, even if they differ only in case, in leading zeros, or in which marks part them.
 4. My text is never changed, and no name is copied.
 5. A bad offset is refused, and my offsets are left as they were.
 6. Millions of names sort quickly, even if they share long prefixes or arrive in an unlucky order.
-7. In path order a folder's contents stand together, with no other name among them, and finding the folder returns exactly those. If "photos" itself is listed, its contents come straight after it.
+7. In path order a folder's contents stand together, with no other name among them, and finding the folder returns exactly those. If "photos" itself is listed, its contents come straight after it. If a Windows folder is listed with different marks, those names stand together, and its contents come straight after the last.
 8. Programs that use only natural order need no change for path order's sake, get the same answers, and are no slower.
+9. As Windows paths, a listing written all with backslashes comes out in the order that it would have with slashes, and its folders are found at the same positions.
+10. A backslash is an ordinary byte unless I ask for Windows paths. Programs that don't ask need no change, get the same answers, and are no slower.
 
 ## Other rules
 These are for both orders, unless they name one.
@@ -22,13 +24,14 @@ These are for both orders, unless they name one.
 - Offsets may repeat, or point into the middle of a name. One that equals the text's size is an empty name. In path order, a name's first part starts at its offset.
 - A sort's `BadOffset` reports the first bad offset in the list.
 - Finding a folder refuses only a bad offset that its search meets. For the empty path it meets none.
-- A folder's path that has the terminator in it has no contents. So if "/" is the terminator, only the empty path has any.
+- A folder's path that has the terminator in it has no contents. So if "/" is the terminator, only the empty path has any, unless they're Windows paths. Those are then parted by the other mark alone, and a path that has the terminator gets an empty range where its contents would start if it had the other mark.
 - The text needn't be UTF-8. A carriage return before a newline is part of the name.
 - Two terminators in a row have an empty name between them, but `find_offsets` finds none after a final terminator.
 - A number is never judged by its digits without its length, but a split may look at more than one piece. It compares all those that are cached, which gives the same order in fewer passes.
 - Not every name goes through the splits. Groups of up to 64 are finished by simpler sorts, and a long run that arrives in order is checked and kept, with the other names sorted and merged into it.
 
 These are the limits on rule 6. None changes an answer.
+- A list need only be quicker to sort if it's nearly in the order that's asked for.
 - A prefix needn't be as cheap if names pad its numbers differently. When many names pad it one way and many another, each such number costs about 20 ns for each name. A prefix that's all one-digit numbers and single letters then takes up to 40 times as long.
 - Offsets that overlap needn't be cheap. Each is read as a name of its own, so 100,000 copies of the offset of one 100 KB name take about a second.
 - The speed needn't hold against a list that's built to defeat it. The samples are the same on every run, so such a list could put most names in one bucket, on one core, or choose bad prefixes to leap over.
