@@ -5,7 +5,7 @@ part proofs/folders
 import ./names { Names }
 import ./natural_order { BadOffset, Range, name_at }
 import ./order
-import ./path_order { comes_before, first_part, has_more_parts, later_parts }
+import ./path_order { parts_come_before, first_part, has_more_parts, later_parts }
 
 // What the names of a folder's contents begin with.
 pub spec fn contents_start(path: [u8]) -> [u8] {
@@ -14,7 +14,7 @@ pub spec fn contents_start(path: [u8]) -> [u8] {
 
 pub spec fn is_in_path_order(names: Names, offsets: [Int]) -> Bool {
   names.has_all(offsets) and every i in 1..offsets.size {
-    not comes_before(names.name(offsets[i]), names.name(offsets[i - 1]))
+    not parts_come_before(names.name(offsets[i]), names.name(offsets[i - 1]))
   }
 }
 
@@ -22,7 +22,7 @@ pub spec fn is_in_path_order(names: Names, offsets: [Int]) -> Bool {
 pub spec fn holds_contents(names: Names, offsets: [Int], path: [u8], range: Range) -> Bool {
   names.has_all(offsets) and every i, offset in offsets {
     (range.from <= i < range.to) == contents_start(path).is_prefix_of(names.name(offset))
-      and (i < range.from) == comes_before(names.name(offset), contents_start(path))
+      and (i < range.from) == parts_come_before(names.name(offset), contents_start(path))
   }
 }
 

@@ -33,13 +33,22 @@ pub fn sorted_offsets(text: [u8], offsets: [Int], terminator: u8) -> List<Int> {
 }
 
 // Each part's pieces, with "." below all others, and then its bytes.
-pub fn path_key(name: [u8]) -> List<(List<Piece>, List<u8>)> {
-  name.split('/').map(part => {
+pub fn path_key(name: [u8], is_windows: Bool = false) -> List<(List<Piece>, List<u8>)> {
+  name.split_where(byte => byte == '/' or (is_windows and byte == '\\')).map(part => {
     (pieces(part).map(piece => if piece.0 == Int('.') { (-1, 0, []) } else { piece }), copy part)
   })
 }
 
-pub fn sorted_paths(text: [u8], offsets: [Int], terminator: u8) -> List<Int> {
-  rows = offsets.map(offset => (path_key(text[offset..].cut(terminator).0), offset))
-  rows.sorted().map(row => row.1)
+pub fn sorted_paths(
+  text: [u8],
+  offsets: [Int],
+  terminator: u8,
+  is_windows: Bool = false,
+) -> List<Int> {
+  rows = offsets.map(offset => {
+    (name, _) = text[offset..].cut(terminator)
+    (path_key(name, is_windows), copy name, offset)
+  })
+
+  rows.sorted().map(row => row.2)
 }

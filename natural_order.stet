@@ -8,6 +8,9 @@
 // Path order keeps each folder together. A name is cut into parts at each "/", the first parts that
 // aren't exactly the same decide, and a name that runs out of parts comes first. Parts compare as
 // names do above, except that "." comes before every other piece.
+//
+// With `is_windows`, a backslash parts a path just as a slash does. Names that differ only in which
+// of the two marks they have go in the order of their bytes.
 
 pub module
 
@@ -87,9 +90,9 @@ pub fn sort_paths(text: [u8], edit offsets: [Int], terminator: Terminator = '\n'
   sort_names(Names { text, terminator, are_paths: true }, edit offsets)
   spec source = Names { text, terminator }
   prove every i in 1..offsets.size {
-    not path_order.comes_before(source.name(offsets[i]), source.name(offsets[i - 1]))
+    not path_order.parts_come_before(source.name(offsets[i]), source.name(offsets[i - 1]))
   } by {
-    path_order.is_one_fixed_order(source.name(offsets[i]), source.name(offsets[i - 1]), [])
+    path_order.parts_have_one_order(source.name(offsets[i]), source.name(offsets[i - 1]), [])
   }
 }
 
@@ -130,12 +133,12 @@ pub fn is_before(a: [u8], b: [u8]) -> Bool {
 }
 
 // Says whether `a` comes before `b` in path order. Of two different names, exactly one does.
-pub fn is_path_before(a: [u8], b: [u8]) -> Bool {
-  claim result == path_order.comes_before(a, b)
+pub fn is_path_before(a: [u8], b: [u8], is_windows: Bool = false) -> Bool {
+  claim result == path_order.comes_before(a, b, is_windows)
   claim never panics
   claim terminates
 
-  path_order.is_before(a, b)
+  path_order.is_before(a, b, is_windows)
 }
 
 // Returns the positions of a folder's contents, at every depth, among offsets in path order. Those

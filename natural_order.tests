@@ -161,3 +161,9 @@ test "trees of paths are sorted as the model sorts them" (seed: u32) {
   rng.shuffle(edit offsets)
   expect_as_model(text, offsets, terminator)
 }
+
+test "is_path_before can be passed by name, and then a backslash is an ordinary byte" {
+  var paths = samples.windows_lists[0].map(path => copy path.bytes)
+  paths.sort_with(is_path_before)
+  expect paths.map(path => path.utf8_lossy()) == samples.uncut_list
+}

@@ -54,8 +54,9 @@ pub fn sort_and_find(text: [u8], edit offsets: [Int], path: [u8], terminator: Te
 // A folder comes before its contents, and only its contents come between it and any of them.
 pub proof fn contents_come_straight_after(folder: [u8], inner: [u8], between: [u8]) {
   require (folder + ['/']).is_prefix_of(inner)
-  claim path_order.comes_before(folder, inner)
-  claim if path_order.comes_before(folder, between) and path_order.comes_before(between, inner) {
+  claim path_order.parts_come_before(folder, inner)
+  claim if path_order.parts_come_before(folder, between)
+      and path_order.parts_come_before(between, inner) {
     (folder + ['/']).is_prefix_of(between)
   }
 
@@ -68,7 +69,8 @@ proof fn paths_rise(source: Names, offsets: [Int]) {
   require source.are_paths, source.has_all(offsets)
   require every i in 1..offsets.size {
     (earlier, later) = (plain.name(offsets[i - 1]), plain.name(offsets[i]))
-    path_order.comes_before(earlier, later) or (earlier == later and offsets[i - 1] <= offsets[i])
+    path_order.parts_come_before(earlier, later)
+      or (earlier == later and offsets[i - 1] <= offsets[i])
   }
 
   claim every i in 1..offsets.size {

@@ -69,6 +69,42 @@ pub const path_lists: List<List<Text>> = [
   ["1/2", "1.2/a", "1.2.10/a", "1.2-rc1/a", "1.10/a"],
 ]
 
+// These are in order as Windows paths. The owner wrote all but the last.
+pub const windows_lists: List<List<Text>> = [
+  [
+    `C:\photos`,
+    `C:\photos\2026\x.jpg`,
+    `C:\photos\b2.jpg`,
+    `C:\photos\b10.jpg`,
+    `C:\photos.txt`,
+    `C:\photos 2\a.jpg`,
+    `C:\photos2\a.jpg`,
+  ],
+  [
+    `src`,
+    `src\a.c`,
+    `src/b2.c`,
+    `src\b10.c`,
+    `src/lib\x.c`,
+    `src\lib/y.c`,
+    `src/main.c`,
+    `src.zip`,
+  ],
+  [`\\nas\share`, `\temp`, `C:`, `C:\`, `C:\V1\b`, `C:\v01\c`, `C:\v1\a`, `c:\a`],
+  [`a/`, `a\`, `a\B`, `a/b`, `a\b`, `a/b/c`, `a/b\c`, `a\b/c`, `a\b\c`, `a/b/d`, `a\b.c`, `a/c`],
+]
+
+// The first of those, in path order when a backslash is an ordinary byte.
+pub const uncut_list: List<Text> = [
+  `C:\photos`,
+  `C:\photos.txt`,
+  `C:\photos 2\a.jpg`,
+  `C:\photos2\a.jpg`,
+  `C:\photos\2026\x.jpg`,
+  `C:\photos\b2.jpg`,
+  `C:\photos\b10.jpg`,
+]
+
 // What generated names are made of. There are few parts, so that names often tie for a while, and
 // they include the bytes on each side of the digits and the letters.
 pub table Part | spelling: Str {
@@ -89,6 +125,7 @@ pub table Part | spelling: Str {
   above_digits | ":"
   below_upper  | "@"
   above_upper  | "["
+  backslash    | "\\"
   below_lower  | "`"
   above_lower  | "\{"
   nul          | "\0"
@@ -143,4 +180,9 @@ pub fn any_tree(edit rng: random.Rng) -> List<Text> {
   }
 
   paths
+}
+
+// Writes each slash as a backslash, with this chance.
+pub fn remarked(path: Str, chance: F64, edit rng: random.Rng) -> Text {
+  path.bytes.map(byte => if byte == '/' and rng.chance(chance) { '\\' } else { byte }).utf8_lossy()
 }

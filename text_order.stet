@@ -128,7 +128,7 @@ pub spec fn is_number(names: Names, at: Int, number: [u8], end: Int) -> Bool {
 
 // The order that `names` asks for.
 pub spec fn comes_before(names: Names, a: [u8], b: [u8]) -> Bool {
-  if names.are_paths { path_order.comes_before(a, b) } else { order.comes_before(a, b, false) }
+  if names.are_paths { path_order.parts_come_before(a, b) } else { order.comes_before(a, b, false) }
 }
 
 // This is what ties the rest of this file to `is_before` and `is_path_before`.

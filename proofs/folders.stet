@@ -7,7 +7,7 @@ pub spec fn is_inside(name: [u8], folder: [u8]) -> Bool {
 spec fn true_side(name: [u8], folder: [u8]) -> Side {
   if is_inside(name, folder) {
     :inside
-  } else if comes_before(folder, name) {
+  } else if parts_come_before(folder, name) {
     :after
   } else {
     :before
@@ -28,8 +28,8 @@ spec fn side_at(names: Names, offsets: [Int], folder: [u8], at: Int) -> Int {
 pub proof fn contents_follow(folder: [u8], between: [u8], inner: [u8]) {
   require is_inside(inner, folder)
   decreases folder.size
-  claim comes_before(folder, inner)
-  claim if comes_before(folder, between) and comes_before(between, inner) {
+  claim parts_come_before(folder, inner)
+  claim if parts_come_before(folder, between) and parts_come_before(between, inner) {
     is_inside(between, folder)
   }
 
@@ -43,7 +43,7 @@ pub proof fn contents_follow(folder: [u8], between: [u8], inner: [u8]) {
 // No name comes between "photos" and "photos/".
 proof fn slash_is_next(folder: [u8], name: [u8]) {
   decreases folder.size
-  claim comes_before(name, folder + ['/']) == not comes_before(folder, name)
+  claim parts_come_before(name, folder + ['/']) == not parts_come_before(folder, name)
 
   order.spec_is_one_fixed_order(first_part(folder), first_part(name), first_part(folder), true)
   if has_more_parts(name) and has_more_parts(folder) {
@@ -52,11 +52,11 @@ proof fn slash_is_next(folder: [u8], name: [u8]) {
 }
 
 proof fn sides_are_in_order(a: [u8], b: [u8], folder: [u8]) {
-  require not comes_before(b, a)
+  require not parts_come_before(b, a)
   claim Int(true_side(a, folder)) <= Int(true_side(b, folder))
 
-  path_order.is_one_fixed_order(a, b, a)
-  path_order.is_one_fixed_order(folder, a, b)
+  path_order.parts_have_one_order(a, b, a)
+  path_order.parts_have_one_order(folder, a, b)
 
   // No other name comes between a folder and one of its contents.
   if is_inside(b, folder) { contents_follow(folder, a, b) }
@@ -77,7 +77,7 @@ proof fn sides_rise(names: Names, offsets: [Int], folder: [u8], i: Int, j: Int) 
 
 proof fn side_tells(name: [u8], folder: [u8]) {
   claim (true_side(name, folder) is :inside) == (folder + ['/']).is_prefix_of(name)
-  claim (true_side(name, folder) is :before) == comes_before(name, folder + ['/'])
+  claim (true_side(name, folder) is :before) == parts_come_before(name, folder + ['/'])
 
   slash_is_next(folder, name)
 }
@@ -93,7 +93,7 @@ proof fn sides_give_contents(names: Names, offsets: [Int], path: [u8], folder: [
 
   prove every i, offset in offsets {
     (range.from <= i < range.to) == contents_start(path).is_prefix_of(names.name(offset))
-      and (i < range.from) == comes_before(names.name(offset), contents_start(path))
+      and (i < range.from) == parts_come_before(names.name(offset), contents_start(path))
   } by {
     sides_rise(names, offsets, folder, i, range.from - 1)
     sides_rise(names, offsets, folder, range.from, i)

@@ -97,7 +97,7 @@ proof fn is_one_fixed_order(names: Names, a: [u8], b: [u8], c: [u8]) {
   claim if comes_before(names, a, b) and comes_before(names, b, c) { comes_before(names, a, c) }
 
   order.spec_is_one_fixed_order(a, b, c, false)
-  path_order.is_one_fixed_order(a, b, c)
+  path_order.parts_have_one_order(a, b, c)
 }
 
 proof fn all_is_the_order(names: Names, a: Int, b: Int) {
