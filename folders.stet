@@ -5,24 +5,41 @@ part proofs/folders
 import ./names { Names }
 import ./natural_order { BadOffset, Range, name_at }
 import ./order
-import ./path_order { parts_come_before, first_part, has_more_parts, later_parts }
+import ./path_order {
+  first_part, has_more_parts, is_mark, later_parts, parts_come_before, with_slashes,
+}
 
-// What the names of a folder's contents begin with.
-pub spec fn contents_start(path: [u8]) -> [u8] {
-  if path.size == 0 or path.last() == '/' { path } else { path + ['/'] }
+// What the names of a folder's contents begin with, when all their marks are slashes.
+pub spec fn contents_start(path: [u8], is_windows: Bool) -> [u8] {
+  plain = with_slashes(path, is_windows)
+  if plain.size == 0 or plain.last() == '/' { plain } else { plain + ['/'] }
+}
+
+pub spec fn is_in_folder(name: [u8], path: [u8], terminator: u8, is_windows: Bool) -> Bool {
+  contents_start(path, is_windows).is_prefix_of(with_slashes(name, is_windows))
+    and not path.has(terminator)
+}
+
+// The name at `offset`, with slashes for all its marks.
+pub spec fn plain_name(names: Names, offset: Int) -> [u8] {
+  require names.has(offset)
+
+  with_slashes(names.name(offset), names.is_windows)
 }
 
 pub spec fn is_in_path_order(names: Names, offsets: [Int]) -> Bool {
   names.has_all(offsets) and every i in 1..offsets.size {
-    not parts_come_before(names.name(offsets[i]), names.name(offsets[i - 1]))
+    not parts_come_before(plain_name(names, offsets[i]), plain_name(names, offsets[i - 1]))
   }
 }
 
 // The range has just the folder's contents. Even if it's empty, it lies where they would stand.
 pub spec fn holds_contents(names: Names, offsets: [Int], path: [u8], range: Range) -> Bool {
   names.has_all(offsets) and every i, offset in offsets {
-    (range.from <= i < range.to) == contents_start(path).is_prefix_of(names.name(offset))
-      and (i < range.from) == parts_come_before(names.name(offset), contents_start(path))
+    (range.from <= i < range.to)
+        == is_in_folder(names.name(offset), path, names.terminator, names.is_windows)
+      and (i < range.from)
+        == parts_come_before(plain_name(names, offset), contents_start(path, names.is_windows))
   }
 }
 
@@ -42,9 +59,12 @@ pub fn find(names: Names, offsets: [Int], path: [u8]) -> Range fails BadOffset {
   if path.is_empty() { return Range { from: 0, to: offsets.size } }
 
   // The contents come straight after the folder's own name, whether or not that's listed.
-  folder = if path.last() == '/' { path[..path.size - 1] } else { path }
+  folder = if is_mark(path[path.size - 1], names.is_windows) { path[..path.size - 1] } else { path }
   from = skip(names, offsets, 0, folder, :before)
-  to = skip(names, offsets, from, folder, :inside)
+
+  // A mark that's the terminator would otherwise match the other mark in a name.
+  has_no_contents = names.is_windows and path.has(names.terminator)
+  to = if has_no_contents { from } else { skip(names, offsets, from, folder, :inside) }
   proof if is_in_path_order(names, offsets) {
     sides_give_contents(names, offsets, path, folder, Range { from, to })
   }
@@ -55,13 +75,19 @@ pub fn find(names: Names, offsets: [Int], path: [u8]) -> Range fails BadOffset {
 // Where a name stands from the contents of a folder.
 type Side = before | inside | after
 
-fn side_of(name: [u8], folder: [u8]) -> Side {
-  claim result == true_side(name, folder)
+inline fn side_of(name: [u8], folder: [u8], is_windows: Bool) -> Side {
+  claim result == true_side(with_slashes(name, is_windows), with_slashes(folder, is_windows))
   claim never panics
   claim terminates
 
-  if name.get(folder.size) == '/' and name[..folder.size] == folder { return :inside }
-  if path_order.is_before(folder, name) { :after } else { :before }
+  if name.get(folder.size) is some(next)
+      and is_mark(next, is_windows)
+      and path_order.have_same_parts(name[..folder.size], folder, is_windows) {
+    return :inside
+  }
+
+  // The folder's own name is before its contents, whichever marks it has.
+  if path_order.are_parts_before(folder, name, is_windows) { :after } else { :before }
 }
 
 // Returns the first position, from `start` on, whose name is past `side`.
@@ -90,7 +116,13 @@ fn skip(names: Names, offsets: [Int], start: Int, folder: [u8], side: Side) -> I
     index = (low + high) / 2
     offset = offsets[index]
     if not 0 <= offset <= names.text.size { fail BadOffset { index, offset } }
-    found = side_of(name_at(names.text, offset, names.terminator), folder)
+    name = name_at(names.text, offset, names.terminator)
+    found = if names.is_windows {
+      side_of(name, folder, true)
+    } else {
+      side_of(name, folder, false)
+    }
+
     if Int(found) <= Int(side) { low = index + 1 } else { high = index }
   }
 

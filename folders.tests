@@ -1,7 +1,7 @@
 import random
 import ./model
 import ./natural_order { find_folder, find_offsets }
-import ./samples { any_tree, path_lists }
+import ./samples { any_tree, path_lists, remarked, uncut_list, windows_lists }
 
 fn range_in_list(list: Int, path: Str) -> (Int, Int) {
   text = path_lists[list].join("\n")
@@ -79,4 +79,67 @@ test "at most 40 names of a million are looked at, however many the folder holds
   }
 
   expect find_folder("a\nb/x\nc", offsets, "b") == Range { from, to }
+}
+
+fn windows_range(list: Int, path: Str) -> (Int, Int) {
+  text = windows_lists[list].join("\n")
+  range = find_folder(text, find_offsets(text), path, is_windows: true)
+  (range.from, range.to)
+}
+
+test windows_range {
+  0, `C:\photos`  => (1, 4)
+  0, `C:\photos\` => (1, 4)
+  0, `C:/photos`  => (1, 4)
+  0, `C:`         => (0, 7)
+  0, `C:\photo`   => (0, 0)
+  0, ""           => (0, 7)
+  1, `src`        => (1, 7)
+  1, `src/lib`    => (4, 6)
+  1, `src\lib\`   => (4, 6)
+  2, `\`          => (0, 2)
+  2, `\\nas`      => (0, 1)
+  2, `C:\`        => (3, 7)
+  2, `c:`         => (7, 8)
+  3, `a/b`        => (5, 10)
+  3, `a\b`        => (5, 10)
+  3, `a/b/c`      => (9, 9)
+}
+
+test "a backslash doesn't part a folder from its files unless Windows paths are asked for" {
+  text = uncut_list.join("\n")
+  expect find_folder(text, find_offsets(text), `C:\photos`) == Range { from: 1, to: 1 }
+}
+
+test "if a mark is the terminator, the other parts names, and a path that has it finds nothing" {
+  (end, mark) = each((`\`, "/"), ("/", `\`))
+  text = "a-b{end}a{mark}c{end}a{end}a{mark}c{mark}d"
+  for (path, from, to) in [
+    ("a", 1, 3),
+    ("a{mark}", 1, 3),
+    ("a{end}", 1, 1),
+    ("a{mark}c", 2, 3),
+    ("a{end}c", 2, 2),
+  ] {
+    expect find_folder(text, [8, 4, 10, 0], path, end[0], is_windows: true) == Range { from, to }
+  }
+}
+
+test "a Windows folder's range has just its contents, where the model puts them" (seed: u32) {
+  var rng = random.new(seed)
+  paths = any_tree(edit rng)
+  text = remarked(paths.join("\n"), 0.5, edit rng)
+  offsets = model.sorted_paths(text, find_offsets(text), '\n', is_windows: true)
+  keys = offsets.map(offset => model.path_key(name_at(text, offset), is_windows: true))
+  plain_text = paths.join("\n")
+  for _ in 0..10 {
+    chosen = paths[rng.below(paths.size)]
+    path = chosen[..rng.below(chosen.size + 1)]
+    start = if path.is_empty() or path.ends_with("/") { "{path}" } else { "{path}/" }
+    range = find_folder(text, offsets, remarked(path, 0.5, edit rng), is_windows: true)
+    expect offsets[range.from..range.to]
+      == offsets.filter(at => name_at(plain_text, at).starts_with(start))
+    start_key = model.path_key(start)
+    expect range.from == keys.count(key => key < start_key)
+  }
 }

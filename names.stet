@@ -3,8 +3,14 @@
 // A letter or a digit can't end names, since it could be taken for part of a piece.
 pub type Terminator = u8 where not it.is_letter() and not it.is_digit()
 
-// Paths go in path order, and are cut into parts at each "/". Any other name is all one part.
-pub data Names { text: [u8], terminator: Terminator, are_paths: Bool = false }
+// Paths go in path order, and are cut into parts at each mark. A slash is a mark, and in a
+// Windows path so is a backslash. Any other name is all one part.
+pub data Names {
+  text: [u8],
+  terminator: Terminator,
+  are_paths: Bool = false,
+  is_windows: Bool = false,
+} where are_paths or not is_windows
 
 // An offset or a cursor may be anywhere in the text, or at its end.
 pub spec fn Names.has(self, at: Int) -> Bool { 0 <= at <= @text.size }
@@ -98,7 +104,7 @@ pub proof fn Names.run_shrinks(self, at: Int, to: Int) {
 pub inline fn Names.not_paths(self) -> Names {
   proved require not @are_paths
 
-  Names { ..self, are_paths: false }
+  Names { ..self, are_paths: false, is_windows: false }
 }
 
 // The byte that ends a part, besides the terminator.

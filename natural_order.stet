@@ -84,7 +84,7 @@ pub fn sort_paths(text: [u8], edit offsets: [Int], terminator: Terminator = '\n'
 
   // This is what `find_folder` needs.
   claim if succeeds {
-    folders.is_in_path_order(Names { text, terminator }, offsets)
+    folders.is_in_path_order(Names { text, terminator, are_paths: true }, offsets)
   }
 
   sort_names(Names { text, terminator, are_paths: true }, edit offsets)
@@ -146,10 +146,18 @@ pub fn is_path_before(a: [u8], b: [u8], is_windows: Bool = false) -> Bool {
 // one. If there are none, the range is empty and lies where they would stand. The empty path gives
 // the whole list.
 //
+// With `is_windows`, which the sort has to have had too, either mark in `path` matches either mark
+// in a name. A path that has the terminator in it has no contents.
+//
 // It looks at only a few dozen of the offsets, and fails if one of those is outside the text.
-pub fn find_folder(text: [u8], offsets: [Int], path: [u8], terminator: Terminator = '\n') -> Range
-    fails BadOffset {
-  spec source = Names { text, terminator }
+pub fn find_folder(
+  text: [u8],
+  offsets: [Int],
+  path: [u8],
+  terminator: Terminator = '\n',
+  is_windows: Bool = false,
+) -> Range fails BadOffset {
+  spec source = Names { text, terminator, are_paths: true, is_windows }
   claim if fails bad {
     offsets.get(bad.index) == bad.offset and not 0 <= bad.offset <= text.size
   }
@@ -162,7 +170,7 @@ pub fn find_folder(text: [u8], offsets: [Int], path: [u8], terminator: Terminato
   claim never panics
   claim terminates
 
-  folders.find(Names { text, terminator }, offsets, path)
+  folders.find(Names { text, terminator, are_paths: true, is_windows }, offsets, path)
 }
 
 // Returns the offset of each name in `text`, in the text's own order. The last name needs no

@@ -44,7 +44,7 @@ pub fn sort_and_find(text: [u8], edit offsets: [Int], path: [u8], terminator: Te
   proved require every offset in offsets { 0 <= offset <= text.size }
   claim succeeds and every i, offset in offsets {
     (result.from <= i < result.to)
-      == contents_start(path).is_prefix_of(name_at(text, offset, terminator))
+      == contents_start(path, false).is_prefix_of(name_at(text, offset, terminator))
   }
 
   sort_paths(text, edit offsets, terminator)

@@ -18,7 +18,7 @@ spec fn side_at(names: Names, offsets: [Int], folder: [u8], at: Int) -> Int {
   opaque
 
   if 0 <= at < offsets.size and names.has(offsets[at]) {
-    Int(true_side(names.name(offsets[at]), folder))
+    Int(true_side(plain_name(names, offsets[at]), with_slashes(folder, names.is_windows)))
   } else {
     0
   }
@@ -71,7 +71,11 @@ proof fn sides_rise(names: Names, offsets: [Int], folder: [u8], i: Int, j: Int) 
 
   if 0 <= i < j < offsets.size {
     sides_rise(names, offsets, folder, i, j - 1)
-    sides_are_in_order(names.name(offsets[j - 1]), names.name(offsets[j]), folder)
+    sides_are_in_order(
+      plain_name(names, offsets[j - 1]),
+      plain_name(names, offsets[j]),
+      with_slashes(folder, names.is_windows),
+    )
   }
 }
 
@@ -83,22 +87,30 @@ proof fn side_tells(name: [u8], folder: [u8]) {
 }
 
 proof fn sides_give_contents(names: Names, offsets: [Int], path: [u8], folder: [u8], range: Range) {
-  require is_in_path_order(names, offsets), contents_start(path) == folder + ['/']
+  spec start = contents_start(path, names.is_windows)
+
+  require is_in_path_order(names, offsets), start == with_slashes(folder, names.is_windows) + ['/']
   require 0 <= range.from <= range.to <= offsets.size
   require range.from == 0 or side_at(names, offsets, folder, range.from - 1) <= 0
   require range.from == offsets.size or side_at(names, offsets, folder, range.from) > 0
   require range.to == range.from or side_at(names, offsets, folder, range.to - 1) <= 1
-  require range.to == offsets.size or side_at(names, offsets, folder, range.to) > 1
+  require if names.is_windows and path.has(names.terminator) {
+    range.to == range.from
+  } else {
+    range.to == offsets.size or side_at(names, offsets, folder, range.to) > 1
+  }
+
   claim holds_contents(names, offsets, path, range)
 
   prove every i, offset in offsets {
-    (range.from <= i < range.to) == contents_start(path).is_prefix_of(names.name(offset))
-      and (i < range.from) == parts_come_before(names.name(offset), contents_start(path))
+    (range.from <= i < range.to)
+        == is_in_folder(names.name(offset), path, names.terminator, names.is_windows)
+      and (i < range.from) == parts_come_before(plain_name(names, offset), start)
   } by {
     sides_rise(names, offsets, folder, i, range.from - 1)
     sides_rise(names, offsets, folder, range.from, i)
     sides_rise(names, offsets, folder, i, range.to - 1)
     sides_rise(names, offsets, folder, range.to, i)
-    side_tells(names.name(offset), folder)
+    side_tells(plain_name(names, offset), with_slashes(folder, names.is_windows))
   }
 }
