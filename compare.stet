@@ -22,10 +22,12 @@ pub inline fn goes_before(names: Names, a: Size, b: Size) -> Bool {
   // Most names differ within 128 bytes, and looking at all of those is quicker than a loop whose
   // end is hard to predict.
   if max(a, b) + 128 + 16 <= names.text.size {
-    order = if names.are_paths {
-      order_in_128(names, a, b, false)
-    } else {
+    order = if not names.are_paths {
       order_in_128(names.not_paths(), a, b, true)
+    } else if not names.is_windows {
+      order_in_128(names.not_windows(), a, b, false)
+    } else {
+      order_in_128(names, a, b, false)
     }
 
     if order != 0 { return order < 0 }
@@ -50,16 +52,39 @@ simd fn goes_before_at_any_length(names: Names, a: Size, b: Size) -> Bool {
 
   if order != 0 {
     order < 0
-  } else if names.are_paths {
+  } else if names.are_paths and not names.is_windows {
     a < b
   } else {
-    is_spelled_before(names, a, b)
+    is_spelled_before(names.uncut(), a, b)
   }
 }
 
 // Compares two paths from the start of a part on. Returns a negative number if the one at `a` comes
-// first, a positive one if the one at `b` does, and 0 if they're exactly the same.
-pub simd fn path_order(names: Names, a: Size, b: Size) -> Int {
+// first, a positive one if the one at `b` does, and 0 if their parts are exactly the same.
+pub inline fn path_order(names: Names, a: Size, b: Size) -> Int {
+  proved require names.has(a), names.has(b)
+  claim sign(result) == by_name(names, a, b)
+  claim never panics
+  claim terminates
+
+  if names.is_windows { windows_path_order(names, a, b) } else { plain_path_order(names, a, b) }
+}
+
+simd fn windows_path_order(names: Names, a: Size, b: Size) -> Int {
+  proved require names.has(a), names.has(b)
+  claim sign(result) == by_name(names, a, b)
+
+  order_of_parts(names, a, b)
+}
+
+simd fn plain_path_order(names: Names, a: Size, b: Size) -> Int {
+  proved require names.has(a), names.has(b), not names.is_windows
+  claim sign(result) == by_name(names, a, b)
+
+  order_of_parts(names.not_windows(), a, b)
+}
+
+inline fn order_of_parts(names: Names, a: Size, b: Size) -> Int {
   proved require names.has(a), names.has(b)
   claim sign(result) == by_name(names, a, b)
   claim never panics
@@ -137,15 +162,15 @@ inline fn stops_in_64(names: Names, a: Size, b: Size, ignores_case: Bool) -> u64
   masks.bitmask_x64(k => stops_at(names, block_a[k], block_b[k], ignores_case))
 }
 
-// Breaks a tie between names whose pieces are all equal, by their bytes and then their offsets.
+// Breaks a tie between names whose pieces or parts are all equal, by their bytes and then offsets.
 pub simd fn is_spelled_before(names: Names, a: Size, b: Size) -> Bool {
   proved require names.has(a), names.has(b), not names.are_paths
   claim result == if by_bytes(names, a, b) == 0 { a < b } else { by_bytes(names, a, b) < 0 }
   claim never panics
   claim terminates
 
-  alike = count_alike(names, a, b, false)
   whole = names.not_paths()
+  alike = count_alike(whole, a, b, false)
   if whole.ends_at(a + alike) { return a < b or not whole.ends_at(b + alike) }
   not whole.ends_at(b + alike) and names.text[a + alike] < names.text[b + alike]
 }
@@ -223,7 +248,7 @@ inline fn stops_at(names: Names, a: u8, b: u8, ignores_case: Bool) -> Bool {
   if ignores_case {
     (a.lower_ascii() != b.lower_ascii()) | names.ends_part(a)
   } else {
-    (a != b) | (a == names.terminator)
+    (names.unify(a) != names.unify(b)) | (a == names.terminator)
   }
 }
 

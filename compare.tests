@@ -1,6 +1,6 @@
 import ./order
 import ./natural_order { is_path_before }
-import ./samples { Parts, in_order, path_lists, spell }
+import ./samples { Parts, in_order, path_lists, spell, windows_lists }
 
 // Names are compared in other ways as they get nearer to the end of the text.
 fn expect_as_is_before(a: Str, b: Str) {
@@ -13,6 +13,10 @@ fn expect_as_is_before(a: Str, b: Str) {
     paths = Names { ..names, are_paths: true }
     expect goes_before(paths, 0, a.size + 1) == not is_path_before(b, a)
     expect goes_before(paths, a.size + 1, 0) == is_path_before(b, a)
+
+    windows = Names { ..paths, is_windows: true }
+    expect goes_before(windows, 0, a.size + 1) == not is_path_before(b, a, is_windows: true)
+    expect goes_before(windows, a.size + 1, 0) == is_path_before(b, a, is_windows: true)
   }
 }
 
@@ -25,7 +29,7 @@ test "the samples compare as is_before says, wherever a block ends" {
 
 test "the sample paths compare as is_path_before says, wherever a block ends" {
   folder = "x".repeat(each(0, 28, 29, 30, 31, 62, 126))
-  for paths in path_lists {
+  for paths in path_lists + windows_lists {
     for a in paths {
       for b in paths { expect_as_is_before("{folder}/{a}", "{folder}/{b}") }
     }
@@ -37,3 +41,10 @@ test "generated names compare as is_before says" (shared: Parts, a: Parts, b: Pa
 }
 
 expect not goes_before(Names { text: "same", terminator: '\n' }, 0, 0)
+
+test "a mark that's the terminator doesn't match the other mark" {
+  (end, mark) = each((`\`, "/"), ("/", `\`))
+  text = "a{mark}b{end}a{end}c{end.repeat(each(0, 40, 150))}"
+  names = Names { text: text.bytes, terminator: end[0], are_paths: true, is_windows: true }
+  expect goes_before(names, 4, 0) and not goes_before(names, 0, 4)
+}

@@ -1,5 +1,7 @@
 // Where names and their parts start and end in a block of text.
 
+import ./path_order { is_mark }
+
 // A letter or a digit can't end names, since it could be taken for part of a piece.
 pub type Terminator = u8 where not it.is_letter() and not it.is_digit()
 
@@ -26,9 +28,9 @@ pub spec fn Names.byte(self, at: Int) -> u8 {
 
 pub spec fn Names.is_name_end(self, at: Int) -> Bool { @byte(at) == @terminator }
 
-// A part ends here, and another follows it.
+// A part ends here, at either mark, and another follows it.
 pub spec fn Names.is_slash(self, at: Int) -> Bool {
-  @are_paths and @byte(at) == '/' and not @is_name_end(at)
+  @are_paths and is_mark(@byte(at), @is_windows) and not @is_name_end(at)
 }
 
 // A part ends here, and perhaps its name does too.
@@ -104,16 +106,32 @@ pub proof fn Names.run_shrinks(self, at: Int, to: Int) {
 pub inline fn Names.not_paths(self) -> Names {
   proved require not @are_paths
 
-  Names { ..self, are_paths: false, is_windows: false }
+  @uncut()
 }
 
-// The byte that ends a part, besides the terminator.
+// The same, for the tests for backslashes.
+pub inline fn Names.not_windows(self) -> Names {
+  proved require not @is_windows
+
+  Names { ..self, is_windows: false }
+}
+
+// The same names, each taken as one part.
+pub inline fn Names.uncut(self) -> Names { Names { text: @text, terminator: @terminator } }
+
+// The byte that ends a part, besides the terminator and a Windows path's backslash.
 pub inline fn Names.separator(self) -> u8 {
   if @are_paths { '/' } else { @terminator }
 }
 
 pub inline fn Names.ends_part(self, byte: u8) -> Bool {
-  (byte == @terminator) | (byte == @separator())
+  (byte == @terminator) | (byte == @separator()) | (@is_windows & (byte == '\\'))
+}
+
+// Makes the two marks of a Windows path the same, unless one of them is the terminator.
+pub inline fn Names.unify(self, byte: u8) -> u8 {
+  has_two_marks = @is_windows and not is_mark(@terminator, true)
+  if byte == (if has_two_marks { u8('\\') } else { '/' }) { '/' } else { byte }
 }
 
 pub inline fn Names.ends_at(self, at: Int) -> Bool { at == @text.size or @ends_part(@text[at]) }
@@ -124,11 +142,20 @@ pub inline fn Names.find_part_start(self, start: Int, at: Int) -> Size {
   claim never panics
   claim terminates
 
-  if @are_paths and @text[start..at].find_last('/') is some(slash) {
+  if @are_paths and @find_last_mark(@text[start..at]) is some(slash) {
     start + slash + 1
   } else {
     start
   }
+}
+
+pub inline fn Names.find_last_mark(self, path: [u8]) -> Int? {
+  claim if result is some(at) { 0 <= at < path.size and is_mark(path[at], @is_windows) }
+  claim every at in (result else -1) + 1..path.size { not is_mark(path[at], @is_windows) }
+  claim never panics
+  claim terminates
+
+  if @is_windows { path.find_last_where(byte => is_mark(byte, true)) } else { path.find_last('/') }
 }
 
 // Returns the byte at `at`, or a terminator at the end of the text.

@@ -2,8 +2,8 @@
 // proofs use this.
 //
 // Each `by_` function compares what starts at two positions. It's -1 if the one at `a` comes first,
-// 1 if the one at `b` does, and 0 if they tie. Only `by_name` and `by_all` look past the first
-// part.
+// 1 if the one at `b` does, and 0 if they tie. Only `by_name`, `by_marks` and `by_all` look
+// past the first part.
 
 part proofs/text_order
 
@@ -76,9 +76,15 @@ pub spec fn by_name(names: Names, a: Int, b: Int) -> Int {
   by_name(names, names.end(a) + 1, names.end(b) + 1)
 }
 
+// Windows paths whose parts are all the same go in the order of their bytes.
+pub spec fn by_marks(names: Names, a: Int, b: Int) -> Int {
+  if names.is_windows { by_bytes(names.uncut(), a, b) } else { 0 }
+}
+
 // The whole order, in which only an offset and itself tie.
 pub spec fn by_all(names: Names, a: Int, b: Int) -> Int {
-  if by_name(names, a, b) != 0 { by_name(names, a, b) } else { sign(a - b) }
+  if by_name(names, a, b) != 0 { return by_name(names, a, b) }
+  if by_marks(names, a, b) != 0 { by_marks(names, a, b) } else { sign(a - b) }
 }
 
 // How many of the text's offsets go before this one. It lets proofs compare names as numbers.
@@ -109,10 +115,10 @@ pub spec fn are_alike(names: Names, a: Int, b: Int, count: Int) -> Bool {
   }
 }
 
-// The next `count` bytes of two names are the same, however many parts that is.
+// The next `count` bytes of two names are the same but for their marks, however many parts that is.
 pub spec fn are_same(names: Names, a: Int, b: Int, count: Int) -> Bool {
   every at in a..a + count {
-    not names.is_name_end(at) and names.byte(at) == names.byte(at - a + b)
+    not names.is_name_end(at) and names.unify(names.byte(at)) == names.unify(names.byte(at - a + b))
   }
 }
 
@@ -128,7 +134,11 @@ pub spec fn is_number(names: Names, at: Int, number: [u8], end: Int) -> Bool {
 
 // The order that `names` asks for.
 pub spec fn comes_before(names: Names, a: [u8], b: [u8]) -> Bool {
-  if names.are_paths { path_order.parts_come_before(a, b) } else { order.comes_before(a, b, false) }
+  if names.are_paths {
+    path_order.comes_before(a, b, names.is_windows)
+  } else {
+    order.comes_before(a, b, false)
+  }
 }
 
 // This is what ties the rest of this file to `is_before` and `is_path_before`.
