@@ -2,7 +2,8 @@
 //
 // Each folder would otherwise be read twice, for its pieces and for its spelling. Paths only share
 // one if it's exactly the same, so a prefix of folders is matched byte for byte, from the start of
-// the part that the cursor is in. A path that leaves it gets a key as in leaps.stet.
+// the part that the cursor is in. Only the marks of a Windows path may differ. A path that leaves
+// the prefix gets a key as in leaps.stet.
 
 part proofs/folder_leaps
 
@@ -59,11 +60,12 @@ pub simd fn find_prefix(names: Names, packing: Packing, places: [Int]) -> Prefix
   for k in 1..sample_size {
     other = packing.cursor(places[(shift + k * places.size) / sample_size]) - behind
     if other < 0 { return no_prefix }
-    size = count_matching(text, other, Prefix { from, size }, false)
+    size = count_matching(names, other, Prefix { from, size }, false)
   }
 
   common = text[from..from + size]
-  last_slash = common[..common.find_or_end(names.terminator)].find_last('/') else return no_prefix
+  last_slash =
+    names.find_last_mark(common[..common.find_or_end(names.terminator)]) else return no_prefix
   Prefix { from, size: last_slash + 1, is_folders: true, behind }
 }
 
@@ -75,7 +77,7 @@ pub inline fn leap(names: Names, start: Int, cursor: Int, prefix: Prefix) -> Rea
   claim terminates
 
   at = names.find_part_start(start, cursor)
-  same = count_matching(names.text, at, prefix, false)
+  same = count_matching(names, at, prefix, false)
   proof if same == prefix.size { skip_same_folders(names, prefix, 0, at, same) }
   if same == prefix.size { return leaps.passed(at + same) }
 

@@ -1,6 +1,7 @@
+import random
 import ./keys { middle_rank }
 import ./model
-import ./samples { Parts, spell }
+import ./samples { Cut, Parts, remarked, spell }
 
 // Each cursor is `depth` bytes into its path.
 fn prefix_of(a: Str, b: Str, depth: Size) -> Text? {
@@ -20,9 +21,9 @@ test prefix_of {
   "photos", "photos/a", 0           => none
 }
 
-fn leap_over(prefix: Str, path: Str) -> Reading {
+fn leap_over(prefix: Str, path: Str, is_windows: Bool = false) -> Reading {
   text = "{path}\n{prefix}"
-  names = Names { text: text.bytes, terminator: '\n', are_paths: true }
+  names = Names { text: text.bytes, terminator: '\n', are_paths: true, is_windows }
   leap(names, 0, 0, Prefix { from: path.size + 1, size: prefix.size, is_folders: true })
 }
 
@@ -40,4 +41,22 @@ test "only a path in the folders passes them, and no two are put the wrong way r
   if leap_over(prefix, path_a).key < leap_over(prefix, path_b).key {
     expect model.path_key(path_a) < model.path_key(path_b)
   }
+}
+
+test "Windows paths share folders whichever marks they have" {
+  names = Cut.at_both_marks.names("a/b\\c\\1\na\\b/c\\2")
+  expect find_prefix(names, Packing(32), [0, 8]).size == 6
+}
+
+test "a Windows path leaps just as it would with slashes" (
+  shared: Parts,
+  cut: u8,
+  rest: Parts,
+  seed: u32,
+) {
+  var rng = random.new(seed)
+  prefix = "{spell(shared)}/".replace(`\`, "/")
+  path = spell(shared[..Int(cut) % (shared.size + 1)] + rest).replace(`\`, "/")
+  expect leap_over(remarked(prefix, 0.5, edit rng), remarked(path, 0.5, edit rng), is_windows: true)
+    == leap_over(prefix, path)
 }

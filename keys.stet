@@ -151,10 +151,13 @@ pub inline fn read_spelling(names: Names, cursor: Int) -> Reading {
 
   word = names.word_at(cursor)
   in_name = words.count_unmarked(words.mark_equal(word, names.terminator))
-  count = if names.are_paths {
-    min(in_name, words.count_unmarked(words.mark_equal(word, '/')))
-  } else {
-    in_name
+  var count = in_name
+  if names.are_paths {
+    count = min(count, words.count_unmarked(words.mark_equal(word, '/')))
+  }
+
+  if names.is_windows {
+    count = min(count, words.count_unmarked(words.mark_equal(word, '\\')))
   }
 
   prove count == min(names.end(cursor) - cursor, 8)

@@ -39,3 +39,10 @@ test "numbers on each side of a change of code are in order, wherever they fall 
     expect all_keys("{before}{edge - 1}z") < all_keys("{before}{edge.zero_pad(padding)}a")
   }
 }
+
+test "the spelling of a Windows path's part ends at either mark" {
+  part = "x".repeat(each(0..10))
+  text = part + each("/y", `\y`)
+  expect read_spelling(samples.Cut.at_both_marks.names(text), 0)
+    == read_spelling(samples.Cut.at_slashes.names("{part}/y"), 0)
+}

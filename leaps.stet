@@ -9,6 +9,7 @@ import masks
 import ./compare { number_at, rank, size_without_last_digits }
 import ./keys { Reading, Stage }
 import ./names { Names }
+import ./path_order { cut_first_part }
 import ./places { Packing }
 import ./text_order { after_piece, are_alike, by_first_piece, byte_rank, sign }
 
@@ -133,7 +134,7 @@ pub simd fn find_prefix(names: Names, packing: Packing, stage: Stage, places: [I
   var size = min(max_leap, text.size - from)
   drawn = places[draw(from, places.size)]
   for other in [places[places.size / 2], places[places.size - 1], drawn] {
-    size = count_matching(text, packing.cursor(other), Prefix { from, size }, stage is :pieces)
+    size = count_matching(names, packing.cursor(other), Prefix { from, size }, stage is :pieces)
     if size < min_leap { return no_prefix }
   }
 
@@ -142,7 +143,7 @@ pub simd fn find_prefix(names: Names, packing: Packing, stage: Stage, places: [I
     var at = step
     while at < places.size {
       size =
-        count_matching(text, packing.cursor(places[at]), Prefix { from, size }, stage is :pieces)
+        count_matching(names, packing.cursor(places[at]), Prefix { from, size }, stage is :pieces)
       if size < min_leap { return no_prefix }
       at += step
     }
@@ -171,7 +172,7 @@ inline fn size_in_stage(common: [u8], stage: Stage, names: Names) -> Size {
 
   if stage is :digits { return common.skip(0, digits) }
   in_name = common[..common.find_or_end(names.terminator)]
-  in_part = if names.are_paths { in_name[..in_name.find_or_end('/')] } else { in_name }
+  in_part = if names.are_paths { cut_first_part(in_name, names.is_windows) } else { in_name }
   if stage is :pieces { size_without_last_digits(in_part) } else { in_part.size }
 }
 
@@ -195,7 +196,7 @@ pub inline fn over_pieces(names: Names, cursor: Int, prefix: Prefix) -> Reading 
     decreases prefix.size - done
 
     rest = Prefix { from: prefix.from + done, size: prefix.size - done }
-    matching = count_matching(text, at, rest, true)
+    matching = count_matching(names, at, rest, true)
     proof if matching == rest.size { passes_if_alike(names, prefix, done, at) }
     if matching == rest.size { return passed(at + matching) }
 
@@ -240,7 +241,7 @@ pub inline fn over_bytes(names: Names, cursor: Int, prefix: Prefix) -> Reading {
   claim never panics
   claim terminates
 
-  done = count_matching(names.text, cursor, prefix, false)
+  done = count_matching(names, cursor, prefix, false)
   at = cursor + done
   proof skip_same_bytes(names, :digits, prefix, cursor, done)
   proof skip_same_bytes(names, :spelling, prefix, cursor, done)
@@ -260,17 +261,23 @@ pub inline fn left(prefix: Prefix, done: Int, is_lower: Bool, cursor: Int) -> Re
   Reading { key, cursor }
 }
 
-// Returns how many bytes of `prefix` the text has at `at`.
-pub inline fn count_matching(text: [u8], at: Size, prefix: Prefix, ignores_case: Bool) -> Int {
-  proved require at <= text.size, prefix.from + prefix.size <= text.size
-  claim 0 <= result <= prefix.size and at + result <= text.size
-  claim every i in at..at + result { match_up(text[i], text[i - at + prefix.from], ignores_case) }
+// Returns how many bytes of `prefix` the text has at `at`. Unless it ignores case, it lets either
+// mark of a Windows path match the other.
+pub inline fn count_matching(names: Names, at: Size, prefix: Prefix, ignores_case: Bool) -> Int {
+  spec all = names.text
+  proved require at <= all.size, prefix.from + prefix.size <= all.size
+  claim 0 <= result <= prefix.size and at + result <= all.size
+  claim every i in at..at + result {
+    match_up(names, all[i], all[i - at + prefix.from], ignores_case)
+  }
+
   claim result == prefix.size
-    or at + result == text.size
-    or not match_up(text[at + result], text[prefix.from + result], ignores_case)
+    or at + result == all.size
+    or not match_up(names, all[at + result], all[prefix.from + result], ignores_case)
   claim never panics
   claim terminates
 
+  text = names.text
   var done = 0
   while done < prefix.size and max(at, prefix.from) + done + 32 <= text.size {
     block = text[at + done..][..32]
@@ -279,6 +286,8 @@ pub inline fn count_matching(text: [u8], at: Size, prefix: Prefix, ignores_case:
     if different != 0 {
       mismatches = if ignores_case {
         masks.bitmask_x32(k => block[k].lower_ascii() != wanted[k].lower_ascii())
+      } else if names.is_windows {
+        masks.bitmask_x32(k => names.unify(block[k]) != names.unify(wanted[k]))
       } else {
         different
       }
@@ -293,9 +302,7 @@ pub inline fn count_matching(text: [u8], at: Size, prefix: Prefix, ignores_case:
   while done < prefix.size and at + done < text.size {
     byte = text[at + done]
     wanted = text[prefix.from + done]
-    if byte != wanted and not (ignores_case and byte.lower_ascii() == wanted.lower_ascii()) {
-      break
-    }
+    if byte != wanted and not match_up(names, byte, wanted, ignores_case) { break }
 
     done += 1
   }
@@ -303,6 +310,6 @@ pub inline fn count_matching(text: [u8], at: Size, prefix: Prefix, ignores_case:
   min(done, prefix.size)
 }
 
-pub spec fn match_up(a: u8, b: u8, ignores_case: Bool) -> Bool {
-  a == b or (ignores_case and a.lower_ascii() == b.lower_ascii())
+inline fn match_up(names: Names, a: u8, b: u8, ignores_case: Bool) -> Bool {
+  if ignores_case { a.lower_ascii() == b.lower_ascii() } else { names.unify(a) == names.unify(b) }
 }

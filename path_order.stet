@@ -99,7 +99,7 @@ pub inline fn are_parts_before(a: [u8], b: [u8], is_windows: Bool) -> Bool {
   }
 }
 
-inline fn cut_first_part(name: [u8], is_windows: Bool) -> [u8] {
+pub inline fn cut_first_part(name: [u8], is_windows: Bool) -> [u8] {
   spec plain = with_slashes(name, is_windows)
   claim result == first_part(plain)
   claim if has_more_parts(plain) {

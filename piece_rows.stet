@@ -234,8 +234,8 @@ inline fn encode(heads: [u8; 64], tails: [u8; 64], names: Names) -> RowKeys {
       ends,
     }
 
-    prove words.is_made_from(head, tail, names.terminator, names.are_paths)
-    proof words.has_masks(head, tail, names.terminator, names.are_paths)
+    prove words.is_made_from(head, tail, names)
+    proof words.has_masks(head, tail, names)
     (key, left) = encode_lane(
       all_codes.load_le64(8 * lane),
       all_digits.load_le64(8 * lane),

@@ -8,6 +8,7 @@ import ./folder_leaps
 import ./keys { Reading, Stage, middle_rank, read_digits, read_spelling }
 import ./leaps { Prefix }
 import ./names { Names }
+import ./path_order { is_mark }
 import ./piece_rows { read_row, window }
 import ./pieces { read_pieces }
 import ./places { Bookmark, Packing }
@@ -406,8 +407,9 @@ simd fn Source.copy_windows(
         spec earlier_strays = strays
         windows.chunk(8 * row + lane, window).copy_from(text[at + prefix.size..][..window])
         depth = @packing.depth(place) - prefix.behind
-        starts_part = depth == 0 or (depth > 0 and at > 0 and text[at - 1] == '/')
-        if not (starts_part and start.matches(text[at..at + block_size])) {
+        starts_part =
+          depth == 0 or (depth > 0 and at > 0 and is_mark(text[at - 1], @names.is_windows))
+        if not (starts_part and start.matches_folders(@names, text[at..at + block_size])) {
           strays |= u64(1) << (8 * row + lane)
         }
 
@@ -582,4 +584,13 @@ inline fn PrefixStart.matches(self, block: [u8]) -> Bool {
   claim if result { @accepts(block) }
 
   masks.bitmask_x32(k => (block[k] ^ @bytes[k]) & @bits[k] != 0) == 0
+}
+
+// The same, but either mark of a Windows path matches the other.
+inline fn PrefixStart.matches_folders(self, names: Names, block: [u8]) -> Bool {
+  require block.size == block_size
+  claim if result { @accepts_folders(names, block) }
+
+  if not names.is_windows { return @matches(block) }
+  masks.bitmask_x32(k => (names.unify(block[k]) ^ names.unify(@bytes[k])) & @bits[k] != 0) == 0
 }

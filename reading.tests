@@ -1,17 +1,15 @@
 import random
-import ./samples { any_family, spell }
+import ./samples { Cut, any_family, remarked, spell }
 import ./scan
 
 test "rows get the keys that names get singly, and nothing outside the range changes" (
   seed: u32,
-  are_paths: Bool,
+  cut: Cut,
 ) {
   var rng = random.new(seed)
-  text = any_family(edit rng).map(parts => "{spell(parts)}\n").join("")
-  source = Source {
-    names: Names { text: text.bytes, terminator: '\n', are_paths },
-    packing: Packing(32),
-  }
+  plain = any_family(edit rng).map(parts => "{spell(parts)}\n").join("")
+  text = if cut is :at_both_marks { remarked(plain, 0.5, edit rng) } else { plain }
+  source = Source { names: cut.names(text), packing: Packing(32) }
 
   starts = scan.find_starts(source.names)
   var in_rows = Entries(starts.size)
@@ -33,14 +31,14 @@ test "rows get the keys that names get singly, and nothing outside the range cha
 }
 
 test "in rows too, folders are only matched from the start of the cursor's part" {
-  text = "ab/c/x\nAb/c/x\nzab/c/x\nz/ab/c/x\nab/c\n{"\n".repeat(64)}"
-  names = Names { text: text.bytes, terminator: '\n', are_paths: true }
+  text = "ab/c/x\nAb/c/x\nzab/c/x\nz/ab/c/x\nab/c\nz\\ab\\c/x\n{"\n".repeat(64)}"
+  names = each(Cut.at_slashes, Cut.at_both_marks).names(text)
   source = Source { names, packing: Packing(32) }
   prefix = Prefix { from: 0, size: 5, is_folders: true, behind: each(0..=2) }
 
   // These are all the cursors of the names at all offsets.
   var places = List<Int>()
-  for start in 0..40 {
+  for start in 0..50 {
     for depth in 0..=text[start..].find_or_end('\n') {
       places.push(source.packing.advanced(start, depth))
     }

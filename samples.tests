@@ -1,6 +1,14 @@
 // Names for the other tests to use.
 
 import random
+import ./names { Names, Terminator }
+
+// Where names are cut into parts.
+pub type Cut = nowhere | at_slashes | at_both_marks
+
+pub fn Cut.names(self, text: [u8], terminator: Terminator = '\n') -> Names {
+  Names { text, terminator, are_paths: self != :nowhere, is_windows: self == :at_both_marks }
+}
 
 // These were put in order by hand.
 pub const in_order: List<Text> = [

@@ -21,7 +21,7 @@ proof fn skip_same_folders(names: Names, prefix: Prefix, done: Int, at: Int, cou
 proof fn leaves_at_difference(names: Names, prefix: Prefix, at: Int, same: Int, done: Int) {
   require names.has(at), prefix.has_whole_folders(names), 0 <= same < prefix.size
   require are_same(names, at, prefix.from, same),
-    names.byte(at + same) != names.byte(prefix.from + same)
+    names.unify(names.byte(at + same)) != names.unify(names.byte(prefix.from + same))
   require done == names.part_start(prefix.from, prefix.from + same) - prefix.from
 
   spec side = by_name(names, at + done, prefix.from + done)
@@ -35,7 +35,7 @@ pub proof fn passes_if_same(names: Names, prefix: Prefix, mark: Bookmark) {
   spec at = mark.cursor - prefix.behind
 
   require mark.is_in(names), prefix.has_whole_folders(names)
-  require at == mark.start or (at > mark.start and names.byte(at - 1) == '/')
+  require at == mark.start or (at > mark.start and names.is_slash(at - 1))
   require are_same(names, at, prefix.from, prefix.size)
 
   claim exit(names, prefix, mark) == Exit { done: prefix.size, side: 0, cursor: at + prefix.size }

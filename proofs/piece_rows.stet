@@ -386,24 +386,17 @@ spec fn Lane.unread(self) -> Int {
   if @has_ended(7) { 0 } else { pieces.slots_unread(@digits_before(7), @run(7)) }
 }
 
-spec fn Lane.is_made_from(self, head: u64, tail: u64, terminator: u8, are_paths: Bool) -> Bool {
+spec fn Lane.is_made_from(self, head: u64, tail: u64, names: Names) -> Bool {
   every k in 0..8 {
-    byte_of(@codes, k) == code_of(byte_of(head, k), are_paths)
+    byte_of(@codes, k) == code_of(byte_of(head, k), names.are_paths)
       and byte_of(@digits, k) == (if byte_of(head, k).is_digit() { 0xff } else { 0 })
       and byte_of(@later_digits, k) == (if byte_of(tail, k).is_digit() { 0xff } else { 0 })
-      and byte_of(@ends, k)
-        == (if byte_of(head, k) == terminator or (are_paths and byte_of(head, k) == '/') {
-          0xff
-        } else {
-          0
-        })
+      and byte_of(@ends, k) == (if names.ends_part(byte_of(head, k)) { 0xff } else { 0 })
   }
 }
 
-proof fn Lane.has_masks(self, head: u64, tail: u64, terminator: u8, are_paths: Bool) {
-  require @is_made_from(head, tail, terminator, are_paths),
-    ends_with_positions(tail),
-    not terminator.is_digit()
+proof fn Lane.has_masks(self, head: u64, tail: u64, names: Names) {
+  require @is_made_from(head, tail, names), ends_with_positions(tail)
   claim are_masks(@digits, @later_digits, @ends) by bits
   claim (@ends == 0) == every k in 0..8 { byte_of(@ends, k) == 0 } by bits
   claim (tail >> 56) & 15 == byte_of(tail, 7) by bits
@@ -427,7 +420,7 @@ spec fn far_spot(names: Names, cursor: Int, k: Int) -> Int {
 }
 
 proof fn Lane.has_the_runs(self, names: Names, cursor: Int, head: u64, tail: u64, k: Int) {
-  require @is_made_from(head, tail, names.terminator, names.are_paths),
+  require @is_made_from(head, tail, names),
     is_squeezed(names, cursor, head, tail),
     0 <= k <= horizon
   decreases horizon - k
@@ -437,9 +430,7 @@ proof fn Lane.has_the_runs(self, names: Names, cursor: Int, head: u64, tail: u64
 }
 
 proof fn Lane.has_the_slots(self, names: Names, cursor: Int, head: u64, tail: u64, k: Int) {
-  require @is_made_from(head, tail, names.terminator, names.are_paths),
-    is_squeezed(names, cursor, head, tail),
-    0 <= k < 8
+  require @is_made_from(head, tail, names), is_squeezed(names, cursor, head, tail), 0 <= k < 8
   decreases k
   claim @digits_before(k) == digits_before(names, cursor, k)
     and @has_ended(k) == has_ended(names, cursor, k)
@@ -449,7 +440,7 @@ proof fn Lane.has_the_slots(self, names: Names, cursor: Int, head: u64, tail: u6
 
 proof fn Lane.has_the_reading(self, names: Names, cursor: Int, head: u64, tail: u64, key: u64) {
   require names.has(cursor),
-    @is_made_from(head, tail, names.terminator, names.are_paths),
+    @is_made_from(head, tail, names),
     is_squeezed(names, cursor, head, tail)
   require @unread() != 8, every k in 0..8 { slot(key, k) == @code(k) }
   claim pieces.pieces_reading(names, cursor).key == max(key, ended)
@@ -480,14 +471,12 @@ proof fn Lane.ends_anywhere(self, last: Int) {
 }
 
 proof fn lane_is_encoded(names: Names, head: u64, tail: u64, lane: Lane, key: u64, size: Int) {
-  require lane.is_made_from(head, tail, names.terminator, names.are_paths),
-    ends_with_positions(tail),
-    byte_of(tail, 7) != 0
+  require lane.is_made_from(head, tail, names), ends_with_positions(tail), byte_of(tail, 7) != 0
   require lane.unread() != 8, every k in 0..8 { slot(key, k) == lane.code(k) }
   require size == if lane.ends == 0 { max(0, byte_of(tail, 7) - lane.unread()) } else { 0 }
   claim is_encoded(names, head, tail, max(key, ended), size)
 
-  lane.has_masks(head, tail, names.terminator, names.are_paths)
+  lane.has_masks(head, tail, names)
   lane.ends_anywhere(7)
   prove every cursor in 0..names.text.size {
     if is_squeezed(names, cursor, head, tail) {

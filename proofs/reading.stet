@@ -109,7 +109,7 @@ spec fn has_prefix(names: Names, prefix: Prefix, mark: Bookmark) -> Bool {
   }
 
   at = mark.cursor - prefix.behind
-  (at == mark.start or (at > mark.start and names.byte(at - 1) == '/'))
+  (at == mark.start or (at > mark.start and names.is_slash(at - 1)))
     and are_same(names, at, prefix.from, prefix.size)
 }
 
@@ -194,6 +194,12 @@ spec fn PrefixStart.accepts(self, block: [u8]) -> Bool {
   block.size == block_size and every k in 0..block_size { (block[k] ^ @bytes[k]) & @bits[k] == 0 }
 }
 
+spec fn PrefixStart.accepts_folders(self, names: Names, block: [u8]) -> Bool {
+  block.size == block_size and every k in 0..block_size {
+    (names.unify(block[k]) ^ names.unify(@bytes[k])) & @bits[k] == 0
+  }
+}
+
 proof fn differ_only_in_case(a: u8, b: u8) {
   require (a ^ b) & (if b.is_letter() { 0xdf } else { 0xff }) == 0
   claim a.lower_ascii() == b.lower_ascii() by bits
@@ -220,14 +226,15 @@ proof fn no_bits_differ(a: u8, b: u8) {
 
 proof fn PrefixStart.match_is_same(self, names: Names, prefix: Prefix, from: Int) {
   require @is_of(names.text, prefix), prefix.has_whole_folders(names), prefix.size <= block_size
-  require 0 <= from <= names.text.size - block_size, @accepts(names.text[from..from + block_size])
+  require 0 <= from <= names.text.size - block_size,
+    @accepts_folders(names, names.text[from..from + block_size])
   claim are_same(names, from, prefix.from, prefix.size)
 
   prove every at in from..from + prefix.size {
     not names.is_name_end(at - from + prefix.from)
-      and names.byte(at) == names.byte(at - from + prefix.from)
+      and names.unify(names.byte(at)) == names.unify(names.byte(at - from + prefix.from))
   } by {
-    no_bits_differ(names.text[at], @bytes[at - from])
+    no_bits_differ(names.unify(names.text[at]), names.unify(@bytes[at - from]))
   }
 }
 
