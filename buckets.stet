@@ -95,7 +95,7 @@ fn sort_by_inserting(source: Source, edit offsets: [Int]) {
   claim terminates
 
   proof offsets_are_places(source, offsets)
-  multikey.sort_very_few(source, edit offsets, has_pieces: true)
+  multikey.sort_very_few(source, edit offsets, :pieces)
 }
 
 // This is for a text with a huge name. `sort_with` might compare that with every other name, and

@@ -1,5 +1,5 @@
 import ./model
-import ./samples { any_family, any_tree, in_order, spell }
+import ./samples { Cut, any_family, any_tree, in_order, remarked, spell }
 import ./scan
 
 // With these, a few dozen names take the path that millions do.
@@ -20,6 +20,14 @@ fn expect_as_model(text: [u8], offsets: [Int], cursor_bits: Int) {
     tiny_sizes,
   )
   expect paths == model.sorted_paths(text, offsets, '\n')
+
+  var windows_paths = copy offsets
+  sort_packed(
+    Source { ..source, names: Cut.at_both_marks.names(text) },
+    edit windows_paths,
+    tiny_sizes,
+  )
+  expect windows_paths == model.sorted_paths(text, offsets, '\n', is_windows: true)
 }
 
 fn starts_in(text: [u8]) -> List<Int> { scan.find_starts(Names { text, terminator: '\n' }) }
@@ -64,4 +72,17 @@ test "any count of names is sorted by merging, when one is too long for a place"
   expect not Packing(57).fits(Names { text: text.bytes, terminator: '\n' })
   count = each(0..=8 * max_compared + 1)
   expect_as_model(text, List.filled_by(count, at => at * 77 % text.size), 57)
+}
+
+test "trees with both marks are sorted in buckets as the model sorts them" (seed: u32) {
+  var rng = random.new(seed)
+  text = remarked(any_tree(edit rng).join("\n"), 0.5, edit rng)
+  expect_as_model(text, starts_in(text), each(32, 57))
+}
+
+test "a plan can split paths that differ only in their marks" {
+  var rng = random.new(1)
+  path = each("/", "a/b/c", "Backups/vol07/".repeat(4), "{"x".repeat(1100)}/a/b")
+  text = List.filled_by(100, _ => remarked(path, 0.3, edit rng)).join("\n")
+  expect_as_model(text, starts_in(text).reversed(), 32)
 }

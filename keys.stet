@@ -21,21 +21,38 @@ pub type Stage =
   | pieces
   | digits    // The digits of long numbers that have the same length.
   | spelling  // The bytes of parts whose pieces are all equal, from their start again.
+  | marks     // The bytes of Windows paths whose parts are all the same, from their start again.
   | offset    // The offsets of names that are exactly the same.
 
 // A key, and where the one after it starts.
 pub data Reading { key: u64, cursor: Int }
 
 // Returns the stage for names that tied on `key`, or none if nothing can tell them apart.
-pub fn Stage.after(self, key: u64) -> Stage? {
+pub fn Stage.after(self, names: Names, key: u64) -> Stage? {
   match self {
     :pieces if pieces.is_length(key) => :digits
     :pieces => if pieces.is_last(key) { :spelling } else { :pieces }
-    :digits | :spelling if key & 0xff == goes_on => self
+    :digits | :spelling | :marks if key & 0xff == goes_on => self
     :digits => :pieces
-    :spelling => if key & 1 == 1 { :pieces } else { :offset }
+    :spelling if key & 1 == 1 => :pieces
+    :spelling => if names.is_windows { :marks } else { :offset }
+    :marks => :offset
     :offset => none
   }
+}
+
+// Says whether cursors go back to the start of their parts, before the stage `next` reads them.
+pub inline fn Stage.rewinds_for(self, next: Stage) -> Bool {
+  next is :spelling | :marks and next != self
+}
+
+// The stage of marks takes each name as one part, and reads the spelling of that.
+pub inline fn Stage.view(self, names: Names) -> Names {
+  if self is :marks { names.uncut() } else { names }
+}
+
+pub inline fn Stage.reads_as(self) -> Stage {
+  if self is :marks { :spelling } else { self }
 }
 
 // What it takes for keys to be right. Of two names that tied up to the cursors `a` and `b`, the one
@@ -50,7 +67,7 @@ pub spec fn are_faithful(
 ) -> Bool {
   order = by_stage(names, stage, a, b)
   if read_a.key != read_b.key { return order == sign(Int(read_a.key) - Int(read_b.key)) }
-  next = stage.after(read_a.key) else return false
+  next = stage.after(names, read_a.key) else return false
   if (stage is :spelling) != (next is :spelling) { return order == 0 }
   order == by_stage(names, next, read_a.cursor, read_b.cursor)
     and (next is not :digits or names.run(read_a.cursor) == names.run(read_b.cursor))
@@ -67,21 +84,21 @@ pub spec fn keys_left(names: Names, stage: Stage, cursor: Int) -> Int {
   match stage {
     :pieces => 3 * bytes_left + 3
     :digits => 3 * bytes_left + if names.is_digit(cursor) { 2 } else { 4 }
-    :spelling => bytes_left + 1
+    :spelling | :marks => bytes_left + 1
     :offset => 0
   }
 }
 
 // The new cursor starts the next part, or else it's in the same one and fewer keys are to come.
 pub spec fn makes_progress(names: Names, stage: Stage, cursor: Int, reading: Reading) -> Bool {
-  next = stage.after(reading.key) else return false
+  next = stage.after(names, reading.key) else return false
   if stage is :spelling and next is :pieces {
     return names.is_slash(names.end(cursor)) and reading.cursor == names.end(cursor) + 1
   }
 
   cursor <= reading.cursor <= names.end(cursor)
-    and (next is not :offset or names.is_name_end(names.end(cursor)))
-    and ((stage is :pieces and next is :spelling)
+    and (next is not :marks | :offset or names.is_name_end(names.end(cursor)))
+    and (stage.rewinds_for(next)
       or keys_left(names, next, reading.cursor) < keys_left(names, stage, cursor))
 }
 

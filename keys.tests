@@ -10,11 +10,11 @@ fn all_keys(name: [u8]) -> List<u64> {
       :pieces => pieces.read_pieces(names, cursor)
       :digits => read_digits(names, cursor)
       :spelling => read_spelling(names, cursor)
-      :offset => return keys
+      :marks | :offset => return keys
     }
 
     keys.push(reading.key)
-    next = stage.after(reading.key) else return keys
+    next = stage.after(names, reading.key) else return keys
     cursor = if stage is :pieces and next is :spelling { 0 } else { reading.cursor }
     stage = next
   }

@@ -45,7 +45,8 @@ pub type PrefixSize = Int where 0 <= it <= 0xffff
 pub const no_prefix = Prefix { from: 0, size: 0 }
 
 pub spec fn Prefix.suits(self, names: Names, stage: Stage) -> Bool {
-  @is_in_part(names, stage) or (stage is :pieces and @has_whole_folders(names))
+  @is_in_part(stage.view(names), stage.reads_as())
+    or (stage is :pieces and @has_whole_folders(names))
 }
 
 pub spec fn Prefix.has_whole_folders(self, names: Names) -> Bool {

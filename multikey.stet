@@ -280,22 +280,22 @@ inline fn add_ties(
   claim never panics
   claim terminates
 
-  proof if group.to - group.from < 2 or group.stage.after(key) is none {
+  proof if group.to - group.from < 2 or group.stage.after(source.names, key) is none {
     ties_need_nothing(source, entries, pending, group, key)
   }
 
   if group.to - group.from < 2 { return }
-  stage = group.stage.after(key) else return
+  stage = group.stage.after(source.names, key) else return
   if group.to - group.from <= very_few and stage is not :digits {
     proof ties_can_be_compared(source, entries, group, key, stage)
-    sort_very_few(source, edit entries.places[group.from..group.to], stage is :pieces)
+    sort_very_few(source, edit entries.places[group.from..group.to], stage)
     proof source.reordering_keeps_names((old entries).places, entries.places, group.from, group.to)
     proof sorted_part_is_settled(source, old entries, entries, pending, group)
     return
   }
 
-  if group.stage is :pieces and stage is :spelling {
-    source.rewind(edit entries.places[group.from..group.to])
+  if group.stage.rewinds_for(stage) {
+    source.seen_in(stage).rewind(edit entries.places[group.from..group.to])
   }
 
   next = Group {
@@ -310,9 +310,9 @@ inline fn add_ties(
   pending.push(next)
 }
 
-// An insertion sort. Unless `has_pieces`, the cursors' parts are known to have equal pieces.
-pub simd fn sort_very_few(source: Source, edit places: [Int], has_pieces: Bool) {
-  proved require source.are_places(places), can_compare(source, places, has_pieces)
+// An insertion sort. The names have to tie in the stages before `stage`.
+pub simd fn sort_very_few(source: Source, edit places: [Int], stage: Stage) {
+  proved require source.are_places(places), can_compare(source, places, stage)
   claim is_permutation(places, old places)
   claim rises(source, places, places.size)
   claim never panics
@@ -324,7 +324,7 @@ pub simd fn sort_very_few(source: Source, edit places: [Int], has_pieces: Bool) 
     spec before = places
     place = places[next]
     var at = next
-    while at > 0 and goes_before(source, place, places[at - 1], has_pieces) {
+    while at > 0 and goes_before(source, place, places[at - 1], stage) {
       invariant every i in at..next { standing_of(source, place) < standing_of(source, before[i]) }
 
       places[at] = places[at - 1]
@@ -337,19 +337,20 @@ pub simd fn sort_very_few(source: Source, edit places: [Int], has_pieces: Bool) 
 }
 
 // Any two of these tie in their earlier parts. Their cursors tell how the pieces of this part
-// compare, or else those are equal.
-pub spec fn can_compare(source: Source, places: [Int], has_pieces: Bool) -> Bool {
+// compare, or else those are equal. In the last two stages, all their parts are the same.
+pub spec fn can_compare(source: Source, places: [Int], stage: Stage) -> Bool {
   every a in places {
-    every b in places { cursors_tell(source, a, b, has_pieces) }
+    every b in places { cursors_tell(source, a, b, stage) }
   }
 }
 
-pub spec fn cursors_tell(source: Source, a: Int, b: Int, has_pieces: Bool) -> Bool {
+pub spec fn cursors_tell(source: Source, a: Int, b: Int, stage: Stage) -> Bool {
   (names, mark_a, mark_b) = (source.names, source.mark(a), source.mark(b))
+  if stage is :marks | :offset { return by_name(names, mark_a.start, mark_b.start) == 0 }
   (part_a, part_b) = (mark_a.part_start(names), mark_b.part_start(names))
   by_name(names, mark_a.start, mark_b.start) == by_name(names, part_a, part_b)
     and by_pieces(names, part_a, part_b)
-      == if has_pieces { by_pieces(names, mark_a.cursor, mark_b.cursor) } else { 0 }
+      == if stage is :pieces { by_pieces(names, mark_a.cursor, mark_b.cursor) } else { 0 }
 }
 
 pub spec fn standing_of(source: Source, place: Int) -> Int {
@@ -365,8 +366,8 @@ pub spec fn rises(source: Source, places: [Int], end: Int) -> Bool {
   }
 }
 
-inline fn goes_before(source: Source, a: Int, b: Int, has_pieces: Bool) -> Bool {
-  proved require source.is_place(a), source.is_place(b), cursors_tell(source, a, b, has_pieces)
+inline fn goes_before(source: Source, a: Int, b: Int, stage: Stage) -> Bool {
+  proved require source.is_place(a), source.is_place(b), cursors_tell(source, a, b, stage)
   claim result == (standing_of(source, a) < standing_of(source, b))
   claim never panics
   claim terminates
@@ -374,7 +375,7 @@ inline fn goes_before(source: Source, a: Int, b: Int, has_pieces: Bool) -> Bool 
   proof text_order.standing_is_the_order(source.names, source.mark(a).start, source.mark(b).start)
   Source { names, packing } = source
   (cursor_a, cursor_b) = (packing.cursor(a), packing.cursor(b))
-  order = if not has_pieces {
+  order = if stage is not :pieces {
     0
   } else if names.are_paths {
     piece_order(names, cursor_a, cursor_b)
@@ -383,12 +384,13 @@ inline fn goes_before(source: Source, a: Int, b: Int, has_pieces: Bool) -> Bool 
   }
 
   if order != 0 { return order < 0 }
-  if not names.are_paths {
-    return is_spelled_before(names, packing.start(a), packing.start(b))
+  if names.are_paths and stage is not :marks | :offset {
+    rest = path_order(names, source.part_start(a), source.part_start(b))
+    if rest != 0 { return rest < 0 }
   }
 
-  rest = path_order(names, source.part_start(a), source.part_start(b))
-  if rest != 0 { rest < 0 } else { packing.start(a) < packing.start(b) }
+  if names.are_paths and not names.is_windows { return packing.start(a) < packing.start(b) }
+  is_spelled_before(names.uncut(), packing.start(a), packing.start(b))
 }
 
 inline fn add_group(edit pending: List<Group>, group: Group) {

@@ -1,12 +1,14 @@
+import random
 import ./model
 import ./names { Names }
 import ./places { Packing }
+import ./samples { remarked }
 
 // Sorts the lines, checks the answer, and returns how often the average name was in a group that
 // was divided. That measures the work without a clock.
-fn passes_to_sort(lines: [Text], are_paths: Bool = false) -> Int {
+fn passes_to_sort(lines: [Text], are_paths: Bool = false, is_windows: Bool = false) -> Int {
   text = lines.join("\n")
-  names = Names { text: text.bytes, terminator: '\n', are_paths }
+  names = Names { text: text.bytes, terminator: '\n', are_paths, is_windows }
   var starts: List<Int> = [0], visits = 0
   for line in lines[..lines.size - 1] { starts.push(starts[starts.size - 1] + line.size + 1) }
   source = Source { names, packing: Packing(32) }
@@ -21,7 +23,7 @@ fn passes_to_sort(lines: [Text], are_paths: Bool = false) -> Int {
   sorted = entries.places[..starts.size].map(place => source.packing.start(place))
   expect sorted
     == if are_paths {
-      model.sorted_paths(text, starts, '\n')
+      model.sorted_paths(text, starts, '\n', is_windows)
     } else {
       model.sorted_offsets(text, starts, '\n')
     }
@@ -81,4 +83,20 @@ test "nor do they when each folder is listed before its contents" {
 
   // Reading each part's keys would take two hundred passes.
   expect passes_to_sort(folders + files, are_paths: true) <= 20
+}
+
+test "nor do they in Windows paths, whichever marks each has" {
+  var rng = random.new(1)
+  endings = List.filled_by(100, i => "/{i * 77 % 100}")
+  folders = each("/Backups/vol007".repeat(50), "a/".repeat(400), "/".repeat(800))
+  chance = each(0.0, 0.5, 1.0)
+  lines = endings.map(ending => remarked(folders + ending, chance, edit rng))
+  expect passes_to_sort(lines, are_paths: true, is_windows: true)
+    <= passes_to_sort(endings, are_paths: true) + 2
+}
+
+test "the marks of a long path that's repeated take only two more passes" {
+  lines = List.filled(100, "/Backups/vol007".repeat(50))
+  expect passes_to_sort(lines, are_paths: true, is_windows: true)
+    <= passes_to_sort(lines, are_paths: true) + 2
 }

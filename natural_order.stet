@@ -62,8 +62,14 @@ pub fn sort(text: [u8], edit offsets: [Int], terminator: Terminator = '\n') fail
   sort_names(Names { text, terminator }, edit offsets)
 }
 
-// Does the same in path order, in which each folder's contents stand together.
-pub fn sort_paths(text: [u8], edit offsets: [Int], terminator: Terminator = '\n') fails BadOffset {
+// Does the same in path order, in which each folder's contents stand together. With `is_windows`, a
+// backslash parts a path as a slash does.
+pub fn sort_paths(
+  text: [u8],
+  edit offsets: [Int],
+  terminator: Terminator = '\n',
+  is_windows: Bool = false,
+) fails BadOffset {
   claim fails == (old offsets).any(offset => offset < 0 or offset > text.size)
   claim if fails { offsets == old offsets }
   claim if fails bad {
@@ -78,21 +84,29 @@ pub fn sort_paths(text: [u8], edit offsets: [Int], terminator: Terminator = '\n'
     every i in 1..offsets.size {
       earlier = name_at(text, offsets[i - 1], terminator)
       later = name_at(text, offsets[i], terminator)
-      is_path_before(earlier, later) or (earlier == later and offsets[i - 1] <= offsets[i])
+      is_path_before(earlier, later, is_windows)
+        or (earlier == later and offsets[i - 1] <= offsets[i])
     }
   }
 
   // This is what `find_folder` needs.
   claim if succeeds {
-    folders.is_in_path_order(Names { text, terminator, are_paths: true }, offsets)
+    folders.is_in_path_order(Names { text, terminator, are_paths: true, is_windows }, offsets)
   }
 
-  sort_names(Names { text, terminator, are_paths: true }, edit offsets)
-  spec source = Names { text, terminator }
+  sort_names(Names { text, terminator, are_paths: true, is_windows }, edit offsets)
+  spec source = Names { text, terminator, are_paths: true, is_windows }
   prove every i in 1..offsets.size {
-    not path_order.parts_come_before(source.name(offsets[i]), source.name(offsets[i - 1]))
+    not path_order.parts_come_before(
+      folders.plain_name(source, offsets[i]),
+      folders.plain_name(source, offsets[i - 1]),
+    )
   } by {
-    path_order.parts_have_one_order(source.name(offsets[i]), source.name(offsets[i - 1]), [])
+    path_order.parts_have_one_order(
+      folders.plain_name(source, offsets[i]),
+      folders.plain_name(source, offsets[i - 1]),
+      [],
+    )
   }
 }
 

@@ -1,6 +1,8 @@
 import random
 import ./model
-import ./samples { Parts, any_family, any_tree, in_order, path_lists, spell }
+import ./samples {
+  Parts, any_family, any_tree, in_order, path_lists, remarked, spell, uncut_list, windows_lists,
+}
 
 fn sorted_names(names: [Text]) -> List<Text> {
   text = names.map(name => "{name}\n").join("")
@@ -17,6 +19,10 @@ fn expect_as_model(text: [u8], offsets: [Int], terminator: Terminator = '\n') {
   var paths = copy offsets
   sort_paths(text, edit paths, terminator)
   expect paths == model.sorted_paths(text, offsets, terminator)
+
+  var windows_paths = copy offsets
+  sort_paths(text, edit windows_paths, terminator, is_windows: true)
+  expect windows_paths == model.sorted_paths(text, offsets, terminator, is_windows: true)
 }
 
 expect sorted_names(["page10", "Page2", "page1"]) == ["page1", "Page2", "page10"]
@@ -163,7 +169,75 @@ test "trees of paths are sorted as the model sorts them" (seed: u32) {
 }
 
 test "is_path_before can be passed by name, and then a backslash is an ordinary byte" {
-  var paths = samples.windows_lists[0].map(path => copy path.bytes)
+  var paths = windows_lists[0].map(path => copy path.bytes)
   paths.sort_with(is_path_before)
-  expect paths.map(path => path.utf8_lossy()) == samples.uncut_list
+  expect paths.map(path => path.utf8_lossy()) == uncut_list
+}
+
+// Sorts copies of the paths, which lie in the text in a random order, and arrive in another.
+fn expect_order(paths: [Text], is_windows: Bool) {
+  copies = each(1, 20)
+  expected = paths.flat_map(path => List.filled(copies, path))
+  var rng = random.new(each(0..10)), lines = copy expected
+  rng.shuffle(edit lines)
+  text = lines.join("\n")
+  var offsets = find_offsets(text)
+  rng.shuffle(edit offsets)
+  sort_paths(text, edit offsets, is_windows: is_windows)
+  expect offsets.map(offset => name_at(text, offset).utf8_lossy()) == expected
+}
+
+test "the sample Windows paths come out in one order, however they arrive" {
+  expect_order(windows_lists[each(0..4)], is_windows: true)
+}
+
+test "a backslash doesn't part a path unless that's asked for" {
+  expect_order(uncut_list, is_windows: false)
+}
+
+test "if a backslash is the terminator, it ends a Windows path and a slash parts it" {
+  text = `a-b\a/c\a\`
+  var offsets = [0, 4, 8]
+  sort_paths(text, edit offsets, '\\', is_windows: true)
+  expect offsets == [8, 4, 0]
+  expect find_folder(text, offsets, "a", '\\', is_windows: true) == Range { from: 1, to: 2 }
+  expect find_folder(text, offsets, `a\`, '\\', is_windows: true) == Range { from: 1, to: 1 }
+}
+
+test "the first bad offset of a Windows path is refused, and nothing is moved" {
+  var offsets = [2, 4, -1, 0]
+  expect sort_paths(`a\b`, edit offsets, is_windows: true) fails BadOffset { index: 1, offset: 4 }
+  expect offsets == [2, 4, -1, 0]
+}
+
+test "trees with both marks are sorted as the model sorts them" (seed: u32) {
+  var rng = random.new(seed)
+  terminators: List<Terminator> = ['\n', '\n', '\n', '\0', '/', '\\']
+  terminator = terminators[rng.below(terminators.size)]
+  paths = any_tree(edit rng)
+  chance = [0.02, 0.5, 0.98][rng.below(3)]
+  text = (paths + paths[..1].repeat(rng.below(100))).flat_map(path => concat([
+    remarked(path, chance, edit rng),
+    [terminator],
+  ]))
+  var offsets =
+    find_offsets(text, terminator) + List.filled_by(rng.below(20), _ => rng.below(text.size + 1))
+  rng.shuffle(edit offsets)
+  expect_as_model(text, offsets, terminator)
+}
+
+test "a listing with backslashes is sorted and searched as it is with slashes" (seed: u32) {
+  var rng = random.new(seed)
+  paths = any_tree(edit rng)
+  text = paths.join("\n")
+  windows_text = text.replace("/", `\`)
+  var offsets = find_offsets(text), windows_offsets = find_offsets(windows_text)
+  sort_paths(text, edit offsets)
+  sort_paths(windows_text, edit windows_offsets, is_windows: true)
+  expect windows_offsets == offsets
+  for path in paths {
+    folder = path[..rng.below(path.size + 1)]
+    expect find_folder(windows_text, offsets, folder.replace("/", `\`), is_windows: true)
+      == find_folder(text, offsets, folder)
+  }
 }

@@ -23,7 +23,7 @@ pub type Plan {
   last_reads: List<Int?> = [],
 }
 
-type Step = read_keys(Int) | rewind | split(u64) | end_bucket
+type Step = read_keys(Int) | rewind(Stage) | split(u64) | end_bucket
 
 // `depth` is how far into its name the first cursor was, and `earlier` is the read before this one.
 data Read { stage: Stage, prefix: Prefix, depth: Int, earlier: Int? }
@@ -118,16 +118,16 @@ pub fn Plan.new(source: Source, sample: [Int], per_bucket: Size) -> Plan {
         pending.push(keyed)
       }
       :after_tie(key) => {
-        stage = part.stage.after(key) else {
+        stage = part.stage.after(source.names, key) else {
           plan.end_bucket(part)
           proof plan.goes_on(source.names, before, rest, part, [])
           continue
         }
 
         spec var tied = part
-        if part.stage is :pieces and stage is :spelling {
-          source.rewind(edit entries.places[part.from..part.to])
-          plan.steps.push(:rewind)
+        if part.stage.rewinds_for(stage) {
+          source.seen_in(stage).rewind(edit entries.places[part.from..part.to])
+          plan.steps.push(:rewind(stage))
           spec tied = Part { ..part, stage, next: :read_first }
           proof plan.goes_on(source.names, before, rest, part, [tied])
         }
@@ -191,9 +191,9 @@ pub fn Plan.follow(self, source: Source, edit entries: Entries, count: u16) -> O
         source.read_keys(edit entries, from, to, reading.stage, reading.prefix)
         proof @follows_read(source, before, entries, earlier, outcome, ends, time, number, is_level)
       }
-      :rewind => {
-        source.rewind(edit entries.places[from..to])
-        proof @follows_rewind(source, before, entries, outcome, ends, time)
+      :rewind(stage) => {
+        source.seen_in(stage).rewind(edit entries.places[from..to])
+        proof @follows_rewind(source, before, entries, outcome, ends, time, stage)
       }
       :split(pivot) => {
         (equal_from, equal_to) = entries.split(from, to, pivot)

@@ -122,6 +122,10 @@ pub fn Source.entries_for(self, offsets: [Int]) -> Entries {
   entries
 }
 
+pub inline fn Source.seen_in(self, stage: Stage) -> Source {
+  Source { ..self, names: stage.view(@names) }
+}
+
 // Moves each cursor back to the start of its part.
 pub simd fn Source.rewind(self, edit places: [Int]) {
   proved require @holds_places(), @are_places(places)
@@ -197,7 +201,7 @@ pub inline fn Source.find_prefix(self, places: [Int], stage: Stage) -> Prefix {
     if folders.size > 0 { return folders }
   }
 
-  leaps.find_prefix(@names, @packing, stage, places)
+  leaps.find_prefix(stage.view(@names), @packing, stage.reads_as(), places)
 }
 
 // Reads a key for each entry in a range, after leaping over `prefix`.
@@ -287,6 +291,8 @@ inline fn Source.read_one(self, place: Int, stage: Stage, prefix: Prefix) -> Rea
     :digits | :spelling if prefix.size > 0 => leaps.over_bytes(@names, cursor, prefix)
     :digits => read_digits(@names, cursor)
     :spelling => read_spelling(@names, cursor)
+    :marks if prefix.size > 0 => leaps.over_bytes(@names.uncut(), cursor, prefix)
+    :marks => read_spelling(@names.uncut(), cursor)
     :offset => Reading { key: u64(@packing.start(place)), cursor }
   }
 }

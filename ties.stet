@@ -7,7 +7,7 @@ import ./names { Names }
 import ./pieces
 import ./places { Bookmark }
 import ./reading { block_size }
-import ./text_order { by_bytes, by_name, by_pieces, sign, standing }
+import ./text_order { by_bytes, by_marks, by_name, by_pieces, sign, standing }
 
 // The key that a name gets next, and its new cursor. Nothing else decides them, so the name gets
 // the same ones on any core and beside any other names.
@@ -20,7 +20,7 @@ pub spec fn next_reading(names: Names, stage: Stage, prefix: Prefix, mark: Bookm
 
   if stage is :offset { return Reading { key: u64(mark.start), cursor: mark.cursor } }
   if stage is not :pieces and prefix.size == 0 {
-    return keys.bytes_reading(names, stage, mark.cursor)
+    return keys.bytes_reading(stage.view(names), stage.reads_as(), mark.cursor)
   }
 
   found = exit(names, stage, prefix, mark)
@@ -36,7 +36,7 @@ pub spec fn exit(names: Names, stage: Stage, prefix: Prefix, mark: Bookmark) -> 
   if prefix.is_folders {
     folder_leaps.exit(names, prefix, mark)
   } else {
-    leaps.exit(names, stage, prefix, 0, mark.cursor)
+    leaps.exit(stage.view(names), stage.reads_as(), prefix, 0, mark.cursor)
   }
 }
 
@@ -53,20 +53,24 @@ pub spec fn tie(names: Names, stage: Stage, a: Bookmark, b: Bookmark) -> Bool {
   opaque
 
   (part_a, part_b) = (a.part_start(names), b.part_start(names))
-  if by_name(names, a.start, b.start) != by_name(names, part_a, part_b) { return false }
+  rest = if stage is :marks | :offset { 0 } else { by_name(names, part_a, part_b) }
+  if by_name(names, a.start, b.start) != rest { return false }
   (pieces_order, bytes_order) = (by_pieces(names, part_a, part_b), by_bytes(names, part_a, part_b))
   match stage {
     :pieces => pieces_order == by_pieces(names, a.cursor, b.cursor)
     :digits => pieces_order == by_pieces(names, a.cursor, b.cursor)
       and names.run(a.cursor) == names.run(b.cursor)
     :spelling => pieces_order == 0 and bytes_order == by_bytes(names, a.cursor, b.cursor)
-    :offset => pieces_order == 0 and by_name(names, part_a, part_b) == 0
+    :marks => by_marks(names, a.start, b.start) == by_bytes(names.uncut(), a.cursor, b.cursor)
+    :offset => by_marks(names, a.start, b.start) == 0
   }
 }
 
-// Where a name is read from once it has tied on a key. A part's spelling is read from its start.
+// Where a name is read from once it has tied on a key. A part's spelling is read from its start,
+// and a path's marks from the path's.
 pub spec fn resumed(names: Names, stage: Stage, key: u64, mark: Bookmark) -> Bookmark {
-  if stage is :pieces and stage.after(key) == :spelling { mark.rewound(names) } else { mark }
+  next = stage.after(names, key) else return mark
+  if stage.rewinds_for(next) { mark.rewound(next.view(names)) } else { mark }
 }
 
 // Different keys give the order of their names, and equal ones leave them tied.
@@ -78,16 +82,17 @@ pub spec fn keys_decide(names: Names, stage: Stage, a: Keyed, b: Keyed) -> Bool 
       == sign(Int(a.key) - Int(b.key))
   }
 
-  next = stage.after(a.key) else return a.mark.start == b.mark.start
+  next = stage.after(names, a.key) else return a.mark.start == b.mark.start
   tie(names, next, resumed(names, stage, a.key, a.mark), resumed(names, stage, a.key, b.mark))
 }
 
 // A bound on the reads that a name still needs. A leap may get nowhere, but then a key follows it.
 pub spec fn reads_left(names: Names, stage: Stage, mark: Bookmark, may_leap: Bool) -> Int {
+  marks_keys = keys_left(names, :marks, 0) + 1
   later_keys = match stage {
-    :pieces | :digits => names.text.size - mark.part_start(names)
-    :spelling => 3 * (names.text.size - names.end(mark.cursor))
-    :offset => 0
+    :pieces | :digits => names.text.size - mark.part_start(names) + marks_keys
+    :spelling => 3 * (names.text.size - names.end(mark.cursor)) + marks_keys
+    :marks | :offset => 0
   }
 
   2 * (keys_left(names, stage, mark.cursor) + later_keys) + Int(may_leap)
@@ -96,7 +101,7 @@ pub spec fn reads_left(names: Names, stage: Stage, mark: Bookmark, may_leap: Boo
 pub spec fn reads_after(names: Names, stage: Stage, keyed: Keyed) -> Int {
   opaque
 
-  next = stage.after(keyed.key) else return -1
+  next = stage.after(names, keyed.key) else return -1
   reads_left(names, next, resumed(names, stage, keyed.key, keyed.mark), leaps.may_follow(keyed.key))
 }
 
@@ -114,7 +119,7 @@ pub proof fn exit_is_in_name(names: Names, stage: Stage, prefix: Prefix, mark: B
   if prefix.is_folders {
     folder_leaps.exit_is_in_name(names, prefix, mark)
   } else {
-    leaps.exit_is_in_name(names, stage, prefix, 0, mark.cursor)
+    leaps.exit_is_in_name(stage.view(names), stage.reads_as(), prefix, 0, mark.cursor)
   }
 }
 
@@ -146,7 +151,7 @@ pub proof fn reading_moves_on(names: Names, stage: Stage, prefix: Prefix, mark: 
     key_moves_on(names, stage, mark.moved(found.cursor), pieces.pieces_reading(names, found.cursor))
   } else if prefix.size > 0 {
     unfold reads_after(names, stage, next)
-    leaps.rank_keeps_the_stage(stage, prefix, found, next.key)
+    leaps.rank_keeps_the_stage(names, stage, prefix, found, next.key)
   } else {
     keys.byte_keys_make_progress(names, stage, mark.cursor)
     key_moves_on(names, stage, mark, keys.bytes_reading(names, stage, mark.cursor))
@@ -169,7 +174,7 @@ proof fn faithful_keys_decide(
 
   unfold tie(names, stage, a, b)
   text_order.standing_is_the_order(names, a.start, b.start)
-  if read_a.key == read_b.key and stage.after(read_a.key) is some(next) {
+  if read_a.key == read_b.key and stage.after(names, read_a.key) is some(next) {
     a.stays_in_part(names, min(read_a.cursor, names.end(a.cursor)))
     b.stays_in_part(names, min(read_b.cursor, names.end(b.cursor)))
     a.stays_in_part(names, a.part_start(names))
@@ -196,9 +201,9 @@ proof fn exits_decide(names: Names, stage: Stage, prefix: Prefix, a: Bookmark, b
     folder_leaps.exit_is_in_name(names, prefix, b)
     folder_leaps.exits_compare(names, prefix, a, b)
   } else {
-    leaps.exit_is_in_name(names, stage, prefix, 0, a.cursor)
-    leaps.exit_is_in_name(names, stage, prefix, 0, b.cursor)
-    leaps.exits_compare(names, stage, prefix, 0, a.cursor, b.cursor)
+    leaps.exit_is_in_name(stage.view(names), stage.reads_as(), prefix, 0, a.cursor)
+    leaps.exit_is_in_name(stage.view(names), stage.reads_as(), prefix, 0, b.cursor)
+    leaps.exits_compare(stage.view(names), stage.reads_as(), prefix, 0, a.cursor, b.cursor)
   }
 }
 

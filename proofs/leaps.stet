@@ -99,9 +99,15 @@ pub proof fn exits_compare(names: Names, stage: Stage, prefix: Prefix, done: Int
 }
 
 // Names that tie on a leap's key stay in their stage, and may only leap again if they passed.
-pub proof fn rank_keeps_the_stage(stage: Stage, prefix: Prefix, found: Exit, key: u64) {
+pub proof fn rank_keeps_the_stage(
+  names: Names,
+  stage: Stage,
+  prefix: Prefix,
+  found: Exit,
+  key: u64,
+) {
   require stage is not :offset,
     found.side == 0 or 0 <= found.done < prefix.size,
     key == found.key(prefix)
-  claim stage.after(key) == stage and may_follow(key) == (found.side == 0)
+  claim stage.after(names, key) == stage and may_follow(key) == (found.side == 0)
 }

@@ -641,7 +641,7 @@ proof fn ties_need_nothing(
 ) {
   require are_ties(source, entries, group, key),
     has_divided(source, entries, pending, group, group.to)
-  require group.to - group.from < 2 or group.stage.after(key) is none
+  require group.to - group.from < 2 or group.stage.after(source.names, key) is none
   claim has_divided(source, entries, pending, group, group.from)
 }
 
@@ -653,11 +653,11 @@ proof fn ties_can_be_compared(
   stage: Stage,
 ) {
   require are_ties(source, entries, group, key),
-    group.stage.after(key) == stage,
+    group.stage.after(source.names, key) == stage,
     stage is not :digits
 
   spec part = entries.places[group.from..group.to]
-  claim can_compare(source, part, stage is :pieces)
+  claim can_compare(source, part, stage)
 }
 
 proof fn sorted_part_is_settled(
@@ -691,7 +691,7 @@ proof fn ties_go_on(
     are_ties(source, before, group, key),
     are_waiting(source, before, pending, group.to)
   require group.from == next.from < next.to == group.to,
-    group.stage.after(key) == next.stage,
+    group.stage.after(source.names, key) == next.stage,
     not next.has_keys
   require next.may_leap == leaps.may_follow(key),
     next.max_reads == group.max_reads - 1,

@@ -22,7 +22,7 @@ spec fn Plan.read(self, number: Int) -> Read {
 spec fn Plan.nodes_after(self, step: Step, node: Node) -> [Node] {
   match step {
     :read_keys(number) => [Node { stage: @read(number).stage, last_read: number, next: :split }]
-    :rewind => [Node { ..node, stage: :spelling, next: :read_first }]
+    :rewind(stage) => [Node { ..node, stage, next: :read_first }]
     :split(pivot) => [node, Node { ..node, next: :after_tie(pivot) }, node]
     :end_bucket => [node]
   }
@@ -56,15 +56,18 @@ spec fn Read.is_for(self, names: Names, stage: Stage, last_read: Int?) -> Bool {
   @stage == stage and @prefix.suits(names, stage) and @earlier == last_read
 }
 
-spec fn Node.needs_rewind(self) -> Bool {
-  @next is :after_tie(key) and @stage is :pieces and @stage.after(key) == :spelling
+spec fn Node.needs_rewind(self, names: Names, stage: Stage) -> Bool {
+  @next is :after_tie(key) and @stage.after(names, key) == stage and @stage.rewinds_for(stage)
 }
 
 // The stage in which a node's names can be read as they are.
-spec fn Node.read_stage(self) -> Stage? {
+spec fn Node.read_stage(self, names: Names) -> Stage? {
   match @next {
     :read_first => @stage
-    :after_tie(key) => if @needs_rewind() { none } else { @stage.after(key) }
+    :after_tie(key) => {
+      stage = try @stage.after(names, key)
+      if @stage.rewinds_for(stage) { none } else { stage }
+    }
     :split => none
   }
 }
@@ -80,9 +83,9 @@ spec fn Plan.allows(
   match step {
     :read_keys(number) => 0 <= number == read_count
       and number < @reads.size
-      and node.read_stage() is some(stage)
+      and node.read_stage(names) is some(stage)
       and @read(number).is_for(names, stage, node.last_read)
-    :rewind => node.needs_rewind()
+    :rewind(stage) => node.needs_rewind(names, stage)
     :split(_) => node.next is :split
     :end_bucket => 0 <= done < @last_reads.size and @last_reads[done] == node.last_read
   }
@@ -225,9 +228,9 @@ spec fn Plan.track(self, names: Names, offset: Int, time: Int) -> Track {
       seen: track.seen + [mark],
     }
     :read_keys(_) => Track { ..track, seen: track.seen + [none] }
-    :rewind if track.node == done => Track {
+    :rewind(stage) if track.node == done => Track {
       ..track,
-      keyed: Keyed { mark: mark.rewound(names), key: 0 },
+      keyed: Keyed { mark: mark.rewound(stage.view(names)), key: 0 },
     }
     :split(pivot) if track.node == done => Track {
       ..track,
@@ -518,17 +521,19 @@ proof fn Plan.follows_rewind(
   outcome: Outcome,
   ends: [Size],
   time: Int,
+  stage: Stage,
 ) {
   spec range = range_of(outcome, ends)
 
   require @is_following(source, before, outcome, ends, time),
     0 <= time < @steps.size,
-    @steps[time] is :rewind
+    @steps[time] == :rewind(stage)
   require source.suits(before), 0 <= range.0 <= range.1 <= before.count()
   require after.has_sizes_of(before), after.is_same_outside(before, range.0, range.1)
   require every at in range.0..range.1 {
     after.places[at] >= 0
-      and source.mark(after.places[at]) == source.mark(before.places[at]).rewound(source.names)
+      and source.mark(after.places[at])
+        == source.mark(before.places[at]).rewound(stage.view(source.names))
   }
 
   claim source.keeps_names(before.places, after.places, range.0, range.1)
