@@ -13,3 +13,29 @@ test "with --paths, they're printed in path order"
   expect main() == 0
   expect Stdout.out.utf8() == "a\na/b\na.txt\na 2/b\n"
 }
+
+const photos: List<Text> = [
+  `C:\photos`,
+  `C:\photos\2026\x.jpg`,
+  `C:\photos\b2.jpg`,
+  `C:\photos\b10.jpg`,
+  `C:\photos.txt`,
+  `C:\photos 2\a.jpg`,
+  `C:\photos2\a.jpg`,
+]
+
+test "with --windows-paths, a backslash parts them too"
+    with Env = FakeEnv { arguments: ["--windows-paths"] },
+      Stdin = FakeStdin.new(photos.reversed().join("\n")),
+      Stdout, Console = FakeStdout.new() {
+  expect main() == 0
+  expect Stdout.out.utf8() == photos.join("\n") + "\n"
+}
+
+test "with only --paths, it doesn't"
+    with Env = FakeEnv { arguments: ["--paths"] },
+      Stdin = FakeStdin.new("a\\b\na.txt"),
+      Stdout, Console = FakeStdout.new() {
+  expect main() == 0
+  expect Stdout.out.utf8() == "a.txt\na\\b\n"
+}
