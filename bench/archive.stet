@@ -4,6 +4,8 @@
 //     archive make paths > tmp/paths.txt
 //     archive time tmp/paths.txt
 //     archive time-paths tmp/paths.txt
+//     tr / '\\' < tmp/paths.txt > tmp/windows.txt
+//     archive time-windows tmp/windows.txt
 
 import io
 import natural_order { find_offsets }
@@ -17,7 +19,7 @@ type Usage {}
 
 Usage is Shown {
   fn text(self) -> LogLine {
-    "usage: archive make LISTING, archive time FILE, or archive time-paths FILE"
+    "usage: archive make LISTING, or archive time|time-paths|time-windows FILE"
   }
 }
 
@@ -26,22 +28,22 @@ fn main() {
   if verb == "make" {
     listing = Listing.all.first_where(listing => subject == listing.name) else fail Usage {}
     Stdout.write(listing.names(listing.full_count))
-  } else if verb == "time" or verb == "time-paths" {
-    time_sorts(io.read("{subject}"), are_paths: verb == "time-paths")
+  } else if verb == "time" or verb == "time-paths" or verb == "time-windows" {
+    time_sorts(io.read("{subject}"), are_paths: verb != "time", is_windows: verb == "time-windows")
   } else {
     fail Usage {}
   }
 }
 
 // Prints the median times, and a checksum by which two builds' answers can be compared.
-fn time_sorts(text: [u8], are_paths: Bool) {
+fn time_sorts(text: [u8], are_paths: Bool, is_windows: Bool) {
   var finds = List<Duration>(), sorts = List<Duration>(), checksum: u64 = 0
   began = Clock.monotonic()
   while sorts.size < 3 or Clock.monotonic() - began < min_run_time {
     start = Clock.monotonic()
     var offsets = find_offsets(text)
     found = Clock.monotonic()
-    sort_in_order(text, edit offsets, are_paths)
+    sort_in_order(text, edit offsets, are_paths, is_windows: is_windows)
     finds.push(found - start)
     sorts.push(Clock.monotonic() - found)
     checksum = 0

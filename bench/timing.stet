@@ -20,9 +20,10 @@ pub fn sort_in_order(
   edit offsets: [Int],
   are_paths: Bool,
   terminator: natural_order.Terminator = '\n',
+  is_windows: Bool = false,
 ) {
   if are_paths {
-    natural_order.sort_paths(text, edit offsets, terminator)
+    natural_order.sort_paths(text, edit offsets, terminator, is_windows)
   } else {
     natural_order.sort(text, edit offsets, terminator)
   }
