@@ -22,12 +22,10 @@ pub inline fn goes_before(names: Names, a: Size, b: Size) -> Bool {
   // Most names differ within 128 bytes, and looking at all of those is quicker than a loop whose
   // end is hard to predict.
   if max(a, b) + 128 + 16 <= names.text.size {
-    order = if not names.are_paths {
-      order_in_128(names.not_paths(), a, b, true)
-    } else if not names.is_windows {
-      order_in_128(names.not_windows(), a, b, false)
-    } else {
+    order = if names.are_paths {
       order_in_128(names, a, b, false)
+    } else {
+      order_in_128(names.not_paths(), a, b, true)
     }
 
     if order != 0 { return order < 0 }
@@ -67,28 +65,16 @@ pub inline fn path_order(names: Names, a: Size, b: Size) -> Int {
   claim never panics
   claim terminates
 
-  if names.is_windows { windows_path_order(names, a, b) } else { plain_path_order(names, a, b) }
+  if names.is_windows { order_of_parts<1>(names, a, b) } else { order_of_parts<0>(names, a, b) }
 }
 
-simd fn windows_path_order(names: Names, a: Size, b: Size) -> Int {
-  proved require names.has(a), names.has(b)
-  claim sign(result) == by_name(names, a, b)
-
-  order_of_parts(names, a, b)
-}
-
-simd fn plain_path_order(names: Names, a: Size, b: Size) -> Int {
-  proved require names.has(a), names.has(b), not names.is_windows
-  claim sign(result) == by_name(names, a, b)
-
-  order_of_parts(names.not_windows(), a, b)
-}
-
-inline fn order_of_parts(names: Names, a: Size, b: Size) -> Int {
-  proved require names.has(a), names.has(b)
-  claim sign(result) == by_name(names, a, b)
+simd fn order_of_parts<is_win>(given: Names, a: Size, b: Size) -> Int {
+  proved require given.has(a), given.has(b), is_win == Int(given.is_windows)
+  claim sign(result) == by_name(given, a, b)
   claim never panics
   claim terminates
+
+  names = given.built_for(is_win)
 
   // Only the part that has the first different byte matters.
   same = count_alike(names, a, b, false)
@@ -117,7 +103,11 @@ pub inline fn piece_order(names: Names, a: Size, b: Size) -> Int {
     if order != 0 or (names.ends_at(a + alike) and names.ends_at(b + alike)) { return order }
   }
 
-  piece_order_by_value(names, a, b, alike)
+  if names.is_windows {
+    piece_order_by_value<1>(names, a, b, alike)
+  } else {
+    piece_order_by_value<0>(names, a, b, alike)
+  }
 }
 
 // Compares the next bytes of two names that match so far. Runs of digits that are equally long
@@ -176,13 +166,20 @@ pub simd fn is_spelled_before(names: Names, a: Size, b: Size) -> Bool {
 }
 
 // Does the work of `piece_order` when the first difference may be inside a number.
-simd fn piece_order_by_value(names: Names, from_a: Size, from_b: Size, first_alike: Size) -> Int {
-  proved require names.has(from_a + first_alike), names.has(from_b + first_alike)
-  proved require is_first_difference(names, from_a, from_b, first_alike, true)
-  claim sign(result) == by_pieces(names, from_a, from_b)
+simd fn piece_order_by_value<is_win>(
+  given: Names,
+  from_a: Size,
+  from_b: Size,
+  first_alike: Size,
+) -> Int {
+  proved require given.has(from_a + first_alike), given.has(from_b + first_alike)
+  proved require is_first_difference(given, from_a, from_b, first_alike, true)
+  proved require is_win == Int(given.is_windows)
+  claim sign(result) == by_pieces(given, from_a, from_b)
   claim never panics
   claim terminates
 
+  names = given.built_for(is_win)
   text = names.text
   var a = from_a, b = from_b, alike = first_alike
   loop {

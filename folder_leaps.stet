@@ -40,13 +40,23 @@ spec fn exit_from(names: Names, prefix: Prefix, done: Int, at: Int) -> Exit {
 }
 
 // Returns the folders that the paths at these places seem to share, if there are any.
-pub simd fn find_prefix(names: Names, packing: Packing, places: [Int]) -> Prefix {
+pub inline fn find_prefix(names: Names, packing: Packing, places: [Int]) -> Prefix {
+  if names.is_windows {
+    find_prefix_for<1>(names, packing, places)
+  } else {
+    find_prefix_for<0>(names, packing, places)
+  }
+}
+
+simd fn find_prefix_for<is_win>(given: Names, packing: Packing, places: [Int]) -> Prefix {
   require places.size > 0
-  proved require names.are_paths,
-    every place in places { place >= 0 and packing.mark(place).is_in(names) }
-  claim result == no_prefix or result.has_whole_folders(names)
+  proved require given.are_paths, is_win == Int(given.is_windows)
+  proved require every place in places { place >= 0 and packing.mark(place).is_in(given) }
+  claim result == no_prefix or result.has_whole_folders(given)
   claim never panics
   claim terminates
+
+  names = given.built_for(is_win)
 
   // A listing has each folder's own name before its contents, so the first name is a poor sample.
   shift = leaps.draw(packing.cursor(places[0]), places.size)
@@ -63,10 +73,8 @@ pub simd fn find_prefix(names: Names, packing: Packing, places: [Int]) -> Prefix
     size = count_matching(names, other, Prefix { from, size }, false)
   }
 
-  common = text[from..from + size]
-  last_slash =
-    names.find_last_mark(common[..common.find_or_end(names.terminator)]) else return no_prefix
-  Prefix { from, size: last_slash + 1, is_folders: true, behind }
+  end = names.find_part_start(from, from + text[from..from + size].find_or_end(names.terminator))
+  if end == from { no_prefix } else { Prefix { from, size: end - from, is_folders: true, behind } }
 }
 
 pub inline fn leap(names: Names, start: Int, cursor: Int, prefix: Prefix) -> Reading {

@@ -48,7 +48,7 @@ pub inline fn Stage.rewinds_for(self, next: Stage) -> Bool {
 
 // The stage of marks takes each name as one part, and reads the spelling of that.
 pub inline fn Stage.view(self, names: Names) -> Names {
-  if self is :marks { names.uncut() } else { names }
+  if names.is_windows and self is :marks { names.uncut() } else { names }
 }
 
 pub inline fn Stage.reads_as(self) -> Stage {

@@ -311,7 +311,16 @@ inline fn add_ties(
 }
 
 // An insertion sort. The names have to tie in the stages before `stage`.
-pub simd fn sort_very_few(source: Source, edit places: [Int], stage: Stage) {
+pub inline fn sort_very_few(source: Source, edit places: [Int], stage: Stage) {
+  if source.names.is_windows {
+    insert_each<1>(source, edit places, stage)
+  } else {
+    insert_each<0>(source, edit places, stage)
+  }
+}
+
+simd fn insert_each<is_win>(source: Source, edit places: [Int], stage: Stage) {
+  proved require is_win == Int(source.names.is_windows)
   proved require source.are_places(places), can_compare(source, places, stage)
   claim is_permutation(places, old places)
   claim rises(source, places, places.size)
@@ -324,7 +333,7 @@ pub simd fn sort_very_few(source: Source, edit places: [Int], stage: Stage) {
     spec before = places
     place = places[next]
     var at = next
-    while at > 0 and goes_before(source, place, places[at - 1], stage) {
+    while at > 0 and goes_before(source.built_for(is_win), place, places[at - 1], stage) {
       invariant every i in at..next { standing_of(source, place) < standing_of(source, before[i]) }
 
       places[at] = places[at - 1]

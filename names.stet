@@ -1,5 +1,6 @@
 // Where names and their parts start and end in a block of text.
 
+import masks
 import ./path_order { is_mark }
 
 // A letter or a digit can't end names, since it could be taken for part of a piece.
@@ -109,11 +110,13 @@ pub inline fn Names.not_paths(self) -> Names {
   @uncut()
 }
 
-// The same, for the tests for backslashes.
-pub inline fn Names.not_windows(self) -> Names {
-  proved require not @is_windows
+// A function that's generic in `is_win` is built twice, with 1 for Windows paths and 0 for other
+// names. It passes this to its inlined code, so other names never pay for the tests for
+// backslashes.
+pub inline fn Names.built_for(self, is_win: Int) -> Names {
+  proved require is_win == Int(@is_windows)
 
-  Names { ..self, is_windows: false }
+  Names { ..self, is_windows: is_win == 1 }
 }
 
 // The same names, each taken as one part.
@@ -130,8 +133,9 @@ pub inline fn Names.ends_part(self, byte: u8) -> Bool {
 
 // Makes the two marks of a Windows path the same, unless one of them is the terminator.
 pub inline fn Names.unify(self, byte: u8) -> u8 {
-  has_two_marks = @is_windows and not is_mark(@terminator, true)
-  if byte == (if has_two_marks { u8('\\') } else { '/' }) { '/' } else { byte }
+  if not @is_windows { return byte }
+  other_mark: u8 = if is_mark(@terminator, true) { '/' } else { '\\' }
+  if byte == other_mark { '/' } else { byte }
 }
 
 pub inline fn Names.ends_at(self, at: Int) -> Bool { at == @text.size or @ends_part(@text[at]) }
@@ -142,20 +146,44 @@ pub inline fn Names.find_part_start(self, start: Int, at: Int) -> Size {
   claim never panics
   claim terminates
 
-  if @are_paths and @find_last_mark(@text[start..at]) is some(slash) {
+  if @is_windows {
+    after_last_mark(@text, start, at)
+  } else if @are_paths and @text[start..at].find_last('/') is some(slash) {
     start + slash + 1
   } else {
     start
   }
 }
 
-pub inline fn Names.find_last_mark(self, path: [u8]) -> Int? {
-  claim if result is some(at) { 0 <= at < path.size and is_mark(path[at], @is_windows) }
-  claim every at in (result else -1) + 1..path.size { not is_mark(path[at], @is_windows) }
+// Looks back from `at` for either mark, 32 bytes at a time. Returns `start` if there's none from
+// there on.
+inline fn after_last_mark(text: [u8], start: Size, at: Size) -> Size {
+  proved require start <= at <= text.size
+  claim start <= result <= at and (result == start or is_mark(text[result - 1], true))
+  claim every i in result..at { not is_mark(text[i], true) }
   claim never panics
   claim terminates
 
-  if @is_windows { path.find_last_where(byte => is_mark(byte, true)) } else { path.find_last('/') }
+  var end = at
+  while end > start and end >= 32 {
+    invariant end <= at and every i in end..at { not is_mark(text[i], true) }
+    decreases end
+
+    block = text[end - 32..end]
+    marks = masks.bitmask_x32(k => is_mark(block[k], true))
+    if marks != 0 { return max(start, end - marks.leading_zeros()) }
+    end -= 32
+  }
+
+  // Only the first few bytes of the text are looked at singly.
+  while end > start and not is_mark(text[end - 1], true) {
+    invariant end <= at and every i in end..at { not is_mark(text[i], true) }
+    decreases end
+
+    end -= 1
+  }
+
+  max(start, end)
 }
 
 // Returns the byte at `at`, or a terminator at the end of the text.

@@ -184,7 +184,12 @@ pub fn find_folder(
   claim never panics
   claim terminates
 
-  folders.find(Names { text, terminator, are_paths: true, is_windows }, offsets, path)
+  paths = Names { text, terminator, are_paths: true, is_windows }
+  if is_windows {
+    folders.find<1>(paths, offsets, path)
+  } else {
+    folders.find<0>(paths, offsets, path)
+  }
 }
 
 // Returns the offset of each name in `text`, in the text's own order. The last name needs no

@@ -122,6 +122,12 @@ pub fn Source.entries_for(self, offsets: [Int]) -> Entries {
   entries
 }
 
+pub inline fn Source.built_for(self, is_win: Int) -> Source {
+  proved require is_win == Int(@names.is_windows)
+
+  Source { ..self, names: @names.built_for(is_win) }
+}
+
 pub inline fn Source.seen_in(self, stage: Stage) -> Source {
   Source { ..self, names: stage.view(@names) }
 }
@@ -231,7 +237,21 @@ pub inline fn Source.read_keys(
   }
 }
 
-simd fn Source.read_singly(
+inline fn Source.read_singly(
+  self,
+  edit keys: [u64],
+  edit places: [Int],
+  stage: Stage,
+  prefix: Prefix,
+) {
+  if @names.is_windows {
+    @read_each<1>(edit keys, edit places, stage, prefix)
+  } else {
+    @read_each<0>(edit keys, edit places, stage, prefix)
+  }
+}
+
+simd fn Source.read_each<is_win>(
   self,
   edit keys: [u64],
   edit places: [Int],
@@ -239,6 +259,7 @@ simd fn Source.read_singly(
   prefix: Prefix,
 ) {
   require keys.size == places.size
+  proved require is_win == Int(@names.is_windows)
   proved require @holds_places(), @are_places(places), prefix.suits(@names, stage)
   claim every at in 0..places.size {
     @has_read(stage, prefix, (old places)[at], keys[at], places[at])
@@ -255,7 +276,7 @@ simd fn Source.read_singly(
 
     cursor = @packing.cursor(place)
     reading = if @names.are_paths {
-      @read_one(place, stage, prefix)
+      @built_for(is_win).read_one(place, stage, prefix)
     } else {
       Source { ..self, names: @names.not_paths() }.read_one(place, stage, prefix)
     }
@@ -288,11 +309,10 @@ inline fn Source.read_one(self, place: Int, stage: Stage, prefix: Prefix) -> Rea
         leap
       }
     }
-    :digits | :spelling if prefix.size > 0 => leaps.over_bytes(@names, cursor, prefix)
+    :digits | :spelling | :marks if prefix.size > 0 =>
+      leaps.over_bytes(stage.view(@names), cursor, prefix)
     :digits => read_digits(@names, cursor)
-    :spelling => read_spelling(@names, cursor)
-    :marks if prefix.size > 0 => leaps.over_bytes(@names.uncut(), cursor, prefix)
-    :marks => read_spelling(@names.uncut(), cursor)
+    :spelling | :marks => read_spelling(stage.view(@names), cursor)
     :offset => Reading { key: u64(@packing.start(place)), cursor }
   }
 }
@@ -351,8 +371,14 @@ inline fn Source.read_batch(
   claim never panics
   claim terminates
 
-  strays = @copy_windows(places, count, prefix, edit windows)
-  var hard = @encode_windows(windows, count, prefix, strays, edit keys, edit places)
+  var hard = if @names.is_windows {
+    strays = @copy_windows<1>(places, count, prefix, edit windows)
+    @encode_windows<1>(windows, count, prefix, strays, edit keys, edit places)
+  } else {
+    strays = @copy_windows<0>(places, count, prefix, edit windows)
+    @encode_windows<0>(windows, count, prefix, strays, edit keys, edit places)
+  }
+
   while hard != 0 {
     invariant every at in 0..count {
       @is_read_unless(has_bit(hard, at), prefix, (old places)[at], keys[at], places[at])
@@ -375,7 +401,7 @@ inline fn Source.last_cursor(self, prefix: Prefix) -> Int {
 
 // Copies the text that follows the prefix in each name. Returns a bit for each name that doesn't
 // have the prefix, or spells its numbers another way.
-simd fn Source.copy_windows(
+simd fn Source.copy_windows<is_win>(
   self,
   places: [Int],
   count: BatchSize,
@@ -384,14 +410,15 @@ simd fn Source.copy_windows(
 ) -> u64 {
   require places.size == batch_size + lookahead, windows.size == batch_size * window
   require prefix.size <= block_size, prefix.from <= @last_cursor(prefix)
-  proved require @are_places(places), @suits_rows(prefix)
+  proved require @are_places(places), @suits_rows(prefix), is_win == Int(@names.is_windows)
   claim every at in 0..whole_rows(count) {
     @has_window(prefix, places[at], has_bit(result, at), window_at(windows, at))
   }
 
   claim never panics
 
-  text = @names.text
+  names = @names.built_for(is_win)
+  text = names.text
   last_cursor = @last_cursor(prefix)
   start = PrefixStart(text, prefix)
   var strays: u64 = 0
@@ -414,8 +441,8 @@ simd fn Source.copy_windows(
         windows.chunk(8 * row + lane, window).copy_from(text[at + prefix.size..][..window])
         depth = @packing.depth(place) - prefix.behind
         starts_part =
-          depth == 0 or (depth > 0 and at > 0 and is_mark(text[at - 1], @names.is_windows))
-        if not (starts_part and start.matches_folders(@names, text[at..at + block_size])) {
+          depth == 0 or (depth > 0 and at > 0 and is_mark(text[at - 1], names.is_windows))
+        if not (starts_part and start.matches_folders(names, text[at..at + block_size])) {
           strays |= u64(1) << (8 * row + lane)
         }
 
@@ -439,7 +466,7 @@ simd fn Source.copy_windows(
 }
 
 // Returns a bit for each entry that has to be read singly. Their places are left as they were.
-simd fn Source.encode_windows(
+simd fn Source.encode_windows<is_win>(
   self,
   windows: [u8],
   count: BatchSize,
@@ -450,6 +477,7 @@ simd fn Source.encode_windows(
 ) -> u64 {
   require places.size == batch_size + lookahead, windows.size == batch_size * window
   require keys.size == batch_size
+  proved require is_win == Int(@names.is_windows)
   proved require @holds_places(), @are_places(places), @suits_rows(prefix)
   proved require every at in 0..whole_rows(count) {
     @has_window(prefix, places[at], has_bit(strays, at), window_at(windows, at))
@@ -494,7 +522,7 @@ simd fn Source.encode_windows(
     }
 
     (new_keys, new_places, hard) =
-      @encode_row(row_windows, old_places, prefix, u8.wrap(strays >> at))
+      @built_for(is_win).encode_row(row_windows, old_places, prefix, u8.wrap(strays >> at))
     proof adds_row_bits(all_hard, hard, at)
     prove every i in at..at + 8 {
       @is_read_unless(
