@@ -29,9 +29,14 @@ pub fn sort_in_order(
   }
 }
 
-pub fn time_to_sort(text: [u8], edit offsets: [Int], are_paths: Bool = false) -> Duration {
+pub fn time_to_sort(
+  text: [u8],
+  edit offsets: [Int],
+  are_paths: Bool = false,
+  is_windows: Bool = false,
+) -> Duration {
   start = cpu_time()
-  sort_in_order(text, edit offsets, are_paths)
+  sort_in_order(text, edit offsets, are_paths, is_windows: is_windows)
   cpu_time() - start
 }
 
@@ -42,11 +47,12 @@ pub fn sorted_in_time(
   given: [Int],
   limit: Duration,
   are_paths: Bool = false,
+  is_windows: Bool = false,
 ) -> List<Int> {
   var times = List<Duration>()
   for _ in 0..tries {
     var offsets = copy given
-    time = time_to_sort(text, edit offsets, are_paths)
+    time = time_to_sort(text, edit offsets, are_paths, is_windows)
     if time <= limit { return offsets }
     times.push(time)
   }

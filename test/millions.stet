@@ -1,6 +1,6 @@
-// Sorts a million names of each shape, or fewer if they are long, in both orders, and checks the
-// answers. Unlike the other tests, this runs on several cores. vectors.sh also runs it with vector
-// instructions.
+// Sorts a million names of each shape, or fewer if they are long, in both orders and as Windows
+// paths, and checks the answers. Unlike the other tests, this runs on several cores. vectors.sh
+// also runs it with vector instructions.
 
 import natural_order { Terminator, find_folder, find_offsets, is_before, is_path_before, name_at }
 import random
@@ -25,6 +25,39 @@ fn check(label: Str, text: [u8], given: [Int], terminator: Terminator) {
   _ = sorted_and_checked(label, text, given, terminator, are_paths: false)
   paths = sorted_and_checked("{label} as paths", text, given, terminator, are_paths: true)
   check_folders(label, text, paths, terminator)
+  if terminator != '/' { check_backslashes(label, text, given, paths, terminator) }
+}
+
+// The text has no backslashes, and `paths` is its offsets in path order.
+fn check_backslashes(label: Str, text: [u8], given: [Int], paths: [Int], terminator: Terminator) {
+  windows_text = text.replace("/", `\`)
+  var offsets = copy given
+  sort_in_order(windows_text, edit offsets, true, terminator, is_windows: true)
+  if offsets != paths {
+    panic("{label}: backslashes gave another order than slashes")
+  }
+
+  for quarter in 1..4 {
+    (folder, _) = name_at(text, paths[paths.size * quarter / 4], terminator).cut_last('/')
+    if find_folder(windows_text, offsets, folder, terminator, is_windows: true)
+        != find_folder(text, paths, folder, terminator) {
+      panic("{label}: backslashes moved a folder")
+    }
+  }
+}
+
+// Writes about half of the slashes as backslashes, and sorts the names as Windows paths.
+fn check_both_marks(label: Str, text: [u8], terminator: Terminator, edit rng: random.Rng) {
+  mixed = text.map(byte => if byte == '/' and rng.chance(0.5) { '\\' } else { byte })
+  given = find_offsets(mixed, terminator)
+  _ = sorted_and_checked(
+    "{label} with both marks",
+    mixed,
+    given,
+    terminator,
+    are_paths: true,
+    is_windows: true,
+  )
 }
 
 fn sorted_and_checked(
@@ -33,20 +66,26 @@ fn sorted_and_checked(
   given: [Int],
   terminator: Terminator,
   are_paths: Bool,
+  is_windows: Bool = false,
 ) -> List<Int> {
   var offsets = copy given
-  sort_in_order(text, edit offsets, are_paths, terminator)
+  sort_in_order(text, edit offsets, are_paths, terminator, is_windows)
   if offsets.sorted() != given { panic("{label}: an offset was lost") }
   for at in 1..offsets.size {
     earlier = name_at(text, offsets[at - 1], terminator)
     later = name_at(text, offsets[at], terminator)
-    is_wrong = if are_paths { is_path_before(later, earlier) } else { is_before(later, earlier) }
+    is_wrong = if are_paths {
+      is_path_before(later, earlier, is_windows)
+    } else {
+      is_before(later, earlier)
+    }
+
     if is_wrong { panic("{label}: name {at} is out of order") }
   }
 
   var shuffled = copy given, rng = random.new(2)
   rng.shuffle(edit shuffled)
-  sort_in_order(text, edit shuffled, are_paths, terminator)
+  sort_in_order(text, edit shuffled, are_paths, terminator, is_windows)
   if shuffled != offsets { panic("{label}: the order of arrival changed the answer") }
   offsets
 }
@@ -85,8 +124,11 @@ fn main() {
     check_lines(shape.name, shape.names(if has_long_names { 100_000 } else { 1_000_000 }))
   }
 
+  var marks_rng = random.new(4)
   for listing in Listing.all {
-    check_lines(listing.name, listing.names(listing.full_count / 25))
+    text = listing.names(listing.full_count / 25)
+    check_lines(listing.name, text)
+    check_both_marks(listing.name, text, '\n', edit marks_rng)
   }
 
   parts: List<Str> = [
@@ -102,5 +144,6 @@ fn main() {
     // Some offsets are repeated, or point into the middle of a name.
     more = List.filled_by(5000, _ => rng.below(text.size + 1))
     check("odd text {round}", text, (find_offsets(text, terminator) + more).sorted(), terminator)
+    check_both_marks("odd text {round}", text, terminator, edit marks_rng)
   }
 }

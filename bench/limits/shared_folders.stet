@@ -1,7 +1,7 @@
 // Long shared folders mustn't cost much more in path order than they do in natural order, however
-// many parts they have.
+// many parts they have. Nor may they cost much more as Windows paths, whichever marks they have.
 
-import natural_order { find_offsets }
+import natural_order { find_offsets, name_at }
 import random
 import ../timing { sorted_in_time, time_to_sort }
 
@@ -29,6 +29,23 @@ fn check(step: Str, company: Company, count: Size, edit rng: random.Rng) {
   label = "{count} files under {step}, with {company.name}"
   if sorted_in_time(label, text, given, limit, are_paths: true) != sorted {
     panic("{label}: the order of arrival changed the answer")
+  }
+
+  var with_slashes = copy given
+  windows_limit = time_to_sort(text, edit with_slashes, are_paths: true) * 3 + 50ms
+  for chance in [1.0, 0.5] {
+    marked = text.bytes.map(byte => if byte == '/' and rng.chance(chance) { '\\' } else { byte })
+    found = sorted_in_time(
+      "{label}, as Windows paths",
+      marked,
+      given,
+      windows_limit,
+      are_paths: true,
+      is_windows: true,
+    )
+    if found.map(offset => name_at(text, offset)) != sorted.map(offset => name_at(text, offset)) {
+      panic("{label}: the marks changed the order of the parts")
+    }
   }
 }
 
