@@ -41,6 +41,9 @@ spec fn exit_from(names: Names, prefix: Prefix, done: Int, at: Int) -> Exit {
 
 // Returns the folders that the paths at these places seem to share, if there are any.
 pub inline fn find_prefix(names: Names, packing: Packing, places: [Int]) -> Prefix {
+  proved require names.are_paths,
+    every place in places { place >= 0 and packing.mark(place).is_in(names) }
+
   if names.is_windows {
     find_prefix_for<1>(names, packing, places)
   } else {

@@ -20,16 +20,9 @@ pub spec fn is_in_folder(name: [u8], path: [u8], terminator: u8, is_windows: Boo
     and not path.has(terminator)
 }
 
-// The name at `offset`, with slashes for all its marks.
-pub spec fn plain_name(names: Names, offset: Int) -> [u8] {
-  require names.has(offset)
-
-  with_slashes(names.name(offset), names.is_windows)
-}
-
 pub spec fn is_in_path_order(names: Names, offsets: [Int]) -> Bool {
   names.has_all(offsets) and every i in 1..offsets.size {
-    not parts_come_before(plain_name(names, offsets[i]), plain_name(names, offsets[i - 1]))
+    not parts_come_before(names.plain_name(offsets[i]), names.plain_name(offsets[i - 1]))
   }
 }
 
@@ -39,7 +32,7 @@ pub spec fn holds_contents(names: Names, offsets: [Int], path: [u8], range: Rang
     (range.from <= i < range.to)
         == is_in_folder(names.name(offset), path, names.terminator, names.is_windows)
       and (i < range.from)
-        == parts_come_before(plain_name(names, offset), contents_start(path, names.is_windows))
+        == parts_come_before(names.plain_name(offset), contents_start(path, names.is_windows))
   }
 }
 

@@ -312,6 +312,8 @@ inline fn add_ties(
 
 // An insertion sort. The names have to tie in the stages before `stage`.
 pub inline fn sort_very_few(source: Source, edit places: [Int], stage: Stage) {
+  proved require source.are_places(places), can_compare(source, places, stage)
+
   if source.names.is_windows {
     insert_each<1>(source, edit places, stage)
   } else {

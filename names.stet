@@ -1,7 +1,7 @@
 // Where names and their parts start and end in a block of text.
 
 import masks
-import ./path_order { is_mark }
+import ./path_order { is_mark, with_slashes }
 
 // A letter or a digit can't end names, since it could be taken for part of a piece.
 pub type Terminator = u8 where not it.is_letter() and not it.is_digit()
@@ -82,6 +82,13 @@ pub spec fn Names.name(self, at: Int) -> [u8] {
   @text[at..@name_end(at)]
 }
 
+// The name, with slashes for all its marks.
+pub spec fn Names.plain_name(self, at: Int) -> [u8] {
+  require @has(at)
+
+  with_slashes(@name(at), @is_windows)
+}
+
 pub spec fn Names.part(self, at: Int) -> [u8] {
   require @has(at)
 
@@ -91,6 +98,10 @@ pub spec fn Names.part(self, at: Int) -> [u8] {
 pub proof fn Names.end_stays(self, at: Int, to: Int) {
   require at <= to <= @end(at)
   claim @end(to) == @end(at)
+}
+
+pub proof fn Names.uncut_is_one_part(self, at: Int) {
+  claim @uncut().name_end(at) == @name_end(at) and @uncut().end(at) == @name_end(at)
 }
 
 pub proof fn Names.run_is(self, at: Int, count: Int) {

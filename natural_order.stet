@@ -98,13 +98,13 @@ pub fn sort_paths(
   spec source = Names { text, terminator, are_paths: true, is_windows }
   prove every i in 1..offsets.size {
     not path_order.parts_come_before(
-      folders.plain_name(source, offsets[i]),
-      folders.plain_name(source, offsets[i - 1]),
+      source.plain_name(offsets[i]),
+      source.plain_name(offsets[i - 1]),
     )
   } by {
     path_order.parts_have_one_order(
-      folders.plain_name(source, offsets[i]),
-      folders.plain_name(source, offsets[i - 1]),
+      source.plain_name(offsets[i]),
+      source.plain_name(offsets[i - 1]),
       [],
     )
   }

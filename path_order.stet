@@ -58,6 +58,7 @@ pub fn is_before(a: [u8], b: [u8], is_windows: Bool = false) -> Bool {
   claim terminates
 
   if not is_windows { return are_parts_before(a, b, false) }
+  proof parts_have_one_order(with_slashes(a, true), with_slashes(b, true), [])
   if have_same_parts(a, b, true) { a.less(b) } else { are_parts_before(a, b, true) }
 }
 

@@ -1,9 +1,9 @@
 // Laws about several calls. Nothing runs these, and the package's users can't import them.
 
-import ./folders { contents_start }
+import ./folders { is_in_folder }
 import ./names { Names }
 import ./natural_order { Range, Terminator, find_folder, name_at, sort, sort_paths }
-import ./path_order
+import ./path_order { comes_before, with_slashes }
 import ./text_order { is_in_order, standing }
 
 // The same offsets come out in the same order, whatever order they arrived in.
@@ -24,13 +24,19 @@ pub fn sort_both(text: [u8], edit a: [Int], edit b: [Int], terminator: Terminato
   proof permutation_sorted(a, b, (x, y) => standing(source, x) < standing(source, y))
 }
 
-pub fn sort_both_paths(text: [u8], edit a: [Int], edit b: [Int], terminator: Terminator) {
+pub fn sort_both_paths(
+  text: [u8],
+  edit a: [Int],
+  edit b: [Int],
+  terminator: Terminator,
+  is_windows: Bool,
+) {
   proved require is_permutation(a, b), every offset in a { 0 <= offset <= text.size }
   claim succeeds and a == b
 
-  spec source = Names { text, terminator, are_paths: true }
-  sort_paths(text, edit a, terminator)
-  sort_paths(text, edit b, terminator)
+  spec source = Names { text, terminator, are_paths: true, is_windows }
+  sort_paths(text, edit a, terminator, is_windows)
+  sort_paths(text, edit b, terminator, is_windows)
   proof paths_rise(source, a)
   proof paths_rise(source, b)
 
@@ -40,36 +46,136 @@ pub fn sort_both_paths(text: [u8], edit a: [Int], edit b: [Int], terminator: Ter
 }
 
 // After a sort, a folder's contents stand together, and `find_folder` returns exactly those.
-pub fn sort_and_find(text: [u8], edit offsets: [Int], path: [u8], terminator: Terminator) -> Range {
+pub fn sort_and_find(
+  text: [u8],
+  edit offsets: [Int],
+  path: [u8],
+  terminator: Terminator,
+  is_windows: Bool,
+) -> Range {
   proved require every offset in offsets { 0 <= offset <= text.size }
   claim succeeds and every i, offset in offsets {
     (result.from <= i < result.to)
-      == contents_start(path, false).is_prefix_of(name_at(text, offset, terminator))
+      == is_in_folder(name_at(text, offset, terminator), path, terminator, is_windows)
   }
 
-  sort_paths(text, edit offsets, terminator)
-  find_folder(text, offsets, path, terminator)
+  sort_paths(text, edit offsets, terminator, is_windows)
+  find_folder(text, offsets, path, terminator, is_windows)
 }
 
-// A folder comes before its contents, and only its contents come between it and any of them.
-pub proof fn contents_come_straight_after(folder: [u8], inner: [u8], between: [u8]) {
-  require (folder + ['/']).is_prefix_of(inner)
-  claim path_order.parts_come_before(folder, inner)
-  claim if path_order.parts_come_before(folder, between)
-      and path_order.parts_come_before(between, inner) {
-    (folder + ['/']).is_prefix_of(between)
+// A folder comes before its contents. Only its contents come between it and any of them, and for a
+// Windows path its own name with other marks.
+pub proof fn contents_come_straight_after(
+  folder: [u8],
+  inner: [u8],
+  between: [u8],
+  is_windows: Bool,
+) {
+  spec plain = with_slashes(folder, is_windows)
+
+  require (plain + ['/']).is_prefix_of(with_slashes(inner, is_windows))
+
+  claim comes_before(folder, inner, is_windows)
+  claim if comes_before(folder, between, is_windows) and comes_before(between, inner, is_windows) {
+    (plain + ['/']).is_prefix_of(with_slashes(between, is_windows))
+      or (is_windows and with_slashes(between, true) == plain)
   }
 
-  folders.contents_follow(folder, between, inner)
+  folders.contents_follow(plain, with_slashes(between, is_windows), with_slashes(inner, is_windows))
+}
+
+// As Windows paths, a listing that's written all with backslashes is sorted as it is with slashes,
+// and its folders are found at the same positions.
+pub fn sort_with_each_mark(
+  text: [u8],
+  windows_text: [u8],
+  edit a: [Int],
+  edit b: [Int],
+  path: [u8],
+  windows_path: [u8],
+  terminator: Terminator,
+) -> (Range, Range) {
+  proved require is_rewritten(text, windows_text), terminator is not '/' | '\\'
+  proved require with_slashes(windows_path, true) == path
+  proved require is_permutation(a, b), every offset in a { 0 <= offset <= text.size }
+  claim succeeds and a == b and result.0 == result.1
+
+  spec source = Names { text, terminator, are_paths: true }
+  spec windows = Names { text: windows_text, terminator, are_paths: true, is_windows: true }
+  sort_paths(text, edit a, terminator)
+  sort_paths(windows_text, edit b, terminator, is_windows: true)
+  proof paths_rise(source, a)
+  proof paths_rise(windows, b)
+  prove every i in 1..b.size { natural_order.are_neighbors(source, b[i - 1], b[i]) } by {
+    name_is_rewritten(source, windows, b[i - 1])
+    name_is_rewritten(source, windows, b[i])
+  }
+
+  prove every i in 1..b.size {
+    standing(source, b[i - 1]) < standing(source, b[i]) or b[i - 1] == b[i]
+  } by {
+    text_order.standing_is_the_order(source, b[i - 1], b[i])
+  }
+
+  proof neighbors_put_all_in_order(source, a)
+  proof permutation_sorted(a, b, (x, y) => standing(source, x) < standing(source, y))
+  range = find_folder(text, a, path, terminator)
+  windows_range = find_folder(windows_text, b, windows_path, terminator, is_windows: true)
+  proof ranges_agree(source, windows, a, path, windows_path, range, windows_range)
+  (range, windows_range)
+}
+
+// `windows` has a backslash for each slash of `plain`, which has no backslashes of its own.
+spec fn is_rewritten(plain: [u8], windows: [u8]) -> Bool {
+  windows.size == plain.size and every at, byte in plain {
+    byte != '\\' and windows[at] == if byte == '/' { '\\' } else { byte }
+  }
+}
+
+spec fn are_twins(source: Names, windows: Names) -> Bool {
+  is_rewritten(source.text, windows.text)
+    and source.terminator == windows.terminator
+    and source.terminator is not '/' | '\\'
+    and windows.is_windows
+    and not source.is_windows
+}
+
+proof fn name_is_rewritten(source: Names, windows: Names, at: Int) {
+  require are_twins(source, windows), source.has(at)
+  claim is_rewritten(source.name(at), windows.name(at))
+    and windows.plain_name(at) == source.name(at)
+}
+
+proof fn ranges_agree(
+  source: Names,
+  windows: Names,
+  offsets: [Int],
+  path: [u8],
+  windows_path: [u8],
+  range: Range,
+  windows_range: Range,
+) {
+  require are_twins(source, windows), with_slashes(windows_path, true) == path
+  require folders.holds_contents(source, offsets, path, range),
+    0 <= range.from <= range.to <= offsets.size
+  require folders.holds_contents(windows, offsets, windows_path, windows_range),
+    0 <= windows_range.from <= windows_range.to <= offsets.size
+  claim range == windows_range
+
+  prove path.has(source.terminator) == windows_path.has(source.terminator)
+
+  (from, to) = (min(range.from, windows_range.from), min(range.to, windows_range.to))
+  if from < offsets.size { name_is_rewritten(source, windows, offsets[from]) }
+  if to < offsets.size { name_is_rewritten(source, windows, offsets[to]) }
 }
 
 proof fn paths_rise(source: Names, offsets: [Int]) {
-  spec plain = Names { ..source, are_paths: false }
+  spec plain = source.uncut()
 
   require source.are_paths, source.has_all(offsets)
   require every i in 1..offsets.size {
     (earlier, later) = (plain.name(offsets[i - 1]), plain.name(offsets[i]))
-    path_order.parts_come_before(earlier, later)
+    comes_before(earlier, later, source.is_windows)
       or (earlier == later and offsets[i - 1] <= offsets[i])
   }
 

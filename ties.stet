@@ -117,6 +117,7 @@ pub proof fn exit_is_in_name(names: Names, stage: Stage, prefix: Prefix, mark: B
       <= reads_left(names, stage, mark, false)
   }
 
+  names.uncut_is_one_part(mark.cursor)
   if prefix.is_folders {
     folder_leaps.exit_is_in_name(names, prefix, mark)
   } else {
@@ -153,6 +154,9 @@ pub proof fn reading_moves_on(names: Names, stage: Stage, prefix: Prefix, mark: 
   } else if prefix.size > 0 {
     unfold reads_after(names, stage, next)
     leaps.rank_keeps_the_stage(names, stage, prefix, found, next.key)
+  } else if stage is :marks {
+    unfold reads_after(names, stage, next)
+    keys.byte_keys_make_progress(stage.view(names), :spelling, mark.cursor)
   } else {
     keys.byte_keys_make_progress(names, stage, mark.cursor)
     key_moves_on(names, stage, mark, keys.bytes_reading(names, stage, mark.cursor))
@@ -167,7 +171,7 @@ proof fn faithful_keys_decide(
   b: Bookmark,
   read_b: Reading,
 ) {
-  require a.is_in(names), b.is_in(names), tie(names, stage, a, b)
+  require a.is_in(names), b.is_in(names), tie(names, stage, a, b), stage is not :marks
   require keys.are_faithful(names, stage, a.cursor, read_a, b.cursor, read_b)
   require keys.makes_progress(names, stage, a.cursor, read_a)
   require keys.makes_progress(names, stage, b.cursor, read_b)
@@ -192,7 +196,7 @@ proof fn exits_decide(names: Names, stage: Stage, prefix: Prefix, a: Bookmark, b
   spec exit_b = exit(names, stage, prefix, b)
   spec order = sign(exit_a.key(prefix) - exit_b.key(prefix))
   claim if order != 0 {
-    by_name(names, a.start, b.start) == order
+    text_order.by_all(names, a.start, b.start) == order
   } else {
     tie(names, stage, a.moved(exit_a.cursor), b.moved(exit_b.cursor))
   }
@@ -221,6 +225,10 @@ pub proof fn reading_decides(names: Names, stage: Stage, prefix: Prefix, a: Book
   if stage is :offset {
     // The names are exactly the same, and their keys are their offsets.
     unfold tie(names, stage, a, b)
+  } else if stage is :marks and prefix.size == 0 {
+    unfold tie(names, stage, a, b)
+    keys.spelling_keys_are_faithful(names.uncut(), a.cursor, b.cursor)
+    keys.byte_keys_make_progress(names.uncut(), :spelling, a.cursor)
   } else if stage is not :pieces and prefix.size == 0 {
     if stage is :digits {
       keys.digit_keys_are_faithful(names, a.cursor, b.cursor)

@@ -18,7 +18,7 @@ spec fn side_at(names: Names, offsets: [Int], folder: [u8], at: Int) -> Int {
   opaque
 
   if 0 <= at < offsets.size and names.has(offsets[at]) {
-    Int(true_side(plain_name(names, offsets[at]), with_slashes(folder, names.is_windows)))
+    Int(true_side(names.plain_name(offsets[at]), with_slashes(folder, names.is_windows)))
   } else {
     0
   }
@@ -72,8 +72,8 @@ proof fn sides_rise(names: Names, offsets: [Int], folder: [u8], i: Int, j: Int) 
   if 0 <= i < j < offsets.size {
     sides_rise(names, offsets, folder, i, j - 1)
     sides_are_in_order(
-      plain_name(names, offsets[j - 1]),
-      plain_name(names, offsets[j]),
+      names.plain_name(offsets[j - 1]),
+      names.plain_name(offsets[j]),
       with_slashes(folder, names.is_windows),
     )
   }
@@ -105,12 +105,12 @@ proof fn sides_give_contents(names: Names, offsets: [Int], path: [u8], folder: [
   prove every i, offset in offsets {
     (range.from <= i < range.to)
         == is_in_folder(names.name(offset), path, names.terminator, names.is_windows)
-      and (i < range.from) == parts_come_before(plain_name(names, offset), start)
+      and (i < range.from) == parts_come_before(names.plain_name(offset), start)
   } by {
     sides_rise(names, offsets, folder, i, range.from - 1)
     sides_rise(names, offsets, folder, range.from, i)
     sides_rise(names, offsets, folder, i, range.to - 1)
     sides_rise(names, offsets, folder, range.to, i)
-    side_tells(plain_name(names, offset), with_slashes(folder, names.is_windows))
+    side_tells(names.plain_name(offset), with_slashes(folder, names.is_windows))
   }
 }

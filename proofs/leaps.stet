@@ -70,7 +70,7 @@ pub proof fn exits_compare(names: Names, stage: Stage, prefix: Prefix, done: Int
     names.has(b),
     prefix.is_in_part(names, stage),
     done >= 0,
-    stage is not :offset
+    stage is not :marks | :offset
   require stage is not :digits or names.run(a) == names.run(b)
   decreases max(0, prefix.size - done)
 

@@ -67,21 +67,32 @@ proof fn part_is_the_order(names: Names, a: Int, b: Int) {
 proof fn first_part_is(names: Names, at: Int) {
   require names.has(at)
   claim names.part(at)
-    == if names.are_paths { path_order.first_part(names.name(at)) } else { names.name(at) }
+    == if names.are_paths {
+      path_order.first_part(names.plain_name(at))
+    } else {
+      names.plain_name(at)
+    }
+
   claim names.is_slash(names.end(at))
-    == (names.are_paths and path_order.has_more_parts(names.name(at)))
+    == (names.are_paths and path_order.has_more_parts(names.plain_name(at)))
   claim if names.is_slash(names.end(at)) {
     names.has(names.end(at) + 1)
-      and path_order.has_more_parts(names.name(at))
-      and path_order.later_parts(names.name(at)) == names.name(names.end(at) + 1)
+      and path_order.has_more_parts(names.plain_name(at))
+      and path_order.later_parts(names.plain_name(at)) == names.plain_name(names.end(at) + 1)
   }
+}
+
+spec fn parts_come_before(names: Names, a: [u8], b: [u8]) -> Bool {
+  if names.are_paths { path_order.parts_come_before(a, b) } else { order.comes_before(a, b, false) }
 }
 
 proof fn name_is_the_order(names: Names, a: Int, b: Int) {
   require names.has(a), names.has(b)
   decreases names.text.size - a
-  claim (by_name(names, a, b) < 0) == comes_before(names, names.name(a), names.name(b))
-  claim (by_name(names, a, b) > 0) == comes_before(names, names.name(b), names.name(a))
+  claim (by_name(names, a, b) < 0)
+    == parts_come_before(names, names.plain_name(a), names.plain_name(b))
+  claim (by_name(names, a, b) > 0)
+    == parts_come_before(names, names.plain_name(b), names.plain_name(a))
 
   part_is_the_order(names, a, b)
   first_part_is(names, a)
@@ -97,7 +108,7 @@ proof fn is_one_fixed_order(names: Names, a: [u8], b: [u8], c: [u8]) {
   claim if comes_before(names, a, b) and comes_before(names, b, c) { comes_before(names, a, c) }
 
   order.spec_is_one_fixed_order(a, b, c, false)
-  path_order.parts_have_one_order(a, b, c)
+  path_order.is_one_fixed_order(a, b, c, names.is_windows)
 }
 
 proof fn all_is_the_order(names: Names, a: Int, b: Int) {
@@ -108,6 +119,10 @@ proof fn all_is_the_order(names: Names, a: Int, b: Int) {
   claim (by_all(names, a, b) == 0) == (a == b)
 
   name_is_the_order(names, a, b)
+  bytes_are_the_order(names.uncut(), a, b)
+  names.uncut_is_one_part(a)
+  names.uncut_is_one_part(b)
+  path_order.parts_have_one_order(names.plain_name(a), names.plain_name(b), names.plain_name(a))
   is_one_fixed_order(names, names.name(a), names.name(b), names.name(a))
 }
 
