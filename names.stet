@@ -188,7 +188,6 @@ inline fn after_last_mark(text: [u8], start: Size, at: Size) -> Size {
 
   // Only the first few bytes of the text are looked at singly.
   while end > start and not is_mark(text[end - 1], true) {
-    invariant end <= at and every i in end..at { not is_mark(text[i], true) }
     decreases end
 
     end -= 1

@@ -70,6 +70,7 @@ pub inline fn have_same_parts(a: [u8], b: [u8], is_windows: Bool) -> Bool {
   if not is_windows { return a == b }
   if a.size != b.size { return false }
   for at, byte in a {
+    // So far the two differ at most in their marks.
     invariant with_slashes(a, true)[..at] == with_slashes(b, true)[..at]
 
     if byte != b[at] and not (is_mark(byte, true) and is_mark(b[at], true)) { return false }

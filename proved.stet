@@ -37,7 +37,6 @@ pub fn sort_both_paths(
   spec source = Names { text, terminator, are_paths: true, is_windows }
   sort_paths(text, edit a, terminator, is_windows)
   sort_paths(text, edit b, terminator, is_windows)
-  proof paths_rise(source, a)
   proof paths_rise(source, b)
 
   // Two lists that are in one strict order, and have the same items, are the same.
@@ -105,7 +104,6 @@ pub fn sort_with_each_mark(
   sort_paths(text, edit a, terminator)
   sort_paths(windows_text, edit b, terminator, is_windows: true)
   proof paths_rise(source, a)
-  proof paths_rise(windows, b)
   prove every i in 1..b.size { natural_order.are_neighbors(source, b[i - 1], b[i]) } by {
     name_is_rewritten(source, windows, b[i - 1])
     name_is_rewritten(source, windows, b[i])
@@ -117,7 +115,6 @@ pub fn sort_with_each_mark(
     text_order.standing_is_the_order(source, b[i - 1], b[i])
   }
 
-  proof neighbors_put_all_in_order(source, a)
   proof permutation_sorted(a, b, (x, y) => standing(source, x) < standing(source, y))
   range = find_folder(text, a, path, terminator)
   windows_range = find_folder(windows_text, b, windows_path, terminator, is_windows: true)
@@ -161,8 +158,6 @@ proof fn ranges_agree(
   require folders.holds_contents(windows, offsets, windows_path, windows_range),
     0 <= windows_range.from <= windows_range.to <= offsets.size
   claim range == windows_range
-
-  prove path.has(source.terminator) == windows_path.has(source.terminator)
 
   (from, to) = (min(range.from, windows_range.from), min(range.to, windows_range.to))
   if from < offsets.size { name_is_rewritten(source, windows, offsets[from]) }

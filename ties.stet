@@ -117,7 +117,6 @@ pub proof fn exit_is_in_name(names: Names, stage: Stage, prefix: Prefix, mark: B
       <= reads_left(names, stage, mark, false)
   }
 
-  names.uncut_is_one_part(mark.cursor)
   if prefix.is_folders {
     folder_leaps.exit_is_in_name(names, prefix, mark)
   } else {
@@ -177,7 +176,6 @@ proof fn faithful_keys_decide(
   require keys.makes_progress(names, stage, b.cursor, read_b)
   claim keys_decide(names, stage, keyed(a, read_a), keyed(b, read_b))
 
-  unfold tie(names, stage, a, b)
   text_order.standing_is_the_order(names, a.start, b.start)
   if read_a.key == read_b.key and stage.after(names, read_a.key) is some(next) {
     a.stays_in_part(names, min(read_a.cursor, names.end(a.cursor)))
@@ -226,9 +224,7 @@ pub proof fn reading_decides(names: Names, stage: Stage, prefix: Prefix, a: Book
     // The names are exactly the same, and their keys are their offsets.
     unfold tie(names, stage, a, b)
   } else if stage is :marks and prefix.size == 0 {
-    unfold tie(names, stage, a, b)
     keys.spelling_keys_are_faithful(names.uncut(), a.cursor, b.cursor)
-    keys.byte_keys_make_progress(names.uncut(), :spelling, a.cursor)
   } else if stage is not :pieces and prefix.size == 0 {
     if stage is :digits {
       keys.digit_keys_are_faithful(names, a.cursor, b.cursor)

@@ -56,7 +56,6 @@ proof fn sides_are_in_order(a: [u8], b: [u8], folder: [u8]) {
   claim Int(true_side(a, folder)) <= Int(true_side(b, folder))
 
   path_order.parts_have_one_order(a, b, a)
-  path_order.parts_have_one_order(folder, a, b)
 
   // No other name comes between a folder and one of its contents.
   if is_inside(b, folder) { contents_follow(folder, a, b) }

@@ -539,10 +539,8 @@ proof fn Plan.follows_rewind(
   claim source.keeps_names(before.places, after.places, range.0, range.1)
   claim @is_following(source, after, outcome, ends, time + 1)
 
-  (names, edges) = (source.names, edges_of(outcome.bounds, ends))
   source.moving_cursors_keeps_names(before.places, after.places, range.0, range.1)
   @can_take_step(source, before, outcome, ends, time)
-  @steps_on(names, time)
   unfold @is_following(source, before, outcome, ends, time)
 }
 
@@ -702,7 +700,6 @@ proof fn Plan.tie_at_level_point(
 
   if next is some(number) {
     @track_is_right(names, a, @steps.size)
-    @track_is_right(names, b, @steps.size)
     if every outcome in outcomes { outcome.is_level.get(number) == true } {
       @tracks_agree(names, a, b, @steps.size)
     } else if is_below(@read(number).earlier, number) {

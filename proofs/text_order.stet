@@ -119,11 +119,12 @@ proof fn all_is_the_order(names: Names, a: Int, b: Int) {
   claim (by_all(names, a, b) == 0) == (a == b)
 
   name_is_the_order(names, a, b)
+  path_order.parts_have_one_order(names.plain_name(a), names.plain_name(b), names.plain_name(a))
+
+  // Where the parts tie, the bytes of the two whole names decide.
   bytes_are_the_order(names.uncut(), a, b)
   names.uncut_is_one_part(a)
   names.uncut_is_one_part(b)
-  path_order.parts_have_one_order(names.plain_name(a), names.plain_name(b), names.plain_name(a))
-  is_one_fixed_order(names, names.name(a), names.name(b), names.name(a))
 }
 
 proof fn all_chains(names: Names, a: Int, b: Int, c: Int) {
