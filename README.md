@@ -1,5 +1,5 @@
 # natural_order
-Puts millions of names in the order that people expect, with page2 before page10. You give it one block of text and the offsets where names start, and it reorders only the offsets. A second order, [path order](#path-order), keeps each folder's contents together.
+Puts millions of names in the order that people expect, with page2 before page10. You give it one block of text and the offsets where names start, and it reorders only the offsets. A second order, [path order](#path-order), keeps each folder's contents together, and can do that for [Windows paths](#windows-paths) too.
 
 Add it to your program with `stet add PATH/TO/THIS/FOLDER local/natural_order`.
 
@@ -26,13 +26,14 @@ fn main() {
 | `is_path_before(a, b)` | Compares two names in path order. |
 | `find_folder(text, offsets, path)` | Returns the `Range` of positions that holds a folder's contents, among offsets in path order. |
 
-A name ends before the next newline, or at the end of the text. Each call that takes the text can take another terminator as its last argument, such as `'\0'` for file names. It can be any byte but an ASCII letter or digit.
+A name ends before the next newline, or at the end of the text. Each call that takes the text can take another terminator after the arguments above, such as `'\0'` for file names. It can be any byte but an ASCII letter or digit. The three calls for paths also take `is_windows: true`.
 
 The demo sorts the lines of its input:
 
     stet build demo/main.stet -o tmp/demo
     printf 'page10\npage2\n' | tmp/demo
     printf 'a.txt\na/b\na\n' | tmp/demo --paths
+    printf '%s\n' 'a.txt' 'a\b' 'a' | tmp/demo --windows-paths
 
 ## The order
 A name is read as pieces, each a whole run of digits or one other byte, and the first pieces that differ decide. A name that runs out of pieces comes first.
@@ -69,12 +70,37 @@ A folder's contents are the names that begin with exactly its path and then "/",
 
 `find_folder` makes two binary searches, so it looks at no more than 48 names of ten million. It fails with `BadOffset` if one of their offsets is outside the text. On a list that isn't in path order the range may be wrong, but it lies within the list.
 
+## Windows paths
+With `is_windows: true`, a backslash parts a path just as a slash does. It's off unless you ask, since a Unix file name may have a backslash in it. Search a list with the same setting that sorted it.
+
+```stet
+import local/natural_order
+
+fn main() {
+  text = [`C:\photos 2\a.jpg`, `C:\photos\b10.jpg`, `C:\photos/b2.jpg`, `C:\photos`].join("\n")
+  var offsets = natural_order.find_offsets(text)
+  natural_order.sort_paths(text, edit offsets, is_windows: true)
+  // C:\photos, C:\photos/b2.jpg, C:\photos\b10.jpg, C:\photos 2\a.jpg
+
+  range = natural_order.find_folder(text, offsets, "C:/photos", is_windows: true)
+  Console.print("{range.from} to {range.to}")  // 1 to 3
+
+  Console.print("{natural_order.is_path_before(`src\a.c`, "src.zip", is_windows: true)}")  // true
+}
+```
+
+- A name is cut at each of the two marks, and its parts compare as above. So a folder's files are in one sequence, whichever mark each was written with.
+- Empty parts still count, and nothing is cleaned up. `C:` is an ordinary part, and `c:` is another.
+- Names that differ only in their marks go in the order of their bytes: `a/b`, `a\b`, and then the contents of both.
+- Either mark in a folder's path matches either mark in a name. If the path already ends in either, none is added.
+- If one of the marks is the terminator, it ends a name, and only the other parts it. A folder's path that has the terminator in it has no contents.
+
 ## Speed
 It's a multikey quicksort. Each offset has a 64-bit key beside it that caches the name's next few pieces (pieces.stet, and piece_rows.stet for eight names at once). Names are split three ways on those keys (entries.stet), and only those that tie go back to the text for more (multikey.stet, reading.stet). When a group seems to share a prefix, it's passed 32 bytes at a time, up to 1 KB in one step (leaps.stet). Small groups are finished by simpler sorts, and if pivots keep being bad, a merge sort finishes that group.
 
 The pivots of a large sort's first splits are chosen from a sample (plans.stet). So each core can split a chunk of the offsets by itself, and then sort a bucket that fits its cache (buckets.stet). If the first seven eighths of the offsets or more are in order already, only the rest are sorted, and then merged in (presorted.stet).
 
-Path order uses the same sort, a part at a time. Folders that a group shares are passed up to 1 KB in one step, however many they are (folder_leaps.stet).
+Path order uses the same sort, a part at a time. Folders that a group shares are passed up to 1 KB in one step, however many they are (folder_leaps.stet). Windows paths pass them whichever marks they have, and only those whose parts all tie are read again for their marks. The hot loops are built twice, so that other names aren't tested for backslashes.
 
 Both sorts and `find_offsets` use all the cores that the program may, and give the same answer on any number. Either sort takes 4 bytes for each name, or 8 if the text is 4 GiB or more. Each core also takes 40 bytes for each name of the bucket that it's sorting, which is about 1 MB for up to 16 million names. A bucket is larger if one offset is repeated very often, if the sample is unlucky, or if most names tie for so many keys that the planned splits run out.
 
@@ -99,10 +125,21 @@ Here are the two sorts side by side. The memory is the program's peak, less the 
 
 Each sort only keeps a run that's in its own order. A list that's in the other order takes about as long as a shuffled one.
 
+Windows paths take a tenth to a quarter longer than the same listing with slashes. These times are from a busier day, so compare them only with each other.
+
+| Listing | `sort_paths`, with slashes | As Windows paths, with backslashes | With both marks, at random |
+|-|-:|-:|-:|
+| `paths` | 575 ms | 650 ms | 625 ms |
+| `file_names` | 180 ms | 210 ms | 205 ms |
+| `long_folders` | 180 ms | 200 ms | 220 ms |
+| `nearly_by_path` | 115 ms | 130 ms | 645 ms, since that puts its repeated paths out of order |
+
     stet build bench/archive.stet -o tmp/archive
     tmp/archive make paths > tmp/paths.txt
     tmp/archive time tmp/paths.txt
     tmp/archive time-paths tmp/paths.txt
+    tr / '\\' < tmp/paths.txt > tmp/windows.txt
+    tmp/archive time-windows tmp/windows.txt
 
 These are for two million names of other shapes:
 
@@ -121,14 +158,15 @@ Ten million take about five times as long. To measure it yourself (add `compare`
     tmp/bench 2000000
 
 ## What's proved
-These hold for every text and every list of offsets, on every path through the code.
+These hold for every text and every list of offsets, on every path through the code, and with `is_windows` on or off.
 - Neither sort ever loses or repeats an offset.
 - `sort` leaves the names in the order of `is_before`, and `sort_paths` in that of `is_path_before`. Names that are exactly the same are left in the order of their offsets.
 - Each fails exactly when an offset is negative or past the end of the text. It then moves nothing, and reports the first such offset.
-- `is_before` and `is_path_before` give the two orders above, with each run of digits taken at its exact value.
+- `is_before` and `is_path_before` give the orders above, with each run of digits taken at its exact value.
 - Each order is fixed: of two different names exactly one comes first, and no three go round in a circle. So the order of arrival can't change what a sort returns.
-- After `sort_paths`, a folder's contents stand together, with no other name among them. A folder's own name comes before its contents, and no other name comes between.
+- After `sort_paths`, a folder's contents stand together, with no other name among them. A folder's own name comes before its contents, and no other name comes between, except the same Windows path with other marks.
 - On any list in path order, `find_folder` returns exactly those contents, and an empty range lies where they would stand.
+- As Windows paths, a listing that's written all with backslashes comes out in the order that it has with slashes, and its folders are found at the same positions. That's for any terminator but the two marks.
 - On any list at all, its range lies within the list, and it fails only with an offset that's outside the text, and that offset's index.
 - `find_offsets` returns the start of every name, once and in the text's order, and each is inside the text.
 - `name_at` returns the bytes from its offset up to the next terminator or the end of the text.
@@ -141,11 +179,11 @@ The proofs stop here:
 - They take Stet's own library as given, including that a parallel loop gives a plain loop's results.
 - The two tables of shuffles, in entries.stet and piece_rows.stet, are checked row by row when the package is built. The proofs rely on that check.
 
-To read them, start with the orders' definitions in order.stet and path_order.stet, which text_order.stet restates for names in a text. ties.stet says what makes keys right, however they're read. Each module's claims are beside its code, and most of its lemmas are in proofs/. proved.stet has the claims about the order of arrival, and about a folder's contents after a sort.
+To read them, start with the orders' definitions in order.stet and path_order.stet, which text_order.stet restates for names in a text. ties.stet says what makes keys right, however they're read. Each module's claims are beside its code, and most of its lemmas are in proofs/. proved.stet has the claims about the order of arrival, about a folder's contents after a sort, and about backslashes in place of slashes.
 
 ## What's only tested
 - That long prefixes, long shared folders and bad pivots add few passes, and that a long sorted run is kept. The times and memory above were measured by hand.
-- That huge names, and a few names that pad a shared prefix differently, aren't much slower in an unlucky order than when they're shuffled, and that long shared folders aren't much slower in path order than in natural order. test/speed.sh compares the CPU times of an optimized build.
+- That huge names, and a few names that pad a shared prefix differently, aren't much slower in an unlucky order than when they're shuffled, and that long shared folders aren't much slower in path order than in natural order, or as Windows paths than with slashes. test/speed.sh compares the CPU times of an optimized build.
 - That `find_folder` looks at no more than 40 names of a million.
-- That the built program gives these answers on several cores and with vector instructions. The scripts in test/ sort up to a million names at a time in both orders, merge added names into a sorted run wherever they belong, and look for the first of many bad offsets. test/vectors.sh runs the first two again in optimized builds, with and without AVX-512. slow/huge_text.stet, which is run by hand, tries texts on each side of 4 GiB, and a name of 1 GiB.
+- That the built program gives these answers on several cores and with vector instructions. The scripts in test/ sort up to a million names at a time in both orders and as Windows paths, merge added names into a sorted run wherever they belong, and look for the first of many bad offsets. test/vectors.sh runs the first two again in optimized builds, with and without AVX-512. slow/huge_text.stet, which is run by hand, tries texts on each side of 4 GiB, and a name of 1 GiB.
 - That the orders' definitions are the ones that people expect. They're compared with lists that were put in order by hand, and with a plain model that shares no code with them.
