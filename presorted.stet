@@ -212,6 +212,8 @@ fn count_in_order(names: Names, offsets: [Int]) -> Int {
 }
 
 inline fn count_rising(names: Names, offsets: [Int]) -> Int {
+  proved require names.has_all(offsets)
+
   if names.is_windows {
     count_rising_for<1>(names, offsets)
   } else {

@@ -244,6 +244,8 @@ inline fn Source.read_singly(
   stage: Stage,
   prefix: Prefix,
 ) {
+  proved require @holds_places(), @are_places(places), prefix.suits(@names, stage)
+
   if @names.is_windows {
     @read_each<1>(edit keys, edit places, stage, prefix)
   } else {
