@@ -185,5 +185,5 @@ To read them, start with the orders' definitions in order.stet and path_order.st
 - That long prefixes, long shared folders and bad pivots add few passes, and that a long sorted run is kept. The times and memory above were measured by hand.
 - That huge names, and a few names that pad a shared prefix differently, aren't much slower in an unlucky order than when they're shuffled, and that long shared folders aren't much slower in path order than in natural order, or as Windows paths than with slashes. test/speed.sh compares the CPU times of an optimized build.
 - That `find_folder` looks at no more than 40 names of a million.
-- That the built program gives these answers on several cores and with vector instructions. The scripts in test/ sort up to a million names at a time in both orders and as Windows paths, merge added names into a sorted run wherever they belong, and look for the first of many bad offsets. test/vectors.sh runs the first two again in optimized builds, with and without AVX-512. slow/huge_text.stet, which is run by hand, tries texts on each side of 4 GiB, and a name of 1 GiB.
+- That the built program gives these answers on several cores and with vector instructions. The scripts in test/ sort up to a million names at a time in both orders and as Windows paths, merge added names into a sorted run wherever they belong, and look for the first of many bad offsets. test/vectors.sh runs all but the last again in optimized builds, with and without AVX-512. slow/huge_text.stet, which is run by hand, tries texts on each side of 4 GiB, and a name of 1 GiB.
 - That the orders' definitions are the ones that people expect. They're compared with lists that were put in order by hand, and with a plain model that shares no code with them.

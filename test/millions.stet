@@ -1,12 +1,17 @@
-// Sorts a million names of each shape, or fewer if they are long, in both orders and as Windows
-// paths, and checks the answers. Unlike the other tests, this runs on several cores. vectors.sh
-// also runs it with vector instructions.
+// Sorts a million names of each shape, or fewer if they are long, in both orders, and checks the
+// answers. Unlike the other tests, this runs on several cores. vectors.sh also runs it with vector
+// instructions.
 
 import natural_order { Terminator, find_folder, find_offsets, is_before, is_path_before, name_at }
 import random
 import ../bench/listings { Listing }
 import ../bench/timing { sort_in_order }
 import ../bench/workloads { Shape }
+
+pub const odd_parts: List<Text> = [
+  "0", "00000", "1", "9", "123456", "a", "A", "/", ".", "-", ":", "@", "[", "\0", "ÿ",
+  "Shared Folder/",
+]
 
 fn check_lines(label: Str, text: [u8]) {
   given = find_offsets(text)
@@ -25,42 +30,9 @@ fn check(label: Str, text: [u8], given: [Int], terminator: Terminator) {
   _ = sorted_and_checked(label, text, given, terminator, are_paths: false)
   paths = sorted_and_checked("{label} as paths", text, given, terminator, are_paths: true)
   check_folders(label, text, paths, terminator)
-  if terminator != '/' { check_backslashes(label, text, given, paths, terminator) }
 }
 
-// The text has no backslashes, and `paths` is its offsets in path order.
-fn check_backslashes(label: Str, text: [u8], given: [Int], paths: [Int], terminator: Terminator) {
-  windows_text = text.replace("/", `\`)
-  var offsets = copy given
-  sort_in_order(windows_text, edit offsets, true, terminator, is_windows: true)
-  if offsets != paths {
-    panic("{label}: backslashes gave another order than slashes")
-  }
-
-  for quarter in 1..4 {
-    (folder, _) = name_at(text, paths[paths.size * quarter / 4], terminator).cut_last('/')
-    if find_folder(windows_text, offsets, folder, terminator, is_windows: true)
-        != find_folder(text, paths, folder, terminator) {
-      panic("{label}: backslashes moved a folder")
-    }
-  }
-}
-
-// Writes about half of the slashes as backslashes, and sorts the names as Windows paths.
-fn check_both_marks(label: Str, text: [u8], terminator: Terminator, edit rng: random.Rng) {
-  mixed = text.map(byte => if byte == '/' and rng.chance(0.5) { '\\' } else { byte })
-  given = find_offsets(mixed, terminator)
-  _ = sorted_and_checked(
-    "{label} with both marks",
-    mixed,
-    given,
-    terminator,
-    are_paths: true,
-    is_windows: true,
-  )
-}
-
-fn sorted_and_checked(
+pub fn sorted_and_checked(
   label: Str,
   text: [u8],
   given: [Int],
@@ -106,7 +78,7 @@ fn check_folders(label: Str, text: [u8], offsets: [Int], terminator: Terminator)
 
 // Each name is the start of an earlier one and then a few of `parts`, so that they tie at every
 // depth.
-fn odd_text(edit rng: random.Rng, parts: [Str], terminator: u8) -> List<u8> {
+pub fn odd_text(edit rng: random.Rng, parts: [Text], terminator: u8) -> List<u8> {
   var names: List<List<u8>> = [[]]
   for _ in 0..20_000 + rng.below(40_000) {
     earlier = names[rng.below(names.size)]
@@ -124,26 +96,18 @@ fn main() {
     check_lines(shape.name, shape.names(if has_long_names { 100_000 } else { 1_000_000 }))
   }
 
-  var marks_rng = random.new(4)
   for listing in Listing.all {
-    text = listing.names(listing.full_count / 25)
-    check_lines(listing.name, text)
-    check_both_marks(listing.name, text, '\n', edit marks_rng)
+    check_lines(listing.name, listing.names(listing.full_count / 25))
   }
 
-  parts: List<Str> = [
-    "0", "00000", "1", "9", "123456", "a", "A", "/", ".", "-", ":", "@", "[", "\0", "ÿ",
-    "Shared Folder/",
-  ]
   terminators: List<Terminator> = ['\n', '\0', '/', 0xff]
   var rng = random.new(3)
   for round in 0..24 {
     terminator = terminators[round % terminators.size]
-    text = odd_text(edit rng, parts.filter(_ => rng.chance(0.5)) + ["0"], terminator)
+    text = odd_text(edit rng, odd_parts.filter(_ => rng.chance(0.5)) + ["0"], terminator)
 
     // Some offsets are repeated, or point into the middle of a name.
     more = List.filled_by(5000, _ => rng.below(text.size + 1))
     check("odd text {round}", text, (find_offsets(text, terminator) + more).sorted(), terminator)
-    check_both_marks("odd text {round}", text, terminator, edit marks_rng)
   }
 }

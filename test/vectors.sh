@@ -3,7 +3,7 @@
 # that sort again as users build them, both with AVX-512, if the machine has it, and without.
 set -eu
 
-for name in millions added_names; do
+for name in millions windows_paths added_names; do
   for flag in "" --no-avx512; do
     stet build "test/$name.stet" $flag -o "tmp/vectors-$name"
     "tmp/vectors-$name"
