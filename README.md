@@ -158,23 +158,30 @@ Ten million take about five times as long. To measure it yourself (add `compare`
     tmp/bench 2000000
 
 ## What's proved
-These hold for every text and every list of offsets, on every path through the code, and with `is_windows` on or off.
+These hold for every text and every list of offsets, with `is_windows` on or off.
+
+Sorting:
 - Neither sort ever loses or repeats an offset.
 - `sort` leaves the names in the order of `is_before`, and `sort_paths` in that of `is_path_before`. Names that are exactly the same are left in the order of their offsets.
-- Each fails exactly when an offset is negative or past the end of the text. It then moves nothing, and reports the first such offset.
-- `is_before` and `is_path_before` give the orders above, with each run of digits taken at its exact value.
+- A sort fails exactly when an offset is negative or past the end of the text. It then moves nothing, and reports the first such offset.
+- `is_before` and `is_path_before` follow the two orders' definitions, which take each run of digits at its exact value. That those definitions match the descriptions above is only tested.
 - Each order is fixed: of two different names exactly one comes first, and no three go round in a circle. So the order of arrival can't change what a sort returns.
-- After `sort_paths`, a folder's contents stand together, with no other name among them. A folder's own name comes before its contents, and no other name comes between, except the same Windows path with other marks.
-- On any list in path order, `find_folder` returns exactly those contents, and an empty range lies where they would stand.
-- As Windows paths, a listing that's written all with backslashes comes out in the order that it has with slashes, and its folders are found at the same positions. That's for any terminator but the two marks.
-- On any list at all, its range lies within the list, and it fails only with an offset that's outside the text, and that offset's index.
+
+Folders:
+- After `sort_paths`, a folder's contents stand together, with no other name among them. If the folder's own name is listed, it comes before them, and no other name comes between, except the same Windows path with other marks.
+- On a list that's in path order for the same terminator and `is_windows`, `find_folder` returns exactly the folder's contents. If there are none, its empty range lies where they would stand.
+- On any other list, `find_folder`'s range may be wrong, but it lies within the list. The call fails only if it meets an offset outside the text, and then reports that offset and its index.
+- As Windows paths, a listing that's written all with backslashes comes out in the order that it has with slashes, and its folders are found at the same positions. This leaves out a terminator that's itself a slash or a backslash.
+
+The rest:
 - `find_offsets` returns the start of every name, once and in the text's order, and each is inside the text.
 - `name_at` returns the bytes from its offset up to the next terminator or the end of the text.
-- All seven calls end, and none panics, unless `name_at` is given an offset outside the text.
+- All seven calls end. None panics, unless you pass a letter or a digit as the terminator, or give `name_at` an offset outside the text.
 
 The compiler sees to it that the text isn't changed, since it's only lent for reading.
 
 The proofs stop here:
+- They're about a name's bytes, and not its characters. The carriage return of a Windows line ending is part of the name, so a folder listed that way comes after its contents. And Shift JIS has the backslash's byte inside some characters, where a Windows path is then cut. So convert such a listing to UTF-8 with plain newlines first.
 - They say nothing of time or memory, and suppose that memory doesn't run out.
 - They take Stet's own library as given, including that a parallel loop gives a plain loop's results.
 - The two tables of shuffles, in entries.stet and piece_rows.stet, are checked row by row when the package is built. The proofs rely on that check.
