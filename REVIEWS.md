@@ -32,3 +32,27 @@ These follow the rules in NOTES.md, but could hurt a user.
 - **Windows line endings put a folder's own name after its contents.** A listing from Windows usually has them, and the carriage return is part of the name. With such lines, `--windows-paths` prints `C:\photos\a.jpg`, `C:\photos.txt`, `C:\photos`, and also `report.pdf` before `report`. A byte order mark sent the first line, `C:\a`, after `C:\b`. Should the package or the demo leave those bytes out?
 - **A Windows listing in Shift JIS can get the wrong folder contents.** The text needn't be UTF-8, but there the second byte of `表` is a backslash. Among `C:\表`, `C:\表\a.txt`, `C:\表紙.pdf` and `C:\表示\b.txt`, finding `C:\表` returns all four, where only the second is in it. Is it enough to tell users to convert to UTF-8?
 - **The unused end of a large buffer counts as a huge name.** So the limit for 2 GiB texts applies to users who have no huge name. One sort of two million names in the buffer of bug 1 took 1.6 s, against 40 ms in one that's a byte smaller. Should only the names being sorted count?
+
+## 2027-01-07, second review, at a456903
+I found no new bug. The code hasn't changed since the review above, so its two bugs are still open.
+
+### What I tried
+I looked where that review didn't: at other builds, other callers, and earlier versions.
+- JavaScript and Wasm builds, against a new model: 8,959 random lists (9 million names) and 23,800 folder searches, in all three modes and with each of the 194 terminators. All agreed.
+- 24 sorts at once in one text, from `parallel.map`, `tasks.map` and `cores.map`. Also sorts after others had been stopped by a limit on CPU or memory, a sort in a `const`, and 1, 3 and 64 threads. The answers never changed.
+- A user's `stet release`, which gave the plain build's answers in about the same time.
+- Rules 8 and 10, against the versions from before path order and before Windows paths. The five listings, small sorts, comparisons and folder searches were no slower, beyond the noise, and the listings' answers were the same. Callers that pass or store `is_path_before` as a function need no change.
+- 60 million paths in 4.7 GB. Both kinds of path order were right, and each of the three sorts took 3 to 5 s and about 540 MB more memory.
+- Times of about 35 more shapes, such as hashes, 19-digit timestamps, logs of URLs and very deep trees, and of lists on each side of 16 and 16,384 names.
+- The demo with a full disk, a closed input, a folder as input and pipes that stall. It reported each failure, and lost nothing in a stall.
+
+I couldn't build for ARM here.
+
+### For the owner to decide
+None of these breaks a rule, but each could hurt a user.
+- **Forgetting a setting gives a wrong folder, with no warning.** After a sort with `is_windows: true`, finding `C:\photos` without it returned none of its two files. After `sort` in place of `sort_paths`, finding `v1` among `v1/a`, `V1/b`, `v1/c`, `v1/d` and `v1/e` missed `v1/a`. Should the settings be given once, and kept with the list?
+- **Forgetting the terminator can make a sort quadratic.** Take a listing that's ended by zero bytes and is there twice, and pass `'\0'` to `find_offsets` but not to `sort`. Every name then runs to the end of the text, so they overlap. 100,000 names took 0.85 s and 400,000 took 14 s, against 11 ms. The same change would prevent this.
+- **A folder that's listed with its slash is among its own contents.** tar and zip list folders that way. Among `photos/` and `photos/a.jpg`, finding `photos/` returns both, so a caller that goes into each folder it finds never ends. The tickets ask for this. Should README.md warn of it?
+- **Full-width and Arabic digits aren't numbers.** The order is `第１話`, `第１０話`, `第２話`, which is the fault that the package is meant to cure. And a listing in UTF-16, as Windows PowerShell writes one, gives page1, page10, page2. Should other digits count, and should README.md name UTF-16 beside Shift JIS?
+- **Mixed padding can cost more than NOTES.md's "up to 40 times".** 40,000 names shared a prefix of 2,500 one-digit numbers and letters, and each padded them to one of five widths. They took 2.1 s against 18 ms, almost all on one core. With two widths they stayed within the limit. Should the limit say that it's for two?
+- **A program that says `must not panic` can't call `sort_paths`.** README.md calls it proved not to panic, but that program's `stet prove` refuses the call, for the `panic` at presorted.stet:205 and 150 other places. `must only panic explicitly` accepts the call. Do such callers matter?
