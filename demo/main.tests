@@ -39,3 +39,17 @@ test "with only --paths, it doesn't"
   expect main() == 0
   expect Stdout.out.utf8() == "a.txt\na\\b\n"
 }
+
+test "a folder with a Windows line ending comes before its contents, and keeps its ending"
+    with Env = FakeEnv { arguments: ["--paths"] },
+      Stdin = FakeStdin.new("a.txt\na/b\r\na\r\nb"),
+      Stdout, Console = FakeStdout.new() {
+  expect main() == 0
+  expect Stdout.out.utf8() == "a\r\na/b\r\na.txt\nb\n"
+}
+
+test "only a carriage return that's just before a newline is left out of a name"
+    with Stdin = FakeStdin.new("b\ra\na\tb\r\na\r\n"), Stdout, Console = FakeStdout.new() {
+  expect main() == 0
+  expect Stdout.out.utf8() == "a\r\na\tb\r\nb\ra\n"
+}
