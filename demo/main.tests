@@ -1,4 +1,7 @@
+import natural_order { find_offsets }
+import random
 import system { FakeEnv, FakeStdin, FakeStdout }
+import ../model
 
 test "the lines are printed in natural order"
     with Stdin = FakeStdin.new("page10\npage2\nPage2\npage02"), Stdout, Console = FakeStdout.new() {
@@ -52,4 +55,46 @@ test "only a carriage return that's just before a newline is left out of a name"
     with Stdin = FakeStdin.new("b\ra\na\tb\r\na\r\n"), Stdout, Console = FakeStdout.new() {
   expect main() == 0
   expect Stdout.out.utf8() == "a\r\na\tb\r\nb\ra\n"
+}
+
+data Line { name: Text, ending: Text }
+
+// The names are short, so that many are the same or are each other's folders.
+fn any_lines(edit rng: random.Rng) -> List<Line> {
+  bits: List<Str> = ["a", "A", "1", "/", `\`, ".", "\t", "\0", "\r"]
+  count = rng.below(40)
+  List.filled_by(count, at => {
+    name = List.filled_by(rng.below(4), _ => bits[rng.below(bits.size)]).join("")
+    if at == count - 1 and not name.is_empty() and rng.chance(0.5) {
+      return Line { name, ending: "" }
+    }
+
+    Line { name, ending: if name.ends_with("\r") or rng.chance(0.5) { "\r\n" } else { "\n" } }
+  })
+}
+
+test "in every order, a line's ending is kept, and has no say in where it goes" (seed: u32) {
+  var rng = random.new(seed)
+  lines = any_lines(edit rng)
+  plain = lines.map(line => "{line.name}\n").join("")
+  starts = find_offsets(plain)
+  arguments: List<Text> = each([], ["--paths"], ["--windows-paths"])
+  sorted = if arguments.is_empty() {
+    model.sorted_offsets(plain, starts, '\n')
+  } else {
+    model.sorted_paths(plain, starts, '\n', is_windows: arguments.has("--windows-paths"))
+  }
+
+  expected = sorted.map(start => {
+    line = lines[starts.partition_point(other => other < start)]
+    "{line.name}{if line.ending.is_empty() { "\n" } else { line.ending }}"
+  })
+
+  given = lines.map(line => line.name + line.ending).join("")
+  with Env = FakeEnv { arguments },
+      Stdin = FakeStdin.new(given),
+      Stdout, Console = FakeStdout.new() {
+    expect main() == 0
+    expect Stdout.out.utf8() == expected.join("")
+  }
 }
