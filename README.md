@@ -35,6 +35,8 @@ The demo sorts the lines of its input:
     printf 'a.txt\na/b\na\n' | tmp/demo --paths
     printf '%s\n' 'a.txt' 'a\b' 'a' | tmp/demo --windows-paths
 
+Its lines may end in a newline, or in a carriage return and a newline, and the two may be mixed. Neither ending is part of the name. Each line is printed with the ending that it came with, or a newline if it had none.
+
 ## The order
 A name is read as pieces, each a whole run of digits or one other byte, and the first pieces that differ decide. A name that runs out of pieces comes first.
 - Runs of digits go by value, however long they are. They stand among other bytes where the digits do in ASCII.
