@@ -1,7 +1,7 @@
 # Notes
 
 ## Open questions
-- **Which comes first, `a/b` or `a\b`, when a backslash parts a path too?** The ticket doesn't say, and their parts are exactly the same. Leaving them in the order of their offsets would break rule 3, so they go in the order of their bytes, with `a/b` first. That only decides between names whose parts are all the same.
+None.
 
 ## Rules that must always hold
 The first six hold in both orders. All that's said of path order holds for Windows paths too, which a backslash parts as a slash does.
@@ -15,6 +15,7 @@ The first six hold in both orders. All that's said of path order holds for Windo
 8. Programs that use only natural order need no change for path order's sake, get the same answers, and are no slower.
 9. As Windows paths, a listing written all with backslashes comes out in the order that it would have with slashes, and its folders are found at the same positions.
 10. A backslash is an ordinary byte unless I ask for Windows paths. Programs that don't ask need no change, get the same answers, and are no slower.
+11. A listing with Windows line endings, used as README.md shows, comes out in the order that it has with plain newlines, and its folders are found at the same positions.
 
 ## Other rules
 These are for both orders, unless they name one.
@@ -25,7 +26,8 @@ These are for both orders, unless they name one.
 - A sort's `BadOffset` reports the first bad offset in the list.
 - Finding a folder refuses only a bad offset that its search meets. For the empty path it meets none.
 - A folder's path that has the terminator in it has no contents. So if "/" is the terminator, only the empty path has any, unless they're Windows paths. Those are then parted by the other mark alone, and a path that has the terminator gets an empty range where its contents would start if it had the other mark.
-- The text needn't be UTF-8. A carriage return before a newline is part of the name.
+- The text needn't be UTF-8. A carriage return is part of the name unless it's the terminator.
+- In the demo, a carriage return that ends the input has no newline after it, so it's part of the last name.
 - Two terminators in a row have an empty name between them, but `find_offsets` finds none after a final terminator.
 - A number is never judged by its digits without its length, but a split may look at more than one piece. It compares all those that are cached, which gives the same order in fewer passes.
 - Not every name goes through the splits. Groups of up to 64 are finished by simpler sorts, and a long run that arrives in order is checked and kept, with the other names sorted and merged into it.

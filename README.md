@@ -1,5 +1,5 @@
 # natural_order
-Puts millions of names in the order that people expect, with page2 before page10. You give it one block of text and the offsets where names start, and it reorders only the offsets. A second order, [path order](#path-order), keeps each folder's contents together, and can do that for [Windows paths](#windows-paths) too.
+Puts millions of names in the order that people expect, with page2 before page10. You give it one block of text and the offsets where names start, and it reorders only the offsets. A second order, [path order](#path-order), keeps each folder's contents together, and can do that for [Windows paths](#windows-paths) too. A listing from Windows may also have [its line endings](#windows-line-endings).
 
 Add it to your program with `stet add PATH/TO/THIS/FOLDER local/natural_order`.
 
@@ -93,9 +93,34 @@ fn main() {
 
 - A name is cut at each of the two marks, and its parts compare as above. So a folder's files are in one sequence, whichever mark each was written with.
 - Empty parts still count, and nothing is cleaned up. `C:` is an ordinary part, and `c:` is another.
-- Names that differ only in their marks go in the order of their bytes: `a/b`, `a\b`, and then the contents of both.
+- Names that differ only in their marks go in the order of their bytes: `a/b`, `a\b`, and then the contents of both. The marks decide only between names whose parts are all the same.
 - Either mark in a folder's path matches either mark in a name. If the path already ends in either, none is added.
 - If one of the marks is the terminator, it ends a name, and only the other parts it. A folder's path that has the terminator in it has no contents.
+
+## Windows line endings
+If each line ends in a carriage return and a newline, find the names by the newline as usual, and pass `'\r'` as the terminator to every other call. The names then sort, read and search as they would with plain newlines, about as quickly, and nothing is copied. That goes for both orders, with or without `is_windows`, and the last line needs no ending.
+
+```stet
+import local/natural_order
+
+fn main() {
+  text = [`C:\photos\a.jpg`, `C:\photos.txt`, `C:\photos`].join("\r\n")
+  var offsets = natural_order.find_offsets(text)  // Not '\r' here: a name starts after the newline.
+  natural_order.sort_paths(text, edit offsets, '\r', is_windows: true)
+  for offset in offsets {
+    Console.print(natural_order.name_at(text, offset, '\r').utf8_lossy())
+  }  // C:\photos, C:\photos\a.jpg, C:\photos.txt
+
+  range = natural_order.find_folder(text, offsets, `C:\photos`, '\r', is_windows: true)
+  Console.print("{range.from} to {range.to}")  // 1 to 2
+}
+```
+
+This has two limits, and nothing checks them for you:
+- The text's carriage returns and newlines all have to come as such pairs. A lone newline wouldn't end its name, and a lone carriage return would cut one short. The demo shows how to take mixed endings.
+- The text can't have a byte order mark, which would be part of the first name.
+
+Without `'\r'`, a carriage return is part of the name, which puts a folder after its contents.
 
 ## Speed
 It's a multikey quicksort. Each offset has a 64-bit key beside it that caches the name's next few pieces (pieces.stet, and piece_rows.stet for eight names at once). Names are split three ways on those keys (entries.stet), and only those that tie go back to the text for more (multikey.stet, reading.stet). When a group seems to share a prefix, it's passed 32 bytes at a time, up to 1 KB in one step (leaps.stet). Small groups are finished by simpler sorts, and if pivots keep being bad, a merge sort finishes that group.
@@ -183,7 +208,7 @@ The rest:
 The compiler sees to it that the text isn't changed, since it's only lent for reading.
 
 The proofs stop here:
-- They're about a name's bytes, and not its characters. The carriage return of a Windows line ending is part of the name, so a folder listed that way comes after its contents. And Shift JIS has the backslash's byte inside some characters, where a Windows path is then cut. So convert such a listing to UTF-8 with plain newlines first.
+- They're about a name's bytes, and not its characters. Shift JIS has the backslash's byte inside some characters, where a Windows path is then cut. So convert such a listing to UTF-8 first.
 - They say nothing of time or memory, and suppose that memory doesn't run out.
 - They take Stet's own library as given, including that a parallel loop gives a plain loop's results.
 - The two tables of shuffles, in entries.stet and piece_rows.stet, are checked row by row when the package is built. The proofs rely on that check.

@@ -11,6 +11,9 @@
 //
 // With `is_windows`, a backslash parts a path just as a slash does. Names that differ only in which
 // of the two marks they have go in the order of their bytes.
+//
+// If every line ends in "\r\n", call `find_offsets` as usual, and pass '\r' as the terminator to
+// the other calls.
 
 pub module
 

@@ -241,3 +241,57 @@ test "a listing with backslashes is sorted and searched as it is with slashes" (
       == find_folder(text, offsets, folder)
   }
 }
+
+test "with Windows line endings, a folder comes before its contents and is found" {
+  lines = [`C:\photos 2`, `C:\photos\b10.jpg`, `C:\photos.txt`, `C:\photos`, `C:\photos\b2.jpg`]
+  text = lines.join("\r\n") + "\r\n"
+  var offsets = find_offsets(text)
+  expect offsets == [0, 13, 32, 47, 58]
+  sort_paths(text, edit offsets, '\r', is_windows: true)
+  expect offsets == [47, 58, 13, 32, 0]
+  expect name_at(text, 47, '\r') == `C:\photos`
+  expect find_folder(text, offsets, `C:\photos`, '\r', is_windows: true) == Range { from: 1, to: 3 }
+}
+
+test "with Windows line endings, a line may be empty, and the last needs no ending" {
+  text = "report 2.pdf\r\n\r\nreport.pdf\r\nreport"
+  var offsets = find_offsets(text)
+  expect offsets == [0, 14, 16, 28]
+  sort_paths(text, edit offsets, '\r')
+  expect offsets == [14, 28, 16, 0]
+}
+
+test "a carriage return is part of the name unless it's the terminator" {
+  text = "a\r\na/b\n"
+  var offsets = [0, 3]
+  sort_paths(text, edit offsets)
+  expect offsets == [3, 0]
+  expect name_at(text, 0) == "a\r"
+}
+
+test "a listing with Windows line endings is sorted and searched as it is with newlines" (
+  seed: u32,
+  is_windows: Bool,
+) {
+  var rng = random.new(seed)
+  paths = any_tree(edit rng).map(path => remarked(path, 0.3, edit rng))
+  text = paths.join("\n") + if rng.chance(0.5) { "\n" } else { "" }
+  windows_text = text.replace("\n", "\r\n")
+  starts = find_offsets(text)
+  var offsets = copy starts, windows_offsets = find_offsets(windows_text)
+
+  // Each earlier line is one byte longer.
+  sort(text, edit offsets)
+  sort(windows_text, edit windows_offsets, '\r')
+  expect windows_offsets == offsets.map(at => at + starts.partition_point(start => start < at))
+  sort_paths(text, edit offsets, is_windows: is_windows)
+  sort_paths(windows_text, edit windows_offsets, '\r', is_windows)
+  expect windows_offsets == offsets.map(at => at + starts.partition_point(start => start < at))
+  for at, offset in offsets {
+    name = name_at(text, offset)
+    expect name_at(windows_text, windows_offsets[at], '\r') == name
+    folder = name[..rng.below(name.size + 1)]
+    expect find_folder(windows_text, windows_offsets, folder, '\r', is_windows)
+      == find_folder(text, offsets, folder, is_windows: is_windows)
+  }
+}
