@@ -49,18 +49,28 @@ pub fn sorted_in_time(
   are_paths: Bool = false,
   is_windows: Bool = false,
 ) -> List<Int> {
+  var offsets = List<Int>()
+  check_time(label, limit, () => {
+    offsets = copy given
+    time_to_sort(text, edit offsets, are_paths, is_windows)
+  })
+
+  offsets
+}
+
+// Fails if every try of `measure` returns more than `limit`.
+pub fn check_time(label: Str, limit: Duration, measure: fn() -> Duration fails natural_order.BadOffset) {
   var times = List<Duration>()
   for _ in 0..tries {
-    var offsets = copy given
-    time = time_to_sort(text, edit offsets, are_paths, is_windows)
-    if time <= limit { return offsets }
+    time = measure()
+    if time <= limit { return }
     times.push(time)
   }
 
   fail TooSlow { label, limit, times }
 }
 
-fn cpu_time() -> Duration {
+pub fn cpu_time() -> Duration {
   :ok(user, system, _) = Process.resource_usage() else panic("a process can read its own CPU time")
   1us * (user + system)
 }
