@@ -98,10 +98,11 @@ fn sort_by_inserting(source: Source, edit offsets: [Int]) {
   multikey.sort_very_few(source, edit offsets, :pieces)
 }
 
-// This is for a text with a huge name. `sort_with` might compare that with every other name, and
-// read all of it each time, which `presorted.merge` never does.
+// This is much slower, so it's only for a list that has a huge name. `sort_with` might compare that
+// with every other name, and read all of it each time, which `presorted.merge` never does.
 fn sort_by_merging(source: Source, edit offsets: [Int]) {
   proved require source.holds_offsets(), source.names.has_all(offsets)
+  proved require any offset in offsets { source.packing.is_huge(source.names, offset) }
   claim is_permutation(offsets, old offsets) and is_in_order(source.names, offsets)
   claim never panics
   claim terminates

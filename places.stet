@@ -54,6 +54,11 @@ pub fn Packing.new(cursor_bits: CursorBits) -> Packing {
   Packing { cursor_bits, cursor_mask: (1 << cursor_bits) - 1 }
 }
 
+// The name has at least 512 MiB in a text of 2 GiB, and half that each time the text doubles.
+pub spec fn Packing.is_huge(self, names: Names, start: Int) -> Bool {
+  names.name_end(start) - start >= 1 << (61 - @cursor_bits)
+}
+
 // Says whether every name leaves room for its length in a place. That's so unless the text has
 // gigabytes, and a name in it is huge too: 512 MiB in a text of 2 GiB, or 1 MiB in one of 1 TiB.
 pub fn Packing.fits(self, names: Names) -> Bool {

@@ -59,7 +59,11 @@ pub fn sorted_in_time(
 }
 
 // Fails if every try of `measure` returns more than `limit`.
-pub fn check_time(label: Str, limit: Duration, measure: fn() -> Duration fails natural_order.BadOffset) {
+pub fn check_time(
+  label: Str,
+  limit: Duration,
+  measure: fn() -> Duration fails natural_order.BadOffset,
+) {
   var times = List<Duration>()
   for _ in 0..tries {
     time = measure()

@@ -10,9 +10,9 @@ const line_count = 2_000_000
 // The small sorts are timed in batches, so that slow ones are given up on early.
 const batch_count = 10
 const sorts_per_batch = 1000
-const small_size = 20
+const names_per_sort = 20
 
-// Sorts each stretch of `small_size` offsets by itself.
+// Sorts each stretch of `names_per_sort` offsets by itself.
 fn time_small_sorts(
   text: [u8],
   edit offsets: [Int],
@@ -20,8 +20,13 @@ fn time_small_sorts(
   is_windows: Bool,
 ) -> Duration {
   start = cpu_time()
-  for from in 0..offsets.size by small_size {
-    sort_in_order(text, edit offsets[from..from + small_size], are_paths, is_windows: is_windows)
+  for from in 0..offsets.size by names_per_sort {
+    sort_in_order(
+      text,
+      edit offsets[from..from + names_per_sort],
+      are_paths,
+      is_windows: is_windows,
+    )
   }
 
   cpu_time() - start
@@ -37,7 +42,7 @@ fn check(label: Str, text: [u8], small: [u8], given: [Int]) {
       panic("{case}: the other bytes changed the answer")
     }
 
-    for batch in given.chunks(sorts_per_batch * small_size).list()[..batch_count] {
+    for batch in given.chunks(sorts_per_batch * names_per_sort).list()[..batch_count] {
       var in_small = copy batch, in_text = List<Int>()
       batch_limit = time_small_sorts(small, edit in_small, are_paths, is_windows) * 2 + 5ms
       check_time("{case}, in small sorts", batch_limit, () => {
@@ -50,6 +55,24 @@ fn check(label: Str, text: [u8], small: [u8], given: [Int]) {
       }
     }
   }
+}
+
+// Puts the lines in a few heaps, anywhere in the first 2 GiB, with no terminator between the heaps.
+fn check_scattered(edit buffer: [u8], lines: [u8], filler: u8, edit rng: random.Rng) {
+  small_size = (1 << 31) - 1
+  buffer[..1 << 31].fill(filler)
+  heap_count = 1 + rng.below(4)
+  room = small_size / heap_count
+  var given = List<Int>()
+  for heap in 0..heap_count {
+    from = heap * room + rng.below(room - lines.size)
+    buffer[from..from + lines.size].copy_from(lines)
+    given.extend(find_offsets(lines).map(offset => from + offset))
+  }
+
+  rng.shuffle(edit given)
+  size = (1 << 31) + rng.below((1 << 31) + 1)
+  check("{heap_count} heaps among bytes of {filler}", buffer[..size], buffer[..small_size], given)
 }
 
 fn main() {
@@ -66,4 +89,8 @@ fn main() {
   buffer[lines.size..1 << 31].fill('\n')
   buffer[1 << 29..][..200 << 20].fill(0)
   check("200 MiB of zeros among newlines", buffer[..1 << 31], buffer[..(1 << 31) - 1], given)
+
+  for filler in "\07a/".bytes {
+    check_scattered(edit buffer, lines[..given[line_count / 10]], filler, edit rng)
+  }
 }
