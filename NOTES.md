@@ -16,6 +16,7 @@ The first six hold in both orders. All that's said of path order holds for Windo
 9. As Windows paths, a listing written all with backslashes comes out in the order that it would have with slashes, and its folders are found at the same positions.
 10. A backslash is an ordinary byte unless I ask for Windows paths. Programs that don't ask need no change, get the same answers, and are no slower.
 11. A listing with Windows line endings, used as README.md shows, comes out in the order that it has with plain newlines, and its folders are found at the same positions.
+12. Sorting short names takes about as long whatever the rest of my text holds.
 
 ## Other rules
 These are for both orders, unless they name one.
@@ -38,4 +39,4 @@ These are the limits on rule 6. None changes an answer.
 - Windows paths that differ only in their marks are different names, and have to be put in order. So a listing that repeats each path thousands of times, with its marks mixed anew each time, takes two or three times as long as it does with slashes.
 - Offsets that overlap needn't be cheap. Each is read as a name of its own, so 100,000 copies of the offset of one 100 KB name take about a second.
 - The speed needn't hold against a list that's built to defeat it. The samples are the same on every run, so such a list could put most names in one bucket, on one core, or choose bad prefixes to leap over.
-- A text of 2 GiB or more that also has a huge name (512 MiB, and half that each time the text doubles) may be sorted by a merge sort, which is much slower.
+- In a text of 2 GiB or more, a list that has a huge name among those being sorted (1 GiB, and half that each time the text doubles) may be sorted by a merge sort, which is much slower.

@@ -75,7 +75,7 @@ fn sort_packed(source: Source, edit offsets: [Int], sizes: Sizes) {
 
   if offsets.size <= max_compared {
     sort_by_inserting(source, edit offsets)
-  } else if not source.packing.fits(source.names) {
+  } else if not source.packing.fits(source.names, offsets) {
     sort_by_merging(source, edit offsets)
   } else if offsets.size <= sizes.bucket {
     var entries = source.entries_for(offsets)
@@ -138,8 +138,8 @@ fn sort_by_merging(source: Source, edit offsets: [Int]) {
 }
 
 fn sort_by_plan<S: Stored>(source: Source, edit offsets: [Int], sizes: Sizes) {
-  proved require source.holds_places(), source.names.text.size <= S.max_offset()
-  proved require offsets.size > 0, source.names.has_all(offsets)
+  proved require source.holds_names(offsets), source.names.text.size <= S.max_offset()
+  proved require offsets.size > 0
   claim is_permutation(offsets, old offsets) and is_in_order(source.names, offsets)
   claim never panics
   claim terminates
@@ -176,12 +176,10 @@ fn split_chunks<S: Stored>(
   chunk_bounds: [Int],
   edit waiting: [S],
 ) -> List<Outcome> {
-  proved require source.holds_places(),
+  proved require source.holds_names(offsets),
     source.names.text.size <= S.max_offset(),
     plan.is_sound(source.names)
-  proved require source.names.has_all(offsets),
-    waiting.size == offsets.size,
-    are_chunk_bounds(chunk_bounds, offsets.size)
+  proved require waiting.size == offsets.size, are_chunk_bounds(chunk_bounds, offsets.size)
   claim is_permutation(offsets_in(waiting), offsets)
   claim are_split(source.names, plan, offsets_in(waiting), chunk_bounds, result)
   claim never panics
@@ -220,7 +218,9 @@ fn sort_buckets<S: Stored>(
   edit offsets: [Int],
 ) {
   spec given = offsets_in(waiting)
-  proved require source.holds_places(), plan.is_sound(source.names), offsets.size == waiting.size
+  proved require source.holds_names(given),
+    plan.is_sound(source.names),
+    offsets.size == waiting.size
   proved require are_split(source.names, plan, given, chunk_bounds, outcomes)
   claim is_permutation(offsets, given) and is_in_order(source.names, offsets)
   claim never panics
@@ -271,7 +271,7 @@ fn sort_bucket<S: Stored>(
 ) {
   spec given = offsets_in(waiting)
   spec own = in_buckets(source.names, plan, given, bucket, bucket + 1)
-  proved require source.holds_places(),
+  proved require source.holds_names(given),
     plan.is_sound(source.names),
     0 <= bucket < plan.bucket_count()
   proved require are_split(source.names, plan, given, chunk_bounds, outcomes),
@@ -281,7 +281,7 @@ fn sort_bucket<S: Stored>(
   claim terminates
 
   if offsets.is_empty() { return }
-  var entries = Entries(offsets.size)
+  var entries = source.new_entries(offsets.size)
   proof gathers_the_bucket(source.names, plan, given, chunk_bounds, outcomes, bucket, outcomes.size)
   gather(waiting, chunk_bounds, outcomes, bucket, edit entries.places[..offsets.size])
   (stage, depth) = plan.resume_point(bucket, outcomes)
@@ -293,7 +293,7 @@ fn sort_bucket<S: Stored>(
 
 // Turns offsets into places whose cursors are `depth` bytes into their names.
 inline fn advance_all(source: Source, edit places: [Int], depth: Int) {
-  proved require source.holds_places(),
+  proved require source.holds_names(places),
     every offset in places {
       Bookmark { start: offset, cursor: offset + depth }.is_in(source.names)
     }
@@ -329,10 +329,10 @@ fn split_chunk<S: Stored>(
   offsets: [Int],
   edit by_bucket: [S],
 ) -> Outcome {
-  proved require source.holds_places(),
+  proved require source.holds_names(offsets),
     source.names.text.size <= S.max_offset(),
     plan.is_sound(source.names)
-  proved require source.names.has_all(offsets), by_bucket.size == offsets.size < 1 << 16
+  proved require by_bucket.size == offsets.size < 1 << 16
   claim is_split_chunk(source.names, plan, offsets, offsets_in(by_bucket), result)
   claim never panics
   claim terminates

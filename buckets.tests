@@ -49,8 +49,9 @@ test "trees of paths are sorted in buckets as the model sorts them" (seed: u32) 
 test "the answer is the same with the places of a huge text, whether or not its names fit them" {
   longest = each(7, 100)
   text = in_order.filter(name => name.size <= longest).join("\n").repeat(3)
-  expect Packing(57).fits(Names { text: text.bytes, terminator: '\n' }) == (longest == 7)
-  expect_as_model(text, List.filled_by(text.size, at => at), 57)
+  offsets = List.filled_by(text.size, at => at)
+  expect Packing(58).fits(Names { text: text.bytes, terminator: '\n' }, offsets) == (longest == 7)
+  expect_as_model(text, offsets, each(57, 58))
 }
 
 test "a plan can go through every stage" {
@@ -68,10 +69,21 @@ test "leading zeros in a shared prefix don't shift where a bucket's sort resumes
 }
 
 test "any count of names is sorted by merging, when one is too long for a place" {
-  text = in_order.join("\n")
-  expect not Packing(57).fits(Names { text: text.bytes, terminator: '\n' })
+  text = (["x".repeat(64)] + in_order).join("\n")
   count = each(0..=8 * max_compared + 1)
-  expect_as_model(text, List.filled_by(count, at => at * 77 % text.size), 57)
+  offsets = List.filled_by(count, at => at * 77 % text.size)
+  expect Packing(57).fits(Names { text: text.bytes, terminator: '\n' }, offsets) == (count == 0)
+  expect_as_model(text, offsets, 57)
+}
+
+test "short names are sorted in places, beside huge ones that aren't among them" (seed: u32) {
+  var rng = random.new(seed)
+  huge = ["7", "0", "a/", "\0"][rng.below(4)].repeat(200)
+  lines = any_tree(edit rng).map(path => if rng.chance(0.1) { huge } else { copy path })
+  text = ([huge] + lines + [huge]).join("\n")
+  offsets = starts_in(text).filter(start => text[start..].find_or_end('\n') < 32)
+  expect Packing(57).fits(Names { text: text.bytes, terminator: '\n' }, offsets)
+  expect_as_model(text, offsets, 57)
 }
 
 test "trees with both marks are sorted in buckets as the model sorts them" (seed: u32) {

@@ -312,7 +312,8 @@ inline fn add_ties(
 
 // An insertion sort. The names have to tie in the stages before `stage`.
 pub inline fn sort_very_few(source: Source, edit places: [Int], stage: Stage) {
-  proved require source.are_places(places), can_compare(source, places, stage)
+  proved require every place in places { source.is_in_name(place) },
+    can_compare(source, places, stage)
 
   if source.names.is_windows {
     insert_each<1>(source, edit places, stage)
@@ -323,7 +324,8 @@ pub inline fn sort_very_few(source: Source, edit places: [Int], stage: Stage) {
 
 simd fn insert_each<is_win>(source: Source, edit places: [Int], stage: Stage) {
   proved require is_win == Int(source.names.is_windows)
-  proved require source.are_places(places), can_compare(source, places, stage)
+  proved require every place in places { source.is_in_name(place) },
+    can_compare(source, places, stage)
   claim is_permutation(places, old places)
   claim rises(source, places, places.size)
   claim never panics
@@ -378,7 +380,7 @@ pub spec fn rises(source: Source, places: [Int], end: Int) -> Bool {
 }
 
 inline fn goes_before(source: Source, a: Int, b: Int, stage: Stage) -> Bool {
-  proved require source.is_place(a), source.is_place(b), cursors_tell(source, a, b, stage)
+  proved require source.is_in_name(a), source.is_in_name(b), cursors_tell(source, a, b, stage)
   claim result == (standing_of(source, a) < standing_of(source, b))
   claim never panics
   claim terminates

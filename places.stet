@@ -4,7 +4,11 @@
 // The cursor is in the low bits, and above it is its distance from the start. An offset is thus the
 // place of a name that hasn't been read yet.
 
+import parallel
 import ./names { Names }
+
+// How many offsets a core looks through at a time for a huge name.
+const chunk_size = 1 << 16
 
 pub type CursorBits = Int where 0 <= it <= 58
 
@@ -54,36 +58,107 @@ pub fn Packing.new(cursor_bits: CursorBits) -> Packing {
   Packing { cursor_bits, cursor_mask: (1 << cursor_bits) - 1 }
 }
 
-// The name has at least 512 MiB in a text of 2 GiB, and half that each time the text doubles.
-pub spec fn Packing.is_huge(self, names: Names, start: Int) -> Bool {
-  names.name_end(start) - start >= 1 << (61 - @cursor_bits)
+// A place has room for every cursor of the name at `start`.
+pub spec fn Packing.holds_name(self, names: Names, start: Int) -> Bool {
+  names.name_end(start) - start < 1 << (63 - @cursor_bits)
 }
 
-// Says whether every name leaves room for its length in a place. That's so unless the text has
-// gigabytes, and a name in it is huge too: 512 MiB in a text of 2 GiB, or 1 MiB in one of 1 TiB.
-pub fn Packing.fits(self, names: Names) -> Bool {
+// The name has at least 1 GiB in a text of 2 GiB, and half that each time the text doubles.
+pub spec fn Packing.is_huge(self, names: Names, start: Int) -> Bool {
+  names.name_end(start) - start >= 1 << (62 - @cursor_bits)
+}
+
+// Says whether the names at these offsets leave room for their lengths in a place, which they do
+// unless one is huge. It reads only a few of those names, and nothing else in the text.
+pub fn Packing.fits(self, names: Names, offsets: [Int]) -> Bool {
+  proved require names.has_all(offsets)
   claim if result {
-    every start in 0..names.text.size + 1 {
-      names.name_end(start) - start < 1 << (63 - @cursor_bits)
-    }
+    every offset in offsets { @holds_name(names, offset) }
+  } else {
+    any offset in offsets { @is_huge(names, offset) }
   }
 
   claim never panics
   claim terminates
 
-  max_gap = 1 << (61 - @cursor_bits)
-  if names.text.size / 4 < max_gap { return true }
+  if names.text.size >> (63 - @cursor_bits) == 0 { return true }
+  chunks_fit = parallel.filled_by(offsets.size.ceil_div(chunk_size), chunk => {
+    @fits_chunk(names, offsets[chunk * chunk_size..].first_items(chunk_size))
+  })
 
-  var from = 0
-  while from + max_gap <= names.text.size {
-    invariant every start in 0..from - max_gap + 1 { names.name_end(start) - start < 2 * max_gap }
-
-    gap = names.text[from..from + max_gap].find_or_end(names.terminator)
-    if gap == max_gap { return false }
-    from += max_gap
+  prove every at, offset in offsets {
+    not chunks_fit[at / chunk_size] or @holds_name(names, offset)
+  } by {
+    prove offsets[at / chunk_size * chunk_size..].first_items(chunk_size)[at % chunk_size] == offset
   }
 
-  true
+  not chunks_fit.has(false)
+}
+
+fn Packing.fits_chunk(self, names: Names, offsets: [Int]) -> Bool {
+  proved require names.has_all(offsets), names.text.size >> (63 - @cursor_bits) > 0
+  claim if result {
+    every offset in offsets { @holds_name(names, offset) }
+  } else {
+    any offset in offsets { @is_huge(names, offset) }
+  }
+
+  claim never panics
+  claim terminates
+
+  // The text is taken in blocks, and a place can hold the length of two.
+  block_bits = 62 - @cursor_bits
+  block_count = (names.text.size >> block_bits) + 1
+  if offsets.size <= block_count { return are_shorter(names, offsets, 1 << block_bits) }
+
+  // Of the names that start in one block, none ends after the last one does.
+  lasts = last_in_each_block(offsets, block_bits, block_count)
+  prove 1 << (63 - @cursor_bits) == 2 * (1 << block_bits)
+  are_shorter(names, lasts, 1 << block_bits)
+}
+
+// Returns the largest offset in each block that has any.
+fn last_in_each_block(offsets: [Int], block_bits: Int, block_count: Size) -> List<Int> {
+  proved require 0 <= block_bits <= 62
+  proved require every offset in offsets { 0 <= offset and offset >> block_bits < block_count }
+  claim every last in result { offsets.has(last) }
+  claim every offset in offsets {
+    any last in result { offset <= last < offset + (1 << block_bits) }
+  }
+
+  claim never panics
+  claim terminates
+
+  var lasts = List.filled(block_count, -1)
+  for at, offset in offsets {
+    invariant lasts.size == block_count
+    invariant every block, last in lasts {
+      last == -1 or (offsets.has(last) and last >> block_bits == block)
+    }
+
+    invariant every i in 0..at { offsets[i] <= lasts[offsets[i] >> block_bits] }
+
+    if offset > lasts[offset >> block_bits] { lasts[offset >> block_bits] = offset }
+  }
+
+  found = lasts.filter(last => last >= 0)
+  prove every offset in offsets {
+    last = lasts[offset >> block_bits]
+    found.has(last) and offset <= last < offset + (1 << block_bits)
+  }
+
+  found
+}
+
+fn are_shorter(names: Names, offsets: [Int], limit: Size) -> Bool {
+  proved require names.has_all(offsets)
+  claim result == every offset in offsets { names.name_end(offset) - offset < limit }
+  claim never panics
+  claim terminates
+
+  offsets.all(
+    offset => names.text[offset..].first_items(limit).find_or_end(names.terminator) < limit
+  )
 }
 
 pub inline fn Packing.cursor(self, place: Int) -> Int {

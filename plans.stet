@@ -84,7 +84,7 @@ pub spec fn Plan.is_covered(self, names: Names, outcomes: [Outcome], offset: Int
 // Plans for buckets that have at most `per_bucket` of the sample's offsets each.
 pub fn Plan.new(source: Source, sample: [Int], per_bucket: Size) -> Plan {
   require per_bucket >= 2
-  proved require source.holds_places(), source.names.has_all(sample)
+  proved require source.holds_names(sample)
   claim result.is_sound(source.names)
   claim never panics
   claim terminates

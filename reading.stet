@@ -40,14 +40,21 @@ pub spec fn Source.mark(self, place: Int) -> Bookmark { @packing.mark(place) }
 
 pub spec fn Source.holds_offsets(self) -> Bool { @names.text.size < 1 << @packing.cursor_bits }
 
-// A place has room for every cursor of every name.
-pub spec fn Source.holds_places(self) -> Bool {
-  @holds_offsets() and every start in 0..@names.text.size + 1 {
-    @names.name_end(start) - start < 1 << (63 - @packing.cursor_bits)
-  }
+// A place has room for every cursor of the names at these offsets.
+pub spec fn Source.holds_names(self, offsets: [Int]) -> Bool {
+  @holds_offsets()
+    and every offset in offsets { @names.has(offset) and @packing.holds_name(@names, offset) }
 }
 
-pub spec fn Source.is_place(self, place: Int) -> Bool { place >= 0 and @mark(place).is_in(@names) }
+// Its cursor is in its name, which is all that a comparison needs.
+pub spec fn Source.is_in_name(self, place: Int) -> Bool {
+  place >= 0 and @mark(place).is_in(@names)
+}
+
+// Its cursor can also move anywhere in that name.
+pub spec fn Source.is_place(self, place: Int) -> Bool {
+  @is_in_name(place) and @packing.holds_name(@names, @mark(place).start)
+}
 
 pub spec fn Source.are_places(self, places: [Int]) -> Bool {
   every place in places { @is_place(place) }
@@ -81,7 +88,7 @@ pub spec fn Source.are_same_names(self, before: [Int], after: [Int]) -> Bool {
 pub spec fn Source.suits(self, entries: Entries) -> Bool {
   entries.count() >= 0
     and entries.has_room_for(entries.count())
-    and @holds_places()
+    and @holds_offsets()
     and @are_places(entries.places)
 }
 
@@ -104,9 +111,23 @@ pub spec fn Source.has_read(
     and Keyed { mark: @mark(place), key } == read_next(@names, stage, prefix, @mark(before))
 }
 
+// The spare entries are read along with a range's last row, so they need a name that fits a place.
+// They get the empty one at the end of the text.
+pub inline fn Source.new_entries(self, count: Size) -> Entries {
+  proved require @holds_offsets()
+  claim result.count() == count and result.has_room_for(count)
+  claim every at in count..result.places.size { @is_place(result.places[at]) }
+  claim never panics
+
+  var entries = Entries(count)
+  entries.places[count..].fill(@names.text.size)
+  proof @packing.offset_is_a_place(@names.text.size)
+  entries
+}
+
 // Returns an entry for each offset, with its cursor at the start of its name.
 pub fn Source.entries_for(self, offsets: [Int]) -> Entries {
-  proved require @holds_places(), @names.has_all(offsets)
+  proved require @holds_names(offsets)
   claim result.count() == offsets.size
     and @suits(result)
     and @starts(result.places[..offsets.size]) == offsets
@@ -116,7 +137,7 @@ pub fn Source.entries_for(self, offsets: [Int]) -> Entries {
 
   claim never panics
 
-  var entries = Entries(offsets.size)
+  var entries = @new_entries(offsets.size)
   entries.places[..offsets.size].copy_from(offsets)
 
   entries
@@ -134,7 +155,7 @@ pub inline fn Source.seen_in(self, stage: Stage) -> Source {
 
 // Moves each cursor back to the start of its part.
 pub simd fn Source.rewind(self, edit places: [Int]) {
-  proved require @holds_places(), @are_places(places)
+  proved require @holds_offsets(), @are_places(places)
   claim every at, place in places {
     @is_place(place) and @mark(place) == @mark((old places)[at]).rewound(@names)
   }
@@ -161,7 +182,7 @@ pub simd fn Source.rewind(self, edit places: [Int]) {
 }
 
 inline fn Source.rewound(self, place: Int) -> Int {
-  proved require @holds_places(), @is_place(place)
+  proved require @holds_offsets(), @is_place(place)
   claim @is_place(result) and @mark(result) == @mark(place).rewound(@names)
   claim never panics
   claim terminates
@@ -171,7 +192,7 @@ inline fn Source.rewound(self, place: Int) -> Int {
 }
 
 pub inline fn Source.part_start(self, place: Int) -> Size {
-  proved require @is_place(place)
+  proved require @is_in_name(place)
   claim result == @mark(place).part_start(@names)
   claim never panics
   claim terminates
@@ -221,7 +242,7 @@ pub inline fn Source.read_keys(
 ) {
   proved require from <= to <= entries.places.size - padding,
     entries.keys.size == entries.places.size
-  proved require @holds_places(), @are_places(entries.places), prefix.suits(@names, stage)
+  proved require @holds_offsets(), @are_places(entries.places), prefix.suits(@names, stage)
   claim entries.has_sizes_of(old entries) and entries.is_same_outside(old entries, from, to)
   claim every at in from..to {
     @has_read(stage, prefix, (old entries).places[at], entries.keys[at], entries.places[at])
@@ -244,7 +265,7 @@ inline fn Source.read_singly(
   stage: Stage,
   prefix: Prefix,
 ) {
-  proved require @holds_places(), @are_places(places), prefix.suits(@names, stage)
+  proved require @holds_offsets(), @are_places(places), prefix.suits(@names, stage)
 
   if @names.is_windows {
     @read_each<1>(edit keys, edit places, stage, prefix)
@@ -262,7 +283,7 @@ simd fn Source.read_each<is_win>(
 ) {
   require keys.size == places.size
   proved require is_win == Int(@names.is_windows)
-  proved require @holds_places(), @are_places(places), prefix.suits(@names, stage)
+  proved require @holds_offsets(), @are_places(places), prefix.suits(@names, stage)
   claim every at in 0..places.size {
     @has_read(stage, prefix, (old places)[at], keys[at], places[at])
   }
@@ -322,7 +343,7 @@ inline fn Source.read_one(self, place: Int, stage: Stage, prefix: Prefix) -> Rea
 // Reads the keys of the first `count` entries, in the stage of pieces.
 fn Source.read_rows(self, edit keys: [u64], edit places: [Int], count: Size, prefix: Prefix) {
   proved require keys.size == places.size, count + padding <= places.size
-  proved require @holds_places(), @are_places(places), @suits_rows(prefix)
+  proved require @holds_offsets(), @are_places(places), @suits_rows(prefix)
   claim every at in 0..count {
     @has_read(:pieces, prefix, (old places)[at], keys[at], places[at])
   }
@@ -363,7 +384,7 @@ inline fn Source.read_batch(
   proved require keys.size == batch_size,
     places.size == batch_size + lookahead,
     windows.size == batch_size * window
-  proved require @holds_places(), @are_places(places), @suits_rows(prefix)
+  proved require @holds_offsets(), @are_places(places), @suits_rows(prefix)
   claim every at in 0..count {
     @has_read(:pieces, prefix, (old places)[at], keys[at], places[at])
   }
@@ -480,7 +501,7 @@ simd fn Source.encode_windows<is_win>(
   require places.size == batch_size + lookahead, windows.size == batch_size * window
   require keys.size == batch_size
   proved require is_win == Int(@names.is_windows)
-  proved require @holds_places(), @are_places(places), @suits_rows(prefix)
+  proved require @holds_offsets(), @are_places(places), @suits_rows(prefix)
   proved require every at in 0..whole_rows(count) {
     @has_window(prefix, places[at], has_bit(strays, at), window_at(windows, at))
   }
@@ -554,7 +575,7 @@ inline fn Source.encode_row(
   strays: u8,
 ) -> ([u64; 8], [Int; 8], u8) {
   proved require windows.size == 8 * window,
-    @holds_places(),
+    @holds_offsets(),
     @are_places(places),
     @suits_rows(prefix)
   proved require every lane in 0..8 {

@@ -454,7 +454,8 @@ proof fn resumed_entries_tie(
       and source.mark(entries.places[at]) == Bookmark { start: offset, cursor: offset + depth }
   }
 
-  require every at in offsets.size..entries.places.size { entries.places[at] == 0 }
+  require source.holds_names(offsets)
+  require every at in offsets.size..entries.places.size { source.is_place(entries.places[at]) }
   claim source.are_places(entries.places)
     and multikey.all_tie(source, stage, entries.places[..offsets.size])
   claim source.starts(entries.places[..offsets.size]) == offsets
