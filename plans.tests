@@ -1,5 +1,7 @@
+import random
 import ./names { Names }
 import ./places { Packing }
+import ./samples { Cut }
 import ./scan
 
 // Plans with every fourth line as the sample, and follows the plan with all of them.
@@ -30,4 +32,28 @@ test "buckets are small, and at most a block of their shared prefix is read agai
 test "a plan stays short when each read tells only a few names apart" {
   (plan, _) = plan_and_follow(List.filled_by(200, i => "{"0a".repeat(i * 20)}b"))
   expect plan.steps.size <= 2 * (16 * 50 / 16 + 64)
+}
+
+// Plans with all the lines as the sample, and returns how many of them each bucket gets.
+fn bucket_sizes(text: [u8], cut: Cut) -> List<Int> {
+  source = Source { names: cut.names(text), packing: Packing(32) }
+  starts = scan.find_starts(source.names)
+  plan = Plan(source, starts, 16)
+  var entries = source.entries_for(starts)
+  bounds = plan.follow(source, edit entries, u16(starts.size)).bounds
+  List.filled_by(plan.bucket_count(), bucket => Int(bounds[bucket + 1] - bounds[bucket]))
+}
+
+test "a log of opened files is spread over small buckets, with backslashes too" {
+  // These are as many as are sampled from four million lines, and from ten million.
+  (path_count, sample_size) = each((200, 3904), (300, 9760))
+  var rng = random.new(each(1, 2))
+  text = List
+    .filled_by(sample_size, _ => {
+      i = rng.below(path_count)
+      "C:/Users/user{i % 17}/AppData/Local/app{i}/Cache/data_{i}.bin"
+    })
+    .join("\n")
+  expect bucket_sizes(text.replace("/", `\`), :at_both_marks).all(size => size <= 64)
+  expect bucket_sizes(text, :at_slashes).all(size => size <= 64)
 }
