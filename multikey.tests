@@ -95,8 +95,9 @@ test "nor do they in Windows paths, whichever marks each has" {
     <= passes_to_sort(endings, are_paths: true) + 2
 }
 
-test "the marks of a long path that's repeated take only two more passes" {
-  lines = List.filled(100, "/Backups/vol007".repeat(50))
+test "the marks of a path that's repeated take only one more pass, if it fits one leap" {
+  path = "/Backups/vol007".repeat(50)
+  lines = List.filled(100, copy path[..each(1, 7, 8, 31, 32, 55, 750)])
   expect passes_to_sort(lines, are_paths: true, is_windows: true)
-    <= passes_to_sort(lines, are_paths: true) + 2
+    <= passes_to_sort(lines, are_paths: true) + 1
 }

@@ -57,3 +57,18 @@ test "a log of opened files is spread over small buckets, with backslashes too" 
   expect bucket_sizes(text.replace("/", `\`), :at_both_marks).all(size => size <= 64)
   expect bucket_sizes(text, :at_slashes).all(size => size <= 64)
 }
+
+test "however many steps a log's paths take, no bucket gets a sixteenth of its lines" (
+  seed: u32,
+  cut: Cut,
+) {
+  var rng = random.new(seed)
+  depth = 1 + rng.below(8)
+  mark = if cut is :at_both_marks { `\` } else { "/" }
+  paths = List.filled_by(1 + rng.below(200), i => {
+    List.filled_by(depth, level => "Folder {i * (level + 1)} of many").join(mark)
+  })
+
+  text = List.filled_by(3200, _ => paths[rng.below(paths.size)][..]).join("\n")
+  expect bucket_sizes(text, cut).all(size => size < 200)
+}
