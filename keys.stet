@@ -202,6 +202,9 @@ pub inline fn high_rank(rank: u16) -> u64 {
 
 pub const middle_rank: u64 = (1 << 63) | goes_on
 
+// A Windows path gets this if it passes a prefix of its marks and ends there, which saves a key.
+pub const ended_rank: u64 = 1 << 63
+
 // In the stages of exact bytes, a few ordinary keys look like these too.
 pub inline fn may_be_low_or_high_rank(key: u64) -> Bool {
   (key < pieces.ended or key >> 56 == 0xff) and key & 0xff == goes_on

@@ -14,6 +14,14 @@ import ./reading { Source }
 import ./text_order { standing }
 import ./ties { Keyed }
 
+// How many steps a plan may take for each bucket that it aims at, and how many more in all.
+const steps_per_bucket = 16
+const spare_steps = 64
+
+// A Windows path that fills a bucket by itself also takes a rewind, a read and a split for its
+// marks, and two more buckets have to be ended.
+const steps_for_marks = 5
+
 // The steps are in the order that a recursive sort would take them. Each works on the first range
 // that isn't a bucket yet, so the buckets are in order too.
 pub type Plan {
@@ -92,7 +100,10 @@ pub fn Plan.new(source: Source, sample: [Int], per_bucket: Size) -> Plan {
   var plan = Plan {}, entries = source.entries_for(sample)
 
   // Every chunk pays for every step, so unlucky pivots and huge names get larger buckets instead.
-  max_steps = 16 * sample.size / per_bucket + 64
+  // A part may only spend what the sample has earned up to its end, which leaves the later names
+  // their share. Otherwise those would fall into a few huge buckets, each for one core.
+  allowance = steps_per_bucket + if source.names.is_windows { steps_for_marks } else { 0 }
+  spec max_steps = allowance * sample.size / per_bucket + spare_steps
   var pending: List<Part> = [
     Part { from: 0, to: sample.size, stage: :pieces, last_read: none, next: :read_first },
   ]
@@ -105,7 +116,8 @@ pub fn Plan.new(source: Source, sample: [Int], per_bucket: Size) -> Plan {
 
     spec before = plan
     spec rest = pending
-    if part.to - part.from <= per_bucket or plan.steps.size >= max_steps {
+    step_limit = allowance * part.to / per_bucket + spare_steps
+    if part.to - part.from <= per_bucket or plan.steps.size >= step_limit {
       plan.end_bucket(part)
       proof plan.goes_on(source.names, before, rest, part, [])
       continue

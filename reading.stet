@@ -5,7 +5,7 @@ part proofs/reading
 import masks
 import ./entries { Entries, lanes_where, padding, put_row, row_at }
 import ./folder_leaps
-import ./keys { Reading, Stage, middle_rank, read_digits, read_spelling }
+import ./keys { Reading, Stage, ended_rank, middle_rank, read_digits, read_spelling }
 import ./leaps { Prefix }
 import ./names { Names }
 import ./path_order { is_mark }
@@ -332,8 +332,13 @@ inline fn Source.read_one(self, place: Int, stage: Stage, prefix: Prefix) -> Rea
         leap
       }
     }
-    :digits | :spelling | :marks if prefix.size > 0 =>
-      leaps.over_bytes(stage.view(@names), cursor, prefix)
+    :marks if prefix.size > 0 => {
+      whole = stage.view(@names)
+      leap = leaps.over_bytes(whole, cursor, prefix)
+      has_ended = leap.key == middle_rank and whole.ends_at(leap.cursor)
+      if has_ended { Reading { ..leap, key: ended_rank } } else { leap }
+    }
+    :digits | :spelling if prefix.size > 0 => leaps.over_bytes(@names, cursor, prefix)
     :digits => read_digits(@names, cursor)
     :spelling | :marks => read_spelling(stage.view(@names), cursor)
     :offset => Reading { key: u64(@packing.start(place)), cursor }

@@ -27,9 +27,15 @@ pub spec fn next_reading(names: Names, stage: Stage, prefix: Prefix, mark: Bookm
   proof exit_is_in_name(names, stage, prefix, mark)
   if stage is :pieces and found.side == 0 and prefix.size <= block_size {
     pieces.pieces_reading(names, found.cursor)
+  } else if ends_marks(names, stage, found) {
+    Reading { key: keys.ended_rank, cursor: found.cursor }
   } else {
     Reading { key: u64(found.key(prefix)), cursor: found.cursor }
   }
+}
+
+spec fn ends_marks(names: Names, stage: Stage, found: leaps.Exit) -> Bool {
+  stage is :marks and found.side == 0 and stage.view(names).is_end(found.cursor)
 }
 
 pub spec fn exit(names: Names, stage: Stage, prefix: Prefix, mark: Bookmark) -> leaps.Exit {
@@ -152,7 +158,9 @@ pub proof fn reading_moves_on(names: Names, stage: Stage, prefix: Prefix, mark: 
     key_moves_on(names, stage, mark.moved(found.cursor), pieces.pieces_reading(names, found.cursor))
   } else if prefix.size > 0 {
     unfold reads_after(names, stage, next)
-    leaps.rank_keeps_the_stage(names, stage, prefix, found, next.key)
+    if not ends_marks(names, stage, found) {
+      leaps.rank_keeps_the_stage(names, stage, prefix, found, next.key)
+    }
   } else if stage is :marks {
     unfold reads_after(names, stage, next)
     keys.byte_keys_make_progress(stage.view(names), :spelling, mark.cursor)
