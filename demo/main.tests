@@ -1,6 +1,6 @@
 import natural_order { find_offsets }
 import random
-import system { FakeEnv, FakeStdin, FakeStdout }
+import system { FakeEnv, FakeLog, FakeStdin, FakeStdout }
 import ../model
 
 test "the lines are printed in natural order"
@@ -97,4 +97,26 @@ test "in every order, a line's ending is kept, and has no say in where it goes" 
     expect main() == 0
     expect Stdout.out.utf8() == expected.join("")
   }
+}
+
+// Runs the demo on a small listing, and returns its exit code, its output and what it logged.
+fn run_with(arguments: [Text]) -> (u8, Text, Text) {
+  with Env = FakeEnv { arguments },
+      Stdin = FakeStdin.new("a.txt\na\\b\na/c\na"),
+      Stdout, Console = FakeStdout.new(),
+      Log = FakeLog.new() {
+    (main(), Stdout.out.utf8_lossy(), Log.lines.join("\n"))
+  }
+}
+
+fn expect_refused(arguments: [Text], bad: Str) {
+  (code, output, log) = run_with(arguments)
+  expect code == 2 and output == ""
+  expect log.contains("--paths") and log.contains("--windows-paths")
+  expect log.replace("--paths and --windows-paths", "").contains(bad)
+}
+
+test "a mistyped argument is refused" {
+  expect_refused(["--path"], "--path")
+  expect_refused(["--paths", "list.txt"], "list.txt")
 }
