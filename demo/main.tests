@@ -120,3 +120,27 @@ test "a mistyped argument is refused" {
   expect_refused(["--path"], "--path")
   expect_refused(["--paths", "list.txt"], "list.txt")
 }
+
+test "the demo sorts just if all its arguments are good, and otherwise names each bad one" {
+  good: List<Text> = ["--paths", "--windows-paths"]
+  bad: List<Text> = ["", "-", "--", "--help", "--Paths", "--paths=1", "-paths", `C:\my list.txt`]
+  all = good + bad
+  arguments = List.filled_by(each(0..=2), _ => copy all[each(0..all.size)])
+  if arguments.any(argument => bad.has(argument)) {
+    for argument in arguments.filter(argument => bad.has(argument)) {
+      expect_refused(arguments, argument)
+    }
+
+    return
+  }
+
+  expected = if arguments.has("--windows-paths") {
+    "a\na\\b\na/c\na.txt\n"
+  } else if arguments.has("--paths") {
+    "a\na/c\na.txt\na\\b\n"
+  } else {
+    "a\na.txt\na/c\na\\b\n"
+  }
+
+  expect run_with(arguments) == (0, expected, "")
+}
