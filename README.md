@@ -35,6 +35,8 @@ The demo sorts the lines of its input:
     printf 'a.txt\na/b\na\n' | tmp/demo --paths
     printf '%s\n' 'a.txt' 'a\b' 'a' | tmp/demo --windows-paths
 
+With both arguments it sorts Windows paths. Given any other, it names that on standard error, prints nothing else, and exits with 2.
+
 Its lines may end in a newline, or in a carriage return and a newline, and the two may be mixed. Neither ending is part of the name. Each line is printed with the ending that it came with, or a newline if it had none.
 
 ## The order

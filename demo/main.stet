@@ -5,17 +5,25 @@
 
 import io
 import natural_order
-import system { Stdout }
+import system { Stdout, unquoted_line }
 
-fn main() {
+fn main() -> u8 {
+  arguments = Env.args()
+  unknown = arguments.filter(arg => arg != "--paths" and arg != "--windows-paths")
+  for arg in unknown {
+    Log.line("unknown argument '{unquoted_line(arg)}': the options are --paths and --windows-paths")
+  }
+
+  if not unknown.is_empty() { return 2 }
+
   var text = io.read_stdin()
   var offsets = natural_order.find_offsets(text)
 
   // The endings may be mixed, so during the sort a newline stands in for each such carriage return.
   carriage_returns = find_windows_endings(text)
   for at in carriage_returns { text[at] = '\n' }
-  is_windows = Env.args().any(arg => arg == "--windows-paths")
-  if is_windows or Env.args().any(arg => arg == "--paths") {
+  is_windows = arguments.any(arg => arg == "--windows-paths")
+  if is_windows or arguments.any(arg => arg == "--paths") {
     natural_order.sort_paths(text, edit offsets, is_windows: is_windows)
   } else {
     natural_order.sort(text, edit offsets)
@@ -26,6 +34,8 @@ fn main() {
     Stdout.write(natural_order.name_at(text, offset))
     Stdout.write("\n")
   }
+
+  0
 }
 
 // Returns the position of each carriage return that's just before a newline.
