@@ -1,5 +1,5 @@
 // A few names that pad their numbers differently mustn't make a long shared prefix costly for all
-// the others, wherever in the list they are.
+// the others, wherever in the list they are. If many do, it may only cost what NOTES.md says.
 
 import natural_order { find_offsets }
 import random
@@ -48,9 +48,45 @@ fn check(
   }
 }
 
+// The names share a prefix of one-digit numbers and letters, and each pads it to one of the widths.
+// With `is_mixed`, each number has a width of its own.
+fn padded_text(widths: [Size], is_mixed: Bool, edit rng: random.Rng) -> Text {
+  prefixes = List.filled_by(200, _ => {
+    width = widths[rng.below(widths.size)]
+    List
+      .filled_by(500, at => {
+        "{(at * 7 % 10).zero_pad(if is_mixed { widths[rng.below(widths.size)] } else { width })}a"
+      })
+      .join("")
+  })
+
+  List.filled_by(20_000, at => "{prefixes[rng.below(prefixes.size)]}{at * 77 % 20_000}").join("\n")
+}
+
+// NOTES.md allows 100 times for each digit. This allows half, since it doesn't count idle cores.
+fn check_widths(widths: [Size], is_mixed: Bool, are_paths: Bool, edit rng: random.Rng) {
+  unpadded = padded_text([1], false, edit rng)
+  var offsets = find_offsets(unpadded)
+  limit = time_to_sort(unpadded, edit offsets, are_paths) * 50 * widths[widths.size - 1]
+  text = padded_text(widths, is_mixed, edit rng)
+  label = "widths {widths}, mixed: {is_mixed}, as paths: {are_paths}"
+  _ = sorted_in_time(label, text, find_offsets(text), limit, are_paths)
+}
+
 fn main() {
   var rng = random.new(1)
+  width_sets: List<List<Size>> = [
+    [1, 2],
+    [2, 3],
+    [1, 2, 3, 4, 5],
+    List.filled_by(12, at => at + 1),
+    [1, 30],
+  ]
   for are_paths in [false, true] {
+    for widths in width_sets {
+      for is_mixed in [false, true] { check_widths(widths, is_mixed, are_paths, edit rng) }
+    }
+
     for placing in Placing.all {
       for (usual_width, odd_width) in [(1, 1000), (1, 30), (1, 2), (2, 1)] {
         check(placing, usual_width, odd_width, are_paths, edit rng)
