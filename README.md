@@ -202,6 +202,9 @@ Folders:
 - On any other list, `find_folder`'s range may be wrong, but it lies within the list. The call fails only if it meets an offset outside the text, and then reports that offset and its index.
 - As Windows paths, a listing that's written all with backslashes comes out in the order that it has with slashes, and its folders are found at the same positions. This leaves out a terminator that's itself a slash or a backslash.
 
+Windows line endings:
+- Take any text that has no carriage returns, and put one before each newline. Used as shown above, it has the same names, either sort puts its lines in the same order, and its folders are found at the same positions.
+
 The rest:
 - `find_offsets` returns the start of every name, once and in the text's order, and each is inside the text.
 - `name_at` returns the bytes from its offset up to the next terminator or the end of the text.
@@ -215,7 +218,7 @@ The proofs stop here:
 - They take Stet's own library as given, including that a parallel loop gives a plain loop's results.
 - The two tables of shuffles, in entries.stet and piece_rows.stet, are checked row by row when the package is built. The proofs rely on that check.
 
-To read them, start with the orders' definitions in order.stet and path_order.stet, which text_order.stet restates for names in a text. ties.stet says what makes keys right, however they're read. Each module's claims are beside its code, and most of its lemmas are in proofs/. proved.stet has the claims about the order of arrival, about a folder's contents after a sort, and about backslashes in place of slashes.
+To read them, start with the orders' definitions in order.stet and path_order.stet, which text_order.stet restates for names in a text. ties.stet says what makes keys right, however they're read. Each module's claims are beside its code, and most of its lemmas are in proofs/. proved.stet has the claims about the order of arrival, about a folder's contents after a sort, about backslashes in place of slashes, and about Windows line endings.
 
 ## What's only tested
 - That long prefixes, long shared folders and bad pivots add few passes, and that a long sorted run is kept. The times and memory above were measured by hand.
