@@ -131,6 +131,8 @@ The pivots of a large sort's first splits are chosen from a sample (plans.stet).
 
 Path order uses the same sort, a part at a time. Folders that a group shares are passed up to 1 KB in one step, however many they are (folder_leaps.stet). Windows paths pass them whichever marks they have, and only those whose parts all tie are read again for their marks. The hot loops are built twice, so that other names aren't tested for backslashes.
 
+The bytes that you aren't sorting cost nothing, so short names sort about as quickly in a buffer of gigabytes, whatever else it holds.
+
 Both sorts and `find_offsets` use all the cores that the program may, and give the same answer on any number. Either sort takes 4 bytes for each name, or 8 if the text is 4 GiB or more. Each core also takes 40 bytes for each name of the bucket that it's sorting, which is about 1 MB for up to 16 million names. A bucket is larger if one offset is repeated very often, if the sample is unlucky, or if most names tie for so many keys that the planned splits run out.
 
 These times are for listings of a file archive, on an x86-64 server with four cores and AVX-512. With only AVX2, a sort takes up to 70% longer.
@@ -154,7 +156,7 @@ Here are the two sorts side by side. The memory is the program's peak, less the 
 
 Each sort only keeps a run that's in its own order. A list that's in the other order takes about as long as a shuffled one.
 
-Windows paths take a tenth to a quarter longer than the same listing with slashes. These times are from a busier day, so compare them only with each other.
+Windows paths take a tenth to a quarter longer than the same listing with slashes. These times are from busier days, so compare them only within a row.
 
 | Listing | `sort_paths`, with slashes | As Windows paths, with backslashes | With both marks, at random |
 |-|-:|-:|-:|
@@ -162,6 +164,7 @@ Windows paths take a tenth to a quarter longer than the same listing with slashe
 | `file_names` | 180 ms | 210 ms | 205 ms |
 | `long_folders` | 180 ms | 200 ms | 220 ms |
 | `nearly_by_path` | 115 ms | 130 ms | 645 ms, since that puts its repeated paths out of order |
+| A log of ten million lines, drawn from 300 paths | 585 ms | 680 ms | Not timed |
 
     stet build bench/archive.stet -o tmp/archive
     tmp/archive make paths > tmp/paths.txt
@@ -223,6 +226,8 @@ To read them, start with the orders' definitions in order.stet and path_order.st
 ## What's only tested
 - That long prefixes, long shared folders and bad pivots add few passes, and that a long sorted run is kept. The times and memory above were measured by hand.
 - That huge names, and a few names that pad a shared prefix differently, aren't much slower in an unlucky order than when they're shuffled, and that long shared folders aren't much slower in path order than in natural order, or as Windows paths than with slashes. test/speed.sh compares the CPU times of an optimized build.
+- That the other bytes in a text of 2 to 4 GiB don't slow a sort, that a log of repeated paths isn't much slower with backslashes, and that mixed padding stays within the limit in NOTES.md. test/speed.sh checks those too, and plans.tests checks that such a log is spread over small buckets.
+- All that the demo does with its arguments and with line endings.
 - That `find_folder` looks at no more than 40 names of a million.
 - That the built program gives these answers on several cores and with vector instructions. The scripts in test/ sort up to a million names at a time in both orders and as Windows paths, merge added names into a sorted run wherever they belong, and look for the first of many bad offsets. test/vectors.sh runs all but the last again in optimized builds, with and without AVX-512. slow/huge_text.stet, which is run by hand, tries texts on each side of 4 GiB, and a name of 1 GiB.
 - That the orders' definitions are the ones that people expect. They're compared with lists that were put in order by hand, and with a plain model that shares no code with them.

@@ -29,7 +29,7 @@ fn check_around_4_gib(are_paths: Bool, is_windows: Bool) {
   }
 }
 
-// Such a text is sorted by comparisons. Each one with the huge name reads a gigabyte of digits, so
+// Such a list is sorted by comparisons. Each one with the huge name reads a gigabyte of digits, so
 // only a few of its neighbors may meet it.
 fn check_name_too_long_for_a_place(are_paths: Bool, is_windows: Bool) {
   lines = List.filled_by(511, at => "a{at}") + List.filled_by(512, at => "p{at}") + ["p"]
