@@ -113,7 +113,6 @@ fn Packing.fits_chunk(self, names: Names, offsets: [Int]) -> Bool {
 
   // Of the names that start in one block, none ends after the last one does.
   lasts = last_in_each_block(offsets, block_bits, block_count)
-  prove 1 << (63 - @cursor_bits) == 2 * (1 << block_bits)
   are_shorter(names, lasts, 1 << block_bits)
 }
 
@@ -131,7 +130,6 @@ fn last_in_each_block(offsets: [Int], block_bits: Int, block_count: Size) -> Lis
 
   var lasts = List.filled(block_count, -1)
   for at, offset in offsets {
-    invariant lasts.size == block_count
     invariant every block, last in lasts {
       last == -1 or (offsets.has(last) and last >> block_bits == block)
     }
@@ -141,13 +139,7 @@ fn last_in_each_block(offsets: [Int], block_bits: Int, block_count: Size) -> Lis
     if offset > lasts[offset >> block_bits] { lasts[offset >> block_bits] = offset }
   }
 
-  found = lasts.filter(last => last >= 0)
-  prove every offset in offsets {
-    last = lasts[offset >> block_bits]
-    found.has(last) and offset <= last < offset + (1 << block_bits)
-  }
-
-  found
+  lasts.filter(last => last >= 0)
 }
 
 fn are_shorter(names: Names, offsets: [Int], limit: Size) -> Bool {

@@ -162,8 +162,6 @@ pub fn sort_paths_with_each_ending(
   spec found = (a, b)
   sort_paths(text, edit a, is_windows: is_windows)
   sort_paths(windows_text, edit b, '\r', is_windows)
-  proof paths_rise(source, a)
-  proof paths_rise(windows, b)
   proof endings_sort_alike(source, windows, found.0, found.1, a, b)
   range = find_folder(text, a, path, is_windows: is_windows)
   windows_range = find_folder(windows_text, b, path, '\r', is_windows)

@@ -121,7 +121,6 @@ pub inline fn Source.new_entries(self, count: Size) -> Entries {
 
   var entries = Entries(count)
   entries.places[count..].fill(@names.text.size)
-  proof @packing.offset_is_a_place(@names.text.size)
   entries
 }
 

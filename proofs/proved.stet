@@ -53,7 +53,6 @@ proof fn start_is_moved(text: [u8], number: Int, at: Int) {
   claim scan.is_start(with_windows_endings(text), '\n', number, moved(text, at))
 
   endings_join(text, at)
-  prove with_windows_endings(text)[..moved(text, at)] == with_windows_endings(text[..at])
 }
 
 proof fn moving_keeps_order(text: [u8], a: Int, b: Int) {
@@ -70,7 +69,6 @@ proof fn starts_are_moved(text: [u8], a: [Int], b: [Int]) {
   require are_starts(text, a), are_starts(with_windows_endings(text), b)
   claim b == a.map(at => moved(text, at))
 
-  prove a.size == b.size
   prove every number, at in a { b[number] == moved(text, at) } by {
     start_is_moved(text, number, at)
     scan.start_is_unique(with_windows_endings(text), '\n', number, b[number], moved(text, at))
@@ -94,7 +92,6 @@ proof fn endings_sort_alike(
 
   expected = a.map(at => moved(source.text, at))
   starts_are_moved(source.text, found_a, found_b)
-  permutation_map(a, found_a, at => moved(source.text, at))
   prove source.has_all(a)
   prove every i, at in expected { windows.has(at) and windows.name(at) == source.name(a[i]) } by {
     name_is_moved(source, windows, a[i])
