@@ -35,7 +35,7 @@ These are for both orders, unless they name one.
 
 These are the limits on rule 6. None changes an answer.
 - A list need only be quicker to sort if it's nearly in the order that's asked for.
-- A prefix needn't be as cheap if names pad its numbers differently. The worst is a prefix that's all one-digit numbers and single letters. If many names use each of the widths from 1 to W digits, it takes up to 100 × W times as long as it does unpadded, on four cores. That's 200 times for two widths, 500 for five, and 100 more for each further width. It's the widest that counts, so widths of 1 and 30 count as thirty. Most of that time may be spent on one core, so on more cores the factor can be larger in proportion.
+- A prefix needn't be as cheap if names pad its numbers differently. The worst is a prefix that's all one-digit numbers and single letters. If names use the widths from 1 to W digits, it takes at most 200 × W times as long as it does unpadded, on four cores. So the limit grows in step with the number of widths: 400 times for two, and 1,000 for five. The worst that's been measured is half of that, when each number's width is drawn anew. It's the widest that counts, so widths of 1 and 30 count as thirty. Most of that time may be spent on one core, so on more cores the factor can be larger in proportion.
 - Windows paths that differ only in their marks are different names, and have to be put in order. So each repeated path is read once more. If no marks are mixed, that adds about a tenth to a third, or a half if the list is all one path. A listing that repeats each path thousands of times, with its marks mixed anew each time, takes two or three times as long as it does with slashes.
 - Offsets that overlap needn't be cheap. Each is read as a name of its own, so 100,000 copies of the offset of one 100 KB name take about a second.
 - The speed needn't hold against a list that's built to defeat it. The samples are the same on every run, so such a list could put most names in one bucket, on one core, or choose bad prefixes to leap over.

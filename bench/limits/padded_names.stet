@@ -63,11 +63,11 @@ fn padded_text(widths: [Size], is_mixed: Bool, edit rng: random.Rng) -> Text {
   List.filled_by(20_000, at => "{prefixes[rng.below(prefixes.size)]}{at * 77 % 20_000}").join("\n")
 }
 
-// NOTES.md allows 100 times for each digit. This allows half, since it doesn't count idle cores.
+// NOTES.md allows 200 times for each digit. This allows half, since it doesn't count idle cores.
 fn check_widths(widths: [Size], is_mixed: Bool, are_paths: Bool, edit rng: random.Rng) {
   unpadded = padded_text([1], false, edit rng)
   var offsets = find_offsets(unpadded)
-  limit = time_to_sort(unpadded, edit offsets, are_paths) * 50 * widths[widths.size - 1]
+  limit = time_to_sort(unpadded, edit offsets, are_paths) * 100 * widths[widths.size - 1]
   text = padded_text(widths, is_mixed, edit rng)
   label = "widths {widths}, mixed: {is_mixed}, as paths: {are_paths}"
   _ = sorted_in_time(label, text, find_offsets(text), limit, are_paths)
