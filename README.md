@@ -42,6 +42,7 @@ Its lines may end in a newline, or in a carriage return and a newline, and the t
 ## The order
 A name is read as pieces, each a whole run of digits or one other byte, and the first pieces that differ decide. A name that runs out of pieces comes first.
 - Runs of digits go by value, however long they are. They stand among other bytes where the digits do in ASCII.
+- Only 0 to 9 are digits, and the text needn't be UTF-8.
 - A to Z count as a to z. Every other byte goes by its value, so accented letters come after z, and their case counts.
 - Names that differ only in case or leading zeros go in the order of their bytes: A01, A1, a01, a1.
 - Names that are exactly the same go in the order of their offsets.
@@ -70,7 +71,7 @@ A name is cut into parts at each "/", and the first parts that aren't exactly th
 - Two parts compare as two names do above, except that "." comes before every other piece. A part that runs out of pieces still comes first: report, report.pdf, report 2.pdf.
 - So parts that differ only in case or leading zeros go in the order of their bytes, whatever follows them: V1/b, v01/c, v1/a.
 
-A folder's contents are the names that begin with exactly its path and then "/", at every depth. If the path already ends in "/", none is added, and the empty path gives the whole list. If there are no contents, `find_folder`'s range is empty, and lies where they would stand.
+A folder's contents are the names that begin with exactly its path and then "/", at every depth. If the path already ends in "/", none is added, and the empty path gives the whole list. A path that has the terminator in it has no contents. If there are no contents, `find_folder`'s range is empty, and lies where they would stand.
 
 `find_folder` makes two binary searches, so it looks at no more than 48 names of ten million. It fails with `BadOffset` if one of their offsets is outside the text. On a list that isn't in path order the range may be wrong, but it lies within the list.
 
@@ -97,7 +98,7 @@ fn main() {
 - Empty parts still count, and nothing is cleaned up. `C:` is an ordinary part, and `c:` is another.
 - Names that differ only in their marks go in the order of their bytes: `a/b`, `a\b`, and then the contents of both. The marks decide only between names whose parts are all the same.
 - Either mark in a folder's path matches either mark in a name. If the path already ends in either, none is added.
-- If one of the marks is the terminator, it ends a name, and only the other parts it. A folder's path that has the terminator in it has no contents.
+- If one of the marks is the terminator, it ends a name, and only the other parts it.
 
 ## Windows line endings
 If each line ends in a carriage return and a newline, find the names by the newline as usual, and pass `'\r'` as the terminator to every other call. The names then sort, read and search as they would with plain newlines, about as quickly, and nothing is copied. That goes for both orders, with or without `is_windows`, and the last line needs no ending.
