@@ -295,3 +295,40 @@ test "a listing with Windows line endings is sorted and searched as it is with n
       == find_folder(text, offsets, folder, is_windows: is_windows)
   }
 }
+
+test "a folder that's listed with its slash is among its own contents" {
+  text = "photos/a.jpg\nphotos.txt\nphotos/\nphotos/old/\nphotos/old/b.jpg"
+  var offsets = find_offsets(text)
+  sort_paths(text, edit offsets)
+  expect offsets == [24, 0, 32, 44, 13]
+  expect find_folder(text, offsets, each("photos", "photos/")) == Range { from: 0, to: 4 }
+  expect find_folder(text, offsets, "photos/old/") == Range { from: 2, to: 4 }
+}
+
+test "full-width digits aren't numbers" {
+  expect sorted_names(["第２話", "第１０話", "第10話", "第１話", "第2話"])
+    == ["第2話", "第10話", "第１話", "第１０話", "第２話"]
+}
+
+test "with Windows line endings, a name comes before one that goes on with a tab" {
+  text = "page10\r\npage2\tb\r\nPage2\r\npage2\r\npage02"
+  var offsets = find_offsets(text)
+  expect offsets == [0, 8, 17, 24, 31]
+  sort(text, edit offsets, '\r')
+  expect offsets == [17, 31, 24, 8, 0]
+}
+
+test "a newline is an ordinary byte in Windows paths that end with a zero byte" {
+  text = "a\\x\ny\0a\n\0a\0a/w"
+  var offsets = find_offsets(text, '\0')
+  sort_paths(text, edit offsets, '\0', is_windows: true)
+  expect offsets == [9, 11, 0, 6]
+  expect find_folder(text, offsets, "a", '\0', is_windows: true) == Range { from: 1, to: 3 }
+}
+
+test "a byte order mark is part of the first name" {
+  byte_order_mark: List<u8> = [0xef, 0xbb, 0xbf]
+  var offsets = [0, 8]
+  sort_paths(concat([byte_order_mark, "C:\\a\nC:\\b"]), edit offsets, is_windows: true)
+  expect offsets == [8, 0]
+}

@@ -2,60 +2,55 @@ import natural_order { find_offsets }
 import random
 import system { FakeEnv, FakeLog, FakeStdin, FakeStdout }
 import ../model
+import ../samples { windows_lists }
 
-test "the lines are printed in natural order"
-    with Stdin = FakeStdin.new("page10\npage2\nPage2\npage02"), Stdout, Console = FakeStdout.new() {
-  expect main() == 0
-  expect Stdout.out.utf8() == "Page2\npage02\npage2\npage10\n"
+data Run { exit_code: u8, output: Text, log: Text }
+
+fn run(arguments: [Text], input: Str) -> Run {
+  with Env = FakeEnv { arguments },
+      Stdin = FakeStdin.new(input),
+      Stdout, Console = FakeStdout.new(),
+      Log = FakeLog.new() {
+    exit_code = main()
+    output = Stdout.out.utf8() else panic("the demo prints only lines that it was given")
+    Run { exit_code, output, log: Log.lines.join("\n") }
+  }
 }
 
-test "with --paths, they're printed in path order"
-    with Env = FakeEnv { arguments: ["--paths"] },
-      Stdin = FakeStdin.new("a 2/b\na.txt\na/b\na"),
-      Stdout, Console = FakeStdout.new() {
-  expect main() == 0
-  expect Stdout.out.utf8() == "a\na/b\na.txt\na 2/b\n"
+// Returns the output of a run that has to succeed.
+fn printed(arguments: [Text], input: Str) -> Text {
+  Run { exit_code, output, log } = run(arguments, input)
+  expect exit_code == 0 and log == ""
+  output
 }
 
-const photos: List<Text> = [
-  `C:\photos`,
-  `C:\photos\2026\x.jpg`,
-  `C:\photos\b2.jpg`,
-  `C:\photos\b10.jpg`,
-  `C:\photos.txt`,
-  `C:\photos 2\a.jpg`,
-  `C:\photos2\a.jpg`,
-]
-
-test "with --windows-paths, a backslash parts them too"
-    with Env = FakeEnv { arguments: ["--windows-paths"] },
-      Stdin = FakeStdin.new(photos.reversed().join("\n")),
-      Stdout, Console = FakeStdout.new() {
-  expect main() == 0
-  expect Stdout.out.utf8() == photos.join("\n") + "\n"
+test "the lines are printed in natural order" {
+  expect printed([], "page10\npage2\nPage2\npage02") == "Page2\npage02\npage2\npage10\n"
 }
 
-test "with only --paths, it doesn't"
-    with Env = FakeEnv { arguments: ["--paths"] },
-      Stdin = FakeStdin.new("a\\b\na.txt"),
-      Stdout, Console = FakeStdout.new() {
-  expect main() == 0
-  expect Stdout.out.utf8() == "a.txt\na\\b\n"
+test "with --paths, they're printed in path order" {
+  expect printed(["--paths"], "a 2/b\na.txt\na/b\na") == "a\na/b\na.txt\na 2/b\n"
 }
 
-test "a folder with a Windows line ending comes before its contents, and keeps its ending"
-    with Env = FakeEnv { arguments: ["--paths"] },
-      Stdin = FakeStdin.new("a.txt\na/b\r\na\r\nb"),
-      Stdout, Console = FakeStdout.new() {
-  expect main() == 0
-  expect Stdout.out.utf8() == "a\r\na/b\r\na.txt\nb\n"
+test "with --windows-paths, a backslash parts them too" {
+  photos = windows_lists[0]
+  expect printed(["--windows-paths"], photos.reversed().join("\n")) == photos.join("\n") + "\n"
 }
 
-test "only a carriage return that's just before a newline is left out of a name"
-    with Stdin = FakeStdin.new("b\ra\na\tb\r\na\r\n"), Stdout, Console = FakeStdout.new() {
-  expect main() == 0
-  expect Stdout.out.utf8() == "a\r\na\tb\r\nb\ra\n"
+test "with only --paths, a backslash doesn't part them" {
+  expect printed(["--paths"], "a\\b\na.txt") == "a.txt\na\\b\n"
 }
+
+test "a folder with a Windows line ending comes before its contents, and keeps its ending" {
+  expect printed(["--paths"], "a.txt\na/b\r\na\r\nb") == "a\r\na/b\r\na.txt\nb\n"
+}
+
+test "only a carriage return that's just before a newline is left out of a name" {
+  expect printed([], "b\ra\na\tb\r\na\r\n") == "a\r\na\tb\r\nb\ra\n"
+  expect printed([], "a\t\na\r\r\na\r\na\r") == "a\r\na\t\na\r\r\na\r\n"
+}
+
+test "an empty input prints nothing" { expect printed([], "") == "" }
 
 data Line { name: Text, ending: Text }
 
@@ -91,27 +86,15 @@ test "in every order, a line's ending is kept, and has no say in where it goes" 
   })
 
   given = lines.map(line => line.name + line.ending).join("")
-  with Env = FakeEnv { arguments },
-      Stdin = FakeStdin.new(given),
-      Stdout, Console = FakeStdout.new() {
-    expect main() == 0
-    expect Stdout.out.utf8() == expected.join("")
-  }
+  expect printed(arguments, given) == expected.join("")
 }
 
-// Runs the demo on a small listing, and returns its exit code, its output and what it logged.
-fn run_with(arguments: [Text]) -> (u8, Text, Text) {
-  with Env = FakeEnv { arguments },
-      Stdin = FakeStdin.new("a.txt\na\\b\na/c\na"),
-      Stdout, Console = FakeStdout.new(),
-      Log = FakeLog.new() {
-    (main(), Stdout.out.utf8_lossy(), Log.lines.join("\n"))
-  }
-}
+// Each of the three orders puts these lines differently.
+const listing = "a.txt\na\\b\na/c\na"
 
 fn expect_refused(arguments: [Text], bad: Str) {
-  (code, output, log) = run_with(arguments)
-  expect code == 2 and output == ""
+  Run { exit_code, output, log } = run(arguments, listing)
+  expect exit_code == 2 and output == ""
   expect log.contains("--paths") and log.contains("--windows-paths")
   expect log.replace("--paths and --windows-paths", "").contains(bad)
 }
@@ -119,6 +102,14 @@ fn expect_refused(arguments: [Text], bad: Str) {
 test "a mistyped argument is refused" {
   expect_refused(["--path"], "--path")
   expect_refused(["--paths", "list.txt"], "list.txt")
+}
+
+test "each unknown argument is named, even beside a good one" {
+  expect_refused(["-x", "--paths", "y"], each("'-x'", "'y'"))
+}
+
+test "the good arguments may be repeated" {
+  expect printed(["--windows-paths", "--paths", "--paths"], "a.txt\na\\b\n") == "a\\b\na.txt\n"
 }
 
 test "the demo sorts just if all its arguments are good, and otherwise names each bad one" {
@@ -142,5 +133,5 @@ test "the demo sorts just if all its arguments are good, and otherwise names eac
     "a\na.txt\na/c\na\\b\n"
   }
 
-  expect run_with(arguments) == (0, expected, "")
+  expect printed(arguments, listing) == expected
 }
