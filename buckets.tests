@@ -1,5 +1,5 @@
 import ./model
-import ./samples { Cut, any_family, any_tree, in_order, remarked, spell }
+import ./samples { any_family, any_tree, in_order, remarked, spell }
 import ./scan
 
 // With these, a few dozen names take the path that millions do.
@@ -15,7 +15,7 @@ fn expect_as_model(text: [u8], offsets: [Int], cursor_bits: Int) {
 
   var paths = copy offsets
   sort_packed(
-    Source { ..source, names: Names { ..source.names, are_paths: true } },
+    Source { ..source, names: Names { ..source.names, order: :paths } },
     edit paths,
     tiny_sizes,
   )
@@ -23,7 +23,7 @@ fn expect_as_model(text: [u8], offsets: [Int], cursor_bits: Int) {
 
   var windows_paths = copy offsets
   sort_packed(
-    Source { ..source, names: Cut.at_both_marks.names(text) },
+    Source { ..source, names: Names { ..source.names, order: :windows_paths } },
     edit windows_paths,
     tiny_sizes,
   )

@@ -22,7 +22,7 @@ pub inline fn goes_before(names: Names, a: Size, b: Size) -> Bool {
   // Most names differ within 128 bytes, and looking at all of those is quicker than a loop whose
   // end is hard to predict.
   if max(a, b) + 128 + 16 <= names.text.size {
-    order = if names.are_paths {
+    order = if names.are_paths() {
       order_in_128(names, a, b, false)
     } else {
       order_in_128(names.not_paths(), a, b, true)
@@ -42,7 +42,7 @@ simd fn goes_before_at_any_length(names: Names, a: Size, b: Size) -> Bool {
   claim terminates
 
   proof text_order.standing_is_the_order(names, a, b)
-  order = if names.are_paths {
+  order = if names.are_paths() {
     path_order(names, a, b)
   } else {
     piece_order(names.not_paths(), a, b)
@@ -50,7 +50,7 @@ simd fn goes_before_at_any_length(names: Names, a: Size, b: Size) -> Bool {
 
   if order != 0 {
     order < 0
-  } else if names.are_paths and not names.is_windows {
+  } else if names.are_paths() and not names.is_windows() {
     a < b
   } else {
     is_spelled_before(names.uncut(), a, b)
@@ -65,11 +65,11 @@ pub inline fn path_order(names: Names, a: Size, b: Size) -> Int {
   claim never panics
   claim terminates
 
-  if names.is_windows { order_of_parts<1>(names, a, b) } else { order_of_parts<0>(names, a, b) }
+  if names.is_windows() { order_of_parts<1>(names, a, b) } else { order_of_parts<0>(names, a, b) }
 }
 
 simd fn order_of_parts<is_win>(given: Names, a: Size, b: Size) -> Int {
-  proved require given.has(a), given.has(b), is_win == Int(given.is_windows)
+  proved require given.has(a), given.has(b), is_win == Int(given.is_windows())
   claim sign(result) == by_name(given, a, b)
   claim never panics
   claim terminates
@@ -103,7 +103,7 @@ pub inline fn piece_order(names: Names, a: Size, b: Size) -> Int {
     if order != 0 or (names.ends_at(a + alike) and names.ends_at(b + alike)) { return order }
   }
 
-  if names.is_windows {
+  if names.is_windows() {
     piece_order_by_value<1>(names, a, b, alike)
   } else {
     piece_order_by_value<0>(names, a, b, alike)
@@ -134,7 +134,7 @@ inline fn count_digits(bytes: [u8]) -> Int {
 // Compares two names by their first 128 bytes, or returns 0 if it can't tell.
 inline fn order_in_128(names: Names, a: Size, b: Size, ignores_case: Bool) -> Int {
   require max(a, b) + 128 + 16 <= names.text.size
-  proved require ignores_case != names.are_paths
+  proved require ignores_case != names.are_paths()
   claim result == 0 or sign(result) == by_name(names, a, b)
 
   first = stops_in_64(names, a, b, ignores_case).trailing_zeros()
@@ -154,7 +154,7 @@ inline fn stops_in_64(names: Names, a: Size, b: Size, ignores_case: Bool) -> u64
 
 // Breaks a tie between names whose pieces or parts are all equal, by their bytes and then offsets.
 pub simd fn is_spelled_before(names: Names, a: Size, b: Size) -> Bool {
-  proved require names.has(a), names.has(b), not names.are_paths
+  proved require names.has(a), names.has(b), not names.are_paths()
   claim result == if by_bytes(names, a, b) == 0 { a < b } else { by_bytes(names, a, b) < 0 }
   claim never panics
   claim terminates
@@ -174,7 +174,7 @@ simd fn piece_order_by_value<is_win>(
 ) -> Int {
   proved require given.has(from_a + first_alike), given.has(from_b + first_alike)
   proved require is_first_difference(given, from_a, from_b, first_alike, true)
-  proved require is_win == Int(given.is_windows)
+  proved require is_win == Int(given.is_windows())
   claim sign(result) == by_pieces(given, from_a, from_b)
   claim never panics
   claim terminates
@@ -253,7 +253,7 @@ pub inline fn rank(names: Names, byte: u8) -> Int {
   claim result
     == if names.ends_part(byte) {
       -2
-    } else if names.are_paths and byte == '.' {
+    } else if names.are_paths() and byte == '.' {
       -1
     } else {
       Int(byte.lower_ascii())
@@ -261,7 +261,7 @@ pub inline fn rank(names: Names, byte: u8) -> Int {
 
   if names.ends_part(byte) {
     -2
-  } else if names.are_paths and byte == '.' {
+  } else if names.are_paths() and byte == '.' {
     -1
   } else {
     Int(lower_case[Int(byte)])
@@ -340,13 +340,13 @@ proof fn last_part_decides(names: Names, a: Int, b: Int, same: Int) {
 
 proof fn first_difference_decides_names(names: Names, a: Int, b: Int, alike: Int) {
   require names.has(a), names.has(b), alike >= 0, names.has(a + alike), names.has(b + alike)
-  require match_for(names, a, b, alike, not names.are_paths)
+  require match_for(names, a, b, alike, not names.are_paths())
   require names.run(a + alike) == names.run(b + alike)
 
   spec order = rank_at(names, a + alike) - rank_at(names, b + alike)
   claim if order != 0 { by_name(names, a, b) == sign(order) }
 
   whole = names.part_start(a, a + alike) - a
-  if names.are_paths { skip_to_last_part(names, a, b, alike) }
+  if names.are_paths() { skip_to_last_part(names, a, b, alike) }
   first_difference_decides(names, a + whole, b + whole, alike - whole)
 }

@@ -10,11 +10,11 @@ fn expect_as_is_before(a: Str, b: Str) {
     expect goes_before(names, 0, a.size + 1) == not order.is_before(b, a)
     expect goes_before(names, a.size + 1, 0) == order.is_before(b, a)
 
-    paths = Names { ..names, are_paths: true }
+    paths = Names { ..names, order: :paths }
     expect goes_before(paths, 0, a.size + 1) == not is_path_before(b, a)
     expect goes_before(paths, a.size + 1, 0) == is_path_before(b, a)
 
-    windows = Names { ..paths, is_windows: true }
+    windows = Names { ..names, order: :windows_paths }
     expect goes_before(windows, 0, a.size + 1) == not is_path_before(b, a, is_windows: true)
     expect goes_before(windows, a.size + 1, 0) == is_path_before(b, a, is_windows: true)
   }
@@ -45,6 +45,6 @@ expect not goes_before(Names { text: "same", terminator: '\n' }, 0, 0)
 test "a mark that's the terminator doesn't match the other mark" {
   (end, mark) = each((`\`, "/"), ("/", `\`))
   text = "a{mark}b{end}a{end}c{end.repeat(each(0, 40, 150))}"
-  names = Names { text: text.bytes, terminator: end[0], are_paths: true, is_windows: true }
+  names = Names { text: text.bytes, terminator: end[0], order: :windows_paths }
   expect goes_before(names, 4, 0) and not goes_before(names, 0, 4)
 }

@@ -1,12 +1,13 @@
 import random
 import ./keys { middle_rank }
 import ./model
-import ./samples { Cut, Parts, remarked, spell }
+import ./names { Order }
+import ./samples { Parts, names_in, remarked, spell }
 
 // Each cursor is `depth` bytes into its path.
 fn prefix_of(a: Str, b: Str, depth: Size) -> Text? {
   (text, packing) = ("{a}\n{b}", Packing(32))
-  names = Names { text: text.bytes, terminator: '\n', are_paths: true }
+  names = Names { text: text.bytes, terminator: '\n', order: :paths }
   prefix = find_prefix(names, packing, [0, a.size + 1].map(start => packing.advanced(start, depth)))
   if prefix == no_prefix { return none }
   text[prefix.from..prefix.from + prefix.size]
@@ -21,9 +22,9 @@ test prefix_of {
   "photos", "photos/a", 0           => none
 }
 
-fn leap_over(prefix: Str, path: Str, is_windows: Bool = false) -> Reading {
+fn leap_over(prefix: Str, path: Str, order: Order = :paths) -> Reading {
   text = "{path}\n{prefix}"
-  names = Names { text: text.bytes, terminator: '\n', are_paths: true, is_windows }
+  names = Names { text: text.bytes, terminator: '\n', order }
   leap(names, 0, 0, Prefix { from: path.size + 1, size: prefix.size, is_folders: true })
 }
 
@@ -44,7 +45,7 @@ test "only a path in the folders passes them, and no two are put the wrong way r
 }
 
 test "Windows paths share folders whichever marks they have" {
-  names = Cut.at_both_marks.names("a/b\\c\\1\na\\b/c\\2")
+  names = names_in("a/b\\c\\1\na\\b/c\\2", :windows_paths)
   expect find_prefix(names, Packing(32), [0, 8]).size == 6
 }
 
@@ -57,6 +58,6 @@ test "a Windows path leaps just as it would with slashes" (
   var rng = random.new(seed)
   prefix = "{spell(shared)}/".replace(`\`, "/")
   path = spell(shared[..Int(cut) % (shared.size + 1)] + rest).replace(`\`, "/")
-  expect leap_over(remarked(prefix, 0.5, edit rng), remarked(path, 0.5, edit rng), is_windows: true)
+  expect leap_over(remarked(prefix, 0.5, edit rng), remarked(path, 0.5, edit rng), :windows_paths)
     == leap_over(prefix, path)
 }

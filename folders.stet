@@ -30,14 +30,14 @@ pub spec fn is_in_path_order(names: Names, offsets: [Int]) -> Bool {
 pub spec fn holds_contents(names: Names, offsets: [Int], path: [u8], range: Range) -> Bool {
   names.has_all(offsets) and every i, offset in offsets {
     (range.from <= i < range.to)
-        == is_in_folder(names.name(offset), path, names.terminator, names.is_windows)
+        == is_in_folder(names.name(offset), path, names.terminator, names.is_windows())
       and (i < range.from)
-        == parts_come_before(names.plain_name(offset), contents_start(path, names.is_windows))
+        == parts_come_before(names.plain_name(offset), contents_start(path, names.is_windows()))
   }
 }
 
 pub fn find<is_win>(names: Names, offsets: [Int], path: [u8]) -> Range fails BadOffset {
-  proved require is_win == Int(names.is_windows)
+  proved require is_win == Int(names.is_windows())
   claim if fails bad {
     offsets.get(bad.index) == bad.offset and not names.has(bad.offset)
   }
@@ -53,11 +53,16 @@ pub fn find<is_win>(names: Names, offsets: [Int], path: [u8]) -> Range fails Bad
   if path.is_empty() { return Range { from: 0, to: offsets.size } }
 
   // The contents come straight after the folder's own name, whether or not that's listed.
-  folder = if is_mark(path[path.size - 1], names.is_windows) { path[..path.size - 1] } else { path }
+  folder = if is_mark(path[path.size - 1], names.is_windows()) {
+    path[..path.size - 1]
+  } else {
+    path
+  }
+
   from = skip<is_win>(names, offsets, 0, folder, :before)
 
   // A mark that's the terminator would otherwise match the other mark in a name.
-  has_no_contents = names.is_windows and path.has(names.terminator)
+  has_no_contents = names.is_windows() and path.has(names.terminator)
   to = if has_no_contents { from } else { skip<is_win>(names, offsets, from, folder, :inside) }
   proof if is_in_path_order(names, offsets) {
     sides_give_contents(names, offsets, path, folder, Range { from, to })
@@ -87,7 +92,7 @@ inline fn side_of(name: [u8], folder: [u8], is_windows: Bool) -> Side {
 // Returns the first position, from `start` on, whose name is past `side`.
 fn skip<is_win>(names: Names, offsets: [Int], start: Int, folder: [u8], side: Side) -> Int
     fails BadOffset {
-  proved require 0 <= start <= offsets.size, is_win == Int(names.is_windows)
+  proved require 0 <= start <= offsets.size, is_win == Int(names.is_windows())
   claim if fails bad {
     offsets.get(bad.index) == bad.offset and not names.has(bad.offset)
   }

@@ -35,7 +35,7 @@ pub fn Stage.after(self, names: Names, key: u64) -> Stage? {
     :digits | :spelling | :marks if key & 0xff == goes_on => self
     :digits => :pieces
     :spelling if key & 1 == 1 => :pieces
-    :spelling => if names.is_windows { :marks } else { :offset }
+    :spelling => if names.is_windows() { :marks } else { :offset }
     :marks => :offset
     :offset => none
   }
@@ -48,7 +48,7 @@ pub inline fn Stage.rewinds_for(self, next: Stage) -> Bool {
 
 // The stage of marks takes each name as one part, and reads the spelling of that.
 pub inline fn Stage.view(self, names: Names) -> Names {
-  if names.is_windows and self is :marks { names.uncut() } else { names }
+  if names.is_windows() and self is :marks { names.uncut() } else { names }
 }
 
 pub inline fn Stage.reads_as(self) -> Stage {
@@ -169,11 +169,11 @@ pub inline fn read_spelling(names: Names, cursor: Int) -> Reading {
   word = names.word_at(cursor)
   in_name = words.count_unmarked(words.mark_equal(word, names.terminator))
   var count = in_name
-  if names.are_paths {
+  if names.are_paths() {
     count = min(count, words.count_unmarked(words.mark_equal(word, '/')))
   }
 
-  if names.is_windows {
+  if names.is_windows() {
     count = min(count, words.count_unmarked(words.mark_equal(word, '\\')))
   }
 

@@ -1,5 +1,5 @@
 import ./order
-import ./samples { Parts, in_order, spell }
+import ./samples { Parts, in_order, names_in, spell }
 
 // Returns all the keys that the sort could ask for, before it falls back on the name's offset.
 fn all_keys(name: [u8]) -> List<u64> {
@@ -43,6 +43,6 @@ test "numbers on each side of a change of code are in order, wherever they fall 
 test "the spelling of a Windows path's part ends at either mark" {
   part = "x".repeat(each(0..10))
   text = part + each("/y", `\y`)
-  expect read_spelling(samples.Cut.at_both_marks.names(text), 0)
-    == read_spelling(samples.Cut.at_slashes.names("{part}/y"), 0)
+  expect read_spelling(names_in(text, :windows_paths), 0)
+    == read_spelling(names_in("{part}/y", :paths), 0)
 }

@@ -151,7 +151,7 @@ pub simd fn find_prefix(names: Names, packing: Packing, stage: Stage, places: [I
   }
 
   size = size_in_stage(text[from..from + size], stage, names)
-  least = if names.are_paths and stage is :spelling { min_spelling_leap } else { min_leap }
+  least = if names.are_paths() and stage is :spelling { min_spelling_leap } else { min_leap }
   if size >= least { Prefix { from, size } } else { no_prefix }
 }
 
@@ -173,7 +173,7 @@ inline fn size_in_stage(common: [u8], stage: Stage, names: Names) -> Size {
 
   if stage is :digits { return common.skip(0, digits) }
   in_name = common[..common.find_or_end(names.terminator)]
-  in_part = if names.are_paths { cut_first_part(in_name, names.is_windows) } else { in_name }
+  in_part = if names.are_paths() { cut_first_part(in_name, names.is_windows()) } else { in_name }
   if stage is :pieces { size_without_last_digits(in_part) } else { in_part.size }
 }
 
@@ -287,7 +287,7 @@ pub inline fn count_matching(names: Names, at: Size, prefix: Prefix, ignores_cas
     if different != 0 {
       mismatches = if ignores_case {
         masks.bitmask_x32(k => block[k].lower_ascii() != wanted[k].lower_ascii())
-      } else if names.is_windows {
+      } else if names.is_windows() {
         masks.bitmask_x32(k => names.unify(block[k]) != names.unify(wanted[k]))
       } else {
         different

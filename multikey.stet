@@ -315,7 +315,7 @@ pub inline fn sort_very_few(source: Source, edit places: [Int], stage: Stage) {
   proved require every place in places { source.is_in_name(place) },
     can_compare(source, places, stage)
 
-  if source.names.is_windows {
+  if source.names.is_windows() {
     insert_each<1>(source, edit places, stage)
   } else {
     insert_each<0>(source, edit places, stage)
@@ -323,7 +323,7 @@ pub inline fn sort_very_few(source: Source, edit places: [Int], stage: Stage) {
 }
 
 simd fn insert_each<is_win>(source: Source, edit places: [Int], stage: Stage) {
-  proved require is_win == Int(source.names.is_windows)
+  proved require is_win == Int(source.names.is_windows())
   proved require every place in places { source.is_in_name(place) },
     can_compare(source, places, stage)
   claim is_permutation(places, old places)
@@ -390,19 +390,19 @@ inline fn goes_before(source: Source, a: Int, b: Int, stage: Stage) -> Bool {
   (cursor_a, cursor_b) = (packing.cursor(a), packing.cursor(b))
   order = if stage is not :pieces {
     0
-  } else if names.are_paths {
+  } else if names.are_paths() {
     piece_order(names, cursor_a, cursor_b)
   } else {
     piece_order(names.not_paths(), cursor_a, cursor_b)
   }
 
   if order != 0 { return order < 0 }
-  if names.are_paths and stage is not :marks | :offset {
+  if names.are_paths() and stage is not :marks | :offset {
     rest = path_order(names, source.part_start(a), source.part_start(b))
     if rest != 0 { return rest < 0 }
   }
 
-  if names.are_paths and not names.is_windows { return packing.start(a) < packing.start(b) }
+  if names.are_paths() and not names.is_windows() { return packing.start(a) < packing.start(b) }
   is_spelled_before(names.uncut(), packing.start(a), packing.start(b))
 }
 

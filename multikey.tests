@@ -1,14 +1,14 @@
 import random
 import ./model
-import ./names { Names }
+import ./names { Names, Order }
 import ./places { Packing }
 import ./samples { remarked }
 
 // Sorts the lines, checks the answer, and returns how often the average name was in a group that
 // was divided. That measures the work without a clock.
-fn passes_to_sort(lines: [Text], are_paths: Bool = false, is_windows: Bool = false) -> Int {
+fn passes_to_sort(lines: [Text], order: Order = :natural) -> Int {
   text = lines.join("\n")
-  names = Names { text: text.bytes, terminator: '\n', are_paths, is_windows }
+  names = Names { text: text.bytes, terminator: '\n', order }
   var starts: List<Int> = [0], visits = 0
   for line in lines[..lines.size - 1] { starts.push(starts[starts.size - 1] + line.size + 1) }
   source = Source { names, packing: Packing(32) }
@@ -22,8 +22,8 @@ fn passes_to_sort(lines: [Text], are_paths: Bool = false, is_windows: Bool = fal
 
   sorted = entries.places[..starts.size].map(place => source.packing.start(place))
   expect sorted
-    == if are_paths {
-      model.sorted_paths(text, starts, '\n', is_windows)
+    == if names.are_paths() {
+      model.sorted_paths(text, starts, '\n', names.is_windows())
     } else {
       model.sorted_offsets(text, starts, '\n')
     }
@@ -74,7 +74,7 @@ test "long shared folders add only a few passes, however many parts they have" {
   endings = List.filled_by(100, i => "/{i * 77 % 100}")
   folders = each("/Backups/vol007".repeat(50), "a/".repeat(400), "/".repeat(800), "x".repeat(800))
   lines = endings.map(ending => folders + ending)
-  expect passes_to_sort(lines, are_paths: true) <= passes_to_sort(endings, are_paths: true) + 2
+  expect passes_to_sort(lines, :paths) <= passes_to_sort(endings, :paths) + 2
 }
 
 test "nor do they when each folder is listed before its contents" {
@@ -82,7 +82,7 @@ test "nor do they when each folder is listed before its contents" {
   files = List.filled_by(600, i => "{"a/".repeat(100)}{i * 77 % 600}")
 
   // Reading each part's keys would take two hundred passes.
-  expect passes_to_sort(folders + files, are_paths: true) <= 20
+  expect passes_to_sort(folders + files, :paths) <= 20
 }
 
 test "nor do they in Windows paths, whichever marks each has" {
@@ -91,13 +91,11 @@ test "nor do they in Windows paths, whichever marks each has" {
   folders = each("/Backups/vol007".repeat(50), "a/".repeat(400), "/".repeat(800))
   chance = each(0.0, 0.5, 1.0)
   lines = endings.map(ending => remarked(folders + ending, chance, edit rng))
-  expect passes_to_sort(lines, are_paths: true, is_windows: true)
-    <= passes_to_sort(endings, are_paths: true) + 2
+  expect passes_to_sort(lines, :windows_paths) <= passes_to_sort(endings, :paths) + 2
 }
 
 test "the marks of a path that's repeated take only one more pass, if it fits one leap" {
   path = "/Backups/vol007".repeat(50)
   lines = List.filled(100, copy path[..each(1, 7, 8, 31, 32, 55, 750)])
-  expect passes_to_sort(lines, are_paths: true, is_windows: true)
-    <= passes_to_sort(lines, are_paths: true) + 1
+  expect passes_to_sort(lines, :windows_paths) <= passes_to_sort(lines, :paths) + 1
 }

@@ -6,14 +6,20 @@ import ./path_order { is_mark, with_slashes }
 // A letter or a digit can't end names, since it could be taken for part of a piece.
 pub type Terminator = u8 where not it.is_letter() and not it.is_digit()
 
-// Paths go in path order, and are cut into parts at each mark. A slash is a mark, and in a
-// Windows path so is a backslash. Any other name is all one part.
-pub data Names {
-  text: [u8],
-  terminator: Terminator,
-  are_paths: Bool = false,
-  is_windows: Bool = false,
-} where are_paths or not is_windows
+// Paths are cut into parts at each mark. A slash is a mark, and in a Windows path so is a
+// backslash. In natural order a name is all one part.
+pub type Order = natural | paths | windows_paths
+
+// The order that a public call for paths is asked for.
+pub inline fn Order.of_paths(is_windows: Bool) -> Order {
+  if is_windows { :windows_paths } else { :paths }
+}
+
+pub data Names { text: [u8], terminator: Terminator, order: Order = :natural }
+
+pub inline fn Names.are_paths(self) -> Bool { @order != :natural }
+
+pub inline fn Names.is_windows(self) -> Bool { @order == :windows_paths }
 
 // An offset or a cursor may be anywhere in the text, or at its end.
 pub spec fn Names.has(self, at: Int) -> Bool { 0 <= at <= @text.size }
@@ -31,7 +37,7 @@ pub spec fn Names.is_name_end(self, at: Int) -> Bool { @byte(at) == @terminator 
 
 // A part ends here, at either mark, and another follows it.
 pub spec fn Names.is_slash(self, at: Int) -> Bool {
-  @are_paths and is_mark(@byte(at), @is_windows) and not @is_name_end(at)
+  @are_paths() and is_mark(@byte(at), @is_windows()) and not @is_name_end(at)
 }
 
 // A part ends here, and perhaps its name does too.
@@ -86,7 +92,7 @@ pub spec fn Names.name(self, at: Int) -> [u8] {
 pub spec fn Names.plain_name(self, at: Int) -> [u8] {
   require @has(at)
 
-  with_slashes(@name(at), @is_windows)
+  with_slashes(@name(at), @is_windows())
 }
 
 pub spec fn Names.part(self, at: Int) -> [u8] {
@@ -116,7 +122,7 @@ pub proof fn Names.run_shrinks(self, at: Int, to: Int) {
 
 // A hot loop passes this to its inlined code, which is then compiled without the tests for paths.
 pub inline fn Names.not_paths(self) -> Names {
-  proved require not @are_paths
+  proved require not @are_paths()
 
   @uncut()
 }
@@ -125,9 +131,12 @@ pub inline fn Names.not_paths(self) -> Names {
 // names. It passes this to its inlined code, so other names never pay for the tests for
 // backslashes.
 pub inline fn Names.built_for(self, is_win: Int) -> Names {
-  proved require is_win == Int(@is_windows)
+  proved require is_win == Int(@is_windows())
 
-  Names { ..self, is_windows: is_win == 1 }
+  Names {
+    ..self,
+    order: if is_win == 1 { :windows_paths } else if @are_paths() { :paths } else { :natural },
+  }
 }
 
 // The same names, each taken as one part.
@@ -135,16 +144,16 @@ pub inline fn Names.uncut(self) -> Names { Names { text: @text, terminator: @ter
 
 // The byte that ends a part, besides the terminator and a Windows path's backslash.
 pub inline fn Names.separator(self) -> u8 {
-  if @are_paths { '/' } else { @terminator }
+  if @are_paths() { '/' } else { @terminator }
 }
 
 pub inline fn Names.ends_part(self, byte: u8) -> Bool {
-  (byte == @terminator) | (byte == @separator()) | (@is_windows & (byte == '\\'))
+  (byte == @terminator) | (byte == @separator()) | (@is_windows() & (byte == '\\'))
 }
 
 // Makes the two marks of a Windows path the same, unless one of them is the terminator.
 pub inline fn Names.unify(self, byte: u8) -> u8 {
-  if not @is_windows { return byte }
+  if not @is_windows() { return byte }
   other_mark: u8 = if is_mark(@terminator, true) { '/' } else { '\\' }
   if byte == other_mark { '/' } else { byte }
 }
@@ -157,9 +166,9 @@ pub inline fn Names.find_part_start(self, start: Int, at: Int) -> Size {
   claim never panics
   claim terminates
 
-  if @is_windows {
+  if @is_windows() {
     after_last_mark(@text, start, at)
-  } else if @are_paths and @text[start..at].find_last('/') is some(slash) {
+  } else if @are_paths() and @text[start..at].find_last('/') is some(slash) {
     start + slash + 1
   } else {
     start

@@ -20,7 +20,7 @@ pub module
 import parallel
 import ./buckets
 import ./folders
-import ./names { Names }
+import ./names { Names, Order }
 import ./order
 import ./path_order
 import ./presorted
@@ -94,11 +94,11 @@ pub fn sort_paths(
 
   // This is what `find_folder` needs.
   claim if succeeds {
-    folders.is_in_path_order(Names { text, terminator, are_paths: true, is_windows }, offsets)
+    folders.is_in_path_order(Names { text, terminator, order: Order.of_paths(is_windows) }, offsets)
   }
 
-  sort_names(Names { text, terminator, are_paths: true, is_windows }, edit offsets)
-  spec source = Names { text, terminator, are_paths: true, is_windows }
+  sort_names(Names { text, terminator, order: Order.of_paths(is_windows) }, edit offsets)
+  spec source = Names { text, terminator, order: Order.of_paths(is_windows) }
   prove every i in 1..offsets.size {
     not path_order.parts_come_before(
       source.plain_name(offsets[i]),
@@ -174,7 +174,7 @@ pub fn find_folder(
   terminator: Terminator = '\n',
   is_windows: Bool = false,
 ) -> Range fails BadOffset {
-  spec source = Names { text, terminator, are_paths: true, is_windows }
+  spec source = Names { text, terminator, order: Order.of_paths(is_windows) }
   claim if fails bad {
     offsets.get(bad.index) == bad.offset and not 0 <= bad.offset <= text.size
   }
@@ -187,7 +187,7 @@ pub fn find_folder(
   claim never panics
   claim terminates
 
-  paths = Names { text, terminator, are_paths: true, is_windows }
+  paths = Names { text, terminator, order: Order.of_paths(is_windows) }
   if is_windows {
     folders.find<1>(paths, offsets, path)
   } else {

@@ -195,7 +195,7 @@ inline fn encode(heads: [u8; 64], tails: [u8; 64], names: Names) -> RowKeys {
   var all_codes = [u8(0); 64], all_ends = [u8(0); 64]
   var all_digits = [u8(0); 64], all_later_digits = [u8(0); 64]
   for k in 0..64 {
-    all_codes[k] = code_of(heads[k], names.are_paths)
+    all_codes[k] = code_of(heads[k], names.are_paths())
     all_digits[k] = if heads[k].is_digit() { 0xff } else { 0 }
     all_ends[k] = if names.ends_part(heads[k]) { 0xff } else { 0 }
     all_later_digits[k] = if tails[k].is_digit() { 0xff } else { 0 }

@@ -1,10 +1,10 @@
 import random
-import ./names
-import ./samples { Cut }
+import ./names { Order, Terminator }
+import ./samples { names_in }
 
 // Returns the lanes that were hard.
-fn expect_as_plain(windows: [u8], terminator: names.Terminator, cut: Cut) -> u8 {
-  source = cut.names(windows, terminator)
+fn expect_as_plain(windows: [u8], terminator: Terminator, order: Order) -> u8 {
+  source = names_in(windows, order, terminator)
   found = read_row(windows, source)
   for lane in 0..8 {
     if (found.hard >> lane) & 1 == 1 { continue }
@@ -17,20 +17,20 @@ fn expect_as_plain(windows: [u8], terminator: names.Terminator, cut: Cut) -> u8 
 
 test "rows of any bytes get the plain keys" (
   bytes: [u8; 128],
-  terminator: names.Terminator,
-  cut: Cut,
+  terminator: Terminator,
+  order: Order,
 ) {
-  _ = expect_as_plain(bytes, terminator, cut)
+  _ = expect_as_plain(bytes, terminator, order)
 }
 
-test "rows with many digits and zeros get the plain keys" (seed: u32, cut: Cut) {
+test "rows with many digits and zeros get the plain keys" (seed: u32, order: Order) {
   var rng = random.new(seed)
   for alphabet in ["0x", "00019.", "0123456789Z", "0017aA:/\\\0\n"] {
-    _ = expect_as_plain(List.filled_by(128, _ => alphabet[rng.below(alphabet.size)]), '\n', cut)
+    _ = expect_as_plain(List.filled_by(128, _ => alphabet[rng.below(alphabet.size)]), '\n', order)
   }
 }
 
 test "ordinary names aren't left to the plain way" {
   windows = ["2024-03-09/Shoot", "IMG_0042.JPG\n/sr", "v2.10 (3).pdf\npa", "20240309_0915.jp"]
-  expect expect_as_plain(windows.join("").repeat(2), '\n', each(Cut.all)) == 0
+  expect expect_as_plain(windows.join("").repeat(2), '\n', each(Order.all)) == 0
 }

@@ -108,8 +108,8 @@ pub spec fn code_in(names: Names, cursor: Int, k: Int) -> u8 {
     k,
     digits_before(names, cursor, k),
     names.run(at),
-    code_of(names.byte(at - 1), names.are_paths),
-    code_of(names.byte(at), names.are_paths),
+    code_of(names.byte(at - 1), names.are_paths()),
+    code_of(names.byte(at), names.are_paths()),
   )
 }
 
@@ -188,7 +188,7 @@ pub fn read_pieces(names: Names, cursor: Int) -> Reading {
     }
 
     if not byte.is_digit() {
-      codes[used] = code_of(byte, names.are_paths)
+      codes[used] = code_of(byte, names.are_paths())
       (used, at) = (used + 1, at + 1)
       continue
     }
@@ -206,7 +206,7 @@ pub fn read_pieces(names: Names, cursor: Int) -> Reading {
       return Reading { key: codes.load_be64(0), cursor: from }
     }
 
-    for k, digit in number { codes[used + k] = code_of(digit, names.are_paths) }
+    for k, digit in number { codes[used + k] = code_of(digit, names.are_paths()) }
 
     if number.size > 1 {
       codes[used + 1] = (codes[used] <<% 4) | (codes[used + 1] & 0x0f)

@@ -102,7 +102,7 @@ pub fn Plan.new(source: Source, sample: [Int], per_bucket: Size) -> Plan {
   // Every chunk pays for every step, so unlucky pivots and huge names get larger buckets instead.
   // A part may only spend what the sample has earned up to its end, which leaves the later names
   // their share. Otherwise those would fall into a few huge buckets, each for one core.
-  allowance = steps_per_bucket + if source.names.is_windows { steps_for_marks } else { 0 }
+  allowance = steps_per_bucket + if source.names.is_windows() { steps_for_marks } else { 0 }
   spec max_steps = allowance * sample.size / per_bucket + spare_steps
   var pending: List<Part> = [
     Part { from: 0, to: sample.size, stage: :pieces, last_read: none, next: :read_first },

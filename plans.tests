@@ -1,7 +1,7 @@
 import random
-import ./names { Names }
+import ./names { Names, Order }
 import ./places { Packing }
-import ./samples { Cut }
+import ./samples { names_in }
 import ./scan
 
 // Plans with every fourth line as the sample, and follows the plan with all of them.
@@ -35,8 +35,8 @@ test "a plan stays short when each read tells only a few names apart" {
 }
 
 // Plans with all the lines as the sample, and returns how many of them each bucket gets.
-fn bucket_sizes(text: [u8], cut: Cut) -> List<Int> {
-  source = Source { names: cut.names(text), packing: Packing(32) }
+fn bucket_sizes(text: [u8], order: Order) -> List<Int> {
+  source = Source { names: names_in(text, order), packing: Packing(32) }
   starts = scan.find_starts(source.names)
   plan = Plan(source, starts, 16)
   var entries = source.entries_for(starts)
@@ -54,21 +54,21 @@ test "a log of opened files is spread over small buckets, with backslashes too" 
       "C:/Users/user{i % 17}/AppData/Local/app{i}/Cache/data_{i}.bin"
     })
     .join("\n")
-  expect bucket_sizes(text.replace("/", `\`), :at_both_marks).all(size => size <= 64)
-  expect bucket_sizes(text, :at_slashes).all(size => size <= 64)
+  expect bucket_sizes(text.replace("/", `\`), :windows_paths).all(size => size <= 64)
+  expect bucket_sizes(text, :paths).all(size => size <= 64)
 }
 
 test "however many steps a log's paths take, no bucket gets a sixteenth of its lines" (
   seed: u32,
-  cut: Cut,
+  order: Order,
 ) {
   var rng = random.new(seed)
   depth = 1 + rng.below(8)
-  mark = if cut is :at_both_marks { `\` } else { "/" }
+  mark = if order is :windows_paths { `\` } else { "/" }
   paths = List.filled_by(1 + rng.below(200), i => {
     List.filled_by(depth, level => "Folder {i * (level + 1)} of many").join(mark)
   })
 
   text = List.filled_by(3200, _ => paths[rng.below(paths.size)][..]).join("\n")
-  expect bucket_sizes(text, cut).all(size => size < 200)
+  expect bucket_sizes(text, order).all(size => size < 200)
 }

@@ -92,7 +92,7 @@ fn fill_gaps(names: Names, sorted: [Int], added: [Int], known: [Int]) -> List<In
 
   var found = List.filled(added.size - known.size, 0)
   found.parallel_chunks(batch_size, (from, edit batch) => {
-    if names.is_windows {
+    if names.is_windows() {
       find_ranks<1>(names, sorted, added, known, from, edit batch)
     } else {
       find_ranks<0>(names, sorted, added, known, from, edit batch)
@@ -214,7 +214,7 @@ fn count_in_order(names: Names, offsets: [Int]) -> Int {
 inline fn count_rising(names: Names, offsets: [Int]) -> Int {
   proved require names.has_all(offsets)
 
-  if names.is_windows {
+  if names.is_windows() {
     count_rising_for<1>(names, offsets)
   } else {
     count_rising_for<0>(names, offsets)
@@ -222,7 +222,7 @@ inline fn count_rising(names: Names, offsets: [Int]) -> Int {
 }
 
 simd fn count_rising_for<is_win>(names: Names, offsets: [Int]) -> Int {
-  proved require names.has_all(offsets), is_win == Int(names.is_windows)
+  proved require names.has_all(offsets), is_win == Int(names.is_windows())
   claim 0 <= result <= offsets.size and every at in 1..result { rises_at(names, offsets, at) }
   claim never panics
   claim terminates
@@ -244,7 +244,7 @@ simd fn find_ranks<is_win>(
   first: Int,
   edit ranks: [Int],
 ) {
-  proved require can_fill_gaps(names, sorted, added, known), is_win == Int(names.is_windows)
+  proved require can_fill_gaps(names, sorted, added, known), is_win == Int(names.is_windows())
   proved require 0 <= first, first + ranks.size <= added.size - known.size, ranks.size <= batch_size
   claim every at, rank in ranks { is_rank(names, sorted, added[2 * (first + at)], rank, 0) }
   claim never panics

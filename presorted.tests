@@ -52,6 +52,6 @@ test "a run is only kept if it's in the order that's asked for" {
   lines = samples.path_lists[each(0..5)]
   text = lines.join("\n")
   names = Names { text: text.bytes, terminator: '\n' }
-  expect count_kept(Names { ..names, are_paths: true }, starts_of(lines)) == lines.size
+  expect count_kept(Names { ..names, order: :paths }, starts_of(lines)) == lines.size
   expect count_kept(names, starts_of(lines)) == 0
 }

@@ -3,7 +3,7 @@
 part proofs/proved
 
 import ./folders { is_in_folder }
-import ./names { Names }
+import ./names { Names, Order }
 import ./natural_order { Range, Terminator, find_folder, find_offsets, name_at, sort, sort_paths }
 import ./path_order { comes_before, with_slashes }
 import ./scan
@@ -37,7 +37,7 @@ pub fn sort_both_paths(
   proved require is_permutation(a, b), every offset in a { 0 <= offset <= text.size }
   claim succeeds and a == b
 
-  spec source = Names { text, terminator, are_paths: true, is_windows }
+  spec source = Names { text, terminator, order: Order.of_paths(is_windows) }
   sort_paths(text, edit a, terminator, is_windows)
   sort_paths(text, edit b, terminator, is_windows)
   proof paths_rise(source, b)
@@ -102,8 +102,8 @@ pub fn sort_with_each_mark(
   proved require is_permutation(a, b), every offset in a { 0 <= offset <= text.size }
   claim succeeds and a == b and result.0 == result.1
 
-  spec source = Names { text, terminator, are_paths: true }
-  spec windows = Names { text: windows_text, terminator, are_paths: true, is_windows: true }
+  spec source = Names { text, terminator, order: :paths }
+  spec windows = Names { text: windows_text, terminator, order: :windows_paths }
   sort_paths(text, edit a, terminator)
   sort_paths(windows_text, edit b, terminator, is_windows: true)
   proof paths_rise(source, a)
@@ -156,8 +156,8 @@ pub fn sort_paths_with_each_ending(
   proved require has_windows_endings(text, windows_text)
   claim succeeds and are_same_lines(text, result.0, windows_text, result.1) and result.2 == result.3
 
-  spec source = Names { text, terminator: '\n', are_paths: true, is_windows }
-  spec windows = Names { text: windows_text, terminator: '\r', are_paths: true, is_windows }
+  spec source = Names { text, terminator: '\n', order: Order.of_paths(is_windows) }
+  spec windows = Names { text: windows_text, terminator: '\r', order: Order.of_paths(is_windows) }
   var a = find_offsets(text), b = find_offsets(windows_text)
   spec found = (a, b)
   sort_paths(text, edit a, is_windows: is_windows)
@@ -205,8 +205,8 @@ spec fn are_twins(source: Names, windows: Names) -> Bool {
   is_rewritten(source.text, windows.text)
     and source.terminator == windows.terminator
     and source.terminator is not '/' | '\\'
-    and windows.is_windows
-    and not source.is_windows
+    and windows.order == :windows_paths
+    and source.order == :paths
 }
 
 proof fn name_is_rewritten(source: Names, windows: Names, at: Int) {
@@ -239,10 +239,10 @@ proof fn ranges_agree(
 proof fn paths_rise(source: Names, offsets: [Int]) {
   spec plain = source.uncut()
 
-  require source.are_paths, source.has_all(offsets)
+  require source.are_paths(), source.has_all(offsets)
   require every i in 1..offsets.size {
     (earlier, later) = (plain.name(offsets[i - 1]), plain.name(offsets[i]))
-    comes_before(earlier, later, source.is_windows)
+    comes_before(earlier, later, source.is_windows())
       or (earlier == later and offsets[i - 1] <= offsets[i])
   }
 

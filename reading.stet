@@ -143,7 +143,7 @@ pub fn Source.entries_for(self, offsets: [Int]) -> Entries {
 }
 
 pub inline fn Source.built_for(self, is_win: Int) -> Source {
-  proved require is_win == Int(@names.is_windows)
+  proved require is_win == Int(@names.is_windows())
 
   Source { ..self, names: @names.built_for(is_win) }
 }
@@ -162,7 +162,7 @@ pub simd fn Source.rewind(self, edit places: [Int]) {
   claim never panics
   claim terminates
 
-  if not @names.are_paths {
+  if not @names.are_paths() {
     for edit place in places { place = @packing.start(place) }
     prove every at, place in places { @mark(place) == @mark((old places)[at]).rewound(@names) } by {
       @packing.offset_is_a_place(place)
@@ -222,7 +222,7 @@ pub inline fn Source.find_prefix(self, places: [Int], stage: Stage) -> Prefix {
   claim never panics
   claim terminates
 
-  if @names.are_paths and stage is :pieces {
+  if @names.are_paths() and stage is :pieces {
     folders = folder_leaps.find_prefix(@names, @packing, places)
     if folders.size > 0 { return folders }
   }
@@ -266,7 +266,7 @@ inline fn Source.read_singly(
 ) {
   proved require @holds_offsets(), @are_places(places), prefix.suits(@names, stage)
 
-  if @names.is_windows {
+  if @names.is_windows() {
     @read_each<1>(edit keys, edit places, stage, prefix)
   } else {
     @read_each<0>(edit keys, edit places, stage, prefix)
@@ -281,7 +281,7 @@ simd fn Source.read_each<is_win>(
   prefix: Prefix,
 ) {
   require keys.size == places.size
-  proved require is_win == Int(@names.is_windows)
+  proved require is_win == Int(@names.is_windows())
   proved require @holds_offsets(), @are_places(places), prefix.suits(@names, stage)
   claim every at in 0..places.size {
     @has_read(stage, prefix, (old places)[at], keys[at], places[at])
@@ -297,7 +297,7 @@ simd fn Source.read_each<is_win>(
     }
 
     cursor = @packing.cursor(place)
-    reading = if @names.are_paths {
+    reading = if @names.are_paths() {
       @built_for(is_win).read_one(place, stage, prefix)
     } else {
       Source { ..self, names: @names.not_paths() }.read_one(place, stage, prefix)
@@ -398,7 +398,7 @@ inline fn Source.read_batch(
   claim never panics
   claim terminates
 
-  var hard = if @names.is_windows {
+  var hard = if @names.is_windows() {
     strays = @copy_windows<1>(places, count, prefix, edit windows)
     @encode_windows<1>(windows, count, prefix, strays, edit keys, edit places)
   } else {
@@ -437,7 +437,7 @@ simd fn Source.copy_windows<is_win>(
 ) -> u64 {
   require places.size == batch_size + lookahead, windows.size == batch_size * window
   require prefix.size <= block_size, prefix.from <= @last_cursor(prefix)
-  proved require @are_places(places), @suits_rows(prefix), is_win == Int(@names.is_windows)
+  proved require @are_places(places), @suits_rows(prefix), is_win == Int(@names.is_windows())
   claim every at in 0..whole_rows(count) {
     @has_window(prefix, places[at], has_bit(result, at), window_at(windows, at))
   }
@@ -468,7 +468,7 @@ simd fn Source.copy_windows<is_win>(
         windows.chunk(8 * row + lane, window).copy_from(text[at + prefix.size..][..window])
         depth = @packing.depth(place) - prefix.behind
         starts_part =
-          depth == 0 or (depth > 0 and at > 0 and is_mark(text[at - 1], names.is_windows))
+          depth == 0 or (depth > 0 and at > 0 and is_mark(text[at - 1], names.is_windows()))
         if not (starts_part and start.matches_folders(names, text[at..at + block_size])) {
           strays |= u64(1) << (8 * row + lane)
         }
@@ -504,7 +504,7 @@ simd fn Source.encode_windows<is_win>(
 ) -> u64 {
   require places.size == batch_size + lookahead, windows.size == batch_size * window
   require keys.size == batch_size
-  proved require is_win == Int(@names.is_windows)
+  proved require is_win == Int(@names.is_windows())
   proved require @holds_offsets(), @are_places(places), @suits_rows(prefix)
   proved require every at in 0..whole_rows(count) {
     @has_window(prefix, places[at], has_bit(strays, at), window_at(windows, at))
@@ -652,6 +652,6 @@ inline fn PrefixStart.matches_folders(self, names: Names, block: [u8]) -> Bool {
   require block.size == block_size
   claim if result { @accepts_folders(names, block) }
 
-  if not names.is_windows { return @matches(block) }
+  if not names.is_windows() { return @matches(block) }
   masks.bitmask_x32(k => (names.unify(block[k]) ^ names.unify(@bytes[k])) & @bits[k] != 0) == 0
 }

@@ -1,15 +1,16 @@
 import random
-import ./samples { Cut, any_family, remarked, spell }
+import ./names { Order }
+import ./samples { any_family, names_in, remarked, spell }
 import ./scan
 
 test "rows get the keys that names get singly, and nothing outside the range changes" (
   seed: u32,
-  cut: Cut,
+  order: Order,
 ) {
   var rng = random.new(seed)
   plain = any_family(edit rng).map(parts => "{spell(parts)}\n").join("")
-  text = if cut is :at_both_marks { remarked(plain, 0.5, edit rng) } else { plain }
-  source = Source { names: cut.names(text), packing: Packing(32) }
+  text = if order is :windows_paths { remarked(plain, 0.5, edit rng) } else { plain }
+  source = Source { names: names_in(text, order), packing: Packing(32) }
 
   starts = scan.find_starts(source.names)
   var in_rows = Entries(starts.size)
@@ -32,7 +33,7 @@ test "rows get the keys that names get singly, and nothing outside the range cha
 
 test "in rows too, folders are only matched from the start of the cursor's part" {
   text = "ab/c/x\nAb/c/x\nzab/c/x\nz/ab/c/x\nab/c\nz\\ab\\c/x\n{"\n".repeat(64)}"
-  names = each(Cut.at_slashes, Cut.at_both_marks).names(text)
+  names = names_in(text, each(Order.paths, Order.windows_paths))
   source = Source { names, packing: Packing(32) }
   prefix = Prefix { from: 0, size: 5, is_folders: true, behind: each(0..=2) }
 

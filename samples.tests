@@ -1,13 +1,10 @@
 // Names for the other tests to use.
 
 import random
-import ./names { Names, Terminator }
+import ./names { Names, Order, Terminator }
 
-// Where names are cut into parts.
-pub type Cut = nowhere | at_slashes | at_both_marks
-
-pub fn Cut.names(self, text: [u8], terminator: Terminator = '\n') -> Names {
-  Names { text, terminator, are_paths: self != :nowhere, is_windows: self == :at_both_marks }
+pub fn names_in(text: [u8], order: Order, terminator: Terminator = '\n') -> Names {
+  Names { text, terminator, order }
 }
 
 // These were put in order by hand.

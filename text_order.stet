@@ -18,7 +18,7 @@ pub spec fn sign(number: Int) -> Int {
 // Where a byte stands, if it isn't compared as part of a number.
 pub spec fn rank_at(names: Names, at: Int) -> Int {
   if names.is_end(at) { return -2 }
-  if names.are_paths and names.byte(at) == '.' { -1 } else { Int(names.byte(at).lower_ascii()) }
+  if names.are_paths() and names.byte(at) == '.' { -1 } else { Int(names.byte(at).lower_ascii()) }
 }
 
 pub spec fn value_at(names: Names, at: Int) -> Int {
@@ -78,7 +78,7 @@ pub spec fn by_name(names: Names, a: Int, b: Int) -> Int {
 
 // Windows paths whose parts are all the same go in the order of their bytes.
 pub spec fn by_marks(names: Names, a: Int, b: Int) -> Int {
-  if names.is_windows { by_bytes(names.uncut(), a, b) } else { 0 }
+  if names.is_windows() { by_bytes(names.uncut(), a, b) } else { 0 }
 }
 
 // The whole order, in which only an offset and itself tie.
@@ -134,8 +134,8 @@ pub spec fn is_number(names: Names, at: Int, number: [u8], end: Int) -> Bool {
 
 // The order that `names` asks for.
 pub spec fn comes_before(names: Names, a: [u8], b: [u8]) -> Bool {
-  if names.are_paths {
-    path_order.comes_before(a, b, names.is_windows)
+  if names.are_paths() {
+    path_order.comes_before(a, b, names.is_windows())
   } else {
     order.comes_before(a, b, false)
   }

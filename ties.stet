@@ -67,7 +67,7 @@ pub spec fn tie(names: Names, stage: Stage, a: Bookmark, b: Bookmark) -> Bool {
     :digits => pieces_order == by_pieces(names, a.cursor, b.cursor)
       and names.run(a.cursor) == names.run(b.cursor)
     :spelling => pieces_order == 0 and bytes_order == by_bytes(names, a.cursor, b.cursor)
-    :marks => names.is_windows
+    :marks => names.is_windows()
       and by_marks(names, a.start, b.start) == by_bytes(names.uncut(), a.cursor, b.cursor)
     :offset => by_marks(names, a.start, b.start) == 0
   }

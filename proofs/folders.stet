@@ -18,7 +18,7 @@ spec fn side_at(names: Names, offsets: [Int], folder: [u8], at: Int) -> Int {
   opaque
 
   if 0 <= at < offsets.size and names.has(offsets[at]) {
-    Int(true_side(names.plain_name(offsets[at]), with_slashes(folder, names.is_windows)))
+    Int(true_side(names.plain_name(offsets[at]), with_slashes(folder, names.is_windows())))
   } else {
     0
   }
@@ -73,7 +73,7 @@ proof fn sides_rise(names: Names, offsets: [Int], folder: [u8], i: Int, j: Int) 
     sides_are_in_order(
       names.plain_name(offsets[j - 1]),
       names.plain_name(offsets[j]),
-      with_slashes(folder, names.is_windows),
+      with_slashes(folder, names.is_windows()),
     )
   }
 }
@@ -86,14 +86,15 @@ proof fn side_tells(name: [u8], folder: [u8]) {
 }
 
 proof fn sides_give_contents(names: Names, offsets: [Int], path: [u8], folder: [u8], range: Range) {
-  spec start = contents_start(path, names.is_windows)
+  spec start = contents_start(path, names.is_windows())
 
-  require is_in_path_order(names, offsets), start == with_slashes(folder, names.is_windows) + ['/']
+  require is_in_path_order(names, offsets),
+    start == with_slashes(folder, names.is_windows()) + ['/']
   require 0 <= range.from <= range.to <= offsets.size
   require range.from == 0 or side_at(names, offsets, folder, range.from - 1) <= 0
   require range.from == offsets.size or side_at(names, offsets, folder, range.from) > 0
   require range.to == range.from or side_at(names, offsets, folder, range.to - 1) <= 1
-  require if names.is_windows and path.has(names.terminator) {
+  require if names.is_windows() and path.has(names.terminator) {
     range.to == range.from
   } else {
     range.to == offsets.size or side_at(names, offsets, folder, range.to) > 1
@@ -103,13 +104,13 @@ proof fn sides_give_contents(names: Names, offsets: [Int], path: [u8], folder: [
 
   prove every i, offset in offsets {
     (range.from <= i < range.to)
-        == is_in_folder(names.name(offset), path, names.terminator, names.is_windows)
+        == is_in_folder(names.name(offset), path, names.terminator, names.is_windows())
       and (i < range.from) == parts_come_before(names.plain_name(offset), start)
   } by {
     sides_rise(names, offsets, folder, i, range.from - 1)
     sides_rise(names, offsets, folder, range.from, i)
     sides_rise(names, offsets, folder, i, range.to - 1)
     sides_rise(names, offsets, folder, range.to, i)
-    side_tells(names.plain_name(offset), with_slashes(folder, names.is_windows))
+    side_tells(names.plain_name(offset), with_slashes(folder, names.is_windows()))
   }
 }

@@ -388,7 +388,7 @@ spec fn Lane.unread(self) -> Int {
 
 spec fn Lane.is_made_from(self, head: u64, tail: u64, names: Names) -> Bool {
   every k in 0..8 {
-    byte_of(@codes, k) == code_of(byte_of(head, k), names.are_paths)
+    byte_of(@codes, k) == code_of(byte_of(head, k), names.are_paths())
       and byte_of(@digits, k) == (if byte_of(head, k).is_digit() { 0xff } else { 0 })
       and byte_of(@later_digits, k) == (if byte_of(tail, k).is_digit() { 0xff } else { 0 })
       and byte_of(@ends, k) == (if names.ends_part(byte_of(head, k)) { 0xff } else { 0 })

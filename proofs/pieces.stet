@@ -35,8 +35,8 @@ proof fn number_fills_slots(names: Names, cursor: Int, first: Int) {
       k,
       k - first,
       first + size - k,
-      code_of(names.byte(from + k - first - 1), names.are_paths),
-      code_of(names.byte(from + k - first), names.are_paths),
+      code_of(names.byte(from + k - first - 1), names.are_paths()),
+      code_of(names.byte(from + k - first), names.are_paths()),
     )
   }
 
@@ -53,8 +53,8 @@ proof fn number_fills_slots(names: Names, cursor: Int, first: Int) {
       k,
       k - first,
       first + size - k,
-      code_of(names.byte(from + k - first - 1), names.are_paths),
-      code_of(names.byte(from + k - first), names.are_paths),
+      code_of(names.byte(from + k - first - 1), names.are_paths()),
+      code_of(names.byte(from + k - first), names.are_paths()),
     )
   } by {
     slot_in_number(names, cursor, first, k)
@@ -143,7 +143,7 @@ spec fn first_code(names: Names, at: Int, k: Int) -> u8 {
   if names.is_end(at) {
     0
   } else {
-    slot_code(k, 0, names.run(at), 0, code_of(names.byte(at), names.are_paths))
+    slot_code(k, 0, names.run(at), 0, code_of(names.byte(at), names.are_paths()))
   }
 }
 
@@ -209,7 +209,7 @@ proof fn compare_slot(names: Names, a: Int, b: Int, k: Int) {
         names.byte(at_a),
         names.byte(at_b - 1),
         names.byte(at_b),
-        names.are_paths,
+        names.are_paths(),
       )
     }
   }

@@ -4,8 +4,7 @@ spec fn differ_in_endings(source: Names, windows: Names) -> Bool {
   has_windows_endings(source.text, windows.text)
     and source.terminator == '\n'
     and windows.terminator == '\r'
-    and windows.are_paths == source.are_paths
-    and windows.is_windows == source.is_windows
+    and windows.order == source.order
 }
 
 proof fn endings_join(text: [u8], at: Int) {

@@ -4,7 +4,7 @@ const digits = ascii_set("0123456789")
 
 proof fn first_piece_is(names: Names, at: Int) {
   require names.has(at)
-  claim order.first_rank(names.part(at), names.are_paths)
+  claim order.first_rank(names.part(at), names.are_paths())
     == if names.is_digit(at) { 48 } else { rank_at(names, at) }
   claim order.first_value(names.part(at)) == value_at(names, at)
   claim (names.part(at).size == 0) == names.is_end(at)
@@ -20,7 +20,7 @@ proof fn pieces_are_the_order(names: Names, a: Int, b: Int) {
   require names.has(a), names.has(b)
   decreases names.text.size - a
   claim by_pieces(names, a, b)
-    == sign(order.piece_order(names.part(a), names.part(b), names.are_paths))
+    == sign(order.piece_order(names.part(a), names.part(b), names.are_paths()))
 
   first_piece_is(names, a)
   first_piece_is(names, b)
@@ -53,7 +53,7 @@ proof fn part_is_the_order(names: Names, a: Int, b: Int) {
   claim by_part(names, a, b)
     == if names.part(a) == names.part(b) {
       by_ending(names, a, b)
-    } else if order.comes_before(names.part(a), names.part(b), names.are_paths) {
+    } else if order.comes_before(names.part(a), names.part(b), names.are_paths()) {
       -1
     } else {
       1
@@ -61,20 +61,20 @@ proof fn part_is_the_order(names: Names, a: Int, b: Int) {
 
   pieces_are_the_order(names, a, b)
   bytes_are_the_order(names, a, b)
-  order.piece_order_flips(names.part(a), names.part(b), names.are_paths)
+  order.piece_order_flips(names.part(a), names.part(b), names.are_paths())
 }
 
 proof fn first_part_is(names: Names, at: Int) {
   require names.has(at)
   claim names.part(at)
-    == if names.are_paths {
+    == if names.are_paths() {
       path_order.first_part(names.plain_name(at))
     } else {
       names.plain_name(at)
     }
 
   claim names.is_slash(names.end(at))
-    == (names.are_paths and path_order.has_more_parts(names.plain_name(at)))
+    == (names.are_paths() and path_order.has_more_parts(names.plain_name(at)))
   claim if names.is_slash(names.end(at)) {
     names.has(names.end(at) + 1)
       and path_order.has_more_parts(names.plain_name(at))
@@ -83,7 +83,11 @@ proof fn first_part_is(names: Names, at: Int) {
 }
 
 spec fn parts_come_before(names: Names, a: [u8], b: [u8]) -> Bool {
-  if names.are_paths { path_order.parts_come_before(a, b) } else { order.comes_before(a, b, false) }
+  if names.are_paths() {
+    path_order.parts_come_before(a, b)
+  } else {
+    order.comes_before(a, b, false)
+  }
 }
 
 proof fn name_is_the_order(names: Names, a: Int, b: Int) {
@@ -108,7 +112,7 @@ proof fn is_one_fixed_order(names: Names, a: [u8], b: [u8], c: [u8]) {
   claim if comes_before(names, a, b) and comes_before(names, b, c) { comes_before(names, a, c) }
 
   order.spec_is_one_fixed_order(a, b, c, false)
-  path_order.is_one_fixed_order(a, b, c, names.is_windows)
+  path_order.is_one_fixed_order(a, b, c, names.is_windows())
 }
 
 proof fn all_is_the_order(names: Names, a: Int, b: Int) {
@@ -320,7 +324,7 @@ pub proof fn parts_compare(names: Names, a: Int, b: Int, third: Int) {
   part_is_the_order(names, a, b)
   part_is_the_order(names, a, third)
   part_is_the_order(names, b, third)
-  order.spec_is_one_fixed_order(names.part(a), names.part(third), names.part(b), names.are_paths)
-  order.spec_is_one_fixed_order(names.part(b), names.part(third), names.part(a), names.are_paths)
-  order.spec_is_one_fixed_order(names.part(a), names.part(b), names.part(a), names.are_paths)
+  order.spec_is_one_fixed_order(names.part(a), names.part(third), names.part(b), names.are_paths())
+  order.spec_is_one_fixed_order(names.part(b), names.part(third), names.part(a), names.are_paths())
+  order.spec_is_one_fixed_order(names.part(a), names.part(b), names.part(a), names.are_paths())
 }
