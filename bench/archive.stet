@@ -11,7 +11,7 @@ import io
 import natural_order { find_offsets }
 import system { Stdout }
 import ./listings { Listing }
-import ./timing { sort_in_order }
+import ./timing { Order, sort_in_order }
 
 const min_run_time = 3s
 
@@ -28,22 +28,26 @@ fn main() {
   if verb == "make" {
     listing = Listing.all.first_where(listing => subject == listing.name) else fail Usage {}
     Stdout.write(listing.names(listing.full_count))
-  } else if verb == "time" or verb == "time-paths" or verb == "time-windows" {
-    time_sorts(io.read("{subject}"), are_paths: verb != "time", is_windows: verb == "time-windows")
+  } else if verb == "time" {
+    time_sorts(io.read("{subject}"), :natural)
+  } else if verb == "time-paths" {
+    time_sorts(io.read("{subject}"), :paths)
+  } else if verb == "time-windows" {
+    time_sorts(io.read("{subject}"), :windows_paths)
   } else {
     fail Usage {}
   }
 }
 
 // Prints the median times, and a checksum by which two builds' answers can be compared.
-fn time_sorts(text: [u8], are_paths: Bool, is_windows: Bool) {
+fn time_sorts(text: [u8], order: Order) {
   var finds = List<Duration>(), sorts = List<Duration>(), checksum: u64 = 0
   began = Clock.monotonic()
   while sorts.size < 3 or Clock.monotonic() - began < min_run_time {
     start = Clock.monotonic()
     var offsets = find_offsets(text)
     found = Clock.monotonic()
-    sort_in_order(text, edit offsets, are_paths, is_windows: is_windows)
+    sort_in_order(text, edit offsets, order)
     finds.push(found - start)
     sorts.push(Clock.monotonic() - found)
     checksum = 0

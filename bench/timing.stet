@@ -1,11 +1,15 @@
 // Lets scripts compare how much work two sorts take. It counts the CPU time of all cores, so other
 // programs on the machine hardly matter.
 
-import natural_order
+import natural_order { Terminator }
 import unix { Process }
 
 // A sort that took too long is tried again, in case it was only disturbed.
 const tries = 3
+
+// These are the cases of `Order` in names.stet, which a script can't import, since it sees only
+// what a user would.
+pub type Order = natural | paths | windows_paths
 
 pub type TooSlow { label: Text, limit: Duration, times: List<Duration> }
 
@@ -15,28 +19,18 @@ TooSlow is Shown {
   }
 }
 
-pub fn sort_in_order(
-  text: [u8],
-  edit offsets: [Int],
-  are_paths: Bool,
-  terminator: natural_order.Terminator = '\n',
-  is_windows: Bool = false,
-) {
-  if are_paths {
-    natural_order.sort_paths(text, edit offsets, terminator, is_windows)
-  } else {
-    natural_order.sort(text, edit offsets, terminator)
+// Makes the public call that sorts in this order.
+pub fn sort_in_order(text: [u8], edit offsets: [Int], order: Order, terminator: Terminator = '\n') {
+  match order {
+    :natural => natural_order.sort(text, edit offsets, terminator)
+    :paths => natural_order.sort_paths(text, edit offsets, terminator)
+    :windows_paths => natural_order.sort_paths(text, edit offsets, terminator, is_windows: true)
   }
 }
 
-pub fn time_to_sort(
-  text: [u8],
-  edit offsets: [Int],
-  are_paths: Bool = false,
-  is_windows: Bool = false,
-) -> Duration {
+pub fn time_to_sort(text: [u8], edit offsets: [Int], order: Order) -> Duration {
   start = cpu_time()
-  sort_in_order(text, edit offsets, are_paths, is_windows: is_windows)
+  sort_in_order(text, edit offsets, order)
   cpu_time() - start
 }
 
@@ -45,14 +39,13 @@ pub fn sorted_in_time(
   label: Str,
   text: [u8],
   given: [Int],
+  order: Order,
   limit: Duration,
-  are_paths: Bool = false,
-  is_windows: Bool = false,
 ) -> List<Int> {
   var offsets = List<Int>()
   check_time(label, limit, () => {
     offsets = copy given
-    time_to_sort(text, edit offsets, are_paths, is_windows)
+    time_to_sort(text, edit offsets, order)
   })
 
   offsets

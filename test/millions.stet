@@ -5,7 +5,7 @@
 import natural_order { Terminator, find_folder, find_offsets, is_before, is_path_before, name_at }
 import random
 import ../bench/listings { Listing }
-import ../bench/timing { sort_in_order }
+import ../bench/timing { Order, sort_in_order }
 import ../bench/workloads { Shape }
 
 pub const odd_parts: List<Text> = [
@@ -27,8 +27,8 @@ fn check_lines(label: Str, text: [u8]) {
 
 // `given` has to be in rising order.
 fn check(label: Str, text: [u8], given: [Int], terminator: Terminator) {
-  _ = sorted_and_checked(label, text, given, terminator, are_paths: false)
-  paths = sorted_and_checked("{label} as paths", text, given, terminator, are_paths: true)
+  _ = sorted_and_checked(label, text, given, :natural, terminator)
+  paths = sorted_and_checked("{label} as paths", text, given, :paths, terminator)
   check_folders(label, text, paths, terminator)
 }
 
@@ -36,20 +36,19 @@ pub fn sorted_and_checked(
   label: Str,
   text: [u8],
   given: [Int],
+  order: Order,
   terminator: Terminator,
-  are_paths: Bool,
-  is_windows: Bool = false,
 ) -> List<Int> {
   var offsets = copy given
-  sort_in_order(text, edit offsets, are_paths, terminator, is_windows)
+  sort_in_order(text, edit offsets, order, terminator)
   if offsets.sorted() != given { panic("{label}: an offset was lost") }
   for at in 1..offsets.size {
     earlier = name_at(text, offsets[at - 1], terminator)
     later = name_at(text, offsets[at], terminator)
-    is_wrong = if are_paths {
-      is_path_before(later, earlier, is_windows)
-    } else {
-      is_before(later, earlier)
+    is_wrong = match order {
+      :natural => is_before(later, earlier)
+      :paths => is_path_before(later, earlier)
+      :windows_paths => is_path_before(later, earlier, is_windows: true)
     }
 
     if is_wrong { panic("{label}: name {at} is out of order") }
@@ -57,7 +56,7 @@ pub fn sorted_and_checked(
 
   var shuffled = copy given, rng = random.new(2)
   rng.shuffle(edit shuffled)
-  sort_in_order(text, edit shuffled, are_paths, terminator, is_windows)
+  sort_in_order(text, edit shuffled, order, terminator)
   if shuffled != offsets { panic("{label}: the order of arrival changed the answer") }
   offsets
 }

@@ -12,8 +12,8 @@ import ./millions { odd_parts, odd_text, sorted_and_checked }
 fn check_backslashes(label: Str, text: [u8], given: [Int], terminator: Terminator) {
   windows_text = text.replace("/", `\`)
   var paths = copy given, offsets = copy given
-  sort_in_order(text, edit paths, true, terminator)
-  sort_in_order(windows_text, edit offsets, true, terminator, is_windows: true)
+  sort_in_order(text, edit paths, :paths, terminator)
+  sort_in_order(windows_text, edit offsets, :windows_paths, terminator)
   if offsets != paths {
     panic("{label}: backslashes gave another order than slashes")
   }
@@ -31,14 +31,7 @@ fn check_backslashes(label: Str, text: [u8], given: [Int], terminator: Terminato
 fn check_both_marks(label: Str, text: [u8], terminator: Terminator, edit rng: random.Rng) {
   mixed = text.map(byte => if byte == '/' and rng.chance(0.5) { '\\' } else { byte })
   given = find_offsets(mixed, terminator)
-  _ = sorted_and_checked(
-    "{label} with both marks",
-    mixed,
-    given,
-    terminator,
-    are_paths: true,
-    is_windows: true,
-  )
+  _ = sorted_and_checked("{label} with both marks", mixed, given, :windows_paths, terminator)
 }
 
 fn main() {

@@ -3,7 +3,7 @@
 
 import natural_order { find_offsets }
 import random
-import ../timing { sorted_in_time, time_to_sort }
+import ../timing { Order, sorted_in_time, time_to_sort }
 
 const name_count = 400_000
 const huge_size = 1_000_000
@@ -47,18 +47,18 @@ fn add_lines(edit text: List<u8>, lines: [Text]) -> List<Int> {
 }
 
 // However the names arrive, they may only take a few times as long as they do when shuffled.
-fn check(edit text: List<u8>, filling: Filling, are_paths: Bool, edit rng: random.Rng) {
+fn check(edit text: List<u8>, filling: Filling, order: Order, edit rng: random.Rng) {
   others = add_lines(edit text, List.filled_by(name_count - neighbor_count, at => "a{at}"))
   neighbors = add_lines(edit text, List.filled_by(neighbor_count, at => "p{at + 1}"))
   huge = add_lines(edit text, List.filled_by(1 + rng.below(3), _ => huge_name(filling, edit rng)))
 
   var sorted = others + neighbors + huge
   rng.shuffle(edit sorted)
-  limit = time_to_sort(text, edit sorted, are_paths) * 3 + 200ms
+  limit = time_to_sort(text, edit sorted, order) * 3 + 200ms
   for arrival in Arrival.all {
     given = arrival.arrange(others, neighbors, huge)
-    label = "{filling.name}, {arrival.name}, as paths: {are_paths}"
-    if sorted_in_time(label, text, given, limit, are_paths) != sorted {
+    label = "{filling.name}, {arrival.name}, {order.name}"
+    if sorted_in_time(label, text, given, order, limit) != sorted {
       panic("{label}: the order of arrival changed the answer")
     }
   }
@@ -66,7 +66,7 @@ fn check(edit text: List<u8>, filling: Filling, are_paths: Bool, edit rng: rando
 
 fn main() {
   var rng = random.new(1), text = List<u8>()
-  for are_paths in [false, true] {
-    for filling in Filling.all { check(edit text, filling, are_paths, edit rng) }
+  for order in [Order.natural, Order.paths] {
+    for filling in Filling.all { check(edit text, filling, order, edit rng) }
   }
 }

@@ -3,7 +3,7 @@
 
 import natural_order { find_offsets }
 import random
-import ../timing { check_time, cpu_time, sort_in_order, sorted_in_time, time_to_sort }
+import ../timing { Order, check_time, cpu_time, sort_in_order, sorted_in_time, time_to_sort }
 
 const line_count = 2_000_000
 
@@ -13,20 +13,10 @@ const sorts_per_batch = 1000
 const names_per_sort = 20
 
 // Sorts each stretch of `names_per_sort` offsets by itself.
-fn time_small_sorts(
-  text: [u8],
-  edit offsets: [Int],
-  are_paths: Bool,
-  is_windows: Bool,
-) -> Duration {
+fn time_small_sorts(text: [u8], edit offsets: [Int], order: Order) -> Duration {
   start = cpu_time()
   for from in 0..offsets.size by names_per_sort {
-    sort_in_order(
-      text,
-      edit offsets[from..from + names_per_sort],
-      are_paths,
-      is_windows: is_windows,
-    )
+    sort_in_order(text, edit offsets[from..from + names_per_sort], order)
   }
 
   cpu_time() - start
@@ -34,20 +24,20 @@ fn time_small_sorts(
 
 // The names have to sort in `text` as they do in `small`, which has them at the same offsets.
 fn check(label: Str, text: [u8], small: [u8], given: [Int]) {
-  for (are_paths, is_windows) in [(false, false), (true, false), (true, true)] {
-    case = "{label}, as paths: {are_paths}, for Windows: {is_windows}"
+  for order in Order.all {
+    case = "{label}, {order.name}"
     var expected = copy given
-    limit = time_to_sort(small, edit expected, are_paths, is_windows) * 3 / 2 + 20ms
-    if sorted_in_time(case, text, given, limit, are_paths, is_windows) != expected {
+    limit = time_to_sort(small, edit expected, order) * 3 / 2 + 20ms
+    if sorted_in_time(case, text, given, order, limit) != expected {
       panic("{case}: the other bytes changed the answer")
     }
 
     for batch in given.chunks(sorts_per_batch * names_per_sort).list()[..batch_count] {
       var in_small = copy batch, in_text = List<Int>()
-      batch_limit = time_small_sorts(small, edit in_small, are_paths, is_windows) * 2 + 5ms
+      batch_limit = time_small_sorts(small, edit in_small, order) * 2 + 5ms
       check_time("{case}, in small sorts", batch_limit, () => {
         in_text = copy batch
-        time_small_sorts(text, edit in_text, are_paths, is_windows)
+        time_small_sorts(text, edit in_text, order)
       })
 
       if in_text != in_small {

@@ -3,7 +3,7 @@
 
 import natural_order { find_offsets }
 import random
-import ../timing { sorted_in_time, time_to_sort }
+import ../timing { Order, sorted_in_time, time_to_sort }
 
 const numbers_in_prefix = 2000
 
@@ -22,13 +22,7 @@ fn Placing.has(self, at: Int, count: Size) -> Bool {
 
 // The limit leaves room to read the prefix by ordinary keys, which takes a few times as long as the
 // leaps that pass it when the names are shuffled.
-fn check(
-  placing: Placing,
-  usual_width: Size,
-  odd_width: Size,
-  are_paths: Bool,
-  edit rng: random.Rng,
-) {
+fn check(placing: Placing, usual_width: Size, odd_width: Size, order: Order, edit rng: random.Rng) {
   count = 6000 + rng.below(4000)
   numbers = List.filled_by(numbers_in_prefix, _ => rng.below(10))
   usual = numbers.map(number => "{number.zero_pad(usual_width)}a").join("")
@@ -41,9 +35,9 @@ fn check(
   given = find_offsets(text)
   var sorted = copy given
   rng.shuffle(edit sorted)
-  limit = time_to_sort(text, edit sorted, are_paths) * 10 + 200ms
-  label = "{placing.name}, {odd_width} digits among {usual_width}, as paths: {are_paths}"
-  if sorted_in_time(label, text, given, limit, are_paths) != sorted {
+  limit = time_to_sort(text, edit sorted, order) * 10 + 200ms
+  label = "{placing.name}, {odd_width} digits among {usual_width}, {order.name}"
+  if sorted_in_time(label, text, given, order, limit) != sorted {
     panic("{label}: the order of arrival changed the answer")
   }
 }
@@ -64,13 +58,13 @@ fn padded_text(widths: [Size], is_mixed: Bool, edit rng: random.Rng) -> Text {
 }
 
 // NOTES.md allows 200 times for each digit. This allows half, since it doesn't count idle cores.
-fn check_widths(widths: [Size], is_mixed: Bool, are_paths: Bool, edit rng: random.Rng) {
+fn check_widths(widths: [Size], is_mixed: Bool, order: Order, edit rng: random.Rng) {
   unpadded = padded_text([1], false, edit rng)
   var offsets = find_offsets(unpadded)
-  limit = time_to_sort(unpadded, edit offsets, are_paths) * 100 * widths[widths.size - 1]
+  limit = time_to_sort(unpadded, edit offsets, order) * 100 * widths[widths.size - 1]
   text = padded_text(widths, is_mixed, edit rng)
-  label = "widths {widths}, mixed: {is_mixed}, as paths: {are_paths}"
-  _ = sorted_in_time(label, text, find_offsets(text), limit, are_paths)
+  label = "widths {widths}, mixed: {is_mixed}, {order.name}"
+  _ = sorted_in_time(label, text, find_offsets(text), order, limit)
 }
 
 fn main() {
@@ -82,14 +76,14 @@ fn main() {
     List.filled_by(12, at => at + 1),
     [1, 30],
   ]
-  for are_paths in [false, true] {
+  for order in [Order.natural, Order.paths] {
     for widths in width_sets {
-      for is_mixed in [false, true] { check_widths(widths, is_mixed, are_paths, edit rng) }
+      for is_mixed in [false, true] { check_widths(widths, is_mixed, order, edit rng) }
     }
 
     for placing in Placing.all {
       for (usual_width, odd_width) in [(1, 1000), (1, 30), (1, 2), (2, 1)] {
-        check(placing, usual_width, odd_width, are_paths, edit rng)
+        check(placing, usual_width, odd_width, order, edit rng)
       }
     }
   }

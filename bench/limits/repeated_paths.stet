@@ -16,10 +16,10 @@ fn main() {
 
     given = find_offsets(text)
     var expected = copy given
-    limit = time_to_sort(text, edit expected, are_paths: true) * 3 / 2 + 50ms
+    limit = time_to_sort(text, edit expected, :paths) * 3 / 2 + 50ms
     label = "{line_count} lines of {path_count} paths"
     windows_text = text.replace("/", `\`)
-    if sorted_in_time(label, windows_text, given, limit, true, is_windows: true) != expected {
+    if sorted_in_time(label, windows_text, given, :windows_paths, limit) != expected {
       panic("{label}: backslashes gave another order than slashes")
     }
   }

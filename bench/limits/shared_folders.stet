@@ -24,25 +24,19 @@ fn check(step: Str, company: Company, count: Size, edit rng: random.Rng) {
   given = find_offsets(text)
   var sorted = copy given
   rng.shuffle(edit sorted)
-  limit = time_to_sort(text, edit sorted) * 4 + 50ms
+  limit = time_to_sort(text, edit sorted, :natural) * 4 + 50ms
   natural_order.sort_paths(text, edit sorted)
   label = "{count} files under {step}, with {company.name}"
-  if sorted_in_time(label, text, given, limit, are_paths: true) != sorted {
+  if sorted_in_time(label, text, given, :paths, limit) != sorted {
     panic("{label}: the order of arrival changed the answer")
   }
 
   var with_slashes = copy given
-  windows_limit = time_to_sort(text, edit with_slashes, are_paths: true) * 3 + 50ms
+  windows_limit = time_to_sort(text, edit with_slashes, :paths) * 3 + 50ms
   for chance in [1.0, 0.5] {
     marked = text.bytes.map(byte => if byte == '/' and rng.chance(chance) { '\\' } else { byte })
-    found = sorted_in_time(
-      "{label}, as Windows paths",
-      marked,
-      given,
-      windows_limit,
-      are_paths: true,
-      is_windows: true,
-    )
+    found =
+      sorted_in_time("{label}, as Windows paths", marked, given, :windows_paths, windows_limit)
     if found.map(offset => name_at(text, offset)) != sorted.map(offset => name_at(text, offset)) {
       panic("{label}: the marks changed the order of the parts")
     }
