@@ -22,12 +22,7 @@ pub inline fn goes_before(names: Names, a: Size, b: Size) -> Bool {
   // Most names differ within 128 bytes, and looking at all of those is quicker than a loop whose
   // end is hard to predict.
   if max(a, b) + 128 + 16 <= names.text.size {
-    order = if names.are_paths() {
-      order_in_128(names, a, b, false)
-    } else {
-      order_in_128(names.not_paths(), a, b, true)
-    }
-
+    order = names.specialized(known => order_in_128(known, a, b))
     if order != 0 { return order < 0 }
   }
 
@@ -42,11 +37,9 @@ simd fn goes_before_at_any_length(names: Names, a: Size, b: Size) -> Bool {
   claim terminates
 
   proof text_order.standing_is_the_order(names, a, b)
-  order = if names.are_paths() {
-    path_order(names, a, b)
-  } else {
-    piece_order(names.not_paths(), a, b)
-  }
+  order = names.specialized(known => {
+    if known.are_paths() { path_order(known, a, b) } else { piece_order(known, a, b) }
+  })
 
   if order != 0 {
     order < 0
@@ -59,22 +52,17 @@ simd fn goes_before_at_any_length(names: Names, a: Size, b: Size) -> Bool {
 
 // Compares two paths from the start of a part on. Returns a negative number if the one at `a` comes
 // first, a positive one if the one at `b` does, and 0 if their parts are exactly the same.
-pub inline fn path_order(names: Names, a: Size, b: Size) -> Int {
+pub simd fn path_order(names: Names, a: Size, b: Size) -> Int {
+  proved require names.has(a), names.has(b)
+
+  names.specialized(known => order_of_parts(known, a, b))
+}
+
+inline fn order_of_parts(names: Names, a: Size, b: Size) -> Int {
   proved require names.has(a), names.has(b)
   claim sign(result) == by_name(names, a, b)
   claim never panics
   claim terminates
-
-  if names.is_windows() { order_of_parts<1>(names, a, b) } else { order_of_parts<0>(names, a, b) }
-}
-
-simd fn order_of_parts<is_win>(given: Names, a: Size, b: Size) -> Int {
-  proved require given.has(a), given.has(b), is_win == Int(given.is_windows())
-  claim sign(result) == by_name(given, a, b)
-  claim never panics
-  claim terminates
-
-  names = given.built_for(is_win)
 
   // Only the part that has the first different byte matters.
   same = count_alike(names, a, b, false)
@@ -103,11 +91,7 @@ pub inline fn piece_order(names: Names, a: Size, b: Size) -> Int {
     if order != 0 or (names.ends_at(a + alike) and names.ends_at(b + alike)) { return order }
   }
 
-  if names.is_windows() {
-    piece_order_by_value<1>(names, a, b, alike)
-  } else {
-    piece_order_by_value<0>(names, a, b, alike)
-  }
+  piece_order_by_value(names, a, b, alike)
 }
 
 // Compares the next bytes of two names that match so far. Runs of digits that are equally long
@@ -132,11 +116,11 @@ inline fn count_digits(bytes: [u8]) -> Int {
 }
 
 // Compares two names by their first 128 bytes, or returns 0 if it can't tell.
-inline fn order_in_128(names: Names, a: Size, b: Size, ignores_case: Bool) -> Int {
+inline fn order_in_128(names: Names, a: Size, b: Size) -> Int {
   require max(a, b) + 128 + 16 <= names.text.size
-  proved require ignores_case != names.are_paths()
   claim result == 0 or sign(result) == by_name(names, a, b)
 
+  ignores_case = not names.are_paths()
   first = stops_in_64(names, a, b, ignores_case).trailing_zeros()
   alike = first + (first / 64) * stops_in_64(names, a + 64, b + 64, ignores_case).trailing_zeros()
   order = order_by_bytes(names, a + alike, b + alike)
@@ -159,27 +143,27 @@ pub simd fn is_spelled_before(names: Names, a: Size, b: Size) -> Bool {
   claim never panics
   claim terminates
 
-  whole = names.not_paths()
+  whole = names.uncut()
   alike = count_alike(whole, a, b, false)
   if whole.ends_at(a + alike) { return a < b or not whole.ends_at(b + alike) }
   not whole.ends_at(b + alike) and names.text[a + alike] < names.text[b + alike]
 }
 
 // Does the work of `piece_order` when the first difference may be inside a number.
-simd fn piece_order_by_value<is_win>(
-  given: Names,
-  from_a: Size,
-  from_b: Size,
-  first_alike: Size,
-) -> Int {
-  proved require given.has(from_a + first_alike), given.has(from_b + first_alike)
-  proved require is_first_difference(given, from_a, from_b, first_alike, true)
-  proved require is_win == Int(given.is_windows())
-  claim sign(result) == by_pieces(given, from_a, from_b)
+simd fn piece_order_by_value(names: Names, a: Size, b: Size, alike: Size) -> Int {
+  proved require names.has(a + alike), names.has(b + alike)
+  proved require is_first_difference(names, a, b, alike, true)
+
+  names.specialized(known => order_of_numbers(known, a, b, alike))
+}
+
+inline fn order_of_numbers(names: Names, from_a: Size, from_b: Size, first_alike: Size) -> Int {
+  proved require names.has(from_a + first_alike), names.has(from_b + first_alike)
+  proved require is_first_difference(names, from_a, from_b, first_alike, true)
+  claim sign(result) == by_pieces(names, from_a, from_b)
   claim never panics
   claim terminates
 
-  names = given.built_for(is_win)
   text = names.text
   var a = from_a, b = from_b, alike = first_alike
   loop {

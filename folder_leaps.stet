@@ -40,26 +40,20 @@ spec fn exit_from(names: Names, prefix: Prefix, done: Int, at: Int) -> Exit {
 }
 
 // Returns the folders that the paths at these places seem to share, if there are any.
-pub inline fn find_prefix(names: Names, packing: Packing, places: [Int]) -> Prefix {
-  proved require names.are_paths(),
-    every place in places { place >= 0 and packing.mark(place).is_in(names) }
+pub simd fn find_prefix(names: Names, packing: Packing, places: [Int]) -> Prefix {
+  proved require places.size > 0, names.are_paths()
+  proved require every place in places { place >= 0 and packing.mark(place).is_in(names) }
 
-  if names.is_windows() {
-    find_prefix_for<1>(names, packing, places)
-  } else {
-    find_prefix_for<0>(names, packing, places)
-  }
+  names.specialized(known => sample_folders(known, packing, places))
 }
 
-simd fn find_prefix_for<is_win>(given: Names, packing: Packing, places: [Int]) -> Prefix {
+inline fn sample_folders(names: Names, packing: Packing, places: [Int]) -> Prefix {
   require places.size > 0
-  proved require given.are_paths(), is_win == Int(given.is_windows())
-  proved require every place in places { place >= 0 and packing.mark(place).is_in(given) }
-  claim result == no_prefix or result.has_whole_folders(given)
+  proved require names.are_paths()
+  proved require every place in places { place >= 0 and packing.mark(place).is_in(names) }
+  claim result == no_prefix or result.has_whole_folders(names)
   claim never panics
   claim terminates
-
-  names = given.built_for(is_win)
 
   // A listing has each folder's own name before its contents, so the first name is a poor sample.
   shift = leaps.draw(packing.cursor(places[0]), places.size)

@@ -36,8 +36,7 @@ pub spec fn holds_contents(names: Names, offsets: [Int], path: [u8], range: Rang
   }
 }
 
-pub fn find<is_win>(names: Names, offsets: [Int], path: [u8]) -> Range fails BadOffset {
-  proved require is_win == Int(names.is_windows())
+pub fn find(names: Names, offsets: [Int], path: [u8]) -> Range fails BadOffset {
   claim if fails bad {
     offsets.get(bad.index) == bad.offset and not names.has(bad.offset)
   }
@@ -59,11 +58,11 @@ pub fn find<is_win>(names: Names, offsets: [Int], path: [u8]) -> Range fails Bad
     path
   }
 
-  from = skip<is_win>(names, offsets, 0, folder, :before)
+  from = skip(names, offsets, 0, folder, :before)
 
   // A mark that's the terminator would otherwise match the other mark in a name.
   has_no_contents = names.is_windows() and path.has(names.terminator)
-  to = if has_no_contents { from } else { skip<is_win>(names, offsets, from, folder, :inside) }
+  to = if has_no_contents { from } else { skip(names, offsets, from, folder, :inside) }
   proof if is_in_path_order(names, offsets) {
     sides_give_contents(names, offsets, path, folder, Range { from, to })
   }
@@ -90,9 +89,8 @@ inline fn side_of(name: [u8], folder: [u8], is_windows: Bool) -> Side {
 }
 
 // Returns the first position, from `start` on, whose name is past `side`.
-fn skip<is_win>(names: Names, offsets: [Int], start: Int, folder: [u8], side: Side) -> Int
-    fails BadOffset {
-  proved require 0 <= start <= offsets.size, is_win == Int(names.is_windows())
+fn skip(names: Names, offsets: [Int], start: Int, folder: [u8], side: Side) -> Int fails BadOffset {
+  proved require 0 <= start <= offsets.size
   claim if fails bad {
     offsets.get(bad.index) == bad.offset and not names.has(bad.offset)
   }
@@ -116,7 +114,7 @@ fn skip<is_win>(names: Names, offsets: [Int], start: Int, folder: [u8], side: Si
     index = (low + high) / 2
     offset = offsets[index]
     if not 0 <= offset <= names.text.size { fail BadOffset { index, offset } }
-    found = side_of(name_at(names.text, offset, names.terminator), folder, is_win == 1)
+    found = side_of(name_at(names.text, offset, names.terminator), folder, names.is_windows())
     if Int(found) <= Int(side) { low = index + 1 } else { high = index }
   }
 

@@ -311,19 +311,14 @@ inline fn add_ties(
 }
 
 // An insertion sort. The names have to tie in the stages before `stage`.
-pub inline fn sort_very_few(source: Source, edit places: [Int], stage: Stage) {
+pub simd fn sort_very_few(source: Source, edit places: [Int], stage: Stage) {
   proved require every place in places { source.is_in_name(place) },
     can_compare(source, places, stage)
 
-  if source.names.is_windows() {
-    insert_each<1>(source, edit places, stage)
-  } else {
-    insert_each<0>(source, edit places, stage)
-  }
+  source.names.specialized(names => insert_each(Source { ..source, names }, edit places, stage))
 }
 
-simd fn insert_each<is_win>(source: Source, edit places: [Int], stage: Stage) {
-  proved require is_win == Int(source.names.is_windows())
+inline fn insert_each(source: Source, edit places: [Int], stage: Stage) {
   proved require every place in places { source.is_in_name(place) },
     can_compare(source, places, stage)
   claim is_permutation(places, old places)
@@ -337,7 +332,7 @@ simd fn insert_each<is_win>(source: Source, edit places: [Int], stage: Stage) {
     spec before = places
     place = places[next]
     var at = next
-    while at > 0 and goes_before(source.built_for(is_win), place, places[at - 1], stage) {
+    while at > 0 and goes_before(source, place, places[at - 1], stage) {
       invariant every i in at..next { standing_of(source, place) < standing_of(source, before[i]) }
 
       places[at] = places[at - 1]
@@ -388,14 +383,7 @@ inline fn goes_before(source: Source, a: Int, b: Int, stage: Stage) -> Bool {
   proof text_order.standing_is_the_order(source.names, source.mark(a).start, source.mark(b).start)
   Source { names, packing } = source
   (cursor_a, cursor_b) = (packing.cursor(a), packing.cursor(b))
-  order = if stage is not :pieces {
-    0
-  } else if names.are_paths() {
-    piece_order(names, cursor_a, cursor_b)
-  } else {
-    piece_order(names.not_paths(), cursor_a, cursor_b)
-  }
-
+  order = if stage is :pieces { piece_order(names, cursor_a, cursor_b) } else { 0 }
   if order != 0 { return order < 0 }
   if names.are_paths() and stage is not :marks | :offset {
     rest = path_order(names, source.part_start(a), source.part_start(b))

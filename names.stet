@@ -120,22 +120,13 @@ pub proof fn Names.run_shrinks(self, at: Int, to: Int) {
   claim to + @run(to) == at + @run(at)
 }
 
-// A hot loop passes this to its inlined code, which is then compiled without the tests for paths.
-pub inline fn Names.not_paths(self) -> Names {
-  proved require not @are_paths()
-
-  @uncut()
-}
-
-// A function that's generic in `is_win` is built twice, with 1 for Windows paths and 0 for other
-// names. It passes this to its inlined code, so other names never pay for the tests for
-// backslashes.
-pub inline fn Names.built_for(self, is_win: Int) -> Names {
-  proved require is_win == Int(@is_windows())
-
-  Names {
-    ..self,
-    order: if is_win == 1 { :windows_paths } else if @are_paths() { :paths } else { :natural },
+// Returns `work(self)`. The code that's inlined into `work` is built once for each order, as a
+// constant, so a hot loop in one order never pays for the tests that another needs.
+pub inline fn Names.specialized<R>(self, work: fn(Names) -> R) -> R {
+  match @order {
+    :natural => work(Names { ..self, order: :natural })
+    :paths => work(Names { ..self, order: :paths })
+    :windows_paths => work(Names { ..self, order: :windows_paths })
   }
 }
 

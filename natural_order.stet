@@ -187,12 +187,7 @@ pub fn find_folder(
   claim never panics
   claim terminates
 
-  paths = Names { text, terminator, order: Order.of_paths(is_windows) }
-  if is_windows {
-    folders.find<1>(paths, offsets, path)
-  } else {
-    folders.find<0>(paths, offsets, path)
-  }
+  folders.find(Names { text, terminator, order: Order.of_paths(is_windows) }, offsets, path)
 }
 
 // Returns the offset of each name in `text`, in the text's own order. The last name needs no

@@ -92,11 +92,7 @@ fn fill_gaps(names: Names, sorted: [Int], added: [Int], known: [Int]) -> List<In
 
   var found = List.filled(added.size - known.size, 0)
   found.parallel_chunks(batch_size, (from, edit batch) => {
-    if names.is_windows() {
-      find_ranks<1>(names, sorted, added, known, from, edit batch)
-    } else {
-      find_ranks<0>(names, sorted, added, known, from, edit batch)
-    }
+    find_ranks(names, sorted, added, known, from, edit batch)
   })
 
   prove every gap, rank in found { is_rank(names, sorted, added[2 * gap], rank, 0) }
@@ -211,32 +207,22 @@ fn count_in_order(names: Names, offsets: [Int]) -> Int {
   last * check_size + counts[last]
 }
 
-inline fn count_rising(names: Names, offsets: [Int]) -> Int {
+simd fn count_rising(names: Names, offsets: [Int]) -> Int {
   proved require names.has_all(offsets)
-
-  if names.is_windows() {
-    count_rising_for<1>(names, offsets)
-  } else {
-    count_rising_for<0>(names, offsets)
-  }
-}
-
-simd fn count_rising_for<is_win>(names: Names, offsets: [Int]) -> Int {
-  proved require names.has_all(offsets), is_win == Int(names.is_windows())
   claim 0 <= result <= offsets.size and every at in 1..result { rises_at(names, offsets, at) }
   claim never panics
   claim terminates
 
   for at in 1..offsets.size {
     if offsets.get(at + lookahead) is some(ahead) { names.prefetch(ahead, 128) }
-    if goes_before(names.built_for(is_win), offsets[at], offsets[at - 1]) { return at }
+    if goes_before(names, offsets[at], offsets[at - 1]) { return at }
   }
 
   offsets.size
 }
 
 // Ranks the added name in each gap that `known` leaves, starting with gap number `first`.
-simd fn find_ranks<is_win>(
+simd fn find_ranks(
   names: Names,
   sorted: [Int],
   added: [Int],
@@ -244,7 +230,7 @@ simd fn find_ranks<is_win>(
   first: Int,
   edit ranks: [Int],
 ) {
-  proved require can_fill_gaps(names, sorted, added, known), is_win == Int(names.is_windows())
+  proved require can_fill_gaps(names, sorted, added, known)
   proved require 0 <= first, first + ranks.size <= added.size - known.size, ranks.size <= batch_size
   claim every at, rank in ranks { is_rank(names, sorted, added[2 * (first + at)], rank, 0) }
   claim never panics
@@ -283,8 +269,7 @@ simd fn find_ranks<is_win>(
 
       if sizes[at] == 0 { continue }
       half = sizes[at] / 2
-      is_later =
-        goes_before(names.built_for(is_win), sorted[ranks[at] + half], added[2 * (first + at)])
+      is_later = goes_before(names, sorted[ranks[at] + half], added[2 * (first + at)])
       ranks[at] += (half + 1) * Int(is_later)
       sizes[at] = (sizes[at] - Int(is_later)) / 2
     }

@@ -142,12 +142,6 @@ pub fn Source.entries_for(self, offsets: [Int]) -> Entries {
   entries
 }
 
-pub inline fn Source.built_for(self, is_win: Int) -> Source {
-  proved require is_win == Int(@names.is_windows())
-
-  Source { ..self, names: @names.built_for(is_win) }
-}
-
 pub inline fn Source.seen_in(self, stage: Stage) -> Source {
   Source { ..self, names: stage.view(@names) }
 }
@@ -257,23 +251,22 @@ pub inline fn Source.read_keys(
   }
 }
 
-inline fn Source.read_singly(
+simd fn Source.read_singly(
   self,
   edit keys: [u64],
   edit places: [Int],
   stage: Stage,
   prefix: Prefix,
 ) {
+  proved require keys.size == places.size
   proved require @holds_offsets(), @are_places(places), prefix.suits(@names, stage)
 
-  if @names.is_windows() {
-    @read_each<1>(edit keys, edit places, stage, prefix)
-  } else {
-    @read_each<0>(edit keys, edit places, stage, prefix)
-  }
+  @names.specialized(
+    names => Source { ..self, names }.read_each(edit keys, edit places, stage, prefix)
+  )
 }
 
-simd fn Source.read_each<is_win>(
+inline fn Source.read_each(
   self,
   edit keys: [u64],
   edit places: [Int],
@@ -281,7 +274,6 @@ simd fn Source.read_each<is_win>(
   prefix: Prefix,
 ) {
   require keys.size == places.size
-  proved require is_win == Int(@names.is_windows())
   proved require @holds_offsets(), @are_places(places), prefix.suits(@names, stage)
   claim every at in 0..places.size {
     @has_read(stage, prefix, (old places)[at], keys[at], places[at])
@@ -297,12 +289,7 @@ simd fn Source.read_each<is_win>(
     }
 
     cursor = @packing.cursor(place)
-    reading = if @names.are_paths() {
-      @built_for(is_win).read_one(place, stage, prefix)
-    } else {
-      Source { ..self, names: @names.not_paths() }.read_one(place, stage, prefix)
-    }
-
+    reading = @read_one(place, stage, prefix)
     proof ties.reading_moves_on(@names, stage, prefix, @mark(place))
     keys[at] = reading.key
     places[at] = @packing.advanced(place, reading.cursor - cursor)
@@ -398,14 +385,8 @@ inline fn Source.read_batch(
   claim never panics
   claim terminates
 
-  var hard = if @names.is_windows() {
-    strays = @copy_windows<1>(places, count, prefix, edit windows)
-    @encode_windows<1>(windows, count, prefix, strays, edit keys, edit places)
-  } else {
-    strays = @copy_windows<0>(places, count, prefix, edit windows)
-    @encode_windows<0>(windows, count, prefix, strays, edit keys, edit places)
-  }
-
+  strays = @copy_windows(places, count, prefix, edit windows)
+  var hard = @encode_windows(windows, count, prefix, strays, edit keys, edit places)
   while hard != 0 {
     invariant every at in 0..count {
       @is_read_unless(has_bit(hard, at), prefix, (old places)[at], keys[at], places[at])
@@ -428,7 +409,22 @@ inline fn Source.last_cursor(self, prefix: Prefix) -> Int {
 
 // Copies the text that follows the prefix in each name. Returns a bit for each name that doesn't
 // have the prefix, or spells its numbers another way.
-simd fn Source.copy_windows<is_win>(
+simd fn Source.copy_windows(
+  self,
+  places: [Int],
+  count: BatchSize,
+  prefix: Prefix,
+  edit windows: [u8],
+) -> u64 {
+  proved require places.size == batch_size + lookahead, windows.size == batch_size * window
+  proved require @are_places(places), @suits_rows(prefix)
+
+  @names.specialized(
+    names => Source { ..self, names }.copy_each(places, count, prefix, edit windows)
+  )
+}
+
+inline fn Source.copy_each(
   self,
   places: [Int],
   count: BatchSize,
@@ -437,15 +433,14 @@ simd fn Source.copy_windows<is_win>(
 ) -> u64 {
   require places.size == batch_size + lookahead, windows.size == batch_size * window
   require prefix.size <= block_size, prefix.from <= @last_cursor(prefix)
-  proved require @are_places(places), @suits_rows(prefix), is_win == Int(@names.is_windows())
+  proved require @are_places(places), @suits_rows(prefix)
   claim every at in 0..whole_rows(count) {
     @has_window(prefix, places[at], has_bit(result, at), window_at(windows, at))
   }
 
   claim never panics
 
-  names = @names.built_for(is_win)
-  text = names.text
+  text = @names.text
   last_cursor = @last_cursor(prefix)
   start = PrefixStart(text, prefix)
   var strays: u64 = 0
@@ -468,8 +463,8 @@ simd fn Source.copy_windows<is_win>(
         windows.chunk(8 * row + lane, window).copy_from(text[at + prefix.size..][..window])
         depth = @packing.depth(place) - prefix.behind
         starts_part =
-          depth == 0 or (depth > 0 and at > 0 and is_mark(text[at - 1], names.is_windows()))
-        if not (starts_part and start.matches_folders(names, text[at..at + block_size])) {
+          depth == 0 or (depth > 0 and at > 0 and is_mark(text[at - 1], @names.is_windows()))
+        if not (starts_part and start.matches_folders(@names, text[at..at + block_size])) {
           strays |= u64(1) << (8 * row + lane)
         }
 
@@ -493,7 +488,7 @@ simd fn Source.copy_windows<is_win>(
 }
 
 // Returns a bit for each entry that has to be read singly. Their places are left as they were.
-simd fn Source.encode_windows<is_win>(
+simd fn Source.encode_windows(
   self,
   windows: [u8],
   count: BatchSize,
@@ -504,7 +499,6 @@ simd fn Source.encode_windows<is_win>(
 ) -> u64 {
   require places.size == batch_size + lookahead, windows.size == batch_size * window
   require keys.size == batch_size
-  proved require is_win == Int(@names.is_windows())
   proved require @holds_offsets(), @are_places(places), @suits_rows(prefix)
   proved require every at in 0..whole_rows(count) {
     @has_window(prefix, places[at], has_bit(strays, at), window_at(windows, at))
@@ -549,7 +543,7 @@ simd fn Source.encode_windows<is_win>(
     }
 
     (new_keys, new_places, hard) =
-      @built_for(is_win).encode_row(row_windows, old_places, prefix, u8.wrap(strays >> at))
+      @encode_row(row_windows, old_places, prefix, u8.wrap(strays >> at))
     proof adds_row_bits(all_hard, hard, at)
     prove every i in at..at + 8 {
       @is_read_unless(
@@ -592,7 +586,7 @@ inline fn Source.encode_row(
 
   claim never panics
 
-  found = read_row(windows, @names)
+  found = @names.specialized(names => read_row(windows, names))
   near_end = lanes_where(places, place => @packing.cursor(place) > @last_cursor(prefix))
   hard = found.hard | near_end | strays
   var new_places = [0; 8]
