@@ -21,7 +21,7 @@ pub type Stage =
   | pieces
   | digits    // The digits of long numbers that have the same length.
   | spelling  // The bytes of parts whose pieces are all equal, from their start again.
-  | marks     // The bytes of Windows paths whose parts are all the same, from their start again.
+  | marks     // The bytes of Windows paths whose parts are all the same. See marks.stet.
   | offset    // The offsets of names that are exactly the same.
 
 // A key, and where the one after it starts.
@@ -41,18 +41,9 @@ pub fn Stage.after(self, names: Names, key: u64) -> Stage? {
   }
 }
 
-// Says whether cursors go back to the start of their parts, before the stage `next` reads them.
+// Says whether cursors go back to where the stage `next` starts, before it reads them.
 pub inline fn Stage.rewinds_for(self, next: Stage) -> Bool {
   next is :spelling | :marks and next != self
-}
-
-// The stage of marks takes each name as one part, and reads the spelling of that.
-pub inline fn Stage.view(self, names: Names) -> Names {
-  if names.is_windows() and self is :marks { names.uncut() } else { names }
-}
-
-pub inline fn Stage.reads_as(self) -> Stage {
-  if self is :marks { :spelling } else { self }
 }
 
 // What it takes for keys to be right. Of two names that tied up to the cursors `a` and `b`, the one
@@ -201,9 +192,6 @@ pub inline fn high_rank(rank: u16) -> u64 {
 }
 
 pub const middle_rank: u64 = (1 << 63) | goes_on
-
-// A Windows path gets this if it passes a prefix of its marks and ends there, which saves a key.
-pub const ended_rank: u64 = 1 << 63
 
 // In the stages of exact bytes, a few ordinary keys look like these too.
 pub inline fn may_be_low_or_high_rank(key: u64) -> Bool {

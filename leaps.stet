@@ -8,6 +8,7 @@ part proofs/leaps
 import masks
 import ./compare { number_at, rank, size_without_last_digits }
 import ./keys { Reading, Stage }
+import ./marks
 import ./names { Names }
 import ./path_order { cut_first_part }
 import ./places { Packing }
@@ -45,8 +46,8 @@ pub type PrefixSize = Int where 0 <= it <= 0xffff
 pub const no_prefix = Prefix { from: 0, size: 0 }
 
 pub spec fn Prefix.suits(self, names: Names, stage: Stage) -> Bool {
-  @is_in_part(stage.view(names), stage.reads_as())
-    or (stage is :pieces and @has_whole_folders(names))
+  if stage is :marks { return marks.allows(names, self) }
+  @is_in_part(names, stage) or (stage is :pieces and @has_whole_folders(names))
 }
 
 pub spec fn Prefix.has_whole_folders(self, names: Names) -> Bool {

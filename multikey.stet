@@ -295,7 +295,7 @@ inline fn add_ties(
   }
 
   if group.stage.rewinds_for(stage) {
-    source.seen_in(stage).rewind(edit entries.places[group.from..group.to])
+    source.rewind(edit entries.places[group.from..group.to], stage)
   }
 
   next = Group {

@@ -5,6 +5,7 @@
 // place of a name that hasn't been read yet.
 
 import parallel
+import ./keys { Stage }
 import ./names { Names }
 
 // How many offsets a core looks through at a time for a huge name.
@@ -25,8 +26,9 @@ pub spec fn Bookmark.is_in(self, names: Names) -> Bool {
 
 pub spec fn Bookmark.part_start(self, names: Names) -> Int { names.part_start(@start, @cursor) }
 
-pub spec fn Bookmark.rewound(self, names: Names) -> Bookmark {
-  Bookmark { start: @start, cursor: @part_start(names) }
+// A part's spelling is read from its start, and a path's marks from the path's.
+pub spec fn Bookmark.rewound(self, names: Names, stage: Stage) -> Bookmark {
+  @moved(if stage is :marks { @start } else { @part_start(names) })
 }
 
 pub spec fn Bookmark.moved(self, cursor: Int) -> Bookmark { Bookmark { start: @start, cursor } }

@@ -138,7 +138,7 @@ pub fn Plan.new(source: Source, sample: [Int], per_bucket: Size) -> Plan {
 
         spec var tied = part
         if part.stage.rewinds_for(stage) {
-          source.seen_in(stage).rewind(edit entries.places[part.from..part.to])
+          source.rewind(edit entries.places[part.from..part.to], stage)
           plan.steps.push(:rewind(stage))
           spec tied = Part { ..part, stage, next: :read_first }
           proof plan.goes_on(source.names, before, rest, part, [tied])
@@ -204,7 +204,7 @@ pub fn Plan.follow(self, source: Source, edit entries: Entries, count: u16) -> O
         proof @follows_read(source, before, entries, earlier, outcome, ends, time, number, is_level)
       }
       :rewind(stage) => {
-        source.seen_in(stage).rewind(edit entries.places[from..to])
+        source.rewind(edit entries.places[from..to], stage)
         proof @follows_rewind(source, before, entries, outcome, ends, time, stage)
       }
       :split(pivot) => {

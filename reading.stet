@@ -5,8 +5,9 @@ part proofs/reading
 import masks
 import ./entries { Entries, lanes_where, padding, put_row, row_at }
 import ./folder_leaps
-import ./keys { Reading, Stage, ended_rank, middle_rank, read_digits, read_spelling }
+import ./keys { Reading, Stage, middle_rank, read_digits, read_spelling }
 import ./leaps { Prefix }
+import ./marks { read_marks }
 import ./names { Names }
 import ./path_order { is_mark }
 import ./piece_rows { read_row, window }
@@ -142,23 +143,21 @@ pub fn Source.entries_for(self, offsets: [Int]) -> Entries {
   entries
 }
 
-pub inline fn Source.seen_in(self, stage: Stage) -> Source {
-  Source { ..self, names: stage.view(@names) }
-}
-
-// Moves each cursor back to the start of its part.
-pub simd fn Source.rewind(self, edit places: [Int]) {
+// Moves each cursor back to where `stage` starts.
+pub simd fn Source.rewind(self, edit places: [Int], stage: Stage) {
   proved require @holds_offsets(), @are_places(places)
   claim every at, place in places {
-    @is_place(place) and @mark(place) == @mark((old places)[at]).rewound(@names)
+    @is_place(place) and @mark(place) == @mark((old places)[at]).rewound(@names, stage)
   }
 
   claim never panics
   claim terminates
 
-  if not @names.are_paths() {
+  if stage is :marks or not @names.are_paths() {
     for edit place in places { place = @packing.start(place) }
-    prove every at, place in places { @mark(place) == @mark((old places)[at]).rewound(@names) } by {
+    prove every at, place in places {
+      @mark(place) == @mark((old places)[at]).rewound(@names, stage)
+    } by {
       @packing.offset_is_a_place(place)
     }
 
@@ -176,7 +175,7 @@ pub simd fn Source.rewind(self, edit places: [Int]) {
 
 inline fn Source.rewound(self, place: Int) -> Int {
   proved require @holds_offsets(), @is_place(place)
-  claim @is_place(result) and @mark(result) == @mark(place).rewound(@names)
+  claim @is_place(result) and @mark(result) == @mark(place).rewound(@names, :spelling)
   claim never panics
   claim terminates
 
@@ -216,12 +215,13 @@ pub inline fn Source.find_prefix(self, places: [Int], stage: Stage) -> Prefix {
   claim never panics
   claim terminates
 
+  if stage is :marks { return marks.find_prefix(@names, @packing, places) }
   if @names.are_paths() and stage is :pieces {
     folders = folder_leaps.find_prefix(@names, @packing, places)
     if folders.size > 0 { return folders }
   }
 
-  leaps.find_prefix(stage.view(@names), @packing, stage.reads_as(), places)
+  leaps.find_prefix(@names, @packing, stage, places)
 }
 
 // Reads a key for each entry in a range, after leaping over `prefix`.
@@ -303,7 +303,6 @@ inline fn Source.read_one(self, place: Int, stage: Stage, prefix: Prefix) -> Rea
   claim terminates
 
   cursor = @packing.cursor(place)
-  proof ties.exit_is_in_name(@names, stage, prefix, @mark(place))
   match stage {
     :pieces => {
       leap = if prefix.is_folders {
@@ -312,21 +311,17 @@ inline fn Source.read_one(self, place: Int, stage: Stage, prefix: Prefix) -> Rea
         leaps.over_pieces(@names, cursor, prefix)
       }
 
+      proof ties.exit_is_in_name(@names, stage, prefix, @mark(place))
       if leap.key == middle_rank and prefix.size <= block_size {
         read_pieces(@names, leap.cursor)
       } else {
         leap
       }
     }
-    :marks if prefix.size > 0 => {
-      whole = stage.view(@names)
-      leap = leaps.over_bytes(whole, cursor, prefix)
-      has_ended = leap.key == middle_rank and whole.ends_at(leap.cursor)
-      if has_ended { Reading { ..leap, key: ended_rank } } else { leap }
-    }
     :digits | :spelling if prefix.size > 0 => leaps.over_bytes(@names, cursor, prefix)
     :digits => read_digits(@names, cursor)
-    :spelling | :marks => read_spelling(stage.view(@names), cursor)
+    :spelling => read_spelling(@names, cursor)
+    :marks => read_marks(@names, cursor, prefix)
     :offset => Reading { key: u64(@packing.start(place)), cursor }
   }
 }

@@ -3,6 +3,7 @@
 import ./folder_leaps
 import ./keys { Reading, Stage, keys_left }
 import ./leaps { Prefix }
+import ./marks
 import ./names { Names }
 import ./pieces
 import ./places { Bookmark }
@@ -19,30 +20,25 @@ pub spec fn next_reading(names: Names, stage: Stage, prefix: Prefix, mark: Bookm
   }
 
   if stage is :offset { return Reading { key: u64(mark.start), cursor: mark.cursor } }
+  if stage is :marks { return marks.next_reading(names, prefix, mark.cursor) }
   if stage is not :pieces and prefix.size == 0 {
-    return keys.bytes_reading(stage.view(names), stage.reads_as(), mark.cursor)
+    return keys.bytes_reading(names, stage, mark.cursor)
   }
 
   found = exit(names, stage, prefix, mark)
   proof exit_is_in_name(names, stage, prefix, mark)
   if stage is :pieces and found.side == 0 and prefix.size <= block_size {
     pieces.pieces_reading(names, found.cursor)
-  } else if ends_marks(names, stage, found) {
-    Reading { key: keys.ended_rank, cursor: found.cursor }
   } else {
     Reading { key: u64(found.key(prefix)), cursor: found.cursor }
   }
-}
-
-spec fn ends_marks(names: Names, stage: Stage, found: leaps.Exit) -> Bool {
-  stage is :marks and found.side == 0 and stage.view(names).is_end(found.cursor)
 }
 
 pub spec fn exit(names: Names, stage: Stage, prefix: Prefix, mark: Bookmark) -> leaps.Exit {
   if prefix.is_folders {
     folder_leaps.exit(names, prefix, mark)
   } else {
-    leaps.exit(stage.view(names), stage.reads_as(), prefix, 0, mark.cursor)
+    leaps.exit(names, stage, prefix, 0, mark.cursor)
   }
 }
 
@@ -73,11 +69,10 @@ pub spec fn tie(names: Names, stage: Stage, a: Bookmark, b: Bookmark) -> Bool {
   }
 }
 
-// Where a name is read from once it has tied on a key. A part's spelling is read from its start,
-// and a path's marks from the path's.
+// Where a name is read from once it has tied on a key.
 pub spec fn resumed(names: Names, stage: Stage, key: u64, mark: Bookmark) -> Bookmark {
   next = stage.after(names, key) else return mark
-  if stage.rewinds_for(next) { mark.rewound(next.view(names)) } else { mark }
+  if stage.rewinds_for(next) { mark.rewound(names, next) } else { mark }
 }
 
 // Different keys give the order of their names, and equal ones leave them tied.
@@ -113,7 +108,7 @@ pub spec fn reads_after(names: Names, stage: Stage, keyed: Keyed) -> Int {
 }
 
 pub proof fn exit_is_in_name(names: Names, stage: Stage, prefix: Prefix, mark: Bookmark) {
-  require mark.is_in(names), prefix.suits(names, stage)
+  require mark.is_in(names), prefix.suits(names, stage), stage is not :marks
 
   spec found = exit(names, stage, prefix, mark)
   claim mark.cursor <= found.cursor and mark.moved(found.cursor).is_in(names)
@@ -126,7 +121,7 @@ pub proof fn exit_is_in_name(names: Names, stage: Stage, prefix: Prefix, mark: B
   if prefix.is_folders {
     folder_leaps.exit_is_in_name(names, prefix, mark)
   } else {
-    leaps.exit_is_in_name(stage.view(names), stage.reads_as(), prefix, 0, mark.cursor)
+    leaps.exit_is_in_name(names, stage, prefix, 0, mark.cursor)
   }
 }
 
@@ -147,6 +142,11 @@ pub proof fn reading_moves_on(names: Names, stage: Stage, prefix: Prefix, mark: 
   claim next.mark.is_in(names) and next.mark.cursor >= mark.cursor
   claim reads_after(names, stage, next) < reads_left(names, stage, mark, prefix.size > 0)
 
+  if stage is :marks {
+    marks.reading_moves_on(names, prefix, mark)
+    return
+  }
+
   found = exit(names, stage, prefix, mark)
   exit_is_in_name(names, stage, prefix, mark)
 
@@ -158,12 +158,7 @@ pub proof fn reading_moves_on(names: Names, stage: Stage, prefix: Prefix, mark: 
     key_moves_on(names, stage, mark.moved(found.cursor), pieces.pieces_reading(names, found.cursor))
   } else if prefix.size > 0 {
     unfold reads_after(names, stage, next)
-    if not ends_marks(names, stage, found) {
-      leaps.rank_keeps_the_stage(names, stage, prefix, found, next.key)
-    }
-  } else if stage is :marks {
-    unfold reads_after(names, stage, next)
-    keys.byte_keys_make_progress(stage.view(names), :spelling, mark.cursor)
+    leaps.rank_keeps_the_stage(names, stage, prefix, found, next.key)
   } else {
     keys.byte_keys_make_progress(names, stage, mark.cursor)
     key_moves_on(names, stage, mark, keys.bytes_reading(names, stage, mark.cursor))
@@ -196,7 +191,7 @@ proof fn faithful_keys_decide(
 // Names that leave a prefix differently are in the order of their keys, and others still tie.
 proof fn exits_decide(names: Names, stage: Stage, prefix: Prefix, a: Bookmark, b: Bookmark) {
   require a.is_in(names), b.is_in(names), prefix.suits(names, stage), tie(names, stage, a, b)
-  require stage is not :offset
+  require stage is not :marks | :offset
 
   spec exit_a = exit(names, stage, prefix, a)
   spec exit_b = exit(names, stage, prefix, b)
@@ -212,9 +207,9 @@ proof fn exits_decide(names: Names, stage: Stage, prefix: Prefix, a: Bookmark, b
     folder_leaps.exit_is_in_name(names, prefix, b)
     folder_leaps.exits_compare(names, prefix, a, b)
   } else {
-    leaps.exit_is_in_name(stage.view(names), stage.reads_as(), prefix, 0, a.cursor)
-    leaps.exit_is_in_name(stage.view(names), stage.reads_as(), prefix, 0, b.cursor)
-    leaps.exits_compare(stage.view(names), stage.reads_as(), prefix, 0, a.cursor, b.cursor)
+    leaps.exit_is_in_name(names, stage, prefix, 0, a.cursor)
+    leaps.exit_is_in_name(names, stage, prefix, 0, b.cursor)
+    leaps.exits_compare(names, stage, prefix, 0, a.cursor, b.cursor)
   }
 }
 
@@ -231,8 +226,8 @@ pub proof fn reading_decides(names: Names, stage: Stage, prefix: Prefix, a: Book
   if stage is :offset {
     // The names are exactly the same, and their keys are their offsets.
     unfold tie(names, stage, a, b)
-  } else if stage is :marks and prefix.size == 0 {
-    keys.spelling_keys_are_faithful(names.uncut(), a.cursor, b.cursor)
+  } else if stage is :marks {
+    marks.reading_decides(names, prefix, a, b)
   } else if stage is not :pieces and prefix.size == 0 {
     if stage is :digits {
       keys.digit_keys_are_faithful(names, a.cursor, b.cursor)

@@ -230,7 +230,7 @@ spec fn Plan.track(self, names: Names, offset: Int, time: Int) -> Track {
     :read_keys(_) => Track { ..track, seen: track.seen + [none] }
     :rewind(stage) if track.node == done => Track {
       ..track,
-      keyed: Keyed { mark: mark.rewound(stage.view(names)), key: 0 },
+      keyed: Keyed { mark: mark.rewound(names, stage), key: 0 },
     }
     :split(pivot) if track.node == done => Track {
       ..track,
@@ -533,7 +533,7 @@ proof fn Plan.follows_rewind(
   require every at in range.0..range.1 {
     after.places[at] >= 0
       and source.mark(after.places[at])
-        == source.mark(before.places[at]).rewound(stage.view(source.names))
+        == source.mark(before.places[at]).rewound(source.names, stage)
   }
 
   claim source.keeps_names(before.places, after.places, range.0, range.1)
