@@ -41,12 +41,28 @@ simd fn goes_before_at_any_length(names: Names, a: Size, b: Size) -> Bool {
     if known.are_paths() { path_order(known, a, b) } else { piece_order(known, a, b) }
   })
 
-  if order != 0 {
-    order < 0
-  } else if names.are_paths() and not names.is_windows() {
-    a < b
+  if order != 0 { order < 0 } else { wins_tie(names, a, b) }
+}
+
+// The last tie-breaks, for names whose pieces are all equal, or paths whose parts are all the same.
+pub inline fn wins_tie(names: Names, a: Size, b: Size) -> Bool {
+  proved require names.has(a), names.has(b)
+  proved require if names.are_paths() {
+    by_name(names, a, b) == 0
   } else {
-    is_spelled_before(names.uncut(), a, b)
+    by_pieces(names, a, b) == 0
+  }
+
+  claim result == (standing(names, a) < standing(names, b))
+  claim never panics
+  claim terminates
+
+  proof text_order.standing_is_the_order(names, a, b)
+  match names.order {
+    // The names may still differ in case or leading zeros, and Windows paths in their marks.
+    :natural | :windows_paths => is_spelled_before(names.uncut(), a, b)
+    // With only one mark, paths that have the same parts have the same bytes too.
+    :paths => a < b
   }
 }
 
@@ -136,8 +152,8 @@ inline fn stops_in_64(names: Names, a: Size, b: Size, ignores_case: Bool) -> u64
   masks.bitmask_x64(k => stops_at(names, block_a[k], block_b[k], ignores_case))
 }
 
-// Breaks a tie between names whose pieces or parts are all equal, by their bytes and then offsets.
-pub simd fn is_spelled_before(names: Names, a: Size, b: Size) -> Bool {
+// Compares two names by their bytes, and then by their offsets.
+simd fn is_spelled_before(names: Names, a: Size, b: Size) -> Bool {
   proved require names.has(a), names.has(b), not names.are_paths()
   claim result == if by_bytes(names, a, b) == 0 { a < b } else { by_bytes(names, a, b) < 0 }
   claim never panics

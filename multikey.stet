@@ -3,7 +3,7 @@
 
 part proofs/multikey
 
-import ./compare { is_spelled_before, path_order, piece_order }
+import ./compare { path_order, piece_order, wins_tie }
 import ./entries { Entries, choose_pivot, few, key_after_split }
 import ./keys { Stage }
 import ./leaps { no_prefix }
@@ -390,8 +390,7 @@ inline fn goes_before(source: Source, a: Int, b: Int, stage: Stage) -> Bool {
     if rest != 0 { return rest < 0 }
   }
 
-  if names.are_paths() and not names.is_windows() { return packing.start(a) < packing.start(b) }
-  is_spelled_before(names.uncut(), packing.start(a), packing.start(b))
+  wins_tie(names, packing.start(a), packing.start(b))
 }
 
 inline fn add_group(edit pending: List<Group>, group: Group) {
