@@ -68,7 +68,7 @@ pub fn sort(names: Names, edit offsets: [Int]) {
 }
 
 fn sort_packed(source: Source, edit offsets: [Int], sizes: Sizes) {
-  proved require source.holds_offsets(), source.names.has_all(offsets)
+  proved require source.can_pack_offsets(), source.names.has_all(offsets)
   claim is_permutation(offsets, old offsets) and is_in_order(source.names, offsets)
   claim never panics
   claim terminates
@@ -89,7 +89,7 @@ fn sort_packed(source: Source, edit offsets: [Int], sizes: Sizes) {
 }
 
 fn sort_by_inserting(source: Source, edit offsets: [Int]) {
-  proved require source.holds_offsets(), source.names.has_all(offsets)
+  proved require source.can_pack_offsets(), source.names.has_all(offsets)
   claim is_permutation(offsets, old offsets) and is_in_order(source.names, offsets)
   claim never panics
   claim terminates
@@ -101,7 +101,7 @@ fn sort_by_inserting(source: Source, edit offsets: [Int]) {
 // This is much slower, so it's only for a list that has a huge name. `sort_with` might compare that
 // with every other name, and read all of it each time, which `presorted.merge` never does.
 fn sort_by_merging(source: Source, edit offsets: [Int]) {
-  proved require source.holds_offsets(), source.names.has_all(offsets)
+  proved require source.can_pack_offsets(), source.names.has_all(offsets)
   proved require any offset in offsets { source.packing.is_huge(source.names, offset) }
   claim is_permutation(offsets, old offsets) and is_in_order(source.names, offsets)
   claim never panics
@@ -138,7 +138,7 @@ fn sort_by_merging(source: Source, edit offsets: [Int]) {
 }
 
 fn sort_by_plan<S: Stored>(source: Source, edit offsets: [Int], sizes: Sizes) {
-  proved require source.holds_names(offsets), source.names.text.size <= S.max_offset()
+  proved require source.can_pack_names(offsets), source.names.text.size <= S.max_offset()
   proved require offsets.size > 0
   claim is_permutation(offsets, old offsets) and is_in_order(source.names, offsets)
   claim never panics
@@ -176,7 +176,7 @@ fn split_chunks<S: Stored>(
   chunk_bounds: [Int],
   edit waiting: [S],
 ) -> List<Outcome> {
-  proved require source.holds_names(offsets),
+  proved require source.can_pack_names(offsets),
     source.names.text.size <= S.max_offset(),
     plan.is_sound(source.names)
   proved require waiting.size == offsets.size, are_chunk_bounds(chunk_bounds, offsets.size)
@@ -218,7 +218,7 @@ fn sort_buckets<S: Stored>(
   edit offsets: [Int],
 ) {
   spec given = offsets_in(waiting)
-  proved require source.holds_names(given),
+  proved require source.can_pack_names(given),
     plan.is_sound(source.names),
     offsets.size == waiting.size
   proved require are_split(source.names, plan, given, chunk_bounds, outcomes)
@@ -271,7 +271,7 @@ fn sort_bucket<S: Stored>(
 ) {
   spec given = offsets_in(waiting)
   spec own = in_buckets(source.names, plan, given, bucket, bucket + 1)
-  proved require source.holds_names(given),
+  proved require source.can_pack_names(given),
     plan.is_sound(source.names),
     0 <= bucket < plan.bucket_count()
   proved require are_split(source.names, plan, given, chunk_bounds, outcomes),
@@ -293,7 +293,7 @@ fn sort_bucket<S: Stored>(
 
 // Turns offsets into places whose cursors are `depth` bytes into their names.
 inline fn advance_all(source: Source, edit places: [Int], depth: Int) {
-  proved require source.holds_names(places),
+  proved require source.can_pack_names(places),
     every offset in places {
       Bookmark { start: offset, cursor: offset + depth }.is_in(source.names)
     }
@@ -329,7 +329,7 @@ fn split_chunk<S: Stored>(
   offsets: [Int],
   edit by_bucket: [S],
 ) -> Outcome {
-  proved require source.holds_names(offsets),
+  proved require source.can_pack_names(offsets),
     source.names.text.size <= S.max_offset(),
     plan.is_sound(source.names)
   proved require by_bucket.size == offsets.size < 1 << 16

@@ -30,7 +30,7 @@ data Group {
 // Sorts as many entries as `offsets` has room for, and writes where their names start to it. The
 // names have to tie up to their cursors in `stage`.
 pub fn sort(source: Source, edit entries: Entries, stage: Stage, edit offsets: [Int]) {
-  proved require entries.count() == offsets.size, source.suits(entries)
+  proved require entries.count() == offsets.size, source.can_sort(entries)
   proved require all_tie(source, stage, entries.places[..offsets.size])
   claim is_permutation(offsets, source.starts((old entries).places[..offsets.size]))
   claim is_in_order(source.names, offsets)
@@ -41,7 +41,7 @@ pub fn sort(source: Source, edit entries: Entries, stage: Stage, edit offsets: [
   var pending = List<Group>()
   add_group(edit pending, Group { from: 0, to: offsets.size, stage })
   while pending.pop() is some(group) {
-    invariant entries.count() == offsets.size and source.suits(entries)
+    invariant entries.count() == offsets.size and source.can_sort(entries)
     invariant source.keeps_names((old entries).places, entries.places, 0, offsets.size)
     invariant are_waiting(source, entries, pending, 0)
     decreases (offsets.size - front(pending, offsets.size), top_budget(pending))
@@ -76,7 +76,7 @@ pub spec fn all_tie(source: Source, stage: Stage, places: [Int]) -> Bool {
 
 // Puts a group's entries into parts that are in order, and adds the parts that need more work.
 inline fn divide(source: Source, edit entries: Entries, next: Group, edit pending: List<Group>) {
-  proved require source.suits(entries), is_next(source, entries, pending, next)
+  proved require source.can_sort(entries), is_next(source, entries, pending, next)
   claim keeps_group(source, old entries, entries, next)
   claim has_divided(source, entries, pending, next, next.from)
   claim never panics
@@ -110,7 +110,7 @@ inline fn divide_few(
   group: Group,
   edit pending: List<Group>,
 ) {
-  proved require source.suits(entries), is_next(source, entries, pending, group)
+  proved require source.can_sort(entries), is_next(source, entries, pending, group)
   proved require group.has_keys, group.to - group.from <= few
   claim keeps_group(source, old entries, entries, group)
   claim has_divided(source, entries, pending, group, group.from)
@@ -156,7 +156,7 @@ inline fn divide_by_pivot(
   group: Group,
   edit pending: List<Group>,
 ) {
-  proved require source.suits(entries), is_next(source, entries, pending, group)
+  proved require source.can_sort(entries), is_next(source, entries, pending, group)
   proved require group.has_keys, group.to - group.from > few, group.splits_left > 0
   claim keeps_group(source, old entries, entries, group)
   claim has_divided(source, entries, pending, group, group.from)
@@ -195,7 +195,7 @@ inline fn divide_by_merging(
   group: Group,
   edit pending: List<Group>,
 ) {
-  proved require source.suits(entries), is_next(source, entries, pending, group), group.has_keys
+  proved require source.can_sort(entries), is_next(source, entries, pending, group), group.has_keys
   claim keeps_group(source, old entries, entries, group)
   claim has_divided(source, entries, pending, group, group.from)
   claim never panics
@@ -231,7 +231,7 @@ inline fn add_run(
   to: Size,
   edit pending: List<Group>,
 ) {
-  proved require source.suits(entries), group.from <= from < to <= group.to <= entries.count()
+  proved require source.can_sort(entries), group.from <= from < to <= group.to <= entries.count()
   proved require has_runs_before(source, entries, pending, group, to),
     is_run(entries.keys, group.from, from, to)
   claim keeps_group(source, old entries, entries, Group { ..group, from, to })
@@ -246,7 +246,7 @@ inline fn add_run(
 
 // Reads the next key of each name in a group, and returns the group as it then is.
 inline fn give_keys(source: Source, edit entries: Entries, group: Group) -> Group {
-  proved require source.suits(entries), group.from < group.to <= entries.count()
+  proved require source.can_sort(entries), group.from < group.to <= entries.count()
   proved require not group.has_keys, is_ready(source, entries, group)
   claim keeps_group(source, old entries, entries, group) and is_ready(source, entries, result)
   claim result.from == group.from
@@ -272,7 +272,7 @@ inline fn add_ties(
   key: u64,
   edit pending: List<Group>,
 ) {
-  proved require source.suits(entries), are_ties(source, entries, group, key)
+  proved require source.can_sort(entries), are_ties(source, entries, group, key)
   proved require has_divided(source, entries, pending, group, group.to)
   claim entries.keys == (old entries).keys
   claim keeps_group(source, old entries, entries, group)
@@ -312,14 +312,14 @@ inline fn add_ties(
 
 // An insertion sort. The names have to tie in the stages before `stage`.
 pub simd fn sort_very_few(source: Source, edit places: [Int], stage: Stage) {
-  proved require every place in places { source.is_in_name(place) },
+  proved require every place in places { source.can_inspect(place) },
     can_compare(source, places, stage)
 
   source.names.specialized(names => insert_each(Source { ..source, names }, edit places, stage))
 }
 
 inline fn insert_each(source: Source, edit places: [Int], stage: Stage) {
-  proved require every place in places { source.is_in_name(place) },
+  proved require every place in places { source.can_inspect(place) },
     can_compare(source, places, stage)
   claim is_permutation(places, old places)
   claim rises(source, places, places.size)
@@ -375,7 +375,7 @@ pub spec fn rises(source: Source, places: [Int], end: Int) -> Bool {
 }
 
 inline fn goes_before(source: Source, a: Int, b: Int, stage: Stage) -> Bool {
-  proved require source.is_in_name(a), source.is_in_name(b), cursors_tell(source, a, b, stage)
+  proved require source.can_inspect(a), source.can_inspect(b), cursors_tell(source, a, b, stage)
   claim result == (standing_of(source, a) < standing_of(source, b))
   claim never panics
   claim terminates

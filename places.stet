@@ -61,7 +61,7 @@ pub fn Packing.new(cursor_bits: CursorBits) -> Packing {
 }
 
 // A place has room for every cursor of the name at `start`.
-pub spec fn Packing.holds_name(self, names: Names, start: Int) -> Bool {
+pub spec fn Packing.can_pack_name(self, names: Names, start: Int) -> Bool {
   names.name_end(start) - start < 1 << (63 - @cursor_bits)
 }
 
@@ -75,7 +75,7 @@ pub spec fn Packing.is_huge(self, names: Names, start: Int) -> Bool {
 pub fn Packing.fits(self, names: Names, offsets: [Int]) -> Bool {
   proved require names.has_all(offsets)
   claim if result {
-    every offset in offsets { @holds_name(names, offset) }
+    every offset in offsets { @can_pack_name(names, offset) }
   } else {
     any offset in offsets { @is_huge(names, offset) }
   }
@@ -89,7 +89,7 @@ pub fn Packing.fits(self, names: Names, offsets: [Int]) -> Bool {
   })
 
   prove every at, offset in offsets {
-    not chunks_fit[at / chunk_size] or @holds_name(names, offset)
+    not chunks_fit[at / chunk_size] or @can_pack_name(names, offset)
   } by {
     prove offsets[at / chunk_size * chunk_size..].first_items(chunk_size)[at % chunk_size] == offset
   }
@@ -100,7 +100,7 @@ pub fn Packing.fits(self, names: Names, offsets: [Int]) -> Bool {
 fn Packing.fits_chunk(self, names: Names, offsets: [Int]) -> Bool {
   proved require names.has_all(offsets), names.text.size >> (63 - @cursor_bits) > 0
   claim if result {
-    every offset in offsets { @holds_name(names, offset) }
+    every offset in offsets { @can_pack_name(names, offset) }
   } else {
     any offset in offsets { @is_huge(names, offset) }
   }

@@ -92,7 +92,7 @@ pub spec fn Plan.is_covered(self, names: Names, outcomes: [Outcome], offset: Int
 // Plans for buckets that have at most `per_bucket` of the sample's offsets each.
 pub fn Plan.new(source: Source, sample: [Int], per_bucket: Size) -> Plan {
   require per_bucket >= 2
-  proved require source.holds_names(sample)
+  proved require source.can_pack_names(sample)
   claim result.is_sound(source.names)
   claim never panics
   claim terminates
@@ -109,7 +109,7 @@ pub fn Plan.new(source: Source, sample: [Int], per_bucket: Size) -> Plan {
   ]
   proof plan.starts_building(source.names, pending)
   while pending.pop() is some(part) {
-    invariant source.suits(entries) and entries.count() == sample.size
+    invariant source.can_sort(entries) and entries.count() == sample.size
     invariant every waiting in pending { waiting.from <= waiting.to <= sample.size }
     invariant plan.is_building(source.names, pending)
     decreases (max(0, max_steps - plan.steps.size), pending.size)
@@ -173,7 +173,7 @@ pub fn Plan.bucket_count(self) -> Size { @last_reads.size }
 
 // Reorders the first `count` entries by bucket.
 pub fn Plan.follow(self, source: Source, edit entries: Entries, count: u16) -> Outcome {
-  proved require @is_sound(source.names), source.suits(entries), entries.count() == count
+  proved require @is_sound(source.names), source.can_sort(entries), entries.count() == count
   proved require every at in 0..Int(count) {
     source.mark(entries.places[at]).cursor == source.mark(entries.places[at]).start
   }
@@ -265,8 +265,8 @@ fn Plan.read_keys(
   part: Part,
   may_leap: Bool,
 ) -> Part {
-  proved require source.suits(entries), part.from < part.to <= entries.count()
-  claim source.suits(entries) and entries.has_sizes_of(old entries)
+  proved require source.can_sort(entries), part.from < part.to <= entries.count()
+  claim source.can_sort(entries) and entries.has_sizes_of(old entries)
   claim result == Part { ..part, last_read: old @reads.size, next: :split }
   claim @steps == old @steps + [:read_keys(old @reads.size)] and @last_reads == old @last_reads
   claim @reads.size == old @reads.size + 1 and @reads[..old @reads.size] == old @reads

@@ -34,31 +34,34 @@ type BatchSize = Int where 0 < it <= batch_size
 // of what follows it in the same pass. A longer prefix has a pass to itself.
 pub const block_size = 32
 
-// The text, and how places in it are packed.
+// The text, and how places in it are packed. Each `can_` function says what a proof has to know
+// before the sort may do that.
 pub data Source { names: Names, packing: Packing }
 
 pub spec fn Source.mark(self, place: Int) -> Bookmark { @packing.mark(place) }
 
-pub spec fn Source.holds_offsets(self) -> Bool { @names.text.size < 1 << @packing.cursor_bits }
+// Every position in the text fits in a place's cursor.
+pub spec fn Source.can_pack_offsets(self) -> Bool { @names.text.size < 1 << @packing.cursor_bits }
 
 // A place has room for every cursor of the names at these offsets.
-pub spec fn Source.holds_names(self, offsets: [Int]) -> Bool {
-  @holds_offsets()
-    and every offset in offsets { @names.has(offset) and @packing.holds_name(@names, offset) }
+pub spec fn Source.can_pack_names(self, offsets: [Int]) -> Bool {
+  @can_pack_offsets() and every offset in offsets {
+    @names.has(offset) and @packing.can_pack_name(@names, offset)
+  }
 }
 
-// Its cursor is in its name, which is all that a comparison needs.
-pub spec fn Source.is_in_name(self, place: Int) -> Bool {
+// The place's cursor is in its name, which is all that a comparison needs.
+pub spec fn Source.can_inspect(self, place: Int) -> Bool {
   place >= 0 and @mark(place).is_in(@names)
 }
 
-// Its cursor can also move anywhere in that name.
-pub spec fn Source.is_place(self, place: Int) -> Bool {
-  @is_in_name(place) and @packing.holds_name(@names, @mark(place).start)
+// The place also has room for that cursor to move anywhere in the name.
+pub spec fn Source.can_advance(self, place: Int) -> Bool {
+  @can_inspect(place) and @packing.can_pack_name(@names, @mark(place).start)
 }
 
-pub spec fn Source.are_places(self, places: [Int]) -> Bool {
-  every place in places { @is_place(place) }
+pub spec fn Source.can_advance_all(self, places: [Int]) -> Bool {
+  every place in places { @can_advance(place) }
 }
 
 pub spec fn Source.starts(self, places: [Int]) -> [Int] {
@@ -74,7 +77,7 @@ pub spec fn Source.starts(self, places: [Int]) -> [Int] {
 pub spec fn Source.keeps_names(self, before: [Int], after: [Int], from: Int, to: Int) -> Bool {
   0 <= from <= to <= before.size
     and after.size == before.size
-    and @are_places(after)
+    and @can_advance_all(after)
     and (every at in 0..after.size { from <= at < to or after[at] == before[at] })
     and @are_same_names(before[from..to], after[from..to])
 }
@@ -86,11 +89,11 @@ pub spec fn Source.are_same_names(self, before: [Int], after: [Int]) -> Bool {
 }
 
 // The entries can be split, and can be given keys.
-pub spec fn Source.suits(self, entries: Entries) -> Bool {
+pub spec fn Source.can_sort(self, entries: Entries) -> Bool {
   entries.count() >= 0
     and entries.has_room_for(entries.count())
-    and @holds_offsets()
-    and @are_places(entries.places)
+    and @can_pack_offsets()
+    and @can_advance_all(entries.places)
 }
 
 // The entry that had the place `before` has got its next key.
@@ -105,19 +108,19 @@ pub spec fn Source.has_read(
   opaque
 
   claim if result {
-    @is_place(place) and @mark(place).start == @mark(before).start
+    @can_advance(place) and @mark(place).start == @mark(before).start
   }
 
-  @is_place(place)
+  @can_advance(place)
     and Keyed { mark: @mark(place), key } == read_next(@names, stage, prefix, @mark(before))
 }
 
 // The spare entries are read along with a range's last row, so they need a name that fits a place.
 // They get the empty one at the end of the text.
 pub inline fn Source.new_entries(self, count: Size) -> Entries {
-  proved require @holds_offsets()
+  proved require @can_pack_offsets()
   claim result.count() == count and result.has_room_for(count)
-  claim every at in count..result.places.size { @is_place(result.places[at]) }
+  claim every at in count..result.places.size { @can_advance(result.places[at]) }
   claim never panics
 
   var entries = Entries(count)
@@ -127,9 +130,9 @@ pub inline fn Source.new_entries(self, count: Size) -> Entries {
 
 // Returns an entry for each offset, with its cursor at the start of its name.
 pub fn Source.entries_for(self, offsets: [Int]) -> Entries {
-  proved require @holds_names(offsets)
+  proved require @can_pack_names(offsets)
   claim result.count() == offsets.size
-    and @suits(result)
+    and @can_sort(result)
     and @starts(result.places[..offsets.size]) == offsets
   claim every at, offset in offsets {
     @mark(result.places[at]) == Bookmark { start: offset, cursor: offset }
@@ -145,9 +148,9 @@ pub fn Source.entries_for(self, offsets: [Int]) -> Entries {
 
 // Moves each cursor back to where `stage` starts.
 pub simd fn Source.rewind(self, edit places: [Int], stage: Stage) {
-  proved require @holds_offsets(), @are_places(places)
+  proved require @can_pack_offsets(), @can_advance_all(places)
   claim every at, place in places {
-    @is_place(place) and @mark(place) == @mark((old places)[at]).rewound(@names, stage)
+    @can_advance(place) and @mark(place) == @mark((old places)[at]).rewound(@names, stage)
   }
 
   claim never panics
@@ -174,8 +177,8 @@ pub simd fn Source.rewind(self, edit places: [Int], stage: Stage) {
 }
 
 inline fn Source.rewound(self, place: Int) -> Int {
-  proved require @holds_offsets(), @is_place(place)
-  claim @is_place(result) and @mark(result) == @mark(place).rewound(@names, :spelling)
+  proved require @can_pack_offsets(), @can_advance(place)
+  claim @can_advance(result) and @mark(result) == @mark(place).rewound(@names, :spelling)
   claim never panics
   claim terminates
 
@@ -184,7 +187,7 @@ inline fn Source.rewound(self, place: Int) -> Int {
 }
 
 pub inline fn Source.part_start(self, place: Int) -> Size {
-  proved require @is_in_name(place)
+  proved require @can_inspect(place)
   claim result == @mark(place).part_start(@names)
   claim never panics
   claim terminates
@@ -193,7 +196,7 @@ pub inline fn Source.part_start(self, place: Int) -> Size {
 }
 
 pub simd fn Source.are_at_depth(self, places: [Int], depth: Int) -> Bool {
-  proved require @are_places(places)
+  proved require @can_advance_all(places)
   claim if result {
     every place in places { @mark(place).cursor == @mark(place).start + depth }
   }
@@ -210,7 +213,7 @@ pub simd fn Source.are_at_depth(self, places: [Int], depth: Int) -> Bool {
 }
 
 pub inline fn Source.find_prefix(self, places: [Int], stage: Stage) -> Prefix {
-  proved require places.size > 0, @are_places(places)
+  proved require places.size > 0, @can_advance_all(places)
   claim result.suits(@names, stage)
   claim never panics
   claim terminates
@@ -235,7 +238,7 @@ pub inline fn Source.read_keys(
 ) {
   proved require from <= to <= entries.places.size - padding,
     entries.keys.size == entries.places.size
-  proved require @holds_offsets(), @are_places(entries.places), prefix.suits(@names, stage)
+  proved require @can_pack_offsets(), @can_advance_all(entries.places), prefix.suits(@names, stage)
   claim entries.has_sizes_of(old entries) and entries.is_same_outside(old entries, from, to)
   claim every at in from..to {
     @has_read(stage, prefix, (old entries).places[at], entries.keys[at], entries.places[at])
@@ -259,7 +262,7 @@ simd fn Source.read_singly(
   prefix: Prefix,
 ) {
   proved require keys.size == places.size
-  proved require @holds_offsets(), @are_places(places), prefix.suits(@names, stage)
+  proved require @can_pack_offsets(), @can_advance_all(places), prefix.suits(@names, stage)
 
   @names.specialized(
     names => Source { ..self, names }.read_each(edit keys, edit places, stage, prefix)
@@ -274,7 +277,7 @@ inline fn Source.read_each(
   prefix: Prefix,
 ) {
   require keys.size == places.size
-  proved require @holds_offsets(), @are_places(places), prefix.suits(@names, stage)
+  proved require @can_pack_offsets(), @can_advance_all(places), prefix.suits(@names, stage)
   claim every at in 0..places.size {
     @has_read(stage, prefix, (old places)[at], keys[at], places[at])
   }
@@ -297,7 +300,7 @@ inline fn Source.read_each(
 }
 
 inline fn Source.read_one(self, place: Int, stage: Stage, prefix: Prefix) -> Reading {
-  proved require @is_place(place), prefix.suits(@names, stage)
+  proved require @can_advance(place), prefix.suits(@names, stage)
   claim result == ties.next_reading(@names, stage, prefix, @mark(place))
   claim never panics
   claim terminates
@@ -329,7 +332,7 @@ inline fn Source.read_one(self, place: Int, stage: Stage, prefix: Prefix) -> Rea
 // Reads the keys of the first `count` entries, in the stage of pieces.
 fn Source.read_rows(self, edit keys: [u64], edit places: [Int], count: Size, prefix: Prefix) {
   proved require keys.size == places.size, count + padding <= places.size
-  proved require @holds_offsets(), @are_places(places), @suits_rows(prefix)
+  proved require @can_pack_offsets(), @can_advance_all(places), @suits_rows(prefix)
   claim every at in 0..count {
     @has_read(:pieces, prefix, (old places)[at], keys[at], places[at])
   }
@@ -370,7 +373,7 @@ inline fn Source.read_batch(
   proved require keys.size == batch_size,
     places.size == batch_size + lookahead,
     windows.size == batch_size * window
-  proved require @holds_offsets(), @are_places(places), @suits_rows(prefix)
+  proved require @can_pack_offsets(), @can_advance_all(places), @suits_rows(prefix)
   claim every at in 0..count {
     @has_read(:pieces, prefix, (old places)[at], keys[at], places[at])
   }
@@ -412,7 +415,7 @@ simd fn Source.copy_windows(
   edit windows: [u8],
 ) -> u64 {
   proved require places.size == batch_size + lookahead, windows.size == batch_size * window
-  proved require @are_places(places), @suits_rows(prefix)
+  proved require @can_advance_all(places), @suits_rows(prefix)
 
   @names.specialized(
     names => Source { ..self, names }.copy_each(places, count, prefix, edit windows)
@@ -428,7 +431,7 @@ inline fn Source.copy_each(
 ) -> u64 {
   require places.size == batch_size + lookahead, windows.size == batch_size * window
   require prefix.size <= block_size, prefix.from <= @last_cursor(prefix)
-  proved require @are_places(places), @suits_rows(prefix)
+  proved require @can_advance_all(places), @suits_rows(prefix)
   claim every at in 0..whole_rows(count) {
     @has_window(prefix, places[at], has_bit(result, at), window_at(windows, at))
   }
@@ -494,7 +497,7 @@ simd fn Source.encode_windows(
 ) -> u64 {
   require places.size == batch_size + lookahead, windows.size == batch_size * window
   require keys.size == batch_size
-  proved require @holds_offsets(), @are_places(places), @suits_rows(prefix)
+  proved require @can_pack_offsets(), @can_advance_all(places), @suits_rows(prefix)
   proved require every at in 0..whole_rows(count) {
     @has_window(prefix, places[at], has_bit(strays, at), window_at(windows, at))
   }
@@ -568,8 +571,8 @@ inline fn Source.encode_row(
   strays: u8,
 ) -> ([u64; 8], [Int; 8], u8) {
   proved require windows.size == 8 * window,
-    @holds_offsets(),
-    @are_places(places),
+    @can_pack_offsets(),
+    @can_advance_all(places),
     @suits_rows(prefix)
   proved require every lane in 0..8 {
     @has_window(prefix, places[lane], has_bit(strays, lane), window_at(windows, lane))

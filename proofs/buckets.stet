@@ -1,7 +1,7 @@
 part of buckets
 
 proof fn offsets_are_places(source: Source, offsets: [Int]) {
-  require source.holds_offsets(), source.names.has_all(offsets)
+  require source.can_pack_offsets(), source.names.has_all(offsets)
   claim every offset in offsets {
     source.mark(offset) == Bookmark { start: offset, cursor: offset }
   }
@@ -454,9 +454,9 @@ proof fn resumed_entries_tie(
       and source.mark(entries.places[at]) == Bookmark { start: offset, cursor: offset + depth }
   }
 
-  require source.holds_names(offsets)
-  require every at in offsets.size..entries.places.size { source.is_place(entries.places[at]) }
-  claim source.are_places(entries.places)
+  require source.can_pack_names(offsets)
+  require every at in offsets.size..entries.places.size { source.can_advance(entries.places[at]) }
+  claim source.can_advance_all(entries.places)
     and multikey.all_tie(source, stage, entries.places[..offsets.size])
   claim source.starts(entries.places[..offsets.size]) == offsets
 }

@@ -279,7 +279,7 @@ proof fn reading_gives_keys(
   group: Group,
   prefix: leaps.Prefix,
 ) {
-  require source.suits(before), not group.has_keys, is_ready(source, before, group)
+  require source.can_sort(before), not group.has_keys, is_ready(source, before, group)
   require prefix.suits(source.names, group.stage), group.may_leap or prefix.size == 0
   require after.has_sizes_of(before), after.is_same_outside(before, group.from, group.to)
   require every at in group.from..group.to {
@@ -389,7 +389,7 @@ proof fn reordering_keeps_the_rest(
   pending: [Group],
   group: Group,
 ) {
-  require source.suits(before),
+  require source.can_sort(before),
     is_next(source, before, pending, group),
     after.reorders(before, group.from, group.to)
   claim keeps_group(source, before, after, group) and precedes(source, after, group.from, group.to)
@@ -409,7 +409,7 @@ proof fn splitting_makes_parts(
   from: Size,
   to: Size,
 ) {
-  require source.suits(before), is_next(source, before, pending, group), group.has_keys
+  require source.can_sort(before), is_next(source, before, pending, group), group.has_keys
   require after.splits(before, group.from, group.to, pivot, (from, to))
   claim keeps_group(source, before, after, group)
     and has_divided(source, after, pending, group, group.to)
@@ -499,7 +499,7 @@ proof fn sorting_starts_runs(
   pending: [Group],
   group: Group,
 ) {
-  require source.suits(before), is_next(source, before, pending, group), group.has_keys
+  require source.can_sort(before), is_next(source, before, pending, group), group.has_keys
   require after.sorts(before, group.from, group.to)
   claim keeps_group(source, before, after, group)
     and has_runs_before(source, after, pending, group, group.to)
@@ -558,7 +558,7 @@ proof fn skips_singles(
   from: Size,
   to: Size,
 ) {
-  require source.suits(entries),
+  require source.can_sort(entries),
     has_runs_before(source, entries, pending, group, to),
     are_singles(entries.keys, group.from, from, to)
   decreases to
@@ -687,7 +687,7 @@ proof fn ties_go_on(
   key: u64,
   next: Group,
 ) {
-  require source.suits(before),
+  require source.can_sort(before),
     are_ties(source, before, group, key),
     are_waiting(source, before, pending, group.to)
   require group.from == next.from < next.to == group.to,

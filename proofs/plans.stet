@@ -401,7 +401,7 @@ spec fn Plan.is_following(
 
   (state, edges) = (@state(time), edges_of(outcome.bounds, ends))
   @is_sound(source.names)
-    and source.suits(entries)
+    and source.can_sort(entries)
     and outcome.bounds.size == state.done + 1
     and ends.size == state.nodes.size - state.done
     and outcome.is_level.size == state.read_count
@@ -428,7 +428,7 @@ proof fn Plan.can_take_step(
 
   spec range = range_of(outcome, ends)
   spec edges = edges_of(outcome.bounds, ends)
-  claim @is_allowed(source.names, time) and source.suits(entries) and ends.size > 0
+  claim @is_allowed(source.names, time) and source.can_sort(entries) and ends.size > 0
   claim 0 <= range.0 <= range.1 <= entries.count()
   claim edges.get(@state(time).done) == range.0 and edges.get(@state(time).done + 1) == range.1
 
@@ -446,7 +446,7 @@ proof fn Plan.entry_is(
   at: Int,
 ) {
   require @is_following(source, entries, outcome, ends, time), 0 <= time < @steps.size
-  require source.suits(entries), 0 <= at < entries.count()
+  require source.can_sort(entries), 0 <= at < entries.count()
 
   spec range = range_of(outcome, ends)
   spec node = @track(source.names, source.mark(entries.places[at]).start, time).node
@@ -481,7 +481,7 @@ proof fn Plan.follows_read(
   require @is_following(source, before, earlier, ends, time),
     0 <= time < @steps.size,
     @steps[time] == :read_keys(number)
-  require source.suits(before), 0 <= range.0 <= range.1 <= before.count()
+  require source.can_sort(before), 0 <= range.0 <= range.1 <= before.count()
   require after.has_sizes_of(before), after.is_same_outside(before, range.0, range.1)
   require outcome.bounds == earlier.bounds, outcome.is_level == earlier.is_level + [is_level]
   require every at in range.0..range.1 {
@@ -528,7 +528,7 @@ proof fn Plan.follows_rewind(
   require @is_following(source, before, outcome, ends, time),
     0 <= time < @steps.size,
     @steps[time] == :rewind(stage)
-  require source.suits(before), 0 <= range.0 <= range.1 <= before.count()
+  require source.can_sort(before), 0 <= range.0 <= range.1 <= before.count()
   require after.has_sizes_of(before), after.is_same_outside(before, range.0, range.1)
   require every at in range.0..range.1 {
     after.places[at] >= 0
@@ -640,7 +640,7 @@ proof fn Plan.follows_end(
 }
 
 proof fn Plan.has_followed(self, source: Source, entries: Entries, outcome: Outcome, ends: [Size]) {
-  require source.suits(entries), @is_following(source, entries, outcome, ends, @steps.size)
+  require source.can_sort(entries), @is_following(source, entries, outcome, ends, @steps.size)
 
   spec offsets = source.starts(entries.places[..entries.count()])
   claim @has_split(source.names, outcome, offsets)

@@ -1,7 +1,7 @@
 part of reading
 
 pub proof fn Source.reordering_keeps_names(self, before: [Int], after: [Int], from: Int, to: Int) {
-  require 0 <= from <= to <= before.size, after.size == before.size, @are_places(before)
+  require 0 <= from <= to <= before.size, after.size == before.size, @can_advance_all(before)
   require every at in 0..after.size { from <= at < to or after[at] == before[at] }
   require is_permutation(after[from..to], before[from..to])
   claim @keeps_names(before, after, from, to)
@@ -16,10 +16,10 @@ pub proof fn Source.moving_cursors_keeps_names(
   from: Int,
   to: Int,
 ) {
-  require 0 <= from <= to <= before.size, after.size == before.size, @are_places(before)
+  require 0 <= from <= to <= before.size, after.size == before.size, @can_advance_all(before)
   require every at in 0..after.size { from <= at < to or after[at] == before[at] }
   require every at in from..to {
-    @is_place(after[at]) and @mark(after[at]).start == @mark(before[at]).start
+    @can_advance(after[at]) and @mark(after[at]).start == @mark(before[at]).start
   }
 
   claim @keeps_names(before, after, from, to)
@@ -167,7 +167,7 @@ proof fn Source.window_is_read(self, prefix: Prefix, place: Int, bytes: [u8], ke
     cursor: mark.cursor + prefix.size - prefix.behind + size,
   }
 
-  require @is_place(place), @suits_rows(prefix), mark.cursor <= @last_cursor(prefix)
+  require @can_advance(place), @suits_rows(prefix), mark.cursor <= @last_cursor(prefix)
   require @has_window(prefix, place, false, bytes),
     piece_rows.is_plain_reading(@names, bytes, key, size)
 
