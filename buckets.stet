@@ -13,7 +13,7 @@ import ./names { Names }
 import ./places { Bookmark, Packing }
 import ./plans { Outcome, Plan }
 import ./presorted
-import ./reading { Source }
+import ./sources { Source }
 import ./text_order { is_in_order, standing }
 import ./ties
 

@@ -7,7 +7,9 @@ import ./compare { path_order, piece_order, wins_tie }
 import ./entries { Entries, choose_pivot, few, key_after_split }
 import ./keys { Stage }
 import ./leaps { no_prefix }
-import ./reading { Source }
+import ./reading { find_prefix, has_read, read_keys }
+import ./rewinding { rewind }
+import ./sources { Source }
 import ./text_order { by_name, by_pieces, is_in_order, standing }
 import ./ties { Keyed }
 
@@ -257,8 +259,8 @@ inline fn give_keys(source: Source, edit entries: Entries, group: Group) -> Grou
   claim terminates
 
   places = entries.places[group.from..group.to]
-  prefix = if group.may_leap { source.find_prefix(places, group.stage) } else { no_prefix }
-  source.read_keys(edit entries, group.from, group.to, group.stage, prefix)
+  prefix = if group.may_leap { find_prefix(source, places, group.stage) } else { no_prefix }
+  read_keys(source, edit entries, group.from, group.to, group.stage, prefix)
   splits_left = 2 * (group.to - group.from).bit_width()
   proof reading_gives_keys(source, old entries, entries, group, prefix)
   Group { ..group, has_keys: true, splits_left }
@@ -295,7 +297,7 @@ inline fn add_ties(
   }
 
   if group.stage.rewinds_for(stage) {
-    source.rewind(edit entries.places[group.from..group.to], stage)
+    rewind(source, edit entries.places[group.from..group.to], stage)
   }
 
   next = Group {

@@ -10,7 +10,9 @@ import ./keys { Stage }
 import ./leaps { Prefix, no_prefix }
 import ./names { Names }
 import ./places { Bookmark }
-import ./reading { Source }
+import ./reading { find_prefix, has_read, read_keys }
+import ./rewinding { rewind }
+import ./sources { Source }
 import ./text_order { standing }
 import ./ties { Keyed }
 
@@ -138,7 +140,7 @@ pub fn Plan.new(source: Source, sample: [Int], per_bucket: Size) -> Plan {
 
         spec var tied = part
         if part.stage.rewinds_for(stage) {
-          source.rewind(edit entries.places[part.from..part.to], stage)
+          rewind(source, edit entries.places[part.from..part.to], stage)
           plan.steps.push(:rewind(stage))
           spec tied = Part { ..part, stage, next: :read_first }
           proof plan.goes_on(source.names, before, rest, part, [tied])
@@ -200,11 +202,11 @@ pub fn Plan.follow(self, source: Source, edit entries: Entries, count: u16) -> O
         reading = @reads[number]
         is_level = source.are_at_depth(entries.places[from..to], reading.depth)
         outcome.is_level.push(is_level)
-        source.read_keys(edit entries, from, to, reading.stage, reading.prefix)
+        read_keys(source, edit entries, from, to, reading.stage, reading.prefix)
         proof @follows_read(source, before, entries, earlier, outcome, ends, time, number, is_level)
       }
       :rewind(stage) => {
-        source.rewind(edit entries.places[from..to], stage)
+        rewind(source, edit entries.places[from..to], stage)
         proof @follows_rewind(source, before, entries, outcome, ends, time, stage)
       }
       :split(pivot) => {
@@ -275,7 +277,7 @@ fn Plan.read_keys(
   claim terminates
 
   places = entries.places[part.from..part.to]
-  prefix = if may_leap { source.find_prefix(places, part.stage) } else { no_prefix }
+  prefix = if may_leap { find_prefix(source, places, part.stage) } else { no_prefix }
   number = @reads.size
   @reads.push(Read {
     stage: part.stage,
@@ -285,7 +287,7 @@ fn Plan.read_keys(
   })
 
   @steps.push(:read_keys(number))
-  source.read_keys(edit entries, part.from, part.to, part.stage, prefix)
+  read_keys(source, edit entries, part.from, part.to, part.stage, prefix)
   Part { ..part, last_read: number, next: :split }
 }
 

@@ -1,5 +1,6 @@
 import random
 import ./names { Order }
+import ./places { Packing }
 import ./samples { any_family, names_in, remarked, spell }
 import ./scan
 
@@ -22,11 +23,11 @@ test "rows get the keys that names get singly, and nothing outside the range cha
   prefix = if rng.chance(0.3) {
     leaps.no_prefix
   } else {
-    source.find_prefix(starts[from..to], :pieces)
+    find_prefix(source, starts[from..to], :pieces)
   }
 
-  source.read_keys(edit in_rows, from, to, :pieces, prefix)
-  source.read_singly(edit singly.keys[from..to], edit singly.places[from..to], :pieces, prefix)
+  read_keys(source, edit in_rows, from, to, :pieces, prefix)
+  read_singly(source, edit singly.keys[from..to], edit singly.places[from..to], :pieces, prefix)
   expect in_rows.keys == singly.keys
   expect in_rows.places == singly.places
 }
@@ -47,8 +48,8 @@ test "in rows too, folders are only matched from the start of the cursor's part"
 
   var in_rows = Entries(places.size), keys = List.filled(places.size, u64(0))
   in_rows.places[..places.size].copy_from(places)
-  source.read_keys(edit in_rows, 0, places.size, :pieces, prefix)
-  source.read_singly(edit keys, edit places, :pieces, prefix)
+  read_keys(source, edit in_rows, 0, places.size, :pieces, prefix)
+  read_singly(source, edit keys, edit places, :pieces, prefix)
   expect in_rows.keys[..keys.size] == keys
   expect in_rows.places[..places.size] == places
 }

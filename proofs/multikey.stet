@@ -283,7 +283,7 @@ proof fn reading_gives_keys(
   require prefix.suits(source.names, group.stage), group.may_leap or prefix.size == 0
   require after.has_sizes_of(before), after.is_same_outside(before, group.from, group.to)
   require every at in group.from..group.to {
-    source.has_read(group.stage, prefix, before.places[at], after.keys[at], after.places[at])
+    has_read(source, group.stage, prefix, before.places[at], after.keys[at], after.places[at])
   }
 
   claim source.keeps_names(before.places, after.places, group.from, group.to)

@@ -485,7 +485,8 @@ proof fn Plan.follows_read(
   require after.has_sizes_of(before), after.is_same_outside(before, range.0, range.1)
   require outcome.bounds == earlier.bounds, outcome.is_level == earlier.is_level + [is_level]
   require every at in range.0..range.1 {
-    source.has_read(
+    has_read(
+      source,
       reading.stage,
       reading.prefix,
       before.places[at],

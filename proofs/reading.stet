@@ -1,100 +1,26 @@
 part of reading
 
-pub proof fn Source.reordering_keeps_names(self, before: [Int], after: [Int], from: Int, to: Int) {
-  require 0 <= from <= to <= before.size, after.size == before.size, @can_advance_all(before)
-  require every at in 0..after.size { from <= at < to or after[at] == before[at] }
-  require is_permutation(after[from..to], before[from..to])
-  claim @keeps_names(before, after, from, to)
-
-  permutation_map(after[from..to], before[from..to], place => @mark(place).start)
-}
-
-pub proof fn Source.moving_cursors_keeps_names(
-  self,
-  before: [Int],
-  after: [Int],
-  from: Int,
-  to: Int,
-) {
-  require 0 <= from <= to <= before.size, after.size == before.size, @can_advance_all(before)
-  require every at in 0..after.size { from <= at < to or after[at] == before[at] }
-  require every at in from..to {
-    @can_advance(after[at]) and @mark(after[at]).start == @mark(before[at]).start
-  }
-
-  claim @keeps_names(before, after, from, to)
-}
-
-// A change within part of a range can follow any change within all of it.
-pub proof fn Source.still_keeps_names(
-  self,
-  first: [Int],
-  before: [Int],
-  after: [Int],
-  from: Int,
-  to: Int,
-  part_from: Int,
-  part_to: Int,
-) {
-  require @keeps_names(first, before, from, to), @keeps_names(before, after, part_from, part_to)
-  require from <= part_from, part_to <= to
-  claim @keeps_names(first, after, from, to)
-
-  (head, tail) = (@starts(before[from..part_from]), @starts(before[part_to..to]))
-  prove @starts(before[from..to]) == head + @starts(before[part_from..part_to]) + tail
-  prove @starts(after[from..to]) == head + @starts(after[part_from..part_to]) + tail
-}
-
-// Where the name at `at` was before.
-pub spec fn Source.earlier_index(
-  self,
-  before: [Int],
-  after: [Int],
-  from: Int,
-  to: Int,
-  at: Int,
-) -> Int {
-  opaque
-
-  require @keeps_names(before, after, from, to), 0 <= at < after.size
-  claim if from <= at < to { from <= result < to } else { result == at } by {
-    @was_there(before, after, from, to, at)
-  }
-
-  claim @mark(before[result]).start == @mark(after[at]).start by {
-    @was_there(before, after, from, to, at)
-  }
-
-  if not from <= at < to { return at }
-  from + (@starts(before[from..to]).find_where(start => start == @mark(after[at]).start) else 0)
-}
-
-proof fn Source.was_there(self, before: [Int], after: [Int], from: Int, to: Int, at: Int) {
-  require @keeps_names(before, after, from, to)
-  claim if from <= at < to { @starts(before[from..to]).has(@mark(after[at]).start) }
-}
-
 spec fn whole_rows(count: Int) -> Int { (count + 7) / 8 * 8 }
 
 spec fn are_same_from<T: Exact>(now: [T], before: [T], from: Int) -> Bool {
   now.size == before.size and every at in max(from, 0)..now.size { identical(now[at], before[at]) }
 }
 
-spec fn Source.suits_rows(self, prefix: Prefix) -> Bool {
-  prefix.suits(@names, :pieces)
+spec fn suits_rows(source: Source, prefix: Prefix) -> Bool {
+  prefix.suits(source.names, :pieces)
     and prefix.size <= block_size
-    and prefix.from <= @last_cursor(prefix)
+    and prefix.from <= last_cursor(source, prefix)
 }
 
-spec fn Source.is_read_unless(
-  self,
+spec fn is_read_unless(
+  source: Source,
   is_hard: Bool,
   prefix: Prefix,
   before: Int,
   key: u64,
   place: Int,
 ) -> Bool {
-  if is_hard { place == before } else { @has_read(:pieces, prefix, before, key, place) }
+  if is_hard { place == before } else { has_read(source, :pieces, prefix, before, key, place) }
 }
 
 spec fn window_at(windows: [u8], number: Int) -> [u8] {
@@ -114,18 +40,24 @@ spec fn has_prefix(names: Names, prefix: Prefix, mark: Bookmark) -> Bool {
 }
 
 // The name has the prefix and `bytes` follow it, unless the name is to be read singly.
-spec fn Source.has_window(self, prefix: Prefix, place: Int, is_stray: Bool, bytes: [u8]) -> Bool {
+spec fn has_window(
+  source: Source,
+  prefix: Prefix,
+  place: Int,
+  is_stray: Bool,
+  bytes: [u8],
+) -> Bool {
   opaque
 
-  cursor = @mark(place).cursor
+  cursor = source.mark(place).cursor
   is_stray
-    or cursor > @last_cursor(prefix)
-    or (has_prefix(@names, prefix, @mark(place))
-      and piece_rows.is_window(@names, cursor + prefix.size - prefix.behind, bytes))
+    or cursor > last_cursor(source, prefix)
+    or (has_prefix(source.names, prefix, source.mark(place))
+      and piece_rows.is_window(source.names, cursor + prefix.size - prefix.behind, bytes))
 }
 
-proof fn Source.adds_window(
-  self,
+proof fn adds_window(
+  source: Source,
   prefix: Prefix,
   places: [Int],
   earlier: [u8],
@@ -138,49 +70,58 @@ proof fn Source.adds_window(
     places.size > next,
     earlier.size == windows.size == batch_size * window
   require every i in 0..next {
-    @has_window(prefix, places[i], has_bit(earlier_strays, i), window_at(earlier, i))
+    has_window(source, prefix, places[i], has_bit(earlier_strays, i), window_at(earlier, i))
   }
 
   require every i in 0..next { has_bit(strays, i) == has_bit(earlier_strays, i) }
   require windows[..window * next] == earlier[..window * next]
 
-  spec cursor = @mark(places[next]).cursor
+  spec cursor = source.mark(places[next]).cursor
 
   require has_bit(strays, next)
-    or cursor > @last_cursor(prefix)
-    or (has_prefix(@names, prefix, @mark(places[next]))
+    or cursor > last_cursor(source, prefix)
+    or (has_prefix(source.names, prefix, source.mark(places[next]))
       and piece_rows.is_window(
-        @names,
+        source.names,
         cursor + prefix.size - prefix.behind,
         window_at(windows, next),
       ))
 
   claim every i in 0..next + 1 {
-    @has_window(prefix, places[i], has_bit(strays, i), window_at(windows, i))
+    has_window(source, prefix, places[i], has_bit(strays, i), window_at(windows, i))
   }
 }
 
-proof fn Source.window_is_read(self, prefix: Prefix, place: Int, bytes: [u8], key: u64, size: Int) {
-  spec mark = @mark(place)
+proof fn window_is_read(
+  source: Source,
+  prefix: Prefix,
+  place: Int,
+  bytes: [u8],
+  key: u64,
+  size: Int,
+) {
+  spec mark = source.mark(place)
   spec moved = Bookmark {
     start: mark.start,
     cursor: mark.cursor + prefix.size - prefix.behind + size,
   }
 
-  require @can_advance(place), @suits_rows(prefix), mark.cursor <= @last_cursor(prefix)
-  require @has_window(prefix, place, false, bytes),
-    piece_rows.is_plain_reading(@names, bytes, key, size)
+  require source.can_advance(place),
+    suits_rows(source, prefix),
+    mark.cursor <= last_cursor(source, prefix)
+  require has_window(source, prefix, place, false, bytes),
+    piece_rows.is_plain_reading(source.names, bytes, key, size)
 
-  claim read_next(@names, :pieces, prefix, mark) == Keyed { mark: moved, key }
-    and moved.is_in(@names)
+  claim read_next(source.names, :pieces, prefix, mark) == Keyed { mark: moved, key }
+    and moved.is_in(source.names)
 
   if prefix.is_folders {
-    folder_leaps.passes_if_same(@names, prefix, mark)
+    folder_leaps.passes_if_same(source.names, prefix, mark)
   } else {
-    leaps.passes_if_alike(@names, prefix, 0, mark.cursor)
+    leaps.passes_if_alike(source.names, prefix, 0, mark.cursor)
   }
 
-  ties.reading_moves_on(@names, :pieces, prefix, mark)
+  ties.reading_moves_on(source.names, :pieces, prefix, mark)
 }
 
 spec fn PrefixStart.is_of(self, text: [u8], prefix: Prefix) -> Bool {
@@ -236,12 +177,6 @@ proof fn PrefixStart.match_is_same(self, names: Names, prefix: Prefix, from: Int
   } by {
     no_bits_differ(names.unify(names.text[at]), names.unify(@bytes[at - from]))
   }
-}
-
-proof fn none_differ(differences: Int, a: Int, b: Int) {
-  require Int.min_value() <= min(differences, min(a, b)),
-    max(differences, max(a, b)) <= Int.max_value()
-  claim (differences | (a ^ b) == 0) == (differences == 0 and a == b) by bits
 }
 
 proof fn clears_first_bit(bits: u64) {
