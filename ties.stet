@@ -7,7 +7,7 @@ import ./marks
 import ./names { Names }
 import ./pieces
 import ./places { Bookmark }
-import ./reading { block_size }
+import ./prefix_starts { block_size }
 import ./text_order { by_bytes, by_marks, by_name, by_pieces, sign, standing }
 
 // The key that a name gets next, and its new cursor. Nothing else decides them, so the name gets

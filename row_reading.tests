@@ -1,6 +1,8 @@
 import random
+import ./entries { Entries }
 import ./names { Order }
 import ./places { Packing }
+import ./reading { find_prefix, read_keys }
 import ./samples { any_family, names_in, remarked, spell }
 import ./scan
 

@@ -1,0 +1,354 @@
+// Reads keys of pieces for eight names at once. The text at each cursor is first copied to one
+// buffer, for piece_rows.stet to encode. The few names that this doesn't suit are read singly.
+
+part proofs/row_reading
+
+import ./entries { lanes_where, padding, put_row, row_at }
+import ./folder_leaps
+import ./leaps { Prefix }
+import ./names { Names }
+import ./path_order { is_mark }
+import ./piece_rows { read_row, window }
+import ./places { Bookmark }
+import ./prefix_starts { PrefixStart, block_size }
+import ./reading { has_read, read_singly }
+import ./sources { Source }
+import ./text_order { are_alike, are_same }
+import ./ties { Keyed, read_next }
+
+// How many entries ahead the text is fetched, to hide the wait for memory. A row takes less time
+// for each entry than reading.stet does, so it has to look further.
+const lookahead = 64
+
+// How far past a cursor the text is fetched, which is enough for the next few keys too.
+const reach = 48
+
+// A vector load has to wait for narrower stores to finish, so this many windows are copied before
+// the first is used.
+const batch_size = 64
+
+type BatchSize = Int where 0 < it <= batch_size
+
+// Reads the keys of the first `count` entries, in the stage of pieces.
+pub fn read_rows(
+  source: Source,
+  edit keys: [u64],
+  edit places: [Int],
+  count: Size,
+  prefix: Prefix,
+) {
+  proved require keys.size == places.size, count + padding <= places.size
+  proved require source.can_pack_offsets(),
+    source.can_advance_all(places),
+    suits_rows(source, prefix)
+  claim every at in 0..count {
+    has_read(source, :pieces, prefix, (old places)[at], keys[at], places[at])
+  }
+
+  claim every at in count..places.size {
+    keys[at] == (old keys)[at] and places[at] == (old places)[at]
+  }
+
+  claim never panics
+  claim terminates
+
+  // Rows are always written whole, so the one after the range is put back at the end.
+  (next_keys, next_places) = (row_at(keys, count), row_at(places, count))
+  var windows = [u8(0); batch_size * window]
+  for from in 0..count by batch_size {
+    invariant every at in min(from, count + 8)..places.size {
+      keys[at] == (old keys)[at] and places[at] == (old places)[at]
+    }
+
+    size = min(batch_size, count - from)
+    edit batch_keys = keys[from..from + batch_size]
+    edit batch_places = places[from..from + batch_size + lookahead]
+    read_batch(source, edit batch_keys, edit batch_places, size, prefix, edit windows)
+  }
+
+  put_row(edit keys, count, next_keys)
+  put_row(edit places, count, next_places)
+}
+
+inline fn read_batch(
+  source: Source,
+  edit keys: [u64],
+  edit places: [Int],
+  count: BatchSize,
+  prefix: Prefix,
+  edit windows: [u8],
+) {
+  proved require keys.size == batch_size,
+    places.size == batch_size + lookahead,
+    windows.size == batch_size * window
+  proved require source.can_pack_offsets(),
+    source.can_advance_all(places),
+    suits_rows(source, prefix)
+  claim every at in 0..count {
+    has_read(source, :pieces, prefix, (old places)[at], keys[at], places[at])
+  }
+
+  claim are_same_from(keys, old keys, whole_rows(count))
+    and are_same_from(places, old places, whole_rows(count))
+  claim never panics
+  claim terminates
+
+  strays = copy_windows(source, places, count, prefix, edit windows)
+  var hard = encode_windows(source, windows, count, prefix, strays, edit keys, edit places)
+  while hard != 0 {
+    invariant every at in 0..count {
+      is_read_unless(source, has_bit(hard, at), prefix, (old places)[at], keys[at], places[at])
+    }
+
+    invariant every at in count..64 { not has_bit(hard, at) }
+    decreases hard
+
+    at = hard.trailing_zeros()
+    proof clears_first_bit(hard)
+    read_singly(source, edit keys[at..at + 1], edit places[at..at + 1], :pieces, prefix)
+    hard &= hard - 1
+  }
+}
+
+// A name whose cursor is past this gets another's window, and is then read singly.
+pub inline fn last_cursor(source: Source, prefix: Prefix) -> Int {
+  source.names.text.size - block_size - prefix.size
+}
+
+// Copies the text that follows the prefix in each name. Returns a bit for each name that doesn't
+// have the prefix, or spells its numbers another way.
+simd fn copy_windows(
+  source: Source,
+  places: [Int],
+  count: BatchSize,
+  prefix: Prefix,
+  edit windows: [u8],
+) -> u64 {
+  proved require places.size == batch_size + lookahead, windows.size == batch_size * window
+  proved require source.can_advance_all(places), suits_rows(source, prefix)
+
+  source.names.specialized(
+    names => copy_each(Source { ..source, names }, places, count, prefix, edit windows)
+  )
+}
+
+inline fn copy_each(
+  source: Source,
+  places: [Int],
+  count: BatchSize,
+  prefix: Prefix,
+  edit windows: [u8],
+) -> u64 {
+  require places.size == batch_size + lookahead, windows.size == batch_size * window
+  require prefix.size <= block_size, prefix.from <= last_cursor(source, prefix)
+  proved require source.can_advance_all(places), suits_rows(source, prefix)
+  claim every at in 0..whole_rows(count) {
+    has_window(source, prefix, places[at], has_bit(result, at), window_at(windows, at))
+  }
+
+  claim never panics
+
+  text = source.names.text
+  last_cursor = last_cursor(source, prefix)
+  start = PrefixStart(text, prefix)
+  var strays: u64 = 0
+  for row in 0..count.ceil_div(8) {
+    if prefix.size == 0 {
+      for lane in 0..8 {
+        invariant every i in 0..8 * row + lane {
+          has_window(source, prefix, places[i], has_bit(strays, i), window_at(windows, i))
+        }
+
+        at = min(source.packing.cursor(places[8 * row + lane]), last_cursor)
+        windows.chunk(8 * row + lane, window).copy_from(text[at..at + window])
+      }
+    } else if prefix.is_folders {
+      for lane in 0..8 {
+        place = places[8 * row + lane]
+        at = max(0, min(source.packing.cursor(place), last_cursor) - prefix.behind)
+        spec earlier = windows
+        spec earlier_strays = strays
+        windows.chunk(8 * row + lane, window).copy_from(text[at + prefix.size..][..window])
+        depth = source.packing.depth(place) - prefix.behind
+        starts_part =
+          depth == 0 or (depth > 0 and at > 0 and is_mark(text[at - 1], source.names.is_windows()))
+        if not (starts_part and start.matches_folders(source.names, text[at..at + block_size])) {
+          strays |= u64(1) << (8 * row + lane)
+        }
+
+        proof if not has_bit(strays, 8 * row + lane) {
+          start.match_is_same(source.names, prefix, at)
+        }
+
+        proof adds_window(
+          source,
+          prefix,
+          places,
+          earlier,
+          windows,
+          earlier_strays,
+          strays,
+          8 * row + lane,
+        )
+      }
+    } else {
+      for lane in 0..8 {
+        at = min(source.packing.cursor(places[8 * row + lane]), last_cursor)
+        spec earlier = windows
+        spec earlier_strays = strays
+        windows.chunk(8 * row + lane, window).copy_from(text[at + prefix.size..][..window])
+        if not start.matches(text[at..at + block_size]) { strays |= u64(1) << (8 * row + lane) }
+        proof if not has_bit(strays, 8 * row + lane) {
+          start.match_is_alike(source.names, prefix, at)
+        }
+
+        proof adds_window(
+          source,
+          prefix,
+          places,
+          earlier,
+          windows,
+          earlier_strays,
+          strays,
+          8 * row + lane,
+        )
+      }
+    }
+  }
+
+  strays
+}
+
+// Returns a bit for each entry that has to be read singly. Their places are left as they were.
+simd fn encode_windows(
+  source: Source,
+  windows: [u8],
+  count: BatchSize,
+  prefix: Prefix,
+  strays: u64,
+  edit keys: [u64],
+  edit places: [Int],
+) -> u64 {
+  require places.size == batch_size + lookahead, windows.size == batch_size * window
+  require keys.size == batch_size
+  proved require source.can_pack_offsets(),
+    source.can_advance_all(places),
+    suits_rows(source, prefix)
+  proved require every at in 0..whole_rows(count) {
+    has_window(source, prefix, places[at], has_bit(strays, at), window_at(windows, at))
+  }
+
+  claim every at in 0..count {
+    is_read_unless(source, has_bit(result, at), prefix, (old places)[at], keys[at], places[at])
+  }
+
+  claim every at in count..64 { not has_bit(result, at) }
+  claim are_same_from(keys, old keys, whole_rows(count))
+    and are_same_from(places, old places, whole_rows(count))
+  claim never panics
+
+  var all_hard: u64 = 0
+  for at in 0..count by 8 {
+    invariant every i in 0..at {
+      is_read_unless(source, has_bit(all_hard, i), prefix, (old places)[i], keys[i], places[i])
+    }
+
+    invariant every i in at..64 { not has_bit(all_hard, i) }
+
+    // These are spread through the work, so that it goes on while memory is being waited for.
+    for place in places[at + lookahead..][..8] {
+      source.names.text.prefetch(source.packing.cursor(place))
+      source.names.text.prefetch(source.packing.cursor(place) + prefix.size + reach)
+    }
+
+    row_windows = windows[window * at..][..8 * window]
+    old_places = row_at(places, at)
+    proof row_bits(strays, at)
+    prove every lane in 0..8 { old_places[lane] == (old places)[at + lane] }
+    prove every lane in 0..8 {
+      has_window(
+        source,
+        prefix,
+        old_places[lane],
+        has_bit(u8.wrap(strays >> at), lane),
+        window_at(row_windows, lane),
+      )
+    } by {
+      prove window_at(row_windows, lane) == window_at(windows, at + lane)
+    }
+
+    (new_keys, new_places, hard) =
+      encode_row(source, row_windows, old_places, prefix, u8.wrap(strays >> at))
+    proof adds_row_bits(all_hard, hard, at)
+    prove every i in at..at + 8 {
+      is_read_unless(
+        source,
+        has_bit(hard, i - at),
+        prefix,
+        (old places)[i],
+        new_keys[i - at],
+        new_places[i - at],
+      )
+    }
+
+    put_row(edit keys, at, new_keys)
+    put_row(edit places, at, new_places)
+    all_hard |= u64(hard) << at
+  }
+
+  proof keeps_first_bits(all_hard, count)
+  all_hard & (u64.max_value() >> (batch_size - count))
+}
+
+// Returns a row's keys, its new places, and the lanes that have to be read singly.
+inline fn encode_row(
+  source: Source,
+  windows: [u8],
+  places: [Int; 8],
+  prefix: Prefix,
+  strays: u8,
+) -> ([u64; 8], [Int; 8], u8) {
+  proved require windows.size == 8 * window,
+    source.can_pack_offsets(),
+    source.can_advance_all(places),
+    suits_rows(source, prefix)
+  proved require every lane in 0..8 {
+    has_window(source, prefix, places[lane], has_bit(strays, lane), window_at(windows, lane))
+  }
+
+  claim every lane in 0..8 {
+    is_read_unless(
+      source,
+      has_bit(result.2, lane),
+      prefix,
+      places[lane],
+      result.0[lane],
+      result.1[lane],
+    )
+  }
+
+  claim never panics
+
+  found = source.names.specialized(names => read_row(windows, names))
+  near_end =
+    lanes_where(places, place => source.packing.cursor(place) > last_cursor(source, prefix))
+  hard = found.hard | near_end | strays
+  var new_places = [0; 8]
+  for lane in 0..8 {
+    size = if (hard >> lane) & 1 == 0 { prefix.size - prefix.behind + found.sizes[lane] } else { 0 }
+    proof if not has_bit(hard, lane) {
+      window_is_read(
+        source,
+        prefix,
+        places[lane],
+        window_at(windows, lane),
+        found.keys[lane],
+        found.sizes[lane],
+      )
+    }
+
+    new_places[lane] = source.packing.advanced(places[lane], size)
+  }
+
+  (found.keys, new_places, hard)
+}
