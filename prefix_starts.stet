@@ -37,15 +37,39 @@ pub inline fn PrefixStart.new(text: [u8], prefix: Prefix) -> PrefixStart {
   start
 }
 
-pub inline fn PrefixStart.matches(self, block: [u8]) -> Bool {
+// Says whether the text at `at` has the prefix, in either case.
+pub inline fn PrefixStart.matches_pieces(self, names: Names, prefix: Prefix, at: Int) -> Bool {
+  proved require @is_of(names.text, prefix), prefix.is_in_part(names, :pieces)
+  proved require prefix.size <= block_size, 0 <= at <= names.text.size - block_size
+  claim if result { are_alike(names, at, prefix.from, prefix.size) }
+  claim never panics
+
+  is_match = @matches(names.text[at..at + block_size])
+  proof if is_match { @match_is_alike(names, prefix, at) }
+  is_match
+}
+
+// Says whether the text at `at` has exactly the prefix's folders, with either mark of a Windows
+// path.
+pub inline fn PrefixStart.matches_folders(self, names: Names, prefix: Prefix, at: Int) -> Bool {
+  proved require @is_of(names.text, prefix), prefix.has_whole_folders(names)
+  proved require prefix.size <= block_size, 0 <= at <= names.text.size - block_size
+  claim if result { are_same(names, at, prefix.from, prefix.size) }
+  claim never panics
+
+  is_match = @matches_with_either_mark(names, names.text[at..at + block_size])
+  proof if is_match { @match_is_same(names, prefix, at) }
+  is_match
+}
+
+inline fn PrefixStart.matches(self, block: [u8]) -> Bool {
   require block.size == block_size
   claim if result { @accepts(block) }
 
   masks.bitmask_x32(k => (block[k] ^ @bytes[k]) & @bits[k] != 0) == 0
 }
 
-// The same, but either mark of a Windows path matches the other.
-pub inline fn PrefixStart.matches_folders(self, names: Names, block: [u8]) -> Bool {
+inline fn PrefixStart.matches_with_either_mark(self, names: Names, block: [u8]) -> Bool {
   require block.size == block_size
   claim if result { @accepts_folders(names, block) }
 

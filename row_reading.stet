@@ -127,9 +127,17 @@ simd fn copy_windows(
   proved require places.size == batch_size + lookahead, windows.size == batch_size * window
   proved require source.can_advance_all(places), suits_rows(source, prefix)
 
-  source.names.specialized(
-    names => copy_each(Source { ..source, names }, places, count, prefix, edit windows)
-  )
+  // Each kind of prefix gets its own copy of the loop, in which what it doesn't use is a constant.
+  if prefix.size == 0 {
+    copy_each(source, places, count, Prefix { from: prefix.from, size: 0 }, edit windows)
+  } else if not prefix.is_folders {
+    copy_each(source, places, count, Prefix { from: prefix.from, size: prefix.size }, edit windows)
+  } else {
+    folders = Prefix { ..prefix, is_folders: true }
+    source.names.specialized(
+      names => copy_each(Source { ..source, names }, places, count, folders, edit windows)
+    )
+  }
 }
 
 inline fn copy_each(
@@ -149,74 +157,55 @@ inline fn copy_each(
   claim never panics
 
   text = source.names.text
-  last_cursor = last_cursor(source, prefix)
   start = PrefixStart(text, prefix)
   var strays: u64 = 0
   for row in 0..count.ceil_div(8) {
-    if prefix.size == 0 {
-      for lane in 0..8 {
-        invariant every i in 0..8 * row + lane {
-          has_window(source, prefix, places[i], has_bit(strays, i), window_at(windows, i))
-        }
-
-        at = min(source.packing.cursor(places[8 * row + lane]), last_cursor)
-        windows.chunk(8 * row + lane, window).copy_from(text[at..at + window])
-      }
-    } else if prefix.is_folders {
-      for lane in 0..8 {
-        place = places[8 * row + lane]
-        at = max(0, min(source.packing.cursor(place), last_cursor) - prefix.behind)
-        spec earlier = windows
-        spec earlier_strays = strays
-        windows.chunk(8 * row + lane, window).copy_from(text[at + prefix.size..][..window])
-        depth = source.packing.depth(place) - prefix.behind
-        starts_part =
-          depth == 0 or (depth > 0 and at > 0 and is_mark(text[at - 1], source.names.is_windows()))
-        if not (starts_part and start.matches_folders(source.names, text[at..at + block_size])) {
-          strays |= u64(1) << (8 * row + lane)
-        }
-
-        proof if not has_bit(strays, 8 * row + lane) {
-          start.match_is_same(source.names, prefix, at)
-        }
-
-        proof adds_window(
-          source,
-          prefix,
-          places,
-          earlier,
-          windows,
-          earlier_strays,
-          strays,
-          8 * row + lane,
-        )
-      }
-    } else {
-      for lane in 0..8 {
-        at = min(source.packing.cursor(places[8 * row + lane]), last_cursor)
-        spec earlier = windows
-        spec earlier_strays = strays
-        windows.chunk(8 * row + lane, window).copy_from(text[at + prefix.size..][..window])
-        if not start.matches(text[at..at + block_size]) { strays |= u64(1) << (8 * row + lane) }
-        proof if not has_bit(strays, 8 * row + lane) {
-          start.match_is_alike(source.names, prefix, at)
-        }
-
-        proof adds_window(
-          source,
-          prefix,
-          places,
-          earlier,
-          windows,
-          earlier_strays,
-          strays,
-          8 * row + lane,
-        )
-      }
+    for lane in 0..8 {
+      number = 8 * row + lane
+      spec earlier = windows
+      spec earlier_strays = strays
+      at = where_prefix_is(source, places[number], prefix)
+      windows.chunk(number, window).copy_from(text[at + prefix.size..][..window])
+      if not has_prefix_at(source, places[number], at, prefix, start) { strays |= u64(1) << number }
+      proof adds_window(source, prefix, places, earlier, windows, earlier_strays, strays, number)
     }
   }
 
   strays
+}
+
+// Returns where a name should have the prefix. That's at its cursor, but folders are matched from
+// the start of the cursor's part, which is taken to be as far back as it was in the sample. A name
+// near either end of the text gets some other position that's safe to copy from.
+inline fn where_prefix_is(source: Source, place: Int, prefix: Prefix) -> Int {
+  cursor = min(source.packing.cursor(place), last_cursor(source, prefix))
+  if prefix.is_folders { max(0, cursor - prefix.behind) } else { cursor }
+}
+
+inline fn has_prefix_at(
+  source: Source,
+  place: Int,
+  at: Int,
+  prefix: Prefix,
+  start: PrefixStart,
+) -> Bool {
+  proved require source.can_advance(place), suits_rows(source, prefix)
+  proved require at == where_prefix_is(source, place, prefix),
+    start.is_of(source.names.text, prefix)
+  claim if result and source.mark(place).cursor <= last_cursor(source, prefix) {
+    has_prefix(source.names, prefix, source.mark(place))
+  }
+
+  claim never panics
+
+  if prefix.size == 0 { return true }
+  names = source.names
+  if not prefix.is_folders { return start.matches_pieces(names, prefix, at) }
+
+  // Folders only match if `at` starts a part, so it has to start the name or follow a mark in it.
+  depth = source.packing.depth(place) - prefix.behind
+  follows_mark = depth > 0 and at > 0 and is_mark(names.text[at - 1], names.is_windows())
+  (depth == 0 or follows_mark) and start.matches_folders(names, prefix, at)
 }
 
 // Returns a bit for each entry that has to be read singly. Their places are left as they were.

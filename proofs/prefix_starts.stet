@@ -1,6 +1,6 @@
 part of prefix_starts
 
-spec fn PrefixStart.is_of(self, text: [u8], prefix: Prefix) -> Bool {
+pub spec fn PrefixStart.is_of(self, text: [u8], prefix: Prefix) -> Bool {
   prefix.from + block_size <= text.size and every k in 0..min(prefix.size, block_size) {
     @bytes[k] == text[prefix.from + k]
       and @bits[k] == if @bytes[k].is_letter() and not prefix.is_folders { 0xdf } else { 0xff }
@@ -22,7 +22,7 @@ proof fn differ_only_in_case(a: u8, b: u8) {
   claim a.lower_ascii() == b.lower_ascii() by bits
 }
 
-pub proof fn PrefixStart.match_is_alike(self, names: Names, prefix: Prefix, cursor: Int) {
+proof fn PrefixStart.match_is_alike(self, names: Names, prefix: Prefix, cursor: Int) {
   require @is_of(names.text, prefix), prefix.is_in_part(names, :pieces), prefix.size <= block_size
   require 0 <= cursor <= names.text.size - block_size,
     @accepts(names.text[cursor..cursor + block_size])
@@ -41,7 +41,7 @@ proof fn no_bits_differ(a: u8, b: u8) {
   claim a == b by bits
 }
 
-pub proof fn PrefixStart.match_is_same(self, names: Names, prefix: Prefix, from: Int) {
+proof fn PrefixStart.match_is_same(self, names: Names, prefix: Prefix, from: Int) {
   require @is_of(names.text, prefix), prefix.has_whole_folders(names), prefix.size <= block_size
   require 0 <= from <= names.text.size - block_size,
     @accepts_folders(names, names.text[from..from + block_size])
