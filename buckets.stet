@@ -300,7 +300,7 @@ inline fn advance_all(source: Source, edit places: [Int], depth: Int) {
 
   claim every at, place in places {
     place >= 0
-      and source.mark(place)
+      and source.bookmark(place)
         == Bookmark { start: (old places)[at], cursor: (old places)[at] + depth }
   }
 

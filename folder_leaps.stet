@@ -17,9 +17,9 @@ import ./text_order { are_same, by_name, by_part, sign }
 const sample_size = 4
 
 // Where a path leaves the prefix. If that's in the part that it was in, its cursor doesn't move.
-pub spec fn exit(names: Names, prefix: Prefix, mark: Bookmark) -> Exit {
-  found = exit_from(names, prefix, 0, mark.part_start(names))
-  Exit { ..found, cursor: max(found.cursor, mark.cursor) }
+pub spec fn exit(names: Names, prefix: Prefix, bookmark: Bookmark) -> Exit {
+  found = exit_from(names, prefix, 0, bookmark.part_start(names))
+  Exit { ..found, cursor: max(found.cursor, bookmark.cursor) }
 }
 
 spec fn exit_from(names: Names, prefix: Prefix, done: Int, at: Int) -> Exit {
@@ -42,7 +42,7 @@ spec fn exit_from(names: Names, prefix: Prefix, done: Int, at: Int) -> Exit {
 // Returns the folders that the paths at these places seem to share, if there are any.
 pub simd fn find_prefix(names: Names, packing: Packing, places: [Int]) -> Prefix {
   proved require places.size > 0, names.are_paths()
-  proved require every place in places { place >= 0 and packing.mark(place).is_in(names) }
+  proved require every place in places { place >= 0 and packing.bookmark(place).is_in(names) }
 
   names.specialized(known => sample_folders(known, packing, places))
 }
@@ -50,7 +50,7 @@ pub simd fn find_prefix(names: Names, packing: Packing, places: [Int]) -> Prefix
 inline fn sample_folders(names: Names, packing: Packing, places: [Int]) -> Prefix {
   require places.size > 0
   proved require names.are_paths()
-  proved require every place in places { place >= 0 and packing.mark(place).is_in(names) }
+  proved require every place in places { place >= 0 and packing.bookmark(place).is_in(names) }
   claim result == no_prefix or result.has_whole_folders(names)
   claim never panics
   claim terminates

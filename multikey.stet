@@ -71,7 +71,7 @@ pub fn sort(source: Source, edit entries: Entries, stage: Stage, edit offsets: [
 pub spec fn all_tie(source: Source, stage: Stage, places: [Int]) -> Bool {
   every a in places {
     every b in places {
-      ties.tie(source.names, stage, source.mark(a), source.mark(b))
+      ties.tie(source.names, stage, source.bookmark(a), source.bookmark(b))
     }
   }
 }
@@ -355,16 +355,19 @@ pub spec fn can_compare(source: Source, places: [Int], stage: Stage) -> Bool {
 }
 
 pub spec fn cursors_tell(source: Source, a: Int, b: Int, stage: Stage) -> Bool {
-  (names, mark_a, mark_b) = (source.names, source.mark(a), source.mark(b))
-  if stage is :marks | :offset { return by_name(names, mark_a.start, mark_b.start) == 0 }
-  (part_a, part_b) = (mark_a.part_start(names), mark_b.part_start(names))
-  by_name(names, mark_a.start, mark_b.start) == by_name(names, part_a, part_b)
+  (names, bookmark_a, bookmark_b) = (source.names, source.bookmark(a), source.bookmark(b))
+  if stage is :marks | :offset {
+    return by_name(names, bookmark_a.start, bookmark_b.start) == 0
+  }
+
+  (part_a, part_b) = (bookmark_a.part_start(names), bookmark_b.part_start(names))
+  by_name(names, bookmark_a.start, bookmark_b.start) == by_name(names, part_a, part_b)
     and by_pieces(names, part_a, part_b)
-      == if stage is :pieces { by_pieces(names, mark_a.cursor, mark_b.cursor) } else { 0 }
+      == if stage is :pieces { by_pieces(names, bookmark_a.cursor, bookmark_b.cursor) } else { 0 }
 }
 
 pub spec fn standing_of(source: Source, place: Int) -> Int {
-  standing(source.names, source.mark(place).start)
+  standing(source.names, source.bookmark(place).start)
 }
 
 // The names before `end` are in order.
@@ -382,7 +385,11 @@ inline fn goes_before(source: Source, a: Int, b: Int, stage: Stage) -> Bool {
   claim never panics
   claim terminates
 
-  proof text_order.standing_is_the_order(source.names, source.mark(a).start, source.mark(b).start)
+  proof text_order.standing_is_the_order(
+    source.names,
+    source.bookmark(a).start,
+    source.bookmark(b).start,
+  )
   Source { names, packing } = source
   (cursor_a, cursor_b) = (packing.cursor(a), packing.cursor(b))
   order = if stage is :pieces { piece_order(names, cursor_a, cursor_b) } else { 0 }

@@ -39,21 +39,21 @@ pub proof fn Bookmark.stays_in_part(self, names: Names, cursor: Int) {
   claim names.end(cursor) == names.end(@cursor)
 }
 
-pub spec fn Packing.mark(self, place: Int) -> Bookmark {
+pub spec fn Packing.bookmark(self, place: Int) -> Bookmark {
   opaque
 
   cursor = place.floor_mod(1 << @cursor_bits)
   Bookmark { start: cursor - place.floor_div(1 << @cursor_bits), cursor }
 }
 
-pub spec fn Packing.has_room_for(self, mark: Bookmark) -> Bool {
-  0 <= mark.start <= mark.cursor < 1 << @cursor_bits
-    and mark.cursor - mark.start < 1 << (63 - @cursor_bits)
+pub spec fn Packing.has_room_for(self, bookmark: Bookmark) -> Bool {
+  0 <= bookmark.start <= bookmark.cursor < 1 << @cursor_bits
+    and bookmark.cursor - bookmark.start < 1 << (63 - @cursor_bits)
 }
 
 pub proof fn Packing.offset_is_a_place(self, offset: Int) {
   require 0 <= offset < 1 << @cursor_bits
-  claim @mark(offset) == Bookmark { start: offset, cursor: offset }
+  claim @bookmark(offset) == Bookmark { start: offset, cursor: offset }
 }
 
 pub fn Packing.new(cursor_bits: CursorBits) -> Packing {
@@ -156,30 +156,30 @@ fn are_shorter(names: Names, offsets: [Int], limit: Size) -> Bool {
 }
 
 pub inline fn Packing.cursor(self, place: Int) -> Int {
-  claim if place >= 0 { result == @mark(place).cursor } by { cases @cursor_bits }
+  claim if place >= 0 { result == @bookmark(place).cursor } by { cases @cursor_bits }
 
   place & @cursor_mask
 }
 
 // Returns how far the cursor is from the start.
 pub inline fn Packing.depth(self, place: Int) -> Int {
-  claim if place >= 0 { result == @mark(place).cursor - @mark(place).start }
+  claim if place >= 0 { result == @bookmark(place).cursor - @bookmark(place).start }
 
   place >> @cursor_bits
 }
 
 pub inline fn Packing.start(self, place: Int) -> Int {
   proved require place >= 0
-  claim result == @mark(place).start
+  claim result == @bookmark(place).start
   claim never panics
 
   @cursor(place) - @depth(place)
 }
 
 pub inline fn Packing.advanced(self, place: Int, bytes: Int) -> Int {
-  spec moved = Bookmark { start: @mark(place).start, cursor: @mark(place).cursor + bytes }
+  spec moved = Bookmark { start: @bookmark(place).start, cursor: @bookmark(place).cursor + bytes }
   proved require place >= 0, bytes >= 0, @has_room_for(moved)
-  claim result >= 0 and @mark(result) == moved and (bytes > 0 or result == place)
+  claim result >= 0 and @bookmark(result) == moved and (bytes > 0 or result == place)
   claim never panics
 
   proof @sum_is_a_place(place, bytes)
@@ -189,10 +189,10 @@ pub inline fn Packing.advanced(self, place: Int, bytes: Int) -> Int {
 }
 
 proof fn Packing.sum_is_a_place(self, place: Int, bytes: Int) {
-  spec moved = Bookmark { start: @mark(place).start, cursor: @mark(place).cursor + bytes }
+  spec moved = Bookmark { start: @bookmark(place).start, cursor: @bookmark(place).cursor + bytes }
   spec sum = place + bytes + (bytes << @cursor_bits)
 
   require place >= 0, bytes >= 0, @has_room_for(moved)
 
-  claim 0 <= (bytes << @cursor_bits) and sum < 1 << 63 and @mark(sum) == moved
+  claim 0 <= (bytes << @cursor_bits) and sum < 1 << 63 and @bookmark(sum) == moved
 }

@@ -177,7 +177,7 @@ pub fn Plan.bucket_count(self) -> Size { @last_reads.size }
 pub fn Plan.follow(self, source: Source, edit entries: Entries, count: u16) -> Outcome {
   proved require @is_sound(source.names), source.can_sort(entries), entries.count() == count
   proved require every at in 0..Int(count) {
-    source.mark(entries.places[at]).cursor == source.mark(entries.places[at]).start
+    source.bookmark(entries.places[at]).cursor == source.bookmark(entries.places[at]).start
   }
 
   claim source.keeps_names((old entries).places, entries.places, 0, count)

@@ -26,12 +26,12 @@ pub spec fn has_read(
   opaque
 
   claim if result {
-    source.can_advance(place) and source.mark(place).start == source.mark(before).start
+    source.can_advance(place) and source.bookmark(place).start == source.bookmark(before).start
   }
 
   source.can_advance(place)
-    and Keyed { mark: source.mark(place), key }
-      == read_next(source.names, stage, prefix, source.mark(before))
+    and Keyed { bookmark: source.bookmark(place), key }
+      == read_next(source.names, stage, prefix, source.bookmark(before))
 }
 
 // Returns what the names at these places seem to go on with, if that's worth a leap.
@@ -126,7 +126,7 @@ inline fn read_each(
 
     cursor = source.packing.cursor(place)
     reading = read_one(source, place, stage, prefix)
-    proof ties.reading_moves_on(source.names, stage, prefix, source.mark(place))
+    proof ties.reading_moves_on(source.names, stage, prefix, source.bookmark(place))
     keys[at] = reading.key
     places[at] = source.packing.advanced(place, reading.cursor - cursor)
   }
@@ -134,7 +134,7 @@ inline fn read_each(
 
 inline fn read_one(source: Source, place: Int, stage: Stage, prefix: Prefix) -> Reading {
   proved require source.can_advance(place), prefix.suits(source.names, stage)
-  claim result == ties.next_reading(source.names, stage, prefix, source.mark(place))
+  claim result == ties.next_reading(source.names, stage, prefix, source.bookmark(place))
   claim never panics
   claim terminates
 
@@ -147,7 +147,7 @@ inline fn read_one(source: Source, place: Int, stage: Stage, prefix: Prefix) -> 
         leaps.over_pieces(source.names, cursor, prefix)
       }
 
-      proof ties.exit_is_in_name(source.names, stage, prefix, source.mark(place))
+      proof ties.exit_is_in_name(source.names, stage, prefix, source.bookmark(place))
       if leap.key == middle_rank and prefix.size <= block_size {
         read_pieces(source.names, leap.cursor)
       } else {

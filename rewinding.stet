@@ -11,7 +11,7 @@ pub simd fn rewind(source: Source, edit places: [Int], stage: Stage) {
   proved require source.can_pack_offsets(), source.can_advance_all(places)
   claim every at, place in places {
     source.can_advance(place)
-      and source.mark(place) == source.mark((old places)[at]).rewound(source.names, stage)
+      and source.bookmark(place) == source.bookmark((old places)[at]).rewound(source.names, stage)
   }
 
   claim never panics
@@ -20,7 +20,7 @@ pub simd fn rewind(source: Source, edit places: [Int], stage: Stage) {
   if stage is :marks or not source.names.are_paths() {
     for edit place in places { place = source.packing.start(place) }
     prove every at, place in places {
-      source.mark(place) == source.mark((old places)[at]).rewound(source.names, stage)
+      source.bookmark(place) == source.bookmark((old places)[at]).rewound(source.names, stage)
     } by {
       source.packing.offset_is_a_place(place)
     }
@@ -40,7 +40,7 @@ pub simd fn rewind(source: Source, edit places: [Int], stage: Stage) {
 inline fn rewound(source: Source, place: Int) -> Int {
   proved require source.can_pack_offsets(), source.can_advance(place)
   claim source.can_advance(result)
-    and source.mark(result) == source.mark(place).rewound(source.names, :spelling)
+    and source.bookmark(result) == source.bookmark(place).rewound(source.names, :spelling)
   claim never panics
   claim terminates
 

@@ -192,8 +192,8 @@ inline fn has_prefix_at(
   proved require source.can_advance(place), suits_rows(source, prefix)
   proved require at == where_prefix_is(source, place, prefix),
     start.is_of(source.names.text, prefix)
-  claim if result and source.mark(place).cursor <= last_cursor(source, prefix) {
-    has_prefix(source.names, prefix, source.mark(place))
+  claim if result and source.bookmark(place).cursor <= last_cursor(source, prefix) {
+    has_prefix(source.names, prefix, source.bookmark(place))
   }
 
   claim never panics

@@ -10,7 +10,7 @@ import ./places { Bookmark, Packing }
 // before the sort may do that.
 pub data Source { names: Names, packing: Packing }
 
-pub spec fn Source.mark(self, place: Int) -> Bookmark { @packing.mark(place) }
+pub spec fn Source.bookmark(self, place: Int) -> Bookmark { @packing.bookmark(place) }
 
 // Every position in the text fits in a place's cursor.
 pub spec fn Source.can_pack_offsets(self) -> Bool { @names.text.size < 1 << @packing.cursor_bits }
@@ -24,12 +24,12 @@ pub spec fn Source.can_pack_names(self, offsets: [Int]) -> Bool {
 
 // The place's cursor is in its name, which is all that a comparison needs.
 pub spec fn Source.can_inspect(self, place: Int) -> Bool {
-  place >= 0 and @mark(place).is_in(@names)
+  place >= 0 and @bookmark(place).is_in(@names)
 }
 
 // The place also has room for that cursor to move anywhere in the name.
 pub spec fn Source.can_advance(self, place: Int) -> Bool {
-  @can_inspect(place) and @packing.can_pack_name(@names, @mark(place).start)
+  @can_inspect(place) and @packing.can_pack_name(@names, @bookmark(place).start)
 }
 
 pub spec fn Source.can_advance_all(self, places: [Int]) -> Bool {
@@ -48,9 +48,9 @@ pub spec fn Source.starts(self, places: [Int]) -> [Int] {
   opaque
 
   claim result.size == places.size
-    and every at in 0..places.size { result[at] == @mark(places[at]).start }
+    and every at in 0..places.size { result[at] == @bookmark(places[at]).start }
 
-  places.map(place => @mark(place).start)
+  places.map(place => @bookmark(place).start)
 }
 
 // A range has the same names as before, and the other places haven't changed.
@@ -88,7 +88,7 @@ pub fn Source.entries_for(self, offsets: [Int]) -> Entries {
     and @can_sort(result)
     and @starts(result.places[..offsets.size]) == offsets
   claim every at, offset in offsets {
-    @mark(result.places[at]) == Bookmark { start: offset, cursor: offset }
+    @bookmark(result.places[at]) == Bookmark { start: offset, cursor: offset }
   }
 
   claim never panics
@@ -101,7 +101,7 @@ pub fn Source.entries_for(self, offsets: [Int]) -> Entries {
 
 pub inline fn Source.part_start(self, place: Int) -> Size {
   proved require @can_inspect(place)
-  claim result == @mark(place).part_start(@names)
+  claim result == @bookmark(place).part_start(@names)
   claim never panics
   claim terminates
 
@@ -111,7 +111,7 @@ pub inline fn Source.part_start(self, place: Int) -> Size {
 pub simd fn Source.are_at_depth(self, places: [Int], depth: Int) -> Bool {
   proved require @can_advance_all(places)
   claim if result {
-    every place in places { @mark(place).cursor == @mark(place).start + depth }
+    every place in places { @bookmark(place).cursor == @bookmark(place).start + depth }
   }
 
   claim never panics

@@ -12,21 +12,29 @@ import ./text_order { by_bytes, by_marks, by_name, by_pieces, sign, standing }
 
 // The key that a name gets next, and its new cursor. Nothing else decides them, so the name gets
 // the same ones on any core and beside any other names.
-pub spec fn next_reading(names: Names, stage: Stage, prefix: Prefix, mark: Bookmark) -> Reading {
+pub spec fn next_reading(
+  names: Names,
+  stage: Stage,
+  prefix: Prefix,
+  bookmark: Bookmark,
+) -> Reading {
   opaque
 
-  if not mark.is_in(names) or not prefix.suits(names, stage) {
+  if not bookmark.is_in(names) or not prefix.suits(names, stage) {
     return Reading { key: 0, cursor: 0 }
   }
 
-  if stage is :offset { return Reading { key: u64(mark.start), cursor: mark.cursor } }
-  if stage is :marks { return marks.next_reading(names, prefix, mark.cursor) }
-  if stage is not :pieces and prefix.size == 0 {
-    return keys.bytes_reading(names, stage, mark.cursor)
+  if stage is :offset {
+    return Reading { key: u64(bookmark.start), cursor: bookmark.cursor }
   }
 
-  found = exit(names, stage, prefix, mark)
-  proof exit_is_in_name(names, stage, prefix, mark)
+  if stage is :marks { return marks.next_reading(names, prefix, bookmark.cursor) }
+  if stage is not :pieces and prefix.size == 0 {
+    return keys.bytes_reading(names, stage, bookmark.cursor)
+  }
+
+  found = exit(names, stage, prefix, bookmark)
+  proof exit_is_in_name(names, stage, prefix, bookmark)
   if stage is :pieces and found.side == 0 and prefix.size <= block_size {
     pieces.pieces_reading(names, found.cursor)
   } else {
@@ -34,20 +42,20 @@ pub spec fn next_reading(names: Names, stage: Stage, prefix: Prefix, mark: Bookm
   }
 }
 
-pub spec fn exit(names: Names, stage: Stage, prefix: Prefix, mark: Bookmark) -> leaps.Exit {
+pub spec fn exit(names: Names, stage: Stage, prefix: Prefix, bookmark: Bookmark) -> leaps.Exit {
   if prefix.is_folders {
-    folder_leaps.exit(names, prefix, mark)
+    folder_leaps.exit(names, prefix, bookmark)
   } else {
-    leaps.exit(names, stage, prefix, 0, mark.cursor)
+    leaps.exit(names, stage, prefix, 0, bookmark.cursor)
   }
 }
 
 // A name's bookmark and the key that it last got.
-pub spec data Keyed { mark: Bookmark, key: u64 }
+pub spec data Keyed { bookmark: Bookmark, key: u64 }
 
-pub spec fn read_next(names: Names, stage: Stage, prefix: Prefix, mark: Bookmark) -> Keyed {
-  next = next_reading(names, stage, prefix, mark)
-  Keyed { mark: Bookmark { start: mark.start, cursor: next.cursor }, key: next.key }
+pub spec fn read_next(names: Names, stage: Stage, prefix: Prefix, bookmark: Bookmark) -> Keyed {
+  next = next_reading(names, stage, prefix, bookmark)
+  Keyed { bookmark: Bookmark { start: bookmark.start, cursor: next.cursor }, key: next.key }
 }
 
 // Two names tie up to their cursors, so what follows those in this stage and later ones decides.
@@ -70,9 +78,9 @@ pub spec fn tie(names: Names, stage: Stage, a: Bookmark, b: Bookmark) -> Bool {
 }
 
 // Where a name is read from once it has tied on a key.
-pub spec fn resumed(names: Names, stage: Stage, key: u64, mark: Bookmark) -> Bookmark {
-  next = stage.after(names, key) else return mark
-  if stage.rewinds_for(next) { mark.rewound(names, next) } else { mark }
+pub spec fn resumed(names: Names, stage: Stage, key: u64, bookmark: Bookmark) -> Bookmark {
+  next = stage.after(names, key) else return bookmark
+  if stage.rewinds_for(next) { bookmark.rewound(names, next) } else { bookmark }
 }
 
 // Different keys give the order of their names, and equal ones leave them tied.
@@ -80,88 +88,104 @@ pub spec fn keys_decide(names: Names, stage: Stage, a: Keyed, b: Keyed) -> Bool 
   opaque
 
   if a.key != b.key {
-    return sign(standing(names, a.mark.start) - standing(names, b.mark.start))
+    return sign(standing(names, a.bookmark.start) - standing(names, b.bookmark.start))
       == sign(Int(a.key) - Int(b.key))
   }
 
-  next = stage.after(names, a.key) else return a.mark.start == b.mark.start
-  tie(names, next, resumed(names, stage, a.key, a.mark), resumed(names, stage, a.key, b.mark))
+  next = stage.after(names, a.key) else return a.bookmark.start == b.bookmark.start
+  tie(
+    names,
+    next,
+    resumed(names, stage, a.key, a.bookmark),
+    resumed(names, stage, a.key, b.bookmark),
+  )
 }
 
 // A bound on the reads that a name still needs. A leap may get nowhere, but then a key follows it.
-pub spec fn reads_left(names: Names, stage: Stage, mark: Bookmark, may_leap: Bool) -> Int {
+pub spec fn reads_left(names: Names, stage: Stage, bookmark: Bookmark, may_leap: Bool) -> Int {
   marks_keys = keys_left(names, :marks, 0) + 1
   later_keys = match stage {
-    :pieces | :digits => names.text.size - mark.part_start(names) + marks_keys
-    :spelling => 3 * (names.text.size - names.end(mark.cursor)) + marks_keys
+    :pieces | :digits => names.text.size - bookmark.part_start(names) + marks_keys
+    :spelling => 3 * (names.text.size - names.end(bookmark.cursor)) + marks_keys
     :marks | :offset => 0
   }
 
-  2 * (keys_left(names, stage, mark.cursor) + later_keys) + Int(may_leap)
+  2 * (keys_left(names, stage, bookmark.cursor) + later_keys) + Int(may_leap)
 }
 
 pub spec fn reads_after(names: Names, stage: Stage, keyed: Keyed) -> Int {
   opaque
 
   next = stage.after(names, keyed.key) else return -1
-  reads_left(names, next, resumed(names, stage, keyed.key, keyed.mark), leaps.may_follow(keyed.key))
+  reads_left(
+    names,
+    next,
+    resumed(names, stage, keyed.key, keyed.bookmark),
+    leaps.may_follow(keyed.key),
+  )
 }
 
-pub proof fn exit_is_in_name(names: Names, stage: Stage, prefix: Prefix, mark: Bookmark) {
-  require mark.is_in(names), prefix.suits(names, stage), stage is not :marks
+pub proof fn exit_is_in_name(names: Names, stage: Stage, prefix: Prefix, bookmark: Bookmark) {
+  require bookmark.is_in(names), prefix.suits(names, stage), stage is not :marks
 
-  spec found = exit(names, stage, prefix, mark)
-  claim mark.cursor <= found.cursor and mark.moved(found.cursor).is_in(names)
+  spec found = exit(names, stage, prefix, bookmark)
+  claim bookmark.cursor <= found.cursor and bookmark.moved(found.cursor).is_in(names)
   claim found.side == 0 or 0 <= found.done < prefix.size
   claim if stage is not :offset {
-    reads_left(names, stage, mark.moved(found.cursor), found.side == 0 and prefix.size > 0)
-      <= reads_left(names, stage, mark, false)
+    reads_left(names, stage, bookmark.moved(found.cursor), found.side == 0 and prefix.size > 0)
+      <= reads_left(names, stage, bookmark, false)
   }
 
   if prefix.is_folders {
-    folder_leaps.exit_is_in_name(names, prefix, mark)
+    folder_leaps.exit_is_in_name(names, prefix, bookmark)
   } else {
-    leaps.exit_is_in_name(names, stage, prefix, 0, mark.cursor)
+    leaps.exit_is_in_name(names, stage, prefix, 0, bookmark.cursor)
   }
 }
 
-spec fn keyed(mark: Bookmark, reading: Reading) -> Keyed {
-  Keyed { mark: mark.moved(reading.cursor), key: reading.key }
+spec fn keyed(bookmark: Bookmark, reading: Reading) -> Keyed {
+  Keyed { bookmark: bookmark.moved(reading.cursor), key: reading.key }
 }
 
-proof fn key_moves_on(names: Names, stage: Stage, mark: Bookmark, reading: Reading) {
-  require mark.is_in(names), keys.makes_progress(names, stage, mark.cursor, reading)
-  claim mark.moved(reading.cursor).is_in(names) and reading.cursor >= mark.cursor
-  claim reads_after(names, stage, keyed(mark, reading)) < reads_left(names, stage, mark, false)
+proof fn key_moves_on(names: Names, stage: Stage, bookmark: Bookmark, reading: Reading) {
+  require bookmark.is_in(names), keys.makes_progress(names, stage, bookmark.cursor, reading)
+  claim bookmark.moved(reading.cursor).is_in(names) and reading.cursor >= bookmark.cursor
+  claim reads_after(names, stage, keyed(bookmark, reading))
+    < reads_left(names, stage, bookmark, false)
 }
 
-pub proof fn reading_moves_on(names: Names, stage: Stage, prefix: Prefix, mark: Bookmark) {
-  require mark.is_in(names), prefix.suits(names, stage)
+pub proof fn reading_moves_on(names: Names, stage: Stage, prefix: Prefix, bookmark: Bookmark) {
+  require bookmark.is_in(names), prefix.suits(names, stage)
 
-  spec next = read_next(names, stage, prefix, mark)
-  claim next.mark.is_in(names) and next.mark.cursor >= mark.cursor
-  claim reads_after(names, stage, next) < reads_left(names, stage, mark, prefix.size > 0)
+  spec next = read_next(names, stage, prefix, bookmark)
+  claim next.bookmark.is_in(names) and next.bookmark.cursor >= bookmark.cursor
+  claim reads_after(names, stage, next) < reads_left(names, stage, bookmark, prefix.size > 0)
 
   if stage is :marks {
-    marks.reading_moves_on(names, prefix, mark)
+    marks.reading_moves_on(names, prefix, bookmark)
     return
   }
 
-  found = exit(names, stage, prefix, mark)
-  exit_is_in_name(names, stage, prefix, mark)
+  found = exit(names, stage, prefix, bookmark)
+  exit_is_in_name(names, stage, prefix, bookmark)
 
   // The name gets its offset, or a key of pieces, or a leap's key, or a key of bytes.
   if stage is :offset {
     unfold reads_after(names, stage, next)
   } else if stage is :pieces and found.side == 0 and prefix.size <= block_size {
     pieces.keys_make_progress(names, found.cursor)
-    key_moves_on(names, stage, mark.moved(found.cursor), pieces.pieces_reading(names, found.cursor))
+    key_moves_on(
+      names,
+      stage,
+      bookmark.moved(found.cursor),
+      pieces.pieces_reading(names, found.cursor),
+    )
   } else if prefix.size > 0 {
     unfold reads_after(names, stage, next)
     leaps.rank_keeps_the_stage(names, stage, prefix, found, next.key)
   } else {
-    keys.byte_keys_make_progress(names, stage, mark.cursor)
-    key_moves_on(names, stage, mark, keys.bytes_reading(names, stage, mark.cursor))
+    keys.byte_keys_make_progress(names, stage, bookmark.cursor)
+    key_moves_on(names, stage, bookmark, keys.bytes_reading(names, stage, bookmark.cursor))
   }
 }
 

@@ -3,7 +3,7 @@ part of buckets
 proof fn offsets_are_places(source: Source, offsets: [Int]) {
   require source.can_pack_offsets(), source.names.has_all(offsets)
   claim every offset in offsets {
-    source.mark(offset) == Bookmark { start: offset, cursor: offset }
+    source.bookmark(offset) == Bookmark { start: offset, cursor: offset }
   }
 }
 
@@ -451,7 +451,7 @@ proof fn resumed_entries_tie(
   require tie_at_depth(source.names, offsets, stage, depth), offsets.size <= entries.places.size
   require every at, offset in offsets {
     entries.places[at] >= 0
-      and source.mark(entries.places[at]) == Bookmark { start: offset, cursor: offset + depth }
+      and source.bookmark(entries.places[at]) == Bookmark { start: offset, cursor: offset + depth }
   }
 
   require source.can_pack_names(offsets)

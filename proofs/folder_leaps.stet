@@ -31,14 +31,15 @@ proof fn leaves_at_difference(names: Names, prefix: Prefix, at: Int, same: Int, 
   text_order.skip_same(names, at + done, prefix.from + done, same - done)
 }
 
-pub proof fn passes_if_same(names: Names, prefix: Prefix, mark: Bookmark) {
-  spec at = mark.cursor - prefix.behind
+pub proof fn passes_if_same(names: Names, prefix: Prefix, bookmark: Bookmark) {
+  spec at = bookmark.cursor - prefix.behind
 
-  require mark.is_in(names), prefix.has_whole_folders(names)
-  require at == mark.start or (at > mark.start and names.is_slash(at - 1))
+  require bookmark.is_in(names), prefix.has_whole_folders(names)
+  require at == bookmark.start or (at > bookmark.start and names.is_slash(at - 1))
   require are_same(names, at, prefix.from, prefix.size)
 
-  claim exit(names, prefix, mark) == Exit { done: prefix.size, side: 0, cursor: at + prefix.size }
+  claim exit(names, prefix, bookmark)
+    == Exit { done: prefix.size, side: 0, cursor: at + prefix.size }
 
   skip_same_folders(names, prefix, 0, at, prefix.size)
 }
@@ -63,22 +64,23 @@ proof fn exit_starts_part(names: Names, prefix: Prefix, done: Int, at: Int) {
   }
 }
 
-pub proof fn exit_is_in_name(names: Names, prefix: Prefix, mark: Bookmark) {
-  require mark.is_in(names), prefix.has_whole_folders(names)
+pub proof fn exit_is_in_name(names: Names, prefix: Prefix, bookmark: Bookmark) {
+  require bookmark.is_in(names), prefix.has_whole_folders(names)
 
-  spec found = exit(names, prefix, mark)
+  spec found = exit(names, prefix, bookmark)
   claim found.done >= 0 and (found.side == 0) == (found.done >= prefix.size)
-  claim mark.moved(found.cursor).is_in(names)
+  claim bookmark.moved(found.cursor).is_in(names)
   claim if found.done == 0 {
-    found.cursor == mark.cursor
+    found.cursor == bookmark.cursor
   } else {
-    found.cursor > mark.cursor and mark.moved(found.cursor).part_start(names) == found.cursor
+    found.cursor > bookmark.cursor
+      and bookmark.moved(found.cursor).part_start(names) == found.cursor
   }
 
-  claim mark.moved(found.cursor).part_start(names)
-    == exit_from(names, prefix, 0, mark.part_start(names)).cursor
+  claim bookmark.moved(found.cursor).part_start(names)
+    == exit_from(names, prefix, 0, bookmark.part_start(names)).cursor
 
-  exit_starts_part(names, prefix, 0, mark.part_start(names))
+  exit_starts_part(names, prefix, 0, bookmark.part_start(names))
 }
 
 proof fn exits_compare_from(names: Names, prefix: Prefix, done: Int, a: Int, b: Int) {

@@ -2,21 +2,21 @@ part of marks
 
 // These are the lemmas of ties.stet that have the same names, for this stage.
 
-pub proof fn reading_moves_on(names: Names, prefix: Prefix, mark: Bookmark) {
-  require mark.is_in(names), allows(names, prefix)
+pub proof fn reading_moves_on(names: Names, prefix: Prefix, bookmark: Bookmark) {
+  require bookmark.is_in(names), allows(names, prefix)
 
-  spec next = read_next(names, :marks, prefix, mark)
-  claim next.mark.is_in(names) and next.mark.cursor >= mark.cursor
-  claim reads_after(names, :marks, next) < reads_left(names, :marks, mark, prefix.size > 0)
+  spec next = read_next(names, :marks, prefix, bookmark)
+  claim next.bookmark.is_in(names) and next.bookmark.cursor >= bookmark.cursor
+  claim reads_after(names, :marks, next) < reads_left(names, :marks, bookmark, prefix.size > 0)
 
-  names.uncut_is_one_part(mark.cursor)
-  unfold ties.next_reading(names, :marks, prefix, mark)
+  names.uncut_is_one_part(bookmark.cursor)
+  unfold ties.next_reading(names, :marks, prefix, bookmark)
   unfold reads_after(names, :marks, next)
   if prefix.size == 0 {
-    keys.byte_keys_make_progress(names.uncut(), :spelling, mark.cursor)
+    keys.byte_keys_make_progress(names.uncut(), :spelling, bookmark.cursor)
   } else {
-    found = exit(names, prefix, mark.cursor)
-    leaps.exit_is_in_name(names.uncut(), :spelling, prefix, 0, mark.cursor)
+    found = exit(names, prefix, bookmark.cursor)
+    leaps.exit_is_in_name(names.uncut(), :spelling, prefix, 0, bookmark.cursor)
     if next.key != ended_rank {
       leaps.rank_keeps_the_stage(names, :marks, prefix, found, next.key)
     }

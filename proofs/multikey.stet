@@ -30,7 +30,7 @@ spec fn is_settled(source: Source, entries: Entries, from: Int, to: Int) -> Bool
 }
 
 spec fn keyed_at(source: Source, keys: [u64], places: [Int], at: Int) -> Keyed {
-  Keyed { mark: source.mark(places.get(at) else 0), key: keys.get(at) else 0 }
+  Keyed { bookmark: source.bookmark(places.get(at) else 0), key: keys.get(at) else 0 }
 }
 
 spec fn are_keyed(
@@ -69,7 +69,7 @@ spec fn are_tied(
   opaque
 
   all_tie(source, stage, places) and every place in places {
-    ties.reads_left(source.names, stage, source.mark(place), may_leap) <= max_reads
+    ties.reads_left(source.names, stage, source.bookmark(place), may_leap) <= max_reads
   }
 }
 
@@ -161,15 +161,16 @@ spec fn share_key(source: Source, places: [Int], stage: Stage, max_reads: Int, k
   opaque
 
   (every place in places {
-    ties.reads_after(source.names, stage, Keyed { mark: source.mark(place), key }) < max_reads
+    ties.reads_after(source.names, stage, Keyed { bookmark: source.bookmark(place), key })
+      < max_reads
   })
     and every a in places {
       every b in places {
         ties.keys_decide(
           source.names,
           stage,
-          Keyed { mark: source.mark(a), key },
-          Keyed { mark: source.mark(b), key },
+          Keyed { bookmark: source.bookmark(a), key },
+          Keyed { bookmark: source.bookmark(b), key },
         )
       }
     }
@@ -294,13 +295,13 @@ proof fn reading_gives_keys(
   (names, stage, given) = (source.names, group.stage, before.places[group.from..group.to])
   prove every i in group.from..group.to {
     keyed_at(source, after.keys, after.places, i)
-      == ties.read_next(names, stage, prefix, source.mark(given[i - group.from]))
+      == ties.read_next(names, stage, prefix, source.bookmark(given[i - group.from]))
   }
 
   prove every i in group.from..group.to {
     ties.reads_after(names, stage, keyed_at(source, after.keys, after.places, i)) < group.max_reads
   } by {
-    ties.reading_moves_on(names, stage, prefix, source.mark(given[i - group.from]))
+    ties.reading_moves_on(names, stage, prefix, source.bookmark(given[i - group.from]))
   }
 
   prove every i in group.from..group.to {
@@ -317,8 +318,8 @@ proof fn reading_gives_keys(
       names,
       stage,
       prefix,
-      source.mark(given[i - group.from]),
-      source.mark(given[j - group.from]),
+      source.bookmark(given[i - group.from]),
+      source.bookmark(given[j - group.from]),
     )
   }
 }
@@ -699,8 +700,8 @@ proof fn ties_go_on(
   require after.has_sizes_of(before), after.is_same_outside(before, group.from, group.to)
   require every at in group.from..group.to {
     after.places[at] >= 0
-      and source.mark(after.places[at])
-        == ties.resumed(source.names, group.stage, key, source.mark(before.places[at]))
+      and source.bookmark(after.places[at])
+        == ties.resumed(source.names, group.stage, key, source.bookmark(before.places[at]))
   }
 
   claim keeps_group(source, before, after, group) and is_next(source, after, pending, next)
@@ -711,12 +712,14 @@ proof fn ties_go_on(
   stay_waiting(source, before, after, pending, group.to)
   still_precedes(source, before, after, group.from, group.to, group.from, group.to)
   prove every at in 0..part.size {
-    0 <= ties.reads_left(names, next.stage, source.mark(part[at]), next.may_leap) <= next.max_reads
+    0
+      <= ties.reads_left(names, next.stage, source.bookmark(part[at]), next.may_leap)
+      <= next.max_reads
   }
 
   prove every i in 0..part.size {
     every j in 0..part.size {
-      ties.tie(names, next.stage, source.mark(part[i]), source.mark(part[j]))
+      ties.tie(names, next.stage, source.bookmark(part[i]), source.bookmark(part[j]))
     }
   }
 }

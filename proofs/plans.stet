@@ -214,23 +214,23 @@ spec fn Plan.track(self, names: Names, offset: Int, time: Int) -> Track {
   if not 0 < time <= @steps.size {
     return Track {
       node: 0,
-      keyed: Keyed { mark: Bookmark { start: offset, cursor: offset }, key: 0 },
+      keyed: Keyed { bookmark: Bookmark { start: offset, cursor: offset }, key: 0 },
       seen: [],
     }
   }
 
   track = @track(names, offset, time - 1)
-  (done, mark) = (@state(time - 1).done, track.keyed.mark)
+  (done, bookmark) = (@state(time - 1).done, track.keyed.bookmark)
   match @steps[time - 1] {
     :read_keys(number) if track.node == done => Track {
       node: done,
-      keyed: ties.read_next(names, @read(number).stage, @read(number).prefix, mark),
-      seen: track.seen + [mark],
+      keyed: ties.read_next(names, @read(number).stage, @read(number).prefix, bookmark),
+      seen: track.seen + [bookmark],
     }
     :read_keys(_) => Track { ..track, seen: track.seen + [none] }
     :rewind(stage) if track.node == done => Track {
       ..track,
-      keyed: Keyed { mark: mark.rewound(names, stage), key: 0 },
+      keyed: Keyed { bookmark: bookmark.rewound(names, stage), key: 0 },
     }
     :split(pivot) if track.node == done => Track {
       ..track,
@@ -247,13 +247,15 @@ spec fn Track.took_part(self, read: Int?) -> Bool {
 
 spec fn Plan.is_track(self, names: Names, offset: Int, state: State, track: Track) -> Bool {
   0 <= track.node < state.nodes.size
-    and track.keyed.mark.start == offset
-    and track.keyed.mark.is_in(names)
+    and track.keyed.bookmark.start == offset
+    and track.keyed.bookmark.is_in(names)
     and track.seen.size == state.read_count
     and track.took_part(state.nodes[track.node].last_read)
     and every number, seen in track.seen {
-      if seen is some(mark) {
-        mark.start == offset and mark.is_in(names) and track.took_part(@read(number).earlier)
+      if seen is some(bookmark) {
+        bookmark.start == offset
+          and bookmark.is_in(names)
+          and track.took_part(@read(number).earlier)
       }
     }
 }
@@ -271,7 +273,7 @@ proof fn Plan.track_is_right(self, names: Names, offset: Int, time: Int) {
         names,
         @read(number).stage,
         @read(number).prefix,
-        @track(names, offset, time - 1).keyed.mark,
+        @track(names, offset, time - 1).keyed.bookmark,
       )
     }
   }
@@ -279,19 +281,20 @@ proof fn Plan.track_is_right(self, names: Names, offset: Int, time: Int) {
 
 spec fn Node.holds(self, names: Names, a: Keyed, b: Keyed) -> Bool {
   match @next {
-    :read_first => ties.tie(names, @stage, a.mark, b.mark)
+    :read_first => ties.tie(names, @stage, a.bookmark, b.bookmark)
     :after_tie(key) => a.key == key and b.key == key and ties.keys_decide(names, @stage, a, b)
     :split => ties.keys_decide(names, @stage, a, b)
   }
 }
 
 spec fn Plan.agree(self, names: Names, state: State, a: Track, b: Track) -> Bool {
-  (a.node >= b.node or standing(names, a.keyed.mark.start) < standing(names, b.keyed.mark.start))
+  (a.node >= b.node
+      or standing(names, a.keyed.bookmark.start) < standing(names, b.keyed.bookmark.start))
     and (a.node != b.node
       or (0 <= a.node < state.nodes.size and state.nodes[a.node].holds(names, a.keyed, b.keyed)))
     and every number in 0..min(a.seen.size, b.seen.size) {
-      if a.seen[number] is some(mark_a) and b.seen[number] is some(mark_b) {
-        ties.tie(names, @read(number).stage, mark_a, mark_b)
+      if a.seen[number] is some(bookmark_a) and b.seen[number] is some(bookmark_b) {
+        ties.tie(names, @read(number).stage, bookmark_a, bookmark_b)
       }
     }
 }
@@ -319,8 +322,8 @@ proof fn Plan.tracks_agree(self, names: Names, a: Int, b: Int, time: Int) {
           names,
           @read(number).stage,
           @read(number).prefix,
-          track_a.keyed.mark,
-          track_b.keyed.mark,
+          track_a.keyed.bookmark,
+          track_b.keyed.bookmark,
         )
       }
     }
@@ -343,8 +346,8 @@ spec fn Plan.is_level_for(self, names: Names, is_level: [Bool], offset: Int, tim
 
   seen = @track(names, offset, time).seen
   seen.size == is_level.size and every number in 0..seen.size {
-    if is_level[number] and seen[number] is some(mark) {
-      mark.cursor == offset + @read(number).depth
+    if is_level[number] and seen[number] is some(bookmark) {
+      bookmark.cursor == offset + @read(number).depth
     }
   }
 }
@@ -373,12 +376,12 @@ spec fn Plan.is_on_track(
 ) -> Bool {
   opaque
 
-  (offset, nodes) = (source.mark(place).start, @state(time).nodes)
+  (offset, nodes) = (source.bookmark(place).start, @state(time).nodes)
   track = @track(source.names, offset, time)
   0 <= track.node < nodes.size
     and edges.size == nodes.size + 1
     and edges[track.node] <= at < edges[track.node + 1]
-    and source.mark(place) == track.keyed.mark
+    and source.bookmark(place) == track.keyed.bookmark
     and (nodes[track.node].next is not :split or key == track.keyed.key)
     and @is_level_for(source.names, is_level, offset, time)
 }
@@ -449,7 +452,7 @@ proof fn Plan.entry_is(
   require source.can_sort(entries), 0 <= at < entries.count()
 
   spec range = range_of(outcome, ends)
-  spec node = @track(source.names, source.mark(entries.places[at]).start, time).node
+  spec node = @track(source.names, source.bookmark(entries.places[at]).start, time).node
   claim @is_on_track(
     source,
     edges_of(outcome.bounds, ends),
@@ -496,7 +499,7 @@ proof fn Plan.follows_read(
   }
 
   require not is_level or every place in before.places[range.0..range.1] {
-    source.mark(place).cursor == source.mark(place).start + reading.depth
+    source.bookmark(place).cursor == source.bookmark(place).start + reading.depth
   }
 
   claim source.keeps_names(before.places, after.places, range.0, range.1)
@@ -533,8 +536,8 @@ proof fn Plan.follows_rewind(
   require after.has_sizes_of(before), after.is_same_outside(before, range.0, range.1)
   require every at in range.0..range.1 {
     after.places[at] >= 0
-      and source.mark(after.places[at])
-        == source.mark(before.places[at]).rewound(source.names, stage)
+      and source.bookmark(after.places[at])
+        == source.bookmark(before.places[at]).rewound(source.names, stage)
   }
 
   claim source.keeps_names(before.places, after.places, range.0, range.1)

@@ -29,13 +29,13 @@ spec fn window_at(windows: [u8], number: Int) -> [u8] {
   windows[window * number..window * number + window]
 }
 
-spec fn has_prefix(names: Names, prefix: Prefix, mark: Bookmark) -> Bool {
+spec fn has_prefix(names: Names, prefix: Prefix, bookmark: Bookmark) -> Bool {
   if not prefix.is_folders {
-    return are_alike(names, mark.cursor, prefix.from, prefix.size)
+    return are_alike(names, bookmark.cursor, prefix.from, prefix.size)
   }
 
-  at = mark.cursor - prefix.behind
-  (at == mark.start or (at > mark.start and names.is_slash(at - 1)))
+  at = bookmark.cursor - prefix.behind
+  (at == bookmark.start or (at > bookmark.start and names.is_slash(at - 1)))
     and are_same(names, at, prefix.from, prefix.size)
 }
 
@@ -49,10 +49,10 @@ spec fn has_window(
 ) -> Bool {
   opaque
 
-  cursor = source.mark(place).cursor
+  cursor = source.bookmark(place).cursor
   is_stray
     or cursor > last_cursor(source, prefix)
-    or (has_prefix(source.names, prefix, source.mark(place))
+    or (has_prefix(source.names, prefix, source.bookmark(place))
       and piece_rows.is_window(source.names, cursor + prefix.size - prefix.behind, bytes))
 }
 
@@ -76,11 +76,11 @@ proof fn adds_window(
   require every i in 0..next { has_bit(strays, i) == has_bit(earlier_strays, i) }
   require windows[..window * next] == earlier[..window * next]
 
-  spec cursor = source.mark(places[next]).cursor
+  spec cursor = source.bookmark(places[next]).cursor
 
   require has_bit(strays, next)
     or cursor > last_cursor(source, prefix)
-    or (has_prefix(source.names, prefix, source.mark(places[next]))
+    or (has_prefix(source.names, prefix, source.bookmark(places[next]))
       and piece_rows.is_window(
         source.names,
         cursor + prefix.size - prefix.behind,
@@ -100,28 +100,28 @@ proof fn window_is_read(
   key: u64,
   size: Int,
 ) {
-  spec mark = source.mark(place)
+  spec bookmark = source.bookmark(place)
   spec moved = Bookmark {
-    start: mark.start,
-    cursor: mark.cursor + prefix.size - prefix.behind + size,
+    start: bookmark.start,
+    cursor: bookmark.cursor + prefix.size - prefix.behind + size,
   }
 
   require source.can_advance(place),
     suits_rows(source, prefix),
-    mark.cursor <= last_cursor(source, prefix)
+    bookmark.cursor <= last_cursor(source, prefix)
   require has_window(source, prefix, place, false, bytes),
     piece_rows.is_plain_reading(source.names, bytes, key, size)
 
-  claim read_next(source.names, :pieces, prefix, mark) == Keyed { mark: moved, key }
+  claim read_next(source.names, :pieces, prefix, bookmark) == Keyed { bookmark: moved, key }
     and moved.is_in(source.names)
 
   if prefix.is_folders {
-    folder_leaps.passes_if_same(source.names, prefix, mark)
+    folder_leaps.passes_if_same(source.names, prefix, bookmark)
   } else {
-    leaps.passes_if_alike(source.names, prefix, 0, mark.cursor)
+    leaps.passes_if_alike(source.names, prefix, 0, bookmark.cursor)
   }
 
-  ties.reading_moves_on(source.names, :pieces, prefix, mark)
+  ties.reading_moves_on(source.names, :pieces, prefix, bookmark)
 }
 
 proof fn clears_first_bit(bits: u64) {

@@ -6,7 +6,7 @@ pub proof fn Source.reordering_keeps_names(self, before: [Int], after: [Int], fr
   require is_permutation(after[from..to], before[from..to])
   claim @keeps_names(before, after, from, to)
 
-  permutation_map(after[from..to], before[from..to], place => @mark(place).start)
+  permutation_map(after[from..to], before[from..to], place => @bookmark(place).start)
 }
 
 pub proof fn Source.moving_cursors_keeps_names(
@@ -19,7 +19,7 @@ pub proof fn Source.moving_cursors_keeps_names(
   require 0 <= from <= to <= before.size, after.size == before.size, @can_advance_all(before)
   require every at in 0..after.size { from <= at < to or after[at] == before[at] }
   require every at in from..to {
-    @can_advance(after[at]) and @mark(after[at]).start == @mark(before[at]).start
+    @can_advance(after[at]) and @bookmark(after[at]).start == @bookmark(before[at]).start
   }
 
   claim @keeps_names(before, after, from, to)
@@ -61,17 +61,17 @@ pub spec fn Source.earlier_index(
     @was_there(before, after, from, to, at)
   }
 
-  claim @mark(before[result]).start == @mark(after[at]).start by {
+  claim @bookmark(before[result]).start == @bookmark(after[at]).start by {
     @was_there(before, after, from, to, at)
   }
 
   if not from <= at < to { return at }
-  from + (@starts(before[from..to]).find_where(start => start == @mark(after[at]).start) else 0)
+  from + (@starts(before[from..to]).find_where(start => start == @bookmark(after[at]).start) else 0)
 }
 
 proof fn Source.was_there(self, before: [Int], after: [Int], from: Int, to: Int, at: Int) {
   require @keeps_names(before, after, from, to)
-  claim if from <= at < to { @starts(before[from..to]).has(@mark(after[at]).start) }
+  claim if from <= at < to { @starts(before[from..to]).has(@bookmark(after[at]).start) }
 }
 
 proof fn none_differ(differences: Int, a: Int, b: Int) {
