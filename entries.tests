@@ -42,7 +42,7 @@ test "a split makes three parts, and keeps every entry" (seed: u32, size: u8, ki
   expect entries.keys[..from] == keys[..from] and entries.keys[to..end] == keys[to..end]
 }
 
-test "a few entries are sorted by key, and the first of each key is marked" {
+test "a few entries are sorted by key, and the first of each key is flagged" {
   size = each(0..few + 1)
   var rng = random.new(1)
   given = any_keys(edit rng, 2 * margin + size, each(1, 6, 1000))

@@ -158,14 +158,14 @@ pub inline fn read_spelling(names: Names, cursor: Int) -> Reading {
   claim result == bytes_reading(names, :spelling, cursor)
 
   word = names.word_at(cursor)
-  in_name = words.count_unmarked(words.mark_equal(word, names.terminator))
+  in_name = words.count_unflagged(words.flag_equal(word, names.terminator))
   var count = in_name
   if names.are_paths() {
-    count = min(count, words.count_unmarked(words.mark_equal(word, '/')))
+    count = min(count, words.count_unflagged(words.flag_equal(word, '/')))
   }
 
   if names.is_windows() {
-    count = min(count, words.count_unmarked(words.mark_equal(word, '\\')))
+    count = min(count, words.count_unflagged(words.flag_equal(word, '\\')))
   }
 
   prove count == min(names.end(cursor) - cursor, 8)

@@ -181,8 +181,8 @@ inline fn after_last_mark(text: [u8], start: Size, at: Size) -> Size {
     decreases end
 
     block = text[end - 32..end]
-    marks = masks.bitmask_x32(k => is_mark(block[k], true))
-    if marks != 0 { return max(start, end - marks.leading_zeros()) }
+    flags = masks.bitmask_x32(k => is_mark(block[k], true))
+    if flags != 0 { return max(start, end - flags.leading_zeros()) }
     end -= 32
   }
 

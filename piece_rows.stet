@@ -267,7 +267,7 @@ inline fn encode_lane(all_codes: u64, all_digits: u64, later_digits: u64, ends: 
   digits = slots_in_name(all_digits, ends)
   more_digits = count_more_digits(digits, later_digits)
   lengths = count_lengths(digits, more_digits)
-  firsts = mark_firsts(digits, more_digits)
+  firsts = mask_firsts(digits, more_digits)
   proof lane.has_parts(digits, more_digits, lengths, firsts)
   key = with_markers(codes, firsts, lengths)
   (filler, left) = find_unread(digits, firsts, more_digits)
@@ -315,7 +315,7 @@ inline fn count_lengths(digits: u64, more_digits: u64) -> u64 {
 }
 
 // Returns a mask of the slots in which a number of several digits starts.
-inline fn mark_firsts(digits: u64, more_digits: u64) -> u64 {
+inline fn mask_firsts(digits: u64, more_digits: u64) -> u64 {
   proved require is_mask(digits), more_digits <= 4
   claim every k in 0..8 {
     slot(result, k) == if starts_number(digits, more_digits, k) { 0xff } else { 0 }

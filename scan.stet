@@ -104,37 +104,37 @@ simd fn find_terminators(text: [u8], from: Size, terminator: u8) -> List<u16> {
 
     text.prefetch(from + at + lookahead)
     block = section[at..at + 64]
-    var marks = masks.bitmask_x64(k => block[k] == terminator)
-    end = count + marks.count_ones()
+    var flags = masks.bitmask_x64(k => block[k] == terminator)
+    end = count + flags.count_ones()
 
     // Four positions are written whether or not there are so many, since a branch on each would
     // often be mispredicted. The spare ones are written over later.
     spec first = count
     spec earlier = batch[..count]
-    spec all_marks = marks
+    spec all_flags = flags
     loop {
       invariant first <= count <= first + 60
         and (count - first) % 4 == 0
         and batch[..first] == earlier
-      invariant marks == without_first(all_marks, count - first)
-      invariant every k in first..count { batch[k] == at + nth_bit(all_marks, k - first) % 64 }
+      invariant flags == without_first(all_flags, count - first)
+      invariant every k in first..count { batch[k] == at + nth_bit(all_flags, k - first) % 64 }
       decreases first + 64 - count
 
       edit slots = batch[count..count + 4]
       for k in 0..4 {
-        invariant marks == without_first(all_marks, count - first + k)
-        invariant every j in 0..k { slots[j] == at + nth_bit(all_marks, count - first + j) % 64 }
+        invariant flags == without_first(all_flags, count - first + k)
+        invariant every j in 0..k { slots[j] == at + nth_bit(all_flags, count - first + j) % 64 }
 
-        slots[k] = u16(at + marks.trailing_zeros() % 64)
-        marks = masks.clear_first_set_bit(marks)
+        slots[k] = u16(at + flags.trailing_zeros() % 64)
+        flags = masks.clear_first_set_bit(flags)
       }
 
       count += 4
-      proof marks_left(all_marks, count - first)
-      if marks == 0 { break }
+      proof flags_left(all_flags, count - first)
+      if flags == 0 { break }
     }
 
-    proof block_is_listed(section, terminator, found + earlier, at, all_marks, batch[first..end])
+    proof block_is_listed(section, terminator, found + earlier, at, all_flags, batch[first..end])
     prove found + batch[..end] == found + earlier + batch[first..end]
     count = end
     at += 64

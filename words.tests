@@ -6,7 +6,7 @@ test "every byte is judged by itself, wherever it is in a word" {
       bytes[at] = u8(value)
       word = bytes.load_le64(0)
       expect count_digits(word) == (bytes.find_where(byte => not byte.is_digit()) else 8)
-      expect count_unmarked(mark_equal(word, u8(value))) == bytes.find_or_end(u8(value))
+      expect count_unflagged(flag_equal(word, u8(value))) == bytes.find_or_end(u8(value))
     }
   }
 }

@@ -290,7 +290,7 @@ spec fn Lane.code(self, k: Int) -> u8 {
   )
 }
 
-spec fn Lane.is_marked(self, k: Int) -> Bool {
+spec fn Lane.has_marker(self, k: Int) -> Bool {
   not @has_ended(k) and @digits_before(k) == 0 and @run(k) > 1
 }
 
@@ -326,7 +326,7 @@ proof fn Lane.has_parts(self, digits: u64, more_digits: u64, lengths: u64, first
   }
 
   claim every k in 0..8 {
-    slot(firsts, k) == if @is_marked(k) { 0xff } else { 0 }
+    slot(firsts, k) == if @has_marker(k) { 0xff } else { 0 }
   } by {
     @has_run(digits, more_digits, k)
   }
@@ -369,9 +369,9 @@ proof fn Lane.code_by_parts(self, k: Int) {
   claim @code(k)
     == if @is_filled(k) {
       0xff
-    } else if @is_marked(k) {
+    } else if @has_marker(k) {
       marker_base + @run(k)
-    } else if k > 0 and @is_marked(k - 1) {
+    } else if k > 0 and @has_marker(k - 1) {
       (byte_of(@codes, k - 1) <<% 4) | (byte_of(@codes, k) & 0x0f)
     } else if @has_ended(k) {
       0
@@ -379,7 +379,7 @@ proof fn Lane.code_by_parts(self, k: Int) {
       byte_of(@codes, k)
     }
 
-  claim if k > 0 and @is_marked(k - 1) { not @has_ended(k) }
+  claim if k > 0 and @has_marker(k - 1) { not @has_ended(k) }
 }
 
 spec fn Lane.unread(self) -> Int {

@@ -56,71 +56,71 @@ proof fn follows_terminator(text: [u8], terminator: u8, from: Int, number: Int, 
   claim is_start(text, terminator, 1 + text[..from].count_of(terminator) + number, from + at + 1)
 }
 
-spec fn without_first(marks: u64, count: Int) -> u64 {
-  if count <= 0 { marks } else { masks.clear_first_set_bit(without_first(marks, count - 1)) }
+spec fn without_first(flags: u64, count: Int) -> u64 {
+  if count <= 0 { flags } else { masks.clear_first_set_bit(without_first(flags, count - 1)) }
 }
 
-spec fn nth_bit(marks: u64, number: Int) -> Int { without_first(marks, number).trailing_zeros() }
+spec fn nth_bit(flags: u64, number: Int) -> Int { without_first(flags, number).trailing_zeros() }
 
-proof fn one_fewer(marks: u64) {
-  claim masks.clear_first_set_bit(marks).count_ones() == max(marks.count_ones() - 1, 0) by bits
-  claim (marks == 0) == (marks.count_ones() == 0) by bits
+proof fn one_fewer(flags: u64) {
+  claim masks.clear_first_set_bit(flags).count_ones() == max(flags.count_ones() - 1, 0) by bits
+  claim (flags == 0) == (flags.count_ones() == 0) by bits
 }
 
-proof fn marks_left(marks: u64, count: Int) {
+proof fn flags_left(flags: u64, count: Int) {
   require count >= 0
-  claim without_first(marks, count).count_ones() == max(marks.count_ones() - count, 0)
-  claim (without_first(marks, count) == 0) == (count >= marks.count_ones())
+  claim without_first(flags, count).count_ones() == max(flags.count_ones() - count, 0)
+  claim (without_first(flags, count) == 0) == (count >= flags.count_ones())
 
-  one_fewer(without_first(marks, count))
+  one_fewer(without_first(flags, count))
   if count > 0 {
-    marks_left(marks, count - 1)
-    one_fewer(without_first(marks, count - 1))
+    flags_left(flags, count - 1)
+    one_fewer(without_first(flags, count - 1))
   }
 }
 
-proof fn first_mark(marks: u64, k: Int) {
+proof fn first_flag(flags: u64, k: Int) {
   require 0 <= k < 64
-  claim if k <= marks.trailing_zeros() {
-    has_bit(marks, k) == (k == marks.trailing_zeros())
+  claim if k <= flags.trailing_zeros() {
+    has_bit(flags, k) == (k == flags.trailing_zeros())
   } by bits
 
-  claim has_bit(masks.clear_first_set_bit(marks), k)
-    == (has_bit(marks, k) and k > marks.trailing_zeros()) by bits
+  claim has_bit(masks.clear_first_set_bit(flags), k)
+    == (has_bit(flags, k) and k > flags.trailing_zeros()) by bits
 }
 
-// The mark that has `number` others before it is the terminator that has as many.
-proof fn mark_is_terminator(text: [u8], terminator: u8, at: Int, marks: u64, number: Int) {
-  require 0 <= at <= text.size - 64, 0 <= number <= marks.count_ones()
-  require every k in 0..64 { has_bit(marks, k) == (text[at + k] == terminator) }
+// The flag that has `number` others before it is the terminator that has as many.
+proof fn flag_is_terminator(text: [u8], terminator: u8, at: Int, flags: u64, number: Int) {
+  require 0 <= at <= text.size - 64, 0 <= number <= flags.count_ones()
+  require every k in 0..64 { has_bit(flags, k) == (text[at + k] == terminator) }
   decreases number
 
-  spec bit = nth_bit(marks, number)
+  spec bit = nth_bit(flags, number)
   claim every k in 0..64 {
-    has_bit(without_first(marks, number), k) == (k >= bit and text[at + k] == terminator)
+    has_bit(without_first(flags, number), k) == (k >= bit and text[at + k] == terminator)
   }
 
   claim text[..at + bit].count_of(terminator) == text[..at].count_of(terminator) + number
-  claim if number < marks.count_ones() {
+  claim if number < flags.count_ones() {
     bit < 64 and text[at + bit] == terminator
   } else {
     bit == 64
   }
 
-  marks_left(marks, number)
-  rest = without_first(marks, number)
+  flags_left(flags, number)
+  rest = without_first(flags, number)
   prove every k in 0..bit { not has_bit(rest, k) }
-  if bit < 64 { first_mark(rest, bit) }
+  if bit < 64 { first_flag(rest, bit) }
   if number == 0 {
     prove every i in at..at + bit { text[i] != terminator }
     count_stays(text, terminator, at, at + bit)
   } else {
-    mark_is_terminator(text, terminator, at, marks, number - 1)
-    last = nth_bit(marks, number - 1)
+    flag_is_terminator(text, terminator, at, flags, number - 1)
+    last = nth_bit(flags, number - 1)
     prove every k in 0..64 {
       has_bit(rest, k) == (k > last and text[at + k] == terminator)
     } by {
-      first_mark(without_first(marks, number - 1), k)
+      first_flag(without_first(flags, number - 1), k)
     }
 
     count_stays(text, terminator, at + last + 1, at + bit)
@@ -132,19 +132,19 @@ proof fn block_is_listed(
   terminator: u8,
   earlier: [u16],
   at: Int,
-  marks: u64,
+  flags: u64,
   added: [u16],
 ) {
   require at <= text.size - 64, are_terminators(text, terminator, earlier, at)
-  require every k in 0..64 { has_bit(marks, k) == (text[at + k] == terminator) }
-  require added.size == marks.count_ones()
-  require every k, position in added { position == at + nth_bit(marks, k) % 64 }
+  require every k in 0..64 { has_bit(flags, k) == (text[at + k] == terminator) }
+  require added.size == flags.count_ones()
+  require every k, position in added { position == at + nth_bit(flags, k) % 64 }
   claim are_terminators(text, terminator, earlier + added, at + 64)
 
-  mark_is_terminator(text, terminator, at, marks, added.size)
+  flag_is_terminator(text, terminator, at, flags, added.size)
   prove every k, position in added {
     is_terminator(text, terminator, earlier.size + k, position)
   } by {
-    mark_is_terminator(text, terminator, at, marks, k)
+    flag_is_terminator(text, terminator, at, flags, k)
   }
 }
