@@ -8,30 +8,31 @@ import ./keys { slot }
 import ./names { Names }
 import ./pieces { code_of, digits_before, ended, has_ended, horizon, marker_base, spot }
 
-// How many bytes of each name are looked at.
-pub const window = 16
+// A snippet is the bytes at a name's cursor that are looked at.
+pub const snippet_size = 16
 
 const ones: u64 = 0x0101_0101_0101_0101
 const low_nibbles: u64 = ones * 0x0f
 
-type Position = u8 where it < window
+type Position = u8 where it < snippet_size
 
-// For each set of leading zeros among a window's first twelve bytes, the positions of the bytes
+// For each set of leading zeros among a snippet's first twelve bytes, the positions of the bytes
 // that the twelve codes up to the horizon stand for. The last four items are how many bytes the
-// first eight codes take up, or 0 if the window is too short for them.
+// first eight codes take up, or 0 if the snippet is too short for them.
 const squeezes = Squeezes { orders: List.filled_by(1 << horizon, zeros => squeeze(zeros)) }
 
 // The build checks this of the table, and proofs then rely on it.
-type Squeezes { orders: List<[Position; window]> }
+type Squeezes { orders: List<[Position; snippet_size]> }
   where orders.size == 1 << horizon and are_squeezes(orders)
 
-pub type Advance = Int where 0 <= it < window
+pub type Advance = Int where 0 <= it < snippet_size
 
 // `sizes` is how far each cursor moves. The lanes in `hard` have to be read the plain way.
 pub data RowKeys { keys: [u64; 8], sizes: [Advance; 8], hard: u8 }
 
-pub spec fn is_window(names: Names, cursor: Int, bytes: [u8]) -> Bool {
-  0 <= cursor <= names.text.size - window and bytes == names.text[cursor..cursor + window]
+pub spec fn is_snippet(names: Names, cursor: Int, bytes: [u8]) -> Bool {
+  0 <= cursor <= names.text.size - snippet_size
+    and bytes == names.text[cursor..cursor + snippet_size]
 }
 
 // Wherever the text has these bytes, the plain way reads this key from it and moves as far.
@@ -39,22 +40,22 @@ pub spec fn is_plain_reading(names: Names, bytes: [u8], key: u64, size: Int) -> 
   opaque
 
   every cursor in 0..names.text.size {
-    if is_window(names, cursor, bytes) {
+    if is_snippet(names, cursor, bytes) {
       pieces.pieces_reading(names, cursor).key == key
         and pieces.pieces_reading(names, cursor).cursor == cursor + size
     }
   }
 }
 
-// Takes a window of text from each name's cursor. A lane is hard if its key would take up more than
-// four leading zeros, or starts with a long number.
-pub inline fn read_row(windows: [u8], names: Names) -> RowKeys {
-  require windows.size == 8 * window
+// Takes a snippet of text from each name's cursor. A lane is hard if its key would take up more
+// than four leading zeros, or starts with a long number.
+pub inline fn read_row(snippets: [u8], names: Names) -> RowKeys {
+  require snippets.size == 8 * snippet_size
   claim every lane in 0..8 {
     has_bit(result.hard, lane)
       or is_plain_reading(
         names,
-        windows[window * lane..window * lane + window],
+        snippets[snippet_size * lane..snippet_size * lane + snippet_size],
         result.keys[lane],
         result.sizes[lane],
       )
@@ -64,30 +65,32 @@ pub inline fn read_row(windows: [u8], names: Names) -> RowKeys {
 
   var heads = [u8(0); 64], tails = [u8(0); 64]
   for half in 0..2 {
-    invariant every done in 0..4 * half { is_lane_squeezed(names, windows, heads, tails, done) }
+    invariant every done in 0..4 * half { is_lane_squeezed(names, snippets, heads, tails, done) }
 
-    zeros = find_leading_zeros(windows[64 * half..][..64])
+    zeros = find_leading_zeros(snippets[64 * half..][..64])
     for quarter in 0..4 {
       invariant every done in 0..4 * half + quarter {
-        is_lane_squeezed(names, windows, heads, tails, done)
+        is_lane_squeezed(names, snippets, heads, tails, done)
       }
 
       lane = 4 * half + quarter
-      order = squeezes.orders[Int((zeros >> (window * quarter)) & 0xfff)]
-      var bytes = [u8(0); window], squeezed = [u8(0); window]
-      for k in 0..window { bytes[k] = windows[window * lane + k] }
-      for k in 0..window { squeezed[k] = bytes[Int(order[k])] }
-      for k in 0..window {
-        invariant every j in 0..window {
+      order = squeezes.orders[Int((zeros >> (snippet_size * quarter)) & 0xfff)]
+      var bytes = [u8(0); snippet_size], squeezed = [u8(0); snippet_size]
+      for k in 0..snippet_size { bytes[k] = snippets[snippet_size * lane + k] }
+      for k in 0..snippet_size { squeezed[k] = bytes[Int(order[k])] }
+      for k in 0..snippet_size {
+        invariant every j in 0..snippet_size {
           squeezed[j] == if horizon <= j < k { order[j] } else { bytes[Int(order[j])] }
         }
 
         squeezed[k] = if k < horizon { squeezed[k] } else { order[k] }
       }
 
-      spec own = windows[window * lane..window * lane + window]
-      spec own_zeros = Int((zeros >> (window * quarter)) & 0xfff)
-      prove windows[64 * half..][..64][window * quarter..window * quarter + window] == own
+      spec own = snippets[snippet_size * lane..snippet_size * lane + snippet_size]
+      spec own_zeros = Int((zeros >> (snippet_size * quarter)) & 0xfff)
+      prove snippets[64 * half..][..64][
+        snippet_size * quarter..snippet_size * quarter + snippet_size
+      ] == own
       proof lane_is_squeezed(names, own, own_zeros, order, squeezed)
       spec earlier_heads = heads
       spec earlier_tails = tails
@@ -103,9 +106,9 @@ pub inline fn read_row(windows: [u8], names: Names) -> RowKeys {
   }
 
   prove every lane in 0..8 { ends_with_positions(tails.load_le64(8 * lane)) } by {
-    unfold is_squeezed_window(
+    unfold is_squeezed_snippet(
       names,
-      windows[window * lane..window * lane + window],
+      snippets[snippet_size * lane..snippet_size * lane + snippet_size],
       heads.load_le64(8 * lane),
       tails.load_le64(8 * lane),
     )
@@ -116,7 +119,7 @@ pub inline fn read_row(windows: [u8], names: Names) -> RowKeys {
     has_bit(found.hard, lane)
       or is_plain_reading(
         names,
-        windows[window * lane..window * lane + window],
+        snippets[snippet_size * lane..snippet_size * lane + snippet_size],
         found.keys[lane],
         found.sizes[lane],
       )
@@ -124,7 +127,7 @@ pub inline fn read_row(windows: [u8], names: Names) -> RowKeys {
     if not has_bit(found.hard, lane) {
       lane_is_plain(
         names,
-        windows[window * lane..window * lane + window],
+        snippets[snippet_size * lane..snippet_size * lane + snippet_size],
         heads.load_le64(8 * lane),
         tails.load_le64(8 * lane),
         found.keys[lane],
@@ -136,28 +139,28 @@ pub inline fn read_row(windows: [u8], names: Names) -> RowKeys {
   found
 }
 
-// Returns a bit for each zero that leads a number, in four windows. A number's last digit is kept.
-inline fn find_leading_zeros(windows: [u8]) -> u64 {
-  require windows.size == 64
+// Returns a bit for each zero that leads a number, in four snippets. A number's last digit is kept.
+inline fn find_leading_zeros(snippets: [u8]) -> u64 {
+  require snippets.size == 64
   claim every quarter in 0..4 {
     are_leading_zeros(
-      windows[window * quarter..window * quarter + window],
-      Int((result >> (window * quarter)) & 0xfff),
+      snippets[snippet_size * quarter..snippet_size * quarter + snippet_size],
+      Int((result >> (snippet_size * quarter)) & 0xfff),
     )
   }
 
   claim never panics
 
-  digits = masks.bitmask_x64(k => windows[k].is_digit())
-  zeros = masks.bitmask_x64(k => windows[k] == '0')
+  digits = masks.bitmask_x64(k => snippets[k].is_digit())
+  zeros = masks.bitmask_x64(k => snippets[k] == '0')
   leading = keep_leading(zeros, digits)
   prove every quarter in 0..4 {
     are_leading_zeros(
-      windows[window * quarter..window * quarter + window],
-      Int((leading >> (window * quarter)) & 0xfff),
+      snippets[snippet_size * quarter..snippet_size * quarter + snippet_size],
+      Int((leading >> (snippet_size * quarter)) & 0xfff),
     )
   } by {
-    quarter_has_leading_zeros(windows, zeros, digits, leading, quarter)
+    quarter_has_leading_zeros(snippets, zeros, digits, leading, quarter)
   }
 
   leading
@@ -176,7 +179,7 @@ inline fn keep_leading(all_zeros: u64, digits: u64) -> u64 {
 }
 
 // Each name has eight bytes of `heads`, which its key is made from, and the rest of its squeezed
-// window in `tails`. A mask here has 0xff in each byte that it includes.
+// snippet in `tails`. A mask here has 0xff in each byte that it includes.
 inline fn encode(heads: [u8; 64], tails: [u8; 64], names: Names) -> RowKeys {
   proved require every lane in 0..8 { ends_with_positions(tails.load_le64(8 * lane)) }
   claim every lane in 0..8 {
@@ -375,8 +378,8 @@ inline fn with_markers(codes: u64, firsts: u64, lengths: u64) -> u64 {
 
 inline fn sum_of_bytes(word: u64) -> u64 { (word *% ones) >> 56 }
 
-fn squeeze(zeros: Int) -> [Position; window] {
-  var order: [Position; window] = [0; window], kept = 0
+fn squeeze(zeros: Int) -> [Position; snippet_size] {
+  var order: [Position; snippet_size] = [0; snippet_size], kept = 0
   for at in 0..horizon {
     if kept < 8 and (zeros >> at) & 1 == 0 {
       order[kept] = u8(at)

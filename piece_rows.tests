@@ -3,13 +3,13 @@ import ./names { Order, Terminator }
 import ./samples { names_in }
 
 // Returns the lanes that were hard.
-fn expect_as_plain(windows: [u8], terminator: Terminator, order: Order) -> u8 {
-  source = names_in(windows, order, terminator)
-  found = read_row(windows, source)
+fn expect_as_plain(snippets: [u8], terminator: Terminator, order: Order) -> u8 {
+  source = names_in(snippets, order, terminator)
+  found = read_row(snippets, source)
   for lane in 0..8 {
     if (found.hard >> lane) & 1 == 1 { continue }
-    plain = pieces.read_pieces(source, window * lane)
-    expect (found.keys[lane], window * lane + found.sizes[lane]) == (plain.key, plain.cursor)
+    plain = pieces.read_pieces(source, snippet_size * lane)
+    expect (found.keys[lane], snippet_size * lane + found.sizes[lane]) == (plain.key, plain.cursor)
   }
 
   found.hard
@@ -31,6 +31,6 @@ test "rows with many digits and zeros get the plain keys" (seed: u32, order: Ord
 }
 
 test "ordinary names aren't left to the plain way" {
-  windows = ["2024-03-09/Shoot", "IMG_0042.JPG\n/sr", "v2.10 (3).pdf\npa", "20240309_0915.jp"]
-  expect expect_as_plain(windows.join("").repeat(2), '\n', each(Order.all)) == 0
+  snippets = ["2024-03-09/Shoot", "IMG_0042.JPG\n/sr", "v2.10 (3).pdf\npa", "20240309_0915.jp"]
+  expect expect_as_plain(snippets.join("").repeat(2), '\n', each(Order.all)) == 0
 }

@@ -1,4 +1,4 @@
-// Reads keys of pieces for eight names at once. The text at each cursor is first copied to one
+// Reads keys of pieces for eight names at once. A snippet of each is first copied to one
 // buffer, for piece_rows.stet to encode. The few names that this doesn't suit are read singly.
 
 part proofs/row_reading
@@ -8,7 +8,7 @@ import ./folder_leaps
 import ./leaps { Prefix }
 import ./names { Names }
 import ./path_order { is_mark }
-import ./piece_rows { read_row, window }
+import ./piece_rows { read_row, snippet_size }
 import ./places { Bookmark }
 import ./prefix_starts { PrefixStart, block_size }
 import ./reading { has_read, read_singly }
@@ -23,7 +23,7 @@ const lookahead = 64
 // How far past a cursor the text is fetched, which is enough for the next few keys too.
 const reach = 48
 
-// A vector load has to wait for narrower stores to finish, so this many windows are copied before
+// A vector load has to wait for narrower stores to finish, so this many snippets are copied before
 // the first is used.
 const batch_size = 64
 
@@ -54,7 +54,7 @@ pub fn read_rows(
 
   // Rows are always written whole, so the one after the range is put back at the end.
   (next_keys, next_places) = (row_at(keys, count), row_at(places, count))
-  var windows = [u8(0); batch_size * window]
+  var snippets = [u8(0); batch_size * snippet_size]
   for from in 0..count by batch_size {
     invariant every at in min(from, count + 8)..places.size {
       keys[at] == (old keys)[at] and places[at] == (old places)[at]
@@ -63,7 +63,7 @@ pub fn read_rows(
     size = min(batch_size, count - from)
     edit batch_keys = keys[from..from + batch_size]
     edit batch_places = places[from..from + batch_size + lookahead]
-    read_batch(source, edit batch_keys, edit batch_places, size, prefix, edit windows)
+    read_batch(source, edit batch_keys, edit batch_places, size, prefix, edit snippets)
   }
 
   put_row(edit keys, count, next_keys)
@@ -76,11 +76,11 @@ inline fn read_batch(
   edit places: [Int],
   count: BatchSize,
   prefix: Prefix,
-  edit windows: [u8],
+  edit snippets: [u8],
 ) {
   proved require keys.size == batch_size,
     places.size == batch_size + lookahead,
-    windows.size == batch_size * window
+    snippets.size == batch_size * snippet_size
   proved require source.can_pack_offsets(),
     source.can_advance_all(places),
     suits_rows(source, prefix)
@@ -93,8 +93,8 @@ inline fn read_batch(
   claim never panics
   claim terminates
 
-  strays = copy_windows(source, places, count, prefix, edit windows)
-  var hard = encode_windows(source, windows, count, prefix, strays, edit keys, edit places)
+  strays = copy_snippets(source, places, count, prefix, edit snippets)
+  var hard = encode_snippets(source, snippets, count, prefix, strays, edit keys, edit places)
   while hard != 0 {
     invariant every at in 0..count {
       is_read_unless(source, has_bit(hard, at), prefix, (old places)[at], keys[at], places[at])
@@ -110,32 +110,32 @@ inline fn read_batch(
   }
 }
 
-// A name whose cursor is past this gets another's window, and is then read singly.
+// A name whose cursor is past this gets another's snippet, and is then read singly.
 pub inline fn last_cursor(source: Source, prefix: Prefix) -> Int {
   source.names.text.size - block_size - prefix.size
 }
 
 // Copies the text that follows the prefix in each name. Returns a bit for each name that doesn't
 // have the prefix, or spells its numbers another way.
-simd fn copy_windows(
+simd fn copy_snippets(
   source: Source,
   places: [Int],
   count: BatchSize,
   prefix: Prefix,
-  edit windows: [u8],
+  edit snippets: [u8],
 ) -> u64 {
-  proved require places.size == batch_size + lookahead, windows.size == batch_size * window
+  proved require places.size == batch_size + lookahead, snippets.size == batch_size * snippet_size
   proved require source.can_advance_all(places), suits_rows(source, prefix)
 
   // Each kind of prefix gets its own copy of the loop, in which what it doesn't use is a constant.
   if prefix.size == 0 {
-    copy_each(source, places, count, Prefix { from: prefix.from, size: 0 }, edit windows)
+    copy_each(source, places, count, Prefix { from: prefix.from, size: 0 }, edit snippets)
   } else if not prefix.is_folders {
-    copy_each(source, places, count, Prefix { from: prefix.from, size: prefix.size }, edit windows)
+    copy_each(source, places, count, Prefix { from: prefix.from, size: prefix.size }, edit snippets)
   } else {
     folders = Prefix { ..prefix, is_folders: true }
     source.names.specialized(
-      names => copy_each(Source { ..source, names }, places, count, folders, edit windows)
+      names => copy_each(Source { ..source, names }, places, count, folders, edit snippets)
     )
   }
 }
@@ -145,13 +145,13 @@ inline fn copy_each(
   places: [Int],
   count: BatchSize,
   prefix: Prefix,
-  edit windows: [u8],
+  edit snippets: [u8],
 ) -> u64 {
-  require places.size == batch_size + lookahead, windows.size == batch_size * window
+  require places.size == batch_size + lookahead, snippets.size == batch_size * snippet_size
   require prefix.size <= block_size, prefix.from <= last_cursor(source, prefix)
   proved require source.can_advance_all(places), suits_rows(source, prefix)
   claim every at in 0..whole_rows(count) {
-    has_window(source, prefix, places[at], has_bit(result, at), window_at(windows, at))
+    has_snippet(source, prefix, places[at], has_bit(result, at), snippet_at(snippets, at))
   }
 
   claim never panics
@@ -162,12 +162,12 @@ inline fn copy_each(
   for row in 0..count.ceil_div(8) {
     for lane in 0..8 {
       number = 8 * row + lane
-      spec earlier = windows
+      spec earlier = snippets
       spec earlier_strays = strays
       at = where_prefix_is(source, places[number], prefix)
-      windows.chunk(number, window).copy_from(text[at + prefix.size..][..window])
+      snippets.chunk(number, snippet_size).copy_from(text[at + prefix.size..][..snippet_size])
       if not has_prefix_at(source, places[number], at, prefix, start) { strays |= u64(1) << number }
-      proof adds_window(source, prefix, places, earlier, windows, earlier_strays, strays, number)
+      proof adds_snippet(source, prefix, places, earlier, snippets, earlier_strays, strays, number)
     }
   }
 
@@ -209,22 +209,22 @@ inline fn has_prefix_at(
 }
 
 // Returns a bit for each entry that has to be read singly. Their places are left as they were.
-simd fn encode_windows(
+simd fn encode_snippets(
   source: Source,
-  windows: [u8],
+  snippets: [u8],
   count: BatchSize,
   prefix: Prefix,
   strays: u64,
   edit keys: [u64],
   edit places: [Int],
 ) -> u64 {
-  require places.size == batch_size + lookahead, windows.size == batch_size * window
+  require places.size == batch_size + lookahead, snippets.size == batch_size * snippet_size
   require keys.size == batch_size
   proved require source.can_pack_offsets(),
     source.can_advance_all(places),
     suits_rows(source, prefix)
   proved require every at in 0..whole_rows(count) {
-    has_window(source, prefix, places[at], has_bit(strays, at), window_at(windows, at))
+    has_snippet(source, prefix, places[at], has_bit(strays, at), snippet_at(snippets, at))
   }
 
   claim every at in 0..count {
@@ -250,24 +250,24 @@ simd fn encode_windows(
       source.names.text.prefetch(source.packing.cursor(place) + prefix.size + reach)
     }
 
-    row_windows = windows[window * at..][..8 * window]
+    row_snippets = snippets[snippet_size * at..][..8 * snippet_size]
     old_places = row_at(places, at)
     proof row_bits(strays, at)
     prove every lane in 0..8 { old_places[lane] == (old places)[at + lane] }
     prove every lane in 0..8 {
-      has_window(
+      has_snippet(
         source,
         prefix,
         old_places[lane],
         has_bit(u8.wrap(strays >> at), lane),
-        window_at(row_windows, lane),
+        snippet_at(row_snippets, lane),
       )
     } by {
-      prove window_at(row_windows, lane) == window_at(windows, at + lane)
+      prove snippet_at(row_snippets, lane) == snippet_at(snippets, at + lane)
     }
 
     (new_keys, new_places, hard) =
-      encode_row(source, row_windows, old_places, prefix, u8.wrap(strays >> at))
+      encode_row(source, row_snippets, old_places, prefix, u8.wrap(strays >> at))
     proof adds_row_bits(all_hard, hard, at)
     prove every i in at..at + 8 {
       is_read_unless(
@@ -292,17 +292,17 @@ simd fn encode_windows(
 // Returns a row's keys, its new places, and the lanes that have to be read singly.
 inline fn encode_row(
   source: Source,
-  windows: [u8],
+  snippets: [u8],
   places: [Int; 8],
   prefix: Prefix,
   strays: u8,
 ) -> ([u64; 8], [Int; 8], u8) {
-  proved require windows.size == 8 * window,
+  proved require snippets.size == 8 * snippet_size,
     source.can_pack_offsets(),
     source.can_advance_all(places),
     suits_rows(source, prefix)
   proved require every lane in 0..8 {
-    has_window(source, prefix, places[lane], has_bit(strays, lane), window_at(windows, lane))
+    has_snippet(source, prefix, places[lane], has_bit(strays, lane), snippet_at(snippets, lane))
   }
 
   claim every lane in 0..8 {
@@ -318,7 +318,7 @@ inline fn encode_row(
 
   claim never panics
 
-  found = source.names.specialized(names => read_row(windows, names))
+  found = source.names.specialized(names => read_row(snippets, names))
   near_end =
     lanes_where(places, place => source.packing.cursor(place) > last_cursor(source, prefix))
   hard = found.hard | near_end | strays
@@ -326,11 +326,11 @@ inline fn encode_row(
   for lane in 0..8 {
     size = if (hard >> lane) & 1 == 0 { prefix.size - prefix.behind + found.sizes[lane] } else { 0 }
     proof if not has_bit(hard, lane) {
-      window_is_read(
+      snippet_is_read(
         source,
         prefix,
         places[lane],
-        window_at(windows, lane),
+        snippet_at(snippets, lane),
         found.keys[lane],
         found.sizes[lane],
       )

@@ -4,11 +4,11 @@ part of piece_rows
 
 spec fn is_leading_mask(zeros: u64, digits: u64, leading: u64) -> Bool {
   every k in 0..64 {
-    k % window >= horizon
+    k % snippet_size >= horizon
       or has_bit(leading, k)
         == (has_bit(zeros, k)
           and has_bit(digits, k + 1)
-          and (k % window == 0 or not has_bit(digits, k - 1) or has_bit(leading, k - 1)))
+          and (k % snippet_size == 0 or not has_bit(digits, k - 1) or has_bit(leading, k - 1)))
   }
 }
 
@@ -17,7 +17,7 @@ spec fn is_set(bits: Int, k: Int) -> Bool { 0 <= k < horizon and (bits >> k) & 1
 spec fn are_leading_zeros(bytes: [u8], bits: Int) -> Bool {
   opaque
 
-  bytes.size == window and every k in 0..horizon {
+  bytes.size == snippet_size and every k in 0..horizon {
     is_set(bits, k)
       == (bytes[k] == '0'
         and bytes[k + 1].is_digit()
@@ -26,27 +26,27 @@ spec fn are_leading_zeros(bytes: [u8], bits: Int) -> Bool {
 }
 
 proof fn quarter_has_leading_zeros(
-  windows: [u8],
+  snippets: [u8],
   zeros: u64,
   digits: u64,
   leading: u64,
   quarter: Int,
 ) {
-  require windows.size == 64, 0 <= quarter < 4, is_leading_mask(zeros, digits, leading)
-  require every k in 0..64 { has_bit(zeros, k) == (windows[k] == '0') }
-  require every k in 0..64 { has_bit(digits, k) == windows[k].is_digit() }
+  require snippets.size == 64, 0 <= quarter < 4, is_leading_mask(zeros, digits, leading)
+  require every k in 0..64 { has_bit(zeros, k) == (snippets[k] == '0') }
+  require every k in 0..64 { has_bit(digits, k) == snippets[k].is_digit() }
 
-  spec bytes = windows[window * quarter..window * quarter + window]
-  spec bits = Int((leading >> (window * quarter)) & 0xfff)
+  spec bytes = snippets[snippet_size * quarter..snippet_size * quarter + snippet_size]
+  spec bits = Int((leading >> (snippet_size * quarter)) & 0xfff)
   claim are_leading_zeros(bytes, bits)
 }
 
 // Squeezing
 
-fn is_squeeze(zeros: Int, order: [Position; window]) -> Bool {
-  (every k in horizon..window { order[k] == order[window - 1] })
-    and (order[window - 1] == 0
-      or (order[window - 1] == Int(order[7]) + 1
+fn is_squeeze(zeros: Int, order: [Position; snippet_size]) -> Bool {
+  (every k in horizon..snippet_size { order[k] == order[snippet_size - 1] })
+    and (order[snippet_size - 1] == 0
+      or (order[snippet_size - 1] == Int(order[7]) + 1
         and (every k in 8..horizon { order[k] == Int(order[7]) + k - 7 })
         and every k in 0..8 {
           is_next_kept(zeros, if k == 0 { 0 } else { Int(order[k - 1]) + 1 }, order[k])
@@ -59,7 +59,7 @@ fn is_next_kept(zeros: Int, from: Int, kept: Position) -> Bool {
   }
 }
 
-fn are_squeezes(table: [[Position; window]]) -> Bool {
+fn are_squeezes(table: [[Position; snippet_size]]) -> Bool {
   every zeros in 0..table.size { is_squeeze(zeros, table[zeros]) }
 }
 
@@ -72,25 +72,31 @@ spec fn is_squeezed(names: Names, cursor: Int, head: u64, tail: u64) -> Bool {
 }
 
 spec fn ends_with_positions(tail: u64) -> Bool {
-  every k in 4..8 { byte_of(tail, k) < window }
+  every k in 4..8 { byte_of(tail, k) < snippet_size }
 }
 
-spec fn is_squeezed_window(names: Names, bytes: [u8], head: u64, tail: u64) -> Bool {
+spec fn is_squeezed_snippet(names: Names, bytes: [u8], head: u64, tail: u64) -> Bool {
   opaque
 
   ends_with_positions(tail) and every cursor in 0..names.text.size {
-    if is_window(names, cursor, bytes) and byte_of(tail, 7) != 0 {
+    if is_snippet(names, cursor, bytes) and byte_of(tail, 7) != 0 {
       is_squeezed(names, cursor, head, tail)
     }
   }
 }
 
-spec fn is_lane_squeezed(names: Names, windows: [u8], heads: [u8], tails: [u8], lane: Int) -> Bool {
-  require 0 <= lane < 8, windows.size == 8 * window, heads.size == 64, tails.size == 64
+spec fn is_lane_squeezed(
+  names: Names,
+  snippets: [u8],
+  heads: [u8],
+  tails: [u8],
+  lane: Int,
+) -> Bool {
+  require 0 <= lane < 8, snippets.size == 8 * snippet_size, heads.size == 64, tails.size == 64
 
-  is_squeezed_window(
+  is_squeezed_snippet(
     names,
-    windows[window * lane..window * lane + window],
+    snippets[snippet_size * lane..snippet_size * lane + snippet_size],
     heads.load_le64(8 * lane),
     tails.load_le64(8 * lane),
   )
@@ -104,7 +110,7 @@ proof fn kept_is_after_zeros(
   from: Int,
   kept: Int,
 ) {
-  require is_window(names, cursor, bytes),
+  require is_snippet(names, cursor, bytes),
     are_leading_zeros(bytes, zeros),
     0 <= from <= kept < horizon
   require every at in from..kept + 1 { is_set(zeros, at) == (at < kept) }
@@ -126,11 +132,11 @@ proof fn kept_is_spot(
   cursor: Int,
   bytes: [u8],
   zeros: Int,
-  order: [Position; window],
+  order: [Position; snippet_size],
   k: Int,
 ) {
-  require is_window(names, cursor, bytes), are_leading_zeros(bytes, zeros), 0 <= k < 8
-  require 0 <= zeros < 1 << horizon, is_squeeze(zeros, order), order[window - 1] != 0
+  require is_snippet(names, cursor, bytes), are_leading_zeros(bytes, zeros), 0 <= k < 8
+  require 0 <= zeros < 1 << horizon, is_squeeze(zeros, order), order[snippet_size - 1] != 0
   decreases k
   claim spot(names, cursor, k) == cursor + order[k] and not is_set(zeros, order[k])
 
@@ -143,22 +149,22 @@ proof fn lane_is_squeezed(
   names: Names,
   bytes: [u8],
   zeros: Int,
-  order: [Position; window],
+  order: [Position; snippet_size],
   squeezed: [u8],
 ) {
-  require bytes.size == window, squeezed.size == window
+  require bytes.size == snippet_size, squeezed.size == snippet_size
   require are_leading_zeros(bytes, zeros), 0 <= zeros < 1 << horizon, is_squeeze(zeros, order)
-  require every k in 0..window {
+  require every k in 0..snippet_size {
     squeezed[k] == if k < horizon { bytes[Int(order[k])] } else { order[k] }
   }
 
-  claim is_squeezed_window(names, bytes, squeezed.load_le64(0), squeezed.load_le64(8))
+  claim is_squeezed_snippet(names, bytes, squeezed.load_le64(0), squeezed.load_le64(8))
 
   (head, tail) = (squeezed.load_le64(0), squeezed.load_le64(8))
   loaded_word_has_bytes(squeezed, 0)
   loaded_word_has_bytes(squeezed, 8)
   prove every cursor in 0..names.text.size {
-    if is_window(names, cursor, bytes) and byte_of(tail, 7) != 0 {
+    if is_snippet(names, cursor, bytes) and byte_of(tail, 7) != 0 {
       is_squeezed(names, cursor, head, tail)
     }
   } by {
@@ -489,6 +495,6 @@ proof fn lane_is_encoded(names: Names, head: u64, tail: u64, lane: Lane, key: u6
 }
 
 proof fn lane_is_plain(names: Names, bytes: [u8], head: u64, tail: u64, key: u64, size: Int) {
-  require is_squeezed_window(names, bytes, head, tail), is_encoded(names, head, tail, key, size)
+  require is_squeezed_snippet(names, bytes, head, tail), is_encoded(names, head, tail, key, size)
   claim is_plain_reading(names, bytes, key, size)
 }

@@ -23,10 +23,10 @@ spec fn is_read_unless(
   if is_hard { place == before } else { has_read(source, :pieces, prefix, before, key, place) }
 }
 
-spec fn window_at(windows: [u8], number: Int) -> [u8] {
-  require 0 <= number, window * number + window <= windows.size
+spec fn snippet_at(snippets: [u8], number: Int) -> [u8] {
+  require 0 <= number, snippet_size * number + snippet_size <= snippets.size
 
-  windows[window * number..window * number + window]
+  snippets[snippet_size * number..snippet_size * number + snippet_size]
 }
 
 spec fn has_prefix(names: Names, prefix: Prefix, bookmark: Bookmark) -> Bool {
@@ -40,7 +40,7 @@ spec fn has_prefix(names: Names, prefix: Prefix, bookmark: Bookmark) -> Bool {
 }
 
 // The name has the prefix and `bytes` follow it, unless the name is to be read singly.
-spec fn has_window(
+spec fn has_snippet(
   source: Source,
   prefix: Prefix,
   place: Int,
@@ -53,46 +53,46 @@ spec fn has_window(
   is_stray
     or cursor > last_cursor(source, prefix)
     or (has_prefix(source.names, prefix, source.bookmark(place))
-      and piece_rows.is_window(source.names, cursor + prefix.size - prefix.behind, bytes))
+      and piece_rows.is_snippet(source.names, cursor + prefix.size - prefix.behind, bytes))
 }
 
-proof fn adds_window(
+proof fn adds_snippet(
   source: Source,
   prefix: Prefix,
   places: [Int],
   earlier: [u8],
-  windows: [u8],
+  snippets: [u8],
   earlier_strays: u64,
   strays: u64,
   next: Int,
 ) {
   require 0 <= next < batch_size,
     places.size > next,
-    earlier.size == windows.size == batch_size * window
+    earlier.size == snippets.size == batch_size * snippet_size
   require every i in 0..next {
-    has_window(source, prefix, places[i], has_bit(earlier_strays, i), window_at(earlier, i))
+    has_snippet(source, prefix, places[i], has_bit(earlier_strays, i), snippet_at(earlier, i))
   }
 
   require every i in 0..next { has_bit(strays, i) == has_bit(earlier_strays, i) }
-  require windows[..window * next] == earlier[..window * next]
+  require snippets[..snippet_size * next] == earlier[..snippet_size * next]
 
   spec cursor = source.bookmark(places[next]).cursor
 
   require has_bit(strays, next)
     or cursor > last_cursor(source, prefix)
     or (has_prefix(source.names, prefix, source.bookmark(places[next]))
-      and piece_rows.is_window(
+      and piece_rows.is_snippet(
         source.names,
         cursor + prefix.size - prefix.behind,
-        window_at(windows, next),
+        snippet_at(snippets, next),
       ))
 
   claim every i in 0..next + 1 {
-    has_window(source, prefix, places[i], has_bit(strays, i), window_at(windows, i))
+    has_snippet(source, prefix, places[i], has_bit(strays, i), snippet_at(snippets, i))
   }
 }
 
-proof fn window_is_read(
+proof fn snippet_is_read(
   source: Source,
   prefix: Prefix,
   place: Int,
@@ -109,7 +109,7 @@ proof fn window_is_read(
   require source.can_advance(place),
     suits_rows(source, prefix),
     bookmark.cursor <= last_cursor(source, prefix)
-  require has_window(source, prefix, place, false, bytes),
+  require has_snippet(source, prefix, place, false, bytes),
     piece_rows.is_plain_reading(source.names, bytes, key, size)
 
   claim read_next(source.names, :pieces, prefix, bookmark) == Keyed { bookmark: moved, key }
