@@ -34,7 +34,7 @@ fn starts_in(text: [u8]) -> List<Int> { scan.find_starts(Names { text, terminato
 
 test "families of names are sorted in buckets as the model sorts them" (seed: u32, is_wide: Bool) {
   var rng = random.new(seed)
-  text = any_family(edit rng).map(parts => spell(parts)).join("\n")
+  text = any_family(edit rng).map(scraps => spell(scraps)).join("\n")
   var offsets = starts_in(text)
   rng.shuffle(edit offsets)
   expect_as_model(text, offsets, if is_wide { 40 } else { 32 })

@@ -1,6 +1,6 @@
 import ./order
 import ./natural_order { is_path_before }
-import ./samples { Parts, in_order, path_lists, spell, windows_lists }
+import ./samples { Scraps, in_order, path_lists, spell, windows_lists }
 
 // Names are compared in other ways as they get nearer to the end of the text.
 fn expect_as_is_before(a: Str, b: Str) {
@@ -36,7 +36,7 @@ test "the sample paths compare as is_path_before says, wherever a block ends" {
   }
 }
 
-test "generated names compare as is_before says" (shared: Parts, a: Parts, b: Parts) {
+test "generated names compare as is_before says" (shared: Scraps, a: Scraps, b: Scraps) {
   expect_as_is_before(spell(shared + a), spell(shared + b))
 }
 

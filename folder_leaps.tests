@@ -2,7 +2,7 @@ import random
 import ./keys { middle_rank }
 import ./model
 import ./names { Order }
-import ./samples { Parts, names_in, remarked, spell }
+import ./samples { Scraps, names_in, remarked, spell }
 
 // Each cursor is `depth` bytes into its path.
 fn prefix_of(a: Str, b: Str, depth: Size) -> Text? {
@@ -29,11 +29,11 @@ fn leap_over(prefix: Str, path: Str, order: Order = :paths) -> Reading {
 }
 
 test "only a path in the folders passes them, and no two are put the wrong way round" (
-  shared: Parts,
+  shared: Scraps,
   cut_a: u8,
-  a: Parts,
+  a: Scraps,
   cut_b: u8,
-  b: Parts,
+  b: Scraps,
 ) {
   prefix = "{spell(shared)}/"
   path_a = spell(shared[..Int(cut_a) % (shared.size + 1)] + a)
@@ -50,9 +50,9 @@ test "Windows paths share folders whichever marks they have" {
 }
 
 test "a Windows path leaps just as it would with slashes" (
-  shared: Parts,
+  shared: Scraps,
   cut: u8,
-  rest: Parts,
+  rest: Scraps,
   seed: u32,
 ) {
   var rng = random.new(seed)

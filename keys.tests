@@ -1,5 +1,5 @@
 import ./order
-import ./samples { Parts, in_order, names_in, spell }
+import ./samples { Scraps, in_order, names_in, spell }
 
 // Returns all the keys that the sort could ask for, before it falls back on the name's offset.
 fn all_keys(name: [u8]) -> List<u64> {
@@ -22,7 +22,7 @@ fn all_keys(name: [u8]) -> List<u64> {
 
 test "the samples' keys are in order" { expect in_order.map(name => all_keys(name)).is_sorted() }
 
-test "keys compare as their names do" (shared: Parts, a: Parts, b: Parts) {
+test "keys compare as their names do" (shared: Scraps, a: Scraps, b: Scraps) {
   name_a = spell(shared + a)
   name_b = spell(shared + b)
   expect (all_keys(name_a) < all_keys(name_b)) == order.is_before(name_a, name_b)

@@ -1,5 +1,5 @@
 import ./order
-import ./samples { Parts, spell }
+import ./samples { Scraps, spell }
 
 fn prefix_of(stage: Stage, a: Str, b: Str, c: Str) -> Text? {
   text = "{a}\n{b}\n{c}"
@@ -45,11 +45,11 @@ test "case and leading zeros don't stop a leap over pieces" {
 }
 
 test "a leap's keys never put two names the wrong way round" (
-  shared: Parts,
+  shared: Scraps,
   cut_a: u8,
-  a: Parts,
+  a: Scraps,
   cut_b: u8,
-  b: Parts,
+  b: Scraps,
 ) {
   prefix = "{spell(shared)}/"
   name_a = spell(shared[..Int(cut_a) % (shared.size + 1)] + a)

@@ -1,7 +1,7 @@
 import random
 import ./model
 import ./samples {
-  Parts, any_family, any_tree, in_order, path_lists, remarked, spell, uncut_list, windows_lists,
+  Scraps, any_family, any_tree, in_order, path_lists, remarked, spell, uncut_list, windows_lists,
 }
 
 fn sorted_names(names: [Text]) -> List<Text> {
@@ -57,7 +57,7 @@ test "the first of several bad offsets is the one that's reported" {
 
 expect "{BadOffset { index: 2, offset: -1 }}" == "offset -1, at index 2, is outside the text"
 
-test "generated names are sorted as the model sorts them" (shared: Parts, endings: List<Parts>) {
+test "generated names are sorted as the model sorts them" (shared: Scraps, endings: List<Scraps>) {
   text = endings.map(ending => spell(shared + ending)).join("\n")
   expect_as_model(text, find_offsets(text))
 }
@@ -72,7 +72,7 @@ test "any bytes can be sorted, from every offset" (text: ShortText, terminator: 
 test "families of names are sorted as the model sorts them" (seed: u32, terminator: Terminator) {
   var rng = random.new(seed)
   family = any_family(edit rng)
-  text = family.flat_map(parts => concat([spell(parts), [terminator]]))
+  text = family.flat_map(scraps => concat([spell(scraps), [terminator]]))
   var offsets = find_offsets(text, terminator)
   rng.shuffle(edit offsets)
   expect_as_model(text, offsets, terminator)
@@ -119,10 +119,10 @@ test "a prefix can be longer than one leap" {
 }
 
 test "names added to a sorted list are sorted as the model sorts them" (
-  old_names: List<Parts>,
-  added: Parts,
+  old_names: List<Scraps>,
+  added: Scraps,
 ) {
-  text = (old_names.repeat(8) + [added]).map(parts => "{spell(parts)}\n").join("")
+  text = (old_names.repeat(8) + [added]).map(scraps => "{spell(scraps)}\n").join("")
   offsets = find_offsets(text)
   last = offsets.size - 1
   expect_as_model(text, model.sorted_offsets(text, offsets[..last], '\n') + [offsets[last]])

@@ -1,4 +1,4 @@
-import ./samples { Parts, in_order, spell }
+import ./samples { Scraps, in_order, spell }
 
 test "each sample comes before all the later ones, and no others" {
   for i, a in in_order {
@@ -12,7 +12,7 @@ test "numbers go by value, whatever zeros lead them" (a: u64, b: u64, width_a: u
   expect is_before(name_a, name_b) == (a < b)
 }
 
-test "of two different names, exactly one comes first" (shared: Parts, a: Parts, b: Parts) {
+test "of two different names, exactly one comes first" (shared: Scraps, a: Scraps, b: Scraps) {
   name_a = spell(shared + a)
   name_b = spell(shared + b)
   expect Int(is_before(name_a, name_b)) + Int(is_before(name_b, name_a)) == Int(name_a != name_b)

@@ -1,6 +1,6 @@
 import random
 import ./model
-import ./samples { Parts, path_lists, remarked, spell, uncut_list, windows_lists }
+import ./samples { Scraps, path_lists, remarked, spell, uncut_list, windows_lists }
 
 test "each path comes before all the later ones in its list, and no others" {
   for paths in path_lists {
@@ -10,7 +10,7 @@ test "each path comes before all the later ones in its list, and no others" {
   }
 }
 
-test "generated paths compare as the model says" (shared: Parts, a: Parts, b: Parts) {
+test "generated paths compare as the model says" (shared: Scraps, a: Scraps, b: Scraps) {
   (path_a, path_b) = (spell(shared + a), spell(shared + b))
   expect is_before(path_a, path_b) == (model.path_key(path_a) < model.path_key(path_b))
 }
@@ -37,9 +37,9 @@ test "a backslash is an ordinary byte unless Windows paths are asked for" {
 }
 
 test "generated Windows paths compare as the model says" (
-  shared: Parts,
-  a: Parts,
-  b: Parts,
+  shared: Scraps,
+  a: Scraps,
+  b: Scraps,
   seed: u32,
 ) {
   var rng = random.new(seed)

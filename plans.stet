@@ -29,7 +29,7 @@ const steps_for_marks = 5
 pub type Plan {
   steps: List<Step> = [],
   reads: List<Read> = [],
-  // For each bucket, the number of the last read that its names took part in.
+  // For each bucket, the number of the last read that its names took span in.
   last_reads: List<Int?> = [],
 }
 
@@ -47,7 +47,7 @@ pub data Outcome {
 }
 
 // A range of the sample that's still to be planned for.
-data Part { from: Size, to: Size, stage: Stage, last_read: Int?, next: Next }
+data Span { from: Size, to: Size, stage: Stage, last_read: Int?, next: Next }
 
 type Next = read_first | after_tie(u64) | split
 
@@ -102,15 +102,15 @@ pub fn Plan.new(source: Source, sample: [Int], per_bucket: Size) -> Plan {
   var plan = Plan {}, entries = source.entries_for(sample)
 
   // Every chunk pays for every step, so unlucky pivots and huge names get larger buckets instead.
-  // A part may only spend what the sample has earned up to its end, which leaves the later names
+  // A span may only spend what the sample has earned up to its end, which leaves the later names
   // their share. Otherwise those would fall into a few huge buckets, each for one core.
   allowance = steps_per_bucket + if source.names.is_windows() { steps_for_marks } else { 0 }
   spec max_steps = allowance * sample.size / per_bucket + spare_steps
-  var pending: List<Part> = [
-    Part { from: 0, to: sample.size, stage: :pieces, last_read: none, next: :read_first },
+  var pending: List<Span> = [
+    Span { from: 0, to: sample.size, stage: :pieces, last_read: none, next: :read_first },
   ]
   proof plan.starts_building(source.names, pending)
-  while pending.pop() is some(part) {
+  while pending.pop() is some(span) {
     invariant source.can_sort(entries) and entries.count() == sample.size
     invariant every waiting in pending { waiting.from <= waiting.to <= sample.size }
     invariant plan.is_building(source.names, pending)
@@ -118,52 +118,52 @@ pub fn Plan.new(source: Source, sample: [Int], per_bucket: Size) -> Plan {
 
     spec before = plan
     spec rest = pending
-    step_limit = allowance * part.to / per_bucket + spare_steps
-    if part.to - part.from <= per_bucket or plan.steps.size >= step_limit {
-      plan.end_bucket(part)
-      proof plan.goes_on(source.names, before, rest, part, [])
+    step_limit = allowance * span.to / per_bucket + spare_steps
+    if span.to - span.from <= per_bucket or plan.steps.size >= step_limit {
+      plan.end_bucket(span)
+      proof plan.goes_on(source.names, before, rest, span, [])
       continue
     }
 
-    match part.next {
+    match span.next {
       :read_first => {
-        keyed = plan.read_keys(source, edit entries, part, true)
-        proof plan.goes_on(source.names, before, rest, part, [keyed])
+        keyed = plan.read_keys(source, edit entries, span, true)
+        proof plan.goes_on(source.names, before, rest, span, [keyed])
         pending.push(keyed)
       }
       :after_tie(key) => {
-        stage = part.stage.after(source.names, key) else {
-          plan.end_bucket(part)
-          proof plan.goes_on(source.names, before, rest, part, [])
+        stage = span.stage.after(source.names, key) else {
+          plan.end_bucket(span)
+          proof plan.goes_on(source.names, before, rest, span, [])
           continue
         }
 
-        spec var tied = part
-        if part.stage.rewinds_for(stage) {
-          rewind(source, edit entries.places[part.from..part.to], stage)
+        spec var tied = span
+        if span.stage.rewinds_for(stage) {
+          rewind(source, edit entries.places[span.from..span.to], stage)
           plan.steps.push(:rewind(stage))
-          spec tied = Part { ..part, stage, next: :read_first }
-          proof plan.goes_on(source.names, before, rest, part, [tied])
+          spec tied = Span { ..span, stage, next: :read_first }
+          proof plan.goes_on(source.names, before, rest, span, [tied])
         }
 
         spec rewound = plan
-        keyed = plan.read_keys(source, edit entries, Part { ..part, stage }, leaps.may_follow(key))
+        keyed = plan.read_keys(source, edit entries, Span { ..span, stage }, leaps.may_follow(key))
         proof plan.goes_on(source.names, rewound, rest, tied, [keyed])
         pending.push(keyed)
       }
       :split => {
-        pivot = choose_pivot(entries.keys[part.from..part.to])
+        pivot = choose_pivot(entries.keys[span.from..span.to])
         spec unsplit = entries.places
-        (from, to) = entries.split(part.from, part.to, pivot)
-        proof source.reordering_keeps_names(unsplit, entries.places, part.from, part.to)
+        (from, to) = entries.split(span.from, span.to, pivot)
+        proof source.reordering_keeps_names(unsplit, entries.places, span.from, span.to)
         plan.steps.push(:split(pivot))
-        parts = [
-          Part { ..part, from: to },
-          Part { ..part, from, to, next: :after_tie(pivot) },
-          Part { ..part, to: from },
+        spans = [
+          Span { ..span, from: to },
+          Span { ..span, from, to, next: :after_tie(pivot) },
+          Span { ..span, to: from },
         ]
-        proof plan.goes_on(source.names, before, rest, part, parts)
-        pending.extend(parts)
+        proof plan.goes_on(source.names, before, rest, span, spans)
+        pending.extend(spans)
       }
     }
   }
@@ -264,34 +264,34 @@ fn Plan.read_keys(
   edit self,
   source: Source,
   edit entries: Entries,
-  part: Part,
+  span: Span,
   may_leap: Bool,
-) -> Part {
-  proved require source.can_sort(entries), part.from < part.to <= entries.count()
+) -> Span {
+  proved require source.can_sort(entries), span.from < span.to <= entries.count()
   claim source.can_sort(entries) and entries.has_sizes_of(old entries)
-  claim result == Part { ..part, last_read: old @reads.size, next: :split }
+  claim result == Span { ..span, last_read: old @reads.size, next: :split }
   claim @steps == old @steps + [:read_keys(old @reads.size)] and @last_reads == old @last_reads
   claim @reads.size == old @reads.size + 1 and @reads[..old @reads.size] == old @reads
-  claim @reads[old @reads.size].is_for(source.names, part.stage, part.last_read)
+  claim @reads[old @reads.size].is_for(source.names, span.stage, span.last_read)
   claim never panics
   claim terminates
 
-  places = entries.places[part.from..part.to]
-  prefix = if may_leap { find_prefix(source, places, part.stage) } else { no_prefix }
+  places = entries.places[span.from..span.to]
+  prefix = if may_leap { find_prefix(source, places, span.stage) } else { no_prefix }
   number = @reads.size
   @reads.push(Read {
-    stage: part.stage,
+    stage: span.stage,
     prefix,
     depth: source.packing.depth(places[0]),
-    earlier: part.last_read,
+    earlier: span.last_read,
   })
 
   @steps.push(:read_keys(number))
-  read_keys(source, edit entries, part.from, part.to, part.stage, prefix)
-  Part { ..part, last_read: number, next: :split }
+  read_keys(source, edit entries, span.from, span.to, span.stage, prefix)
+  Span { ..span, last_read: number, next: :split }
 }
 
-fn Plan.end_bucket(edit self, part: Part) {
+fn Plan.end_bucket(edit self, span: Span) {
   @steps.push(:end_bucket)
-  @last_reads.push(part.last_read)
+  @last_reads.push(span.last_read)
 }

@@ -1,5 +1,5 @@
 import ./model
-import ./samples { Parts, spell }
+import ./samples { Scraps, spell }
 
 fn starts_of(lines: [Text]) -> List<Int> {
   var starts = List<Int>(), at = 0
@@ -11,8 +11,8 @@ fn starts_of(lines: [Text]) -> List<Int> {
   starts
 }
 
-test "two sorted lists merge as the model sorts them" (first: List<Parts>, second: List<Parts>) {
-  lines = (first + second + first + second + second).map(parts => spell(parts))
+test "two sorted lists merge as the model sorts them" (first: List<Scraps>, second: List<Scraps>) {
+  lines = (first + second + first + second + second).map(scraps => spell(scraps))
   text = lines.join("\n")
   starts = starts_of(lines)
   kept = first.size + second.size

@@ -11,7 +11,7 @@ test "rows get the keys that names get singly, and nothing outside the range cha
   order: Order,
 ) {
   var rng = random.new(seed)
-  plain = any_family(edit rng).map(parts => "{spell(parts)}\n").join("")
+  plain = any_family(edit rng).map(scraps => "{spell(scraps)}\n").join("")
   text = if order is :windows_paths { remarked(plain, 0.5, edit rng) } else { plain }
   source = Source { names: names_in(text, order), packing: Packing(32) }
 

@@ -110,57 +110,57 @@ pub const uncut_list: List<Text> = [
   `C:\photos\b10.jpg`,
 ]
 
-// What generated names are made of. There are few parts, so that names often tie for a while, and
+// What generated names are made of. There are few scraps, so that names often tie for a while, and
 // they include the bytes on each side of the digits and the letters.
-pub table Part | spelling: Str {
-  zero         | "0"
-  one          | "1"
-  nine         | "9"
-  many_zeros   | "000000000"
-  many_digits  | "1234567"
-  lower_a      | "a"
-  upper_a      | "A"
-  lower_z      | "z"
-  upper_z      | "Z"
-  word         | "photo"
-  folders      | "/home/ann/pictures/holidays/by-the-sea/"
-  below_dot    | "-"
-  dot          | "."
-  below_digits | "/"
-  above_digits | ":"
-  below_upper  | "@"
-  above_upper  | "["
-  backslash    | "\\"
-  below_lower  | "`"
-  above_lower  | "\{"
-  nul          | "\0"
-  accented     | "Ű"
+pub table Scrap | spelling: Str {
+  zero          | "0"
+  one           | "1"
+  nine          | "9"
+  many_zeros    | "000000000"
+  many_digits   | "1234567"
+  lower_a       | "a"
+  upper_a       | "A"
+  lower_z       | "z"
+  upper_z       | "Z"
+  word          | "photo"
+  folders       | "/home/ann/pictures/holidays/by-the-sea/"
+  below_dot     | "-"
+  dot           | "."
+  below_digits  | "/"
+  above_digits  | ":"
+  below_upper   | "@"
+  above_upper   | "["
+  backslash     | "\\"
+  below_lower   | "`"
+  above_lower   | "\{"
+  nul           | "\0"
+  accented      | "Ű"
 }
 
-pub type Parts = List<Part>
+pub type Scraps = List<Scrap>
 
-pub fn spell(parts: [Part]) -> Text { parts.map(part => part.spelling).join("") }
+pub fn spell(scraps: [Scrap]) -> Text { scraps.map(scrap => scrap.spelling).join("") }
 
 // Each name is an earlier one with a small change, so groups of every size tie at every depth.
-pub fn any_family(edit rng: random.Rng) -> List<Parts> {
-  var family: List<Parts> = [List.filled_by(rng.below(30), _ => any_part(edit rng))]
+pub fn any_family(edit rng: random.Rng) -> List<Scraps> {
+  var family: List<Scraps> = [List.filled_by(rng.below(30), _ => any_scrap(edit rng))]
   for _ in 0..rng.below(200) {
-    var parts = copy family[rng.below(family.size)]
-    at = rng.below(parts.size + 1)
+    var scraps = copy family[rng.below(family.size)]
+    at = rng.below(scraps.size + 1)
     match rng.below(4) {
-      0 => parts.insert(at, any_part(edit rng))
-      1 => parts.insert(at, :zero)
-      2 => parts.truncate(at)
+      0 => scraps.insert(at, any_scrap(edit rng))
+      1 => scraps.insert(at, :zero)
+      2 => scraps.truncate(at)
       else => {}
     }
 
-    family.push(parts)
+    family.push(scraps)
   }
 
   family
 }
 
-fn any_part(edit rng: random.Rng) -> Part { Part.all[rng.below(Part.all.size)] }
+fn any_scrap(edit rng: random.Rng) -> Scrap { Scrap.all[rng.below(Scrap.all.size)] }
 
 // Each path is the start of an earlier one, perhaps respelled, and then a little more. So folders
 // of every size are shared at every depth, beside others that differ only in case or zeros.

@@ -9,10 +9,10 @@ spec data Node { stage: Stage, last_read: Int?, next: Next }
 // The first `done` nodes are buckets, and the next step works on the one after them.
 spec data State { nodes: List<Node>, done: Int, read_count: Int }
 
-// `seen` has the name's bookmark before each read that it took part in.
+// `seen` has the name's bookmark before each read that it took span in.
 spec data Track { node: Int, keyed: Keyed, seen: List<Bookmark?> }
 
-spec fn Part.node(self) -> Node { Node { stage: @stage, last_read: @last_read, next: @next } }
+spec fn Span.node(self) -> Node { Node { stage: @stage, last_read: @last_read, next: @next } }
 
 spec fn Plan.read(self, number: Int) -> Read {
   @reads.get(number) else Read { stage: :pieces, prefix: no_prefix, depth: 0, earlier: none }
@@ -114,7 +114,7 @@ pub spec fn Plan.is_linked(self) -> Bool {
 }
 
 // `pending` stands for the nodes that aren't buckets yet, with the first on top.
-spec fn Plan.is_building(self, names: Names, pending: [Part]) -> Bool {
+spec fn Plan.is_building(self, names: Names, pending: [Span]) -> Bool {
   opaque
 
   claim if result { @is_linked() }
@@ -126,15 +126,15 @@ spec fn Plan.is_building(self, names: Names, pending: [Part]) -> Bool {
     and state.read_count == @reads.size
     and state.nodes.size == state.done + pending.size
     and (every bucket in 0..state.done { state.nodes[bucket].last_read == @last_reads[bucket] })
-    and every at, part in pending {
-      state.nodes[state.nodes.size - 1 - at] == part.node()
-        and is_below(part.last_read, @reads.size)
+    and every at, span in pending {
+      state.nodes[state.nodes.size - 1 - at] == span.node()
+        and is_below(span.last_read, @reads.size)
     }
 }
 
 // Making a plan
 
-proof fn Plan.starts_building(self, names: Names, pending: [Part]) {
+proof fn Plan.starts_building(self, names: Names, pending: [Span]) {
   require @steps.size == 0, @reads.size == 0, @last_reads.size == 0, pending.size == 1
   require pending[0].node() == Node { stage: :pieces, last_read: none, next: :read_first }
   claim @is_building(names, pending)
@@ -154,24 +154,24 @@ proof fn Plan.keeps_its_past(self, names: Names, before: Plan, time: Int) {
   if time > 0 { @keeps_its_past(names, before, time - 1) }
 }
 
-// One more step has turned `part` into `parts`.
-proof fn Plan.goes_on(self, names: Names, before: Plan, rest: [Part], part: Part, parts: [Part]) {
-  require before.is_building(names, rest + [part]),
+// One more step has turned `span` into `spans`.
+proof fn Plan.goes_on(self, names: Names, before: Plan, rest: [Span], span: Span, spans: [Span]) {
+  require before.is_building(names, rest + [span]),
     @extends(before),
     @steps.size == before.steps.size + 1
 
   spec step = @steps[before.steps.size]
 
-  require @allows(names, step, part.node(), before.last_reads.size, before.reads.size)
+  require @allows(names, step, span.node(), before.last_reads.size, before.reads.size)
   require @reads.size == before.reads.size + Int(step is :read_keys(_))
   require @last_reads.size == before.last_reads.size + Int(step is :end_bucket)
 
-  spec nodes = @nodes_after(step, part.node())
+  spec nodes = @nodes_after(step, span.node())
 
-  require parts.size == nodes.size - Int(step is :end_bucket)
-  require every at in 0..parts.size { parts[at].node() == nodes[nodes.size - 1 - at] }
+  require spans.size == nodes.size - Int(step is :end_bucket)
+  require every at in 0..spans.size { spans[at].node() == nodes[nodes.size - 1 - at] }
 
-  claim @is_building(names, rest + parts)
+  claim @is_building(names, rest + spans)
 
   @keeps_its_past(names, before, before.steps.size)
 }

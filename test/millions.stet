@@ -8,7 +8,7 @@ import ../bench/listings { Listing }
 import ../bench/timing { Order, sort_in_order }
 import ../bench/workloads { Shape }
 
-pub const odd_parts: List<Text> = [
+pub const odd_scraps: List<Text> = [
   "0", "00000", "1", "9", "123456", "a", "A", "/", ".", "-", ":", "@", "[", "\0", "ÿ",
   "Shared Folder/",
 ]
@@ -75,14 +75,14 @@ fn check_folders(label: Str, text: [u8], offsets: [Int], terminator: Terminator)
   }
 }
 
-// Each name is the start of an earlier one and then a few of `parts`, so that they tie at every
+// Each name is the start of an earlier one and then a few of `scraps`, so that they tie at every
 // depth.
-pub fn odd_text(edit rng: random.Rng, parts: [Text], terminator: u8) -> List<u8> {
+pub fn odd_text(edit rng: random.Rng, scraps: [Text], terminator: u8) -> List<u8> {
   var names: List<List<u8>> = [[]]
   for _ in 0..20_000 + rng.below(40_000) {
     earlier = names[rng.below(names.size)]
     var name = copy earlier[..earlier.size - rng.below(min(earlier.size, 3) + 1)]
-    for _ in 0..rng.below(4) { name.extend(parts[rng.below(parts.size)]) }
+    for _ in 0..rng.below(4) { name.extend(scraps[rng.below(scraps.size)]) }
     names.push(name)
   }
 
@@ -103,7 +103,7 @@ fn main() {
   var rng = random.new(3)
   for round in 0..24 {
     terminator = terminators[round % terminators.size]
-    text = odd_text(edit rng, odd_parts.filter(_ => rng.chance(0.5)) + ["0"], terminator)
+    text = odd_text(edit rng, odd_scraps.filter(_ => rng.chance(0.5)) + ["0"], terminator)
 
     // Some offsets are repeated, or point into the middle of a name.
     more = List.filled_by(5000, _ => rng.below(text.size + 1))

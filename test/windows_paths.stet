@@ -6,7 +6,7 @@ import random
 import ../bench/listings { Listing }
 import ../bench/timing { sort_in_order }
 import ../bench/workloads { Shape }
-import ./millions { odd_parts, odd_text, sorted_and_checked }
+import ./millions { odd_scraps, odd_text, sorted_and_checked }
 
 // The text has no backslashes.
 fn check_backslashes(label: Str, text: [u8], given: [Int], terminator: Terminator) {
@@ -51,7 +51,7 @@ fn main() {
   terminators: List<Terminator> = ['\n', '\0', '/', '\\', 0xff]
   for round in 0..25 {
     terminator = terminators[round % terminators.size]
-    text = odd_text(edit rng, odd_parts.filter(_ => rng.chance(0.5)) + ["/"], terminator)
+    text = odd_text(edit rng, odd_scraps.filter(_ => rng.chance(0.5)) + ["/"], terminator)
     check_both_marks("odd text {round}", text, terminator, edit rng)
     if terminator is '/' | '\\' { continue }
 
