@@ -104,7 +104,9 @@ pub inline fn piece_order(names: Names, a: Size, b: Size) -> Int {
       first_difference_decides(names, a, b, alike)
     }
 
-    if order != 0 or (names.ends_at(a + alike) and names.ends_at(b + alike)) { return order }
+    if order != 0 or (names.part_ends_at(a + alike) and names.part_ends_at(b + alike)) {
+      return order
+    }
   }
 
   piece_order_by_value(names, a, b, alike)
@@ -161,8 +163,8 @@ simd fn is_spelled_before(names: Names, a: Size, b: Size) -> Bool {
 
   whole = names.uncut()
   alike = count_alike(whole, a, b, false)
-  if whole.ends_at(a + alike) { return a < b or not whole.ends_at(b + alike) }
-  not whole.ends_at(b + alike) and names.text[a + alike] < names.text[b + alike]
+  if whole.part_ends_at(a + alike) { return a < b or not whole.part_ends_at(b + alike) }
+  not whole.part_ends_at(b + alike) and names.text[a + alike] < names.text[b + alike]
 }
 
 // Does the work of `piece_order` when the first difference may be inside a number.
@@ -308,7 +310,7 @@ proof fn first_difference_decides(names: Names, a: Int, b: Int, alike: Int) {
   require are_alike(names, a, b, alike), names.run(a + alike) == names.run(b + alike)
 
   spec order = rank_at(names, a + alike) - rank_at(names, b + alike)
-  claim if order != 0 or names.is_end(a + alike) { by_pieces(names, a, b) == sign(order) }
+  claim if order != 0 or names.is_part_end(a + alike) { by_pieces(names, a, b) == sign(order) }
 
   text_order.skip_alike(names, a, b, alike)
   text_order.one_byte(names, a + alike, b + alike)

@@ -36,7 +36,7 @@ spec fn exit_from(names: Names, prefix: Prefix, done: Int, at: Int) -> Exit {
   wanted = prefix.from + done
   side = by_part(names, at, wanted)
   if side != 0 { return Exit { done, side, cursor: at } }
-  exit_from(names, prefix, names.end(wanted) + 1 - prefix.from, names.end(at) + 1)
+  exit_from(names, prefix, names.part_end(wanted) + 1 - prefix.from, names.part_end(at) + 1)
 }
 
 // Returns the folders that the paths at these places seem to share, if there are any.

@@ -84,11 +84,11 @@ pub spec fn keys_left(names: Names, stage: Stage, cursor: Int) -> Int {
 pub spec fn makes_progress(names: Names, stage: Stage, cursor: Int, reading: Reading) -> Bool {
   next = stage.after(names, reading.key) else return false
   if stage is :spelling and next is :pieces {
-    return names.is_slash(names.end(cursor)) and reading.cursor == names.end(cursor) + 1
+    return names.is_mark(names.part_end(cursor)) and reading.cursor == names.part_end(cursor) + 1
   }
 
-  cursor <= reading.cursor <= names.end(cursor)
-    and (next is not :marks | :offset or names.is_name_end(names.end(cursor)))
+  cursor <= reading.cursor <= names.part_end(cursor)
+    and (next is not :marks | :offset or names.is_name_end(names.part_end(cursor)))
     and (stage.rewinds_for(next)
       or keys_left(names, next, reading.cursor) < keys_left(names, stage, cursor))
 }
@@ -101,18 +101,18 @@ pub spec fn slot(key: u64, k: Int) -> u8 {
 }
 
 // The key of the bytes at `cursor`, of which `available` belong to the stage.
-pub spec fn bytes_key(names: Names, cursor: Int, available: Size, has_slash: Bool) -> u64 {
+pub spec fn bytes_key(names: Names, cursor: Int, available: Size, has_mark: Bool) -> u64 {
   opaque
 
   claim every k in 0..7 {
     slot(result, k) == if k < available { names.byte(cursor + k) } else { 0 }
   }
 
-  claim slot(result, 7) == last_slot(available, has_slash)
+  claim slot(result, 7) == last_slot(available, has_mark)
 
   key_of(range_list(0, 8).map(k => {
     if k == 7 {
-      u8(last_slot(available, has_slash))
+      u8(last_slot(available, has_mark))
     } else if k < available {
       names.byte(cursor + k)
     } else {
@@ -121,23 +121,21 @@ pub spec fn bytes_key(names: Names, cursor: Int, available: Size, has_slash: Boo
   }))
 }
 
-spec fn last_slot(available: Size, has_slash: Bool) -> Int {
-  2 * min(available, 8) + Int(has_slash)
-}
+spec fn last_slot(available: Size, has_mark: Bool) -> Int { 2 * min(available, 8) + Int(has_mark) }
 
 // The next key of a part's spelling is its last, and another part follows.
-spec fn reaches_slash(names: Names, cursor: Int) -> Bool {
-  names.end(cursor) - cursor <= code_bytes and names.is_slash(names.end(cursor))
+spec fn reaches_mark(names: Names, cursor: Int) -> Bool {
+  names.part_end(cursor) - cursor <= code_bytes and names.is_mark(names.part_end(cursor))
 }
 
 pub spec fn bytes_reading(names: Names, stage: Stage, cursor: Int) -> Reading {
   require names.has(cursor)
 
-  available = if stage is :digits { names.run(cursor) } else { names.end(cursor) - cursor }
-  has_slash = stage is not :digits and reaches_slash(names, cursor)
+  available = if stage is :digits { names.run(cursor) } else { names.part_end(cursor) - cursor }
+  has_mark = stage is not :digits and reaches_mark(names, cursor)
   Reading {
-    key: bytes_key(names, cursor, available, has_slash),
-    cursor: cursor + min(available, code_bytes) + Int(has_slash),
+    key: bytes_key(names, cursor, available, has_mark),
+    cursor: cursor + min(available, code_bytes) + Int(has_mark),
   }
 }
 
@@ -168,11 +166,11 @@ pub inline fn read_spelling(names: Names, cursor: Int) -> Reading {
     count = min(count, words.count_unflagged(words.flag_equal(word, '\\')))
   }
 
-  prove count == min(names.end(cursor) - cursor, 8)
+  prove count == min(names.part_end(cursor) - cursor, 8)
   reading = read_bytes(word, count, count < in_name, cursor)
   proof same_slots(
     reading.key,
-    bytes_key(names, cursor, names.end(cursor) - cursor, count < in_name),
+    bytes_key(names, cursor, names.part_end(cursor) - cursor, count < in_name),
   )
   reading
 }
@@ -202,17 +200,17 @@ pub inline fn may_be_low_or_high_rank(key: u64) -> Bool {
 inline fn read_bytes(
   word: u64,
   available: words.ByteCount,
-  has_slash: Bool,
+  has_mark: Bool,
   cursor: Int,
 ) -> Reading {
   claim every k in 0..7 {
     slot(result.key, k) == if k < available { byte_of(word, k) } else { 0 }
   } by bits
 
-  claim slot(result.key, 7) == 2 * available + Int(has_slash) by bits
-  claim result.cursor == cursor + min(available, code_bytes) + Int(has_slash)
+  claim slot(result.key, 7) == 2 * available + Int(has_mark) by bits
+  claim result.cursor == cursor + min(available, code_bytes) + Int(has_mark)
 
   used = min(available, code_bytes)
-  follows = u64(2 * available + Int(has_slash))
-  Reading { key: words.leading_bytes(word, used) | follows, cursor: cursor + used + Int(has_slash) }
+  follows = u64(2 * available + Int(has_mark))
+  Reading { key: words.leading_bytes(word, used) | follows, cursor: cursor + used + Int(has_mark) }
 }

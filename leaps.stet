@@ -54,8 +54,8 @@ pub spec fn Prefix.has_whole_folders(self, names: Names) -> Bool {
   end = @from + @size
   @is_folders
     and @from + @behind < end <= names.text.size
-    and names.is_slash(end - 1)
-    and (every at in @from..@from + @behind { not names.is_slash(at) })
+    and names.is_mark(end - 1)
+    and (every at in @from..@from + @behind { not names.is_mark(at) })
     and every at in @from..end { not names.is_name_end(at) }
 }
 
@@ -66,7 +66,7 @@ pub spec fn Prefix.is_in_part(self, names: Names, stage: Stage) -> Bool {
     and @behind == 0
     and end <= names.text.size
     and (every at in @from..end {
-      not names.is_end(at) and (stage is not :digits or names.is_digit(at))
+      not names.is_part_end(at) and (stage is not :digits or names.is_digit(at))
     })
     and (stage is not :pieces or @size == 0 or not names.is_digit(end - 1))
 }
@@ -207,7 +207,7 @@ pub inline fn over_pieces(names: Names, cursor: Int, prefix: Prefix) -> Reading 
     proof skip_alike_pieces(names, prefix, done, at, whole)
     at += whole
     done += whole
-    if names.ends_at(at) { return left(prefix, done, true, at) }
+    if names.part_ends_at(at) { return left(prefix, done, true, at) }
     if not (text[at].is_digit() and wanted[done].is_digit()) {
       return left(prefix, done, rank(names, text[at]) < rank(names, wanted[done]), at)
     }
@@ -248,7 +248,7 @@ pub inline fn over_bytes(names: Names, cursor: Int, prefix: Prefix) -> Reading {
   proof skip_same_bytes(names, :digits, prefix, cursor, done)
   proof skip_same_bytes(names, :spelling, prefix, cursor, done)
   if done == prefix.size { return passed(at) }
-  left(prefix, done, names.ends_at(at) or names.text[at] < names.text[prefix.from + done], at)
+  left(prefix, done, names.part_ends_at(at) or names.text[at] < names.text[prefix.from + done], at)
 }
 
 pub inline fn passed(cursor: Int) -> Reading { Reading { key: keys.middle_rank, cursor } }

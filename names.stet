@@ -36,12 +36,12 @@ pub spec fn Names.byte(self, at: Int) -> u8 {
 pub spec fn Names.is_name_end(self, at: Int) -> Bool { @byte(at) == @terminator }
 
 // A part ends here, at either mark, and another follows it.
-pub spec fn Names.is_slash(self, at: Int) -> Bool {
+pub spec fn Names.is_mark(self, at: Int) -> Bool {
   @are_paths() and is_mark(@byte(at), @is_windows()) and not @is_name_end(at)
 }
 
 // A part ends here, and perhaps its name does too.
-pub spec fn Names.is_end(self, at: Int) -> Bool { @is_name_end(at) or @is_slash(at) }
+pub spec fn Names.is_part_end(self, at: Int) -> Bool { @is_name_end(at) or @is_mark(at) }
 
 pub spec fn Names.is_digit(self, at: Int) -> Bool { '0' <= @byte(at) <= '9' }
 
@@ -57,19 +57,19 @@ pub spec fn Names.name_end(self, at: Int) -> Int {
 // Where the part that goes on at `at` starts, in the name that starts at `start`.
 pub spec fn Names.part_start(self, start: Int, at: Int) -> Int {
   decreases max(0, at - start)
-  claim start <= result <= max(start, at) and (result == start or @is_slash(result - 1))
-  claim every i in result..at { not @is_slash(i) }
+  claim start <= result <= max(start, at) and (result == start or @is_mark(result - 1))
+  claim every i in result..at { not @is_mark(i) }
 
-  if at <= start { start } else if @is_slash(at - 1) { at } else { @part_start(start, at - 1) }
+  if at <= start { start } else if @is_mark(at - 1) { at } else { @part_start(start, at - 1) }
 }
 
 // Where the part that goes on at `at` ends.
-pub spec fn Names.end(self, at: Int) -> Int {
+pub spec fn Names.part_end(self, at: Int) -> Int {
   decreases max(0, @text.size - at)
-  claim at <= result <= max(at, @text.size) and @is_end(result)
-  claim every i in at..result { not @is_end(i) }
+  claim at <= result <= max(at, @text.size) and @is_part_end(result)
+  claim every i in at..result { not @is_part_end(i) }
 
-  if @is_end(at) { at } else { @end(at + 1) }
+  if @is_part_end(at) { at } else { @part_end(at + 1) }
 }
 
 // How many digits in a row there are from `at`.
@@ -98,16 +98,16 @@ pub spec fn Names.plain_name(self, at: Int) -> [u8] {
 pub spec fn Names.part(self, at: Int) -> [u8] {
   require @has(at)
 
-  @text[at..@end(at)]
+  @text[at..@part_end(at)]
 }
 
 pub proof fn Names.end_stays(self, at: Int, to: Int) {
-  require at <= to <= @end(at)
-  claim @end(to) == @end(at)
+  require at <= to <= @part_end(at)
+  claim @part_end(to) == @part_end(at)
 }
 
 pub proof fn Names.uncut_is_one_part(self, at: Int) {
-  claim @uncut().name_end(at) == @name_end(at) and @uncut().end(at) == @name_end(at)
+  claim @uncut().name_end(at) == @name_end(at) and @uncut().part_end(at) == @name_end(at)
 }
 
 pub proof fn Names.run_is(self, at: Int, count: Int) {
@@ -149,7 +149,9 @@ pub inline fn Names.unify(self, byte: u8) -> u8 {
   if byte == other_mark { '/' } else { byte }
 }
 
-pub inline fn Names.ends_at(self, at: Int) -> Bool { at == @text.size or @ends_part(@text[at]) }
+pub inline fn Names.part_ends_at(self, at: Int) -> Bool {
+  at == @text.size or @ends_part(@text[at])
+}
 
 pub inline fn Names.find_part_start(self, start: Int, at: Int) -> Size {
   proved require @has(start), start <= at <= @name_end(start)

@@ -71,7 +71,7 @@ pub spec fn after_zeros(names: Names, at: Int) -> Int {
 }
 
 pub spec fn has_ended(names: Names, cursor: Int, k: Int) -> Bool {
-  k >= 0 and (names.is_end(spot(names, cursor, k)) or has_ended(names, cursor, k - 1))
+  k >= 0 and (names.is_part_end(spot(names, cursor, k)) or has_ended(names, cursor, k - 1))
 }
 
 // How many slots before this one hold digits of the same number.

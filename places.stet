@@ -34,9 +34,9 @@ pub spec fn Bookmark.rewound(self, names: Names, stage: Stage) -> Bookmark {
 pub spec fn Bookmark.moved(self, cursor: Int) -> Bookmark { Bookmark { start: @start, cursor } }
 
 pub proof fn Bookmark.stays_in_part(self, names: Names, cursor: Int) {
-  require @is_in(names), @part_start(names) <= cursor <= names.end(@cursor)
+  require @is_in(names), @part_start(names) <= cursor <= names.part_end(@cursor)
   claim @moved(cursor).is_in(names) and @moved(cursor).part_start(names) == @part_start(names)
-  claim names.end(cursor) == names.end(@cursor)
+  claim names.part_end(cursor) == names.part_end(@cursor)
 }
 
 pub spec fn Packing.bookmark(self, place: Int) -> Bookmark {

@@ -17,7 +17,7 @@ pub spec fn sign(number: Int) -> Int {
 
 // Where a byte stands, if it isn't compared as part of a number.
 pub spec fn rank_at(names: Names, at: Int) -> Int {
-  if names.is_end(at) { return -2 }
+  if names.is_part_end(at) { return -2 }
   if names.are_paths() and names.byte(at) == '.' { -1 } else { Int(names.byte(at).lower_ascii()) }
 }
 
@@ -43,13 +43,13 @@ pub spec fn by_pieces(names: Names, a: Int, b: Int) -> Int {
   decreases max(0, names.text.size - a)
   claim -1 <= result <= 1
 
-  if by_first_piece(names, a, b) != 0 or names.is_end(a) { return by_first_piece(names, a, b) }
+  if by_first_piece(names, a, b) != 0 or names.is_part_end(a) { return by_first_piece(names, a, b) }
   by_pieces(names, after_piece(names, a), after_piece(names, b))
 }
 
 // Of two parts that are the same, one that ends its name comes first.
 pub spec fn byte_rank(names: Names, at: Int) -> Int {
-  if names.is_name_end(at) { -2 } else if names.is_slash(at) { -1 } else { Int(names.byte(at)) }
+  if names.is_name_end(at) { -2 } else if names.is_mark(at) { -1 } else { Int(names.byte(at)) }
 }
 
 pub spec fn by_bytes(names: Names, a: Int, b: Int) -> Int {
@@ -59,7 +59,7 @@ pub spec fn by_bytes(names: Names, a: Int, b: Int) -> Int {
   claim -1 <= result <= 1
 
   first = sign(byte_rank(names, a) - byte_rank(names, b))
-  if first != 0 or names.is_end(a) { first } else { by_bytes(names, a + 1, b + 1) }
+  if first != 0 or names.is_part_end(a) { first } else { by_bytes(names, a + 1, b + 1) }
 }
 
 pub spec fn by_part(names: Names, a: Int, b: Int) -> Int {
@@ -72,8 +72,11 @@ pub spec fn by_name(names: Names, a: Int, b: Int) -> Int {
   decreases max(0, names.text.size - a)
   claim -1 <= result <= 1
 
-  if by_part(names, a, b) != 0 or not names.is_slash(names.end(a)) { return by_part(names, a, b) }
-  by_name(names, names.end(a) + 1, names.end(b) + 1)
+  if by_part(names, a, b) != 0 or not names.is_mark(names.part_end(a)) {
+    return by_part(names, a, b)
+  }
+
+  by_name(names, names.part_end(a) + 1, names.part_end(b) + 1)
 }
 
 // Windows paths whose parts are all the same go in the order of their bytes.
@@ -111,7 +114,7 @@ pub spec fn is_in_order(names: Names, offsets: [Int]) -> Bool {
 // The next `count` bytes of two parts differ at most in case.
 pub spec fn are_alike(names: Names, a: Int, b: Int, count: Int) -> Bool {
   every at in a..a + count {
-    not names.is_end(at) and rank_at(names, at) == rank_at(names, at - a + b)
+    not names.is_part_end(at) and rank_at(names, at) == rank_at(names, at - a + b)
   }
 }
 

@@ -106,7 +106,7 @@ pub spec fn reads_left(names: Names, stage: Stage, bookmark: Bookmark, may_leap:
   marks_keys = keys_left(names, :marks, 0) + 1
   later_keys = match stage {
     :pieces | :digits => names.text.size - bookmark.part_start(names) + marks_keys
-    :spelling => 3 * (names.text.size - names.end(bookmark.cursor)) + marks_keys
+    :spelling => 3 * (names.text.size - names.part_end(bookmark.cursor)) + marks_keys
     :marks | :offset => 0
   }
 
@@ -205,8 +205,8 @@ proof fn faithful_keys_decide(
 
   text_order.standing_is_the_order(names, a.start, b.start)
   if read_a.key == read_b.key and stage.after(names, read_a.key) is some(next) {
-    a.stays_in_part(names, min(read_a.cursor, names.end(a.cursor)))
-    b.stays_in_part(names, min(read_b.cursor, names.end(b.cursor)))
+    a.stays_in_part(names, min(read_a.cursor, names.part_end(a.cursor)))
+    b.stays_in_part(names, min(read_b.cursor, names.part_end(b.cursor)))
     a.stays_in_part(names, a.part_start(names))
     b.stays_in_part(names, b.part_start(names))
   }

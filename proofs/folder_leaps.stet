@@ -6,12 +6,12 @@ proof fn skip_same_folders(names: Names, prefix: Prefix, done: Int, at: Int, cou
     0 <= done,
     0 <= count <= prefix.size - done
   require are_same(names, at, prefix.from + done, count),
-    count == 0 or names.is_slash(at + count - 1)
+    count == 0 or names.is_mark(at + count - 1)
   decreases count
   claim exit_from(names, prefix, done, at) == exit_from(names, prefix, done + count, at + count)
 
   if count > 0 {
-    size = names.end(at) + 1 - at
+    size = names.part_end(at) + 1 - at
     text_order.same_part_ties(names, at, prefix.from + done, count)
     skip_same_folders(names, prefix, done + size, at + size, count - size)
   }
@@ -35,7 +35,7 @@ pub proof fn passes_if_same(names: Names, prefix: Prefix, bookmark: Bookmark) {
   spec at = bookmark.cursor - prefix.behind
 
   require bookmark.is_in(names), prefix.has_whole_folders(names)
-  require at == bookmark.start or (at > bookmark.start and names.is_slash(at - 1))
+  require at == bookmark.start or (at > bookmark.start and names.is_mark(at - 1))
   require are_same(names, at, prefix.from, prefix.size)
 
   claim exit(names, prefix, bookmark)
@@ -54,13 +54,18 @@ proof fn exit_starts_part(names: Names, prefix: Prefix, done: Int, at: Int) {
   claim if found.done == done {
     found.cursor == at
   } else {
-    at < found.cursor <= names.name_end(at) and names.is_slash(found.cursor - 1)
+    at < found.cursor <= names.name_end(at) and names.is_mark(found.cursor - 1)
   }
 
   wanted = prefix.from + done
   if done < prefix.size and by_part(names, at, wanted) == 0 {
     text_order.parts_compare(names, at, at, wanted)
-    exit_starts_part(names, prefix, names.end(wanted) + 1 - prefix.from, names.end(at) + 1)
+    exit_starts_part(
+      names,
+      prefix,
+      names.part_end(wanted) + 1 - prefix.from,
+      names.part_end(at) + 1,
+    )
   }
 }
 
@@ -101,9 +106,9 @@ proof fn exits_compare_from(names: Names, prefix: Prefix, done: Int, a: Int, b: 
       exits_compare_from(
         names,
         prefix,
-        names.end(wanted) + 1 - prefix.from,
-        names.end(a) + 1,
-        names.end(b) + 1,
+        names.part_end(wanted) + 1 - prefix.from,
+        names.part_end(a) + 1,
+        names.part_end(b) + 1,
       )
     }
   }

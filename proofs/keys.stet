@@ -50,31 +50,31 @@ proof fn byte_keys_compare(
   names: Names,
   a: Int,
   size_a: Size,
-  slash_a: Bool,
+  mark_a: Bool,
   b: Int,
   size_b: Size,
-  slash_b: Bool,
+  mark_b: Bool,
 ) {
   spec limit = min(min(size_a, size_b), code_bytes)
   spec same = count_same(names, a, b, limit)
-  claim sign(Int(bytes_key(names, a, size_a, slash_a)) - Int(bytes_key(names, b, size_b, slash_b)))
+  claim sign(Int(bytes_key(names, a, size_a, mark_a)) - Int(bytes_key(names, b, size_b, mark_b)))
     == if same < limit {
       sign(Int(names.byte(a + same)) - Int(names.byte(b + same)))
     } else {
-      sign(last_slot(size_a, slash_a) - last_slot(size_b, slash_b))
+      sign(last_slot(size_a, mark_a) - last_slot(size_b, mark_b))
     }
 
-  (key_a, key_b) = (bytes_key(names, a, size_a, slash_a), bytes_key(names, b, size_b, slash_b))
+  (key_a, key_b) = (bytes_key(names, a, size_a, mark_a), bytes_key(names, b, size_b, mark_b))
   if same < limit {
     if names.byte(a + same) < names.byte(b + same) {
       lower_slot(key_a, key_b, same)
     } else {
       lower_slot(key_b, key_a, same)
     }
-  } else if last_slot(size_a, slash_a) < last_slot(size_b, slash_b) {
+  } else if last_slot(size_a, mark_a) < last_slot(size_b, mark_b) {
     // A name that ends comes first, even if the other goes on with NULs.
     lower_slot(key_a, key_b, 7)
-  } else if last_slot(size_b, slash_b) < last_slot(size_a, slash_a) {
+  } else if last_slot(size_b, mark_b) < last_slot(size_a, mark_a) {
     lower_slot(key_b, key_a, 7)
   }
 }
@@ -118,9 +118,9 @@ pub proof fn spelling_keys_are_faithful(names: Names, a: Int, b: Int) {
     bytes_reading(names, :spelling, b),
   )
 
-  (size_a, size_b) = (names.end(a) - a, names.end(b) - b)
+  (size_a, size_b) = (names.part_end(a) - a, names.part_end(b) - b)
   same = count_same(names, a, b, min(min(size_a, size_b), code_bytes))
-  byte_keys_compare(names, a, size_a, reaches_slash(names, a), b, size_b, reaches_slash(names, b))
+  byte_keys_compare(names, a, size_a, reaches_mark(names, a), b, size_b, reaches_mark(names, b))
   text_order.skip_same(names, a, b, same)
 }
 

@@ -51,7 +51,7 @@ pub proof fn exit_is_in_name(names: Names, stage: Stage, prefix: Prefix, done: I
   decreases max(0, prefix.size - done)
 
   spec found = exit(names, stage, prefix, done, at)
-  claim at <= found.cursor <= names.end(at)
+  claim at <= found.cursor <= names.part_end(at)
   claim if found.side == 0 and done < prefix.size { at < found.cursor }
 
   if done < prefix.size and found != (Exit { done, side: found.side, cursor: at }) {
@@ -83,7 +83,7 @@ pub proof fn exits_compare(names: Names, stage: Stage, prefix: Prefix, done: Int
 
   if done < prefix.size {
     wanted = prefix.from + done
-    prove not names.is_end(wanted) and (stage is not :digits or names.is_digit(wanted))
+    prove not names.is_part_end(wanted) and (stage is not :digits or names.is_digit(wanted))
     if stage is :digits { text_order.one_byte(names, a, b) }
     if (exit_a.side == 0 or exit_a.done > done) and (exit_b.side == 0 or exit_b.done > done) {
       exits_compare(

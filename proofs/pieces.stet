@@ -131,7 +131,7 @@ spec fn tie_before(names: Names, a: Int, b: Int, k: Int) -> Bool {
 proof fn spot_is_in_name(names: Names, cursor: Int, k: Int) {
   require k >= 0, not has_ended(names, cursor, k - 1)
   decreases k
-  claim spot(names, cursor, k) + Int(not has_ended(names, cursor, k)) <= names.end(cursor)
+  claim spot(names, cursor, k) + Int(not has_ended(names, cursor, k)) <= names.part_end(cursor)
 
   if k > 0 { spot_is_in_name(names, cursor, k - 1) }
 }
@@ -140,7 +140,7 @@ proof fn spot_is_in_name(names: Names, cursor: Int, k: Int) {
 spec fn first_code(names: Names, at: Int, k: Int) -> u8 {
   require 0 <= k < 8
 
-  if names.is_end(at) {
+  if names.is_part_end(at) {
     0
   } else {
     slot_code(k, 0, names.run(at), 0, code_of(names.byte(at), names.are_paths()))
@@ -155,11 +155,11 @@ proof fn first_codes_compare(names: Names, a: Int, b: Int, k: Int) {
   spec order = sign(Int(first_code(names, a, k)) - Int(first_code(names, b, k)))
   claim if order != 0 { by_pieces(names, a, b) == order }
   claim if order == 0 {
-    names.is_end(a) == names.is_end(b)
+    names.is_part_end(a) == names.is_part_end(b)
       and min(k + names.run(a), horizon) == min(k + names.run(b), horizon)
       and (names.run(a) > 1
         or by_pieces(names, a, b)
-          == if names.is_end(a) { 0 } else { by_pieces(names, a + 1, b + 1) })
+          == if names.is_part_end(a) { 0 } else { by_pieces(names, a + 1, b + 1) })
   }
 
   if 0 < names.run(a) < names.run(b) { text_order.longer_is_larger(names, a, b) }
@@ -265,7 +265,7 @@ proof fn next_cursor_is_further(names: Names, cursor: Int) {
   require names.has(cursor),
     names.run(spot(names, cursor, 0)) < horizon,
     not has_ended(names, cursor, 7)
-  claim cursor < next_cursor(names, cursor) <= names.end(cursor)
+  claim cursor < next_cursor(names, cursor) <= names.part_end(cursor)
 }
 
 // All that's needed of a reading, with no limits on its parts.
@@ -275,7 +275,7 @@ pub proof fn reading_is(names: Names, cursor: Int) {
   spec first = spot(names, cursor, 0)
   spec size = names.run(first)
   spec reading = pieces_reading(names, cursor)
-  claim names.has(first) and first + size <= names.end(cursor)
+  claim names.has(first) and first + size <= names.part_end(cursor)
   claim if size > max_value_digits {
     reading.key == (length_marker << 56) + size - max_value_digits
       and reading.cursor == first

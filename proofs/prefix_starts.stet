@@ -29,7 +29,7 @@ proof fn PrefixStart.match_is_alike(self, names: Names, prefix: Prefix, cursor: 
   claim are_alike(names, cursor, prefix.from, prefix.size)
 
   prove every at in cursor..cursor + prefix.size {
-    not names.is_end(at - cursor + prefix.from)
+    not names.is_part_end(at - cursor + prefix.from)
       and names.byte(at).lower_ascii() == names.byte(at - cursor + prefix.from).lower_ascii()
   } by {
     differ_only_in_case(names.text[at], @bytes[at - cursor])

@@ -35,7 +35,7 @@ spec fn has_prefix(names: Names, prefix: Prefix, bookmark: Bookmark) -> Bool {
   }
 
   at = bookmark.cursor - prefix.behind
-  (at == bookmark.start or (at > bookmark.start and names.is_slash(at - 1)))
+  (at == bookmark.start or (at > bookmark.start and names.is_mark(at - 1)))
     and are_same(names, at, prefix.from, prefix.size)
 }
 

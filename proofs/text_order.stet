@@ -7,8 +7,8 @@ proof fn first_piece_is(names: Names, at: Int) {
   claim order.first_rank(names.part(at), names.are_paths())
     == if names.is_digit(at) { 48 } else { rank_at(names, at) }
   claim order.first_value(names.part(at)) == value_at(names, at)
-  claim (names.part(at).size == 0) == names.is_end(at)
-  claim if not names.is_end(at) {
+  claim (names.part(at).size == 0) == names.is_part_end(at)
+  claim if not names.is_part_end(at) {
     names.has(after_piece(names, at))
       and order.after_first(names.part(at)) == names.part(after_piece(names, at))
   }
@@ -24,7 +24,7 @@ proof fn pieces_are_the_order(names: Names, a: Int, b: Int) {
 
   first_piece_is(names, a)
   first_piece_is(names, b)
-  if not names.is_end(a) and not names.is_end(b) {
+  if not names.is_part_end(a) and not names.is_part_end(b) {
     pieces_are_the_order(names, after_piece(names, a), after_piece(names, b))
   }
 }
@@ -41,11 +41,13 @@ proof fn bytes_are_the_order(names: Names, a: Int, b: Int) {
       1
     }
 
-  if not names.is_end(a) and not names.is_end(b) { bytes_are_the_order(names, a + 1, b + 1) }
+  if not names.is_part_end(a) and not names.is_part_end(b) {
+    bytes_are_the_order(names, a + 1, b + 1)
+  }
 }
 
 spec fn by_ending(names: Names, a: Int, b: Int) -> Int {
-  Int(names.is_slash(names.end(a))) - Int(names.is_slash(names.end(b)))
+  Int(names.is_mark(names.part_end(a))) - Int(names.is_mark(names.part_end(b)))
 }
 
 proof fn part_is_the_order(names: Names, a: Int, b: Int) {
@@ -73,12 +75,12 @@ proof fn first_part_is(names: Names, at: Int) {
       names.plain_name(at)
     }
 
-  claim names.is_slash(names.end(at))
+  claim names.is_mark(names.part_end(at))
     == (names.are_paths() and path_order.has_more_parts(names.plain_name(at)))
-  claim if names.is_slash(names.end(at)) {
-    names.has(names.end(at) + 1)
+  claim if names.is_mark(names.part_end(at)) {
+    names.has(names.part_end(at) + 1)
       and path_order.has_more_parts(names.plain_name(at))
-      and path_order.later_parts(names.plain_name(at)) == names.plain_name(names.end(at) + 1)
+      and path_order.later_parts(names.plain_name(at)) == names.plain_name(names.part_end(at) + 1)
   }
 }
 
@@ -101,8 +103,8 @@ proof fn name_is_the_order(names: Names, a: Int, b: Int) {
   part_is_the_order(names, a, b)
   first_part_is(names, a)
   first_part_is(names, b)
-  if names.is_slash(names.end(a)) and names.is_slash(names.end(b)) {
-    name_is_the_order(names, names.end(a) + 1, names.end(b) + 1)
+  if names.is_mark(names.part_end(a)) and names.is_mark(names.part_end(b)) {
+    name_is_the_order(names, names.part_end(a) + 1, names.part_end(b) + 1)
   }
 }
 
@@ -158,14 +160,14 @@ pub proof fn pieces_flip(names: Names, a: Int, b: Int) {
   decreases max(0, names.text.size - a)
   claim by_pieces(names, a, b) == -by_pieces(names, b, a)
 
-  if not names.is_end(a) {
+  if not names.is_part_end(a) {
     pieces_flip(names, after_piece(names, a), after_piece(names, b))
   }
 }
 
 pub proof fn first_piece_decides(names: Names, a: Int, b: Int) {
   claim by_pieces(names, a, b)
-    == if by_first_piece(names, a, b) != 0 or names.is_end(a) {
+    == if by_first_piece(names, a, b) != 0 or names.is_part_end(a) {
       by_first_piece(names, a, b)
     } else {
       by_pieces(names, after_piece(names, a), after_piece(names, b))
@@ -175,7 +177,7 @@ pub proof fn first_piece_decides(names: Names, a: Int, b: Int) {
 pub proof fn first_byte_decides(names: Names, a: Int, b: Int) {
   spec first = sign(byte_rank(names, a) - byte_rank(names, b))
   claim by_bytes(names, a, b)
-    == if first != 0 or names.is_end(a) { first } else { by_bytes(names, a + 1, b + 1) }
+    == if first != 0 or names.is_part_end(a) { first } else { by_bytes(names, a + 1, b + 1) }
 }
 
 spec fn digits_at(names: Names, at: Int) -> [u8] {
@@ -255,7 +257,7 @@ pub proof fn one_byte(names: Names, a: Int, b: Int) {
 
   spec first = sign(rank_at(names, a) - rank_at(names, b))
   claim by_pieces(names, a, b)
-    == if first != 0 or names.is_end(a) { first } else { by_pieces(names, a + 1, b + 1) }
+    == if first != 0 or names.is_part_end(a) { first } else { by_pieces(names, a + 1, b + 1) }
 
   if names.is_digit(a) {
     digits_decide(names, a, b)
@@ -280,18 +282,18 @@ pub proof fn skip_alike(names: Names, a: Int, b: Int, count: Int) {
 }
 
 pub proof fn skip_same(names: Names, a: Int, b: Int, count: Int) {
-  require 0 <= count <= names.end(a) - a, are_same(names, a, b, count)
+  require 0 <= count <= names.part_end(a) - a, are_same(names, a, b, count)
   decreases count
   claim by_bytes(names, a, b) == by_bytes(names, a + count, b + count)
 
   if count > 0 { skip_same(names, a + 1, b + 1, count - 1) }
 }
 
-// A part that's the same up to and including its slash ties.
+// A part that's the same up to and including its mark ties.
 pub proof fn same_part_ties(names: Names, a: Int, b: Int, count: Int) {
-  require names.has(a), names.has(b), are_same(names, a, b, count), names.end(a) < a + count
-  claim by_part(names, a, b) == 0 and names.end(a) - a == names.end(b) - b
-  claim names.is_slash(names.end(a)) and names.is_slash(names.end(b))
+  require names.has(a), names.has(b), are_same(names, a, b, count), names.part_end(a) < a + count
+  claim by_part(names, a, b) == 0 and names.part_end(a) - a == names.part_end(b) - b
+  claim names.is_mark(names.part_end(a)) and names.is_mark(names.part_end(b))
 
   part_is_the_order(names, a, b)
 }
@@ -299,12 +301,12 @@ pub proof fn same_part_ties(names: Names, a: Int, b: Int, count: Int) {
 // Whole parts that are the same can be passed over.
 pub proof fn skip_same_parts(names: Names, a: Int, b: Int, count: Int) {
   require names.has(a), names.has(b), count >= 0, are_same(names, a, b, count)
-  require count == 0 or names.is_slash(a + count - 1)
+  require count == 0 or names.is_mark(a + count - 1)
   decreases count
   claim by_name(names, a, b) == by_name(names, a + count, b + count)
 
   if count > 0 {
-    size = names.end(a) + 1 - a
+    size = names.part_end(a) + 1 - a
     same_part_ties(names, a, b, count)
     skip_same_parts(names, a + size, b + size, count - size)
   }
@@ -318,7 +320,7 @@ pub proof fn parts_compare(names: Names, a: Int, b: Int, third: Int) {
   spec side_b = by_part(names, b, third)
   claim if side_a != side_b or side_a == 0 { by_part(names, a, b) == sign(side_a - side_b) }
   claim if side_a == 0 {
-    names.is_slash(names.end(a)) == names.is_slash(names.end(third))
+    names.is_mark(names.part_end(a)) == names.is_mark(names.part_end(third))
   }
 
   part_is_the_order(names, a, b)
