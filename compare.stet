@@ -38,7 +38,7 @@ simd fn goes_before_at_any_length(names: Names, a: Size, b: Size) -> Bool {
 
   proof text_order.standing_is_the_order(names, a, b)
   order = names.specialized(known => {
-    if known.are_paths() { path_order(known, a, b) } else { piece_order(known, a, b) }
+    if known.are_paths() { order_by_parts(known, a, b) } else { piece_order(known, a, b) }
   })
 
   if order != 0 { order < 0 } else { wins_tie(names, a, b) }
@@ -68,13 +68,13 @@ pub inline fn wins_tie(names: Names, a: Size, b: Size) -> Bool {
 
 // Compares two paths from the start of a part on. Returns a negative number if the one at `a` comes
 // first, a positive one if the one at `b` does, and 0 if their parts are exactly the same.
-pub simd fn path_order(names: Names, a: Size, b: Size) -> Int {
+pub simd fn order_by_parts(names: Names, a: Size, b: Size) -> Int {
   proved require names.has(a), names.has(b)
 
-  names.specialized(known => order_of_parts(known, a, b))
+  names.specialized(known => order_at_difference(known, a, b))
 }
 
-inline fn order_of_parts(names: Names, a: Size, b: Size) -> Int {
+inline fn order_at_difference(names: Names, a: Size, b: Size) -> Int {
   proved require names.has(a), names.has(b)
   claim sign(result) == by_name(names, a, b)
   claim never panics

@@ -7,7 +7,7 @@
 
 part proofs/folder_leaps
 
-import ./compare { path_order }
+import ./compare { order_by_parts }
 import ./keys { Reading }
 import ./leaps { Exit, Prefix, count_matching, max_leap, no_prefix }
 import ./names { Names }
@@ -88,6 +88,6 @@ pub inline fn leap(names: Names, start: Int, cursor: Int, prefix: Prefix) -> Rea
 
   done = names.find_part_start(prefix.from, prefix.from + same) - prefix.from
   proof leaves_at_difference(names, prefix, at, same, done)
-  is_lower = path_order(names, at + done, prefix.from + done) < 0
+  is_lower = order_by_parts(names, at + done, prefix.from + done) < 0
   leaps.left(prefix, done, is_lower, max(at + done, cursor))
 }

@@ -10,7 +10,6 @@ import ./compare { number_at, rank, size_without_last_digits }
 import ./keys { Reading, Stage }
 import ./marks
 import ./names { Names }
-import ./path_order { cut_first_part }
 import ./places { Packing }
 import ./text_order { after_piece, are_alike, by_first_piece, byte_rank, sign }
 
@@ -173,8 +172,7 @@ inline fn size_in_stage(common: [u8], stage: Stage, names: Names) -> Size {
   }
 
   if stage is :digits { return common.skip(0, digits) }
-  in_name = common[..common.find_or_end(names.terminator)]
-  in_part = if names.are_paths() { cut_first_part(in_name, names.is_windows()) } else { in_name }
+  in_part = common[..names.find_part_end(common)]
   if stage is :pieces { size_without_last_digits(in_part) } else { in_part.size }
 }
 

@@ -3,7 +3,7 @@
 
 part proofs/multikey
 
-import ./compare { path_order, piece_order, wins_tie }
+import ./compare { order_by_parts, piece_order, wins_tie }
 import ./entries { Entries, choose_pivot, few, key_after_split }
 import ./keys { Stage }
 import ./leaps { no_prefix }
@@ -395,7 +395,7 @@ inline fn goes_before(source: Source, a: Int, b: Int, stage: Stage) -> Bool {
   order = if stage is :pieces { piece_order(names, cursor_a, cursor_b) } else { 0 }
   if order != 0 { return order < 0 }
   if names.are_paths() and stage is not :marks | :offset {
-    rest = path_order(names, source.part_start(a), source.part_start(b))
+    rest = order_by_parts(names, source.part_start(a), source.part_start(b))
     if rest != 0 { return rest < 0 }
   }
 

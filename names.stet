@@ -3,6 +3,8 @@
 import masks
 import ./path_order { is_mark, with_slashes }
 
+const both_marks = ascii_set("/\\")
+
 // A letter or a digit can't end names, since it could be taken for part of a piece.
 pub type Terminator = u8 where not it.is_letter() and not it.is_digit()
 
@@ -151,6 +153,19 @@ pub inline fn Names.unify(self, byte: u8) -> u8 {
 
 pub inline fn Names.part_ends_at(self, at: Int) -> Bool {
   at == @text.size or @ends_part(@text[at])
+}
+
+// Returns how many of `bytes` come before the end of a part.
+pub inline fn Names.find_part_end(self, bytes: [u8]) -> Size {
+  claim result <= bytes.size and every at in 0..result { not @ends_part(bytes[at]) }
+  claim result == bytes.size or @ends_part(bytes[result])
+
+  name = bytes[..bytes.find_or_end(@terminator)]
+  match @order {
+    :natural => name.size
+    :paths => name.find_or_end('/')
+    :windows_paths => name.find_in_or_end(both_marks)
+  }
 }
 
 pub inline fn Names.find_part_start(self, start: Int, at: Int) -> Size {

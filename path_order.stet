@@ -1,4 +1,5 @@
-// Path order, for two names at a time. The sort never calls this, but is proved to agree.
+// Path order, for two names at a time. The sort takes only `is_mark` from here, and is proved to
+// agree with the rest.
 //
 // A Windows path has the parts that it would have if each of its backslashes were a slash.
 
@@ -101,7 +102,7 @@ pub inline fn are_parts_before(a: [u8], b: [u8], is_windows: Bool) -> Bool {
   }
 }
 
-pub inline fn cut_first_part(name: [u8], is_windows: Bool) -> [u8] {
+inline fn cut_first_part(name: [u8], is_windows: Bool) -> [u8] {
   spec plain = with_slashes(name, is_windows)
   claim result == first_part(plain)
   claim if has_more_parts(plain) {
