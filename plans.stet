@@ -29,7 +29,7 @@ const steps_for_marks = 5
 pub type Plan {
   steps: List<Step> = [],
   reads: List<Read> = [],
-  // For each bucket, the number of the last read that its names took span in.
+  // For each bucket, the number of the last read that its names took part in.
   last_reads: List<Int?> = [],
 }
 

@@ -9,7 +9,7 @@ spec data Node { stage: Stage, last_read: Int?, next: Next }
 // The first `done` nodes are buckets, and the next step works on the one after them.
 spec data State { nodes: List<Node>, done: Int, read_count: Int }
 
-// `seen` has the name's bookmark before each read that it took span in.
+// `seen` has the name's bookmark before each read that it took part in.
 spec data Track { node: Int, keyed: Keyed, seen: List<Bookmark?> }
 
 spec fn Span.node(self) -> Node { Node { stage: @stage, last_read: @last_read, next: @next } }
