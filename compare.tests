@@ -1,22 +1,22 @@
-import ./order
-import ./natural_order { is_path_before }
+import ./helpers { names_in }
+import ./names { Order }
+import ./natural_order { is_before, is_path_before }
 import ./samples { Scraps, in_order, path_lists, spell, windows_lists }
 
 // Names are compared in other ways as they get nearer to the end of the text.
 fn expect_as_is_before(a: Str, b: Str) {
   for room in [0, 40, 150] {
     text = "{a}\n{b}{"\n".repeat(room)}"
-    names = Names { text: text.bytes, terminator: '\n' }
-    expect goes_before(names, 0, a.size + 1) == not order.is_before(b, a)
-    expect goes_before(names, a.size + 1, 0) == order.is_before(b, a)
+    for order in Order.all {
+      is_b_first = if order is :natural {
+        is_before(b, a)
+      } else {
+        is_path_before(b, a, is_windows: order is :windows_paths)
+      }
 
-    paths = Names { ..names, order: :paths }
-    expect goes_before(paths, 0, a.size + 1) == not is_path_before(b, a)
-    expect goes_before(paths, a.size + 1, 0) == is_path_before(b, a)
-
-    windows = Names { ..names, order: :windows_paths }
-    expect goes_before(windows, 0, a.size + 1) == not is_path_before(b, a, is_windows: true)
-    expect goes_before(windows, a.size + 1, 0) == is_path_before(b, a, is_windows: true)
+      expect goes_before(names_in(text, order), 0, a.size + 1) == not is_b_first
+      expect goes_before(names_in(text, order), a.size + 1, 0) == is_b_first
+    }
   }
 }
 

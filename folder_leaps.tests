@@ -1,8 +1,9 @@
 import random
+import ./helpers { names_in }
 import ./keys { middle_rank }
 import ./model
 import ./names { Order }
-import ./samples { Scraps, names_in, remarked, spell }
+import ./samples { Scraps, remarked, spell }
 
 // Each cursor is `depth` bytes into its path.
 fn prefix_of(a: Str, b: Str, depth: Size) -> Text? {

@@ -1,5 +1,6 @@
+import ./helpers { names_in }
 import ./order
-import ./samples { Scraps, in_order, names_in, spell }
+import ./samples { Scraps, in_order, spell }
 
 // Returns all the keys that the sort could ask for, before it falls back on the name's offset.
 fn all_keys(name: [u8]) -> List<u64> {

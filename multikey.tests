@@ -1,6 +1,6 @@
 import random
-import ./model
-import ./names { Names, Order }
+import ./helpers { names_in, sorted_by_model, starts_of }
+import ./names { Order }
 import ./places { Packing }
 import ./samples { remarked }
 
@@ -8,26 +8,19 @@ import ./samples { remarked }
 // was divided. That measures the work without a clock.
 fn passes_to_sort(lines: [Text], order: Order = :natural) -> Int {
   text = lines.join("\n")
-  names = Names { text: text.bytes, terminator: '\n', order }
-  var starts: List<Int> = [0], visits = 0
-  for line in lines[..lines.size - 1] { starts.push(starts[starts.size - 1] + line.size + 1) }
+  (names, starts) = (names_in(text, order), starts_of(lines))
   source = Source { names, packing: Packing(32) }
   var entries = Entries(starts.size)
   entries.places[..starts.size].copy_from(starts)
   var pending: List<Group> = [Group { from: 0, to: starts.size, stage: :pieces }]
+  var visits = 0
   while pending.pop() is some(group) {
     visits += group.to - group.from
     divide(source, edit entries, group, edit pending)
   }
 
   sorted = entries.places[..starts.size].map(place => source.packing.start(place))
-  expect sorted
-    == if names.are_paths() {
-      model.sorted_paths(text, starts, '\n', names.is_windows())
-    } else {
-      model.sorted_offsets(text, starts, '\n')
-    }
-
+  expect sorted == sorted_by_model(names, starts)
   visits / lines.size
 }
 
@@ -77,7 +70,7 @@ test "long shared folders add only a few passes, however many parts they have" {
   expect passes_to_sort(lines, :paths) <= passes_to_sort(endings, :paths) + 2
 }
 
-test "nor do they when each folder is listed before its contents" {
+test "long shared folders add only a few passes when each is listed before its contents" {
   folders = List.filled_by(100, depth => "a{"/a".repeat(depth)}")
   files = List.filled_by(600, i => "{"a/".repeat(100)}{i * 77 % 600}")
 
@@ -85,7 +78,7 @@ test "nor do they when each folder is listed before its contents" {
   expect passes_to_sort(folders + files, :paths) <= 20
 }
 
-test "nor do they in Windows paths, whichever marks each has" {
+test "long shared folders add only a few passes in Windows paths, whichever marks each has" {
   var rng = random.new(1)
   endings = List.filled_by(100, i => "/{i * 77 % 100}")
   folders = each("/Backups/vol007".repeat(50), "a/".repeat(400), "/".repeat(800))

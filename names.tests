@@ -1,4 +1,4 @@
-import ./samples { names_in }
+import ./helpers { names_in }
 
 test "a Windows path's part starts after its last mark, however far back that is" {
   (before, mark) = (each("", "x/y\n", "x\\".repeat(20) + "\n"), each("", "/", `\`))

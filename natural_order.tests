@@ -1,4 +1,5 @@
 import random
+import ./helpers { sorted_by_model }
 import ./model
 import ./samples {
   Scraps, any_family, any_tree, in_order, path_lists, remarked, spell, uncut_list, windows_lists,
@@ -12,17 +13,16 @@ fn sorted_names(names: [Text]) -> List<Text> {
 }
 
 fn expect_as_model(text: [u8], offsets: [Int], terminator: Terminator = '\n') {
-  var sorted = copy offsets
-  sort(text, edit sorted, terminator)
-  expect sorted == model.sorted_offsets(text, offsets, terminator)
+  for order in Order.all {
+    var sorted = copy offsets
+    if order is :natural {
+      sort(text, edit sorted, terminator)
+    } else {
+      sort_paths(text, edit sorted, terminator, is_windows: order is :windows_paths)
+    }
 
-  var paths = copy offsets
-  sort_paths(text, edit paths, terminator)
-  expect paths == model.sorted_paths(text, offsets, terminator)
-
-  var windows_paths = copy offsets
-  sort_paths(text, edit windows_paths, terminator, is_windows: true)
-  expect windows_paths == model.sorted_paths(text, offsets, terminator, is_windows: true)
+    expect sorted == sorted_by_model(Names { text, terminator, order }, offsets)
+  }
 }
 
 expect sorted_names(["page10", "Page2", "page1"]) == ["page1", "Page2", "page10"]

@@ -1,6 +1,6 @@
 import random
+import ./helpers { names_in }
 import ./names { Order, Terminator }
-import ./samples { names_in }
 
 // Returns the lanes that were hard.
 fn expect_as_plain(snippets: [u8], terminator: Terminator, order: Order) -> u8 {

@@ -1,7 +1,7 @@
 import random
+import ./helpers { names_in }
 import ./names { Names, Order }
 import ./places { Packing }
-import ./samples { names_in }
 import ./scan
 
 // Plans with every fourth line as the sample, and follows the plan with all of them.

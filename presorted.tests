@@ -1,15 +1,6 @@
+import ./helpers { starts_of }
 import ./model
 import ./samples { Scraps, spell }
-
-fn starts_of(lines: [Text]) -> List<Int> {
-  var starts = List<Int>(), at = 0
-  for line in lines {
-    starts.push(at)
-    at += line.size + 1
-  }
-
-  starts
-}
 
 test "two sorted lists merge as the model sorts them" (first: List<Scraps>, second: List<Scraps>) {
   lines = (first + second + first + second + second).map(scraps => spell(scraps))

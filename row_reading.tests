@@ -1,9 +1,10 @@
 import random
 import ./entries { Entries }
+import ./helpers { names_in }
 import ./names { Order }
 import ./places { Packing }
 import ./reading { find_prefix, read_keys }
-import ./samples { any_family, names_in, remarked, spell }
+import ./samples { any_family, remarked, spell }
 import ./scan
 
 test "rows get the keys that names get singly, and nothing outside the range changes" (

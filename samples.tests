@@ -1,11 +1,6 @@
 // Names for the other tests to use.
 
 import random
-import ./names { Names, Order, Terminator }
-
-pub fn names_in(text: [u8], order: Order, terminator: Terminator = '\n') -> Names {
-  Names { text, terminator, order }
-}
 
 // These were put in order by hand.
 pub const in_order: List<Text> = [
