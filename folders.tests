@@ -1,29 +1,49 @@
 import random
 import ./model
+import ./names { Order }
 import ./natural_order { find_folder, find_offsets }
-import ./samples { any_tree, path_lists, remarked, uncut_list, windows_lists }
+import ./samples {
+  any_tree, drives, empty_parts, mixed_marks, photos, remarked, same_parts, uncut_list, versions,
+  windows_photos,
+}
 
-fn range_in_list(list: Int, path: Str) -> (Int, Int) {
-  text = path_lists[list].join("\n")
-  range = find_folder(text, find_offsets(text), path)
+fn range_in_list(order: Order, paths: [Text], path: Str) -> (Int, Int) {
+  text = paths.join("\n")
+  range = find_folder(text, find_offsets(text), path, is_windows: order is :windows_paths)
   (range.from, range.to)
 }
 
 test range_in_list {
-  0, "photos"         => (1, 4)
-  0, "photos/"        => (1, 4)
-  0, "photos/2026"    => (1, 2)
-  0, ""               => (0, 7)
-  0, "photo"          => (0, 0)
-  0, "photos.txt"     => (5, 5)
-  0, "zoo"            => (7, 7)
-  0, "photos\nphotos" => (5, 5)
-  1, "V1"             => (0, 2)
-  1, "v1"             => (3, 5)
-  1, "v001"           => (2, 2)
-  3, "/"              => (1, 2)
-  3, "a"              => (4, 8)
-  3, "a//"            => (5, 6)
+  :paths, photos, "photos"                     => (1, 4)
+  :paths, photos, "photos/"                    => (1, 4)
+  :paths, photos, "photos/2026"                => (1, 2)
+  :paths, photos, ""                           => (0, 7)
+  :paths, photos, "photo"                      => (0, 0)
+  :paths, photos, "photos.txt"                 => (5, 5)
+  :paths, photos, "zoo"                        => (7, 7)
+  :paths, photos, "photos\nphotos"             => (5, 5)
+  :paths, versions, "V1"                       => (0, 2)
+  :paths, versions, "v1"                       => (3, 5)
+  :paths, versions, "v001"                     => (2, 2)
+  :paths, empty_parts, "/"                     => (1, 2)
+  :paths, empty_parts, "a"                     => (4, 8)
+  :paths, empty_parts, "a//"                   => (5, 6)
+  :windows_paths, windows_photos, `C:\photos`  => (1, 4)
+  :windows_paths, windows_photos, `C:\photos\` => (1, 4)
+  :windows_paths, windows_photos, `C:/photos`  => (1, 4)
+  :windows_paths, windows_photos, `C:`         => (0, 7)
+  :windows_paths, windows_photos, `C:\photo`   => (0, 0)
+  :windows_paths, windows_photos, ""           => (0, 7)
+  :windows_paths, mixed_marks, `src`           => (1, 7)
+  :windows_paths, mixed_marks, `src/lib`       => (4, 6)
+  :windows_paths, mixed_marks, `src\lib\`      => (4, 6)
+  :windows_paths, drives, `\`                  => (0, 2)
+  :windows_paths, drives, `\\nas`              => (0, 1)
+  :windows_paths, drives, `C:\`                => (3, 7)
+  :windows_paths, drives, `c:`                 => (7, 8)
+  :windows_paths, same_parts, `a/b`            => (5, 10)
+  :windows_paths, same_parts, `a\b`            => (5, 10)
+  :windows_paths, same_parts, `a/b/c`          => (9, 9)
 }
 
 expect find_folder("", [], "a") == Range { from: 0, to: 0 }
@@ -40,17 +60,21 @@ test "the range has just the names that begin with the path, where the model put
   seed: u32,
 ) {
   var rng = random.new(seed)
+  is_windows = each(false, true)
+  backslash_chance = if is_windows { 0.5 } else { 0.0 }
   paths = any_tree(edit rng)
-  text = paths.join("\n")
-  offsets = model.sorted_paths(text, find_offsets(text), '\n')
-  keys = offsets.map(offset => model.path_key(name_at(text, offset)))
+  plain_text = paths.join("\n")
+  text = remarked(plain_text, backslash_chance, edit rng)
+  offsets = model.sorted_paths(text, find_offsets(text), '\n', is_windows)
+  keys = offsets.map(offset => model.path_key(name_at(text, offset), is_windows))
   for _ in 0..10 {
     chosen = paths[rng.below(paths.size)]
     path = chosen[..rng.below(chosen.size + 1)]
     start = if path.is_empty() or path.ends_with("/") { "{path}" } else { "{path}/" }
-    range = find_folder(text, offsets, path)
+    given = remarked(path, backslash_chance, edit rng)
+    range = find_folder(text, offsets, given, is_windows: is_windows)
     expect offsets[range.from..range.to]
-      == offsets.filter(at => name_at(text, at).starts_with(start))
+      == offsets.filter(at => name_at(plain_text, at).starts_with(start))
     start_key = model.path_key(start)
     expect range.from == keys.count(key => key < start_key)
   }
@@ -58,9 +82,9 @@ test "the range has just the names that begin with the path, where the model put
 
 test "in a list that's out of order, the range is still within the list" (seed: u32) {
   var rng = random.new(seed)
-  text = path_lists[3].join("\n")
+  text = empty_parts.join("\n")
   offsets = List.filled_by(rng.below(30), _ => rng.below(text.size + 1))
-  for path in path_lists[3] {
+  for path in empty_parts {
     range = find_folder(text, offsets, path)
     expect 0 <= range.from <= range.to <= offsets.size
   }
@@ -81,31 +105,6 @@ test "at most 40 names of a million are looked at, however many the folder holds
   expect find_folder("a\nb/x\nc", offsets, "b") == Range { from, to }
 }
 
-fn windows_range(list: Int, path: Str) -> (Int, Int) {
-  text = windows_lists[list].join("\n")
-  range = find_folder(text, find_offsets(text), path, is_windows: true)
-  (range.from, range.to)
-}
-
-test windows_range {
-  0, `C:\photos`  => (1, 4)
-  0, `C:\photos\` => (1, 4)
-  0, `C:/photos`  => (1, 4)
-  0, `C:`         => (0, 7)
-  0, `C:\photo`   => (0, 0)
-  0, ""           => (0, 7)
-  1, `src`        => (1, 7)
-  1, `src/lib`    => (4, 6)
-  1, `src\lib\`   => (4, 6)
-  2, `\`          => (0, 2)
-  2, `\\nas`      => (0, 1)
-  2, `C:\`        => (3, 7)
-  2, `c:`         => (7, 8)
-  3, `a/b`        => (5, 10)
-  3, `a\b`        => (5, 10)
-  3, `a/b/c`      => (9, 9)
-}
-
 test "a backslash doesn't part a folder from its files unless Windows paths are asked for" {
   text = uncut_list.join("\n")
   expect find_folder(text, find_offsets(text), `C:\photos`) == Range { from: 1, to: 1 }
@@ -122,24 +121,5 @@ test "if a mark is the terminator, the other parts names, and a path that has it
     ("a{end}c", 2, 2),
   ] {
     expect find_folder(text, [8, 4, 10, 0], path, end[0], is_windows: true) == Range { from, to }
-  }
-}
-
-test "a Windows folder's range has just its contents, where the model puts them" (seed: u32) {
-  var rng = random.new(seed)
-  paths = any_tree(edit rng)
-  text = remarked(paths.join("\n"), 0.5, edit rng)
-  offsets = model.sorted_paths(text, find_offsets(text), '\n', is_windows: true)
-  keys = offsets.map(offset => model.path_key(name_at(text, offset), is_windows: true))
-  plain_text = paths.join("\n")
-  for _ in 0..10 {
-    chosen = paths[rng.below(paths.size)]
-    path = chosen[..rng.below(chosen.size + 1)]
-    start = if path.is_empty() or path.ends_with("/") { "{path}" } else { "{path}/" }
-    range = find_folder(text, offsets, remarked(path, 0.5, edit rng), is_windows: true)
-    expect offsets[range.from..range.to]
-      == offsets.filter(at => name_at(plain_text, at).starts_with(start))
-    start_key = model.path_key(start)
-    expect range.from == keys.count(key => key < start_key)
   }
 }

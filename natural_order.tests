@@ -2,7 +2,8 @@ import random
 import ./helpers { sorted_by_model }
 import ./model
 import ./samples {
-  Scraps, any_family, any_tree, in_order, path_lists, remarked, spell, uncut_list, windows_lists,
+  Scraps, any_family, any_tree, in_order, path_lists, remarked, spell, uncut_list, versions,
+  windows_lists, windows_photos,
 }
 
 fn sorted_names(names: [Text]) -> List<Text> {
@@ -129,7 +130,7 @@ test "names added to a sorted list are sorted as the model sorts them" (
 }
 
 test "the sample paths come out in one order, however they arrive" {
-  (paths, copies) = (path_lists[each(0..5)], each(1, 20))
+  (paths, copies) = (each(path_lists), each(1, 20))
   text = paths.flat_map(path => List.filled(copies, "{path}\n")).join("")
   var rng = random.new(each(0..10)), offsets = find_offsets(text)
   rng.shuffle(edit offsets)
@@ -137,7 +138,7 @@ test "the sample paths come out in one order, however they arrive" {
   expect offsets == find_offsets(text)
 }
 
-expect sorted_names(path_lists[1]) == ["v1/a", "V1/b", "v01/c", "v1/d", "V1/e", "v2/a", "v10/a"]
+expect sorted_names(versions) == ["v1/a", "V1/b", "v01/c", "v1/d", "V1/e", "v2/a", "v10/a"]
 
 test "a path starts at its offset, and paths that are exactly the same go by offset" {
   var offsets = [8, 0, 6, 4, 12]
@@ -169,7 +170,7 @@ test "trees of paths are sorted as the model sorts them" (seed: u32) {
 }
 
 test "is_path_before can be passed by name, and then a backslash is an ordinary byte" {
-  var paths = windows_lists[0].map(path => copy path.bytes)
+  var paths = windows_photos.map(path => copy path.bytes)
   paths.sort_with(is_path_before)
   expect paths.map(path => path.utf8_lossy()) == uncut_list
 }
@@ -188,7 +189,7 @@ fn expect_order(paths: [Text], is_windows: Bool) {
 }
 
 test "the sample Windows paths come out in one order, however they arrive" {
-  expect_order(windows_lists[each(0..4)], is_windows: true)
+  expect_order(each(windows_lists), is_windows: true)
 }
 
 test "a backslash doesn't part a path unless that's asked for" {

@@ -1,6 +1,6 @@
 import ./helpers { starts_of }
 import ./model
-import ./samples { Scraps, spell }
+import ./samples { Scraps, path_lists, spell }
 
 test "two sorted lists merge as the model sorts them" (first: List<Scraps>, second: List<Scraps>) {
   lines = (first + second + first + second + second).map(scraps => spell(scraps))
@@ -40,7 +40,7 @@ test "any count of added names is ranked, however the rounds divide them" {
 }
 
 test "a run is only kept if it's in the order that's asked for" {
-  lines = samples.path_lists[each(0..5)]
+  lines = each(path_lists)
   text = lines.join("\n")
   names = Names { text: text.bytes, terminator: '\n' }
   expect count_kept(Names { ..names, order: :paths }, starts_of(lines)) == lines.size

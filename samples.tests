@@ -55,46 +55,75 @@ pub const in_order: List<Text> = [
 ]
 
 // Each of these lists is in path order, as the package's owner wrote it.
-pub const path_lists: List<List<Text>> = [
-  [
-    "photos", "photos/2026/x.jpg", "photos/b2.jpg", "photos/b10.jpg", "photos.txt",
-    "photos 2/a.jpg", "photos-old/a.jpg",
-  ],
-  ["V1/b", "V1/e", "v01/c", "v1/a", "v1/d", "v2/a", "v10/a"],
-  [
-    ".profile", "#draft", "report", "report.pdf", "Report.txt", "report (2).pdf", "report 2.pdf",
-    "report10.pdf",
-  ],
-  ["", "/a", "./a", "a", "a/", "a//b", "a/../b", "a/b"],
-  ["1/2", "1.2/a", "1.2.10/a", "1.2-rc1/a", "1.10/a"],
+pub const path_lists: List<List<Text>> = [photos, versions, reports, empty_parts, releases]
+
+pub const photos: List<Text> = [
+  "photos", "photos/2026/x.jpg", "photos/b2.jpg", "photos/b10.jpg", "photos.txt",
+  "photos 2/a.jpg", "photos-old/a.jpg",
 ]
+
+pub const versions: List<Text> = ["V1/b", "V1/e", "v01/c", "v1/a", "v1/d", "v2/a", "v10/a"]
+
+pub const reports: List<Text> = [
+  ".profile", "#draft", "report", "report.pdf", "Report.txt", "report (2).pdf", "report 2.pdf",
+  "report10.pdf",
+]
+
+pub const empty_parts: List<Text> = ["", "/a", "./a", "a", "a/", "a//b", "a/../b", "a/b"]
+
+pub const releases: List<Text> = ["1/2", "1.2/a", "1.2.10/a", "1.2-rc1/a", "1.10/a"]
 
 // These are in order as Windows paths. The owner wrote all but the last.
-pub const windows_lists: List<List<Text>> = [
-  [
-    `C:\photos`,
-    `C:\photos\2026\x.jpg`,
-    `C:\photos\b2.jpg`,
-    `C:\photos\b10.jpg`,
-    `C:\photos.txt`,
-    `C:\photos 2\a.jpg`,
-    `C:\photos2\a.jpg`,
-  ],
-  [
-    `src`,
-    `src\a.c`,
-    `src/b2.c`,
-    `src\b10.c`,
-    `src/lib\x.c`,
-    `src\lib/y.c`,
-    `src/main.c`,
-    `src.zip`,
-  ],
-  [`\\nas\share`, `\temp`, `C:`, `C:\`, `C:\V1\b`, `C:\v01\c`, `C:\v1\a`, `c:\a`],
-  [`a/`, `a\`, `a\B`, `a/b`, `a\b`, `a/b/c`, `a/b\c`, `a\b/c`, `a\b\c`, `a/b/d`, `a\b.c`, `a/c`],
+pub const windows_lists: List<List<Text>> = [windows_photos, mixed_marks, drives, same_parts]
+
+pub const windows_photos: List<Text> = [
+  `C:\photos`,
+  `C:\photos\2026\x.jpg`,
+  `C:\photos\b2.jpg`,
+  `C:\photos\b10.jpg`,
+  `C:\photos.txt`,
+  `C:\photos 2\a.jpg`,
+  `C:\photos2\a.jpg`,
 ]
 
-// The first of those, in path order when a backslash is an ordinary byte.
+pub const mixed_marks: List<Text> = [
+  `src`,
+  `src\a.c`,
+  `src/b2.c`,
+  `src\b10.c`,
+  `src/lib\x.c`,
+  `src\lib/y.c`,
+  `src/main.c`,
+  `src.zip`,
+]
+
+pub const drives: List<Text> = [
+  `\\nas\share`,
+  `\temp`,
+  `C:`,
+  `C:\`,
+  `C:\V1\b`,
+  `C:\v01\c`,
+  `C:\v1\a`,
+  `c:\a`,
+]
+
+pub const same_parts: List<Text> = [
+  `a/`,
+  `a\`,
+  `a\B`,
+  `a/b`,
+  `a\b`,
+  `a/b/c`,
+  `a/b\c`,
+  `a\b/c`,
+  `a\b\c`,
+  `a/b/d`,
+  `a\b.c`,
+  `a/c`,
+]
+
+// `windows_photos`, in path order when a backslash is an ordinary byte.
 pub const uncut_list: List<Text> = [
   `C:\photos`,
   `C:\photos.txt`,

@@ -2,7 +2,7 @@ import natural_order { find_offsets }
 import random
 import system { FakeEnv, FakeLog, FakeStdin, FakeStdout }
 import ../model
-import ../samples { windows_lists }
+import ../samples { windows_photos }
 
 data Run { exit_code: u8, output: Text, log: Text }
 
@@ -33,8 +33,8 @@ test "with --paths, they're printed in path order" {
 }
 
 test "with --windows-paths, a backslash parts them too" {
-  photos = windows_lists[0]
-  expect printed(["--windows-paths"], photos.reversed().join("\n")) == photos.join("\n") + "\n"
+  given = windows_photos.reversed().join("\n")
+  expect printed(["--windows-paths"], given) == windows_photos.join("\n") + "\n"
 }
 
 test "with only --paths, a backslash doesn't part them" {
