@@ -1,4 +1,4 @@
-// Sorts the names of millions.stet as Windows paths, on several cores, and checks the answers.
+// Sorts the names of large_lists.stet as Windows paths, on several cores, and checks the answers.
 // vectors.sh also runs it with vector instructions.
 
 import natural_order { Terminator, find_folder, find_offsets, name_at }
@@ -6,7 +6,7 @@ import random
 import ../bench/listings { Listing }
 import ../bench/timing { sort_in_order }
 import ../bench/workloads { Shape }
-import ./millions { odd_scraps, odd_text, sorted_and_checked }
+import ./large_lists { many_names, odd_scraps, odd_text, sorted_and_checked }
 
 // The text has no backslashes.
 fn check_backslashes(label: Str, text: [u8], given: [Int], terminator: Terminator) {
@@ -36,8 +36,7 @@ fn check_both_marks(label: Str, text: [u8], terminator: Terminator, edit rng: ra
 
 fn main() {
   for shape in Shape.all {
-    has_long_names = shape is :long_prefix | :long_digits | :deep_folders
-    text = shape.names(if has_long_names { 100_000 } else { 1_000_000 })
+    text = many_names(shape)
     check_backslashes(shape.name, text, find_offsets(text), '\n')
   }
 
