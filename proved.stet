@@ -10,24 +10,18 @@ import ./scan
 import ./text_order { is_in_order, standing }
 
 // The same offsets come out in the same order, whatever order they arrived in.
-pub fn sort_both(text: [u8], edit a: [Int], edit b: [Int], terminator: Terminator) {
+pub fn sort_ignores_arrival(text: [u8], edit a: [Int], edit b: [Int], terminator: Terminator) {
   proved require is_permutation(a, b), every offset in a { 0 <= offset <= text.size }
   claim succeeds and a == b
 
   spec source = Names { text, terminator }
   sort(text, edit a, terminator)
   sort(text, edit b, terminator)
-  proof neighbors_put_all_in_order(source, a)
-  prove every i in 1..b.size {
-    standing(source, b[i - 1]) < standing(source, b[i]) or b[i - 1] == b[i]
-  } by {
-    text_order.standing_is_the_order(source, b[i - 1], b[i])
-  }
-
-  proof permutation_sorted(a, b, (x, y) => standing(source, x) < standing(source, y))
+  proof only_one_is_sorted(source, a, b)
 }
 
-pub fn sort_both_paths(
+// So they do in path order.
+pub fn sort_paths_ignores_arrival(
   text: [u8],
   edit a: [Int],
   edit b: [Int],
@@ -40,11 +34,7 @@ pub fn sort_both_paths(
   spec source = Names { text, terminator, order: Order.of_paths(is_windows) }
   sort_paths(text, edit a, terminator, is_windows)
   sort_paths(text, edit b, terminator, is_windows)
-  proof paths_rise(source, b)
-
-  // Two lists that are in one strict order, and have the same items, are the same.
-  proof neighbors_put_all_in_order(source, a)
-  proof permutation_sorted(a, b, (x, y) => standing(source, x) < standing(source, y))
+  proof only_one_is_sorted(source, a, b)
 }
 
 // After a sort, a folder's contents stand together, and `find_folder` returns exactly those.
@@ -106,19 +96,8 @@ pub fn sort_with_each_mark(
   spec windows = Names { text: windows_text, terminator, order: :windows_paths }
   sort_paths(text, edit a, terminator)
   sort_paths(windows_text, edit b, terminator, is_windows: true)
-  proof paths_rise(source, a)
-  prove every i in 1..b.size { natural_order.are_neighbors(source, b[i - 1], b[i]) } by {
-    name_is_rewritten(source, windows, b[i - 1])
-    name_is_rewritten(source, windows, b[i])
-  }
-
-  prove every i in 1..b.size {
-    standing(source, b[i - 1]) < standing(source, b[i]) or b[i - 1] == b[i]
-  } by {
-    text_order.standing_is_the_order(source, b[i - 1], b[i])
-  }
-
-  proof permutation_sorted(a, b, (x, y) => standing(source, x) < standing(source, y))
+  proof twins_sort_alike(source, windows, b)
+  proof only_one_is_sorted(source, a, b)
   range = find_folder(text, a, path, terminator)
   windows_range = find_folder(windows_text, b, windows_path, terminator, is_windows: true)
   proof ranges_agree(source, windows, a, path, windows_path, range, windows_range)
@@ -198,75 +177,5 @@ spec fn are_same_lines(plain: [u8], a: [Int], windows: [u8], b: [Int]) -> Bool {
 spec fn is_rewritten(plain: [u8], windows: [u8]) -> Bool {
   windows.size == plain.size and every at, byte in plain {
     byte != '\\' and windows[at] == if byte == '/' { '\\' } else { byte }
-  }
-}
-
-spec fn are_twins(source: Names, windows: Names) -> Bool {
-  is_rewritten(source.text, windows.text)
-    and source.terminator == windows.terminator
-    and source.terminator is not '/' | '\\'
-    and windows.order == :windows_paths
-    and source.order == :paths
-}
-
-proof fn name_is_rewritten(source: Names, windows: Names, at: Int) {
-  require are_twins(source, windows), source.has(at)
-  claim is_rewritten(source.name(at), windows.name(at))
-    and windows.plain_name(at) == source.name(at)
-}
-
-proof fn ranges_agree(
-  source: Names,
-  windows: Names,
-  offsets: [Int],
-  path: [u8],
-  windows_path: [u8],
-  range: Range,
-  windows_range: Range,
-) {
-  require are_twins(source, windows), with_slashes(windows_path, true) == path
-  require folders.holds_contents(source, offsets, path, range),
-    0 <= range.from <= range.to <= offsets.size
-  require folders.holds_contents(windows, offsets, windows_path, windows_range),
-    0 <= windows_range.from <= windows_range.to <= offsets.size
-  claim range == windows_range
-
-  (from, to) = (min(range.from, windows_range.from), min(range.to, windows_range.to))
-  if from < offsets.size { name_is_rewritten(source, windows, offsets[from]) }
-  if to < offsets.size { name_is_rewritten(source, windows, offsets[to]) }
-}
-
-proof fn paths_rise(source: Names, offsets: [Int]) {
-  spec plain = source.uncut()
-
-  require source.are_paths(), source.has_all(offsets)
-  require every i in 1..offsets.size {
-    (earlier, later) = (plain.name(offsets[i - 1]), plain.name(offsets[i]))
-    comes_before(earlier, later, source.is_windows())
-      or (earlier == later and offsets[i - 1] <= offsets[i])
-  }
-
-  claim every i in 1..offsets.size {
-    natural_order.are_neighbors(source, offsets[i - 1], offsets[i])
-  }
-
-  claim every i in 1..offsets.size {
-    standing(source, offsets[i - 1]) < standing(source, offsets[i]) or offsets[i - 1] == offsets[i]
-  } by {
-    text_order.standing_is_the_order(source, offsets[i - 1], offsets[i])
-  }
-}
-
-proof fn neighbors_put_all_in_order(source: Names, offsets: [Int]) {
-  require every i in 1..offsets.size {
-    natural_order.are_neighbors(source, offsets[i - 1], offsets[i])
-  }
-
-  claim is_in_order(source, offsets)
-
-  prove every i in 1..offsets.size {
-    standing(source, offsets[i - 1]) <= standing(source, offsets[i])
-  } by {
-    text_order.standing_is_the_order(source, offsets[i - 1], offsets[i])
   }
 }

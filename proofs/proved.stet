@@ -1,5 +1,82 @@
 part of proved
 
+// The order of arrival
+
+spec fn is_sorted(source: Names, offsets: [Int]) -> Bool {
+  every i in 1..offsets.size {
+    natural_order.are_neighbors(source, offsets[i - 1], offsets[i])
+  }
+}
+
+proof fn neighbors_rise(source: Names, offsets: [Int]) {
+  require is_sorted(source, offsets)
+  claim every i in 1..offsets.size {
+    standing(source, offsets[i - 1]) < standing(source, offsets[i]) or offsets[i - 1] == offsets[i]
+  } by {
+    text_order.standing_is_the_order(source, offsets[i - 1], offsets[i])
+  }
+}
+
+// Two lists that are in one strict order, and have the same items, are the same.
+proof fn only_one_is_sorted(source: Names, a: [Int], b: [Int]) {
+  require is_permutation(a, b), is_sorted(source, a), is_sorted(source, b)
+  claim a == b
+
+  neighbors_rise(source, a)
+  neighbors_rise(source, b)
+  prove is_in_order(source, a)
+  permutation_sorted(a, b, (x, y) => standing(source, x) < standing(source, y))
+}
+
+// Backslashes in place of slashes
+
+spec fn are_twins(source: Names, windows: Names) -> Bool {
+  is_rewritten(source.text, windows.text)
+    and source.terminator == windows.terminator
+    and source.terminator is not '/' | '\\'
+    and windows.order == :windows_paths
+    and source.order == :paths
+}
+
+proof fn name_is_rewritten(source: Names, windows: Names, at: Int) {
+  require are_twins(source, windows), source.has(at)
+  claim is_rewritten(source.name(at), windows.name(at))
+    and windows.plain_name(at) == source.name(at)
+}
+
+proof fn twins_sort_alike(source: Names, windows: Names, offsets: [Int]) {
+  require are_twins(source, windows), is_sorted(windows, offsets)
+  claim every i in 1..offsets.size {
+    natural_order.are_neighbors(source, offsets[i - 1], offsets[i])
+  } by {
+    name_is_rewritten(source, windows, offsets[i - 1])
+    name_is_rewritten(source, windows, offsets[i])
+  }
+}
+
+proof fn ranges_agree(
+  source: Names,
+  windows: Names,
+  offsets: [Int],
+  path: [u8],
+  windows_path: [u8],
+  range: Range,
+  windows_range: Range,
+) {
+  require are_twins(source, windows), with_slashes(windows_path, true) == path
+  require folders.holds_contents(source, offsets, path, range),
+    0 <= range.from <= range.to <= offsets.size
+  require folders.holds_contents(windows, offsets, windows_path, windows_range),
+    0 <= windows_range.from <= windows_range.to <= offsets.size
+  claim range == windows_range
+
+  (from, to) = (min(range.from, windows_range.from), min(range.to, windows_range.to))
+  if from < offsets.size { name_is_rewritten(source, windows, offsets[from]) }
+  if to < offsets.size { name_is_rewritten(source, windows, offsets[to]) }
+}
+
+// Windows line endings
+
 spec fn differ_in_endings(source: Names, windows: Names) -> Bool {
   has_windows_endings(source.text, windows.text)
     and source.terminator == '\n'
@@ -85,8 +162,7 @@ proof fn endings_sort_alike(
   require differ_in_endings(source, windows)
   require are_starts(source.text, found_a), are_starts(windows.text, found_b)
   require is_permutation(a, found_a), is_permutation(b, found_b)
-  require every i in 1..a.size { natural_order.are_neighbors(source, a[i - 1], a[i]) }
-  require every i in 1..b.size { natural_order.are_neighbors(windows, b[i - 1], b[i]) }
+  require is_sorted(source, a), is_sorted(windows, b)
   claim are_same_lines(source.text, a, windows.text, b)
 
   expected = a.map(at => moved(source.text, at))
@@ -97,15 +173,12 @@ proof fn endings_sort_alike(
   }
 
   prove every i in 1..a.size {
-    standing(windows, expected[i - 1]) < standing(windows, expected[i])
-      or expected[i - 1] == expected[i]
+    natural_order.are_neighbors(windows, expected[i - 1], expected[i])
   } by {
     moving_keeps_order(source.text, a[i - 1], a[i])
-    text_order.standing_is_the_order(windows, expected[i - 1], expected[i])
   }
 
-  neighbors_put_all_in_order(windows, b)
-  permutation_sorted(b, expected, (x, y) => standing(windows, x) < standing(windows, y))
+  only_one_is_sorted(windows, b, expected)
 }
 
 proof fn endings_keep_the_range(
