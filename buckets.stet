@@ -5,7 +5,6 @@ part proofs/buckets
 
 import parallel
 import random
-import ./compare
 import ./entries { Entries }
 import ./keys
 import ./multikey

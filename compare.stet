@@ -2,9 +2,7 @@
 
 import masks
 import ./names { Names }
-import ./text_order {
-  are_alike, are_same, by_all, by_bytes, by_name, by_pieces, rank_at, sign, standing,
-}
+import ./text_order { are_alike, are_same, by_bytes, by_name, by_pieces, rank_at, sign, standing }
 
 const digits = ascii_set("0123456789")
 const zeros = ascii_set("0")

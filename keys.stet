@@ -9,7 +9,7 @@ part proofs/keys
 
 import ./names { Names }
 import ./pieces
-import ./text_order { are_same, by_bytes, by_pieces, sign }
+import ./text_order { by_bytes, by_pieces, sign }
 import ./words
 
 const code_bytes = 7

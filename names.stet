@@ -103,11 +103,6 @@ pub spec fn Names.part(self, at: Int) -> [u8] {
   @text[at..@part_end(at)]
 }
 
-pub proof fn Names.end_stays(self, at: Int, to: Int) {
-  require at <= to <= @part_end(at)
-  claim @part_end(to) == @part_end(at)
-}
-
 pub proof fn Names.uncut_is_one_part(self, at: Int) {
   claim @uncut().name_end(at) == @name_end(at) and @uncut().part_end(at) == @name_end(at)
 }
@@ -115,11 +110,6 @@ pub proof fn Names.uncut_is_one_part(self, at: Int) {
 pub proof fn Names.run_is(self, at: Int, count: Int) {
   require count >= 0, not @is_digit(at + count), every i in at..at + count { @is_digit(i) }
   claim @run(at) == count
-}
-
-pub proof fn Names.run_shrinks(self, at: Int, to: Int) {
-  require at <= to <= at + @run(at)
-  claim to + @run(to) == at + @run(at)
 }
 
 // Returns `work(self)`. The code that's inlined into `work` is built once for each order, as a

@@ -19,7 +19,7 @@ part proofs/pieces
 
 import ./keys { Reading, slot }
 import ./names { Names }
-import ./text_order { by_pieces, rank_at, sign, value_at }
+import ./text_order { by_pieces, sign, value_at }
 
 pub const horizon = 12
 

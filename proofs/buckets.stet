@@ -7,11 +7,6 @@ proof fn offsets_are_places(source: Source, offsets: [Int]) {
   }
 }
 
-pub proof fn still_in_text(names: Names, before: [Int], after: [Int]) {
-  require is_permutation(after, before), names.has_all(before)
-  claim names.has_all(after)
-}
-
 // Runs
 
 spec fn run_end(starts: [Int], run: Int, end: Int) -> Int { starts.get(run + 1) else end }

@@ -529,10 +529,3 @@ proof fn pairs_are_sorted(
 
   prove pairs.map(pair => pair.1) == places and given.map(pair => pair.1) == old_places
 }
-
-pub proof fn sets_bit(bits: u64, at: Int) {
-  require 0 <= at < 64
-  claim every k in 0..64 {
-    has_bit(bits | (u64(1) << at), k) == (has_bit(bits, k) or k == at)
-  } by bits
-}

@@ -26,12 +26,6 @@ pub proof fn lower_slot(a: u64, b: u64, first: Int) {
   claim a < b by bits
 }
 
-pub proof fn outer_slots(key: u64) {
-  claim key >> 56 == slot(key, 0) and key & 0xff == slot(key, 7) by bits
-  claim (slot(key, 0) == 0) == (key < 1 << 56)
-    and (slot(key, 0) == 0xff) == (key >= 0xff << 56) by bits
-}
-
 // How many bytes are the same at two cursors, up to a limit.
 spec fn count_same(names: Names, a: Int, b: Int, limit: Int) -> Int {
   require limit >= 0

@@ -299,10 +299,6 @@ spec fn Plan.agree(self, names: Names, state: State, a: Track, b: Track) -> Bool
     }
 }
 
-pub proof fn unread_names_tie(names: Names, a: Int, b: Int) {
-  claim ties.tie(names, :pieces, Bookmark { start: a, cursor: a }, Bookmark { start: b, cursor: b })
-}
-
 proof fn Plan.tracks_agree(self, names: Names, a: Int, b: Int, time: Int) {
   require @is_sound(names), names.has(a), names.has(b), 0 <= time <= @steps.size
   decreases time

@@ -45,35 +45,6 @@ pub proof fn Source.still_keeps_names(
   prove @starts(after[from..to]) == head + @starts(after[part_from..part_to]) + tail
 }
 
-// Where the name at `at` was before.
-pub spec fn Source.earlier_index(
-  self,
-  before: [Int],
-  after: [Int],
-  from: Int,
-  to: Int,
-  at: Int,
-) -> Int {
-  opaque
-
-  require @keeps_names(before, after, from, to), 0 <= at < after.size
-  claim if from <= at < to { from <= result < to } else { result == at } by {
-    @was_there(before, after, from, to, at)
-  }
-
-  claim @bookmark(before[result]).start == @bookmark(after[at]).start by {
-    @was_there(before, after, from, to, at)
-  }
-
-  if not from <= at < to { return at }
-  from + (@starts(before[from..to]).find_where(start => start == @bookmark(after[at]).start) else 0)
-}
-
-proof fn Source.was_there(self, before: [Int], after: [Int], from: Int, to: Int, at: Int) {
-  require @keeps_names(before, after, from, to)
-  claim if from <= at < to { @starts(before[from..to]).has(@bookmark(after[at]).start) }
-}
-
 proof fn none_differ(differences: Int, a: Int, b: Int) {
   require Int.min_value() <= min(differences, min(a, b)),
     max(differences, max(a, b)) <= Int.max_value()

@@ -174,12 +174,6 @@ pub proof fn first_piece_decides(names: Names, a: Int, b: Int) {
     }
 }
 
-pub proof fn first_byte_decides(names: Names, a: Int, b: Int) {
-  spec first = sign(byte_rank(names, a) - byte_rank(names, b))
-  claim by_bytes(names, a, b)
-    == if first != 0 or names.is_part_end(a) { first } else { by_bytes(names, a + 1, b + 1) }
-}
-
 spec fn digits_at(names: Names, at: Int) -> [u8] {
   require names.has(at)
 
