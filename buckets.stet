@@ -305,10 +305,7 @@ inline fn advance_all(source: Source, edit places: [Int], depth: Int) {
 
   claim never panics
 
-  for at in 0..places.size {
-    proof source.packing.offset_is_a_place(places[at])
-    places[at] = source.packing.advanced(places[at], depth)
-  }
+  for at in 0..places.size { places[at] = source.packing.advanced(places[at], depth) }
 }
 
 // The sample only affects the speed. It's irregular, so that a pattern in the input can't skew it.

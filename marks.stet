@@ -51,7 +51,6 @@ pub inline fn read_marks(names: Names, cursor: Int, prefix: Prefix) -> Reading {
   whole = names.uncut()
   if prefix.size == 0 { return read_spelling(whole, cursor) }
   leap = leaps.over_bytes(whole, cursor, prefix)
-  proof leaps.exit_is_in_name(whole, :spelling, prefix, 0, cursor)
   has_ended = leap.key == middle_rank and whole.part_ends_at(leap.cursor)
   if has_ended { Reading { ..leap, key: ended_rank } } else { leap }
 }

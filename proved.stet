@@ -7,7 +7,7 @@ import ./names { Names, Order }
 import ./natural_order { Range, Terminator, find_folder, find_offsets, name_at, sort, sort_paths }
 import ./path_order { comes_before, with_slashes }
 import ./scan
-import ./text_order { is_in_order, standing }
+import ./text_order { standing }
 
 // The same offsets come out in the same order, whatever order they arrived in.
 pub fn sort_ignores_arrival(text: [u8], edit a: [Int], edit b: [Int], terminator: Terminator) {

@@ -56,6 +56,7 @@ pub fn read_rows(
   (next_keys, next_places) = (row_at(keys, count), row_at(places, count))
   var snippets = [u8(0); batch_size * snippet_size]
   for from in 0..count by batch_size {
+    // Nothing has changed past the batches so far, or past the row after the range.
     invariant every at in min(from, count + 8)..places.size {
       keys[at] == (old keys)[at] and places[at] == (old places)[at]
     }

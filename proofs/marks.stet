@@ -9,17 +9,8 @@ pub proof fn reading_moves_on(names: Names, prefix: Prefix, bookmark: Bookmark) 
   claim next.bookmark.is_in(names) and next.bookmark.cursor >= bookmark.cursor
   claim reads_after(names, :marks, next) < reads_left(names, :marks, bookmark, prefix.size > 0)
 
-  names.uncut_is_one_part(bookmark.cursor)
-  unfold ties.next_reading(names, :marks, prefix, bookmark)
-  unfold reads_after(names, :marks, next)
-  if prefix.size == 0 {
-    keys.byte_keys_make_progress(names.uncut(), :spelling, bookmark.cursor)
-  } else {
-    found = exit(names, prefix, bookmark.cursor)
+  if prefix.size > 0 {
     leaps.exit_is_in_name(names.uncut(), :spelling, prefix, 0, bookmark.cursor)
-    if next.key != ended_rank {
-      leaps.rank_keeps_the_stage(names, :marks, prefix, found, next.key)
-    }
   }
 }
 
@@ -31,13 +22,9 @@ pub proof fn reading_decides(names: Names, prefix: Prefix, a: Bookmark, b: Bookm
   claim keys_decide(names, :marks, next_a, next_b)
 
   text_order.standing_is_the_order(names, a.start, b.start)
-  unfold ties.next_reading(names, :marks, prefix, a)
-  unfold ties.next_reading(names, :marks, prefix, b)
   if prefix.size == 0 {
     keys.spelling_keys_are_faithful(names.uncut(), a.cursor, b.cursor)
   } else {
-    leaps.exit_is_in_name(names.uncut(), :spelling, prefix, 0, a.cursor)
-    leaps.exit_is_in_name(names.uncut(), :spelling, prefix, 0, b.cursor)
     leaps.exits_compare(names.uncut(), :spelling, prefix, 0, a.cursor, b.cursor)
   }
 }

@@ -356,10 +356,6 @@ proof fn reordering_keeps_keys(
   }
 
   claim are_keyed(source, keys, places, group.stage, group.max_reads, group.from, group.to)
-
-  prove every i in group.from..group.to {
-    ties.reads_after(source.names, group.stage, keyed_at(source, keys, places, i)) < group.max_reads
-  }
 }
 
 // Part of a group precedes the rest if its keys are lower than the group's later ones.
@@ -547,7 +543,6 @@ proof fn earlier_runs_stay(
   claim has_runs_before(source, after, pending, group, from)
 
   run_ties(source, before, waiting, group, from, to)
-  stays_keyed(source, before, after, Group { ..group, to }, from)
   still_precedes(source, before, after, from, to, group.from, from)
 }
 

@@ -330,7 +330,6 @@ pub proof fn keys_are_faithful(names: Names, a: Int, b: Int) {
   } else if names.run(spot(names, b, 0)) >= horizon {
     text_order.pieces_flip(names, a, b)
   } else {
-    reading_is(names, a)
     key_tells_the_end(names, a)
     key_tells_the_end(names, b)
     zeros_dont_count(names, a, b)

@@ -505,7 +505,6 @@ proof fn Plan.follows_read(
   source.moving_cursors_keeps_names(before.places, after.places, range.0, range.1)
   @can_take_step(source, before, earlier, ends, time)
   @steps_on(names, time)
-  unfold @is_following(source, before, earlier, ends, time)
   prove every at in 0..after.count() {
     @is_on_track(source, edges, outcome.is_level, time + 1, at, after.keys[at], after.places[at])
   } by {

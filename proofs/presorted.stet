@@ -145,12 +145,6 @@ proof fn adds_part(
   claim are_placed(after, kept, added, ranks, last)
 }
 
-proof fn joins_in_order(names: Names, a: [Int], b: [Int]) {
-  require is_in_order(names, a), is_in_order(names, b)
-  require a.size == 0 or b.size == 0 or standing(names, a[a.size - 1]) <= standing(names, b[0])
-  claim is_in_order(names, a + b)
-}
-
 proof fn placed_are_merged(
   names: Names,
   kept: [Int],
@@ -179,10 +173,8 @@ proof fn placed_are_merged(
     placed_are_merged(names, kept, added, ranks, merged, end - 1)
     prove is_rank(names, kept, offset, from, 0)
       and is_placed(merged, end - 1, kept, offset, from, rank)
-    earlier = merged[..from + end - 1]
     prove merged[from + end..rank + end] == kept[from..rank]
     prove kept[..rank] == kept[..from] + kept[from..rank]
       and added[..end] == added[..end - 1] + [offset]
-    joins_in_order(names, earlier + [offset], kept[from..rank])
   }
 }

@@ -24,7 +24,6 @@ proof fn only_one_is_sorted(source: Names, a: [Int], b: [Int]) {
 
   neighbors_rise(source, a)
   neighbors_rise(source, b)
-  prove is_in_order(source, a)
   permutation_sorted(a, b, (x, y) => standing(source, x) < standing(source, y))
 }
 
@@ -49,6 +48,7 @@ proof fn twins_sort_alike(source: Names, windows: Names, offsets: [Int]) {
   claim every i in 1..offsets.size {
     natural_order.are_neighbors(source, offsets[i - 1], offsets[i])
   } by {
+    // Each of the two names has the same parts in both texts.
     name_is_rewritten(source, windows, offsets[i - 1])
     name_is_rewritten(source, windows, offsets[i])
   }

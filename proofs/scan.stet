@@ -112,7 +112,6 @@ proof fn flag_is_terminator(text: [u8], terminator: u8, at: Int, flags: u64, num
   prove every k in 0..bit { not has_bit(rest, k) }
   if bit < 64 { first_flag(rest, bit) }
   if number == 0 {
-    prove every i in at..at + bit { text[i] != terminator }
     count_stays(text, terminator, at, at + bit)
   } else {
     flag_is_terminator(text, terminator, at, flags, number - 1)
